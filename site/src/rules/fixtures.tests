@@ -1,0 +1,82 @@
+// Small sessions for the tests of the rules. The film is 38 s long, in pieces of 4 s.
+import ./session { ByteCount, Control, Download, Film, Ms, Outcome, Press, Quality, Session }
+
+pub const low = Quality { name: "240p", kbps: 200 }
+pub const medium = Quality { name: "480p", kbps: 800 }
+pub const high = Quality { name: "720p", kbps: 2000 }
+
+pub fn fetch(
+  piece: Size,
+  requested: Ms,
+  finished: Ms,
+  quality: Quality = low,
+  bytes: ByteCount? = none,
+  outcome: Outcome = :arrived,
+) -> Download {
+  Download {
+    line: 0,
+    piece,
+    quality,
+    requested,
+    finished,
+    bytes: bytes else (quality.kbps * 500),
+    outcome,
+  }
+}
+
+pub fn press(at: Ms, control: Control) -> Press { Press { at, control } }
+
+pub fn session_of(
+  downloads: [Download],
+  end: Ms,
+  presses: List<Press> = [],
+  film: Film = Film { length: 38_000, piece_length: 4000 },
+) -> Session {
+  var pieces = List.filled(film.piece_count(), List<Download>())
+  for line, download in downloads { pieces[download.piece].push(Download { ..download, line }) }
+  Session {
+    film,
+    qualities: [low, medium, high],
+    pieces,
+    presses: presses.sorted_by(it => it.at),
+    end,
+  }
+}
+
+// Generated sessions last up to 60 ms, so that a model can step through each millisecond, and so
+// that events often coincide.
+pub type Tick = Int where 0 <= it <= 60
+pub type TinyPiece = Int where 0 <= it <= 4
+pub type TinyBytes = Int where 0 <= it <= 3000
+pub type Rung = Int where 0 <= it <= 2
+pub type TinyControl = pause | resume | jump(Tick)
+
+pub data TinyDownload {
+  piece: TinyPiece,
+  at: Tick,
+  lasts: Tick,
+  rung: Rung,
+  bytes: TinyBytes,
+  outcome: Outcome?,
+}
+
+pub data Tiny { downloads: List<TinyDownload>, presses: List<(Tick, TinyControl)>, spare: Tick }
+
+pub fn Tiny.session(self) -> Session {
+  downloads = @downloads.map(it => {
+    quality = [low, medium, high][it.rung]
+    requested = it.at / 2
+    finished = requested + 1 + it.lasts / 3
+    fetch(it.piece, requested, finished, quality, it.bytes, it.outcome else :arrived)
+  })
+
+  presses = @presses.map(((at, control)) => {
+    press(at, match control {
+      :pause => :pause
+      :resume => :resume
+      :jump(to) => :jump(to % 20)
+    })
+  })
+
+  session_of(downloads, 60 - @spare / 2, presses, Film { length: 18, piece_length: 4 })
+}

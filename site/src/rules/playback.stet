@@ -1,0 +1,183 @@
+// Rebuilds what was on the screen, from when the pieces arrived and what the viewer pressed.
+import ./session { Download, Ms, Press, Session }
+
+pub type Screen = playing(Download) | paused | stalled | over
+
+pub data Jump { at: Ms, from: Ms, to: Ms }
+
+// A stretch of clock time in which the screen does one thing, within one piece of the film.
+pub data Stretch {
+  from: Ms,
+  to: Ms,
+  position: Ms,  // This is the playhead at `from`.
+  screen: Screen,
+  emptied_at: Ms,
+  last_jump: Jump?,
+} where from < to
+
+pub fn Stretch.position_at(self, clock: Ms) -> Int {
+  if @screen is :playing(_) { @position + clock - @from } else { @position }
+}
+
+type Player {
+  clock: Ms = 0,
+  position: Ms = 0,
+  is_paused: Bool = false,
+  emptied_at: Ms = 0,
+  last_jump: Jump? = none,
+}
+
+spec fn has_arrived(session: Session, piece: Int, clock: Int) -> Bool {
+  0 <= piece < session.pieces.size
+    and (any download in session.pieces[piece] {
+      download.outcome == :arrived and download.finished <= clock
+    })
+}
+
+// At every instant of the stretch, the frame that's showing is in a piece that has arrived.
+spec fn plays_only_what_arrived(session: Session, stretch: Stretch) -> Bool {
+  stretch.screen is not :playing(_)
+    or (every clock in stretch.from..stretch.to {
+      position = stretch.position + clock - stretch.from
+      position < session.film.length
+        and has_arrived(session, position / session.film.piece_length, clock)
+    })
+}
+
+// No stall is made up. While one lasts, the player has no copy of the piece at the playhead.
+spec fn stalls_only_without_piece(session: Session, stretch: Stretch) -> Bool {
+  if stretch.screen == :stalled {
+    stretch.position < session.film.length
+      and (every download in session.pieces[stretch.position / session.film.piece_length] {
+        download.outcome != :arrived
+          or download.finished <= stretch.emptied_at
+          or download.finished >= stretch.to
+      })
+  } else {
+    true
+  }
+}
+
+spec fn jumped_there(session: Session, clock: Int, position: Int) -> Bool {
+  any press in session.presses {
+    press.at == clock and press.control is :jump(to) and position == min(to, session.film.length)
+  }
+}
+
+spec fn position_after(stretches: [Stretch]) -> Int {
+  last = stretches.last() else return 0
+  last.position_at(last.to)
+}
+
+pub fn replay(session: Session) -> List<Stretch> {
+  claim every stretch in result { plays_only_what_arrived(session, stretch) }
+  claim every stretch in result { stalls_only_without_piece(session, stretch) }
+
+  // The stretches cover the session, with no gap or overlap.
+  claim result.size > 0 and result[0].from == 0 and result[result.size - 1].to == session.end
+  claim every i in 1..result.size { result[i].from == result[i - 1].to }
+
+  // Apart from playing, only the viewer's jumps move the playhead.
+  claim result[0].position == 0 or jumped_there(session, 0, result[0].position)
+  claim every i in 1..result.size {
+    result[i].position == result[i - 1].position_at(result[i - 1].to)
+      or jumped_there(session, result[i].from, result[i].position)
+  }
+
+  var player = Player {}, stretches = List<Stretch>(), pressed = 0
+  while player.clock < session.end {
+    invariant pressed >= 0 and player.clock <= session.end
+    invariant every i in pressed..session.presses.size { session.presses[i].at >= player.clock }
+    invariant player.position == position_after(stretches)
+      or jumped_there(session, player.clock, player.position)
+
+    next_press = session.presses.get(pressed)?.at else session.end
+    if next_press <= player.clock {
+      player.obey(session, pressed)
+      pressed += 1
+    } else {
+      stretch = player.next_stretch(session, min(next_press, session.end))
+      player.position = stretch.position_at(stretch.to)
+      player.clock = stretch.to
+      stretches.push(stretch)
+    }
+  }
+
+  stretches
+}
+
+fn Player.obey(edit self, session: Session, pressed: Int) {
+  match session.presses[pressed].control {
+    :pause => @is_paused = true
+    :resume => @is_paused = false
+    :jump(to) => {
+      jump = Jump { at: @clock, from: @position, to: min(to, session.film.length) }
+      if empties_player(session, jump, session.presses[pressed + 1..]) { @emptied_at = @clock }
+      @position = jump.to
+      @last_jump = jump
+    }
+  }
+}
+
+// What the screen does from now until something changes, or until `limit` if that comes first.
+fn Player.next_stretch(self, session: Session, limit: Ms) -> Stretch {
+  proved require @clock < limit
+  claim result.from == @clock and result.to <= limit and result.position == @position
+  claim plays_only_what_arrived(session, result) and stalls_only_without_piece(session, result)
+
+  if @position >= session.film.length { return @showing(:over, limit) }
+  if @is_paused { return @showing(:paused, limit) }
+
+  piece = session.film.piece_at(@position)
+  until = next_arrival(session.pieces[piece], @clock, limit)
+  held = session.held_copy(piece, @emptied_at, @clock) else return @showing(:stalled, until)
+  @showing(:playing(held), min(until, @clock + session.film.end_of(piece) - @position))
+}
+
+fn Player.showing(self, screen: Screen, until: Ms) -> Stretch {
+  Stretch {
+    from: @clock,
+    to: until,
+    position: @position,
+    screen,
+    emptied_at: @emptied_at,
+    last_jump: @last_jump,
+  }
+}
+
+fn next_arrival(downloads: [Download], after: Ms, limit: Ms) -> Ms {
+  claim (after < limit) == (after < result) and result <= limit
+  claim every download in downloads {
+    download.outcome != :arrived or not (after < download.finished < result)
+  }
+
+  var earliest = limit
+  for download in downloads {
+    if download.outcome == :arrived and after < download.finished < earliest {
+      earliest = download.finished
+    }
+  }
+
+  earliest
+}
+
+// Some players keep what they have when the viewer jumps, and others throw it all away. The log
+// shows which. Before the next jump, an emptied player asks for the piece that it landed on, and
+// asks again for something that had already arrived.
+fn empties_player(session: Session, jump: Jump, later: [Press]) -> Bool {
+  until = later.first_where(press => press.control is :jump(_))?.at else session.end
+  landing = session.pieces.get(session.film.piece_at(jump.to)) else return false
+  is_requested(landing, jump.at, until) and session.pieces.any(downloads => {
+    is_requested(downloads, jump.at, until)
+      and downloads.any(download => download.outcome == :arrived and download.finished <= jump.at)
+  })
+}
+
+fn is_requested(downloads: [Download], from: Ms, to: Ms) -> Bool {
+  downloads.any(download => from <= download.requested < to)
+}
+
+// The stretch that `clock` is in. The session's very end belongs to the last one.
+pub fn stretch_at(stretches: [Stretch], clock: Ms) -> Stretch {
+  stretches[min(stretches.partition_point(stretch => stretch.to <= clock), stretches.size - 1)]
+}

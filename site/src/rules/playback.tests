@@ -1,0 +1,109 @@
+import ./fixtures { Tiny, fetch, high, press, session_of }
+
+fn word_for(screen: Screen) -> Text {
+  match screen {
+    :playing(download) => download.quality.name
+    :paused => "paused"
+    :stalled => "stalled"
+    :over => "over"
+  }
+}
+
+fn story(session: Session) -> List<Text> {
+  replay(session).map(it => "{it.from}-{it.to} {word_for(it.screen)} at {it.position}")
+}
+
+test "playback waits for each piece, whatever has arrived beyond it" {
+  session = session_of([fetch(0, 0, 1000), fetch(2, 0, 2000), fetch(1, 1000, 7000)], 16_000)
+  expect story(session) == [
+    "0-1000 stalled at 0", "1000-5000 240p at 0", "5000-7000 stalled at 4000",
+    "7000-11000 240p at 4000", "11000-15000 240p at 8000", "15000-16000 stalled at 12000",
+  ]
+}
+
+test "a piece that arrives just as it's needed causes no stall" {
+  session = session_of([fetch(0, 0, 1000), fetch(1, 1000, 5000)], 6000)
+  expect story(session)[1..] == ["1000-5000 240p at 0", "5000-6000 240p at 4000"]
+}
+
+test "a request that failed or was canceled gives nothing to play" {
+  session =
+    session_of([fetch(0, 0, 500, outcome: :failed), fetch(0, 500, 900, outcome: :canceled)], 3000)
+  expect story(session) == ["0-3000 stalled at 0"]
+}
+
+test "a pause holds the playhead, and hides a stall" {
+  session = session_of([fetch(0, 0, 2000)], 9000, [press(1000, :pause), press(6000, :resume)])
+  expect story(session) == ["0-1000 stalled at 0", "1000-6000 paused at 0", "6000-9000 240p at 0"]
+}
+
+test "the last piece is short, and the film is over after it" {
+  session = session_of([fetch(9, 0, 1000)], 5000, [press(0, :jump(37_000))])
+  expect story(session)[1..] == ["1000-2000 240p at 37000", "2000-5000 over at 38000"]
+}
+
+test "a newer copy of a piece takes the place of the older" {
+  session = session_of([fetch(0, 0, 1000), fetch(1, 0, 1000), fetch(1, 1000, 3000, high)], 6000)
+  expect story(session).last() == "5000-6000 720p at 4000"
+}
+
+test "a jump back plays at once if nothing is fetched again" {
+  session = session_of([fetch(0, 0, 1000), fetch(1, 1000, 2000)], 8000, [press(6000, :jump(1000))])
+  expect story(session).last() == "6000-8000 240p at 1000"
+}
+
+test "a jump back that fetches its piece again has emptied the player" {
+  downloads = [fetch(0, 0, 1000), fetch(1, 1000, 2000), fetch(0, 6000, 7000)]
+  expect story(session_of(downloads, 11_000, [press(6000, :jump(1000))]))[3..]
+    == ["6000-7000 stalled at 1000", "7000-10000 240p at 1000", "10000-11000 stalled at 4000"]
+}
+
+test "a better copy that's fetched after a jump within the reserve empties nothing" {
+  downloads = [fetch(0, 0, 100), fetch(1, 0, 200), fetch(2, 0, 300), fetch(2, 1000, 2000, high)]
+  expect story(session_of(downloads, 6000, [press(1000, :jump(4000))]))[2..]
+    == ["1000-5000 240p at 4000", "5000-6000 720p at 8000"]
+}
+
+test "a jump ahead and back again keeps the pieces that are never fetched twice" {
+  downloads = [fetch(0, 0, 100), fetch(5, 1000, 1500)]
+  presses = [press(1000, :jump(20_000)), press(2000, :jump(0))]
+  expect story(session_of(downloads, 3000, presses)).last() == "2000-3000 240p at 0"
+}
+
+test "it matches a player that's stepped through each millisecond" (tiny: Tiny) {
+  session = tiny.session()
+  stretches = replay(session)
+  var position = 0, is_paused = false, store = Map<Int, Download>()
+  for clock in 0..session.end {
+    for download in session.downloads() {
+      if download.finished == clock and download.outcome == :arrived {
+        store[download.piece] = download
+      }
+    }
+
+    for pressed in session.presses.filter(it => it.at == clock) {
+      match pressed.control {
+        :pause => is_paused = true
+        :resume => is_paused = false
+        :jump(to) => position = min(to, 18)
+      }
+    }
+
+    // Which jumps empty the player is left to the examples above.
+    stretch = stretch_at(stretches, clock)
+    if stretch.emptied_at == clock { store.clear() }
+
+    expected: Screen = if position == 18 {
+      :over
+    } else if is_paused {
+      :paused
+    } else if store.get(position / 4) is some(download) {
+      :playing(download)
+    } else {
+      :stalled
+    }
+
+    expect (stretch.screen, stretch.position_at(clock)) == (expected, position)
+    if expected is :playing(_) { position += 1 }
+  }
+}

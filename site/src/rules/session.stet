@@ -1,0 +1,78 @@
+// What a log says about one viewing: the film, each download, and what the viewer did.
+
+pub const longest_session = 12 * 60 * 60 * 1000
+
+// Milliseconds, either since the viewer pressed Play or since the film's first frame.
+pub type Ms = Int where 0 <= it <= longest_session
+pub type ByteCount = Int where 0 <= it <= 1_000_000_000
+pub type Kbps = Int where 1 <= it <= 1_000_000
+
+// A film is cut into pieces of one length, counted from 0. The last may be shorter.
+pub data Film { length: Ms, piece_length: Ms } where length > 0 and piece_length > 0
+
+pub fn Film.piece_count(self) -> Int { (@length - 1) / @piece_length + 1 }
+
+pub fn Film.piece_at(self, position: Ms) -> Int { position / @piece_length }
+
+pub fn Film.start_of(self, piece: Int) -> Ms { min(piece * @piece_length, @length) }
+
+pub fn Film.end_of(self, piece: Int) -> Ms { @start_of(piece + 1) }
+
+pub data Quality { name: Text, kbps: Kbps }
+
+// A request fails when the network lets it down, and is canceled when the player gives it up.
+// Either way, its bytes were paid for and can't be played.
+pub type Outcome = arrived | failed | canceled
+
+pub data Download {
+  line: Int,  // Its line in the log tells it apart from every other download.
+  piece: Size,
+  quality: Quality,
+  requested: Ms,
+  finished: Ms,
+  bytes: ByteCount,
+  outcome: Outcome,
+} where requested < finished
+
+pub fn Download.duration(self) -> Ms { @finished - @requested }
+
+// The measured speed. A bit in a millisecond is a kilobit in a second.
+pub fn Download.kbps(self) -> Int { @bytes * 8 / @duration() }
+
+fn Download.is_held(self, emptied_at: Ms, clock: Ms) -> Bool {
+  @outcome == :arrived and emptied_at < @finished <= clock
+}
+
+pub type Control = pause | resume | jump(to: Ms)
+pub data Press { at: Ms, control: Control }
+
+pub data Session {
+  film: Film,
+  qualities: List<Quality>,
+  pieces: List<List<Download>>,  // Each piece of the film has the list of its downloads.
+  presses: List<Press>,
+  end: Ms,
+}
+  where end > 0
+    and qualities.size > 0
+    and pieces.size == film.piece_count()
+    and (every later in 0..presses.size {
+      every earlier in 0..later { presses[earlier].at <= presses[later].at }
+    })
+
+pub fn Session.downloads(self) -> List<Download> { @pieces.flat_map(downloads => downloads) }
+
+// The copy of a piece that the player holds at `clock`, which is the newest to have arrived.
+// Whatever had arrived by `emptied_at` was thrown away then.
+pub fn Session.held_copy(self, piece: Int, emptied_at: Ms, clock: Ms) -> Download? {
+  claim if result is some(held) { @pieces[piece].has(held) and held.is_held(emptied_at, clock) }
+  claim (result is none) == not @pieces[piece].any(it => it.is_held(emptied_at, clock))
+
+  var newest: Download? = none
+  for download in @pieces[piece] {
+    if not download.is_held(emptied_at, clock) { continue }
+    if download.finished >= (newest?.finished else 0) { newest = download }
+  }
+
+  newest
+}

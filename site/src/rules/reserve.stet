@@ -1,0 +1,59 @@
+// The reserve is the film that could be played from the playhead on without meeting a gap.
+import ./playback { Stretch }
+import ./session { Ms, Session }
+
+pub data Level { clock: Ms, reserve: Int }
+
+// The first piece, from `first` on, that the player doesn't hold.
+fn first_gap(session: Session, first: Int, emptied_at: Ms, clock: Ms) -> Int {
+  require 0 <= first <= session.pieces.size
+  claim first <= result <= session.pieces.size
+  claim every piece in first..result { session.held_copy(piece, emptied_at, clock) is not none }
+  claim result == session.pieces.size or session.held_copy(result, emptied_at, clock) is none
+
+  var piece = first
+  while piece < session.pieces.size and session.held_copy(piece, emptied_at, clock) is not none {
+    piece += 1
+  }
+
+  piece
+}
+
+fn reserve_before(session: Session, gap: Int, position: Int) -> Int {
+  max(session.film.start_of(gap) - position, 0)
+}
+
+pub fn reserve_at(session: Session, stretch: Stretch, clock: Ms) -> Int {
+  position = stretch.position_at(clock)
+  gap = first_gap(session, session.film.piece_at(position), stretch.emptied_at, clock)
+  reserve_before(session, gap, position)
+}
+
+// The corners of the reserve's graph, which is straight between them. Where the reserve leaps, two
+// levels share a clock time.
+pub fn reserve_levels(session: Session, stretches: [Stretch]) -> List<Level> {
+  arrivals =
+    session.downloads().filter(it => it.outcome == :arrived).map(it => it.finished).sorted()
+  var levels = List<Level>(), gap = 0
+  for i, stretch in stretches {
+    // Between jumps the gap only moves on, so the search for it goes on from where it stopped.
+    if i == 0 or stretch.last_jump != stretches[i - 1].last_jump {
+      gap = session.film.piece_at(stretch.position)
+    }
+
+    first = arrivals.partition_point(clock => clock <= stretch.from)
+    last = arrivals.partition_point(clock => clock < stretch.to)
+    var from = stretch.from
+    for to in arrivals[first..last] + [stretch.to] {
+      gap = first_gap(session, gap, stretch.emptied_at, from)
+      for clock in [from, to] {
+        level = Level { clock, reserve: reserve_before(session, gap, stretch.position_at(clock)) }
+        if levels.last() != level { levels.push(level) }
+      }
+
+      from = to
+    }
+  }
+
+  levels
+}

@@ -1,0 +1,42 @@
+import ./fixtures { Tiny, fetch, press, session_of }
+import ./playback { replay, stretch_at }
+
+fn corners(session: Session) -> List<(Int, Int)> {
+  reserve_levels(session, replay(session)).map(level => (Int(level.clock), level.reserve))
+}
+
+test "the reserve leaps as pieces arrive, drains while they play, and stops at a gap" {
+  session = session_of([fetch(0, 0, 1000), fetch(2, 0, 2000), fetch(1, 1000, 3000)], 4000)
+  expect corners(session)
+    == [(0, 0), (1000, 0), (1000, 4000), (2000, 3000), (3000, 2000), (3000, 10_000), (4000, 9000)]
+}
+
+test "the reserve holds during a pause, and is lost by a jump beyond it" {
+  presses = [press(2000, :pause), press(5000, :jump(20_000))]
+  expect corners(session_of([fetch(0, 0, 1000)], 6000, presses))[2..]
+    == [(1000, 4000), (2000, 3000), (5000, 3000), (5000, 0), (6000, 0)]
+}
+
+test "the graph and the reading both match a count of each millisecond ahead" (tiny: Tiny) {
+  session = tiny.session()
+  stretches = replay(session)
+  levels = reserve_levels(session, stretches)
+  for clock in 0..session.end {
+    stretch = stretch_at(stretches, clock)
+    position = stretch.position_at(clock)
+    held = session.downloads()
+      .filter(it => it.outcome == :arrived and stretch.emptied_at < it.finished <= clock)
+    var ahead = 0
+    while position + ahead < 18 and held.any(it => it.piece == (position + ahead) / 4) {
+      ahead += 1
+    }
+
+    expect reserve_at(session, stretch, clock) == ahead
+
+    next = levels.partition_point(level => level.clock <= clock)
+    (left, right) = (levels[next - 1], levels[next])
+    slope = (right.reserve - left.reserve) / (right.clock - left.clock)
+    expect left.reserve + slope * (clock - left.clock) == ahead
+    if stretch.screen == :stalled { expect ahead == 0 }
+  }
+}

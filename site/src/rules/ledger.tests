@@ -1,0 +1,73 @@
+import ./fixtures { Tiny, fetch, high, press, session_of }
+import ./playback { replay }
+
+fn final_ledger(session: Session) -> Ledger { ledger_at(session, replay(session), session.end) }
+
+test "a piece that the viewer leaves partway is partly watched and partly waiting" {
+  session = session_of([fetch(0, 0, 1000), fetch(1, 1000, 1500)], 2000)
+  expect final_ledger(session) == Ledger { watched: 25_000, waiting: 175_000 }
+}
+
+test "a jump discards what it passes, even part of a piece" {
+  downloads = [fetch(0, 0, 1000), fetch(1, 1000, 1200), fetch(2, 1200, 1400)]
+  session = session_of(downloads, 3000, [press(2000, :jump(10_000))])
+  expect final_ledger(session) == Ledger { watched: 50_000, skipped: 225_000, waiting: 25_000 }
+}
+
+test "bytes that are watched twice count once" {
+  session = session_of([fetch(0, 0, 1000)], 7000, [press(4000, :jump(1000))])
+  expect final_ledger(session) == Ledger { watched: 100_000 }
+}
+
+test "an emptied player has nothing waiting from before the jump" {
+  downloads = [fetch(0, 0, 1000), fetch(1, 1000, 1500), fetch(0, 3000, 4000)]
+  session = session_of(downloads, 5000, [press(3000, :jump(0))])
+  expect final_ledger(session)
+    == Ledger { watched: 75_000, replaced: 50_000, skipped: 100_000, waiting: 75_000 }
+}
+
+test "failed, canceled, replaced and too late downloads are all discarded" {
+  session = session_of(
+    [
+      fetch(0, 0, 100, bytes: 1, outcome: :failed),
+      fetch(0, 100, 200, bytes: 20, outcome: :canceled),
+      fetch(1, 200, 300),
+      fetch(1, 300, 400, high),
+      fetch(2, 400, 9000, bytes: 300),
+    ],
+    1000,
+  )
+  expect final_ledger(session) == Ledger { waiting: 1_000_000, replaced: 100_000, unfinished: 321 }
+}
+
+test "bytes that don't divide evenly still add up" {
+  session = session_of([fetch(0, 0, 1000, bytes: 10)], 3666, [press(2333, :jump(2666))])
+  expect final_ledger(session) == Ledger { watched: 6, skipped: 3, waiting: 1 }
+}
+
+test "it matches a count of each download's milliseconds" (tiny: Tiny) {
+  session = tiny.session()
+  stretches = replay(session)
+  var shown = Set<(Int, Int)>()
+  for clock in 0..=session.end {
+    now = stretch_at(stretches, clock)
+    var watched = 0, waiting = 0
+    for it in session.downloads().filter(it => it.finished <= clock) {
+      length = if it.piece == 4 { 2 } else { 4 }
+      for offset in 0..length {
+        position = it.piece * 4 + offset
+        bytes = it.bytes * (offset + 1) / length - it.bytes * offset / length
+        if shown.has((it.line, position)) {
+          watched += bytes
+        } else if position >= now.position_at(clock)
+            and session.held_copy(it.piece, now.emptied_at, clock) == it {
+          waiting += bytes
+        }
+      }
+    }
+
+    ledger = ledger_at(session, stretches, clock)
+    expect (ledger.watched, ledger.waiting) == (watched, waiting)
+    if now.screen is :playing(download) { shown.add((download.line, now.position_at(clock))) }
+  }
+}

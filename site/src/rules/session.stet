@@ -60,6 +60,10 @@ pub data Session {
       every earlier in 0..later { presses[earlier].at <= presses[later].at }
     })
 
+pub fn Session.smallest_quality(self) -> Quality {
+  @qualities.min_by(quality => quality.kbps) else panic("a session has a quality")
+}
+
 pub fn Session.downloads(self) -> List<Download> { @pieces.flat_map(downloads => downloads) }
 
 // The copy of a piece that the player holds at `clock`, which is the newest to have arrived.

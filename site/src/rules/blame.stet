@@ -1,0 +1,129 @@
+// Finds the freezes, and puts each one down to an outage, a jump or an overambitious quality.
+import ./playback { Jump, Stretch }
+import ./session { Download, Ms, Session }
+import ./what_if { WhatIf, best_in_time, would_arrive_by }
+
+pub type Cause = outage | quality | jump
+
+// A cause with its evidence. The first three are outages.
+pub type Reason =
+  | lost(failures: Size)
+  | too_slow(Download)
+  | asked_late(first: Download?)
+  | too_ambitious(WhatIf)
+  | jumped(Jump)
+
+pub fn Reason.cause(self) -> Cause {
+  match self {
+    :lost(_) | :too_slow(_) | :asked_late(_) => :outage
+    :too_ambitious(_) => :quality
+    :jumped(_) => :jump
+  }
+}
+
+pub data Freeze {
+  from: Ms,
+  to: Ms,
+  position: Ms,
+  piece: Int,
+  attempts: List<Download>,  // These are the requests for the piece that it waited for.
+  reason: Reason,
+}
+
+pub fn Freeze.duration(self) -> Int { @to - @from }
+
+// The wait for the first picture is only a freeze if the line failed during it.
+pub fn find_freezes(session: Session, stretches: [Stretch]) -> List<Freeze> {
+  // Quality is blamed only if a smaller version of the missing piece would have arrived in time.
+  claim every freeze in result {
+    if freeze.reason.cause() == :quality { is_quality_at_fault(session, freeze) }
+  }
+
+  opening_ends = first_picture(stretches) else session.end
+  var freezes = List<Freeze>()
+  for stall in stalls(stretches) {
+    freeze = diagnose(session, stall)
+    if stall.from >= opening_ends or freeze.reason is :lost(_) | :too_slow(_) {
+      freezes.push(freeze)
+    }
+  }
+
+  freezes
+}
+
+spec fn is_quality_at_fault(session: Session, freeze: Freeze) -> Bool {
+  piece = freeze.position / session.film.piece_length
+  freeze.reason is :too_ambitious(smaller)
+    and piece < session.pieces.size
+    and session.pieces[piece].has(smaller.download)
+    and would_arrive_by(session, smaller, freeze.from)
+}
+
+pub fn first_picture(stretches: [Stretch]) -> Ms? {
+  stretches.first_where(stretch => stretch.screen is :playing(_))?.from
+}
+
+// A press that changes nothing splits a stall in two, which this joins again.
+fn stalls(stretches: [Stretch]) -> List<Stretch> {
+  var joined = List<Stretch>()
+  for stretch in stretches {
+    if stretch.screen != :stalled { continue }
+    if joined.last() is some(last)
+        and last.to == stretch.from
+        and last.last_jump == stretch.last_jump {
+      joined[joined.size - 1].to = stretch.to
+    } else {
+      joined.push(stretch)
+    }
+  }
+
+  joined
+}
+
+fn diagnose(session: Session, stall: Stretch) -> Freeze {
+  claim if result.reason.cause() == :quality { is_quality_at_fault(session, result) }
+
+  // What was over before the last jump belongs to an earlier visit to this piece.
+  piece = session.film.piece_at(stall.position)
+  since = stall.last_jump?.at else 0
+  attempts = session.pieces[piece].filter(it => it.finished > since and it.requested < stall.to)
+  reason = reason_for(session, stall, attempts)
+  Freeze { from: stall.from, to: stall.to, position: stall.position, piece, attempts, reason }
+}
+
+fn reason_for(session: Session, stall: Stretch, attempts: [Download]) -> Reason {
+  claim if result is :too_ambitious(smaller) {
+    attempts.has(smaller.download) and would_arrive_by(session, smaller, stall.from)
+  }
+
+  // The viewer is never blamed for a jump that they didn't just make.
+  claim if result is :jumped(jump) {
+    stall.last_jump == jump and stall.position < jump.to + session.film.piece_length
+  }
+
+  slow = attempts.filter(attempt => attempt.kbps() < session.smallest_quality().kbps)
+  failures = slow.filter(attempt => attempt.outcome == :failed)
+
+  // If the line died during the freeze, a smaller picture would only have put it off.
+  if failures.any(failure => failure.finished > stall.from) { return :lost(failures.size) }
+  if best_in_time(session, attempts, stall.from) is some(smaller) { return :too_ambitious(smaller) }
+  if not failures.is_empty() { return :lost(failures.size) }
+
+  // A request that was given up quickly says little about the line.
+  crawl = slow.first_where(attempt => attempt.duration() > session.film.piece_length)
+  if crawl is some(download) { return :too_slow(download) }
+
+  first = attempts.min_by(attempt => attempt.requested)
+  is_prompt = (first?.requested else stall.to) <= stall.from + session.film.piece_length
+  if is_prompt and jump_behind(session, stall) is some(jump) { return :jumped(jump) }
+  :asked_late(first)
+}
+
+// A jump is behind a stall if it left less than one piece to play. A step back through pieces
+// that the player kept can only put a stall off.
+fn jump_behind(session: Session, stall: Stretch) -> Jump? {
+  jump = try stall.last_jump
+  is_step_back = jump.to <= jump.from <= stall.position and stall.emptied_at < jump.at
+  if is_step_back or stall.position >= jump.to + session.film.piece_length { return none }
+  jump
+}

@@ -1,0 +1,121 @@
+import ./fixtures { Tiny, fetch, high, low, medium, press, session_of }
+import ./playback { replay }
+import ./session { Press }
+
+fn describe(reason: Reason) -> Text {
+  match reason {
+    :lost(failures) => "lost {failures}"
+    :too_slow(download) => "{download.kbps()} kbps"
+    :asked_late(first) => if first is none { "unasked" } else { "late" }
+    :too_ambitious(smaller) => "{smaller.quality.name} by {smaller.arrival}"
+    :jumped(jump) => "jump to {jump.to}"
+  }
+}
+
+// The first piece plays from 1000 to 5000, unless a press comes first.
+fn verdicts(later: List<Download>, end: Ms, presses: List<Press> = []) -> List<Text> {
+  session = session_of([fetch(0, 0, 1000)] + later, end, presses)
+  find_freezes(session, replay(session)).map(it => "{it.from}-{it.to} {describe(it.reason)}")
+}
+
+test "quality is blamed, with the best picture that would have come in time" {
+  expect verdicts([fetch(1, 1000, 11_000, high)], 12_000) == ["5000-11000 480p by 5000"]
+  expect verdicts([fetch(1, 1000, 11_001, high)], 12_000) == ["5000-11001 240p by 2001"]
+}
+
+test "quality isn't blamed if even the smallest would have been a millisecond late" {
+  expect verdicts([fetch(1, 1000, 17_000, medium)], 18_000) == ["5000-17000 240p by 5000"]
+  expect verdicts([fetch(1, 1000, 17_001, medium)], 18_000) == ["5000-17001 199 kbps"]
+}
+
+test "the smallest quality is never too ambitious" {
+  expect verdicts([fetch(1, 1000, 9000, low)], 10_000) == ["5000-9000 100 kbps"]
+}
+
+test "a large request that was given up is blamed, and not the small one that followed it" {
+  gave_up = fetch(1, 1000, 5000, high, bytes: 200_000, outcome: :canceled)
+  expect verdicts([gave_up, fetch(1, 5000, 7000)], 8000) == ["5000-7000 240p by 3000"]
+}
+
+test "a speed isn't stretched beyond the bytes that came" {
+  gave_up = fetch(1, 1000, 1100, high, bytes: 99_000, outcome: :canceled)
+  expect verdicts([gave_up, fetch(1, 5000, 7000)], 8000) == ["5000-7000 late"]
+}
+
+test "a request that times out on a line that's fast enough is a matter of quality" {
+  timed_out = fetch(1, 1000, 9000, high, bytes: 400_000, outcome: :failed)
+  expect verdicts([timed_out, fetch(1, 9000, 11_000)], 12_000) == ["5000-11000 240p by 3000"]
+}
+
+test "a line that dies during the freeze is an outage, whatever was asked for before" {
+  downloads = [
+    fetch(1, 1000, 3000, high, bytes: 500_000, outcome: :canceled),
+    fetch(1, 3000, 13_000, bytes: 0, outcome: :failed),
+    fetch(1, 13_000, 14_000),
+  ]
+  expect verdicts(downloads, 15_000) == ["5000-14000 lost 1"]
+}
+
+test "a failure that uses up the reserve is an outage" {
+  downloads = [fetch(1, 1000, 4900, bytes: 0, outcome: :failed), fetch(1, 4900, 5900)]
+  expect verdicts(downloads, 7000) == ["5000-5900 lost 1"]
+}
+
+test "silence is an outage" {
+  expect verdicts([], 9000) == ["5000-9000 unasked"]
+  expect verdicts([fetch(1, 8000, 8500, high)], 9000) == ["5000-8500 late"]
+}
+
+test "a jump is blamed where it lands, and again if it left only a scrap to play" {
+  downloads = [fetch(5, 2000, 7000, high), fetch(6, 7000, 12_000, high)]
+  expect verdicts(downloads, 13_000, [press(2000, :jump(23_800))])
+    == ["2000-7000 jump to 23800", "7200-12000 jump to 23800"]
+}
+
+test "a jump isn't blamed once a whole piece has played" {
+  expect verdicts([fetch(5, 2000, 3000), fetch(6, 6900, 8000)], 9000, [press(2000, :jump(20_000))])
+    == ["2000-3000 jump to 20000", "7000-8000 late"]
+}
+
+test "a jump that's made during an outage isn't blamed for it" {
+  jump = [press(8000, :jump(20_000))]
+  hung = fetch(5, 8000, 20_000, bytes: 0, outcome: :canceled)
+  expect verdicts([hung], 20_000, jump)[1] == "8000-20000 0 kbps"
+  expect verdicts([], 20_000, jump)[1] == "8000-20000 unasked"
+}
+
+test "quick jumps that cancel each other's requests aren't an outage" {
+  downloads = [fetch(5, 2000, 2300, bytes: 0, outcome: :canceled), fetch(7, 2300, 3000)]
+  expect verdicts(downloads, 4000, [press(2000, :jump(20_000)), press(2300, :jump(28_000))])
+    == ["2000-2300 jump to 20000", "2300-3000 jump to 28000"]
+}
+
+test "a step back that only put a freeze off isn't blamed for it" {
+  expect verdicts([fetch(1, 5500, 6500)], 7000, [press(4000, :jump(2000))]) == ["6000-6500 late"]
+}
+
+test "a download from before a jump back is no evidence about quality" {
+  downloads = [fetch(1, 1000, 2000, high), fetch(1, 8000, 9000, high)]
+  expect verdicts(downloads, 10_000, [press(8000, :jump(4000))]) == ["8000-9000 jump to 4000"]
+}
+
+test "a pause ends a freeze, and a press that changes nothing doesn't" {
+  presses = [press(6000, :resume), press(7000, :pause), press(8000, :resume)]
+  expect verdicts([], 9000, presses) == ["5000-7000 unasked", "8000-9000 unasked"]
+}
+
+test "the wait for the first picture is a freeze only if the line failed" {
+  expect verdicts([], 4000) == []
+  session = session_of([fetch(0, 0, 8000, bytes: 0, outcome: :failed)], 9000)
+  expect find_freezes(session, replay(session)).map(it => describe(it.reason)) == ["lost 1"]
+}
+
+test "every stalled moment after the first picture is in just one freeze" (tiny: Tiny) {
+  session = tiny.session()
+  stretches = replay(session)
+  freezes = find_freezes(session, stretches)
+  for clock in (first_picture(stretches) else session.end)..session.end {
+    is_stalled = playback.stretch_at(stretches, clock).screen == :stalled
+    expect freezes.count(it => it.from <= clock < it.to) == (if is_stalled { 1 } else { 0 })
+  }
+}

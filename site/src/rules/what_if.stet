@@ -1,0 +1,67 @@
+// What would have happened if the player had asked for a smaller version of a piece.
+import ./session { Download, Ms, Quality, Session }
+
+// A smaller version, requested at the same moment as `download` and carried at the same speed.
+pub data WhatIf { download: Download, quality: Quality, bytes: Int, arrival: Int }
+
+// The rule for blaming quality. It has no division, so no rounding can favor the smaller version.
+pub spec fn would_arrive_by(session: Session, what_if: WhatIf, deadline: Int) -> Bool {
+  real = what_if.download
+  is_smaller = what_if.quality.kbps < real.quality.kbps and what_if.bytes < real.bytes
+  is_fairly_sized = if real.outcome == :arrived {
+    what_if.bytes * real.quality.kbps >= real.bytes * what_if.quality.kbps
+  } else {
+    what_if.bytes * 8 >= what_if.quality.kbps * session.film.piece_length
+  }
+
+  session.qualities.has(what_if.quality)
+    and is_smaller
+    and is_fairly_sized
+    and what_if.bytes * (real.finished - real.requested) <= real.bytes * (deadline - real.requested)
+}
+
+// This is none unless that version is smaller than what came through, since the log says nothing
+// about the speed of any bytes beyond those.
+pub fn what_if(session: Session, download: Download, quality: Quality) -> WhatIf? {
+  claim if result is some(found) { found.download == download and found.quality == quality }
+  claim if result is some(found) and session.qualities.has(quality) {
+    would_arrive_by(session, found, found.arrival)
+      and not would_arrive_by(session, found, found.arrival - 1)
+  }
+
+  // A busy scene is large in every quality. Only a whole download shows how busy it was.
+  bytes = if download.outcome == :arrived {
+    (download.bytes * quality.kbps).ceil_div(download.quality.kbps)
+  } else {
+    (quality.kbps * session.film.piece_length).ceil_div(8)
+  }
+
+  if quality.kbps >= download.quality.kbps or bytes >= download.bytes { return none }
+  arrival = download.requested + (bytes * download.duration()).ceil_div(download.bytes)
+  WhatIf { download, quality, bytes, arrival }
+}
+
+// The best picture that would have arrived by the deadline, in place of any of these attempts.
+pub fn best_in_time(session: Session, attempts: [Download], deadline: Ms) -> WhatIf? {
+  claim if result is some(best) {
+    attempts.has(best.download) and would_arrive_by(session, best, deadline)
+  }
+
+  claim if result is none {
+    every attempt in attempts {
+      every quality in session.qualities {
+        if what_if(session, attempt, quality) is some(other) { other.arrival > deadline }
+      }
+    }
+  }
+
+  var best: WhatIf? = none
+  for attempt in attempts {
+    for quality in session.qualities {
+      found = what_if(session, attempt, quality) else continue
+      if found.arrival <= deadline and quality.kbps > (best?.quality.kbps else 0) { best = found }
+    }
+  }
+
+  best
+}

@@ -1,0 +1,87 @@
+const heading = """
+  film, Danfo, 0:38, 4
+  quality, 720p, 2000
+  quality, 240p, 200
+  start, 23:59:58
+  end, 00:00:30
+
+  """
+
+fn complaints(text: Str) -> List<Text> {
+  _ = read_log(text) catch unreadable {
+    return unreadable.problems.map(it => "{it.line else 0}: {it.message}")
+  }
+
+  []
+}
+
+test "rows are read in any order, and across midnight" {
+  log = read_log(
+    "jump,00:00:05,0:12.5\npause,23:59:59\ndownload,23:59:58.5,00:00:01,9,720p,5000,Cancelled\n{heading}"
+  )
+  expect (log.title, log.start, log.session.end) == ("Danfo", 86_398_000, 32_000)
+  expect log.session.qualities.map(it => it.name) == ["240p", "720p"]
+  expect log.session.presses
+    == [Press { at: 1000, control: :pause }, Press { at: 7000, control: :jump(12_500) }]
+  expect log.session.pieces[9] == [
+    Download {
+      line: 3,
+      piece: 9,
+      quality: Quality { name: "720p", kbps: 2000 },
+      requested: 500,
+      finished: 3000,
+      bytes: 5000,
+      outcome: :canceled,
+    },
+  ]
+}
+
+test "a spreadsheet's marks, tabs, quotes and empty cells are accepted" {
+  text = "\u{feff}Film,\"Eko, Again\",38,4,,\r\n,,,\r\n# a \"comment\r\nquality\t240p\t200\r\nstart,0\r\nend,9\r\n"
+  log = read_log("{text}note,She said \"wahala\", twice")
+  expect (log.title, log.note) == ("Eko, Again", "She said \"wahala\", twice")
+}
+
+test "a download that takes no time is given a millisecond" {
+  log = read_log("{heading}download,0:00:01,0:00:01,0,240p,0,failed")
+  expect log.session.pieces[0][0].duration() == 1
+}
+
+test "every faulty row is reported, with its line" {
+  rows = [
+    "download,0:00:02,0:00:01,0,240p,1", "download,0:00:01,0:00:02,10,240p,1",
+    "download,0:00:01,0:00:02,0,4K,1", "download,0:00:01,0:00:02,0,240p,-1",
+    "download,0:00:01,0:00:02,0,240p,1,lost", "pause", "pause,23:59:57", "resume,0:00:31",
+    "jump,0:00:01,0:39", "pause,noon",
+  ]
+  expect complaints(heading + rows.join("\n")) == [
+    "6: This download finishes before it's requested.",
+    "7: The piece must be a whole number from 0 to 9, and not “10”.",
+    "8: No “quality” row has the name “4K”.",
+    "9: The size in bytes must be a whole number from 0 to 1,000,000,000, and not “-1”.",
+    "10: The outcome must be arrived, failed or canceled, and not “lost”.",
+    "11: Write this row as: pause, time",
+    "12: 23:59:57 is before the start, or more than 12 hours after it.",
+    "13: 0:00:31 is after the session's end.",
+    "14: The film ends at 0:38, before this position.",
+    "15: “noon” isn't a time of day, such as 20:41:07.250.",
+  ]
+}
+
+test "a heading that's missing, doubled or impossible is reported" {
+  expect complaints("") == ["0: The log needs a row like: film, title, length, seconds in a piece"]
+  expect complaints("{heading}start,0")
+    == ["6: A log has one session, so it has just one “start” row."]
+  expect complaints("{heading}quality,240p,1") == ["6: There's already a quality called “240p”."]
+  expect complaints(heading.replace("0:38", "0")) == ["1: The film's length can't be zero."]
+  expect complaints(heading.replace(", 4", ", 0"))
+    == ["1: A piece must be at least half a second long."]
+  expect complaints(heading.replace("00:00:30", "23:59:58"))
+    == ["5: The session must end after it starts."]
+}
+
+test "no text makes the reader panic" (kind: Str, cells: List<Text>) {
+  for start in [kind, "download", "jump", "quality"] {
+    _ = complaints("{heading}{start},{cells.join(",")}")
+  }
+}

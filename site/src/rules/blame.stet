@@ -106,7 +106,17 @@ fn reason_for(session: Session, stall: Stretch, attempts: [Download]) -> Reason 
 
   // If the line died during the freeze, a smaller picture would only have put it off.
   if failures.any(failure => failure.finished > stall.from) { return :lost(failures.size) }
-  if best_in_time(session, attempts, stall.from) is some(smaller) { return :too_ambitious(smaller) }
+  recent_jump = jump_behind(session, stall)
+  if best_in_time(session, attempts, stall.from) is some(smaller) {
+    // A quality that the line could keep up with was only late because the jump left no time.
+    kept_up = smaller.download.kbps() >= smaller.download.quality.kbps
+    return if kept_up and recent_jump is some(jump) {
+      :jumped(jump)
+    } else {
+      :too_ambitious(smaller)
+    }
+  }
+
   if not failures.is_empty() { return :lost(failures.size) }
 
   // A request that was given up quickly says little about the line.
@@ -115,7 +125,7 @@ fn reason_for(session: Session, stall: Stretch, attempts: [Download]) -> Reason 
 
   first = attempts.min_by(attempt => attempt.requested)
   is_prompt = (first?.requested else stall.to) <= stall.from + session.film.piece_length
-  if is_prompt and jump_behind(session, stall) is some(jump) { return :jumped(jump) }
+  if is_prompt and recent_jump is some(jump) { return :jumped(jump) }
   :asked_late(first)
 }
 

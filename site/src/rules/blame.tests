@@ -72,6 +72,14 @@ test "a jump is blamed where it lands, and again if it left only a scrap to play
     == ["2000-7000 jump to 23800", "7200-12000 jump to 23800"]
 }
 
+test "just after a jump, quality is blamed only if the line couldn't keep up with it" {
+  jump = [press(2000, :jump(22_000))]
+  expect verdicts([fetch(5, 2000, 3000), fetch(6, 3000, 7000, high)], 8000, jump)[1]
+    == "5000-7000 jump to 22000"
+  expect verdicts([fetch(5, 2000, 3000), fetch(6, 3000, 7001, high)], 8000, jump)[1]
+    == "5000-7001 480p by 4601"
+}
+
 test "a jump isn't blamed once a whole piece has played" {
   expect verdicts([fetch(5, 2000, 3000), fetch(6, 6900, 8000)], 9000, [press(2000, :jump(20_000))])
     == ["2000-3000 jump to 20000", "7000-8000 late"]

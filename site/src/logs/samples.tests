@@ -1,0 +1,58 @@
+import ../rules/blame { Cause, find_freezes }
+import ../rules/playback { replay, stretch_at }
+import ./reader { read_log }
+
+fn expect_same_stalls(script: Script) {
+  recording = record(script)
+  stretches = replay(read_log(recording.log).session)
+  var stalled = List<Int>()
+  for clock in 0..script.end by 50 {
+    if stretch_at(stretches, clock).screen == :stalled { stalled.push(clock) }
+  }
+
+  expect stalled == recording.stalled
+}
+
+fn causes(script: Script) -> List<Cause> {
+  session = read_log(record(script).log).session
+  find_freezes(session, replay(session)).map(freeze => freeze.reason.cause())
+}
+
+test "each sample's log gives back the very moments at which its player stalled" {
+  for script in [commute, power_cut, optimist, skipper, smooth] { expect_same_stalls(script) }
+}
+
+test "each sample is blamed on what its script did" {
+  expect Set.of(causes(commute)).size == 3
+  expect Set.of(causes(power_cut)) == Set.of([Cause.outage])
+  expect Set.of(causes(optimist)) == Set.of([Cause.quality])
+  expect Set.of(causes(skipper)) == Set.of([Cause.jump])
+  expect causes(smooth).is_empty()
+}
+
+type Second = Int where 0 <= it < 60
+type Speed = Int where 0 <= it <= 8
+
+test "any log that the player writes gives back its stalls" (
+  speeds: List<(Second, Speed)>,
+  presses: List<(Second, Second?)>,
+) {
+  expect_same_stalls(Script {
+    ..smooth,
+    film_length: minutes(1),
+    end: minutes(1),
+    speeds: [(0, 2000)] + speeds.sorted().map(((from, speed)) => (Int(from), speed * speed * 100)),
+    presses: presses.map(((second, target)) => {
+      at(
+        second,
+        if target is some(to) {
+          :jump(to * 1000)
+        } else if second % 2 == 0 {
+          :pause
+        } else {
+          :resume
+        },
+      )
+    }),
+  })
+}

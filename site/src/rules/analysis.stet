@@ -1,0 +1,44 @@
+// All that the page shows about a session, worked out once when it's opened.
+import ./blame { Cause, Freeze }
+import ./ledger { Account, Ledger }
+import ./playback { Stretch }
+import ./reserve { Level }
+import ./session { Ms, Session }
+
+pub data Analysis {
+  session: Session,
+  stretches: List<Stretch>,
+  levels: List<Level>,
+  freezes: List<Freeze>,
+  accounts: List<Account>,
+  ledger: Ledger,
+}
+
+pub fn analyze(session: Session) -> Analysis {
+  stretches = playback.replay(session)
+  Analysis {
+    session,
+    stretches,
+    levels: reserve.reserve_levels(session, stretches),
+    freezes: blame.find_freezes(session, stretches),
+    accounts: ledger.accounts_at(session, stretches, session.end),
+    ledger: ledger.ledger_at(session, stretches, session.end),
+  }
+}
+
+pub fn Analysis.frozen_time(self) -> Int { @freezes.sum(freeze => freeze.duration()) }
+
+pub data Share { key cause: Cause, count: Int, time: Int }
+
+pub fn Analysis.shares(self) -> List<Share> {
+  Cause.all.map(cause => {
+    freezes = @freezes.filter(freeze => freeze.reason.cause() == cause)
+    Share { cause, count: freezes.size, time: freezes.sum(freeze => freeze.duration()) }
+  })
+}
+
+// How long the viewer waited for the first picture, leaving out any time spent paused.
+pub fn Analysis.wait_to_start(self) -> Int? {
+  first = try blame.first_picture(@stretches)
+  @stretches.filter(it => it.to <= first and it.screen == :stalled).sum(it => Int(it.to - it.from))
+}

@@ -1,13 +1,21 @@
+import uploads
+import widgets/toasts
+import ./desk
 import ./views/data_card { DataCard }
+import ./views/log_editor { LogEditor }
 import ./views/summary { Summary }
 import ./views/top_bar { TopBar }
 
 view Page() {
-  <div class="page">
-    <TopBar/>
-    <main>
-      <Summary/>
-      <DataCard/>
-    </main>
+  <div>
+    <uploads.DropZone class="page" on.files={desk.open_files(value)}>
+      <TopBar/>
+      <main>
+        <Summary/>
+        <DataCard/>
+      </main>
+      if desk.draft is some(draft) { <LogEditor draft={draft}/> }
+    </uploads.DropZone>
+    <toasts.ToastList/>
   </div>
 }

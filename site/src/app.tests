@@ -1,4 +1,5 @@
-import test_tabs { css, open_tab }
+import test_tabs { css, open_tab, role }
+import ./ticket { open_with, ticket }
 
 with test_tabs
 
@@ -10,4 +11,80 @@ test "the page opens on a sample, and offers others" {
   tab.click("Samples")
   tab.click("Nothing wrong")
   expect tab.texts(css(".verdict")) == ["The film never froze."]
+}
+
+test "the summary has each cause's time, the wait to start and the waste" {
+  tab = open_with(ticket)
+  expect tab.texts(css(".summary p"))
+    == ["It froze 3 times, for 13.0 s in all. Most of that was down to the connection.", "Ticket 7"]
+  expect tab.texts(css(".figures dt"))
+    == ["Outage", "Quality too high", "Jump", "Wait to start", "Never watched"]
+  expect tab.texts(css(".figures dd")) == [
+    "7.0 s", "1 freeze", "4.0 s", "1 freeze", "2.0 s", "1 freeze", "1.0 s", "from 20:00:00",
+    "280 kB", "19% of the data",
+  ]
+}
+
+test "the bytes add up, and are priced at a rate that's remembered" {
+  tab = open_with(ticket)
+  expect tab.texts(css(".sums dd"))
+    == ["1,225,000 B", "155,000 B", "150,000 B", "0 B", "5,000 B", "125,000 B", "1,505,000 B"]
+  tab.type("Naira per GB", "2000")
+  tab.press("enter")
+  cost: List<Text> = ["₦0.56 of the ₦3.01 spent on data bought nothing that was watched."]
+  expect tab.texts(css(".cost")) == cost
+  tab.type("Naira per GB", "-5")
+  tab.press("enter")
+  expect tab.texts(css(".cost")) == cost
+  tab.reload()
+  expect tab.value("Naira per GB") == "2000"
+}
+
+test "a log with no downloads never starts, and wastes nothing" {
+  tab = open_with("film,Blank,1:00,4\nquality,240p,200\nstart,0\nend,9")
+  expect tab.texts(css(".verdict")) == ["The film never started."]
+  expect tab.texts(css(".figures dd"))[6..] == ["Never", "from 00:00:00", "0 B", "0% of the data"]
+}
+
+test "a faulty log is shown with its faults, and can be mended" {
+  tab = open_with(ticket.replace("1,720p", "1,4K"))
+  expect tab.texts(css(".problems li")) == ["Line 7: No “quality” row has the name “4K”."]
+  expect tab.texts(css("h1")) == ["The Last Danfo to Obalende"]
+  tab.type("Log", ticket)
+  tab.click("Rebuild the session")
+  expect tab.texts(css("h1")) == ["Eko Bridge"] and not tab.is_visible(role(:dialog))
+}
+
+test "canceling the editor keeps the session and its log" {
+  tab = open_with(ticket)
+  tab.click("Paste or edit")
+  tab.type("Log", "half a thought")
+  tab.click("Cancel")
+  tab.click("Paste or edit")
+  expect tab.value("Log") == ticket
+}
+
+test "a dropped file opens, and a faulty one goes to the editor" {
+  tab = open_tab("/")
+  tab.add_file("good.csv", "text/csv", ticket.bytes)
+  tab.add_file("bad.csv", "text/csv", "hello".bytes)
+  tab.drop_files(css(".page"), ["good.csv"])
+  expect tab.texts(css("h1")) == ["Eko Bridge"]
+  tab.drop_files(css(".page"), ["bad.csv"])
+  expect tab.value("Log") == "hello" and tab.count(css(".problems li")) == 1
+
+  // A file can be dropped on the editor too.
+  tab.add_file("worse.csv", "text/csv", "goodbye".bytes)
+  tab.drop_files(role(:dialog), ["worse.csv"])
+  expect tab.value("Log") == "goodbye"
+}
+
+test "a file that's binary or huge is refused" {
+  tab = open_tab("/")
+  tab.add_file("film.mp4", "video/mp4", [255, 254, 0])
+  tab.add_file("huge.csv", "text/csv", "#".repeat(1_500_001).bytes)
+  tab.drop_files(css(".page"), ["film.mp4"])
+  expect tab.is_visible("That file isn't text. A log is a CSV file in UTF-8.")
+  tab.drop_files(css(".page"), ["huge.csv"])
+  expect tab.is_visible("That file is over 1.5 MB, which is too large for one session.")
 }

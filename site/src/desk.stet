@@ -1,23 +1,53 @@
 // The session that's open.
 import storage
-import ./logs/reader { SessionLog, Unreadable, read_log }
-import ./logs/samples { Sample, samples }
+import widgets/toasts
+import ./logs/reader { SessionLog, largest_log, read_log }
+import ./logs/rows { Problem }
+import ./logs/samples { samples }
 import ./rules/analysis { analyze }
+import ./units
 
 pub type Price = Int where 0 <= it <= 1_000_000, "Enter a price in naira, up to 1,000,000."
 
-pub var log = read_sample(samples[0])
+// A log in the editor, with whatever stopped it from opening.
+pub data Draft { text: Text, problems: List<Problem> = [] }
+
+var source = samples[0].log
+pub var log = read_log(samples[0].log) catch _ { panic("the samples are well formed") }
+pub var draft: Draft? = none
 pub live analysis = analyze(@log.session)
 
 live saved_price = storage.slot("naira-per-gb", 500)
 pub live price: Price = Price.of(@saved_price.value) else 500
 
-fn read_sample(sample: Sample) -> SessionLog {
-  read_log(sample.log) catch _ { panic("the samples are well formed") }
+// A log that can't be read goes to the editor, and the session that's open stays as it is.
+pub fn open_log(text: Str) {
+  @log = read_log(text) catch unreadable {
+    @draft = Draft { text, problems: unreadable.problems }
+    return
+  }
+
+  @source = text
+  @draft = none
 }
 
-pub fn open_sample(sample: Sample) {
-  @log = read_sample(sample)
+pub action open_files(files: List<File>) {
+  restart if running
+
+  file = files.first() else return
+  if files.size > 1 { toasts.show("One session opens at a time, so this is the first file.") }
+
+  if Files.size(file) > largest_log {
+    toasts.show("That file is over {units.size(largest_log)}, which is too large for one session.", kind: :error)
+  } else if await Files.read_text(file) is some(text) {
+    open_log(text)
+  } else {
+    toasts.show("That file isn't text. A log is a CSV file in UTF-8.", kind: :error)
+  }
 }
+
+pub fn open_editor() { @draft = Draft { text: @source } }
+
+pub fn close_editor() { @draft = none }
 
 pub fn set_price(naira: Price) { @saved_price.set(naira) }

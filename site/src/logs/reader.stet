@@ -17,6 +17,11 @@ pub data Unreadable { problems: List<Problem> }
 data Heading { title: Text, film: Film, qualities: List<Quality>, start: Int, end: Ms }
 
 pub fn read_log(text: Str) -> SessionLog fails Unreadable {
+  if text.size > largest_log {
+    message = "A log can be up to {units.size(largest_log)}."
+    fail Unreadable { problems: [Problem { line: none, message }] }
+  }
+
   rows = split_rows(text)
   heading = read_heading(rows) catch problem { fail Unreadable { problems: [problem] } }
 

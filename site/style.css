@@ -1,4 +1,5 @@
 @import "stet/look";
+@import "./charts.css";
 
 /* The build works out the page's colors from this one. */
 @palette { color: #0b7a63; gray: neutral }
@@ -47,4 +48,11 @@ h2 { font-size: 1.15rem }
   border: 1px solid var(--border);
   border-radius: 12px;
   background: var(--panel);
+}
+
+/* A wide panel with a narrow one beside it. */
+.pair { display: grid; grid-template-columns: minmax(0, 1fr) 22rem; gap: 1rem }
+
+@media (width < 1000px) {
+  .pair { grid-template-columns: minmax(0, 1fr) }
 }

@@ -1,6 +1,7 @@
 import uploads
 import widgets/toasts
 import ./desk
+import ./views/clock_pane { ClockPane }
 import ./views/data_card { DataCard }
 import ./views/log_editor { LogEditor }
 import ./views/summary { Summary }
@@ -12,7 +13,10 @@ view Page() {
       <TopBar/>
       <main>
         <Summary/>
-        <DataCard/>
+        <div class="pair">
+          <div class="panel panes"><ClockPane/></div>
+          <DataCard/>
+        </div>
       </main>
       if desk.draft is some(draft) { <LogEditor draft={draft}/> }
     </uploads.DropZone>

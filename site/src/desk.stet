@@ -1,6 +1,7 @@
 // The session that's open.
 import storage
 import widgets/toasts
+import ./focus
 import ./logs/reader { SessionLog, largest_log, read_log }
 import ./logs/rows { Problem }
 import ./logs/samples { samples }
@@ -29,16 +30,22 @@ pub fn open_log(text: Str) {
 
   @source = text
   @draft = none
+  focus.start_over()
 }
 
 pub action open_files(files: List<File>) {
   restart if running
 
   file = files.first() else return
-  if files.size > 1 { toasts.show("One session opens at a time, so this is the first file.") }
+  if files.size > 1 {
+    toasts.show("One session opens at a time, so this is the first file.")
+  }
 
   if Files.size(file) > largest_log {
-    toasts.show("That file is over {units.size(largest_log)}, which is too large for one session.", kind: :error)
+    toasts.show(
+      "That file is over {units.size(largest_log)}, which is too large for one session.",
+      kind: :error,
+    )
   } else if await Files.read_text(file) is some(text) {
     open_log(text)
   } else {

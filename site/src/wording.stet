@@ -16,7 +16,10 @@ table culprit(cause: Cause) -> Str {
 }
 
 pub fn verdict(analysis: Analysis) -> Text {
-  if analysis.wait_to_start() is none and analysis.freezes.is_empty() { return "The film never started." }
+  if analysis.wait_to_start() is none and analysis.freezes.is_empty() {
+    return "The film never started."
+  }
+
   frozen = analysis.frozen_time()
   what_happened = match analysis.freezes.size {
     0 => return "The film never froze."

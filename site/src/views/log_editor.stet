@@ -6,7 +6,11 @@ import ../logs/rows { Problem }
 const problems_shown = 5
 
 pub view LogEditor(draft: desk.Draft) {
-  <dialog.AlertDialog class="log-editor" aria-label="The session's log" on.close={desk.close_editor()}>
+  <dialog.AlertDialog
+    class="log-editor"
+    aria-label="The session's log"
+    on.close={desk.close_editor()}
+  >
     <h2>"The session's log"</h2>
     <div class="sides">
       <div class="stack">
@@ -47,7 +51,9 @@ fn marks(text: Str, problems: [Problem]) -> List<Mark> {
 view Problems(problems: List<Problem>) {
   <ul class="problems" role="alert">
     for i, problem in problems[..min(problems.size, problems_shown)] key i {
-      <li>if problem.line is some(line) { <strong>"Line {line}: "</strong> } {problem.message}</li>
+      <li>
+        if problem.line is some(line) { <strong>"Line {line}: "</strong> } {problem.message}
+      </li>
     }
     if problems.size > problems_shown { <li>"And {problems.size - problems_shown} more."</li> }
   </ul>
@@ -57,7 +63,10 @@ const row_kinds = [
   ("film, title, length, seconds in a piece", "Pieces are counted from 0."),
   ("quality, name, kbit/s", "One row for each quality on offer."),
   ("start, time", "When the viewer pressed Play, as in 20:41:07.250."),
-  ("download, requested, finished, piece, quality, bytes", "Add “failed” or “canceled” if it didn't arrive."),
+  (
+    "download, requested, finished, piece, quality, bytes",
+    "Add “failed” or “canceled” if it didn't arrive.",
+  ),
   ("pause, time", "And “resume, time” to go on."),
   ("jump, time, position", "The position is in the film, as in 12:30."),
   ("end, time", "When the viewer left."),
@@ -66,7 +75,9 @@ const row_kinds = [
 
 view Format() {
   <aside aria-label="The log's format">
-    <p>"Paste a log, or change this one. Rows can be in any order, with commas or tabs. Nothing leaves this browser."</p>
+    <p>
+      "Paste a log, or change this one. Rows can be in any order, with commas or tabs. Nothing leaves this browser."
+    </p>
     <dl>
       for (form, meaning) in row_kinds key form { <dt><code>{form}</code></dt><dd>{meaning}</dd> }
     </dl>

@@ -21,7 +21,9 @@ pub view Summary() {
       }
       <div>
         <dt>"Wait to start"</dt>
-        <dd>if desk.analysis.wait_to_start() is some(wait) { {units.duration(wait)} } else { "Never" }</dd>
+        <dd>
+          if desk.analysis.wait_to_start() is some(wait) { {units.duration(wait)} } else { "Never" }
+        </dd>
         <dd>"from {units.time_of_day(desk.log.start)}"</dd>
       </div>
       <div>

@@ -13,7 +13,9 @@ pub view TopBar() {
         <menus.MenuItem on.click={desk.open_log(sample.log)}>{sample.name}</menus.MenuItem>
       }
     </menus.Menu>
-    <button class="ghost" on.click={desk.open_editor()}><Icon name={icons.pencil}/>"Paste or edit"</button>
+    <button class="ghost" on.click={desk.open_editor()}>
+      <Icon name={icons.pencil}/>"Paste or edit"
+    </button>
     <uploads.FileButton class="primary" multiple={false} on.files={desk.open_files(value)}>
       <Icon name={icons.folder_open}/>"Open a log"
     </uploads.FileButton>

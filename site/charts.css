@@ -1,0 +1,53 @@
+/* The panes. Their parts are drawn by several files, so these rules aren't scoped to one. */
+.panes { display: grid; grid-template-columns: minmax(0, 1fr); align-content: start }
+
+.pane-heading { position: relative; display: flex; align-items: baseline; gap: 0.6rem; min-height: 2.1rem }
+.pane-heading .range { font-size: 0.82rem }
+
+/* The margin makes room for the lanes' labels. */
+.ticks, .surface { margin-left: 2.3rem }
+
+.ticks { position: relative; height: 1.2rem; overflow: hidden; color: var(--muted-foreground); font-size: 0.72rem }
+.ticks span { position: absolute; height: 100%; padding-inline: 0.25rem; border-left: 1px solid var(--input) }
+.ticks span.last { width: 1px; padding: 0; overflow: hidden }
+
+.surface { position: relative; cursor: crosshair; touch-action: pan-y; user-select: none }
+.surface.zoomed:active { cursor: grabbing }
+.surface > * { pointer-events: none }
+
+.lane { position: relative }
+.lane svg { display: block; width: 100%; height: 100%; overflow: hidden }
+.lane path, .lane line { vector-effect: non-scaling-stroke }
+.lane .toned { fill: var(--tone) }
+.guide { stroke: var(--border) }
+
+.guide-label {
+  position: absolute;
+  right: calc(100% + 0.35rem);
+  max-width: 2.6rem;
+  overflow: hidden;
+  color: var(--muted-foreground);
+  font-size: 0.68rem;
+  line-height: 1.15;
+  text-overflow: ellipsis;
+  white-space: nowrap;
+  translate: 0 -50%;
+}
+
+.caption { position: relative; display: flex; flex-wrap: wrap; gap: 0 0.9rem; padding-block: 0.4rem 0.1rem; color: var(--muted-foreground); font-size: 0.75rem }
+.caption b { color: var(--foreground); font-weight: 600 }
+.dash-key::before { content: ""; display: inline-block; width: 0.9em; margin-inline-end: 0.4em; border-top: 2px solid var(--foreground); vertical-align: middle }
+
+.lane.bands { position: absolute; inset: 0; opacity: 0.16 }
+
+.lane.speed { height: 6.25rem; border-bottom: 1px solid var(--border) }
+.bars { fill: light-dark(#b9c4cc, #48545e) }
+.bars.failed { fill: var(--outage) }
+.needed { stroke: var(--foreground); stroke-width: 2 }
+
+.lane.reserve { height: 8rem }
+.area { fill: color-mix(in srgb, var(--waiting) 40%, transparent); stroke: light-dark(#2379c4, #74bdf7); stroke-width: 1.25; stroke-linejoin: round }
+
+.lane.screen { height: 0.9rem; background: var(--muted) }
+.lane .playing { fill: var(--watched) }
+.lane .paused { fill: var(--paused) }

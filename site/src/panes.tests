@@ -1,0 +1,102 @@
+import test_tabs { BrowserTab, css, wait }
+import ./ticket { open_with, ticket }
+
+with test_tabs
+
+fn path(tab: BrowserTab, selector: Str) -> Text {
+  tab.attribute(css(selector), "d") else panic("that's a path")
+}
+
+// The left and right edges of a path's boxes, in seconds from the left of a pane `seconds` wide.
+fn edges(tab: BrowserTab, selector: Str, seconds: F64) -> List<Text> {
+  path(tab, selector).split('Z').list().filter(box => not box.is_empty()).map(box => {
+    numbers =
+      box[1..].replace("H", " ").replace("V", " ").words().list().map(it => it.to_float() else -1.0)
+    "{(numbers[0] * seconds / 1000.0).to_fixed(0)}-{(numbers[2] * seconds / 1000.0).to_fixed(0)}"
+  })
+}
+
+fn ranges(tab: BrowserTab) -> List<Text> { tab.texts(css(".range")) }
+
+// Moves the pointer to a fraction of the way across a pane.
+fn point(tab: BrowserTab, axis: Str, fraction: F64) {
+  surface = css(".{axis}-surface")
+  tab.point_at(surface, tab.bounding_box(surface).width * fraction, 20.0)
+}
+
+test "the screen's strip shows when it played, paused and froze" {
+  tab = open_with(ticket)
+  expect edges(tab, ".screen .playing", 30.0) == ["1-5", "9-13", "20-22", "24-26", "29-30"]
+  expect edges(tab, ".screen .paused", 30.0) == ["26-29"]
+  expect edges(tab, ".screen .cause-quality", 30.0) == ["5-9"]
+  expect edges(tab, ".screen .cause-outage", 30.0) == ["13-20"]
+  expect edges(tab, ".screen .cause-jump", 30.0) == ["22-24"]
+}
+
+test "the reserve is drawn to the scale of its guides" {
+  tab = open_with(ticket)
+
+  // The most is 7 s, at 21 s and at 25 s, so the lane is 7.7 s high.
+  expect tab.texts(css(".reserve .guide-label")) == ["2 s", "4 s", "6 s"]
+  expect (tab.attribute(css(".reserve .guide:nth-of-type(2)"), "y1") else "").starts_with("48.05")
+  for corner in [
+    "L33.3 48.1L166.7 100.0",
+    "L700.0 9.1L733.3 22.1L733.3 100.0",
+    "L866.7 22.1L966.7 22.1",
+  ] {
+    expect path(tab, ".area").contains(corner)
+  }
+}
+
+test "each download's bar has its speed, and its dash has what its quality needs" {
+  tab = open_with(ticket)
+  expect edges(tab, ".bars.failed", 30.0) == ["9-19"]
+  expect edges(tab, ".bars:not(.failed)", 30.0)
+    == ["0-1", "1-9", "19-20", "20-21", "22-24", "24-25"]
+
+  // The lane runs from 50 to 2500 kbit/s. The 720p piece came at 1000, and needed 2000.
+  expect path(tab, ".bars:not(.failed)").contains("M33.3 23.4H")
+  expect path(tab, ".needed").contains("M33.3 5.7H300.0")
+}
+
+test "the clock zooms and pans by keys, and a new session starts zoomed out" {
+  tab = open_with(ticket)
+  tab.click(css(".clock-pane [aria-label='Zoom in']"))
+  expect ranges(tab)[0] == "20:00:07 to 20:00:22"
+  tab.press_in(css(".clock-surface"), "right")
+  expect ranges(tab)[0] == "20:00:09 to 20:00:24"
+  expect edges(tab, ".screen .cause-outage", 15.0) == ["4-11"]
+  tab.press("0")
+  expect ranges(tab)[0] == "20:00:00 to 20:00:30"
+  tab.press("+")
+  tab.click("Samples")
+  tab.click("Nothing wrong")
+  expect ranges(tab)[0] == "15:20:00 to 15:24:00"
+}
+
+test "a drag pans, and stops when the button is let go" {
+  tab = open_with(ticket)
+  tab.click(css(".clock-pane [aria-label='Zoom in']"))
+  point(tab, "clock", 0.6)
+  tab.pointer_down()
+  point(tab, "clock", 0.2)
+  tab.pointer_up()
+  point(tab, "clock", 0.9)
+  expect ranges(tab)[0] == "20:00:13 to 20:00:28"
+}
+
+test "a pinch zooms, and a touch that the browser takes over leaves nothing held" {
+  tab = open_with(ticket)
+  surface = css(".clock-surface")
+  width = tab.bounding_box(surface).width
+  tab.finger_down(surface, width * 0.4, 50.0)
+  tab.finger_down(surface, width * 0.6, 50.0, finger: 2)
+  tab.finger_move(surface, width * 0.3, 50.0)
+  tab.finger_move(surface, width * 0.7, 50.0, finger: 2)
+  tab.cancel_touch()
+  expect ranges(tab)[0] == "20:00:07 to 20:00:22"
+  tab.finger_down(surface, width * 0.6, 50.0)
+  tab.finger_move(surface, width * 0.2, 50.0)
+  tab.finger_up()
+  expect ranges(tab)[0] == "20:00:13 to 20:00:28"
+}

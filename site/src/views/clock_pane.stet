@@ -1,0 +1,77 @@
+import ../charts/clock_lanes { screen_boxes }
+import ../charts/shapes
+import ../desk
+import ../focus
+import ../rules/blame { Cause }
+import ../units
+import ./pane { Lane, PaneHeading, Surface, Ticks }
+
+pub view ClockPane() {
+  live span = focus.clock_span
+  live range = "{units.time_of_day(desk.log.start + @span.from)} to {units.time_of_day(desk.log.start + @span.to)}"
+
+  <section class="clock-pane">
+    <PaneHeading axis={:clock} span={@span} title="By the clock" range={@range}/>
+    <Ticks span={@span} offset={desk.log.start}>
+      view label(tick) { {units.time_of_day(desk.log.start + tick)} }
+    </Ticks>
+    <Surface axis={:clock} label="The session by clock time">
+      <Lane class="bands"><FreezeBands/></Lane>
+      <SpeedLane/>
+      <ReserveLane/>
+      <ScreenLane/>
+    </Surface>
+  </section>
+}
+
+view FreezeBands() {
+  for cause in Cause.all {
+    <path
+      class="toned cause-{cause.name}"
+      d={shapes.freeze_bands(desk.analysis.freezes, cause, focus.clock_span)}
+    />
+  }
+}
+
+view SpeedLane() {
+  live scale = clock_lanes.speed_scale(desk.analysis.session)
+  live downloads = desk.analysis.session.downloads()
+  live failed = @downloads.filter(it => it.outcome == :failed)
+  live others = @downloads.filter(it => it.outcome != :failed)
+
+  <p class="caption">
+    <b>"Speed of each download"</b>
+    <span class="dash-key">"What its quality needs"</span>
+    <span class="keyed cause-outage">"Failed"</span>
+  </p>
+  <Lane class="speed" guides={@scale.guides(desk.analysis.session.qualities)}>
+    <path class="bars" d={clock_lanes.speed_bars(@others, @scale, focus.clock_span)}/>
+    <path class="bars failed" d={clock_lanes.speed_bars(@failed, @scale, focus.clock_span)}/>
+    <path class="needed" d={clock_lanes.needed_speeds(@downloads, @scale, focus.clock_span)}/>
+  </Lane>
+}
+
+view ReserveLane() {
+  live ceiling = clock_lanes.reserve_ceiling(desk.analysis.levels)
+
+  <p class="caption"><b>"Film held in reserve"</b></p>
+  <Lane class="reserve" guides={clock_lanes.reserve_guides(@ceiling)}>
+    <path
+      class="area"
+      d={clock_lanes.reserve_area(desk.analysis.levels, @ceiling, focus.clock_span)}
+    />
+  </Lane>
+}
+
+view ScreenLane() {
+  live span = focus.clock_span
+
+  <Lane class="screen">
+    <path
+      class="playing"
+      d={screen_boxes(desk.analysis.stretches, @span, it => it is :playing(_))}
+    />
+    <path class="paused" d={screen_boxes(desk.analysis.stretches, @span, it => it == :paused)}/>
+    <FreezeBands/>
+  </Lane>
+}

@@ -1,7 +1,11 @@
 /* The panes. Their parts are drawn by several files, so these rules aren't scoped to one. */
 .panes { display: grid; grid-template-columns: minmax(0, 1fr); align-content: start }
 
-.pane-heading { position: relative; display: flex; align-items: baseline; gap: 0.6rem; min-height: 2.1rem }
+.pane-heading { display: flex; align-items: center; gap: 0.6rem }
+.pane-heading h2 { white-space: nowrap }
+.film-pane .pane-heading { margin-top: 0.4rem }
+.zoom-buttons { margin-inline-start: auto }
+.zoom-buttons > * { position: static }
 .pane-heading .range { font-size: 0.82rem }
 
 /* The margin makes room for the lanes' labels. */
@@ -51,3 +55,14 @@
 .lane.screen { height: 0.9rem; background: var(--muted) }
 .lane .playing { fill: var(--watched) }
 .lane .paused { fill: var(--paused) }
+
+.lane.ribbon { height: 5rem; margin-left: 2.3rem }
+.ribbon .playing { opacity: 0.2 }
+.ribbon .threads { fill: none; stroke: var(--watched); opacity: 0.35 }
+.ribbon .toned { stroke: var(--tone); stroke-width: 0.75 }
+
+.pieces .guide { stroke-dasharray: 2 3 }
+
+.legend { display: flex; flex-wrap: wrap; justify-content: space-between; gap: 0.2rem 1.5rem; margin-top: 0.3rem; color: var(--muted-foreground); font-size: 0.75rem }
+.legend span { margin-inline-end: 0.9rem; white-space: nowrap }
+.is-paused { --tone: var(--paused) }

@@ -3,6 +3,7 @@ import widgets/toasts
 import ./desk
 import ./views/clock_pane { ClockPane }
 import ./views/data_card { DataCard }
+import ./views/film_pane { FilmPane, Legend, RibbonLane }
 import ./views/log_editor { LogEditor }
 import ./views/summary { Summary }
 import ./views/top_bar { TopBar }
@@ -14,7 +15,7 @@ view Page() {
       <main>
         <Summary/>
         <div class="pair">
-          <div class="panel panes"><ClockPane/></div>
+          <div class="panel panes"><ClockPane/><RibbonLane/><FilmPane/><Legend/></div>
           <DataCard/>
         </div>
       </main>

@@ -100,3 +100,31 @@ test "a pinch zooms, and a touch that the browser takes over leaves nothing held
   tab.finger_up()
   expect ranges(tab)[0] == "20:00:13 to 20:00:28"
 }
+
+test "the film's cells show what became of each piece, in its quality's row" {
+  tab = open_with(ticket)
+  expect edges(tab, ".pieces .fate-watched", 36.0) == ["0-4", "4-8", "8-10", "28-30", "30-31"]
+  expect edges(tab, ".pieces .fate-discarded", 36.0) == ["8-12", "10-12", "12-16"]
+  expect edges(tab, ".pieces .fate-waiting", 36.0) == ["31-32", "32-36"]
+  expect tab.texts(css(".pieces .guide-label")) == ["240p", "720p"]
+  expect path(tab, ".pieces .fate-watched").starts_with("M0.0 54.0H110.1V96.0H0.0ZM111.1 4.0H")
+}
+
+test "the ribbon narrows a freeze to the position at which it happened" {
+  tab = open_with(ticket)
+
+  // The outage ran from 13 s to 20 s of the 30, at 0:08 of the 36 s of film.
+  expect path(tab, ".ribbon .cause-outage")
+    == "M433.3 0.0C433.3 50.0 222.2 50.0 222.2 100.0H222.2C222.2 50.0 666.7 50.0 666.7 0.0Z"
+  expect path(tab, ".ribbon .playing").starts_with("M33.3 0.0C33.3 50.0 0.0 50.0 0.0 100.0H111.1C")
+}
+
+test "zooming either pane moves the other" {
+  tab = open_with(ticket)
+  tab.click(css(".clock-pane [aria-label='Zoom in']"))
+  expect ranges(tab) == ["20:00:07 to 20:00:22", "0:04 to 0:32"]
+  tab.click(css(".film-pane [aria-label='Show all']"))
+  expect ranges(tab) == ["20:00:00 to 20:00:30", "0:00 to 0:36"]
+  tab.click(css(".film-pane [aria-label='Zoom in']"))
+  expect ranges(tab) == ["20:00:20 to 20:00:22", "0:09 to 0:27"]
+}

@@ -34,7 +34,9 @@ pub fn SpeedScale.guides(self, qualities: [Quality]) -> List<Guide> {
 }
 
 pub fn speed_bars(downloads: [Download], scale: SpeedScale, span: Span) -> Text {
-  downloads.map(it => box(span, it.requested, it.finished, top: scale.y_of(it.kbps()), gap: 0.7)).join("")
+  downloads
+    .map(it => box(span, it.requested, it.finished, top: scale.y_of(it.kbps()), gap: 0.7))
+    .join("")
 }
 
 // A dash for each request, at the speed that its quality needs.

@@ -12,9 +12,16 @@ pub fn x_of(span: Span, value: Int) -> F64 { span.fraction(value) * lane_width }
 
 pub fn point(x: F64, y: F64) -> Text { "{x.to_fixed(1)} {y.to_fixed(1)}" }
 
-// A box between two values on the axis, or nothing if it's out of view. `gap` sets it apart from the
-// next, if it's wide enough to spare that.
-pub fn box(span: Span, from: Int, to: Int, top: F64 = 0.0, bottom: F64 = lane_height, gap: F64 = 0.0) -> Text {
+// A box between two values on the axis, or nothing if it's out of view. `gap` sets it apart from
+// the next, if it's wide enough to spare that.
+pub fn box(
+  span: Span,
+  from: Int,
+  to: Int,
+  top: F64 = 0.0,
+  bottom: F64 = lane_height,
+  gap: F64 = 0.0,
+) -> Text {
   if from > span.to or to < span.from { return "" }
   left = x_of(span, max(from, span.from))
   width = x_of(span, min(to, span.to)) - left

@@ -22,11 +22,13 @@ pub view PaneHeading(axis: Axis, span: Span, title: Str, range: Str) {
   <header class="pane-heading" role="group" aria-label="Zoom {title.lower_ascii()}">
     <h2>{title}</h2>
     <span class="range muted">{range}</span>
-    <Buttons
-      can_zoom_in={span.can_narrow()}
-      can_zoom_out={focus.is_zoomed}
-      on.zoom={focus.zoom_by(axis, value)}
-    />
+    <div class="zoom-buttons">
+      <Buttons
+        can_zoom_in={span.can_narrow()}
+        can_zoom_out={focus.is_zoomed}
+        on.zoom={focus.zoom_by(axis, value)}
+      />
+    </div>
   </header>
 }
 

@@ -66,3 +66,23 @@
 .legend { display: flex; flex-wrap: wrap; justify-content: space-between; gap: 0.2rem 1.5rem; margin-top: 0.3rem; color: var(--muted-foreground); font-size: 0.75rem }
 .legend span { margin-inline-end: 0.9rem; white-space: nowrap }
 .is-paused { --tone: var(--paused) }
+
+.flags { position: relative; height: 1.6rem; margin-left: 2.3rem }
+
+.flags button {
+  position: absolute;
+  bottom: 0;
+  min-width: 1.25rem;
+  height: 1.25rem;
+  min-height: 0;
+  padding: 0 0.2rem;
+  border: 0;
+  border-radius: 1rem;
+  background: var(--tone);
+  color: var(--on-tone);
+  font-size: 0.7rem;
+  font-weight: 700;
+  translate: -50%;
+}
+
+.flags [aria-pressed="true"] { box-shadow: 0 0 0 2px var(--panel), 0 0 0 3.5px var(--foreground) }

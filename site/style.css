@@ -56,3 +56,5 @@ h2 { font-size: 1.15rem }
 @media (width < 1000px) {
   .pair { grid-template-columns: minmax(0, 1fr) }
 }
+
+.beside { display: grid; grid-template-columns: minmax(0, 1fr); grid-template-rows: auto 1fr; gap: 1rem }

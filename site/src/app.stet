@@ -1,9 +1,11 @@
 import uploads
 import widgets/toasts
+import widgets/tooltips
 import ./desk
 import ./views/clock_pane { ClockPane }
 import ./views/data_card { DataCard }
 import ./views/film_pane { FilmPane, Legend, RibbonLane }
+import ./views/freeze_card { FreezeCard }
 import ./views/log_editor { LogEditor }
 import ./views/summary { Summary }
 import ./views/top_bar { TopBar }
@@ -16,11 +18,13 @@ view Page() {
         <Summary/>
         <div class="pair">
           <div class="panel panes"><ClockPane/><RibbonLane/><FilmPane/><Legend/></div>
-          <DataCard/>
+          <div class="beside"><FreezeCard/></div>
         </div>
+        <DataCard/>
       </main>
       if desk.draft is some(draft) { <LogEditor draft={draft}/> }
     </uploads.DropZone>
     <toasts.ToastList/>
+    <tooltips.Tooltips/>
   </div>
 }

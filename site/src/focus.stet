@@ -25,7 +25,15 @@ pub live film_span = match @zoom {
 
 pub live is_zoomed = @zoom is not none
 
-pub fn start_over() { @zoom = none }
+var picked: Int? = none
+
+// The freeze that's being explained, which is the longest until another is picked.
+pub live chosen: Int? = if @picked is none { desk.analysis.longest_freeze() } else { @picked }
+
+pub fn start_over() {
+  @zoom = none
+  @picked = none
+}
 
 pub fn show_all() { @zoom = none }
 
@@ -44,4 +52,19 @@ pub fn move_axis(axis: Axis, grabbed: F64, dropped: F64, scale: F64) {
 
 pub fn zoom_by(axis: Axis, scale: F64) {
   if scale == 0.0 { show_all() } else { move_axis(axis, 0.5, 0.5, scale) }
+}
+
+pub fn choose(index: Int) { @picked = index }
+
+// Goes on to a neighboring freeze, and brings it into view.
+pub fn step(by_count: Int) {
+  choose(((@chosen else return) + by_count).floor_mod(desk.analysis.freezes.size))
+  if @is_zoomed { frame_chosen() }
+}
+
+// The frame leaves room before the freeze, to show the reserve running out.
+pub fn frame_chosen() {
+  freeze = desk.analysis.freezes[@chosen else return]
+  span = @whole_clock.fit(freeze.from - 35_000, freeze.to + 10_000)
+  @zoom = if span == @whole_clock { none } else { (:clock, span) }
 }

@@ -1,6 +1,8 @@
 // The sentences that the page says about a session.
 import ./rules/analysis { Analysis }
-import ./rules/blame { Cause }
+import ./rules/blame { Cause, Freeze, Reason }
+import ./rules/playback { stretch_at }
+import ./rules/session { Session }
 import ./units
 
 pub table cause_name(cause: Cause) -> Str {
@@ -30,4 +32,70 @@ pub fn verdict(analysis: Analysis) -> Text {
   main = analysis.shares().first_where(share => share.time * 2 > frozen)
     else return "{what_happened} No one cause accounts for most of that."
   "{what_happened} {if main.time == frozen { "All" } else { "Most" }} of that was down to {culprit(main.cause)}."
+}
+
+pub fn headline(reason: Reason) -> Text {
+  match reason {
+    :lost(_) => "The line went down"
+    :too_slow(_) => "The line all but stopped"
+    :asked_late(none) => "The player went silent"
+    :asked_late(_) => "The piece came too late"
+    :too_ambitious(_) => "The player aimed too high"
+    :jumped(jump) => if jump.to < jump.from {
+      "The viewer jumped back"
+    } else {
+      "The viewer jumped ahead"
+    }
+  }
+}
+
+pub fn explanation(analysis: Analysis, freeze: Freeze) -> Text {
+  "{evidence(analysis.session, freeze)} {ending(analysis, freeze)}"
+}
+
+const cannot_tell = "The log can't tell a phone that was offline from a player that was stuck."
+
+fn evidence(session: Session, freeze: Freeze) -> Text {
+  piece = "piece {freeze.piece}"
+  match freeze.reason {
+    :lost(failures) => "{failures.with_noun("request", "requests")} for {piece} failed."
+    :too_slow(download) => {
+      smallest = session.smallest_quality()
+      "The line carried {piece} at {units.speed(download.kbps())}, and even {smallest.name} needs {units.speed(smallest.kbps)}."
+    }
+    :asked_late(none) => "Nothing asked for {piece}. {cannot_tell}"
+    :asked_late(some(first)) if first.requested >= freeze.from =>
+      "Nothing asked for {piece} until it was already needed. {cannot_tell}"
+    :asked_late(some(first)) => {
+      lead = units.duration(freeze.from - first.requested)
+      "The player asked for {piece} {lead} before it was needed, and nothing shows that a smaller version would have come in time."
+    }
+    :too_ambitious(smaller) => {
+      asked = smaller.download
+      spare = freeze.from - smaller.arrival
+      margin = if spare == 0 { "just in time" } else { "with {units.duration(spare)} to spare" }
+      "It asked for {piece} in {asked.quality.name}, and the line carried {units.speed(asked.kbps())}. "
+        + "At that speed, {smaller.quality.name} would have arrived {margin}."
+    }
+    :jumped(jump) => {
+      left = if freeze.position == jump.to {
+        "nothing"
+      } else {
+        "only {units.duration(freeze.position - jump.to)}"
+      }
+
+      "The jump from {units.film_time(jump.from)} to {units.film_time(jump.to)} left {left} in reserve."
+    }
+  }
+}
+
+fn ending(analysis: Analysis, freeze: Freeze) -> Str {
+  if freeze.to == analysis.session.end { return "The viewer left with the picture still frozen." }
+  next = stretch_at(analysis.stretches, freeze.to)
+  if next.last_jump?.at == freeze.to { return "The viewer jumped before it arrived." }
+  if next.screen == :paused {
+    "The viewer paused while waiting."
+  } else {
+    "The film went on once the piece arrived."
+  }
 }

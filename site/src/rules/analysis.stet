@@ -42,3 +42,8 @@ pub fn Analysis.wait_to_start(self) -> Int? {
   first = try blame.first_picture(@stretches)
   @stretches.filter(it => it.to <= first and it.screen == :stalled).sum(it => Int(it.to - it.from))
 }
+
+pub fn Analysis.longest_freeze(self) -> Int? {
+  longest = try @freezes.map(freeze => freeze.duration()).max()
+  @freezes.find_where(freeze => freeze.duration() == longest).map(index => Int(index))
+}

@@ -1,9 +1,11 @@
 import ../charts/clock_lanes { screen_boxes }
+import ../charts/flags { place_flags }
 import ../charts/shapes
 import ../desk
 import ../focus
 import ../rules/blame { Cause }
 import ../units
+import ../wording
 import ./pane { Lane, PaneHeading, Surface, Ticks }
 
 pub view ClockPane() {
@@ -15,6 +17,7 @@ pub view ClockPane() {
     <Ticks span={@span} offset={desk.log.start}>
       view label(tick) { {units.time_of_day(desk.log.start + tick)} }
     </Ticks>
+    <Flags/>
     <Surface axis={:clock} label="The session by clock time">
       <Lane class="bands"><FreezeBands/></Lane>
       <SpeedLane/>
@@ -74,4 +77,23 @@ view ScreenLane() {
     <path class="paused" d={screen_boxes(desk.analysis.stretches, @span, it => it == :paused)}/>
     <FreezeBands/>
   </Lane>
+}
+
+view Flags() {
+  live flags =
+    place_flags(desk.analysis.freezes, focus.clock_span, focus.chosen, 22.0 / F64(pane.pane_width))
+
+  <div class="flags">
+    for flag in @flags {
+      <button
+        class="cause-{flag.cause.name}"
+        style.left="{flag.fraction * 100.0}%"
+        aria-label="Freeze {flag.index + 1}: {wording.cause_name(flag.cause)}"
+        aria-pressed={flag.index == focus.chosen}
+        on.click={focus.choose(flag.index)}
+      >
+        "{flag.index + 1}"
+      </button>
+    }
+  </div>
 }

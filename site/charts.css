@@ -86,3 +86,7 @@
 }
 
 .flags [aria-pressed="true"] { box-shadow: 0 0 0 2px var(--panel), 0 0 0 3.5px var(--foreground) }
+
+.lane.cursor { position: absolute; inset: 0 }
+.cursor-line { fill: none; stroke: var(--foreground); stroke-width: 1.25 }
+.lane .in-reserve { fill: var(--waiting); opacity: 0.3 }

@@ -7,6 +7,7 @@ import ./views/data_card { DataCard }
 import ./views/film_pane { FilmPane, Legend, RibbonLane }
 import ./views/freeze_card { FreezeCard }
 import ./views/log_editor { LogEditor }
+import ./views/phone { Phone }
 import ./views/summary { Summary }
 import ./views/top_bar { TopBar }
 
@@ -18,7 +19,7 @@ view Page() {
         <Summary/>
         <div class="pair">
           <div class="panel panes"><ClockPane/><RibbonLane/><FilmPane/><Legend/></div>
-          <div class="beside"><FreezeCard/></div>
+          <div class="beside"><Phone/><FreezeCard/></div>
         </div>
         <DataCard/>
       </main>

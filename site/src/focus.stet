@@ -2,6 +2,8 @@
 import ./charts/linking
 import ./charts/span { Span }
 import ./desk
+import ./moment
+import ./rules/session { Ms }
 
 pub type Axis = clock | film
 
@@ -33,6 +35,7 @@ pub live chosen: Int? = if @picked is none { desk.analysis.longest_freeze() } el
 pub fn start_over() {
   @zoom = none
   @picked = none
+  moment.release()
 }
 
 pub fn show_all() { @zoom = none }
@@ -54,7 +57,10 @@ pub fn zoom_by(axis: Axis, scale: F64) {
   if scale == 0.0 { show_all() } else { move_axis(axis, 0.5, 0.5, scale) }
 }
 
-pub fn choose(index: Int) { @picked = index }
+pub fn choose(index: Int) {
+  @picked = index
+  moment.release()
+}
 
 // Goes on to a neighboring freeze, and brings it into view.
 pub fn step(by_count: Int) {
@@ -67,4 +73,10 @@ pub fn frame_chosen() {
   freeze = desk.analysis.freezes[@chosen else return]
   span = @whole_clock.fit(freeze.from - 35_000, freeze.to + 10_000)
   @zoom = if span == @whole_clock { none } else { (:clock, span) }
+}
+
+// Keeps the cursor in view as it moves, and explains any freeze that it comes to.
+pub fn follow(clock: Ms) {
+  if desk.analysis.freeze_at(clock) is some(index) { @picked = index }
+  if not @clock_span.has(clock) { move_axis(:clock, @clock_span.fraction(clock), 0.1, 1.0) }
 }

@@ -128,3 +128,66 @@ test "zooming either pane moves the other" {
   tab.click(css(".film-pane [aria-label='Zoom in']"))
   expect ranges(tab) == ["20:00:20 to 20:00:22", "0:09 to 0:27"]
 }
+
+fn phone(tab: BrowserTab) -> List<Text> { tab.texts(css(".overlay span, .time, .readings dd")) }
+
+test "the phone and both cursors follow the pointer, and go back when it leaves" {
+  tab = open_with(ticket)
+  tab.hover(css("h1"))
+  frozen: List<Text> = ["Frozen", "0:08 / 0:40", "20:00:16", "0 s", "1.1 MB", "0 B", "0 B"]
+  expect phone(tab) == frozen
+  point(tab, "clock", 0.92)
+  expect phone(tab) == ["Paused", "0:30 / 0:40", "20:00:27", "6.0 s", "1.2 MB", "155 kB", "150 kB"]
+  expect path(tab, ".clock-surface .cursor-line").starts_with("M9")
+  expect path(tab, ".film-surface .cursor-line") == "M833.3 0.0V100"
+  expect edges(tab, ".in-reserve", 36.0) == ["30-36"]
+  tab.hover(css("h1"))
+  expect phone(tab) == frozen
+}
+
+test "a click on the film pins the moment when that position played" {
+  tab = open_with(ticket)
+  point(tab, "film", 6.5 / 36.0)
+  tab.pointer_down()
+  tab.pointer_up()
+  tab.hover(css("h1"))
+  expect phone(tab)[..3] == ["Playing in 720p", "0:06 / 0:40", "20:00:11"]
+}
+
+test "a replay runs at its pace, explains the freezes it meets, and stops at the end" {
+  tab = open_with(ticket)
+  tab.click("Replay")
+  expect phone(tab)[0] == "Starting"
+  wait(670ms)
+  expect phone(tab)[..3] == ["Frozen", "0:04 / 0:40", "20:00:06"]
+  expect tab.texts(css(".count")) == ["1 of 3"]
+  wait(3s)
+  expect phone(tab)[2] == "20:00:30"
+  tab.type("Replay speed", "1×")
+  tab.click("Replay")
+  wait(2500ms)
+  tab.click("Stop the replay")
+  wait(2s)
+  expect phone(tab)[2] == "20:00:02"
+}
+
+test "the slider moves the moment, and a zoomed pane keeps it in view" {
+  tab = open_with(ticket)
+  tab.click(css(".clock-pane [aria-label='Zoom in']"))
+  tab.type("Moment", "29")
+  expect phone(tab)[..3] == ["Playing in 240p", "0:30 / 0:40", "20:00:29"]
+  expect ranges(tab)[0] == "20:00:15 to 20:00:30"
+}
+
+test "opening a shorter session during a replay stops it, and brings the cursor back" {
+  tab = open_with(ticket)
+  tab.type("Moment", "29")
+  tab.type("Replay speed", "1×")
+  tab.click("Replay")
+  tab.click("Paste or edit")
+  tab.type("Log", "film,Blank,1:00,4\nquality,240p,200\nstart,0\nend,8")
+  tab.click("Rebuild the session")
+  tab.hover(css("h1"))
+  wait(1s)
+  expect phone(tab)[..3] == ["Starting", "0:00 / 1:00", "00:00:04"] and tab.is_visible("Replay")
+}

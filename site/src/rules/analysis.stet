@@ -47,3 +47,9 @@ pub fn Analysis.longest_freeze(self) -> Int? {
   longest = try @freezes.map(freeze => freeze.duration()).max()
   @freezes.find_where(freeze => freeze.duration() == longest).map(index => Int(index))
 }
+
+// The session's very end belongs to the freeze that it cut short.
+pub fn Analysis.freeze_at(self, clock: Ms) -> Int? {
+  instant = min(clock, @session.end - 1)
+  @freezes.find_where(freeze => freeze.from <= instant < freeze.to).map(index => Int(index))
+}

@@ -3,10 +3,11 @@ import ../charts/flags { place_flags }
 import ../charts/shapes
 import ../desk
 import ../focus
+import ../moment
 import ../rules/blame { Cause }
 import ../units
 import ../wording
-import ./pane { Lane, PaneHeading, Surface, Ticks }
+import ./pane { CursorLine, Lane, PaneHeading, Surface, Ticks }
 
 pub view ClockPane() {
   live span = focus.clock_span
@@ -23,6 +24,7 @@ pub view ClockPane() {
       <SpeedLane/>
       <ReserveLane/>
       <ScreenLane/>
+      <Lane class="cursor"><CursorLine span={@span} value={moment.clock}/></Lane>
     </Surface>
   </section>
 }

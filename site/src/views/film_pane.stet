@@ -1,10 +1,12 @@
 import ../charts/film_lane { cells }
 import ../charts/ribbon { Ribbon }
+import ../charts/shapes
 import ../desk
 import ../focus
+import ../moment
 import ../rules/blame { Cause }
 import ../units
-import ./pane { Lane, PaneHeading, Surface, Ticks }
+import ./pane { CursorLine, Lane, PaneHeading, Surface, Ticks }
 
 pub view FilmPane() {
   live span = focus.film_span
@@ -31,6 +33,10 @@ pub view FilmPane() {
           d={cells(desk.analysis.accounts, @qualities, @span, it => it.is_discarded())}
         />
       </Lane>
+      <Lane class="cursor">
+        <path class="in-reserve" d={shapes.box(@span, moment.position, moment.position + moment.reserve)}/>
+        <CursorLine span={@span} value={moment.position}/>
+      </Lane>
     </Surface>
     <Ticks span={@span}>
       view label(tick) { {units.film_time(tick)} }
@@ -49,6 +55,7 @@ pub view RibbonLane() {
     for cause in Cause.all {
       <path class="toned cause-{cause.name}" d={@ribbon.freezes(desk.analysis.freezes, cause)}/>
     }
+    if focus.clock_span.has(moment.clock) { <path class="cursor-line" d={@ribbon.thread(moment.clock, moment.position)}/> }
   </Lane>
 }
 

@@ -4,6 +4,7 @@ import extra/zoomable/buttons { Buttons }
 import ../charts/shapes { Guide }
 import ../charts/span { Span }
 import ../focus { Axis }
+import ../moment
 
 var window_width = Window.size().0
 
@@ -41,9 +42,18 @@ pub view Surface(axis: Axis, label: Str, children: view()) {
     focus.move_axis(axis, (motion.x - motion.dx) / width, motion.x / width, motion.scale)
   }
 
+  fn move(event: PointerEvent) {
+    if @pointers.move(event) is some(motion) {
+      follow(motion, event.width)
+    } else if not event.touch {
+      moment.hover(axis, event.x / event.width)
+    }
+  }
+
   fn lift(event: PointerEvent) {
     if not @pointers.lift(event) { return }
     fraction = event.x / event.width
+    moment.pin(axis, fraction)
     if @taps.is_double(event) { focus.move_axis(axis, fraction, fraction, 3.0) }
   }
 
@@ -69,7 +79,8 @@ pub view Surface(axis: Axis, label: Str, children: view()) {
     aria-label={label}
     tabindex="0"
     on.pointerdown={if event.button == 0 { @pointers.press(event) }}
-    on.pointermove={if @pointers.move(event) is some(motion) { follow(motion, event.width) }}
+    on.pointermove={move(event)}
+    on.pointerleave={moment.stop_hovering()}
     on.pointerup={lift(event)}
     on.pointercancel={@pointers.cancel(event)}
     on.wheel={turn_wheel(event)}
@@ -102,4 +113,8 @@ pub view Ticks(span: Span, offset: Int = 0, label: view(Int)) {
       </span>
     }
   </div>
+}
+
+pub view CursorLine(span: Span, value: Int) {
+  <path class="cursor-line" d="M{shapes.point(shapes.x_of(span, value), 0.0)}V100"/>
 }

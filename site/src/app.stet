@@ -9,6 +9,7 @@ import ./views/freeze_card { FreezeCard }
 import ./views/log_editor { LogEditor }
 import ./views/phone { Phone }
 import ./views/summary { Summary }
+import ./views/tables { Tables }
 import ./views/top_bar { TopBar }
 
 view Page() {
@@ -18,10 +19,10 @@ view Page() {
       <main>
         <Summary/>
         <div class="pair">
-          <div class="panel panes"><ClockPane/><RibbonLane/><FilmPane/><Legend/></div>
+          <div id="panes" class="panel panes"><ClockPane/><RibbonLane/><FilmPane/><Legend/></div>
           <div class="beside"><Phone/><FreezeCard/></div>
         </div>
-        <DataCard/>
+        <div class="pair"><Tables/><DataCard/></div>
       </main>
       if desk.draft is some(draft) { <LogEditor draft={draft}/> }
     </uploads.DropZone>

@@ -15,6 +15,7 @@ pub data Draft { text: Text, problems: List<Problem> = [] }
 
 var source = samples[0].log
 pub var log = read_log(samples[0].log) catch _ { panic("the samples are well formed") }
+pub var times_opened = 0
 pub var draft: Draft? = none
 pub live analysis = analyze(@log.session)
 
@@ -29,6 +30,7 @@ pub fn open_log(text: Str) {
   }
 
   @source = text
+  @times_opened += 1
   @draft = none
   focus.start_over()
 }

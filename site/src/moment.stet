@@ -6,7 +6,11 @@ import ./rules/playback { stretch_at }
 import ./rules/reserve { reserve_at }
 import ./rules/session { Ms }
 
-pub table Pace | times: Int { real | 1; brisk | 10; fast | 60 }
+pub table Pace | times: Int {
+  real         | 1
+  brisk        | 10
+  fast         | 60
+}
 
 var pinned: Ms? = none
 var hovered: Ms? = none
@@ -14,7 +18,8 @@ pub var is_replaying = false
 pub var pace = Pace.brisk
 
 // Until it's moved, the cursor rests in the chosen freeze.
-live resting: Ms = if focus.chosen is some(index) and desk.analysis.freezes.get(index) is some(freeze) {
+live resting: Ms = if focus.chosen is some(index)
+    and desk.analysis.freezes.get(index) is some(freeze) {
   (freeze.from + freeze.to) / 2
 } else {
   desk.analysis.session.end / 2
@@ -42,7 +47,9 @@ pub fn go_to(clock: Int) {
 // A part of the film that was never played has no moment.
 fn clock_under(axis: Axis, fraction: F64) -> Ms? {
   if axis == :clock { return focus.clock_span.value_at(fraction) }
-  Ms.of(try linking.when_played(desk.analysis, focus.film_span.value_at(fraction), focus.clock_span))
+  Ms.of(
+    try linking.when_played(desk.analysis, focus.film_span.value_at(fraction), focus.clock_span)
+  )
 }
 
 pub fn pin(axis: Axis, fraction: F64) {

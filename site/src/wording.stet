@@ -1,6 +1,7 @@
 // The sentences that the page says about a session.
 import ./rules/analysis { Analysis }
 import ./rules/blame { Cause, Freeze, Reason }
+import ./rules/ledger { Account }
 import ./rules/playback { stretch_at }
 import ./rules/session { Session }
 import ./units
@@ -98,4 +99,21 @@ fn ending(analysis: Analysis, freeze: Freeze) -> Str {
   } else {
     "The film went on once the piece arrived."
   }
+}
+
+// One phrase for what became of a download.
+pub fn fate_of(account: Account) -> Str {
+  if account.download.outcome == :failed { return "Failed" }
+  if account.download.outcome == :canceled { return "Canceled" }
+  fates = account.slices.map(slice => slice.fate)
+  if fates.has(:watched) {
+    return if fates.all(fate => fate == :watched) { "Watched" } else { "Partly watched" }
+  }
+
+  if fates.has(:waiting) {
+    return if fates.has(:skipped) { "Partly waiting" } else { "Still waiting" }
+  }
+
+  if fates.has(:replaced) { return "Fetched again" }
+  if fates.has(:skipped) { "Lost to a jump" } else { "Came after the end" }
 }

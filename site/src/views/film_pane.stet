@@ -34,7 +34,10 @@ pub view FilmPane() {
         />
       </Lane>
       <Lane class="cursor">
-        <path class="in-reserve" d={shapes.box(@span, moment.position, moment.position + moment.reserve)}/>
+        <path
+          class="in-reserve"
+          d={shapes.box(@span, moment.position, moment.position + moment.reserve)}
+        />
         <CursorLine span={@span} value={moment.position}/>
       </Lane>
     </Surface>
@@ -55,7 +58,9 @@ pub view RibbonLane() {
     for cause in Cause.all {
       <path class="toned cause-{cause.name}" d={@ribbon.freezes(desk.analysis.freezes, cause)}/>
     }
-    if focus.clock_span.has(moment.clock) { <path class="cursor-line" d={@ribbon.thread(moment.clock, moment.position)}/> }
+    if focus.clock_span.has(moment.clock) {
+      <path class="cursor-line" d={@ribbon.thread(moment.clock, moment.position)}/>
+    }
   </Lane>
 }
 

@@ -29,6 +29,7 @@ view Screen() {
     :stalled => if moment.freeze is none { "Starting" } else { "Frozen" }
     :over => "The end"
   }
+
   live blur = if @screen is :playing(download) { blur_for(download.quality.kbps) } else { 0.0 }
 
   <div class="glass">
@@ -41,7 +42,9 @@ view Screen() {
     }
     <p class="overlay">
       <span>{@state}</span>
-      <span>"{units.film_time(moment.position)} / {units.film_time(desk.analysis.session.film.length)}"</span>
+      <span>
+        "{units.film_time(moment.position)} / {units.film_time(desk.analysis.session.film.length)}"
+      </span>
     </p>
   </div>
 }
@@ -55,7 +58,11 @@ view Controls() {
   live second: Int = if moment.clock == @end { @end.ceil_div(1000) } else { moment.clock / 1000 }
 
   <div class="controls">
-    <button class="icon small" aria-label={if moment.is_replaying { "Stop the replay" } else { "Replay" }} on.click={moment.toggle_replay()}>
+    <button
+      class="icon small"
+      aria-label={if moment.is_replaying { "Stop the replay" } else { "Replay" }}
+      on.click={moment.toggle_replay()}
+    >
       <Icon name={if moment.is_replaying { icons.pause } else { icons.play }}/>
     </button>
     <input

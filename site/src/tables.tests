@@ -1,0 +1,54 @@
+import test_tabs { BrowserTab, css, open_tab }
+import ./ticket { open_with, ticket }
+
+with test_tabs
+
+fn rows(tab: BrowserTab, columns: Int) -> List<Text> {
+  tab.texts(css(".tables tbody td")).chunks(columns).map(cells => cells.join(" | "))
+}
+
+test "every freeze is listed, and sorting doesn't change which one a row shows" {
+  tab = open_with(ticket)
+  expect rows(tab, 6) == [
+    "Show 1 | 20:00:05 | 0:04 | 4.0 s | Quality too high | The player aimed too high",
+    "Show 2 | 20:00:13 | 0:08 | 7.0 s | Outage | The line went down",
+    "Show 3 | 20:00:22 | 0:28 | 2.0 s | Jump | The viewer jumped ahead",
+  ]
+  tab.click("Lasted")
+  expect rows(tab, 6).map(row => row.first_bytes(6).trim()).join(", ") == "Show 3, Show 1, Show 2"
+  tab.click("Show freeze 3")
+  expect tab.texts(css(".count")) == ["3 of 3"]
+}
+
+test "every download is listed with its speed and its fate" {
+  tab = open_with(ticket)
+  tab.click("Downloads (7)")
+  expect rows(tab, 7) == [
+    "20:00:00.000 | 0 | 240p | 800 kbit/s | 100,000 | 0 | Watched",
+    "20:00:01.000 | 1 | 720p | 1.0 Mbit/s | 1,000,000 | 0 | Watched",
+    "20:00:09.000 | 2 | 240p | 4 kbit/s | 5,000 | 5,000 | Failed",
+    "20:00:19.000 | 2 | 240p | 800 kbit/s | 100,000 | 50,000 | Partly watched",
+    "20:00:20.000 | 3 | 240p | 800 kbit/s | 100,000 | 100,000 | Lost to a jump",
+    "20:00:22.000 | 7 | 240p | 400 kbit/s | 100,000 | 25,000 | Partly watched",
+    "20:00:24.000 | 8 | 240p | 800 kbit/s | 100,000 | 100,000 | Still waiting",
+  ]
+}
+
+test "a session with no freezes says so" {
+  tab = open_tab("/")
+  tab.click("Samples")
+  tab.click("Nothing wrong")
+  expect tab.is_visible("Freezes (0)") and tab.is_visible("This session has no freezes.")
+}
+
+test "a filter narrows the downloads, and is cleared by the next session" {
+  tab = open_with(ticket)
+  tab.click("Downloads (7)")
+  tab.click(css(".tables .row button", text: "Fate"))
+  tab.click(css("label", showing: "Failed"))
+  tab.press("escape")
+  expect rows(tab, 7) == ["20:00:09.000 | 2 | 240p | 4 kbit/s | 5,000 | 5,000 | Failed"]
+  tab.click("Paste or edit")
+  tab.click("Rebuild the session")
+  expect rows(tab, 7).size == 7
+}

@@ -1,4 +1,5 @@
 import uploads
+import widgets/shortcuts
 import widgets/toasts
 import widgets/tooltips
 import ./desk
@@ -6,6 +7,7 @@ import ./views/clock_pane { ClockPane }
 import ./views/data_card { DataCard }
 import ./views/film_pane { FilmPane, Legend, RibbonLane }
 import ./views/freeze_card { FreezeCard }
+import ./views/help
 import ./views/log_editor { LogEditor }
 import ./views/phone { Phone }
 import ./views/summary { Summary }
@@ -13,7 +15,9 @@ import ./views/tables { Tables }
 import ./views/top_bar { TopBar }
 
 view Page() {
-  <div>
+  var listener = shortcuts.Listener()
+
+  <div on.keydown={if @listener.press(event, help.commands) is some(id) { help.run_shortcut(id) }}>
     <uploads.DropZone class="page" on.files={desk.open_files(value)}>
       <TopBar/>
       <main>

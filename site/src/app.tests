@@ -88,3 +88,38 @@ test "a file that's binary or huge is refused" {
   tab.drop_files(css(".page"), ["huge.csv"])
   expect tab.is_visible("That file is over 1.5 MB, which is too large for one session.")
 }
+
+test "the findings are copied as text for the ticket" {
+  tab = open_with(ticket)
+  tab.click("Copy findings")
+  expect tab.copied() == """
+    Eko Bridge, 20:00:00 to 20:00:30
+    It froze 3 times, for 13.0 s in all. Most of that was down to the connection.
+
+    1. Quality too high: 4.0 s from 20:00:05, at 0:04 in the film. The player asked for piece 1 in 720p, and the line carried 1.0 Mbit/s. At that speed, 240p would have arrived with 3.2 s to spare. The film went on once the piece arrived.
+    2. Outage: 7.0 s from 20:00:13, at 0:08 in the film. 1 request for piece 2 failed. The film went on once the piece arrived.
+    3. Jump: 2.0 s from 20:00:22, at 0:28 in the film. The jump from 0:10 to 0:28 left nothing in reserve. The film went on once the piece arrived.
+
+    Of 1.5 MB downloaded, 1.2 MB was watched, 155 kB was discarded and 125 kB was still waiting.
+    What was never watched cost ₦0.14, at ₦500 per GB.
+    """
+}
+
+test "the keys in the help do what it says, except in a field" {
+  tab = open_tab("/")
+  tab.click("How it works")
+  expect tab.has_text(role(:dialog), "Zoom to the freeze")
+  tab.click("Close")
+  tab.press("n")
+  expect tab.texts(css(".count")) == ["7 of 7"]
+  tab.press("p")
+  tab.press_in("Naira per GB", "p")
+  expect tab.texts(css(".count")) == ["6 of 7"]
+  tab.focus("Replay")
+  tab.press("z")
+  expect tab.texts(css(".range"))[0] == "18:44:37 to 18:45:44"
+  tab.press("a")
+  expect tab.texts(css(".range"))[0] == "18:42:10 to 18:48:10"
+  tab.press("r")
+  expect tab.is_visible("Stop the replay")
+}

@@ -37,7 +37,7 @@ test "a quality that's blamed is shown against the version that would have come 
   tab = open_with(ticket)
   tab.click("Freeze 1: Quality too high")
   expect card(tab)[4]
-    == "It asked for piece 1 in 720p, and the line carried 1.0 Mbit/s. At that speed, 240p would have arrived with 3.2 s to spare. The film went on once the piece arrived."
+    == "The player asked for piece 1 in 720p, and the line carried 1.0 Mbit/s. At that speed, 240p would have arrived with 3.2 s to spare. The film went on once the piece arrived."
   expect race(tab) == ["720p", "4.0 s late", "If 240p", "3.2 s early"]
 
   // The race runs from 1 s to 9 s. The freeze begins at 5 s, and 240p would have come at 1.8 s.

@@ -75,7 +75,7 @@ fn evidence(session: Session, freeze: Freeze) -> Text {
       asked = smaller.download
       spare = freeze.from - smaller.arrival
       margin = if spare == 0 { "just in time" } else { "with {units.duration(spare)} to spare" }
-      "It asked for {piece} in {asked.quality.name}, and the line carried {units.speed(asked.kbps())}. "
+      "The player asked for {piece} in {asked.quality.name}, and the line carried {units.speed(asked.kbps())}. "
         + "At that speed, {smaller.quality.name} would have arrived {margin}."
     }
     :jumped(jump) => {
@@ -116,4 +116,14 @@ pub fn fate_of(account: Account) -> Str {
 
   if fates.has(:replaced) { return "Fetched again" }
   if fates.has(:skipped) { "Lost to a jump" } else { "Came after the end" }
+}
+
+pub fn when(freeze: Freeze, start: Int) -> Text {
+  "{units.duration(freeze.duration())} from {units.time_of_day(start + freeze.from)}, at {units.film_time(freeze.position)} in the film"
+}
+
+pub table advice(cause: Cause) -> Str {
+  :outage  => "Suggest downloading the film first, where the signal is good."
+  :quality => "Suggest a lower quality setting, and tell the player team that it stepped down too late."
+  :jump    => "A short wait after a jump is normal, since that part has yet to be fetched."
 }

@@ -21,3 +21,5 @@ i { position: absolute; min-width: 2px }
 .runner-too_late .run { border: 1px dashed var(--muted-foreground); background: none }
 .runner-in_time .run { background: var(--watched) }
 .runner-in_time .result { color: var(--primary-text); font-weight: 650 }
+
+.advice { padding-top: 0.5rem; border-top: 1px solid var(--border); font-size: 0.8rem }

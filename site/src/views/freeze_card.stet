@@ -3,7 +3,6 @@ import ../charts/race { race_for }
 import ../desk
 import ../focus
 import ../rules/blame { Freeze }
-import ../units
 import ../wording
 
 pub view FreezeCard() {
@@ -61,11 +60,12 @@ view Verdict(index: Int, freeze: Freeze) {
     <div aria-live="polite">
       <h3>{wording.headline(freeze.reason)}</h3>
       <p class="when muted">
-        "{units.duration(freeze.duration())} from {units.time_of_day(desk.log.start + freeze.from)}, at {units.film_time(freeze.position)} in the film"
+        {wording.when(freeze, desk.log.start)}
       </p>
     </div>
     <p class="explanation">{wording.explanation(desk.analysis, freeze)}</p>
     if not freeze.attempts.is_empty() { <RaceChart freeze={freeze}/> }
+    <p class="advice muted">{wording.advice(@cause)}</p>
   </div>
 }
 

@@ -1,0 +1,46 @@
+import widgets/dialog
+import widgets/shortcuts { Command }
+import ../focus
+import ../moment
+
+pub type Shortcut = next | previous | frame | show_all | replay
+
+pub const commands: List<Command<Shortcut>> = [
+  Command { id: Shortcut.next, label: "Next freeze", keys: "n" },
+  Command { id: Shortcut.previous, label: "Previous freeze", keys: "p" },
+  Command { id: Shortcut.frame, label: "Zoom to the freeze", keys: "z" },
+  Command { id: Shortcut.show_all, label: "Show the whole session", keys: "a" },
+  Command { id: Shortcut.replay, label: "Start or stop the replay", keys: "r" },
+]
+
+pub fn run_shortcut(shortcut: Shortcut) {
+  match shortcut {
+    :next => focus.step(1)
+    :previous => focus.step(-1)
+    :frame => focus.frame_chosen()
+    :show_all => focus.show_all()
+    :replay => moment.toggle_replay()
+  }
+}
+
+pub view Help(on.close) {
+  <dialog.Dialog class="help" aria-label="How it works" on.close={on.close()}>
+    <h2>"How it works"</h2>
+    <p>
+      "A film comes in short pieces. The page plays them back as the log says they arrived, and "
+      "the picture freezes whenever the playhead reaches one that hasn't."
+    </p>
+    <dl class="causes">
+      <dt class="keyed cause-quality">"Quality too high"</dt>
+      <dd>"A smaller version of the piece, requested at the same moment and carried at the same speed, would have come in time."</dd>
+      <dt class="keyed cause-jump">"Jump"</dt>
+      <dd>"The viewer jumped to where there was less than one piece to play, and the line was working."</dd>
+      <dt class="keyed cause-outage">"Outage"</dt>
+      <dd>"Requests failed, the line was too slow for even the smallest quality, or nothing was asked for in time."</dd>
+    </dl>
+    <h3>"Keys"</h3>
+    <shortcuts.Sheet commands={commands}/>
+    <p class="muted">"When a pane has the focus, ← and → pan it, and + and − zoom it."</p>
+    <footer><button on.click={on.close()}>"Close"</button></footer>
+  </dialog.Dialog>
+}

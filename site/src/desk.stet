@@ -8,7 +8,7 @@ import ./logs/samples { samples }
 import ./rules/analysis { analyze }
 import ./units
 
-pub type Price = Int where 0 <= it <= 1_000_000, "Enter a price in naira, up to 1,000,000."
+pub type Price = Int where 0 <= it <= 100_000, "Enter a price in whole naira, up to 100,000."
 
 // A log in the editor, with whatever stopped it from opening.
 pub data Draft { text: Text, problems: List<Problem> = [] }

@@ -191,3 +191,20 @@ test "opening a shorter session during a replay stops it, and brings the cursor 
   wait(1s)
   expect phone(tab)[..3] == ["Starting", "0:00 / 1:00", "00:00:04"] and tab.is_visible("Replay")
 }
+
+// A test's wheel never has Ctrl held, so zooming by the wheel can't be tried here.
+test "a double click zooms where it points, and only a sideways wheel pans" {
+  tab = open_with(ticket)
+  surface = css(".clock-surface")
+  tab.scroll_by(surface, 0.0, 10.0)
+  expect ranges(tab)[0] == "20:00:00 to 20:00:30"
+  point(tab, "clock", 0.775)
+  for _ in 0..2 {
+    tab.pointer_down()
+    tab.pointer_up()
+  }
+
+  expect ranges(tab)[0] == "20:00:15 to 20:00:25"
+  tab.scroll_by(surface, tab.bounding_box(surface).width * 0.2, 0.0)
+  expect ranges(tab)[0] == "20:00:17 to 20:00:27"
+}

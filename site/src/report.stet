@@ -9,7 +9,9 @@ pub fn report(log: SessionLog, analysis: Analysis, naira_per_gb: Int) -> Text {
   var lines: List<Text> = [heading, wording.verdict(analysis), ""]
   for index, freeze in analysis.freezes {
     cause = wording.cause_name(freeze.reason.cause())
-    lines.push("{index + 1}. {cause}: {wording.when(freeze, log.start)}. {wording.explanation(analysis, freeze)}")
+    lines.push(
+      "{index + 1}. {cause}: {wording.when(freeze, log.start)}. {wording.explanation(analysis, freeze)}"
+    )
   }
 
   if not analysis.freezes.is_empty() { lines.push("") }
@@ -18,6 +20,8 @@ pub fn report(log: SessionLog, analysis: Analysis, naira_per_gb: Int) -> Text {
     "Of {units.size(ledger.total())} downloaded, {units.size(ledger.watched)} was watched, "
       + "{units.size(ledger.discarded())} was discarded and {units.size(ledger.waiting)} was still waiting."
   )
-  lines.push("What was never watched cost {units.naira(ledger.unwatched(), naira_per_gb)}, at ₦{naira_per_gb.with_commas()} per GB.")
+  lines.push(
+    "What was never watched cost {units.naira(ledger.unwatched(), naira_per_gb)}, at ₦{naira_per_gb.with_commas()} per GB."
+  )
   lines.join("\n")
 }

@@ -35,11 +35,19 @@ fn Ribbon.band(self, from: Int, to: Int, position: Int, is_moving: Bool) -> Text
   "{@thread(left, first)}H{foot.to_fixed(1)}{curve(foot, x_of(@clock, right), 0.0)}Z"
 }
 
+// Stretches that run on from each other share a band, which keeps a long session quick to draw.
 pub fn Ribbon.bands(self, stretches: [Stretch], is_wanted: fn(Screen) -> Bool) -> Text {
-  stretches
-    .filter(it => is_wanted(it.screen))
-    .map(it => @band(it.from, it.to, it.position, it.screen is :playing(_)))
-    .join("")
+  var runs = List<Stretch>()
+  for stretch in stretches {
+    if not is_wanted(stretch.screen) { continue }
+    if runs.last() is some(run) and run.to == stretch.from and run.position_at(run.to) == stretch.position {
+      runs[runs.size - 1].to = stretch.to
+    } else {
+      runs.push(stretch)
+    }
+  }
+
+  runs.map(run => @band(run.from, run.to, run.position, run.screen is :playing(_))).join("")
 }
 
 pub fn Ribbon.freezes(self, freezes: [Freeze], cause: Cause) -> Text {

@@ -1,0 +1,61 @@
+import ./charts/clock_lanes
+import ./charts/film_lane
+import ./charts/linking
+import ./charts/race { race_for }
+import ./logs/reader { read_log }
+import ./rules/analysis { analyze }
+import ./rules/fixtures { Tiny }
+
+// Runs all that the page says and draws, to find a session that makes it panic.
+fn present(log: SessionLog) -> Text {
+  analysis = analyze(log.session)
+  clock = linking.whole_clock(analysis)
+  film = linking.whole_film(analysis)
+  expect linking.clock_for(analysis, film) == clock
+  ceiling = clock_lanes.reserve_ceiling(analysis.levels)
+  drawn = clock_lanes.reserve_area(analysis.levels, ceiling, clock)
+    + clock_lanes.speed_bars(log.session.downloads(), clock_lanes.speed_scale(log.session), clock)
+    + film_lane.cells(analysis.accounts, log.session.qualities, film, _ => true)
+  expect not drawn.lower_ascii().contains("n")  // That would be NaN or an infinity.
+
+  for freeze in analysis.freezes {
+    would_be_in_time = race_for(log.session, freeze).runners.any(it => it.kind == :in_time)
+    expect would_be_in_time == (freeze.reason.cause() == :quality)
+  }
+
+  report(log, analysis, 100_000)
+}
+
+test "any session can be told and drawn, and a race is won only where quality is blamed" (
+  tiny: Tiny,
+) {
+  _ = present(SessionLog { title: "Tiny", note: "", start: 0, session: tiny.session() })
+}
+
+test "the largest numbers that a log allows don't overflow" {
+  text = present(read_log("""
+    film,Vast,12:00:00,6:00:00
+    quality,least,1
+    quality,most,1000000
+    start,23:00:00
+    download,23:00:00,23:00:00,0,most,1000000000
+    download,23:00:00,11:00:00,1,most,1000000000
+    end,11:00:00
+    """))
+  expect text.contains("It froze once, for 6 h 0 min.")
+}
+
+test "a film that an outage kept from starting is said never to have started" {
+  text =
+    present(read_log("film,F,60,4\nquality,240p,200\nstart,0\nend,9\ndownload,0,8,0,240p,0,failed"))
+  expect text.lines()[1]
+    == "The film never started, in 9.0 s of waiting. All of that was down to the connection."
+}
+
+test "causes that tie aren't called the main one" {
+  text = present(
+    read_log("film,F,60,4\nquality,240p,200\nstart,0\nend,9\ndownload,0,1,0,240p,9\njump,7,30")
+  )
+  expect text.lines()[1]
+    == "It froze 2 times, for 4.0 s in all. No one cause accounts for most of that."
+}

@@ -26,7 +26,8 @@ pub fn verdict(analysis: Analysis) -> Text {
   frozen = analysis.frozen_time()
   what_happened = match analysis.freezes.size {
     0 => return "The film never froze."
-    _ if analysis.wait_to_start() is none => "The film never started, in {units.duration(frozen)} of waiting."
+    _ if analysis.wait_to_start() is none =>
+      "The film never started, in {units.duration(frozen)} of waiting."
     1 => "It froze once, for {units.duration(frozen)}."
     else => "It froze {analysis.freezes.size} times, for {units.duration(frozen)} in all."
   }

@@ -40,7 +40,9 @@ pub fn Ribbon.bands(self, stretches: [Stretch], is_wanted: fn(Screen) -> Bool) -
   var runs = List<Stretch>()
   for stretch in stretches {
     if not is_wanted(stretch.screen) { continue }
-    if runs.last() is some(run) and run.to == stretch.from and run.position_at(run.to) == stretch.position {
+    if runs.last() is some(run)
+        and run.to == stretch.from
+        and run.position_at(run.to) == stretch.position {
       runs[runs.size - 1].to = stretch.to
     } else {
       runs.push(stretch)

@@ -64,6 +64,13 @@ spec fn jumped_there(session: Session, clock: Int, position: Int) -> Bool {
   }
 }
 
+spec fn is_emptied_by_jump(session: Session, emptied_at: Int, clock: Int) -> Bool {
+  emptied_at == 0
+    or (any press in session.presses {
+      press.control is :jump(_) and press.at == emptied_at and emptied_at <= clock
+    })
+}
+
 spec fn position_after(stretches: [Stretch]) -> Int {
   last = stretches.last() else return 0
   last.position_at(last.to)
@@ -72,6 +79,11 @@ spec fn position_after(stretches: [Stretch]) -> Int {
 pub fn replay(session: Session) -> List<Stretch> {
   claim every stretch in result { plays_only_what_arrived(session, stretch) }
   claim every stretch in result { stalls_only_without_piece(session, stretch) }
+
+  // Only a jump ever empties the player.
+  claim every stretch in result {
+    is_emptied_by_jump(session, stretch.emptied_at, stretch.from)
+  }
 
   // The stretches cover the session, with no gap or overlap.
   claim result.size > 0 and result[0].from == 0 and result[result.size - 1].to == session.end
@@ -123,6 +135,7 @@ fn Player.obey(edit self, session: Session, pressed: Int) {
 fn Player.next_stretch(self, session: Session, limit: Ms) -> Stretch {
   proved require @clock < limit
   claim result.from == @clock and result.to <= limit and result.position == @position
+  claim result.emptied_at == @emptied_at
   claim plays_only_what_arrived(session, result) and stalls_only_without_piece(session, result)
 
   if @position >= session.film.length { return @showing(:over, limit) }

@@ -83,8 +83,12 @@ view ScreenLane() {
 
 view Flags() {
   live flag_width = max(22, 12 + 7 * "{desk.analysis.freezes.size}".size)
-  live flags =
-    place_flags(desk.analysis.freezes, focus.clock_span, focus.chosen, F64(@flag_width) / F64(pane.pane_width))
+  live flags = place_flags(
+    desk.analysis.freezes,
+    focus.clock_span,
+    focus.chosen,
+    F64(@flag_width) / F64(pane.pane_width),
+  )
 
   <div class="flags">
     for flag in @flags {

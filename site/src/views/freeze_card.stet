@@ -59,9 +59,7 @@ view Verdict(index: Int, freeze: Freeze) {
     </header>
     <div aria-live="polite">
       <h3>{wording.headline(freeze.reason)}</h3>
-      <p class="when muted">
-        {wording.when(freeze, desk.log.start)}
-      </p>
+      <p class="when muted">{wording.when(freeze, desk.log.start)}</p>
     </div>
     <p class="explanation">{wording.explanation(desk.analysis, freeze)}</p>
     if not freeze.attempts.is_empty() { <RaceChart freeze={freeze}/> }

@@ -32,11 +32,17 @@ pub view Help(on.close) {
     </p>
     <dl class="causes">
       <dt class="keyed cause-quality">"Quality too high"</dt>
-      <dd>"A smaller version of the piece, requested at the same moment and carried at the same speed, would have come in time."</dd>
+      <dd>
+        "A smaller version of the piece, requested at the same moment and carried at the same speed, would have come in time."
+      </dd>
       <dt class="keyed cause-jump">"Jump"</dt>
-      <dd>"The viewer jumped to where there was less than one piece to play, and the line was working."</dd>
+      <dd>
+        "The viewer jumped to where there was less than one piece to play, and the line was working."
+      </dd>
       <dt class="keyed cause-outage">"Outage"</dt>
-      <dd>"Requests failed, the line was too slow for even the smallest quality, or nothing was asked for in time."</dd>
+      <dd>
+        "Requests failed, the line was too slow for even the smallest quality, or nothing was asked for in time."
+      </dd>
     </dl>
     <h3>"Keys"</h3>
     <shortcuts.Sheet commands={commands}/>

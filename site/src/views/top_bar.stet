@@ -29,9 +29,15 @@ pub view TopBar() {
           <menus.MenuItem on.click={desk.open_log(sample.log)}>{sample.name}</menus.MenuItem>
         }
       </menus.Menu>
-      <button class="ghost" on.click={@shows_help = true}><Icon name={icons.info}/><span>"How it works"</span></button>
-      <button class="ghost" on.click={copy_report()}><Icon name={icons.clipboard_copy}/><span>"Copy findings"</span></button>
-      <button class="ghost" on.click={desk.open_editor()}><Icon name={icons.pencil}/><span>"Paste or edit"</span></button>
+      <button class="ghost" on.click={@shows_help = true}>
+        <Icon name={icons.info}/><span>"How it works"</span>
+      </button>
+      <button class="ghost" on.click={copy_report()}>
+        <Icon name={icons.clipboard_copy}/><span>"Copy findings"</span>
+      </button>
+      <button class="ghost" on.click={desk.open_editor()}>
+        <Icon name={icons.pencil}/><span>"Paste or edit"</span>
+      </button>
       <uploads.FileButton class="primary" multiple={false} on.files={desk.open_files(value)}>
         <Icon name={icons.folder_open}/>"Open a log"
       </uploads.FileButton>

@@ -11,6 +11,7 @@
 /* The margin makes room for the lanes' labels. */
 .ticks, .surface { margin-left: 2.3rem }
 
+.clock-pane .ticks { margin-top: 0.25rem }
 .ticks { position: relative; height: 1.2rem; overflow: hidden; color: var(--muted-foreground); font-size: 0.72rem }
 .ticks span { position: absolute; height: 100%; padding-inline: 0.25rem; border-left: 1px solid var(--input) }
 .ticks span.last { width: 1px; padding: 0; overflow: hidden }
@@ -90,3 +91,10 @@
 .lane.cursor { position: absolute; inset: 0 }
 .cursor-line { fill: none; stroke: var(--foreground); stroke-width: 1.25 }
 .lane .in-reserve { fill: var(--waiting); opacity: 0.3 }
+
+@media (width < 30rem) {
+  .panel.panes { padding-inline: 0.6rem }
+  .pane-heading h2 { font-size: 0.95rem }
+  .pane-heading .range { font-size: 0.7rem }
+  .caption { gap: 0 0.5rem; font-size: 0.68rem }
+}

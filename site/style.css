@@ -58,3 +58,9 @@ h2 { font-size: 1.15rem }
 }
 
 .beside { display: grid; grid-template-columns: minmax(0, 1fr); grid-template-rows: auto 1fr; gap: 1rem }
+
+@media (44rem <= width < 1000px) {
+  .beside { grid-template-columns: repeat(2, minmax(0, 1fr)); grid-template-rows: auto }
+}
+
+.page.dropping { outline: 3px dashed var(--primary); outline-offset: -6px }

@@ -7,7 +7,8 @@ test "the page opens on a sample, and offers others" {
   tab = open_tab("/")
   expect tab.texts(css("h1")) == ["The Last Danfo to Obalende"]
   expect tab.texts(css(".verdict"))
-    == ["It froze 7 times, for 41.9 s in all. Most of that was down to the connection."]
+    == ["It froze 8 times, for 38.0 s in all. Most of that was down to the connection."]
+  expect tab.is_visible("Made-up sample") and not open_with(ticket).is_visible("Made-up sample")
   tab.click("Samples")
   tab.click("Nothing wrong")
   expect tab.texts(css(".verdict")) == ["The film never froze."]
@@ -111,13 +112,13 @@ test "the keys in the help do what it says, except in a field" {
   expect tab.has_text(role(:dialog), "Zoom to the freeze")
   tab.click("Close")
   tab.press("n")
-  expect tab.texts(css(".count")) == ["7 of 7"]
+  expect tab.texts(css(".count")) == ["8 of 8"]
   tab.press("p")
   tab.press_in("Naira per GB", "p")
-  expect tab.texts(css(".count")) == ["6 of 7"]
+  expect tab.texts(css(".count")) == ["7 of 8"]
   tab.focus("Replay")
   tab.press("z")
-  expect tab.texts(css(".range"))[0] == "18:44:37 to 18:45:44"
+  expect tab.texts(css(".range"))[0] == "18:44:38 to 18:45:44"
   tab.press("a")
   expect tab.texts(css(".range"))[0] == "18:42:10 to 18:48:10"
   tab.press("r")

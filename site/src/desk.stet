@@ -17,6 +17,7 @@ var source = samples[0].log
 pub var log = read_log(samples[0].log) catch _ { panic("the samples are well formed") }
 pub var times_opened = 0
 pub var draft: Draft? = none
+pub live is_sample = samples.any(sample => sample.log == @source)
 pub live analysis = analyze(@log.session)
 
 live saved_price = storage.slot("naira-per-gb", 500)

@@ -62,15 +62,15 @@ test "each kind of outage, and each way for a freeze to end, has its own words" 
 test "zooming to a freeze frames it, and the frame follows to the next" {
   tab = open_tab("/")
   tab.click("Zoom to this freeze")
-  expect tab.texts(css(".range"))[0] == "18:44:37 to 18:45:44"
-  expect tab.texts(css(".flags button")) == ["6"]
+  expect tab.texts(css(".range"))[0] == "18:44:38 to 18:45:44"
+  expect tab.texts(css(".flags button")) == ["7"]
   tab.click("Next freeze")
-  expect tab.texts(css(".flags [aria-pressed=true]")) == ["7"]
+  expect tab.texts(css(".flags [aria-pressed=true]")) == ["8"]
 }
 
 test "a freeze that was chosen in one session isn't carried into the next" {
   tab = open_tab("/")
-  tab.click("Freeze 7: Jump")
+  tab.click("Freeze 8: Jump")
   tab.click("Samples")
   tab.click("Nothing wrong")
   expect card(tab) == ["No freeze to explain"] and tab.count(css(".flags button")) == 0

@@ -24,13 +24,13 @@ test "every download is listed with its speed and its fate" {
   tab = open_with(ticket)
   tab.click("Downloads (7)")
   expect rows(tab, 7) == [
-    "20:00:00.000 | 0 | 240p | 800 kbit/s | 100,000 | 0 | Watched",
-    "20:00:01.000 | 1 | 720p | 1.0 Mbit/s | 1,000,000 | 0 | Watched",
-    "20:00:09.000 | 2 | 240p | 4 kbit/s | 5,000 | 5,000 | Failed",
-    "20:00:19.000 | 2 | 240p | 800 kbit/s | 100,000 | 50,000 | Partly watched",
-    "20:00:20.000 | 3 | 240p | 800 kbit/s | 100,000 | 100,000 | Lost to a jump",
-    "20:00:22.000 | 7 | 240p | 400 kbit/s | 100,000 | 25,000 | Partly watched",
-    "20:00:24.000 | 8 | 240p | 800 kbit/s | 100,000 | 100,000 | Still waiting",
+    "20:00:00.000 | 0 | 800 kbit/s | 100,000 | 0 | 240p | Watched",
+    "20:00:01.000 | 1 | 1.0 Mbit/s | 1,000,000 | 0 | 720p | Watched",
+    "20:00:09.000 | 2 | 4 kbit/s | 5,000 | 5,000 | 240p | Failed",
+    "20:00:19.000 | 2 | 800 kbit/s | 100,000 | 50,000 | 240p | Partly watched",
+    "20:00:20.000 | 3 | 800 kbit/s | 100,000 | 100,000 | 240p | Lost to a jump",
+    "20:00:22.000 | 7 | 400 kbit/s | 100,000 | 25,000 | 240p | Partly watched",
+    "20:00:24.000 | 8 | 800 kbit/s | 100,000 | 100,000 | 240p | Still waiting",
   ]
 }
 
@@ -47,7 +47,7 @@ test "a filter narrows the downloads, and is cleared by the next session" {
   tab.click(css(".tables .row button", text: "Fate"))
   tab.click(css("label", showing: "Failed"))
   tab.press("escape")
-  expect rows(tab, 7) == ["20:00:09.000 | 2 | 240p | 4 kbit/s | 5,000 | 5,000 | Failed"]
+  expect rows(tab, 7) == ["20:00:09.000 | 2 | 4 kbit/s | 5,000 | 5,000 | 240p | Failed"]
   tab.click("Paste or edit")
   tab.click("Rebuild the session")
   expect rows(tab, 7).size == 7

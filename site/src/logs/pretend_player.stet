@@ -4,7 +4,7 @@ import random
 import ../rules/session { Press, Quality }
 import ../units
 
-const tick = 50
+const tick = 100
 const piece_length = 4000
 const full_reserve = 24_000
 const patience = 8000  // A request fails once it has had no bytes for this long.

@@ -6,7 +6,7 @@ fn expect_same_stalls(script: Script) {
   recording = record(script)
   stretches = replay(read_log(recording.log).session)
   var stalled = List<Int>()
-  for clock in 0..script.end by 50 {
+  for clock in 0..script.end by 100 {
     if stretch_at(stretches, clock).screen == :stalled { stalled.push(clock) }
   }
 

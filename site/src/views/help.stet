@@ -28,7 +28,8 @@ pub view Help(on.close) {
     <h2>"How it works"</h2>
     <p>
       "A film comes in short pieces. The page plays them back as the log says they arrived, and "
-      "the picture freezes whenever the playhead reaches one that hasn't."
+      "the picture freezes whenever the playhead reaches one that hasn't. "
+      "The scene on the phone only stands in for the film."
     </p>
     <dl class="causes">
       <dt class="keyed cause-quality">"Quality too high"</dt>

@@ -1,4 +1,4 @@
-.phone { display: grid; grid-template-columns: minmax(0, 1fr); gap: 0.55rem; padding: 0.75rem 1rem }
+.phone { display: grid; grid-template-columns: minmax(0, 1fr); align-content: space-between; gap: 0.55rem; padding: 0.75rem 1rem }
 
 .glass { position: relative; overflow: hidden; border: 5px solid #0a0a0c; border-radius: 16px; background: #0a0a0c; color: #fff }
 .glass > div > :global(svg) { display: block }

@@ -1,6 +1,8 @@
 .summary { display: flex; flex-wrap: wrap; align-items: center; gap: 1rem 2rem }
 .summary > div { display: grid; flex: 1 1 28rem; gap: 0.25rem; overflow-wrap: anywhere }
+.title { display: flex; flex-wrap: wrap; align-items: center; gap: 0.2rem 0.75rem }
 h1 { font-size: 1.9rem; line-height: 1.15 }
+.badge { border: 1px solid var(--border); background: var(--panel); color: var(--muted-foreground) }
 .verdict { font-size: 1.08rem; font-weight: 550 }
 .note { font-size: 0.88rem }
 

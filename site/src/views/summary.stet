@@ -7,7 +7,10 @@ pub view Summary() {
 
   <section class="summary" aria-label="Summary">
     <div>
-      <h1>{desk.log.title}</h1>
+      <div class="title">
+        <h1>{desk.log.title}</h1>
+        if desk.is_sample { <span class="badge">"Made-up sample"</span> }
+      </div>
       <p class="verdict">{wording.verdict(desk.analysis)}</p>
       if not desk.log.note.is_empty() { <p class="note muted">{desk.log.note}</p> }
     </div>

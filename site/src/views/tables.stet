@@ -81,7 +81,7 @@ view FreezeTable() {
     table={@table}
     label="Freezes"
     empty="This session has no freezes."
-    class="rows"
+    class="rows in-pane"
   >
     view cell(row, field) {
       match field {
@@ -116,13 +116,13 @@ data DownloadRow {
 DownloadRow is fields.Fields
 
 const download_columns = [
-  column("requested", "Requested", width: 125),
-  column("piece", "Piece", width: 80),
-  column("quality", "Quality", filter: true, width: 110),
-  column("kbps", "Speed", width: 110),
-  column("bytes", "Bytes", width: 115),
-  column("unwatched", "Never watched", width: 140),
-  column("fate", "Fate", filter: true, width: 180),
+  column("requested", "Requested", width: 120),
+  column("piece", "Piece", width: 75),
+  column("kbps", "Speed", width: 100),
+  column("bytes", "Bytes", width: 100),
+  column("unwatched", "Unwatched", width: 115),
+  column("quality", "Quality", filter: true, width: 125),
+  column("fate", "Fate", filter: true, width: 140),
 ]
 
 fn download_row(account: Account) -> DownloadRow {
@@ -157,7 +157,7 @@ view DownloadTable() {
     table={@table}
     label="Downloads"
     empty="This session has no downloads."
-    class="rows"
+    class="rows in-pane"
   >
     view cell(row, field) {
       match field {

@@ -208,3 +208,19 @@ test "a double click zooms where it points, and only a sideways wheel pans" {
   tab.scroll_by(surface, tab.bounding_box(surface).width * 0.2, 0.0)
   expect ranges(tab)[0] == "20:00:17 to 20:00:27"
 }
+
+fn style(tab: BrowserTab, target: Str) -> Text { tab.attribute(target, "style") else "" }
+
+test "ticks, flags and the data bar are where their numbers say" {
+  tab = open_with(ticket)
+  tab.resize(1280, 800)
+  expect tab.texts(css(".clock-pane .ticks span"))[..3] == ["20:00:00", "20:00:05", "20:00:10"]
+  expect style(tab, css(".clock-pane .ticks span", text: "20:00:15")).contains("left: 50%")
+  expect style(tab, css(".film-pane .ticks span", text: "0:10")).contains("left: 27.7")
+  expect style(tab, "Freeze 2: Outage").contains("left: 55")
+  for (fate, bytes) in [("watched", 1_225_000), ("discarded", 155_000), ("waiting", 125_000)] {
+    share = tab.bounding_box(css(".data-bar .fate-{fate}")).width
+      / tab.bounding_box(css(".data-bar")).width
+    expect (share - F64(bytes) / 1_505_000.0).abs() < 0.001
+  }
+}

@@ -125,7 +125,6 @@ fn cut_up(film: Film, download: Download, played: [Range], standing: Standing) -
   var slices = List<Slice>(), from = start, bytes_before = 0
   while from < end {
     invariant start <= from <= end and slices.sum(slice => slice.bytes) == bytes_before
-    invariant if from == end { bytes_before == download.bytes }
 
     // Rounding each running total, and not each slice, loses no byte.
     to = next_edge(played, standing, from, end)

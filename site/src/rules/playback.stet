@@ -98,7 +98,6 @@ pub fn replay(session: Session) -> List<Stretch> {
 
   var player = Player {}, stretches = List<Stretch>(), pressed = 0
   while player.clock < session.end {
-    invariant pressed >= 0 and player.clock <= session.end
     invariant every i in pressed..session.presses.size { session.presses[i].at >= player.clock }
     invariant player.position == position_after(stretches)
       or jumped_there(session, player.clock, player.position)

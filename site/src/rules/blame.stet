@@ -39,6 +39,9 @@ pub fn find_freezes(session: Session, stretches: [Stretch]) -> List<Freeze> {
     if freeze.reason.cause() == :quality { is_quality_at_fault(session, freeze) }
   }
 
+  // The deadline in that rule is a moment at which playback really stalled, at that position.
+  claim every freeze in result { stalls_at(stretches, freeze.from, freeze.position) }
+
   opening_ends = first_picture(stretches) else session.end
   var freezes = List<Freeze>()
   for stall in stalls(stretches) {
@@ -59,12 +62,20 @@ spec fn is_quality_at_fault(session: Session, freeze: Freeze) -> Bool {
     and would_arrive_by(session, smaller, freeze.from)
 }
 
+spec fn stalls_at(stretches: [Stretch], clock: Int, position: Int) -> Bool {
+  any stretch in stretches {
+    stretch.screen == :stalled and stretch.from == clock and stretch.position == position
+  }
+}
+
 pub fn first_picture(stretches: [Stretch]) -> Ms? {
   stretches.first_where(stretch => stretch.screen is :playing(_))?.from
 }
 
 // A press that changes nothing splits a stall in two, which this joins again.
 fn stalls(stretches: [Stretch]) -> List<Stretch> {
+  claim every stall in result { stalls_at(stretches, stall.from, stall.position) }
+
   var joined = List<Stretch>()
   for stretch in stretches {
     if stretch.screen != :stalled { continue }
@@ -81,6 +92,7 @@ fn stalls(stretches: [Stretch]) -> List<Stretch> {
 }
 
 fn diagnose(session: Session, stall: Stretch) -> Freeze {
+  claim result.from == stall.from and result.position == stall.position
   claim if result.reason.cause() == :quality { is_quality_at_fault(session, result) }
 
   // What was over before the last jump belongs to an earlier visit to this piece.

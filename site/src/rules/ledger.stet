@@ -41,6 +41,12 @@ pub fn ledger_at(session: Session, stretches: [Stretch], clock: Ms) -> Ledger {
 
 pub fn add_up(accounts: [Account]) -> Ledger {
   claim result.total() == accounts.sum(account => account.slices.sum(slice => slice.bytes))
+  claim result.watched
+    == accounts.sum(account => account.slices.sum(slice => if slice.fate == :watched {
+      slice.bytes
+    } else {
+      0
+    }))
 
   var ledger = Ledger {}
   for account in accounts {

@@ -124,3 +124,10 @@ test "the keys in the help do what it says, except in a field" {
   tab.press("r")
   expect tab.is_visible("Stop the replay")
 }
+
+test "time spent paused isn't part of the wait to start" {
+  tab = open_with(
+    "film,F,60,4\nquality,240p,200\nstart,0\nend,9\ndownload,0,7,0,240p,900000\npause,1\nresume,5"
+  )
+  expect tab.texts(css(".figures dd"))[6] == "3.0 s"
+}

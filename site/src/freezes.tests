@@ -75,3 +75,18 @@ test "a freeze that was chosen in one session isn't carried into the next" {
   tab.click("Nothing wrong")
   expect card(tab) == ["No freeze to explain"] and tab.count(css(".flags button")) == 0
 }
+
+test "a long run of failures shows its last few, and says how many it leaves out" {
+  failures = List.filled_by(8, i => "download,{i + 1},{i + 2},1,240p,0,failed\n").join("")
+  tab = open_with("{first_piece}{failures}download,9,10,1,480p,400000")
+  tab.click("Freeze 1: Outage")
+  expect card(tab)[4].starts_with("8 requests for piece 1 failed.")
+  expect race(tab)[8..] == ["240p", "failed", "480p", "5.0 s late"]
+  expect tab.texts(css("figcaption"))
+    == ["Requests for piece 1, with the freeze shaded. 3 earlier not shown."]
+}
+
+test "a jump back is called one" {
+  tab = open_with("{first_piece}jump,4,1\ndownload,4,6,0,240p,100000\npause,7")
+  expect card(tab)[2] == "The viewer jumped back"
+}

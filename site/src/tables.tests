@@ -52,3 +52,21 @@ test "a filter narrows the downloads, and is cleared by the next session" {
   tab.click("Rebuild the session")
   expect rows(tab, 7).size == 7
 }
+
+test "the rarer fates have their own names" {
+  tab = open_with("""
+    film,F,60,4
+    quality,240p,200
+    start,0
+    download,0,1,1,240p,100
+    download,1,2,1,240p,100
+    download,2,3,2,240p,100,canceled
+    download,3,9,2,240p,100
+    jump,4,6
+    pause,4
+    end,5
+    """)
+  tab.click("Downloads (4)")
+  expect rows(tab, 7).map(row => "{row.cut_last('|').1 else ""}")
+    == [" Fetched again", " Partly waiting", " Canceled", " Came after the end"]
+}

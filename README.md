@@ -85,8 +85,8 @@ The brief leaves these open, and a log doesn't record them.
 - **The wait for the first picture** is shown apart. It's also a freeze if the line failed during it.
 - **The film goes on as soon as the missing piece arrives.** A real player that waits to refill has
   fewer and longer freezes than are shown.
-- **A jump empties the player** if, before the next jump, it asks for the piece that it landed on and
-  asks again for any that had already arrived. Otherwise it's taken to keep what it had.
+- **A jump empties the player** if it then asks for the piece that it landed on, and asks again for
+  any that had already arrived before the next such jump. Otherwise it's taken to keep what it had.
 - **The measured speed** is one download's bytes over its whole time. So a download that hangs and
   then finishes looks like a slow line, and so do several that run at once.
 - **A smaller version's size** is the real piece's, scaled by bit rate. If the real one never

@@ -30,6 +30,17 @@ test "each sample is blamed on what its script did" {
   expect causes(smooth).is_empty()
 }
 
+test "a jump within the reserve doesn't hide that the jump before it emptied the player" {
+  presses = [at(0, :jump(4000)), at(5, :jump(0)), at(8, :jump(2000))]
+  expect_same_stalls(Script {
+    ..smooth,
+    film_length: minutes(1),
+    end: minutes(1),
+    speeds: [(0, 2000), (1, 900)],
+    presses,
+  })
+}
+
 type Second = Int where 0 <= it < 60
 type Speed = Int where 0 <= it <= 8
 

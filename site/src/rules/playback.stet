@@ -123,7 +123,7 @@ fn Player.obey(edit self, session: Session, pressed: Int) {
     :resume => @is_paused = false
     :jump(to) => {
       jump = Jump { at: @clock, from: @position, to: min(to, session.film.length) }
-      if empties_player(session, jump, session.presses[pressed + 1..]) { @emptied_at = @clock }
+      if empties_player(session, session.presses[pressed..]) { @emptied_at = @clock }
       @position = jump.to
       @last_jump = jump
     }
@@ -174,15 +174,26 @@ fn next_arrival(downloads: [Download], after: Ms, limit: Ms) -> Ms {
 }
 
 // Some players keep what they have when the viewer jumps, and others throw it all away. The log
-// shows which. Before the next jump, an emptied player asks for the piece that it landed on, and
-// asks again for something that had already arrived.
-fn empties_player(session: Session, jump: Jump, later: [Press]) -> Bool {
-  until = later.first_where(press => press.control is :jump(_))?.at else session.end
-  landing = session.pieces.get(session.film.piece_at(jump.to)) else return false
-  is_requested(landing, jump.at, until) and session.pieces.any(downloads => {
-    is_requested(downloads, jump.at, until)
-      and downloads.any(download => download.outcome == :arrived and download.finished <= jump.at)
+// shows which. An emptied player starts afresh, and before it next does so, it asks again for
+// something that had already arrived. `presses` begins with the jump.
+fn empties_player(session: Session, presses: [Press]) -> Bool {
+  if not starts_afresh(session, presses) { return false }
+  var next = 1
+  while next < presses.size and not starts_afresh(session, presses[next..]) { next += 1 }
+
+  (from, until) = (presses[0].at, presses.get(next)?.at else session.end)
+  session.pieces.any(downloads => {
+    is_requested(downloads, from, until)
+      and downloads.any(download => download.outcome == :arrived and download.finished <= from)
   })
+}
+
+// Whether the first press is a jump whose landing piece is requested before the next jump.
+fn starts_afresh(session: Session, presses: [Press]) -> Bool {
+  :jump(to) = presses[0].control else return false
+  landing = session.pieces.get(session.film.piece_at(to)) else return false
+  until = presses[1..].first_where(press => press.control is :jump(_))?.at else session.end
+  is_requested(landing, presses[0].at, until)
 }
 
 fn is_requested(downloads: [Download], from: Ms, to: Ms) -> Bool {

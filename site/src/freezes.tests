@@ -90,3 +90,78 @@ test "a jump back is called one" {
   tab = open_with("{first_piece}jump,4,1\ndownload,4,6,0,240p,100000\npause,7")
   expect card(tab)[2] == "The viewer jumped back"
 }
+
+const eko_bridge = """
+  film,Eko Bridge,1:38:00,4
+  quality,240p,200
+  quality,480p,800
+  quality,720p,2000
+  start,0
+  download,0,1,0,240p,100000
+  """
+
+fn open_eko_bridge(rows: [Str]) -> BrowserTab { open_with("{eko_bridge}\n{rows.join("\n")}") }
+
+const cut_off = "download,1,2,1,720p,600000,failed"
+const cannot_tell = "The log can't tell a phone that was offline from a player that was stuck."
+const went_on = "The film went on once the piece arrived."
+
+test "a minute's silence after a lost signal is an outage, on the card and in the findings" {
+  tab = open_eko_bridge([
+    cut_off, "download,2,3,1,240p,0,failed", "download,3,4,1,240p,0,failed",
+    "download,64,65,1,240p,100000", "end,68",
+  ])
+  expect tab.texts(css(".verdict"))
+    == ["It froze once, for 60.0 s. All of that was down to the connection."]
+  when = "60.0 s from 00:00:05, at 0:04 in the film"
+  why = "There was 59.0 s of silence in all, with no request for piece 1 under way. 3 requests for piece 1 failed. {cannot_tell} {went_on}"
+  expect card(tab) == ["Outage", "1 of 1", "The player went silent", when, why]
+  expect race(tab) == ["720p", "failed", "240p", "failed", "240p", "failed", "240p", "60.0 s late"]
+  expect tab.texts(css(".advice"))
+    == ["Suggest downloading the film first, where the signal is good."]
+  tab.click("Copy findings")
+  expect (tab.copied() else "").lines()[3] == "1. Outage: {when}. {why}"
+}
+
+test "a minute's silence after a jump is an outage" {
+  tab = open_eko_bridge([
+    "jump,2,10:00", "download,2,3,150,720p,300000,failed", "download,62,63,150,240p,100000",
+    "end,65",
+  ])
+  expect card(tab) == [
+    "Outage",
+    "1 of 1",
+    "The player went silent",
+    "61.0 s from 00:00:02, at 10:00 in the film",
+    "There was 59.0 s of silence in all, with no request for piece 150 under way. 1 request for piece 150 failed. {cannot_tell} {went_on}",
+  ]
+}
+
+test "a silence that lasts until the viewer leaves is an outage" {
+  tab = open_eko_bridge([cut_off, "end,120"])
+  expect card(tab) == [
+    "Outage",
+    "1 of 1",
+    "The player went silent",
+    "1 min 55 s from 00:00:05, at 0:04 in the film",
+    "There was 1 min 55 s of silence in all, with no request for piece 1 under way. 1 request for piece 1 failed. {cannot_tell} The viewer left with the picture still frozen.",
+  ]
+  expect race(tab) == ["720p", "failed"]
+}
+
+test "a silence of exactly a piece's length isn't enough" {
+  exact = card(open_eko_bridge([cut_off, "download,9,10,1,240p,100000", "end,12"]))
+  expect exact[0] == "Quality too high" and exact[3].starts_with("5.0 s from 00:00:05")
+  longer = card(open_eko_bridge([cut_off, "download,9.1,10,1,240p,100000", "end,12"]))
+  expect longer[0] == "Outage" and longer[4].starts_with("There was 4.1 s of silence")
+}
+
+test "a silence of exactly half the freeze isn't enough" {
+  jump = "jump,2,10:00\ndownload,2,3,150,720p,300000,canceled"
+  exact = card(open_eko_bridge([jump, "download,9,14,150,720p,1000000", "end,16"]))
+  expect exact[0] == "Jump" and exact[3].starts_with("12.0 s from 00:00:02")
+  longer = card(open_eko_bridge([jump, "download,9.1,14,150,720p,1000000", "end,16"]))
+  expect longer[0] == "Outage"
+  expect longer[4]
+    == "There was 6.1 s of silence in all, with no request for piece 150 under way. {cannot_tell} {went_on}"
+}

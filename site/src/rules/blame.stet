@@ -1,6 +1,7 @@
 // Finds the freezes, and puts each one down to an outage, a jump or an overambitious quality.
 import ./playback { Jump, Stretch }
 import ./session { Download, Ms, Session }
+import ./silence { silent_ms }
 import ./what_if { WhatIf, best_in_time, would_arrive_by }
 
 pub type Cause = outage | quality | jump
@@ -39,7 +40,12 @@ pub fn find_freezes(session: Session, stretches: [Stretch]) -> List<Freeze> {
     if freeze.reason.cause() == :quality { is_quality_at_fault(session, freeze) }
   }
 
-  // The deadline in that rule is a moment at which playback really stalled, at that position.
+  // Neither the player's choice of quality nor the viewer is blamed for a long silence.
+  claim every freeze in result {
+    if is_mostly_silent(session, freeze) { freeze.reason.cause() == :outage }
+  }
+
+  // A freeze begins at a moment at which playback really stalled, at that position.
   claim every freeze in result { stalls_at(stretches, freeze.from, freeze.position) }
 
   opening_ends = first_picture(stretches) else session.end
@@ -60,6 +66,15 @@ spec fn is_quality_at_fault(session: Session, freeze: Freeze) -> Bool {
     and piece < session.pieces.size
     and session.pieces[piece].has(smaller.download)
     and would_arrive_by(session, smaller, freeze.from)
+}
+
+spec fn requests_for(session: Session, freeze: Freeze) -> [Download] {
+  session.pieces[freeze.position / session.film.piece_length]
+}
+
+spec fn is_mostly_silent(session: Session, freeze: Freeze) -> Bool {
+  silence = silent_ms(requests_for(session, freeze), freeze.from, freeze.to)
+  silence * 2 > freeze.to - freeze.from and silence > session.film.piece_length
 }
 
 spec fn stalls_at(stretches: [Stretch], clock: Int, position: Int) -> Bool {

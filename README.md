@@ -60,10 +60,13 @@ These are **proved** for every session, in site/src/rules.
   watched. Finding those parts, and dividing the rest between discarded and waiting, are only tested.
 - **Quality is blamed only if a smaller version would have arrived in time at the measured speed.**
   That's a lower quality of the missing piece, requested at the same moment as a real download and
-  carried at that download's speed. Which cause a freeze gets otherwise, and that every stall after
-  the first picture is listed as a freeze, are only tested.
+  carried at that download's speed.
+- **A freeze that was mostly silence, and silent for longer than a piece lasts, is never put down to
+  quality or to a jump.** The silence that's found for it is exact. Counting its failed requests is
+  only tested.
 
-All else is **only tested**: reading logs, the reserve, zooming, and what the page says and draws.
+All else is **only tested**: which cause a freeze gets otherwise, that every stall after the first
+picture is listed as a freeze, reading logs, the reserve, zooming, and what the page says and draws.
 The replay, the reserve and the bytes are compared with models that step through each millisecond.
 The replay is also compared with a pretend player that knows when it froze. Page tests read back the
 figures and drawings of a session that was worked out by hand. Zooming by the wheel has no test,
@@ -74,15 +77,21 @@ since a test's wheel can't have Ctrl held.
 The brief leaves these open, and a log doesn't record them.
 
 - **The cause** of a freeze is the first of these that fits.
-  1. An outage, if a request for the piece failed after the freeze began, having run slower than the
+  1. An outage, if more than half of the freeze was silence, and that's longer than a piece lasts.
+     Silence is all the time in the freeze when no request for the missing piece was under way. The
+     card and the findings give its length, and how many requests for the piece failed, at any speed.
+  2. An outage, if a request for the piece failed after the freeze began, having run slower than the
      smallest quality needs.
-  2. Quality, if a smaller version would have come in time. But if a jump had just left less than a
+  3. Quality, if a smaller version would have come in time. But if a jump had just left less than a
      piece to play, and the line was keeping up with the quality, it's the jump.
-  3. An outage, if such a request failed earlier, or one ran that slowly for longer than a piece lasts.
-  4. A jump, if it left less than a piece to play, and the player asked for more promptly.
-  5. Otherwise an outage. That includes a player that asked for nothing, which the log can't tell
-     from a phone that was offline.
-- **The wait for the first picture** is shown apart. It's also a freeze if the line failed during it.
+  4. An outage, if such a request failed earlier, or one ran that slowly for longer than a piece lasts.
+  5. A jump, if it left less than a piece to play, and the player asked for more promptly.
+  6. Otherwise an outage.
+- **What a log can't tell** is whether a silence was a phone that was offline or a player that was
+  stuck, or busy with other pieces. All are called outages. A signal that's lost for too short a
+  time to meet the rules above can still be put down to quality or to a jump.
+- **The wait for the first picture** is shown apart. It's also a freeze if the line failed during it,
+  or crawled for longer than a piece lasts. Silence alone doesn't make it one.
 - **The film goes on as soon as the missing piece arrives.** A real player that waits to refill has
   fewer and longer freezes than are shown.
 - **A jump empties the player** if it then asks for the piece that it landed on, and asks again for

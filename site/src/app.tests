@@ -106,6 +106,19 @@ test "the findings are copied as text for the ticket" {
     """
 }
 
+test "the help gives the causes in the order that they're tried" {
+  tab = open_tab("/")
+  tab.click("How it works")
+  expect tab.texts(css(".causes dt")) == [
+    "Outage: silence",
+    "Outage: a failed line",
+    "Quality too high",
+    "Outage: a slow line",
+    "Jump",
+    "Outage: anything else",
+  ]
+}
+
 test "the keys in the help do what it says, except in a field" {
   tab = open_tab("/")
   tab.click("How it works")

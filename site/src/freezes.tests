@@ -54,6 +54,8 @@ test "each kind of outage, and each way for a freeze to end, has its own words" 
     == "The line carried piece 1 at 160 kbit/s, and even 240p needs 200 kbit/s. The viewer paused while waiting."
   expect race(tab) == ["480p", "16.0 s late", "If 240p", "1.0 s late"]
   expect card(open_with(first_piece))[4]
+    == "There was 25.0 s of silence in all, with no request for piece 1 under way. The log can't tell a phone that was offline from a player that was stuck. The viewer left with the picture still frozen."
+  expect card(open_with(first_piece.replace("end,30", "end,9")))[4]
     == "Nothing asked for piece 1. The log can't tell a phone that was offline from a player that was stuck. The viewer left with the picture still frozen."
   expect card(open_with("{first_piece}download,4.5,6,1,240p,100000\njump,5.5,0\npause,6"))[4]
     == "The player asked for piece 1 0.5 s before it was needed, and nothing shows that a smaller version would have come in time. The viewer jumped before it arrived."

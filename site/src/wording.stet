@@ -41,7 +41,7 @@ pub fn headline(reason: Reason) -> Text {
   match reason {
     :lost(_) => "The line went down"
     :too_slow(_) => "The line all but stopped"
-    :asked_late(none) => "The player went silent"
+    :silent(_, _) | :asked_late(none) => "The player went silent"
     :asked_late(_) => "The piece came too late"
     :too_ambitious(_) => "The player aimed too high"
     :jumped(jump) => if jump.to < jump.from {
@@ -61,7 +61,13 @@ const cannot_tell = "The log can't tell a phone that was offline from a player t
 fn evidence(session: Session, freeze: Freeze) -> Text {
   piece = "piece {freeze.piece}"
   match freeze.reason {
-    :lost(failures) => "{failures.with_noun("request", "requests")} for {piece} failed."
+    :silent(time, failures) => {
+      silence =
+        "There was {units.duration(time)} of silence in all, with no request for {piece} under way."
+      if failures == 0 { return "{silence} {cannot_tell}" }
+      "{silence} {failed(failures, piece)} {cannot_tell}"
+    }
+    :lost(failures) => failed(failures, piece)
     :too_slow(download) => {
       smallest = session.smallest_quality()
       "The line carried {piece} at {units.speed(download.kbps())}, and even {smallest.name} needs {units.speed(smallest.kbps)}."
@@ -90,6 +96,10 @@ fn evidence(session: Session, freeze: Freeze) -> Text {
       "The jump from {units.film_time(jump.from)} to {units.film_time(jump.to)} left {left} in reserve."
     }
   }
+}
+
+fn failed(count: Int, piece: Str) -> Text {
+  "{count.with_noun("request", "requests")} for {piece} failed."
 }
 
 fn ending(analysis: Analysis, freeze: Freeze) -> Str {

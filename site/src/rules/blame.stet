@@ -1,13 +1,14 @@
 // Finds the freezes, and puts each one down to an outage, a jump or an overambitious quality.
 import ./playback { Jump, Stretch }
 import ./session { Download, Ms, Session }
-import ./silence { silent_ms }
+import ./silence { silence_between, silent_ms }
 import ./what_if { WhatIf, best_in_time, would_arrive_by }
 
 pub type Cause = outage | quality | jump
 
-// A cause with its evidence. The first three are outages.
+// A cause with its evidence. The first four are outages.
 pub type Reason =
+  | silent(time: Int, failures: Size)
   | lost(failures: Size)
   | too_slow(Download)
   | asked_late(first: Download?)
@@ -16,7 +17,7 @@ pub type Reason =
 
 pub fn Reason.cause(self) -> Cause {
   match self {
-    :lost(_) | :too_slow(_) | :asked_late(_) => :outage
+    :silent(_, _) | :lost(_) | :too_slow(_) | :asked_late(_) => :outage
     :too_ambitious(_) => :quality
     :jumped(_) => :jump
   }
@@ -45,6 +46,14 @@ pub fn find_freezes(session: Session, stretches: [Stretch]) -> List<Freeze> {
     if is_mostly_silent(session, freeze) { freeze.reason.cause() == :outage }
   }
 
+  // No other freeze is called silent, and the silence that's reported is exact.
+  claim every freeze in result {
+    if freeze.reason is :silent(time, _) {
+      is_mostly_silent(session, freeze)
+        and time == silent_ms(requests_for(session, freeze), freeze.from, freeze.to)
+    }
+  }
+
   // A freeze begins at a moment at which playback really stalled, at that position.
   claim every freeze in result { stalls_at(stretches, freeze.from, freeze.position) }
 
@@ -52,12 +61,23 @@ pub fn find_freezes(session: Session, stretches: [Stretch]) -> List<Freeze> {
   var freezes = List<Freeze>()
   for stall in stalls(stretches) {
     freeze = diagnose(session, stall)
-    if stall.from >= opening_ends or freeze.reason is :lost(_) | :too_slow(_) {
-      freezes.push(freeze)
-    }
+    if stall.from >= opening_ends or did_line_fail(session, freeze) { freezes.push(freeze) }
   }
 
   freezes
+}
+
+// This goes by the requests and not by the reason, since silence neither shows that the line failed
+// nor hides it. Trouble from before the wait doesn't count if a smaller version would have come.
+fn did_line_fail(session: Session, wait: Freeze) -> Bool {
+  slow = wait.attempts.filter(attempt => is_slow(session, attempt))
+  if slow.any(it => it.outcome == :failed and it.finished > wait.from) { return true }
+  slow.any(it => it.outcome == :failed or it.duration() > session.film.piece_length)
+    and best_in_time(session, wait.attempts, wait.from) is none
+}
+
+fn is_slow(session: Session, download: Download) -> Bool {
+  download.kbps() < session.smallest_quality().kbps
 }
 
 spec fn is_quality_at_fault(session: Session, freeze: Freeze) -> Bool {
@@ -128,7 +148,13 @@ fn reason_for(session: Session, stall: Stretch, attempts: [Download]) -> Reason 
     stall.last_jump == jump and stall.position < jump.to + session.film.piece_length
   }
 
-  slow = attempts.filter(attempt => attempt.kbps() < session.smallest_quality().kbps)
+  requests = session.pieces[session.film.piece_at(stall.position)]
+  silence = silence_between(requests, stall.from, stall.to)
+  if silence * 2 > stall.to - stall.from and silence > session.film.piece_length {
+    return :silent(silence, attempts.count(attempt => attempt.outcome == :failed))
+  }
+
+  slow = attempts.filter(attempt => is_slow(session, attempt))
   failures = slow.filter(attempt => attempt.outcome == :failed)
 
   // If the line died during the freeze, a smaller picture would only have put it off.

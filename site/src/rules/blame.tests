@@ -4,6 +4,7 @@ import ./session { Press }
 
 fn describe(reason: Reason) -> Text {
   match reason {
+    :silent(time, failures) => "silent {time}, failed {failures}"
     :lost(failures) => "lost {failures}"
     :too_slow(download) => "{download.kbps()} kbps"
     :asked_late(first) => if first is none { "unasked" } else { "late" }
@@ -66,6 +67,30 @@ test "silence is an outage" {
   expect verdicts([fetch(1, 8000, 8500, high)], 9000) == ["5000-8500 late"]
 }
 
+test "silences add up, and requests that overlap cover their shared time once" {
+  // From 5 s to 21 s, these cover 5-6, 9-13 and 20-21, though they last for over 16 s in all.
+  downloads = [
+    fetch(1, 20_000, 21_000),
+    fetch(1, 10_000, 13_000, outcome: :canceled),
+    fetch(1, 9000, 12_000, outcome: :canceled),
+    fetch(1, 10_500, 11_000, outcome: :failed),
+    fetch(1, 9000, 13_000, outcome: :canceled),
+    fetch(1, 1000, 6000, high, bytes: 600_000, outcome: :failed),
+  ]
+  expect verdicts(downloads, 22_000) == ["5000-21000 silent 10000, failed 2"]
+}
+
+test "a request for another piece doesn't break a silence" {
+  expect verdicts([fetch(2, 1000, 20_000)], 20_000) == ["5000-20000 silent 15000, failed 0"]
+}
+
+test "a long silence comes before a failed line and a slow one" {
+  expect verdicts([fetch(1, 1000, 6000, bytes: 0, outcome: :failed)], 20_000)
+    == ["5000-20000 silent 14000, failed 1"]
+  expect verdicts([fetch(1, 1000, 6000, bytes: 0, outcome: :canceled)], 20_000)
+    == ["5000-20000 silent 14000, failed 0"]
+}
+
 test "a jump is blamed where it lands, and again if it left only a scrap to play" {
   downloads = [fetch(5, 2000, 7000, high), fetch(6, 7000, 12_000, high)]
   expect verdicts(downloads, 13_000, [press(2000, :jump(23_800))])
@@ -89,7 +114,7 @@ test "a jump that's made during an outage isn't blamed for it" {
   jump = [press(8000, :jump(20_000))]
   hung = fetch(5, 8000, 20_000, bytes: 0, outcome: :canceled)
   expect verdicts([hung], 20_000, jump)[1] == "8000-20000 0 kbps"
-  expect verdicts([], 20_000, jump)[1] == "8000-20000 unasked"
+  expect verdicts([], 20_000, jump)[1] == "8000-20000 silent 12000, failed 0"
 }
 
 test "quick jumps that cancel each other's requests aren't an outage" {
@@ -116,6 +141,31 @@ test "the wait for the first picture is a freeze only if the line failed" {
   expect verdicts([], 4000) == []
   session = session_of([fetch(0, 0, 8000, bytes: 0, outcome: :failed)], 9000)
   expect find_freezes(session, replay(session)).map(it => describe(it.reason)) == ["lost 1"]
+}
+
+fn opening(downloads: [Download], presses: List<Press> = []) -> List<Text> {
+  session = session_of(downloads, 60_000, presses)
+  find_freezes(session, replay(session)).map(it => "{it.from}-{it.to} {describe(it.reason)}")
+}
+
+test "silence neither makes the wait for the first picture a freeze, nor stops it being one" {
+  expect opening([]) == []
+  expect opening([fetch(0, 0, 1000, high, bytes: 600_000, outcome: :failed)]) == []
+  expect opening([fetch(0, 0, 4000, bytes: 0, outcome: :canceled)]) == []
+  expect opening([fetch(0, 0, 4001, bytes: 0, outcome: :canceled)])
+    == ["0-60000 silent 55999, failed 0"]
+  expect opening([fetch(0, 0, 1000, bytes: 0, outcome: :failed)])
+    == ["0-60000 silent 59000, failed 1"]
+}
+
+test "a failure in a pause before the first picture counts unless a smaller version would have come" {
+  paused = [press(0, :pause), press(5000, :resume)]
+  cut_off = fetch(0, 0, 1000, high, bytes: 600_000, outcome: :failed)
+  expect opening([fetch(0, 1000, 5000, bytes: 0, outcome: :failed)], paused)
+    == ["5000-60000 silent 55000, failed 1"]
+  expect opening([cut_off, fetch(0, 1000, 5000, bytes: 0, outcome: :failed)], paused) == []
+  expect opening([cut_off, fetch(0, 1000, 5001, bytes: 0, outcome: :failed)], paused)
+    == ["5000-60000 silent 54999, failed 2"]
 }
 
 test "every stalled moment after the first picture is in just one freeze" (tiny: Tiny) {

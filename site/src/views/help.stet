@@ -31,19 +31,31 @@ pub view Help(on.close) {
       "the picture freezes whenever the playhead reaches one that hasn't. "
       "The scene on the phone only stands in for the film."
     </p>
+    <p>"A freeze is put down to the first of these that fits."</p>
     <dl class="causes">
+      <dt class="keyed cause-outage">"Outage: silence"</dt>
+      <dd>
+        "No request for the piece was under way for more than half of the freeze, and for longer than a piece lasts."
+      </dd>
+      <dt class="keyed cause-outage">"Outage: a failed line"</dt>
+      <dd>
+        "A request for the piece failed during the freeze, having run slower than the smallest quality needs."
+      </dd>
       <dt class="keyed cause-quality">"Quality too high"</dt>
       <dd>
-        "A smaller version of the piece, requested at the same moment and carried at the same speed, would have come in time."
+        "A smaller version of the piece, requested at the same moment and carried at the same speed, would have come in time. "
+        "But just after a jump, on a line that was keeping up, it's the jump."
+      </dd>
+      <dt class="keyed cause-outage">"Outage: a slow line"</dt>
+      <dd>
+        "A request ran too slowly for even the smallest quality, for longer than a piece lasts."
       </dd>
       <dt class="keyed cause-jump">"Jump"</dt>
       <dd>
-        "The viewer jumped to where there was less than one piece to play, and the line was working."
+        "The viewer jumped to where there was less than one piece to play, and the player asked for more promptly."
       </dd>
-      <dt class="keyed cause-outage">"Outage"</dt>
-      <dd>
-        "Requests failed, the line was too slow for even the smallest quality, or nothing was asked for in time."
-      </dd>
+      <dt class="keyed cause-outage">"Outage: anything else"</dt>
+      <dd>"Nothing was asked for in time."</dd>
     </dl>
     <h3>"Keys"</h3>
     <shortcuts.Sheet commands={commands}/>

@@ -167,3 +167,26 @@ test "a silence of exactly half the freeze isn't enough" {
   expect longer[4]
     == "There was 6.1 s of silence in all, with no request for piece 150 under way. {cannot_tell} {went_on}"
 }
+
+test "a request from before the line failed is no evidence about quality" {
+  tab = open_eko_bridge([
+    cut_off,
+    "download,2,4,1,240p,0,failed",
+    "download,4,6,1,240p,100000",
+    "end,9",
+  ])
+  expect card(tab)[..4]
+    == ["Outage", "1 of 1", "The line went down", "1.0 s from 00:00:05, at 0:04 in the film"]
+  expect race(tab) == ["720p", "failed", "240p", "failed", "240p", "1.0 s late"]
+}
+
+test "a request that's made at the moment the line failed can still be too ambitious" {
+  tab = open_eko_bridge(["download,1,2,1,240p,0,failed", "download,2,10,1,720p,1000000", "end,12"])
+  expect card(tab) == [
+    "Quality too high",
+    "1 of 1",
+    "The player aimed too high",
+    "5.0 s from 00:00:05, at 0:04 in the film",
+    "The player asked for piece 1 in 720p, and the line carried 1.0 Mbit/s. At that speed, 240p would have arrived with 2.2 s to spare. {went_on}",
+  ]
+}

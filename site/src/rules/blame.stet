@@ -41,6 +41,24 @@ pub fn find_freezes(session: Session, stretches: [Stretch]) -> List<Freeze> {
     if freeze.reason.cause() == :quality { is_quality_at_fault(session, freeze) }
   }
 
+  // Quality is never blamed on a request that was made before the line failed on that piece.
+  claim every freeze in result {
+    every request in requests_for(session, freeze) {
+      if freeze.reason is :too_ambitious(smaller) and shows_failed_line(session, request) {
+        request.finished <= smaller.download.requested or request.requested >= freeze.to
+      }
+    }
+  }
+
+  // The viewer isn't blamed if the line failed on the piece after their jump.
+  claim every freeze in result {
+    every request in requests_for(session, freeze) {
+      if freeze.reason is :jumped(jump) and shows_failed_line(session, request) {
+        request.finished <= jump.at or request.requested >= freeze.to
+      }
+    }
+  }
+
   // Neither the player's choice of quality nor the viewer is blamed for a long silence.
   claim every freeze in result {
     if is_mostly_silent(session, freeze) { freeze.reason.cause() == :outage }
@@ -95,6 +113,14 @@ spec fn requests_for(session: Session, freeze: Freeze) -> [Download] {
 spec fn is_mostly_silent(session: Session, freeze: Freeze) -> Bool {
   silence = silent_ms(requests_for(session, freeze), freeze.from, freeze.to)
   silence * 2 > freeze.to - freeze.from and silence > session.film.piece_length
+}
+
+// The request failed, having run slower than every quality needs.
+spec fn shows_failed_line(session: Session, request: Download) -> Bool {
+  request.outcome == :failed
+    and (every quality in session.qualities {
+      request.bytes * 8 < quality.kbps * (request.finished - request.requested)
+    })
 }
 
 spec fn stalls_at(stretches: [Stretch], clock: Int, position: Int) -> Bool {

@@ -64,6 +64,10 @@ These are **proved** for every session, in site/src/rules.
 - **A freeze that was mostly silence, and silent for longer than a piece lasts, is never put down to
   quality or to a jump.** The silence that's found for it is exact. Counting its failed requests is
   only tested.
+- **Quality is never blamed on a request that was made before the line failed on that piece,** and a
+  jump is never blamed if the line failed on the piece after it. That covers every request that was
+  made before the freeze ended. That a request from after the failure can still blame quality is only
+  tested.
 
 All else is **only tested**: which cause a freeze gets otherwise, that every stall after the first
 picture is listed as a freeze, reading logs, the reserve, zooming, and what the page says and draws.
@@ -80,16 +84,21 @@ The brief leaves these open, and a log doesn't record them.
   1. An outage, if more than half of the freeze was silence, and that's longer than a piece lasts.
      Silence is all the time in the freeze when no request for the missing piece was under way. The
      card and the findings give its length, and how many requests for the piece failed, at any speed.
-  2. An outage, if a request for the piece failed after the freeze began, having run slower than the
-     smallest quality needs.
+  2. An outage, if the line failed: a request for the piece failed, having run slower than the
+     smallest quality needs. But a request that was made at or after the last such failure can still
+     put the freeze down to quality, by the next rule. It can't put it down to a jump.
   3. Quality, if a smaller version would have come in time. But if a jump had just left less than a
      piece to play, and the line was keeping up with the quality, it's the jump.
-  4. An outage, if such a request failed earlier, or one ran that slowly for longer than a piece lasts.
+  4. An outage, if a request ran slower than the smallest quality needs for longer than a piece lasts.
   5. A jump, if it left less than a piece to play, and the player asked for more promptly.
   6. Otherwise an outage.
+- **The requests that count** for a freeze are those for its piece that were made before it ended,
+  and weren't over by the viewer's last jump. A failure of the line from before that jump counts
+  only if one of those was already under way.
 - **What a log can't tell** is whether a silence was a phone that was offline or a player that was
-  stuck, or busy with other pieces. All are called outages. A signal that's lost for too short a
-  time to meet the rules above can still be put down to quality or to a jump.
+  stuck, or busy with other pieces. All are called outages. Nor can it tell a fast download that a
+  lost signal cut off from one that timed out. So if only a short silence follows, and no slow
+  failure, a lost signal can still be put down to quality or to a jump.
 - **The wait for the first picture** is shown apart. It's also a freeze if the line failed during it,
   or crawled for longer than a piece lasts. Silence alone doesn't make it one.
 - **The film goes on as soon as the missing piece arrives.** A real player that waits to refill has

@@ -41,23 +41,8 @@ pub fn find_freezes(session: Session, stretches: [Stretch]) -> List<Freeze> {
     if freeze.reason.cause() == :quality { is_quality_at_fault(session, freeze) }
   }
 
-  // Quality is never blamed on a request that was made before the line failed on that piece.
-  claim every freeze in result {
-    every request in requests_for(session, freeze) {
-      if freeze.reason is :too_ambitious(smaller) and shows_failed_line(session, request) {
-        request.finished <= smaller.download.requested or request.requested >= freeze.to
-      }
-    }
-  }
-
-  // The viewer isn't blamed if the line failed on the piece after their jump.
-  claim every freeze in result {
-    every request in requests_for(session, freeze) {
-      if freeze.reason is :jumped(jump) and shows_failed_line(session, request) {
-        request.finished <= jump.at or request.requested >= freeze.to
-      }
-    }
-  }
+  // Neither the viewer nor an earlier request is blamed for a line that failed.
+  claim every freeze in result { heeds_failures(session, freeze) }
 
   // Neither the player's choice of quality nor the viewer is blamed for a long silence.
   claim every freeze in result {
@@ -78,6 +63,10 @@ pub fn find_freezes(session: Session, stretches: [Stretch]) -> List<Freeze> {
   opening_ends = first_picture(stretches) else session.end
   var freezes = List<Freeze>()
   for stall in stalls(stretches) {
+    invariant every earlier in freezes {
+      earlier.position / session.film.piece_length < session.pieces.size
+    }
+
     freeze = diagnose(session, stall)
     if stall.from >= opening_ends or did_line_fail(session, freeze) { freezes.push(freeze) }
   }
@@ -86,7 +75,7 @@ pub fn find_freezes(session: Session, stretches: [Stretch]) -> List<Freeze> {
 }
 
 // This goes by the requests and not by the reason, since silence neither shows that the line failed
-// nor hides it. Trouble from before the wait doesn't count if a smaller version would have come.
+// nor hides it. Short of a failure in the wait itself, a smaller version in time clears the line.
 fn did_line_fail(session: Session, wait: Freeze) -> Bool {
   slow = wait.attempts.filter(attempt => is_slow(session, attempt))
   if slow.any(it => it.outcome == :failed and it.finished > wait.from) { return true }
@@ -95,6 +84,8 @@ fn did_line_fail(session: Session, wait: Freeze) -> Bool {
 }
 
 fn is_slow(session: Session, download: Download) -> Bool {
+  claim result == is_below_every_quality(session, download)
+
   download.kbps() < session.smallest_quality().kbps
 }
 
@@ -115,12 +106,27 @@ spec fn is_mostly_silent(session: Session, freeze: Freeze) -> Bool {
   silence * 2 > freeze.to - freeze.from and silence > session.film.piece_length
 }
 
-// The request failed, having run slower than every quality needs.
-spec fn shows_failed_line(session: Session, request: Download) -> Bool {
-  request.outcome == :failed
-    and (every quality in session.qualities {
-      request.bytes * 8 < quality.kbps * (request.finished - request.requested)
-    })
+// Until the freeze was over, the line didn't fail on the piece after whatever is blamed.
+spec fn heeds_failures(session: Session, freeze: Freeze) -> Bool {
+  blamed_at = match freeze.reason {
+    :too_ambitious(smaller) => smaller.download.requested
+    :jumped(jump) => jump.at
+    else => return true
+  }
+
+  every request in requests_for(session, freeze) {
+    if request.outcome == :failed
+        and request.requested < freeze.to
+        and is_below_every_quality(session, request) {
+      request.finished <= blamed_at
+    }
+  }
+}
+
+spec fn is_below_every_quality(session: Session, request: Download) -> Bool {
+  every quality in session.qualities {
+    request.bytes * 8 < quality.kbps * (request.finished - request.requested)
+  }
 }
 
 spec fn stalls_at(stretches: [Stretch], clock: Int, position: Int) -> Bool {
@@ -155,6 +161,7 @@ fn stalls(stretches: [Stretch]) -> List<Stretch> {
 fn diagnose(session: Session, stall: Stretch) -> Freeze {
   claim result.from == stall.from and result.position == stall.position
   claim if result.reason.cause() == :quality { is_quality_at_fault(session, result) }
+  claim heeds_failures(session, result)
 
   // What was over before the last jump belongs to an earlier visit to this piece.
   piece = session.film.piece_at(stall.position)
@@ -180,29 +187,33 @@ fn reason_for(session: Session, stall: Stretch, attempts: [Download]) -> Reason 
     return :silent(silence, attempts.count(attempt => attempt.outcome == :failed))
   }
 
-  slow = attempts.filter(attempt => is_slow(session, attempt))
-  failures = slow.filter(attempt => attempt.outcome == :failed)
+  // A failure from before the last jump still counts if one of the attempts was under way by then.
+  first = attempts.min_by(attempt => attempt.requested)
+  failures = requests.filter(it => {
+    it.outcome == :failed
+      and it.finished > (first?.requested else stall.to)
+      and it.requested < stall.to
+      and is_slow(session, it)
+  })
 
-  // If the line died during the freeze, a smaller picture would only have put it off.
-  if failures.any(failure => failure.finished > stall.from) { return :lost(failures.size) }
+  // A speed from before the line failed says nothing about the line since.
+  failed_at = failures.map(failure => failure.finished).max() else 0
+  in_time = best_in_time(session, attempts.filter(it => it.requested >= failed_at), stall.from)
   recent_jump = jump_behind(session, stall)
-  if best_in_time(session, attempts, stall.from) is some(smaller) {
+  if in_time is some(smaller) {
     // A quality that the line could keep up with was only late because the jump left no time.
     kept_up = smaller.download.kbps() >= smaller.download.quality.kbps
-    return if kept_up and recent_jump is some(jump) {
-      :jumped(jump)
-    } else {
-      :too_ambitious(smaller)
-    }
+    if not kept_up or recent_jump is none { return :too_ambitious(smaller) }
   }
 
   if not failures.is_empty() { return :lost(failures.size) }
+  if in_time is not none and recent_jump is some(jump) { return :jumped(jump) }
 
   // A request that was given up quickly says little about the line.
-  crawl = slow.first_where(attempt => attempt.duration() > session.film.piece_length)
+  crawl =
+    attempts.first_where(it => is_slow(session, it) and it.duration() > session.film.piece_length)
   if crawl is some(download) { return :too_slow(download) }
 
-  first = attempts.min_by(attempt => attempt.requested)
   is_prompt = (first?.requested else stall.to) <= stall.from + session.film.piece_length
   if is_prompt and recent_jump is some(jump) { return :jumped(jump) }
   :asked_late(first)

@@ -62,6 +62,52 @@ test "a failure that uses up the reserve is an outage" {
   expect verdicts(downloads, 7000) == ["5000-5900 lost 1"]
 }
 
+test "only a request that's made at or after the last failure can blame quality" {
+  failures = [
+    fetch(1, 2000, 3000, bytes: 0, outcome: :failed),
+    fetch(1, 1000, 2000, bytes: 0, outcome: :failed),
+  ]
+  expect verdicts(failures + [fetch(1, 3000, 11_000, high)], 12_000) == ["5000-11000 240p by 3800"]
+  expect verdicts(failures + [fetch(1, 2999, 11_000, high)], 12_000) == ["5000-11000 lost 2"]
+}
+
+test "the evidence for quality comes from after the failure, though an earlier request was faster" {
+  downloads = [
+    fetch(1, 1000, 2000, high, bytes: 600_000, outcome: :failed),
+    fetch(1, 2000, 3000, bytes: 0, outcome: :failed),
+    fetch(1, 3000, 11_000, high),
+  ]
+  expect verdicts(downloads, 12_000) == ["5000-11000 240p by 3800"]
+}
+
+test "the line has only failed if it was slower than the smallest quality needs" {
+  cut_off = fetch(1, 1000, 2000, high, bytes: 600_000, outcome: :failed)
+  expect verdicts([cut_off, fetch(1, 2000, 3000, bytes: 25_000, outcome: :failed)], 6000)
+    == ["5000-6000 480p by 1667"]
+  expect verdicts([cut_off, fetch(1, 2000, 3000, bytes: 24_999, outcome: :failed)], 6000)
+    == ["5000-6000 lost 1"]
+}
+
+test "a failure that a jump leaves behind still rules out a request that was under way" {
+  downloads = [fetch(1, 1000, 11_000, high), fetch(1, 1000, 2000, bytes: 0, outcome: :failed)]
+  expect verdicts(downloads, 12_000, [press(3000, :jump(1000))]) == ["6000-11000 lost 1"]
+}
+
+test "a failure on an earlier or a later visit to the piece has no part in a freeze" {
+  earlier = [fetch(5, 1000, 2000, bytes: 0, outcome: :failed), fetch(5, 3000, 4000)]
+  expect verdicts(earlier, 5000, [press(3000, :jump(20_000))]) == ["3000-4000 jump to 20000"]
+  later = [fetch(1, 1000, 11_000, high), fetch(1, 11_000, 12_000, bytes: 0, outcome: :failed)]
+  expect verdicts(later, 12_000) == ["5000-11000 480p by 5000"]
+}
+
+test "once the line has failed, a freeze that isn't down to quality isn't down to a jump either" {
+  jump = [press(2000, :jump(22_000))]
+  downloads = [fetch(5, 2000, 3000), fetch(6, 2000, 3000, bytes: 0, outcome: :failed)]
+  expect verdicts(downloads + [fetch(6, 3000, 7000, high)], 8000, jump)[1] == "5000-7000 lost 1"
+  expect verdicts(downloads + [fetch(6, 3000, 7001, high)], 8000, jump)[1]
+    == "5000-7001 480p by 4601"
+}
+
 test "silence is an outage" {
   expect verdicts([], 9000) == ["5000-9000 unasked"]
   expect verdicts([fetch(1, 8000, 8500, high)], 9000) == ["5000-8500 late"]

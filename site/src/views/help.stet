@@ -39,7 +39,8 @@ pub view Help(on.close) {
       </dd>
       <dt class="keyed cause-outage">"Outage: a failed line"</dt>
       <dd>
-        "A request for the piece failed during the freeze, having run slower than the smallest quality needs."
+        "A request for the piece failed, having run slower than the smallest quality needs. "
+        "Only a request made at or after the last such failure can still put the freeze down to quality."
       </dd>
       <dt class="keyed cause-quality">"Quality too high"</dt>
       <dd>

@@ -119,6 +119,13 @@ test "the help gives the causes in the order that they're tried" {
   ]
 }
 
+test "the help opens at its top, though it's taller than a phone" {
+  tab = open_tab("/")
+  tab.resize(390, 700)
+  tab.click("How it works")
+  expect tab.bounding_boxes(css(".help h2"))[0].y > 0.0
+}
+
 test "the keys in the help do what it says, except in a field" {
   tab = open_tab("/")
   tab.click("How it works")

@@ -25,7 +25,8 @@ pub fn run_shortcut(shortcut: Shortcut) {
 
 pub view Help(on.close) {
   <dialog.Dialog class="help" aria-label="How it works" on.close={on.close()}>
-    <h2>"How it works"</h2>
+    // Focus on the Close button would scroll the start of the help out of sight.
+    <h2 tabindex="-1" autofocus>"How it works"</h2>
     <p>
       "A film comes in short pieces. The page plays them back as the log says they arrived, and "
       "the picture freezes whenever the playhead reaches one that hasn't. "
@@ -35,7 +36,7 @@ pub view Help(on.close) {
     <dl class="causes">
       <dt class="keyed cause-outage">"Outage: silence"</dt>
       <dd>
-        "No request for the piece was under way for more than half of the freeze, and for longer than a piece lasts."
+        "The time with no request for the piece under way adds up to more than half of the freeze, and to longer than a piece lasts."
       </dd>
       <dt class="keyed cause-outage">"Outage: a failed line"</dt>
       <dd>

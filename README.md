@@ -86,7 +86,8 @@ The brief leaves these open, and a log doesn't record them.
      card and the findings give its length, and how many requests for the piece failed, at any speed.
   2. An outage, if the line failed: a request for the piece failed, having run slower than the
      smallest quality needs. But a request that was made at or after the last such failure can still
-     put the freeze down to quality, by the next rule. It can't put it down to a jump.
+     put the freeze down to quality, by the next rule. It can't put it down to a jump. Here the card
+     counts only the failures that were that slow.
   3. Quality, if a smaller version would have come in time. But if a jump had just left less than a
      piece to play, and the line was keeping up with the quality, it's the jump.
   4. An outage, if a request ran slower than the smallest quality needs for longer than a piece lasts.
@@ -100,7 +101,8 @@ The brief leaves these open, and a log doesn't record them.
   lost signal cut off from one that timed out. So if only a short silence follows, and no slow
   failure, a lost signal can still be put down to quality or to a jump.
 - **The wait for the first picture** is shown apart. It's also a freeze if the line failed during it,
-  or crawled for longer than a piece lasts. Silence alone doesn't make it one.
+  or crawled for longer than a piece lasts. Silence alone doesn't make it one. Nor does a crawl, or
+  a failure in a pause, if a smaller version would have come before the pause ended.
 - **The film goes on as soon as the missing piece arrives.** A real player that waits to refill has
   fewer and longer freezes than are shown.
 - **A jump empties the player** if it then asks for the piece that it landed on, and asks again for

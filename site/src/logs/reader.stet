@@ -1,5 +1,7 @@
 // Reads a session's log. README.md describes the rows, which may come in any order.
-import ../rules/session { Control, Download, Film, Ms, Outcome, Press, Quality, Session }
+import ../rules/session {
+  Control, Download, Film, Ms, Outcome, Press, Quality, Session, is_filed_by_piece, shares_no_line,
+}
 import ../units
 import ./rows { Problem, Row, split_rows }
 
@@ -27,7 +29,12 @@ pub fn read_log(text: Str) -> SessionLog fails Unreadable {
 
   var pieces = List.filled(heading.film.piece_count(), List<Download>())
   var presses = List<Press>(), notes = List<Text>(), problems = List<Problem>()
-  for row in rows {
+  for i, row in rows {
+    invariant is_filed_by_piece(pieces) and shares_no_line(pieces)
+    invariant every downloads in pieces {
+      every download in downloads { i > 0 and download.line <= rows[i - 1].line }
+    }
+
     {
       match row.kind {
         "film" | "quality" | "start" | "end" => {}
@@ -48,14 +55,7 @@ pub fn read_log(text: Str) -> SessionLog fails Unreadable {
 
   if not problems.is_empty() { fail Unreadable { problems } }
   presses.sort_by(press => press.at)
-  session = Session {
-    film: heading.film,
-    qualities: heading.qualities,
-    pieces,
-    presses,
-    end: heading.end,
-  }
-
+  session = Session(heading.film, heading.qualities, pieces, presses, heading.end)
   SessionLog { title: heading.title, note: notes.join(" "), start: heading.start, session }
 }
 
@@ -122,6 +122,8 @@ fn read_qualities(rows: [Row]) -> List<Quality> {
 }
 
 fn read_download(row: Row, heading: Heading) -> Download {
+  claim if succeeds { result.line == row.line }
+
   row.expect_cells("requested, finished, piece, quality, bytes, outcome?")
   requested = clock_in_session(row, heading)
   finished = row.clock(1, heading.start)

@@ -10,6 +10,10 @@ pub data Row { line: Size, kind: Text, cells: List<Text> }
 
 // Cells are separated by commas, or by tabs if they were pasted from a spreadsheet.
 pub fn split_rows(text: Str) -> List<Row> {
+  claim every later in 0..result.size {
+    every earlier in 0..later { result[earlier].line < result[later].line }
+  }
+
   var rows = List<Row>()
   for index, line in (text.strip_prefix("\u{feff}") else text).lines() {
     if line.trim().starts_with("#") { continue }

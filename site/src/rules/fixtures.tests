@@ -34,13 +34,7 @@ pub fn session_of(
 ) -> Session {
   var pieces = List.filled(film.piece_count(), List<Download>())
   for line, download in downloads { pieces[download.piece].push(Download { ..download, line }) }
-  Session {
-    film,
-    qualities: [low, medium, high],
-    pieces,
-    presses: presses.sorted_by(it => it.at),
-    end,
-  }
+  Session(film, [low, medium, high], pieces, presses.sorted_by(it => it.at), end)
 }
 
 // Generated sessions last up to 60 ms, so that a model can step through each millisecond, and so

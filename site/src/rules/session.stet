@@ -46,19 +46,50 @@ fn Download.is_held(self, emptied_at: Ms, clock: Ms) -> Bool {
 pub type Control = pause | resume | jump(to: Ms)
 pub data Press { at: Ms, control: Control }
 
-pub data Session {
+pub type Session {
+  pub readonly film: Film,
+  pub readonly qualities: List<Quality>,
+  pub readonly pieces: List<List<Download>>,  // Each piece has the list of its downloads.
+  pub readonly presses: List<Press>,
+  pub readonly end: Ms,
+} where end > 0 and qualities.size > 0 and pieces.size == film.piece_count()
+  claim is_filed_by_piece(@pieces) and shares_no_line(@pieces) and is_in_order(@presses)
+
+pub fn Session.new(
   film: Film,
-  qualities: List<Quality>,
-  pieces: List<List<Download>>,  // Each piece of the film has the list of its downloads.
-  presses: List<Press>,
+  take qualities: List<Quality>,
+  take pieces: List<List<Download>>,
+  take presses: List<Press>,
   end: Ms,
+) -> Session {
+  proved require is_filed_by_piece(pieces) and shares_no_line(pieces) and is_in_order(presses)
+
+  Session { film, qualities, pieces, presses, end }
 }
-  where end > 0
-    and qualities.size > 0
-    and pieces.size == film.piece_count()
-    and (every later in 0..presses.size {
-      every earlier in 0..later { presses[earlier].at <= presses[later].at }
-    })
+
+pub spec fn is_in_order(presses: [Press]) -> Bool {
+  every later in 0..presses.size {
+    every earlier in 0..later { presses[earlier].at <= presses[later].at }
+  }
+}
+
+pub spec fn is_filed_by_piece(pieces: [List<Download>]) -> Bool {
+  every piece, downloads in pieces {
+    every download in downloads { download.piece == piece }
+  }
+}
+
+pub spec fn shares_no_line(pieces: [List<Download>]) -> Bool {
+  every piece, downloads in pieces {
+    every other_piece, others in pieces {
+      every i, download in downloads {
+        every j, other in others {
+          download.line != other.line or (piece == other_piece and i == j)
+        }
+      }
+    }
+  }
+}
 
 pub fn Session.smallest_quality(self) -> Quality {
   @qualities.min_by(quality => quality.kbps) else panic("a session has a quality")

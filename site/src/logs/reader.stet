@@ -55,8 +55,21 @@ pub fn read_log(text: Str) -> SessionLog fails Unreadable {
 
   if not problems.is_empty() { fail Unreadable { problems } }
   presses.sort_by(press => press.at)
-  session = Session(heading.film, heading.qualities, pieces, presses, heading.end)
+  session = Session(heading.film, heading.qualities, in_order(pieces), presses, heading.end)
   SessionLog { title: heading.title, note: notes.join(" "), start: heading.start, session }
+}
+
+// The rules settle a tie by a download's place in its list, so the rows' order mustn't decide that.
+fn in_order(pieces: [List<Download>]) -> List<List<Download>> {
+  proved require is_filed_by_piece(pieces) and shares_no_line(pieces)
+  claim result.size == pieces.size and is_filed_by_piece(result) and shares_no_line(result)
+  claim every piece, downloads in pieces { is_permutation(result[piece], downloads) }
+
+  pieces.map(downloads => {
+    downloads.sorted_by(
+      it => (it.requested, it.finished, it.bytes, it.quality.name[..], Int(it.outcome))
+    )
+  })
 }
 
 fn read_heading(rows: [Row]) -> Heading {

@@ -1,3 +1,7 @@
+import ../rules/analysis { analyze }
+import ../rules/blame { Cause }
+import ../rules/ledger { Ledger }
+
 const heading = """
   film, Danfo, 0:38, 4
   quality, 720p, 2000
@@ -84,4 +88,27 @@ test "no text makes the reader panic" (kind: Str, cells: List<Text>) {
   for start in [kind, "download", "jump", "quality"] {
     _ = complaints("{heading}{start},{cells.join(",")}")
   }
+}
+
+fn findings(rows: [Text]) -> (List<Cause>, Ledger) {
+  heading_rows =
+    "film,Danfo,0:38,4\nquality,240p,200\nquality,480p,800\nquality,720p,2000\nstart,0\nend,10"
+  analysis = analyze(read_log("{heading_rows}\n{rows.join("\n")}").session)
+  (analysis.freezes.map(freeze => freeze.reason.cause()), analysis.ledger)
+}
+
+test "the order of the rows doesn't choose between two requests that blame different causes" {
+  // Either request for piece 6 would have brought 240p in time. The line kept up with the second.
+  rows: List<Text> = [
+    "download,0,1,0,240p,100000", "jump,2,22", "download,2,3,5,240p,100000",
+    "download,3,3.8,6,720p,120000,canceled", "download,3.8,7,6,480p,400000",
+  ]
+  expect findings(rows).0 == [:jump, :quality]
+  expect findings(rows.reversed()) == findings(rows)
+}
+
+test "the order of the rows doesn't choose between two copies that arrived together" {
+  rows: List<Text> = ["download,0,1,0,720p,1000000", "download,0.5,1,0,240p,100000"]
+  expect findings(rows).1 == Ledger { watched: 100_000, replaced: 1_000_000 }
+  expect findings(rows.reversed()) == findings(rows)
 }

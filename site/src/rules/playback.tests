@@ -70,10 +70,41 @@ test "a jump ahead and back again keeps the pieces that are never fetched twice"
   expect story(session_of(downloads, 3000, presses)).last() == "2000-3000 240p at 0"
 }
 
+// When the player was emptied, found from README.md's rule by stepping through the log twice.
+fn times_emptied(session: Session) -> Set<Int> {
+  var afresh = Set<Int>(), landed: (Int, Int)? = none
+  for clock in 0..session.end {
+    for i, pressed in session.presses {
+      if pressed.at == clock and pressed.control is :jump(to) { landed = (i, to / 4) }
+    }
+
+    (i, piece) = landed else continue
+    if session.downloads().any(it => it.requested == clock and it.piece == piece) { afresh.add(i) }
+  }
+
+  var times = Set<Int>(), began = 0, had = Set<Int>(), arrived = Set<Int>()
+  for clock in 0..session.end {
+    for download in session.downloads() {
+      if download.finished == clock and download.outcome == :arrived { arrived.add(download.piece) }
+    }
+
+    for i, pressed in session.presses {
+      if pressed.at == clock and afresh.has(i) { (began, had) = (clock, arrived) }
+    }
+
+    if session.downloads().any(it => it.requested == clock and had.has(it.piece)) {
+      times.add(began)
+    }
+  }
+
+  times
+}
+
 test "it matches a player that's stepped through each millisecond" (tiny: Tiny) {
   session = tiny.session()
   stretches = replay(session)
-  var position = 0, is_paused = false, store = Map<Int, Download>()
+  emptyings = times_emptied(session)
+  var position = 0, is_paused = false, emptied_at = 0, store = Map<Int, Download>()
   for clock in 0..session.end {
     for download in session.downloads() {
       if download.finished == clock and download.outcome == :arrived {
@@ -89,9 +120,10 @@ test "it matches a player that's stepped through each millisecond" (tiny: Tiny) 
       }
     }
 
-    // Which jumps empty the player is left to the examples above.
-    stretch = stretch_at(stretches, clock)
-    if stretch.emptied_at == clock { store.clear() }
+    if emptyings.has(clock) {
+      store.clear()
+      emptied_at = clock
+    }
 
     expected: Screen = if position == 18 {
       :over
@@ -103,7 +135,9 @@ test "it matches a player that's stepped through each millisecond" (tiny: Tiny) 
       :stalled
     }
 
+    stretch = stretch_at(stretches, clock)
     expect (stretch.screen, stretch.position_at(clock)) == (expected, position)
+    expect stretch.emptied_at == emptied_at
     if expected is :playing(_) { position += 1 }
   }
 }

@@ -1,5 +1,6 @@
 // Rebuilds what was on the screen, from when the pieces arrived and what the viewer pressed.
-import ./session { Download, Ms, Press, Session }
+import ./emptying { find_emptyings }
+import ./session { Control, Download, Film, Ms, Session }
 
 pub type Screen = playing(Download) | paused | stalled | over
 
@@ -96,6 +97,7 @@ pub fn replay(session: Session) -> List<Stretch> {
       or jumped_there(session, result[i].from, result[i].position)
   }
 
+  emptyings = find_emptyings(session)
   var player = Player {}, stretches = List<Stretch>(), pressed = 0
   while player.clock < session.end {
     invariant every i in pressed..session.presses.size { session.presses[i].at >= player.clock }
@@ -104,7 +106,7 @@ pub fn replay(session: Session) -> List<Stretch> {
 
     next_press = session.presses.get(pressed)?.at else session.end
     if next_press <= player.clock {
-      player.obey(session, pressed)
+      player.obey(session.film, session.presses[pressed].control, emptyings[pressed])
       pressed += 1
     } else {
       stretch = player.next_stretch(session, min(next_press, session.end))
@@ -117,13 +119,13 @@ pub fn replay(session: Session) -> List<Stretch> {
   stretches
 }
 
-fn Player.obey(edit self, session: Session, pressed: Int) {
-  match session.presses[pressed].control {
+fn Player.obey(edit self, film: Film, control: Control, is_emptying: Bool) {
+  match control {
     :pause => @is_paused = true
     :resume => @is_paused = false
     :jump(to) => {
-      jump = Jump { at: @clock, from: @position, to: min(to, session.film.length) }
-      if empties_player(session, session.presses[pressed..]) { @emptied_at = @clock }
+      jump = Jump { at: @clock, from: @position, to: min(to, film.length) }
+      if is_emptying { @emptied_at = @clock }
       @position = jump.to
       @last_jump = jump
     }
@@ -171,33 +173,6 @@ fn next_arrival(downloads: [Download], after: Ms, limit: Ms) -> Ms {
   }
 
   earliest
-}
-
-// Some players keep what they have when the viewer jumps, and others throw it all away. The log
-// shows which. An emptied player starts afresh, and before it next does so, it asks again for
-// something that had already arrived. `presses` begins with the jump.
-fn empties_player(session: Session, presses: [Press]) -> Bool {
-  if not starts_afresh(session, presses) { return false }
-  var next = 1
-  while next < presses.size and not starts_afresh(session, presses[next..]) { next += 1 }
-
-  (from, until) = (presses[0].at, presses.get(next)?.at else session.end)
-  session.pieces.any(downloads => {
-    is_requested(downloads, from, until)
-      and downloads.any(download => download.outcome == :arrived and download.finished <= from)
-  })
-}
-
-// Whether the first press is a jump whose landing piece is requested before the next jump.
-fn starts_afresh(session: Session, presses: [Press]) -> Bool {
-  :jump(to) = presses[0].control else return false
-  landing = session.pieces.get(session.film.piece_at(to)) else return false
-  until = presses[1..].first_where(press => press.control is :jump(_))?.at else session.end
-  is_requested(landing, presses[0].at, until)
-}
-
-fn is_requested(downloads: [Download], from: Ms, to: Ms) -> Bool {
-  downloads.any(download => from <= download.requested < to)
 }
 
 // The stretch that `clock` is in. The session's very end belongs to the last one.

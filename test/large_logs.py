@@ -1,0 +1,125 @@
+#!/usr/bin/env python3
+"""Opens logs near the size limit in the built page, and checks its answers and its time.
+
+Each log that's full of jumps is timed against one that has none, in processor time, so that neither
+a slow machine nor a busy one decides the result.
+"""
+import functools
+import http.server
+import json
+import os
+import sys
+import threading
+from dataclasses import dataclass
+
+sys.dont_write_bytecode = True
+from support.chromium import Chromium
+
+LARGEST_LOG = 1_500_000
+SIZE = 1_000_000  # The bytes in a download.
+
+
+@dataclass
+class Log:
+    title: str
+    film: str
+    rows: list
+    verdict: str
+    watched: int
+    downloaded: int
+
+    # The most that it may take, where opening the log that has no jumps takes 1.
+    to_open: float = 6
+    to_move: float = 1
+
+    def text(self):
+        heading = [f"film,{self.title},{self.film}", "quality,240p,200", "start,0"]
+        return "\n".join(heading + self.rows)
+
+
+def seconds(ms):
+    return f"{ms // 1000}.{ms % 1000:03}".rstrip("0").rstrip(".")
+
+
+def download(requested, finished, piece):
+    return f"download,{seconds(requested)},{seconds(finished)},{piece},240p,{SIZE}"
+
+
+def jump(at, to):
+    return f"jump,{seconds(at)},{seconds(to)}"
+
+
+def end(at):
+    return f"end,{seconds(at)}"
+
+
+def all_down_to_jumps(count, time):
+    return f"It froze {count} times, for {time} in all. All of that was down to the viewer's jumps."
+
+
+def no_jumps():
+    """Each piece is requested half a second before it's needed."""
+    count = 36_000
+    rows = [download(i * 1000, i * 1000 + 500, i) for i in range(count)]
+    rows.append(end(count * 1000 + 500))
+    return Log("No jumps", "12:00:00,1", rows, "The film never froze.", count * SIZE, count * SIZE)
+
+
+def skips_ahead():
+    """Each jump lands on a new piece, which comes after 0.6 s and is left with 0.1 s unplayed."""
+    count = 25_000
+    rows = [download(i * 1000, i * 1000 + 600, i * 2) for i in range(count)]
+    rows += [jump(i * 1000, i * 1000) for i in range(1, count)] + [end(count * 1000)]
+    verdict = all_down_to_jumps(count - 1, "4 h 9 min")
+    return Log("Skips ahead", "12:00:00,0.5", rows, verdict, count * SIZE * 4 // 5, count * SIZE)
+
+
+FULL_OF_JUMPS = [skips_ahead()]
+
+
+def time_log(browser, address, log):
+    """Gives the time taken to open the log, and then to move the cursor to near its end."""
+    source = log.text()
+    assert 0.9 * LARGEST_LOG < len(source) <= LARGEST_LOG, f"{log.title} has {len(source)} bytes"
+    browser.call("Page.navigate", url=address)
+    browser.run("await until(() => document.readyState == 'complete' && text('.verdict'))")
+    shown, to_open = browser.run(f"""
+      const chosen = new DataTransfer(), input = document.querySelector('input[type=file]');
+      chosen.items.add(new File([{json.dumps(source)}], 'log.csv'));
+      input.files = chosen.files;
+      input.dispatchEvent(new Event('change', {{ bubbles: true }}));
+      await until(() => text('h1') == {json.dumps(log.title)});
+      return ['.verdict', '.sums .fate-watched dd', '.sums .total dd'].map(text);
+    """)
+    expected = [log.verdict, f"{log.watched:,} B", f"{log.downloaded:,} B"]
+    assert shown == expected, f"{log.title}: the page says {shown}, and not {expected}"
+    _, to_move = browser.run("""
+      const slider = document.querySelector('[aria-label=Moment]'), before = text('.phone .time');
+      slider.value = slider.max - 1;
+      slider.dispatchEvent(new Event('input', { bubbles: true }));
+      await until(() => text('.phone .time') != before);
+    """)
+    print(f"{log.title}: {to_open:.2f} s to open, {to_move:.2f} s to move the cursor", flush=True)
+    return to_open, to_move
+
+
+class QuietHandler(http.server.SimpleHTTPRequestHandler):
+    def log_message(self, *_):
+        pass
+
+
+def main():
+    handler = functools.partial(QuietHandler, directory=os.environ["SITE"])
+    server = http.server.ThreadingHTTPServer(("127.0.0.1", 0), handler)
+    threading.Thread(target=server.serve_forever, daemon=True).start()
+    address = f"http://127.0.0.1:{server.server_port}/"
+    with Chromium() as browser:
+        unit, _ = time_log(browser, address, no_jumps())
+        assert unit < 10, "The log that has no jumps is too slow to open."
+        for log in FULL_OF_JUMPS:
+            to_open, to_move = time_log(browser, address, log)
+            assert to_open <= log.to_open * unit, f"{log.title} is too slow to open."
+            assert to_move <= log.to_move * unit, f"{log.title} is too slow to move about in."
+
+
+main()

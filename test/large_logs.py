@@ -17,6 +17,7 @@ from support.chromium import Chromium
 
 LARGEST_LOG = 1_500_000
 SIZE = 1_000_000  # The bytes in a download.
+NEVER_FROZE = "The film never froze."
 
 
 @dataclass
@@ -62,7 +63,7 @@ def no_jumps():
     count = 36_000
     rows = [download(i * 1000, i * 1000 + 500, i) for i in range(count)]
     rows.append(end(count * 1000 + 500))
-    return Log("No jumps", "12:00:00,1", rows, "The film never froze.", count * SIZE, count * SIZE)
+    return Log("No jumps", "12:00:00,1", rows, NEVER_FROZE, count * SIZE, count * SIZE)
 
 
 def skips_ahead():
@@ -74,7 +75,16 @@ def skips_ahead():
     return Log("Skips ahead", "12:00:00,0.5", rows, verdict, count * SIZE * 4 // 5, count * SIZE)
 
 
-FULL_OF_JUMPS = [skips_ahead()]
+def scrubs_a_held_film():
+    """The whole film comes at once, and the viewer sees half a second at each of ten places."""
+    count, jumps = 20_000, 52_000
+    rows = [download(0, 1000, i) for i in range(count)]
+    rows += [jump(1000 + i * 500, i % 10 * 100_000) for i in range(jumps)]
+    rows.append(end(1000 + jumps * 500))
+    return Log("Scrubs a held film", f"{count},1", rows, NEVER_FROZE, 5 * SIZE, count * SIZE)
+
+
+FULL_OF_JUMPS = [skips_ahead(), scrubs_a_held_film()]
 
 
 def time_log(browser, address, log):

@@ -19,6 +19,26 @@ fn first_gap(session: Session, first: Int, emptied_at: Ms, clock: Ms) -> Int {
   piece
 }
 
+// The same, for one search after another. Until the player is emptied it loses nothing, so each
+// piece that's passed gets a shortcut to the gap, and no jump has the whole film searched again.
+fn first_gap_again(
+  session: Session,
+  first: Int,
+  emptied_at: Ms,
+  clock: Ms,
+  edit shortcuts: Map<Int, Int>,
+) -> Int {
+  var piece = first, passed = List<Int>()
+  while piece < session.pieces.size
+      and (shortcuts.has(piece) or session.held_copy(piece, emptied_at, clock) is not none) {
+    passed.push(piece)
+    piece = shortcuts.get(piece) else (piece + 1)
+  }
+
+  for held in passed { shortcuts[held] = piece }
+  piece
+}
+
 fn reserve_before(session: Session, gap: Int, position: Int) -> Int {
   max(session.film.start_of(gap) - position, 0)
 }
@@ -34,18 +54,15 @@ pub fn reserve_at(session: Session, stretch: Stretch, clock: Ms) -> Int {
 pub fn reserve_levels(session: Session, stretches: [Stretch]) -> List<Level> {
   arrivals =
     session.downloads().filter(it => it.outcome == :arrived).map(it => it.finished).sorted()
-  var levels = List<Level>(), gap = 0
+  var levels = List<Level>(), shortcuts = Map<Int, Int>()
   for i, stretch in stretches {
-    // Between jumps the gap only moves on, so the search for it goes on from where it stopped.
-    if i == 0 or stretch.last_jump != stretches[i - 1].last_jump {
-      gap = session.film.piece_at(stretch.position)
-    }
-
+    if i > 0 and stretch.emptied_at != stretches[i - 1].emptied_at { shortcuts.clear() }
+    piece = session.film.piece_at(stretch.position)
     first = arrivals.partition_point(clock => clock <= stretch.from)
     last = arrivals.partition_point(clock => clock < stretch.to)
     var from = stretch.from
     for to in arrivals[first..last] + [stretch.to] {
-      gap = first_gap(session, gap, stretch.emptied_at, from)
+      gap = first_gap_again(session, piece, stretch.emptied_at, from, edit shortcuts)
       for clock in [from, to] {
         level = Level { clock, reserve: reserve_before(session, gap, stretch.position_at(clock)) }
         if levels.last() != level { levels.push(level) }

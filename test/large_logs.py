@@ -84,7 +84,33 @@ def scrubs_a_held_film():
     return Log("Scrubs a held film", f"{count},1", rows, NEVER_FROZE, 5 * SIZE, count * SIZE)
 
 
-FULL_OF_JUMPS = [skips_ahead(), scrubs_a_held_film()]
+def scrubs_one_piece():
+    """The film is one piece, with a byte for each 10 ms. Each jump shows a new 50 ms of it."""
+    jumps = 78_000
+    rows = [download(0, 1000, 0)]
+    rows += [jump(1000 + i * 50, i * 7 % jumps * 100) for i in range(jumps)]
+    rows.append(end(1000 + jumps * 50))
+    return Log("Scrubs one piece", "10000,10000", rows, NEVER_FROZE, jumps * 5, SIZE)
+
+
+def fetches_again(pieces, **limits):
+    """The viewer goes round and round the film, and sees a quarter of each piece once it comes."""
+    count = 26_500
+    rows = [download(i * 1500, i * 1500 + 500, i % pieces) for i in range(count)]
+    rows += [jump(i * 1500, i % pieces * 4000) for i in range(1, count)] + [end(count * 1500)]
+    verdict = all_down_to_jumps(count - 1, "3 h 40 min")
+    title, film = f"Fetches {pieces} pieces again", f"{pieces * 4},4"
+    return Log(title, film, rows, verdict, count * SIZE // 4, count * SIZE, **limits)
+
+
+FULL_OF_JUMPS = [
+    skips_ahead(),
+    scrubs_a_held_film(),
+    scrubs_one_piece(),
+    fetches_again(1500),
+    # Each stretch and each freeze reads all the downloads of its piece, and here those are 13,250.
+    fetches_again(2, to_open=40),
+]
 
 
 def time_log(browser, address, log):

@@ -76,9 +76,10 @@ pub fn accounts_at(session: Session, stretches: [Stretch], clock: Ms) -> List<Ac
 
   played = played_by(stretches, clock)
   now = stretch_at(stretches, clock)
+  newest = List.filled_by(session.pieces.size, piece => session.held_copy(piece, 0, clock))
   var accounts = List<Account>()
   for download in downloaded_by(session, clock) {
-    standing = standing_of(session, download, now, clock)
+    standing = standing_of(download, newest[download.piece], now, clock)
     slices = cut_up(session.film, download, played.get(download.line) else [], standing)
     accounts.push(Account { download, slices })
   }
@@ -104,9 +105,9 @@ fn played_by(stretches: [Stretch], clock: Ms) -> Map<Int, List<Range>> {
 // Where a download stands with the player, which settles the fate of whatever wasn't watched.
 type Standing = held(playhead: Ms) | dropped | replaced | unfinished
 
-fn standing_of(session: Session, download: Download, now: Stretch, clock: Ms) -> Standing {
+fn standing_of(download: Download, newest: Download?, now: Stretch, clock: Ms) -> Standing {
   if download.outcome != :arrived or download.finished > clock { return :unfinished }
-  if session.held_copy(download.piece, 0, clock) != download { return :replaced }
+  if newest != download { return :replaced }
   if download.finished <= now.emptied_at { :dropped } else { :held(now.position_at(clock)) }
 }
 
@@ -128,50 +129,39 @@ fn cut_up(film: Film, download: Download, played: [Range], standing: Standing) -
   (start, end) = (film.start_of(download.piece), film.end_of(download.piece))
   if start >= end { panic("a download is of a piece of the film") }
 
-  var slices = List<Slice>(), from = start, bytes_before = 0
+  // `reach` is the furthest end of the ranges that have begun, which are those before `begun`.
+  ranges = played.sorted_by(range => range.from)
+  var slices = List<Slice>(), from = start, bytes_before = 0, begun = 0, reach = start
   while from < end {
     invariant start <= from <= end and slices.sum(slice => slice.bytes) == bytes_before
 
-    // Rounding each running total, and not each slice, loses no byte.
-    to = next_edge(played, standing, from, end)
-    bytes_by_end = download.bytes * (to - start) / (end - start)
-    slices.push(Slice {
-      from,
-      to,
-      fate: fate_at(played, standing, from),
-      bytes: bytes_by_end - bytes_before,
-    })
+    while ranges.get(begun) is some(range) and range.from <= from {
+      reach = max(reach, range.to)
+      begun += 1
+    }
 
+    (fate, to) = if from < reach {
+      (Fate.watched, min(reach, end))
+    } else {
+      unwatched_part(standing, from, min(ranges.get(begun)?.from else end, end))
+    }
+
+    // Rounding each running total, and not each slice, loses no byte.
+    bytes_by_end = download.bytes * (to - start) / (end - start)
+    slices.push(Slice { from, to, fate, bytes: bytes_by_end - bytes_before })
     (from, bytes_before) = (to, bytes_by_end)
   }
 
   slices
 }
 
-// The next position at which the fate may change.
-fn next_edge(played: [Range], standing: Standing, after: Ms, end: Ms) -> Ms {
-  proved require after < end
-  claim after < result <= end
-  claim every range in played {
-    not (after < range.from < result) and not (after < range.to < result)
-  }
-
-  var edge = end
-  if standing is :held(playhead) and after < playhead < edge { edge = playhead }
-  for range in played {
-    if after < range.from < edge { edge = range.from }
-    if after < range.to < edge { edge = range.to }
-  }
-
-  edge
-}
-
-fn fate_at(played: [Range], standing: Standing, position: Ms) -> Fate {
-  if played.any(range => range.from <= position < range.to) { return :watched }
+// The fate of a part that wasn't watched, and how far that fate goes.
+fn unwatched_part(standing: Standing, from: Ms, to: Ms) -> (Fate, Ms) {
   match standing {
-    :held(playhead) if playhead <= position => :waiting
-    :held(_) | :dropped => :skipped
-    :replaced => :replaced
-    :unfinished => :unfinished
+    :held(playhead) if playhead <= from => (:waiting, to)
+    :held(playhead) => (:skipped, min(playhead, to))
+    :dropped => (:skipped, to)
+    :replaced => (:replaced, to)
+    :unfinished => (:unfinished, to)
   }
 }

@@ -1,20 +1,71 @@
 // Some players keep what they have when the viewer jumps, and others throw it all away. The log
 // shows which. An emptied player starts afresh, and before it next does so, it asks again for
 // something that had already arrived.
-import ./session { Download, Ms, Session }
+import ./session { Download, Ms, Session, has_arrived }
+
+spec fn is_jump(session: Session, press: Int) -> Bool { session.presses[press].control is :jump(_) }
+
+// The press is a jump, and the piece that it landed on is requested before the next jump.
+spec fn starts_afresh(session: Session, press: Int) -> Bool {
+  session.presses[press].control is :jump(to)
+    and (any request in session.downloads() {
+      request.piece == to / session.film.piece_length
+        and session.presses[press].at <= request.requested < session.end
+        and (every later in press + 1..session.presses.size {
+          not is_jump(session, later) or request.requested < session.presses[later].at
+        })
+    })
+}
+
+pub spec fn empties_player(session: Session, press: Int) -> Bool {
+  starts_afresh(session, press)
+    and (any request in session.downloads() {
+      session.presses[press].at <= request.requested < session.end
+        and (every later in press + 1..session.presses.size {
+          not starts_afresh(session, later) or request.requested < session.presses[later].at
+        })
+        and has_arrived(session, request.piece, session.presses[press].at)
+    })
+}
 
 // For each press, whether it's a jump that emptied the player.
 pub fn find_emptyings(session: Session) -> List<Bool> {
+  claim result.size == session.presses.size
+  claim every press, is_emptying in result { is_emptying == empties_player(session, press) }
+
   requests = session.downloads().sorted_by(download => download.requested)
   var emptyings = List.filled(session.presses.size, false)
   var next_jump = session.end, next_fresh_start = session.end
   for i, press in reverse session.presses {
+    invariant emptyings.size == session.presses.size
+    invariant every earlier in 0..i { not emptyings[earlier] }
+    invariant every later in i..session.presses.size {
+      emptyings[later] == empties_player(session, later)
+    }
+
+    invariant next_jump <= session.end and next_fresh_start <= session.end
+    invariant every later in i..session.presses.size {
+      not is_jump(session, later) or next_jump <= session.presses[later].at
+    }
+
+    invariant next_jump == session.end or any later in i..session.presses.size {
+      is_jump(session, later) and next_jump == session.presses[later].at
+    }
+
+    invariant every later in i..session.presses.size {
+      not starts_afresh(session, later) or next_fresh_start <= session.presses[later].at
+    }
+
+    invariant next_fresh_start == session.end or any later in i..session.presses.size {
+      starts_afresh(session, later) and next_fresh_start == session.presses[later].at
+    }
+
     :jump(to) = press.control else continue
     if made_between(requests, press.at, next_jump)
         .any(it => it.piece == session.film.piece_at(to)) {
       emptyings[i] = made_between(requests, press.at, next_fresh_start)
-        .any(it => has_arrived(session.pieces[it.piece], press.at))
-      next_fresh_start = press.at
+        .any(it => session.pieces[it.piece].any(earlier => earlier.is_held(0, press.at)))
+      next_fresh_start = min(press.at, next_fresh_start)
     }
 
     next_jump = min(press.at, next_jump)
@@ -23,12 +74,16 @@ pub fn find_emptyings(session: Session) -> List<Bool> {
   emptyings
 }
 
-// `requests` are in the order that they were made.
 fn made_between(requests: [Download], from: Ms, to: Ms) -> [Download] {
+  proved require every later in 0..requests.size {
+    every earlier in 0..later { requests[earlier].requested <= requests[later].requested }
+  }
+
+  claim every request in result { requests.has(request) and from <= request.requested < to }
+  claim every request in requests {
+    if from <= request.requested < to { result.has(request) }
+  }
+
   later = requests[requests.partition_point(request => request.requested < from)..]
   later[..later.partition_point(request => request.requested < to)]
-}
-
-fn has_arrived(downloads: [Download], clock: Ms) -> Bool {
-  downloads.any(download => download.outcome == :arrived and download.finished <= clock)
 }

@@ -1,6 +1,6 @@
 // Rebuilds what was on the screen, from when the pieces arrived and what the viewer pressed.
 import ./emptying { find_emptyings }
-import ./session { Control, Download, Film, Ms, Session }
+import ./session { Control, Download, Film, Ms, Session, has_arrived }
 
 pub type Screen = playing(Download) | paused | stalled | over
 
@@ -26,13 +26,6 @@ type Player {
   is_paused: Bool = false,
   emptied_at: Ms = 0,
   last_jump: Jump? = none,
-}
-
-spec fn has_arrived(session: Session, piece: Int, clock: Int) -> Bool {
-  0 <= piece < session.pieces.size
-    and (any download in session.pieces[piece] {
-      download.outcome == :arrived and download.finished <= clock
-    })
 }
 
 // At every instant of the stretch, the frame that's showing is in a piece that has arrived.

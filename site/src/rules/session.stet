@@ -39,7 +39,7 @@ pub fn Download.duration(self) -> Ms { @finished - @requested }
 // The measured speed. A bit in a millisecond is a kilobit in a second.
 pub fn Download.kbps(self) -> Int { @bytes * 8 / @duration() }
 
-fn Download.is_held(self, emptied_at: Ms, clock: Ms) -> Bool {
+pub fn Download.is_held(self, emptied_at: Ms, clock: Ms) -> Bool {
   @outcome == :arrived and emptied_at < @finished <= clock
 }
 
@@ -95,7 +95,24 @@ pub fn Session.smallest_quality(self) -> Quality {
   @qualities.min_by(quality => quality.kbps) else panic("a session has a quality")
 }
 
-pub fn Session.downloads(self) -> List<Download> { @pieces.flat_map(downloads => downloads) }
+pub fn Session.downloads(self) -> List<Download> {
+  claim every download in result {
+    download.piece < @pieces.size and @pieces[download.piece].has(download)
+  }
+
+  claim every downloads in @pieces {
+    every download in downloads { result.has(download) }
+  }
+
+  @pieces.flat_map(downloads => downloads)
+}
+
+pub spec fn has_arrived(session: Session, piece: Int, clock: Int) -> Bool {
+  0 <= piece < session.pieces.size
+    and (any download in session.pieces[piece] {
+      download.outcome == :arrived and download.finished <= clock
+    })
+}
 
 // The copy of a piece that the player holds at `clock`, which is the newest to have arrived.
 // Whatever had arrived by `emptied_at` was thrown away then.

@@ -1,6 +1,6 @@
 // Rebuilds what was on the screen, from when the pieces arrived and what the viewer pressed.
-import ./emptying { find_emptyings }
-import ./session { Control, Download, Film, Ms, Session, has_arrived }
+import ./emptying { empties_player, find_emptyings }
+import ./session { Control, Download, Film, Ms, Press, Session, has_arrived, is_newest_held }
 
 pub type Screen = playing(Download) | paused | stalled | over
 
@@ -65,6 +65,49 @@ spec fn is_emptied_by_jump(session: Session, emptied_at: Int, clock: Int) -> Boo
     })
 }
 
+// The viewer has paused by `clock`, and hasn't resumed since.
+spec fn is_paused_at(presses: [Press], clock: Int) -> Bool {
+  any i, press in presses {
+    press.control == :pause
+      and press.at <= clock
+      and (every later in i + 1..presses.size {
+        presses[later].control != :resume or presses[later].at > clock
+      })
+  }
+}
+
+// At every instant, the film plays unless it's over, it's paused, or its piece isn't held. And what
+// plays is the newest copy of that piece.
+pub spec fn plays_when_it_can(session: Session, stretch: Stretch) -> Bool {
+  every clock in stretch.from..stretch.to {
+    position = stretch.position + if stretch.screen is :playing(_) { clock - stretch.from } else { 0 }
+    piece = position / session.film.piece_length
+    if position >= session.film.length {
+      stretch.screen == :over
+    } else if is_paused_at(session.presses, clock) {
+      stretch.screen == :paused
+    } else if stretch.screen is :playing(download) {
+      is_newest_held(session.pieces[piece], download, stretch.emptied_at, clock)
+    } else {
+      stretch.screen == :stalled
+        and (every download in session.pieces[piece] {
+          download.outcome != :arrived or not (stretch.emptied_at < download.finished <= clock)
+        })
+    }
+  }
+}
+
+// The player was last emptied by the latest jump that does that, if there has been one.
+spec fn was_last_emptied(session: Session, stretch: Stretch) -> Bool {
+  (stretch.emptied_at == 0
+      or (any i, press in session.presses {
+        empties_player(session, i) and press.at == stretch.emptied_at and press.at <= stretch.from
+      }))
+    and (every i, press in session.presses {
+      if empties_player(session, i) and press.at < stretch.to { press.at <= stretch.emptied_at }
+    })
+}
+
 spec fn position_after(stretches: [Stretch]) -> Int {
   last = stretches.last() else return 0
   last.position_at(last.to)
@@ -74,7 +117,10 @@ pub fn replay(session: Session) -> List<Stretch> {
   claim every stretch in result { plays_only_what_arrived(session, stretch) }
   claim every stretch in result { stalls_only_without_piece(session, stretch) }
 
+  claim every stretch in result { plays_when_it_can(session, stretch) }
+
   // Only a jump ever empties the player.
+  claim every stretch in result { was_last_emptied(session, stretch) }
   claim every stretch in result {
     is_emptied_by_jump(session, stretch.emptied_at, stretch.from)
   }
@@ -94,6 +140,11 @@ pub fn replay(session: Session) -> List<Stretch> {
   var player = Player {}, stretches = List<Stretch>(), pressed = 0
   while player.clock < session.end {
     invariant every i in pressed..session.presses.size { session.presses[i].at >= player.clock }
+    invariant 0 <= pressed <= session.presses.size
+    invariant every i in 0..pressed { session.presses[i].at <= player.clock }
+    invariant player.is_paused == is_left_paused(session.presses, pressed)
+    invariant every i in 0..pressed { not emptyings[i] or session.presses[i].at <= player.emptied_at }
+    invariant player.emptied_at == 0 or any i in 0..pressed { emptyings[i] and session.presses[i].at == player.emptied_at }
     invariant player.position == position_after(stretches)
       or jumped_there(session, player.clock, player.position)
 
@@ -112,6 +163,14 @@ pub fn replay(session: Session) -> List<Stretch> {
   stretches
 }
 
+spec fn is_left_paused(presses: [Press], pressed: Int) -> Bool {
+  require 0 <= pressed <= presses.size
+
+  any i in 0..pressed {
+    presses[i].control == :pause and (every later in i + 1..pressed { presses[later].control != :resume })
+  }
+}
+
 fn Player.obey(edit self, film: Film, control: Control, is_emptying: Bool) {
   match control {
     :pause => @is_paused = true
@@ -128,6 +187,8 @@ fn Player.obey(edit self, film: Film, control: Control, is_emptying: Bool) {
 // What the screen does from now until something changes, or until `limit` if that comes first.
 fn Player.next_stretch(self, session: Session, limit: Ms) -> Stretch {
   proved require @clock < limit
+  proved require every clock in @clock..limit { is_paused_at(session.presses, clock) == @is_paused }
+  claim plays_when_it_can(session, result)
   claim result.from == @clock and result.to <= limit and result.position == @position
   claim result.emptied_at == @emptied_at
   claim plays_only_what_arrived(session, result) and stalls_only_without_piece(session, result)

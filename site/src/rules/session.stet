@@ -114,10 +114,19 @@ pub spec fn has_arrived(session: Session, piece: Int, clock: Int) -> Bool {
     })
 }
 
+pub spec fn is_newest_held(copies: [Download], held: Download, emptied_at: Int, clock: Int) -> Bool {
+  copies.has(held)
+    and held.outcome == :arrived
+    and emptied_at < held.finished <= clock
+    and (every other in copies {
+      other.outcome != :arrived or other.finished <= held.finished or other.finished > clock
+    })
+}
+
 // The copy of a piece that the player holds at `clock`, which is the newest to have arrived.
 // Whatever had arrived by `emptied_at` was thrown away then.
 pub fn Session.held_copy(self, piece: Int, emptied_at: Ms, clock: Ms) -> Download? {
-  claim if result is some(held) { @pieces[piece].has(held) and held.is_held(emptied_at, clock) }
+  claim if result is some(held) { is_newest_held(@pieces[piece], held, emptied_at, clock) }
   claim (result is none) == not @pieces[piece].any(it => it.is_held(emptied_at, clock))
 
   var newest: Download? = none

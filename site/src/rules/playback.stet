@@ -2,6 +2,8 @@
 import ./emptying { empties_player, find_emptyings }
 import ./session { Control, Download, Film, Ms, Press, Session, has_arrived, is_newest_held }
 
+part proofs/playback
+
 pub type Screen = playing(Download) | paused | stalled | over
 
 pub data Jump { at: Ms, from: Ms, to: Ms }
@@ -52,10 +54,12 @@ spec fn stalls_only_without_piece(session: Session, stretch: Stretch) -> Bool {
   }
 }
 
-spec fn jumped_there(session: Session, clock: Int, position: Int) -> Bool {
-  any press in session.presses {
-    press.at == clock and press.control is :jump(to) and position == min(to, session.film.length)
-  }
+spec fn lands(session: Session, press: Press, clock: Int, position: Int) -> Bool {
+  press.at == clock and press.control is :jump(to) and position == min(to, session.film.length)
+}
+
+pub spec fn jumped_there(session: Session, clock: Int, position: Int) -> Bool {
+  any press in session.presses { lands(session, press, clock, position) }
 }
 
 spec fn is_emptied_by_jump(session: Session, emptied_at: Int, clock: Int) -> Bool {
@@ -108,9 +112,52 @@ spec fn was_last_emptied(session: Session, stretch: Stretch) -> Bool {
     })
 }
 
-spec fn position_after(stretches: [Stretch]) -> Int {
-  last = stretches.last() else return 0
-  last.position_at(last.to)
+// The viewer's latest jump before the stretch is over is its `last_jump`, and never cuts it short.
+spec fn knows_last_jump(session: Session, stretch: Stretch) -> Bool {
+  every i, press in session.presses {
+    if press.control is :jump(to) and press.at < stretch.to {
+      stretch.last_jump is some(jump)
+        and press.at <= jump.at <= stretch.from
+        and (jump.at == press.at and jump.to == min(to, session.film.length)
+          or (any later in i + 1..session.presses.size {
+            session.presses[later].control is :jump(_) and session.presses[later].at < stretch.to
+          }))
+    }
+  }
+}
+
+// The stretch goes on from where the playhead was left, unless a jump has just taken it from there.
+spec fn goes_on(session: Session, position: Int, last_jump: Jump?, stretch: Stretch) -> Bool {
+  if stretch.last_jump is some(jump) and jump.at == stretch.from {
+    stretch.position == jump.to
+      and jumped_there(session, jump.at, jump.to)
+      and (jump.from == position or jumped_on(session, jump))
+  } else {
+    stretch.position == position and stretch.last_jump == last_jump
+  }
+}
+
+// The jump set off from where another one, in the same millisecond, had landed.
+spec fn jumped_on(session: Session, jump: Jump) -> Bool {
+  any later, press in session.presses {
+    lands(session, press, jump.at, jump.to)
+      and (any earlier in 0..later { lands(session, session.presses[earlier], jump.at, jump.from) })
+  }
+}
+
+// The stretches are in order, and each goes on from the one before.
+pub spec fn is_continuous(session: Session, stretches: [Stretch]) -> Bool {
+  stretches.size > 0
+    and stretches[0].from == 0
+    and goes_on(session, 0, none, stretches[0])
+    and (every i in 1..stretches.size {
+      before = stretches[i - 1]
+      stretches[i].from == before.to
+        and goes_on(session, before.position_at(before.to), before.last_jump, stretches[i])
+    })
+    and (every later in 0..stretches.size {
+      every earlier in 0..later { stretches[earlier].to <= stretches[later].from }
+    })
 }
 
 pub fn replay(session: Session) -> List<Stretch> {
@@ -136,17 +183,21 @@ pub fn replay(session: Session) -> List<Stretch> {
       or jumped_there(session, result[i].from, result[i].position)
   }
 
+  // And every one of those jumps does move it.
+  claim every stretch in result { knows_last_jump(session, stretch) }
+  claim is_continuous(session, result)
+
   emptyings = find_emptyings(session)
   var player = Player {}, stretches = List<Stretch>(), pressed = 0
   while player.clock < session.end {
-    invariant every i in pressed..session.presses.size { session.presses[i].at >= player.clock }
     invariant 0 <= pressed <= session.presses.size
     invariant every i in 0..pressed { session.presses[i].at <= player.clock }
+    invariant every i in pressed..session.presses.size { session.presses[i].at >= player.clock }
     invariant player.is_paused == is_left_paused(session.presses, pressed)
-    invariant every i in 0..pressed { not emptyings[i] or session.presses[i].at <= player.emptied_at }
-    invariant player.emptied_at == 0 or any i in 0..pressed { emptyings[i] and session.presses[i].at == player.emptied_at }
-    invariant player.position == position_after(stretches)
-      or jumped_there(session, player.clock, player.position)
+    invariant player.knows_emptyings(session, pressed) and player.knows_jumps(session, pressed)
+    invariant player.goes_on_from(session, pressed, stretches)
+    invariant every earlier in stretches { earlier.to <= player.clock }
+    invariant if stretches.is_empty() { player.clock == 0 } else { is_continuous(session, stretches) and stretches[stretches.size - 1].to == player.clock }
 
     next_press = session.presses.get(pressed)?.at else session.end
     if next_press <= player.clock {
@@ -161,14 +212,6 @@ pub fn replay(session: Session) -> List<Stretch> {
   }
 
   stretches
-}
-
-spec fn is_left_paused(presses: [Press], pressed: Int) -> Bool {
-  require 0 <= pressed <= presses.size
-
-  any i in 0..pressed {
-    presses[i].control == :pause and (every later in i + 1..pressed { presses[later].control != :resume })
-  }
 }
 
 fn Player.obey(edit self, film: Film, control: Control, is_emptying: Bool) {
@@ -190,7 +233,7 @@ fn Player.next_stretch(self, session: Session, limit: Ms) -> Stretch {
   proved require every clock in @clock..limit { is_paused_at(session.presses, clock) == @is_paused }
   claim plays_when_it_can(session, result)
   claim result.from == @clock and result.to <= limit and result.position == @position
-  claim result.emptied_at == @emptied_at
+  claim result.emptied_at == @emptied_at and result.last_jump == @last_jump
   claim plays_only_what_arrived(session, result) and stalls_only_without_piece(session, result)
 
   if @position >= session.film.length { return @showing(:over, limit) }

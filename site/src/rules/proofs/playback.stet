@@ -1,0 +1,50 @@
+// What a player knows partway through a replay, once it has obeyed the first `pressed` presses.
+part of playback
+
+spec fn is_left_paused(presses: [Press], pressed: Int) -> Bool {
+  require 0 <= pressed <= presses.size
+
+  any i in 0..pressed {
+    presses[i].control == :pause
+      and (every later in i + 1..pressed { presses[later].control != :resume })
+  }
+}
+
+spec fn Player.knows_emptyings(self, session: Session, pressed: Int) -> Bool {
+  require 0 <= pressed <= session.presses.size
+
+  (every i in 0..pressed { not empties_player(session, i) or session.presses[i].at <= @emptied_at })
+    and (@emptied_at == 0
+      or (any i in 0..pressed { empties_player(session, i) and session.presses[i].at == @emptied_at }))
+}
+
+spec fn Player.knows_jumps(self, session: Session, pressed: Int) -> Bool {
+  require 0 <= pressed <= session.presses.size
+
+  every i in 0..pressed {
+    if session.presses[i].control is :jump(to) {
+      @last_jump is some(jump)
+        and session.presses[i].at <= jump.at
+        and ((jump.at == session.presses[i].at and jump.to == min(to, session.film.length))
+          or (any later in i + 1..pressed { session.presses[later].control is :jump(_) }))
+    }
+  }
+}
+
+spec fn Player.goes_on_from(self, session: Session, pressed: Int, stretches: [Stretch]) -> Bool {
+  require 0 <= pressed <= session.presses.size
+
+  if @last_jump is some(jump) and jump.at >= @clock {
+    jump.at == @clock
+      and @position == jump.to
+      and (any i in 0..pressed { lands(session, session.presses[i], jump.at, jump.to) })
+      and (jump.from == position_after(stretches) or jumped_on(session, jump))
+  } else {
+    @position == position_after(stretches) and @last_jump == stretches.last()?.last_jump
+  }
+}
+
+spec fn position_after(stretches: [Stretch]) -> Int {
+  last = stretches.last() else return 0
+  last.position_at(last.to)
+}

@@ -1,7 +1,8 @@
 // Finds the freezes, and puts each one down to an outage, a jump or an overambitious quality.
-import ./playback { Jump, Stretch }
+import ./playback { Jump, Stretch, is_continuous }
 import ./session { Download, Ms, Session }
 import ./silence { silence_between, silent_ms }
+import ./stalls { is_whole_stall, stalls, stalls_at }
 import ./what_if { WhatIf, best_in_time, would_arrive_by }
 
 pub type Cause = outage | quality | jump
@@ -36,6 +37,8 @@ pub fn Freeze.duration(self) -> Int { @to - @from }
 
 // The wait for the first picture is only a freeze if the line failed during it.
 pub fn find_freezes(session: Session, stretches: [Stretch]) -> List<Freeze> {
+  proved require is_continuous(session, stretches)
+
   // Quality is blamed only if a smaller version of the missing piece would have arrived in time.
   claim every freeze in result {
     if freeze.reason.cause() == :quality { is_quality_at_fault(session, freeze) }
@@ -60,9 +63,33 @@ pub fn find_freezes(session: Session, stretches: [Stretch]) -> List<Freeze> {
   // A freeze begins at a moment at which playback really stalled, at that position.
   claim every freeze in result { stalls_at(stretches, freeze.from, freeze.position) }
 
+  // It ends just where that stall does, and no two overlap.
+  claim every freeze in result {
+    is_whole_stall(stretches, freeze.from, freeze.to, freeze.position)
+  }
+
+  claim every later in 0..result.size {
+    every earlier in 0..later { result[earlier].to <= result[later].from }
+  }
+
+  // Every stall after the first picture is listed.
+  claim every stretch in stretches {
+    if stretch.screen == :stalled and has_played(stretches, stretch.from) {
+      any freeze in result { freeze.from <= stretch.from and stretch.to <= freeze.to }
+    }
+  }
+
   opening_ends = first_picture(stretches) else session.end
   var freezes = List<Freeze>()
-  for stall in stalls(stretches) {
+  found = stalls(session, stretches)
+  for i, stall in found {
+    invariant every earlier in freezes { i > 0 and earlier.to <= found[i - 1].to }
+    invariant every done in found[..i] {
+      if done.from >= opening_ends {
+        any freeze in freezes { freeze.from == done.from and freeze.to == done.to }
+      }
+    }
+
     invariant every earlier in freezes {
       earlier.position / session.film.piece_length < session.pieces.size
     }
@@ -129,37 +156,16 @@ spec fn is_below_every_quality(session: Session, request: Download) -> Bool {
   }
 }
 
-spec fn stalls_at(stretches: [Stretch], clock: Int, position: Int) -> Bool {
-  any stretch in stretches {
-    stretch.screen == :stalled and stretch.from == clock and stretch.position == position
-  }
+spec fn has_played(stretches: [Stretch], clock: Int) -> Bool {
+  any stretch in stretches { stretch.screen is :playing(_) and stretch.from < clock }
 }
 
 pub fn first_picture(stretches: [Stretch]) -> Ms? {
   stretches.first_where(stretch => stretch.screen is :playing(_))?.from
 }
 
-// A press that changes nothing splits a stall in two, which this joins again.
-fn stalls(stretches: [Stretch]) -> List<Stretch> {
-  claim every stall in result { stalls_at(stretches, stall.from, stall.position) }
-
-  var joined = List<Stretch>()
-  for stretch in stretches {
-    if stretch.screen != :stalled { continue }
-    if joined.last() is some(last)
-        and last.to == stretch.from
-        and last.last_jump == stretch.last_jump {
-      joined[joined.size - 1].to = stretch.to
-    } else {
-      joined.push(stretch)
-    }
-  }
-
-  joined
-}
-
 fn diagnose(session: Session, stall: Stretch) -> Freeze {
-  claim result.from == stall.from and result.position == stall.position
+  claim result.from == stall.from and result.to == stall.to and result.position == stall.position
   claim if result.reason.cause() == :quality { is_quality_at_fault(session, result) }
   claim heeds_failures(session, result)
 

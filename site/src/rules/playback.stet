@@ -84,7 +84,8 @@ spec fn is_paused_at(presses: [Press], clock: Int) -> Bool {
 // plays is the newest copy of that piece.
 pub spec fn plays_when_it_can(session: Session, stretch: Stretch) -> Bool {
   every clock in stretch.from..stretch.to {
-    position = stretch.position + if stretch.screen is :playing(_) { clock - stretch.from } else { 0 }
+    position = stretch.position
+      + if stretch.screen is :playing(_) { clock - stretch.from } else { 0 }
     piece = position / session.film.piece_length
     if position >= session.film.length {
       stretch.screen == :over
@@ -155,6 +156,7 @@ pub spec fn is_continuous(session: Session, stretches: [Stretch]) -> Bool {
       stretches[i].from == before.to
         and goes_on(session, before.position_at(before.to), before.last_jump, stretches[i])
     })
+    and (every stretch in stretches { (stretch.last_jump?.at else 0) <= stretch.from })
     and (every later in 0..stretches.size {
       every earlier in 0..later { stretches[earlier].to <= stretches[later].from }
     })
@@ -197,7 +199,11 @@ pub fn replay(session: Session) -> List<Stretch> {
     invariant player.knows_emptyings(session, pressed) and player.knows_jumps(session, pressed)
     invariant player.goes_on_from(session, pressed, stretches)
     invariant every earlier in stretches { earlier.to <= player.clock }
-    invariant if stretches.is_empty() { player.clock == 0 } else { is_continuous(session, stretches) and stretches[stretches.size - 1].to == player.clock }
+    invariant if stretches.is_empty() {
+      player.clock == 0
+    } else {
+      is_continuous(session, stretches) and stretches[stretches.size - 1].to == player.clock
+    }
 
     next_press = session.presses.get(pressed)?.at else session.end
     if next_press <= player.clock {

@@ -114,7 +114,12 @@ pub spec fn has_arrived(session: Session, piece: Int, clock: Int) -> Bool {
     })
 }
 
-pub spec fn is_newest_held(copies: [Download], held: Download, emptied_at: Int, clock: Int) -> Bool {
+pub spec fn is_newest_held(
+  copies: [Download],
+  held: Download,
+  emptied_at: Int,
+  clock: Int,
+) -> Bool {
   copies.has(held)
     and held.outcome == :arrived
     and emptied_at < held.finished <= clock

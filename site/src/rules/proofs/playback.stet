@@ -13,9 +13,13 @@ spec fn is_left_paused(presses: [Press], pressed: Int) -> Bool {
 spec fn Player.knows_emptyings(self, session: Session, pressed: Int) -> Bool {
   require 0 <= pressed <= session.presses.size
 
-  (every i in 0..pressed { not empties_player(session, i) or session.presses[i].at <= @emptied_at })
+  (every i in 0..pressed {
+    not empties_player(session, i) or session.presses[i].at <= @emptied_at
+  })
     and (@emptied_at == 0
-      or (any i in 0..pressed { empties_player(session, i) and session.presses[i].at == @emptied_at }))
+      or (any i in 0..pressed {
+        empties_player(session, i) and session.presses[i].at == @emptied_at
+      }))
 }
 
 spec fn Player.knows_jumps(self, session: Session, pressed: Int) -> Bool {

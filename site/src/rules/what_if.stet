@@ -20,6 +20,20 @@ pub spec fn would_arrive_by(session: Session, what_if: WhatIf, deadline: Int) ->
     and what_if.bytes * (real.finished - real.requested) <= real.bytes * (deadline - real.requested)
 }
 
+// Whether the piece in this quality would have come by the deadline, at the size that README.md
+// gives it. The rule above is enough to allow blame, and this one demands it.
+pub spec fn would_come_by(session: Session, real: Download, quality: Quality, deadline: Int) -> Bool {
+  bytes = if real.outcome == :arrived {
+    (real.bytes * quality.kbps).ceil_div(real.quality.kbps)
+  } else {
+    (quality.kbps * session.film.piece_length).ceil_div(8)
+  }
+
+  quality.kbps < real.quality.kbps
+    and bytes < real.bytes
+    and bytes * (real.finished - real.requested) <= real.bytes * (deadline - real.requested)
+}
+
 // This is none unless that version is smaller than what came through, since the log says nothing
 // about the speed of any bytes beyond those.
 pub fn what_if(session: Session, download: Download, quality: Quality) -> WhatIf? {
@@ -27,6 +41,10 @@ pub fn what_if(session: Session, download: Download, quality: Quality) -> WhatIf
   claim if result is some(found) and session.qualities.has(quality) {
     would_arrive_by(session, found, found.arrival)
       and not would_arrive_by(session, found, found.arrival - 1)
+  }
+
+  claim every deadline: Ms {
+    would_come_by(session, download, quality, deadline) == (result is some(found) and found.arrival <= deadline)
   }
 
   // A busy scene is large in every quality. Only a whole download shows how busy it was.
@@ -51,6 +69,15 @@ pub fn best_in_time(session: Session, attempts: [Download], deadline: Ms) -> Wha
     every attempt in attempts {
       every quality in session.qualities {
         if what_if(session, attempt, quality) is some(other) { other.arrival > deadline }
+      }
+    }
+  }
+
+  claim if result is some(best) { would_come_by(session, best.download, best.quality, deadline) }
+  claim every attempt in attempts {
+    every quality in session.qualities {
+      if would_come_by(session, attempt, quality, deadline) {
+        result is some(best) and best.quality.kbps >= quality.kbps
       }
     }
   }

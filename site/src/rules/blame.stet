@@ -1,9 +1,10 @@
 // Finds the freezes, and puts each one down to an outage, a jump or an overambitious quality.
+import ./causes { is_below_every_quality, is_line_blameless, is_right_cause }
 import ./playback { Jump, Stretch, is_continuous }
 import ./session { Download, Ms, Session }
 import ./silence { silence_between, silent_ms }
 import ./stalls { is_whole_stall, stalls, stalls_at }
-import ./what_if { WhatIf, best_in_time, would_arrive_by }
+import ./what_if { WhatIf, best_in_time, would_arrive_by, would_come_by }
 
 pub type Cause = outage | quality | jump
 
@@ -45,7 +46,9 @@ pub fn find_freezes(session: Session, stretches: [Stretch]) -> List<Freeze> {
   }
 
   // Neither the viewer nor an earlier request is blamed for a line that failed.
-  claim every freeze in result { heeds_failures(session, freeze) }
+  claim every freeze in result {
+    heeds_failures(session, requests_for(session, freeze), freeze.to, freeze.reason)
+  }
 
   // Neither the player's choice of quality nor the viewer is blamed for a long silence.
   claim every freeze in result {
@@ -57,6 +60,21 @@ pub fn find_freezes(session: Session, stretches: [Stretch]) -> List<Freeze> {
     if freeze.reason is :silent(time, _) {
       is_mostly_silent(session, freeze)
         and time == silent_ms(requests_for(session, freeze), freeze.from, freeze.to)
+    }
+  }
+
+  // Each freeze has the cause that the rules give it, so an outage is never just the easy answer.
+  claim every freeze in result {
+    any stall in stalls(session, stretches) {
+      stall.from == freeze.from and is_right_cause(session, stall, freeze.reason.cause())
+    }
+  }
+
+  claim every freeze in result {
+    every stall in stalls(session, stretches) {
+      if stall.from == freeze.from and is_line_blameless(session, stall) {
+        freeze.reason.cause() != :outage
+      }
     }
   }
 
@@ -134,25 +152,19 @@ spec fn is_mostly_silent(session: Session, freeze: Freeze) -> Bool {
 }
 
 // Until the freeze was over, the line didn't fail on the piece after whatever is blamed.
-spec fn heeds_failures(session: Session, freeze: Freeze) -> Bool {
-  blamed_at = match freeze.reason {
+spec fn heeds_failures(session: Session, requests: [Download], to: Ms, reason: Reason) -> Bool {
+  blamed_at = match reason {
     :too_ambitious(smaller) => smaller.download.requested
     :jumped(jump) => jump.at
     else => return true
   }
 
-  every request in requests_for(session, freeze) {
+  every request in requests {
     if request.outcome == :failed
-        and request.requested < freeze.to
+        and request.requested < to
         and is_below_every_quality(session, request) {
       request.finished <= blamed_at
     }
-  }
-}
-
-spec fn is_below_every_quality(session: Session, request: Download) -> Bool {
-  every quality in session.qualities {
-    request.bytes * 8 < quality.kbps * (request.finished - request.requested)
   }
 }
 
@@ -165,9 +177,12 @@ pub fn first_picture(stretches: [Stretch]) -> Ms? {
 }
 
 fn diagnose(session: Session, stall: Stretch) -> Freeze {
+  proved require (stall.last_jump?.at else 0) <= stall.from
+  claim is_right_cause(session, stall, result.reason.cause())
+  claim if is_line_blameless(session, stall) { result.reason.cause() != :outage }
   claim result.from == stall.from and result.to == stall.to and result.position == stall.position
   claim if result.reason.cause() == :quality { is_quality_at_fault(session, result) }
-  claim heeds_failures(session, result)
+  claim heeds_failures(session, requests_for(session, result), result.to, result.reason)
 
   // What was over before the last jump belongs to an earlier visit to this piece.
   piece = session.film.piece_at(stall.position)
@@ -178,6 +193,18 @@ fn diagnose(session: Session, stall: Stretch) -> Freeze {
 }
 
 fn reason_for(session: Session, stall: Stretch, attempts: [Download]) -> Reason {
+  proved require (stall.last_jump?.at else 0) <= stall.from
+  proved require attempts == session.pieces[stall.position / session.film.piece_length].filter(
+    it => it.finished > (stall.last_jump?.at else 0) and it.requested < stall.to
+  )
+  claim is_right_cause(session, stall, result.cause())
+  claim if is_line_blameless(session, stall) { result.cause() != :outage }
+  claim heeds_failures(
+    session,
+    session.pieces[stall.position / session.film.piece_length],
+    stall.to,
+    result,
+  )
   claim if result is :too_ambitious(smaller) {
     attempts.has(smaller.download) and would_arrive_by(session, smaller, stall.from)
   }
@@ -202,13 +229,35 @@ fn reason_for(session: Session, stall: Stretch, attempts: [Download]) -> Reason 
       and is_slow(session, it)
   })
 
+  prove every request in requests { attempts.has(request) == causes.counts(stall, request) }
+  prove every request in requests {
+    failures.has(request) == causes.is_line_failure(session, stall, request)
+  }
+
   // A speed from before the line failed says nothing about the line since.
   failed_at = failures.map(failure => failure.finished).max() else 0
-  in_time = best_in_time(session, attempts.filter(it => it.requested >= failed_at), stall.from)
+  since_failure = attempts.filter(it => it.requested >= failed_at)
+  prove every request in requests {
+    every quality in session.qualities {
+      causes.was_in_reach(session, stall, request, quality)
+        == (since_failure.has(request) and would_come_by(session, request, quality, stall.from))
+    }
+  }
+
+  in_time = best_in_time(session, since_failure, stall.from)
+  prove if in_time is some(best) {
+    requests.has(best.download)
+      and session.qualities.has(best.quality)
+      and causes.is_best_in_reach(session, stall, best.download, best.quality)
+  }
+
+  prove (in_time is not none) == causes.was_any_in_reach(session, stall)
   recent_jump = jump_behind(session, stall)
+  prove (recent_jump is not none) == causes.did_jump_leave_little(session, stall)
   if in_time is some(smaller) {
     // A quality that the line could keep up with was only late because the jump left no time.
     kept_up = smaller.download.kbps() >= smaller.download.quality.kbps
+    prove kept_up == causes.kept_up(smaller.download)
     if not kept_up or recent_jump is none { return :too_ambitious(smaller) }
   }
 
@@ -221,6 +270,7 @@ fn reason_for(session: Session, stall: Stretch, attempts: [Download]) -> Reason 
   if crawl is some(download) { return :too_slow(download) }
 
   is_prompt = (first?.requested else stall.to) <= stall.from + session.film.piece_length
+  prove is_prompt == causes.did_ask_promptly(session, stall)
   if is_prompt and recent_jump is some(jump) { return :jumped(jump) }
   :asked_late(first)
 }

@@ -22,7 +22,12 @@ pub spec fn would_arrive_by(session: Session, what_if: WhatIf, deadline: Int) ->
 
 // Whether the piece in this quality would have come by the deadline, at the size that README.md
 // gives it. The rule above is enough to allow blame, and this one demands it.
-pub spec fn would_come_by(session: Session, real: Download, quality: Quality, deadline: Int) -> Bool {
+pub spec fn would_come_by(
+  session: Session,
+  real: Download,
+  quality: Quality,
+  deadline: Int,
+) -> Bool {
   bytes = if real.outcome == :arrived {
     (real.bytes * quality.kbps).ceil_div(real.quality.kbps)
   } else {
@@ -44,7 +49,8 @@ pub fn what_if(session: Session, download: Download, quality: Quality) -> WhatIf
   }
 
   claim every deadline: Ms {
-    would_come_by(session, download, quality, deadline) == (result is some(found) and found.arrival <= deadline)
+    would_come_by(session, download, quality, deadline)
+      == (result is some(found) and found.arrival <= deadline)
   }
 
   // A busy scene is large in every quality. Only a whole download shows how busy it was.
@@ -73,7 +79,10 @@ pub fn best_in_time(session: Session, attempts: [Download], deadline: Ms) -> Wha
     }
   }
 
-  claim if result is some(best) { would_come_by(session, best.download, best.quality, deadline) }
+  claim if result is some(best) {
+    would_come_by(session, best.download, best.quality, deadline)
+  }
+
   claim every attempt in attempts {
     every quality in session.qualities {
       if would_come_by(session, attempt, quality, deadline) {

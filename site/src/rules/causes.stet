@@ -1,0 +1,146 @@
+// README.md's list of causes, written out for the claims in blame.stet. None of this runs, and it
+// shares no code with what it judges.
+import ./blame { Cause }
+import ./playback { Stretch }
+import ./session { Download, Quality, Session }
+import ./silence { silent_ms }
+import ./what_if { would_come_by }
+
+// The cause is the first of the six that fits.
+pub spec fn is_right_cause(session: Session, stall: Stretch, cause: Cause) -> Bool {
+  if is_long_silence(session, stall) { return cause == :outage }
+  has_failed = requests_for(session, stall).any(it => is_line_failure(session, stall, it))
+  is_just_after_jump = did_jump_leave_little(session, stall)
+
+  // Of several requests that could have come in time, one that gives the best picture is judged.
+  if was_any_in_reach(session, stall) {
+    return any request in requests_for(session, stall) {
+      (any quality in session.qualities { is_best_in_reach(session, stall, request, quality) })
+        and cause
+          == if not (is_just_after_jump and kept_up(request)) {
+            Cause.quality
+          } else if has_failed {
+            Cause.outage
+          } else {
+            Cause.jump
+          }
+    }
+  }
+
+  if has_failed
+      or requests_for(session, stall).any(it => counts(stall, it) and is_crawl(session, it)) {
+    return cause == :outage
+  }
+
+  cause
+    == if is_just_after_jump and did_ask_promptly(session, stall) {
+      Cause.jump
+    } else {
+      Cause.outage
+    }
+}
+
+// Whatever the list says, an engineer mustn't be sent after a line that was plainly working: it was
+// busy with the piece throughout, was never slow, and a jump or a greedy request explains the
+// stall.
+pub spec fn is_line_blameless(session: Session, stall: Stretch) -> Bool {
+  has_just_jumped =
+    stall.last_jump is some(jump) and jump.to == stall.position and jump.from != jump.to
+  (every request in requests_for(session, stall) { not is_below_every_quality(session, request) })
+    and (any request in requests_for(session, stall) {
+      request.requested <= stall.from
+        and stall.to <= request.finished
+        and (has_just_jumped or any quality in session.qualities {
+          would_come_by(session, request, quality, stall.from)
+        })
+    })
+}
+
+spec fn requests_for(session: Session, stall: Stretch) -> [Download] {
+  piece = stall.position / session.film.piece_length
+  if piece < session.pieces.size { session.pieces[piece] } else { [] }
+}
+
+// The request was made before the stall ended, and wasn't over by the viewer's last jump.
+pub spec fn counts(stall: Stretch, request: Download) -> Bool {
+  request.requested < stall.to and request.finished > (stall.last_jump?.at else 0)
+}
+
+pub spec fn is_long_silence(session: Session, stall: Stretch) -> Bool {
+  silence = silent_ms(requests_for(session, stall), stall.from, stall.to)
+  silence * 2 > stall.to - stall.from and silence > session.film.piece_length
+}
+
+pub spec fn is_below_every_quality(session: Session, request: Download) -> Bool {
+  every quality in session.qualities {
+    request.bytes * 8 < quality.kbps * (request.finished - request.requested)
+  }
+}
+
+pub spec fn is_crawl(session: Session, request: Download) -> Bool {
+  is_below_every_quality(session, request)
+    and request.finished - request.requested > session.film.piece_length
+}
+
+// A failure from before the last jump counts only if a request that counts was under way.
+pub spec fn is_line_failure(session: Session, stall: Stretch, request: Download) -> Bool {
+  request.outcome == :failed
+    and request.requested < stall.to
+    and is_below_every_quality(session, request)
+    and (any other in requests_for(session, stall) {
+      counts(stall, other) and other.requested < request.finished
+    })
+}
+
+// The request was made at or after the last failure, and would have been in time in this quality.
+pub spec fn was_in_reach(
+  session: Session,
+  stall: Stretch,
+  request: Download,
+  quality: Quality,
+) -> Bool {
+  counts(stall, request)
+    and would_come_by(session, request, quality, stall.from)
+    and (every other in requests_for(session, stall) {
+      not is_line_failure(session, stall, other) or other.finished <= request.requested
+    })
+}
+
+pub spec fn was_any_in_reach(session: Session, stall: Stretch) -> Bool {
+  any request in requests_for(session, stall) {
+    any quality in session.qualities { was_in_reach(session, stall, request, quality) }
+  }
+}
+
+pub spec fn is_best_in_reach(
+  session: Session,
+  stall: Stretch,
+  request: Download,
+  best: Quality,
+) -> Bool {
+  was_in_reach(session, stall, request, best)
+    and (every other in requests_for(session, stall) {
+      every quality in session.qualities {
+        not was_in_reach(session, stall, other, quality) or quality.kbps <= best.kbps
+      }
+    })
+}
+
+pub spec fn kept_up(request: Download) -> Bool {
+  request.bytes * 8 >= request.quality.kbps * (request.finished - request.requested)
+}
+
+// The last jump left less than a piece to play, and wasn't a step back through what was kept.
+pub spec fn did_jump_leave_little(session: Session, stall: Stretch) -> Bool {
+  stall.last_jump is some(jump)
+    and stall.position - jump.to < session.film.piece_length
+    and (jump.to > jump.from or jump.from > stall.position or stall.emptied_at >= jump.at)
+}
+
+// No more than a piece's length of the stall went by before the piece was asked for.
+pub spec fn did_ask_promptly(session: Session, stall: Stretch) -> Bool {
+  stall.to - stall.from <= session.film.piece_length
+    or (any request in requests_for(session, stall) {
+      counts(stall, request) and request.requested - stall.from <= session.film.piece_length
+    })
+}

@@ -1,5 +1,7 @@
 // Finds the freezes, and puts each one down to an outage, a jump or an overambitious quality.
-import ./causes { is_below_every_quality, is_line_blameless, is_right_cause }
+import ./causes {
+  is_below_every_quality, is_failed_start, is_line_blameless, is_right_cause, is_true_evidence,
+}
 import ./playback { Jump, Stretch, is_continuous }
 import ./session { Download, Ms, Session }
 import ./silence { silence_between, silent_ms }
@@ -66,7 +68,9 @@ pub fn find_freezes(session: Session, stretches: [Stretch]) -> List<Freeze> {
   // Each freeze has the cause that the rules give it, so an outage is never just the easy answer.
   claim every freeze in result {
     any stall in stalls(session, stretches) {
-      stall.from == freeze.from and is_right_cause(session, stall, freeze.reason.cause())
+      stall.from == freeze.from
+        and is_right_cause(session, stall, freeze.reason.cause())
+        and is_true_evidence(session, stall, freeze.reason)
     }
   }
 
@@ -94,6 +98,13 @@ pub fn find_freezes(session: Session, stretches: [Stretch]) -> List<Freeze> {
   claim every stretch in stretches {
     if stretch.screen == :stalled and has_played(stretches, stretch.from) {
       any freeze in result { freeze.from <= stretch.from and stretch.to <= freeze.to }
+    }
+  }
+
+  // One before it is listed if the line failed, and not otherwise.
+  claim every stall in stalls(session, stretches) {
+    if not has_played(stretches, stall.from) {
+      result.any(freeze => freeze.from == stall.from) == is_failed_start(session, stall)
     }
   }
 
@@ -179,6 +190,13 @@ pub fn first_picture(stretches: [Stretch]) -> Ms? {
 fn diagnose(session: Session, stall: Stretch) -> Freeze {
   proved require (stall.last_jump?.at else 0) <= stall.from
   claim is_right_cause(session, stall, result.reason.cause())
+  claim is_true_evidence(session, stall, result.reason)
+  claim is_mostly_silent(session, result) == (result.reason is :silent(_, _))
+  claim if result.reason is :silent(time, _) {
+    time == silent_ms(requests_for(session, result), result.from, result.to)
+  }
+
+  claim did_line_fail(session, result) == is_failed_start(session, stall)
   claim if is_line_blameless(session, stall) { result.reason.cause() != :outage }
   claim result.from == stall.from and result.to == stall.to and result.position == stall.position
   claim if result.reason.cause() == :quality { is_quality_at_fault(session, result) }
@@ -197,7 +215,7 @@ fn reason_for(session: Session, stall: Stretch, attempts: [Download]) -> Reason 
   proved require attempts == session.pieces[stall.position / session.film.piece_length].filter(
     it => it.finished > (stall.last_jump?.at else 0) and it.requested < stall.to
   )
-  claim is_right_cause(session, stall, result.cause())
+  claim is_right_cause(session, stall, result.cause()) and is_true_evidence(session, stall, result)
   claim if is_line_blameless(session, stall) { result.cause() != :outage }
   claim heeds_failures(
     session,
@@ -233,6 +251,8 @@ fn reason_for(session: Session, stall: Stretch, attempts: [Download]) -> Reason 
   prove every request in requests {
     failures.has(request) == causes.is_line_failure(session, stall, request)
   }
+
+  prove failures == requests.filter(it => causes.is_line_failure(session, stall, it))
 
   // A speed from before the line failed says nothing about the line since.
   failed_at = failures.map(failure => failure.finished).max() else 0

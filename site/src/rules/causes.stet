@@ -1,6 +1,6 @@
 // README.md's list of causes, written out for the claims in blame.stet. None of this runs, and it
 // shares no code with what it judges.
-import ./blame { Cause }
+import ./blame { Cause, Reason }
 import ./playback { Stretch }
 import ./session { Download, Quality, Session }
 import ./silence { silent_ms }
@@ -54,6 +54,41 @@ pub spec fn is_line_blameless(session: Session, stall: Stretch) -> Bool {
           would_come_by(session, request, quality, stall.from)
         })
     })
+}
+
+// What a card says of the failures, the slow request or the jump is so.
+pub spec fn is_true_evidence(session: Session, stall: Stretch, reason: Reason) -> Bool {
+  requests = requests_for(session, stall)
+  match reason {
+    :silent(_, failures) =>
+      failures == requests.count(it => counts(stall, it) and it.outcome == :failed)
+    :lost(failures) =>
+      0 < failures and failures == requests.count(it => is_line_failure(session, stall, it))
+    :too_slow(request) =>
+      requests.has(request) and counts(stall, request) and is_crawl(session, request)
+    :asked_late(none) => not requests.any(it => counts(stall, it))
+    :asked_late(some(first)) => requests.has(first)
+      and counts(stall, first)
+      and requests.all(it => not counts(stall, it) or first.requested <= it.requested)
+    :too_ambitious(smaller) => is_best_in_reach(session, stall, smaller.download, smaller.quality)
+    :jumped(jump) => stall.last_jump == jump
+  }
+}
+
+// The line failed or crawled in the wait for the first picture, which makes that a freeze. Short of
+// a failure in the wait itself, a smaller version in time clears the line.
+pub spec fn is_failed_start(session: Session, wait: Stretch) -> Bool {
+  is_cleared = any request in requests_for(session, wait) {
+    counts(wait, request)
+      and any quality in session.qualities { would_come_by(session, request, quality, wait.from) }
+  }
+
+  any request in requests_for(session, wait) {
+    has_failed = request.outcome == :failed and is_below_every_quality(session, request)
+    counts(wait, request)
+      and ((has_failed and request.finished > wait.from)
+        or ((has_failed or is_crawl(session, request)) and not is_cleared))
+  }
 }
 
 spec fn requests_for(session: Session, stall: Stretch) -> [Download] {

@@ -156,7 +156,9 @@ pub spec fn is_continuous(session: Session, stretches: [Stretch]) -> Bool {
       stretches[i].from == before.to
         and goes_on(session, before.position_at(before.to), before.last_jump, stretches[i])
     })
-    and (every stretch in stretches { (stretch.last_jump?.at else 0) <= stretch.from })
+    and (every stretch in stretches {
+      (stretch.last_jump?.at else 0) <= stretch.from and stretch.to <= session.end
+    })
     and (every later in 0..stretches.size {
       every earlier in 0..later { stretches[earlier].to <= stretches[later].from }
     })

@@ -1,20 +1,26 @@
 // All that the page shows about a session, worked out once when it's opened.
 import ./blame { Cause, Freeze }
 import ./ledger { Account, Ledger }
-import ./playback { Stretch }
+import ./playback { Stretch, is_replay }
 import ./reserve { Level }
 import ./session { Ms, Session }
 
-pub data Analysis {
-  session: Session,
-  stretches: List<Stretch>,
-  levels: List<Level>,
-  freezes: List<Freeze>,
-  accounts: List<Account>,
-  ledger: Ledger,
+pub type Analysis {
+  pub readonly session: Session,
+  pub readonly stretches: List<Stretch>,
+  pub readonly levels: List<Level>,
+  pub readonly freezes: List<Freeze>,
+  pub readonly accounts: List<Account>,
+  pub readonly ledger: Ledger,
 }
+  claim is_replay(@session, @stretches)
 
 pub fn analyze(session: Session) -> Analysis {
+  claim result.session == session and result.stretches == playback.replay(session)
+  claim result.freezes == blame.find_freezes(session, result.stretches)
+  claim result.accounts == ledger.accounts_at(session, result.stretches, session.end)
+  claim result.ledger == ledger.ledger_at(session, result.stretches, session.end)
+
   stretches = playback.replay(session)
   Analysis {
     session,
@@ -24,6 +30,10 @@ pub fn analyze(session: Session) -> Analysis {
     accounts: ledger.accounts_at(session, stretches, session.end),
     ledger: ledger.ledger_at(session, stretches, session.end),
   }
+}
+
+pub fn Analysis.ledger_at(self, clock: Ms) -> Ledger {
+  ledger.ledger_at(@session, @stretches, clock)
 }
 
 pub fn Analysis.frozen_time(self) -> Int { @freezes.sum(freeze => freeze.duration()) }

@@ -1,6 +1,6 @@
 // Accounts for every byte that was downloaded. A piece's bytes are taken to be spread evenly over
 // its length, so a piece that was half played is half watched.
-import ./playback { Stretch, stretch_at }
+import ./playback { Stretch, is_replay, stretch_at }
 import ./session { Download, Film, Ms, Session }
 
 // The last three are the ways of being discarded.
@@ -27,8 +27,27 @@ pub fn Ledger.unwatched(self) -> Int { @discarded() + @waiting }
 
 pub fn Ledger.total(self) -> Int { @watched + @discarded() + @waiting }
 
+spec fn total_of(accounts: [Account], fate: Fate) -> Int {
+  accounts.sum(account => account.slices.sum(slice => if slice.fate == fate {
+    slice.bytes
+  } else {
+    0
+  }))
+}
+
+// Each slice's bytes are in the total for its fate.
+pub spec fn is_sum_of(ledger: Ledger, accounts: [Account]) -> Bool {
+  ledger.watched == total_of(accounts, :watched)
+    and ledger.waiting == total_of(accounts, :waiting)
+    and ledger.skipped == total_of(accounts, :skipped)
+    and ledger.replaced == total_of(accounts, :replaced)
+    and ledger.unfinished == total_of(accounts, :unfinished)
+}
+
 // What a session's bytes have come to by `clock`.
 pub fn ledger_at(session: Session, stretches: [Stretch], clock: Ms) -> Ledger {
+  proved require is_replay(session, stretches)
+  claim is_sum_of(result, accounts_at(session, stretches, clock))
   claim result.watched + result.discarded() + result.waiting
     == downloaded_by(session, clock).sum(download => download.bytes)
   claim if clock >= session.end {
@@ -41,12 +60,7 @@ pub fn ledger_at(session: Session, stretches: [Stretch], clock: Ms) -> Ledger {
 
 pub fn add_up(accounts: [Account]) -> Ledger {
   claim result.total() == accounts.sum(account => account.slices.sum(slice => slice.bytes))
-  claim result.watched
-    == accounts.sum(account => account.slices.sum(slice => if slice.fate == :watched {
-      slice.bytes
-    } else {
-      0
-    }))
+  claim is_sum_of(result, accounts)
 
   var ledger = Ledger {}
   for account in accounts {
@@ -66,11 +80,78 @@ pub fn add_up(accounts: [Account]) -> Ledger {
 
 // A download that outlasts the session was still paid for, so it's counted at the end.
 fn downloaded_by(session: Session, clock: Ms) -> List<Download> {
+  claim result == session.downloads().filter(it => it.finished <= clock or clock >= session.end)
+
   if clock >= session.end { return session.downloads() }
   session.downloads().filter(download => download.finished <= clock)
 }
 
+// The slices cover the download's piece with no gap or overlap, and each has its share of the
+// bytes.
+spec fn is_evenly_cut(film: Film, download: Download, slices: [Slice]) -> Bool {
+  start = download.piece * film.piece_length
+  end = min(start + film.piece_length, film.length)
+  start < end
+    and slices.size > 0
+    and slices[0].from == start
+    and slices[slices.size - 1].to == end
+    and (every i in 1..slices.size { slices[i].from == slices[i - 1].to })
+    and (every slice in slices {
+      slice.from < slice.to
+        and slice.bytes
+          == download.bytes * (slice.to - start) / (end - start)
+            - download.bytes * (slice.from - start) / (end - start)
+    })
+}
+
+// Before `clock`, the screen showed this position from this very download.
+spec fn was_shown(stretches: [Stretch], clock: Int, download: Download, position: Int) -> Bool {
+  any stretch in stretches {
+    shows(stretch, clock, position) and stretch.screen == :playing(download)
+  }
+}
+
+spec fn shows(stretch: Stretch, clock: Int, position: Int) -> Bool {
+  stretch.from <= stretch.from + position - stretch.position < min(stretch.to, clock)
+}
+
+// What has become of the bytes that a download has for one millisecond of the film.
+spec fn true_fate(
+  session: Session,
+  stretches: [Stretch],
+  clock: Ms,
+  download: Download,
+  position: Int,
+) -> Fate {
+  now = stretch_at(stretches, clock)
+  if was_shown(stretches, clock, download, position) {
+    :watched
+  } else if download.outcome != :arrived or download.finished > clock {
+    :unfinished
+  } else if session.held_copy(download.piece, 0, clock) != download {
+    :replaced
+  } else if download.finished > now.emptied_at and position >= now.position_at(clock) {
+    :waiting
+  } else {
+    :skipped
+  }
+}
+
 pub fn accounts_at(session: Session, stretches: [Stretch], clock: Ms) -> List<Account> {
+  proved require is_replay(session, stretches)
+  claim result.map(account => account.download) == downloaded_by(session, clock)
+  claim every account in result {
+    is_evenly_cut(session.film, account.download, account.slices)
+  }
+
+  claim every account in result {
+    every slice in account.slices {
+      every position in slice.from..slice.to {
+        slice.fate == true_fate(session, stretches, clock, account.download, position)
+      }
+    }
+  }
+
   claim result.sum(account => account.slices.sum(slice => slice.bytes))
     == downloaded_by(session, clock).sum(download => download.bytes)
 
@@ -81,16 +162,52 @@ pub fn accounts_at(session: Session, stretches: [Stretch], clock: Ms) -> List<Ac
   for download in downloaded_by(session, clock) {
     standing = standing_of(download, newest[download.piece], now, clock)
     slices = cut_up(session.film, download, played.get(download.line) else [], standing)
+
+    // No other download has this line, so what was played by that line was played from this one.
+    proof is_known_by_line(session, stretches, download)
+    prove every position: Ms {
+      is_within(played.get(download.line) else [], position)
+        == was_shown(stretches, clock, download, position)
+    }
+
+    prove every slice in slices {
+      every position in slice.from..slice.to {
+        slice.fate == true_fate(session, stretches, clock, download, position)
+      }
+    }
+
     accounts.push(Account { download, slices })
   }
 
   accounts
 }
 
+proof fn is_known_by_line(session: Session, stretches: [Stretch], download: Download) {
+  require is_replay(session, stretches)
+  require download.piece < session.pieces.size and session.pieces[download.piece].has(download)
+  claim every stretch in stretches {
+    if stretch.screen is :playing(shown) and shown.line == download.line { shown == download }
+  }
+}
+
 data Range { from: Ms, to: Ms }
+
+spec fn is_within(ranges: [Range], position: Int) -> Bool {
+  any range in ranges { range.from <= position < range.to }
+}
 
 // The parts of the film that each download has shown by `clock`, by the download's line.
 fn played_by(stretches: [Stretch], clock: Ms) -> Map<Int, List<Range>> {
+  claim every line: Int {
+    every position: Ms {
+      is_within(result.get(line) else [], position) == any stretch in stretches {
+        shows(stretch, clock, position)
+          and stretch.screen is :playing(download)
+          and download.line == line
+      }
+    }
+  }
+
   var played = Map<Int, List<Range>>()
   for stretch in stretches {
     if stretch.from < clock and stretch.screen is :playing(download) {
@@ -111,8 +228,19 @@ fn standing_of(download: Download, newest: Download?, now: Stretch, clock: Ms) -
   if download.finished <= now.emptied_at { :dropped } else { :held(now.position_at(clock)) }
 }
 
+spec fn unwatched_fate(standing: Standing, position: Int) -> Fate {
+  match standing {
+    :held(playhead) if playhead <= position => :waiting
+    :held(_) | :dropped => :skipped
+    :replaced => :replaced
+    :unfinished => :unfinished
+  }
+}
+
 fn cut_up(film: Film, download: Download, played: [Range], standing: Standing) -> List<Slice> {
   claim result.sum(slice => slice.bytes) == download.bytes
+
+  claim is_evenly_cut(film, download, result)
 
   // What was shown is never called waste, and what wasn't is never called watched.
   claim every slice in result {
@@ -126,6 +254,12 @@ fn cut_up(film: Film, download: Download, played: [Range], standing: Standing) -
     if slice.fate == :waiting { standing is :held(playhead) and playhead <= slice.from }
   }
 
+  claim every slice in result {
+    every position in slice.from..slice.to {
+      slice.fate == :watched or slice.fate == unwatched_fate(standing, position)
+    }
+  }
+
   (start, end) = (film.start_of(download.piece), film.end_of(download.piece))
   if start >= end { panic("a download is of a piece of the film") }
 
@@ -134,8 +268,22 @@ fn cut_up(film: Film, download: Download, played: [Range], standing: Standing) -
   var slices = List<Slice>(), from = start, bytes_before = 0, begun = 0, reach = start
   while from < end {
     invariant start <= from <= end and slices.sum(slice => slice.bytes) == bytes_before
+    invariant bytes_before == download.bytes * (from - start) / (end - start)
+    invariant if slices.is_empty() {
+      from == start
+    } else {
+      slices[0].from == start and slices[slices.size - 1].to == from
+    }
+
+    invariant 0 <= begun <= ranges.size
+      and every range in ranges[..begun] { range.from <= from and range.to <= reach }
+    invariant reach == start or any range in ranges[..begun] { range.to == reach }
 
     while ranges.get(begun) is some(range) and range.from <= from {
+      invariant 0 <= begun <= ranges.size
+        and every done in ranges[..begun] { done.from <= from and done.to <= reach }
+      invariant reach == start or any done in ranges[..begun] { done.to == reach }
+
       reach = max(reach, range.to)
       begun += 1
     }

@@ -159,8 +159,23 @@ pub spec fn is_continuous(session: Session, stretches: [Stretch]) -> Bool {
     and (every stretch in stretches {
       (stretch.last_jump?.at else 0) <= stretch.from and stretch.to <= session.end
     })
-    and (every later in 0..stretches.size {
-      every earlier in 0..later { stretches[earlier].to <= stretches[later].from }
+    and is_in_sequence(stretches)
+}
+
+spec fn is_in_sequence(stretches: [Stretch]) -> Bool {
+  every later in 0..stretches.size {
+    every earlier in 0..later { stretches[earlier].to <= stretches[later].from }
+  }
+}
+
+// All that the rest of the rules rely on.
+pub spec fn is_replay(session: Session, stretches: [Stretch]) -> Bool {
+  is_continuous(session, stretches)
+    and stretches[stretches.size - 1].to == session.end
+    and (every stretch in stretches {
+      plays_when_it_can(session, stretch)
+        and was_last_emptied(session, stretch)
+        and knows_last_jump(session, stretch)
     })
 }
 
@@ -282,5 +297,13 @@ fn next_arrival(downloads: [Download], after: Ms, limit: Ms) -> Ms {
 
 // The stretch that `clock` is in. The session's very end belongs to the last one.
 pub fn stretch_at(stretches: [Stretch], clock: Ms) -> Stretch {
+  claim if is_in_sequence(stretches) {
+    every i, stretch in stretches {
+      if stretch.from <= clock and (clock < stretch.to or i == stretches.size - 1) {
+        result == stretch
+      }
+    }
+  }
+
   stretches[min(stretches.partition_point(stretch => stretch.to <= clock), stretches.size - 1)]
 }

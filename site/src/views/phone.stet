@@ -2,12 +2,11 @@
 import icons { Icon }
 import ../desk
 import ../moment { Pace }
-import ../rules/ledger { ledger_at }
 import ../units
 import ./scene { Scene }
 
 pub view Phone() {
-  live ledger = ledger_at(desk.analysis.session, desk.analysis.stretches, moment.clock)
+  live ledger = desk.analysis.ledger_at(moment.clock)
 
   <section class="panel phone" aria-label="The viewer's screen">
     <Screen/>

@@ -33,6 +33,8 @@ pub fn analyze(session: Session) -> Analysis {
 }
 
 pub fn Analysis.ledger_at(self, clock: Ms) -> Ledger {
+  claim result == ledger.ledger_at(@session, @stretches, clock)
+
   ledger.ledger_at(@session, @stretches, clock)
 }
 

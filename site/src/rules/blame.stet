@@ -74,11 +74,21 @@ pub fn find_freezes(session: Session, stretches: [Stretch]) -> List<Freeze> {
     }
   }
 
+  // Whatever those rules say, a line that was plainly working isn't blamed.
   claim every freeze in result {
     every stall in stalls(session, stretches) {
       if stall.from == freeze.from and is_line_blameless(session, stall) {
         freeze.reason.cause() != :outage
       }
+    }
+  }
+
+  // It names the piece that was missing, and lists just the requests that count.
+  claim every freeze in result {
+    any stall in stalls(session, stretches) {
+      stall.from == freeze.from
+        and freeze.piece == stall.position / session.film.piece_length
+        and freeze.attempts == requests_for(session, freeze).filter(it => causes.counts(stall, it))
     }
   }
 
@@ -196,6 +206,8 @@ fn diagnose(session: Session, stall: Stretch) -> Freeze {
     time == silent_ms(requests_for(session, result), result.from, result.to)
   }
 
+  claim result.piece == stall.position / session.film.piece_length
+  claim result.attempts == requests_for(session, result).filter(it => causes.counts(stall, it))
   claim did_line_fail(session, result) == is_failed_start(session, stall)
   claim if is_line_blameless(session, stall) { result.reason.cause() != :outage }
   claim result.from == stall.from and result.to == stall.to and result.position == stall.position

@@ -23,7 +23,11 @@ pub data Ledger {
 
 pub fn Ledger.discarded(self) -> Int { @skipped + @replaced + @unfinished }
 
-pub fn Ledger.unwatched(self) -> Int { @discarded() + @waiting }
+pub fn Ledger.unwatched(self) -> Int {
+  claim result == @total() - @watched
+
+  @discarded() + @waiting
+}
 
 pub fn Ledger.total(self) -> Int { @watched + @discarded() + @waiting }
 
@@ -239,7 +243,6 @@ spec fn unwatched_fate(standing: Standing, position: Int) -> Fate {
 
 fn cut_up(film: Film, download: Download, played: [Range], standing: Standing) -> List<Slice> {
   claim result.sum(slice => slice.bytes) == download.bytes
-
   claim is_evenly_cut(film, download, result)
 
   // What was shown is never called waste, and what wasn't is never called watched.

@@ -19,6 +19,9 @@ pub data Stretch {
 } where from < to
 
 pub fn Stretch.position_at(self, clock: Ms) -> Int {
+  // The claims below rely on this: the film runs at the clock's speed, and only while it plays.
+  claim result - @position == if @screen is :playing(_) { clock - @from } else { 0 }
+
   if @screen is :playing(_) { @position + clock - @from } else { @position }
 }
 
@@ -58,7 +61,7 @@ spec fn lands(session: Session, press: Press, clock: Int, position: Int) -> Bool
   press.at == clock and press.control is :jump(to) and position == min(to, session.film.length)
 }
 
-pub spec fn jumped_there(session: Session, clock: Int, position: Int) -> Bool {
+spec fn jumped_there(session: Session, clock: Int, position: Int) -> Bool {
   any press in session.presses { lands(session, press, clock, position) }
 }
 
@@ -82,7 +85,7 @@ spec fn is_paused_at(presses: [Press], clock: Int) -> Bool {
 
 // At every instant, the film plays unless it's over, it's paused, or its piece isn't held. And what
 // plays is the newest copy of that piece.
-pub spec fn plays_when_it_can(session: Session, stretch: Stretch) -> Bool {
+spec fn plays_when_it_can(session: Session, stretch: Stretch) -> Bool {
   every clock in stretch.from..stretch.to {
     position = stretch.position
       + if stretch.screen is :playing(_) { clock - stretch.from } else { 0 }
@@ -182,10 +185,9 @@ pub spec fn is_replay(session: Session, stretches: [Stretch]) -> Bool {
 pub fn replay(session: Session) -> List<Stretch> {
   claim every stretch in result { plays_only_what_arrived(session, stretch) }
   claim every stretch in result { stalls_only_without_piece(session, stretch) }
-
   claim every stretch in result { plays_when_it_can(session, stretch) }
 
-  // Only a jump ever empties the player.
+  // Only a jump ever empties the player, and the log says which do.
   claim every stretch in result { was_last_emptied(session, stretch) }
   claim every stretch in result {
     is_emptied_by_jump(session, stretch.emptied_at, stretch.from)
@@ -205,6 +207,10 @@ pub fn replay(session: Session) -> List<Stretch> {
   // And every one of those jumps does move it.
   claim every stretch in result { knows_last_jump(session, stretch) }
   claim is_continuous(session, result)
+
+  // The claims above are about calls that return, and every call does.
+  claim never panics
+  claim terminates
 
   emptyings = find_emptyings(session)
   var player = Player {}, stretches = List<Stretch>(), pressed = 0

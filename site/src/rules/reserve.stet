@@ -43,7 +43,19 @@ fn reserve_before(session: Session, gap: Int, position: Int) -> Int {
   max(session.film.start_of(gap) - position, 0)
 }
 
+spec fn is_playable(session: Session, stretch: Stretch, clock: Ms, ahead: Int) -> Bool {
+  position = stretch.position_at(clock) + ahead
+  0 <= position < session.film.length
+    and (any download in session.pieces[position / session.film.piece_length] {
+      download.outcome == :arrived and stretch.emptied_at < download.finished <= clock
+    })
+}
+
 pub fn reserve_at(session: Session, stretch: Stretch, clock: Ms) -> Int {
+  // All of it is held, and it stops only at a missing piece or at the film's end.
+  claim every ahead in 0..result { is_playable(session, stretch, clock, ahead) }
+  claim result >= 0 and not is_playable(session, stretch, clock, result)
+
   position = stretch.position_at(clock)
   gap = first_gap(session, session.film.piece_at(position), stretch.emptied_at, clock)
   reserve_before(session, gap, position)

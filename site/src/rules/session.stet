@@ -104,6 +104,8 @@ pub fn Session.downloads(self) -> List<Download> {
     every download in downloads { result.has(download) }
   }
 
+  claim result.sum(it => it.bytes) == @pieces.sum(downloads => downloads.sum(it => it.bytes))
+
   @pieces.flat_map(downloads => downloads)
 }
 

@@ -2,7 +2,7 @@
 import ./causes {
   is_below_every_quality, is_failed_start, is_line_blameless, is_right_cause, is_true_evidence,
 }
-import ./playback { Jump, Stretch, is_continuous }
+import ./playback { Jump, Stretch, is_replay }
 import ./session { Download, Ms, Session }
 import ./silence { silence_between, silent_ms }
 import ./stalls { is_whole_stall, stalls, stalls_at }
@@ -40,7 +40,7 @@ pub fn Freeze.duration(self) -> Int { @to - @from }
 
 // The wait for the first picture is only a freeze if the line failed during it.
 pub fn find_freezes(session: Session, stretches: [Stretch]) -> List<Freeze> {
-  proved require is_continuous(session, stretches)
+  proved require is_replay(session, stretches)
 
   // Quality is blamed only if a smaller version of the missing piece would have arrived in time.
   claim every freeze in result {
@@ -117,6 +117,9 @@ pub fn find_freezes(session: Session, stretches: [Stretch]) -> List<Freeze> {
       result.any(freeze => freeze.from == stall.from) == is_failed_start(session, stall)
     }
   }
+
+  claim never panics
+  claim terminates
 
   opening_ends = first_picture(stretches) else session.end
   var freezes = List<Freeze>()

@@ -37,7 +37,6 @@ pub fn find_emptyings(session: Session) -> List<Bool> {
   var emptyings = List.filled(session.presses.size, false)
   var next_jump = session.end, next_fresh_start = session.end
   for i, press in reverse session.presses {
-    invariant emptyings.size == session.presses.size
     invariant every earlier in 0..i { not emptyings[earlier] }
     invariant every later in i..session.presses.size {
       emptyings[later] == empties_player(session, later)

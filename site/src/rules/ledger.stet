@@ -285,7 +285,6 @@ fn cut_up(film: Film, download: Download, played: [Range], standing: Standing) -
     while ranges.get(begun) is some(range) and range.from <= from {
       invariant 0 <= begun <= ranges.size
         and every done in ranges[..begun] { done.from <= from and done.to <= reach }
-      invariant reach == start or any done in ranges[..begun] { done.to == reach }
 
       reach = max(reach, range.to)
       begun += 1

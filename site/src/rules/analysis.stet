@@ -33,7 +33,7 @@ pub fn analyze(session: Session) -> Analysis {
 }
 
 pub fn Analysis.ledger_at(self, clock: Ms) -> Ledger {
-  claim result == ledger.ledger_at(@session, @stretches, clock)
+  claim ledger.is_sum_of(result, ledger.accounts_at(@session, @stretches, clock))
 
   ledger.ledger_at(@session, @stretches, clock)
 }

@@ -136,8 +136,11 @@ pub fn find_freezes(session: Session, stretches: [Stretch]) -> List<Freeze> {
       earlier.position / session.film.piece_length < session.pieces.size
     }
 
+    prove (stall.from >= opening_ends) == has_played(stretches, stall.from)
     freeze = diagnose(session, stall)
-    if stall.from >= opening_ends or did_line_fail(session, freeze) { freezes.push(freeze) }
+    if stall.from >= opening_ends or did_line_fail(session, stall, freeze.attempts) {
+      freezes.push(freeze)
+    }
   }
 
   freezes
@@ -145,11 +148,16 @@ pub fn find_freezes(session: Session, stretches: [Stretch]) -> List<Freeze> {
 
 // This goes by the requests and not by the reason, since silence neither shows that the line failed
 // nor hides it. Short of a failure in the wait itself, a smaller version in time clears the line.
-fn did_line_fail(session: Session, wait: Freeze) -> Bool {
-  slow = wait.attempts.filter(attempt => is_slow(session, attempt))
+fn did_line_fail(session: Session, wait: Stretch, attempts: [Download]) -> Bool {
+  proved require attempts == session.pieces[wait.position / session.film.piece_length].filter(
+    it => causes.counts(wait, it)
+  )
+  claim result == is_failed_start(session, wait)
+
+  slow = attempts.filter(attempt => is_slow(session, attempt))
   if slow.any(it => it.outcome == :failed and it.finished > wait.from) { return true }
   slow.any(it => it.outcome == :failed or it.duration() > session.film.piece_length)
-    and best_in_time(session, wait.attempts, wait.from) is none
+    and best_in_time(session, attempts, wait.from) is none
 }
 
 fn is_slow(session: Session, download: Download) -> Bool {
@@ -211,7 +219,6 @@ fn diagnose(session: Session, stall: Stretch) -> Freeze {
 
   claim result.piece == stall.position / session.film.piece_length
   claim result.attempts == requests_for(session, result).filter(it => causes.counts(stall, it))
-  claim did_line_fail(session, result) == is_failed_start(session, stall)
   claim if is_line_blameless(session, stall) { result.reason.cause() != :outage }
   claim result.from == stall.from and result.to == stall.to and result.position == stall.position
   claim if result.reason.cause() == :quality { is_quality_at_fault(session, result) }
@@ -228,7 +235,7 @@ fn diagnose(session: Session, stall: Stretch) -> Freeze {
 fn reason_for(session: Session, stall: Stretch, attempts: [Download]) -> Reason {
   proved require (stall.last_jump?.at else 0) <= stall.from
   proved require attempts == session.pieces[stall.position / session.film.piece_length].filter(
-    it => it.finished > (stall.last_jump?.at else 0) and it.requested < stall.to
+    it => causes.counts(stall, it)
   )
   claim is_right_cause(session, stall, result.cause()) and is_true_evidence(session, stall, result)
   claim if is_line_blameless(session, stall) { result.cause() != :outage }

@@ -101,7 +101,7 @@ pub spec fn counts(stall: Stretch, request: Download) -> Bool {
   request.requested < stall.to and request.finished > (stall.last_jump?.at else 0)
 }
 
-pub spec fn is_long_silence(session: Session, stall: Stretch) -> Bool {
+spec fn is_long_silence(session: Session, stall: Stretch) -> Bool {
   silence = silent_ms(requests_for(session, stall), stall.from, stall.to)
   silence * 2 > stall.to - stall.from and silence > session.film.piece_length
 }
@@ -112,7 +112,7 @@ pub spec fn is_below_every_quality(session: Session, request: Download) -> Bool 
   }
 }
 
-pub spec fn is_crawl(session: Session, request: Download) -> Bool {
+spec fn is_crawl(session: Session, request: Download) -> Bool {
   is_below_every_quality(session, request)
     and request.finished - request.requested > session.film.piece_length
 }

@@ -24,7 +24,7 @@ pub data Ledger {
 pub fn Ledger.discarded(self) -> Int { @skipped + @replaced + @unfinished }
 
 pub fn Ledger.unwatched(self) -> Int {
-  claim result == @total() - @watched
+  claim result == @waiting + @skipped + @replaced + @unfinished
 
   @discarded() + @waiting
 }

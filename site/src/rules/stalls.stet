@@ -93,6 +93,11 @@ pub fn stalls(session: Session, stretches: [Stretch]) -> List<Stretch> {
       }
     }
 
+    prove stalls_through(stretches, stretch.from)
+      == (i > 0
+        and stretches[i - 1].screen == :stalled
+        and stretch.screen == :stalled
+        and not begins_with_jump(stretch))
     if stretch.screen != :stalled { continue }
     if joined.last() is some(last)
         and last.to == stretch.from

@@ -7,6 +7,8 @@ browser, and a log is neither sent nor saved.
 
     stet run --watch    # serves it at http://127.0.0.1:8080
     stet test           # needs Node 22.15 or later, and Chromium
+    stet test --scripts # also times the largest logs, and needs Python 3
+    stet prove          # proves the rules below
     stet release        # writes the site to site/dist
 
 It's written in Stet, whose pages are experimental. It has only been tried in Chromium, and only on
@@ -49,32 +51,53 @@ midnight, and last up to 12 hours. A log can be up to 1.5 MB.
 
 ## The rules
 
-These are **proved** for every session, in site/src/rules.
+These are **proved** for every session, in site/src/rules. They go by "What was decided", below.
 
-- **Playback never advances into a piece that hasn't arrived.** The replay covers the whole session,
-  and only playing and the viewer's jumps move the playhead. It stalls only where the piece hasn't
-  arrived, or had arrived before a jump that emptied the player. Which jumps do that, and that it
-  plays whenever it can, are only tested.
-- **Watched, discarded and still-waiting bytes add up exactly to the bytes downloaded,** at the end
-  and at any moment before. Given the parts of a download that were played, just those are called
-  watched. Finding those parts, and dividing the rest between discarded and waiting, are only tested.
+- **Playback never advances into a piece that hasn't arrived.** The replay covers the whole session.
+  Only playing and the viewer's jumps move the playhead, and every jump does.
+- **The film plays whenever it can,** from the newest copy of its piece. It's over only at its end,
+  and paused just when the viewer has paused it. It stalls only where the piece hasn't arrived, or had
+  arrived before a jump that emptied the player. Which jumps do that is proved too.
+- **Every stall after the first picture is listed as a freeze,** once, and an earlier one is listed
+  just if the line failed or crawled. A freeze is one whole stall, which ends when the film goes on,
+  or the viewer pauses, jumps or leaves.
+- **Each freeze gets the first of the six causes that fits.** The silence, the count of failures and
+  the request or jump that are given as evidence are the right ones. Where two requests would have
+  given the same best picture, the proof lets either decide.
 - **Quality is blamed only if a smaller version would have arrived in time at the measured speed.**
   That's a lower quality of the missing piece, requested at the same moment as a real download and
   carried at that download's speed.
 - **A freeze that was mostly silence, and silent for longer than a piece lasts, is never put down to
-  quality or to a jump.** The silence that's found for it is exact. Counting its failed requests is
-  only tested.
+  quality or to a jump.**
 - **Quality is never blamed on a request that was made before the line failed on that piece,** and a
   jump is never blamed if the line failed on the piece after it. That covers every request that was
-  made before the freeze ended. That a request from after the failure can still blame quality is only
-  tested.
+  made before the freeze ended.
+- **A line that was plainly working is never blamed.** That's when one request for the piece ran
+  throughout the freeze, none was slower than the smallest quality needs, and either the viewer had
+  just jumped there from elsewhere or a smaller version of that request would have come in time.
+- **Watched, discarded and still-waiting bytes add up exactly to the bytes downloaded,** at the end
+  and at any moment before, **and each byte is in the right total.** It's watched just if the screen
+  showed that part of that very download. Otherwise it's waiting just if the player holds it ahead
+  of the playhead. The three kinds of discarded bytes are proved too.
+- **The reserve at the cursor** is all the film that's held ahead of the playhead without a gap.
+- **In any session that's read from a log,** each download is filed under its own piece, no two share
+  a line, and the presses are in order.
 
-All else is **only tested**: which cause a freeze gets otherwise, that every stall after the first
-picture is listed as a freeze, reading logs, the reserve, zooming, and what the page says and draws.
-The replay, the reserve and the bytes are compared with models that step through each millisecond.
-The replay is also compared with a pretend player that knows when it froze. Page tests read back the
-figures and drawings of a session that was worked out by hand. Zooming by the wheel has no test,
-since a test's wheel can't have Ctrl held.
+The proofs start from the session that the reader gives, and stop at the values that the page is
+given. The replay and the search for freezes are proved to end without a panic. The other proofs are
+about calls that return, and a panic that a bug of ours could cause is checked for at run time.
+
+All else is **only tested**: that a log's cells are read rightly and no row is lost, that the order of
+its downloads changes nothing, the reserve's graph, the summary's times, zooming, speed, and what the
+page says and draws. The replay, the reserve and the bytes are also compared with models that step
+through each millisecond, and the replay with a pretend player that knows when it froze. Page tests
+read back the figures and drawings of a session that was worked out by hand. Zooming by the wheel has
+no test, since a test's wheel can't have Ctrl held.
+
+**Speed.** test/large_logs.py opens five logs near the size limit, with 25,000 to 78,000 jumps each,
+in the built page. It checks their verdicts and totals, and times opening each and moving its cursor
+against a log that has no jumps. Four open in under a second. The fifth, which fetches each of two
+pieces 13,250 times, takes about 4 s, because each freeze reads all the requests for its piece.
 
 ## What was decided
 
@@ -89,10 +112,14 @@ The brief leaves these open, and a log doesn't record them.
      put the freeze down to quality, by the next rule. It can't put it down to a jump. Here the card
      counts only the failures that were that slow.
   3. Quality, if a smaller version would have come in time. But if a jump had just left less than a
-     piece to play, and the line was keeping up with the quality, it's the jump.
+     piece to play, and the line was keeping up with the quality, it's the jump. Of several requests,
+     the one that would have given the best picture is judged, and the earliest of those that tie.
   4. An outage, if a request ran slower than the smallest quality needs for longer than a piece lasts.
-  5. A jump, if it left less than a piece to play, and the player asked for more promptly.
+  5. A jump, if it left less than a piece to play, and the player asked for more within a piece's
+     length of the freeze's start, or the freeze was over by then.
   6. Otherwise an outage.
+
+  A step back through pieces that the player kept can only put a freeze off, so it's never blamed.
 - **The requests that count** for a freeze are those for its piece that were made before it ended,
   and weren't over by the viewer's last jump. A failure of the line from before that jump counts
   only if one of those was already under way.
@@ -107,6 +134,8 @@ The brief leaves these open, and a log doesn't record them.
   fewer and longer freezes than are shown.
 - **A jump empties the player** if it then asks for the piece that it landed on, and asks again for
   any that had already arrived before the next such jump. Otherwise it's taken to keep what it had.
+- **Of two copies of a piece,** the later to arrive is played, or the later to be requested if they
+  arrive together. Presses in the same millisecond happen in the order of their rows.
 - **The measured speed** is one download's bytes over its whole time. So a download that hangs and
   then finishes looks like a slow line, and so do several that run at once.
 - **A smaller version's size** is the real piece's, scaled by bit rate. If the real one never
@@ -118,8 +147,9 @@ The brief leaves these open, and a log doesn't record them.
 ## The code
 
 In site/src, rules/ rebuilds a session, logs/ reads logs and writes the samples, and charts/ works
-out the drawings. None of those has any state. desk.stet, focus.stet and moment.stet hold the open
-session, the zoom and the cursor, and views/ draws them.
+out the drawings. None of those has any state. rules/causes.stet is the list of causes again, for
+the proofs alone, so a change to a cause goes there and in blame.stet. desk.stet, focus.stet and
+moment.stet hold the open session, the zoom and the cursor, and views/ draws them.
 
 The page uses Stet's look, data_table, code_view's field, gestures, uploads, icons, dialog, menus,
 tabs, toasts, tooltips and shortcuts. Of zoomable it uses only the buttons, because that magnifies a

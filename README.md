@@ -56,8 +56,8 @@ These are **proved** for every session, in site/src/rules. They go by "What was 
 - **Playback never advances into a piece that hasn't arrived.** The replay covers the whole session.
   Only playing and the viewer's jumps move the playhead, and every jump does.
 - **The film plays whenever it can,** from the newest copy of its piece. It's over only at its end,
-  and paused just when the viewer has paused it. It stalls only where the piece hasn't arrived, or had
-  arrived before a jump that emptied the player. Which jumps do that is proved too.
+  and paused just when the viewer has paused it. It stalls only where the piece hasn't arrived, or
+  had arrived before a jump that emptied the player. Which jumps do that is proved too.
 - **Every stall after the first picture is listed as a freeze,** once, and an earlier one is listed
   just if the line failed or crawled. A freeze is one whole stall, which ends when the film goes on,
   or the viewer pauses, jumps or leaves.
@@ -87,12 +87,12 @@ The proofs start from the session that the reader gives, and stop at the values 
 given. The replay and the search for freezes are proved to end without a panic. The other proofs are
 about calls that return, and a panic that a bug of ours could cause is checked for at run time.
 
-All else is **only tested**: that a log's cells are read rightly and no row is lost, that the order of
-its downloads changes nothing, the reserve's graph, the summary's times, zooming, speed, and what the
-page says and draws. The replay, the reserve and the bytes are also compared with models that step
-through each millisecond, and the replay with a pretend player that knows when it froze. Page tests
-read back the figures and drawings of a session that was worked out by hand. Zooming by the wheel has
-no test, since a test's wheel can't have Ctrl held.
+All else is **only tested**: that a log's cells are read rightly and no row is lost, that the order
+of its downloads changes nothing, the reserve's graph, the summary's times, zooming, speed, and what
+the page says and draws. The replay, the reserve and the bytes are also compared with models that
+step through each millisecond, and the replay with a pretend player that knows when it froze. Page
+tests read back the figures and drawings of a session that was worked out by hand. Zooming by the
+wheel has no test, since a test's wheel can't have Ctrl held.
 
 **Speed.** test/large_logs.py opens five logs near the size limit, with 25,000 to 78,000 jumps each,
 in the built page. It checks their verdicts and totals, and times opening each and moving its cursor

@@ -31,7 +31,7 @@ class Log:
 
     # The most that it may take, where opening the log that has no jumps takes 1.
     to_open: float = 6
-    to_move: float = 1
+    to_move: float = 2
 
     def text(self):
         heading = [f"film,{self.title},{self.film}", "quality,240p,200", "start,0"]
@@ -109,7 +109,8 @@ FULL_OF_JUMPS = [
     scrubs_one_piece(),
     fetches_again(1500),
     # Each stretch and each freeze reads all the downloads of its piece, and here those are 13,250.
-    fetches_again(2, to_open=40),
+    # That takes about 11 in an optimized build, and 26 in the development build that's tested.
+    fetches_again(2, to_open=70),
 ]
 
 

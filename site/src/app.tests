@@ -65,6 +65,20 @@ test "canceling the editor keeps the session and its log" {
   expect tab.value("Log") == ticket
 }
 
+test "a log can be typed and rebuilt with only a keyboard" {
+  tab = open_tab("/")
+  tab.click("Paste or edit")
+  tab.type("Log", ticket)
+
+  // Tab indents in the field, so Escape and then Tab is the only way out of it.
+  tab.press("escape")
+  expect tab.is_visible("Log") and tab.value("Log") == ticket
+  tab.press("tab")
+  expect tab.is_focused("Rebuild the session")
+  tab.press("enter")
+  expect tab.texts(css("h1")) == ["Eko Bridge"]
+}
+
 test "a dropped file opens, and a faulty one goes to the editor" {
   tab = open_tab("/")
   tab.add_file("good.csv", "text/csv", ticket.bytes)

@@ -79,6 +79,17 @@ test "a log can be typed and rebuilt with only a keyboard" {
   expect tab.texts(css("h1")) == ["Eko Bridge"]
 }
 
+test "no key that's pressed in the editor's field loses the log, even twice over" {
+  tab = open_with(ticket)
+  tab.click("Paste or edit")
+  tab.type("Log", "note,half a thought\n")
+  for key in ["enter", "tab", "shift+tab", "n", "p", "z", "a", "r", "up", "down", "escape"] {
+    tab.press_in("Log", key)
+    tab.press(key)
+    expect tab.is_visible("Log") and tab.value("Log").contains("half a thought")
+  }
+}
+
 test "a dropped file opens, and a faulty one goes to the editor" {
   tab = open_tab("/")
   tab.add_file("good.csv", "text/csv", ticket.bytes)

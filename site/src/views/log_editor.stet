@@ -32,7 +32,10 @@ view Field(draft: desk.Draft) {
     @text = draft.text
   }
 
-  <CodeField aria-label="Log" value={edit @text} marks={marks(@text, @problems)}/>
+  // Escape lets the next Tab leave the field, so here it mustn't also close the dialog.
+  <div on.keydown={if event.key == "Escape" { event.prevent_default() }}>
+    <CodeField aria-label="Log" value={edit @text} marks={marks(@text, @problems)}/>
+  </div>
   if not @problems.is_empty() { <Problems problems={@problems}/> }
   <div class="row">
     <button class="primary" on.click={desk.open_log(@text)}>"Rebuild the session"</button>
@@ -76,7 +79,8 @@ const row_kinds = [
 view Format() {
   <aside aria-label="The log's format">
     <p>
-      "Paste a log, or change this one. Rows can be in any order, with commas or tabs. Nothing leaves this browser."
+      "Paste a log, or change this one. Rows can be in any order, with commas or tabs. Nothing leaves this browser. "
+      "To leave the field by keyboard, press Escape and then Tab."
     </p>
     <dl>
       for (form, meaning) in row_kinds key form { <dt><code>{form}</code></dt><dd>{meaning}</dd> }

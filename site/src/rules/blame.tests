@@ -169,6 +169,20 @@ test "quick jumps that cancel each other's requests aren't an outage" {
     == ["2000-2300 jump to 20000", "2300-3000 jump to 28000"]
 }
 
+test "a jump that's logged twice, or tapped again, is still one freeze and still the jump" {
+  downloads = [fetch(5, 2000, 5000, high)]
+  for again in [2000, 2100, 2500] {
+    presses = [press(2000, :jump(20_000)), press(again, :jump(20_000))]
+    expect verdicts(downloads, 7000, presses) == ["2000-5000 jump to 20000"]
+  }
+}
+
+test "tapping a jump again doesn't hide that the line failed after it" {
+  downloads = [fetch(5, 2000, 10_000, bytes: 0, outcome: :failed), fetch(5, 11_000, 12_000)]
+  presses = [press(2000, :jump(20_000)), press(11_000, :jump(20_000))]
+  expect verdicts(downloads, 13_000, presses) == ["2000-12000 lost 1"]
+}
+
 test "a step back that only put a freeze off isn't blamed for it" {
   expect verdicts([fetch(1, 5500, 6500)], 7000, [press(4000, :jump(2000))]) == ["6000-6500 late"]
 }

@@ -1,4 +1,4 @@
-import ./fixtures { Tiny, fetch, high, low, medium, press, session_of }
+import ./fixtures { Tick, Tiny, fetch, high, low, medium, press, session_of }
 import ./playback { replay }
 import ./session { Press }
 
@@ -235,5 +235,25 @@ test "every stalled moment after the first picture is in just one freeze" (tiny:
   for clock in (first_picture(stretches) else session.end)..session.end {
     is_stalled = playback.stretch_at(stretches, clock).screen == :stalled
     expect freezes.count(it => it.from <= clock < it.to) == (if is_stalled { 1 } else { 0 })
+  }
+}
+
+test "repeating a jump before the film has moved on changes no freeze" (tiny: Tiny, delay: Tick) {
+  session = tiny.session()
+  stretches = replay(session)
+  for stretch in stretches {
+    jump = stretch.last_jump else continue
+    clock = stretch.from + delay % (stretch.to - stretch.from)
+    if stretch.position_at(clock) != jump.to { continue }
+    presses = (session.presses + [press(clock, :jump(jump.to))]).sorted_by(it => it.at)
+    repeated = Session(session.film, session.qualities, session.pieces, presses, session.end)
+    again = replay(repeated)
+
+    // A repeat is a jump of its own if it's the one that emptied the player.
+    if Set.of(again.map(it => it.emptied_at)) != Set.of(stretches.map(it => it.emptied_at)) {
+      continue
+    }
+
+    expect find_freezes(repeated, again) == find_freezes(session, stretches)
   }
 }

@@ -134,6 +134,8 @@ The brief leaves these open, and a log doesn't record them.
   fewer and longer freezes than are shown.
 - **A jump empties the player** if it then asks for the piece that it landed on, and asks again for
   any that had already arrived before the next such jump. Otherwise it's taken to keep what it had.
+- **A repeated jump,** to where the last one landed and before the film has moved on, changes
+  nothing, unless it empties the player.
 - **Of two copies of a piece,** the later to arrive is played, or the later to be requested if they
   arrive together. Presses in the same millisecond happen in the order of their rows.
 - **The measured speed** is one download's bytes over its whole time. So a download that hangs and

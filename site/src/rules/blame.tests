@@ -183,6 +183,12 @@ test "tapping a jump again doesn't hide that the line failed after it" {
   expect verdicts(downloads, 13_000, presses) == ["2000-12000 lost 1"]
 }
 
+test "a repeat that empties the player is a jump of its own" {
+  downloads = [fetch(5, 2000, 3000, high), fetch(5, 4000, 5000, high)]
+  presses = [press(2000, :pause), press(2000, :jump(20_000)), press(4000, :jump(20_000))]
+  expect verdicts(downloads, 6000, presses + [press(4000, :resume)]) == ["4000-5000 jump to 20000"]
+}
+
 test "a step back that only put a freeze off isn't blamed for it" {
   expect verdicts([fetch(1, 5500, 6500)], 7000, [press(4000, :jump(2000))]) == ["6000-6500 late"]
 }

@@ -116,13 +116,16 @@ spec fn was_last_emptied(session: Session, stretch: Stretch) -> Bool {
     })
 }
 
-// The viewer's latest jump before the stretch is over is its `last_jump`, and never cuts it short.
+// No jump cuts a stretch short. The latest before it's over is its `last_jump`, unless that only
+// repeated the one before, and either way it puts the playhead where it was aimed.
 spec fn knows_last_jump(session: Session, stretch: Stretch) -> Bool {
   every i, press in session.presses {
     if press.control is :jump(to) and press.at < stretch.to {
       stretch.last_jump is some(jump)
-        and press.at <= jump.at <= stretch.from
-        and (jump.at == press.at and jump.to == min(to, session.film.length)
+        and max(press.at, jump.at) <= stretch.from
+        and stretch.emptied_at <= jump.at
+        and (jump.to == min(to, session.film.length)
+            and (press.at < stretch.from or stretch.position == jump.to)
           or (any later in i + 1..session.presses.size {
             session.presses[later].control is :jump(_) and session.presses[later].at < stretch.to
           }))
@@ -250,10 +253,16 @@ fn Player.obey(edit self, film: Film, control: Control, is_emptying: Bool) {
     :jump(to) => {
       jump = Jump { at: @clock, from: @position, to: min(to, film.length) }
       if is_emptying { @emptied_at = @clock }
+      if not @is_repeat(jump) { @last_jump = jump }
       @position = jump.to
-      @last_jump = jump
     }
   }
+}
+
+// A second tap on the same spot changes nothing, unless the player has been emptied since the
+// first.
+fn Player.is_repeat(self, jump: Jump) -> Bool {
+  @last_jump is some(last) and last.to == jump.from == jump.to and last.at >= @emptied_at
 }
 
 // What the screen does from now until something changes, or until `limit` if that comes first.

@@ -28,8 +28,9 @@ spec fn Player.knows_jumps(self, session: Session, pressed: Int) -> Bool {
   every i in 0..pressed {
     if session.presses[i].control is :jump(to) {
       @last_jump is some(jump)
-        and session.presses[i].at <= jump.at
-        and ((jump.at == session.presses[i].at and jump.to == min(to, session.film.length))
+        and @emptied_at <= jump.at
+        and ((jump.to == min(to, session.film.length)
+            and (session.presses[i].at < @clock or @position == jump.to))
           or (any later in i + 1..pressed { session.presses[later].control is :jump(_) }))
     }
   }

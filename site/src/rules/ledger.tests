@@ -40,6 +40,20 @@ test "failed, canceled, replaced and too late downloads are all discarded" {
   expect final_ledger(session) == Ledger { waiting: 1_000_000, replaced: 100_000, unfinished: 321 }
 }
 
+test "a better copy that comes too late to be seen was fetched again, and not lost to a jump" {
+  played = [fetch(0, 0, 1000), fetch(1, 1000, 2000)]
+  expect final_ledger(session_of(played + [fetch(0, 1000, 7000, high)], 9000))
+    == Ledger { watched: 200_000, replaced: 1_000_000 }
+  expect final_ledger(session_of(played + [fetch(0, 1000, 4000, high)], 9000))
+    == Ledger { watched: 425_000, replaced: 775_000 }
+}
+
+test "of a late copy, just the part that the viewer jumped over is lost to the jump" {
+  downloads = [fetch(0, 0, 1000), fetch(0, 1000, 3000, high)]
+  expect final_ledger(session_of(downloads, 4000, [press(2000, :jump(20_000))]))
+    == Ledger { watched: 25_000, replaced: 325_000, skipped: 750_000 }
+}
+
 test "bytes that don't divide evenly still add up" {
   session = session_of([fetch(0, 0, 1000, bytes: 10)], 3666, [press(2333, :jump(2666))])
   expect final_ledger(session) == Ledger { watched: 6, skipped: 3, waiting: 1 }

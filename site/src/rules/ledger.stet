@@ -115,6 +115,17 @@ spec fn was_shown(stretches: [Stretch], clock: Int, download: Download, position
   }
 }
 
+// The same, from any copy of the download's piece.
+spec fn was_seen(
+  session: Session,
+  stretches: [Stretch],
+  clock: Int,
+  download: Download,
+  position: Int,
+) -> Bool {
+  any other in session.pieces[download.piece] { was_shown(stretches, clock, other, position) }
+}
+
 spec fn shows(stretch: Stretch, clock: Int, position: Int) -> Bool {
   stretch.from <= stretch.from + position - stretch.position < min(stretch.to, clock)
 }
@@ -152,6 +163,16 @@ pub fn accounts_at(session: Session, stretches: [Stretch], clock: Ms) -> List<Ac
     every slice in account.slices {
       every position in slice.from..slice.to {
         slice.fate == true_fate(session, stretches, clock, account.download, position)
+      }
+    }
+  }
+
+  // The viewer's jumps are never said to have wasted a part of the film that the viewer saw.
+  claim every account in result {
+    every slice in account.slices {
+      every position in slice.from..slice.to {
+        slice.fate != :skipped
+          or not was_seen(session, stretches, clock, account.download, position)
       }
     }
   }

@@ -85,3 +85,9 @@ test "it matches a count of each download's milliseconds" (tiny: Tiny) {
     if now.screen is :playing(download) { shown.add((download.line, now.position_at(clock))) }
   }
 }
+
+test "a viewer who never jumps loses nothing to jumps" (tiny: Tiny) {
+  session = Tiny { ..tiny, presses: tiny.presses.filter(it => it.1 is not :jump(_)) }.session()
+  stretches = replay(session)
+  for clock in 0..=session.end { expect ledger_at(session, stretches, clock).skipped == 0 }
+}

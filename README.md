@@ -143,8 +143,9 @@ The brief leaves these open, and a log doesn't record them.
 - **A smaller version's size** is the real piece's, scaled by bit rate. If the real one never
   finished, it's the size that the bit rate implies, and counts only if more than that came through.
 - **Bytes** are spread evenly over a piece, count once however often they're watched, and are counted
-  when their download ends. What's held ahead of the playhead is waiting. A GB is 10⁹ bytes, and its
-  price starts at ₦500, which you can change.
+  when their download ends. What's held ahead of the playhead is waiting. The rest of a whole
+  download was "fetched again" if a newer copy came or that part was seen from another, and is
+  otherwise "lost to jumps". A GB is 10⁹ bytes, and its price starts at ₦500, which you can change.
 
 ## The code
 

@@ -70,3 +70,18 @@ test "the rarer fates have their own names" {
   expect rows(tab, 7).map(row => "{row.cut_last('|').1 else ""}")
     == [" Fetched again", " Partly waiting", " Canceled", " Came after the end"]
 }
+
+test "a copy that comes when its piece is half seen is only partly waiting" {
+  tab = open_with("""
+    film,F,60,4
+    quality,240p,200
+    start,0
+    download,0,1,0,240p,100
+    pause,3
+    download,3,4,0,240p,100
+    end,5
+    """)
+  tab.click("Downloads (2)")
+  expect rows(tab, 7)[1] == "00:00:03.000 | 0 | 0 kbit/s | 100 | 100 | 240p | Partly waiting"
+  expect tab.texts(css(".sums .part dd")) == ["0 B", "100 B", "0 B"]
+}

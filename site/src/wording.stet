@@ -123,7 +123,7 @@ pub fn fate_of(account: Account) -> Str {
   }
 
   if fates.has(:waiting) {
-    return if fates.has(:skipped) { "Partly waiting" } else { "Still waiting" }
+    return if fates.all(fate => fate == :waiting) { "Still waiting" } else { "Partly waiting" }
   }
 
   if fates.has(:replaced) { return "Fetched again" }

@@ -147,6 +147,8 @@ spec fn true_fate(
     :replaced
   } else if download.finished > now.emptied_at and position >= now.position_at(clock) {
     :waiting
+  } else if was_seen(session, stretches, clock, download, position) {
+    :replaced
   } else {
     :skipped
   }
@@ -186,13 +188,28 @@ pub fn accounts_at(session: Session, stretches: [Stretch], clock: Ms) -> List<Ac
   var accounts = List<Account>()
   for download in downloaded_by(session, clock) {
     standing = standing_of(download, newest[download.piece], now, clock)
-    slices = cut_up(session.film, download, played.get(download.line) else [], standing)
+    seen: List<Range> = if standing is :held(_) | :dropped {
+      played_from_others(session.pieces[download.piece], download, played)
+    } else {
+      []
+    }
+
+    slices = cut_up(session.film, download, played.get(download.line) else [], seen, standing)
 
     // No other download has this line, so what was played by that line was played from this one.
     proof is_known_by_line(session, stretches, download)
     prove every position: Ms {
       is_within(played.get(download.line) else [], position)
         == was_shown(stretches, clock, download, position)
+    }
+
+    prove every other in session.pieces[download.piece] {
+      every position: Ms {
+        is_within(played.get(other.line) else [], position)
+          == was_shown(stretches, clock, other, position)
+      }
+    } by {
+      is_known_by_line(session, stretches, other)
     }
 
     prove every slice in slices {
@@ -244,6 +261,61 @@ fn played_by(stretches: [Stretch], clock: Ms) -> Map<Int, List<Range>> {
   played
 }
 
+// The parts of a download's piece that were shown from its other copies.
+fn played_from_others(
+  copies: [Download],
+  download: Download,
+  played: Map<Int, List<Range>>,
+) -> List<Range> {
+  claim every position: Ms {
+    is_within(result, position) == any other in copies {
+      other.line != download.line and is_within(played.get(other.line) else [], position)
+    }
+  }
+
+  var ranges = List<Range>()
+  for other in copies {
+    if other.line != download.line { ranges.extend(played.get(other.line) else []) }
+  }
+
+  ranges
+}
+
+// Goes forward through the film, over ranges that may overlap. `reach` is the furthest end of those
+// that have begun, which are the ones before `begun`.
+type Sweep { ranges: List<Range>, at: Ms = 0, begun: Size = 0, reach: Ms = 0 }
+  claim every later in 0..@ranges.size {
+    every earlier in 0..later { @ranges[earlier].from <= @ranges[later].from }
+  }
+  claim @begun <= @ranges.size
+    and (every range in @ranges[..@begun] { range.from <= @at and range.to <= @reach })
+    and (@reach == 0 or any range in @ranges[..@begun] { range.to == @reach })
+
+fn Sweep.new(ranges: [Range]) -> Sweep {
+  claim result.at == 0
+  claim every position: Ms {
+    is_within(result.ranges, position) == is_within(ranges, position)
+  }
+
+  Sweep { ranges: ranges.sorted_by(range => range.from) }
+}
+
+// Whether `from` is within a range, and a position up to which that stays so.
+fn Sweep.run_from(edit self, from: Ms, limit: Ms) -> (Bool, Ms) {
+  proved require @at <= from < limit
+  claim @ranges == old @ranges and @at == from and from < result.1 <= limit
+  claim every position in from..result.1 { is_within(@ranges, position) == result.0 }
+
+  @at = from
+  while @ranges.get(@begun) is some(range) and range.from <= from {
+    @reach = max(@reach, range.to)
+    @begun += 1
+  }
+
+  if from < @reach { return (true, min(@reach, limit)) }
+  (false, min(@ranges.get(@begun)?.from else limit, limit))
+}
+
 // Where a download stands with the player, which settles the fate of whatever wasn't watched.
 type Standing = held(playhead: Ms) | dropped | replaced | unfinished
 
@@ -253,16 +325,23 @@ fn standing_of(download: Download, newest: Download?, now: Stretch, clock: Ms) -
   if download.finished <= now.emptied_at { :dropped } else { :held(now.position_at(clock)) }
 }
 
-spec fn unwatched_fate(standing: Standing, position: Int) -> Fate {
+spec fn unwatched_fate(standing: Standing, seen: [Range], position: Int) -> Fate {
   match standing {
     :held(playhead) if playhead <= position => :waiting
-    :held(_) | :dropped => :skipped
+    :held(_) | :dropped => if is_within(seen, position) { :replaced } else { :skipped }
     :replaced => :replaced
     :unfinished => :unfinished
   }
 }
 
-fn cut_up(film: Film, download: Download, played: [Range], standing: Standing) -> List<Slice> {
+// `played` was shown from this download, and `seen` from other copies of its piece.
+fn cut_up(
+  film: Film,
+  download: Download,
+  played: [Range],
+  seen: [Range],
+  standing: Standing,
+) -> List<Slice> {
   claim result.sum(slice => slice.bytes) == download.bytes
   claim is_evenly_cut(film, download, result)
 
@@ -280,16 +359,15 @@ fn cut_up(film: Film, download: Download, played: [Range], standing: Standing) -
 
   claim every slice in result {
     every position in slice.from..slice.to {
-      slice.fate == :watched or slice.fate == unwatched_fate(standing, position)
+      slice.fate == :watched or slice.fate == unwatched_fate(standing, seen, position)
     }
   }
 
   (start, end) = (film.start_of(download.piece), film.end_of(download.piece))
   if start >= end { panic("a download is of a piece of the film") }
 
-  // `reach` is the furthest end of the ranges that have begun, which are those before `begun`.
-  ranges = played.sorted_by(range => range.from)
-  var slices = List<Slice>(), from = start, bytes_before = 0, begun = 0, reach = start
+  var own = Sweep(played), others = Sweep(seen)
+  var slices = List<Slice>(), from = start, bytes_before = 0
   while from < end {
     invariant start <= from <= end and slices.sum(slice => slice.bytes) == bytes_before
     invariant bytes_before == download.bytes * (from - start) / (end - start)
@@ -299,22 +377,14 @@ fn cut_up(film: Film, download: Download, played: [Range], standing: Standing) -
       slices[0].from == start and slices[slices.size - 1].to == from
     }
 
-    invariant 0 <= begun <= ranges.size
-      and every range in ranges[..begun] { range.from <= from and range.to <= reach }
-    invariant reach == start or any range in ranges[..begun] { range.to == reach }
+    invariant own.at <= from and own.ranges == Sweep(played).ranges
+    invariant others.at <= from and others.ranges == Sweep(seen).ranges
 
-    while ranges.get(begun) is some(range) and range.from <= from {
-      invariant 0 <= begun <= ranges.size
-        and every done in ranges[..begun] { done.from <= from and done.to <= reach }
-
-      reach = max(reach, range.to)
-      begun += 1
-    }
-
-    (fate, to) = if from < reach {
-      (Fate.watched, min(reach, end))
+    (is_watched, until) = own.run_from(from, end)
+    (fate, to) = if is_watched {
+      (Fate.watched, until)
     } else {
-      unwatched_part(standing, from, min(ranges.get(begun)?.from else end, end))
+      unwatched_part(standing, edit others, from, until)
     }
 
     // Rounding each running total, and not each slice, loses no byte.
@@ -327,12 +397,17 @@ fn cut_up(film: Film, download: Download, played: [Range], standing: Standing) -
 }
 
 // The fate of a part that wasn't watched, and how far that fate goes.
-fn unwatched_part(standing: Standing, from: Ms, to: Ms) -> (Fate, Ms) {
-  match standing {
-    :held(playhead) if playhead <= from => (:waiting, to)
-    :held(playhead) => (:skipped, min(playhead, to))
-    :dropped => (:skipped, to)
-    :replaced => (:replaced, to)
-    :unfinished => (:unfinished, to)
+fn unwatched_part(standing: Standing, edit seen: Sweep, from: Ms, to: Ms) -> (Fate, Ms) {
+  proved require seen.at <= from < to
+
+  passed_until = match standing {
+    :held(playhead) if playhead <= from => return (:waiting, to)
+    :held(playhead) => min(playhead, to)
+    :dropped => to
+    :replaced => return (:replaced, to)
+    :unfinished => return (:unfinished, to)
   }
+
+  (is_seen, until) = seen.run_from(from, passed_until)
+  (if is_seen { :replaced } else { :skipped }, until)
 }

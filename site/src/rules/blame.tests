@@ -43,6 +43,17 @@ test "a speed isn't stretched beyond the bytes that came" {
   expect verdicts([gave_up, fetch(1, 5000, 7000)], 8000) == ["5000-7000 late"]
 }
 
+test "a smaller version of the film's short last piece is sized by that piece's own length" {
+  // Piece 9 is 2 s long, so 240p takes 50,000 bytes, and is needed at 6 s.
+  downloads = [
+    fetch(8, 0, 2000),
+    fetch(9, 2000, 5000, high, bytes: 90_000, outcome: :canceled),
+    fetch(9, 5000, 7000, bytes: 50_000),
+  ]
+  session = session_of(downloads, 8000, [press(0, :jump(32_000))])
+  expect find_freezes(session, replay(session)).map(it => describe(it.reason)) == ["240p by 3667"]
+}
+
 test "a request that times out on a line that's fast enough is a matter of quality" {
   timed_out = fetch(1, 1000, 9000, high, bytes: 400_000, outcome: :failed)
   expect verdicts([timed_out, fetch(1, 9000, 11_000)], 12_000) == ["5000-11000 240p by 3000"]

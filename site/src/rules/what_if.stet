@@ -48,6 +48,12 @@ pub fn what_if(session: Session, download: Download, quality: Quality) -> WhatIf
       and not would_arrive_by(session, found, found.arrival - 1)
   }
 
+  // The size that a bit rate implies is never for more film than there is.
+  claim if result is some(found) and download.outcome != :arrived {
+    film_left = max(session.film.length - download.piece * session.film.piece_length, 0)
+    found.bytes * 8 < quality.kbps * film_left + 8
+  }
+
   claim every deadline: Ms {
     would_come_by(session, download, quality, deadline)
       == (result is some(found) and found.arrival <= deadline)

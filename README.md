@@ -141,7 +141,8 @@ The brief leaves these open, and a log doesn't record them.
 - **The measured speed** is one download's bytes over its whole time. So a download that hangs and
   then finishes looks like a slow line, and so do several that run at once.
 - **A smaller version's size** is the real piece's, scaled by bit rate. If the real one never
-  finished, it's the size that the bit rate implies, and counts only if more than that came through.
+  finished, it's the size that the bit rate implies for that piece's own length, and counts only if
+  more than that came through.
 - **Bytes** are spread evenly over a piece, count once however often they're watched, and are counted
   when their download ends. What's held ahead of the playhead is waiting. The rest of a whole
   download was "fetched again" if a newer copy came or that part was seen from another, and is

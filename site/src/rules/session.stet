@@ -18,6 +18,10 @@ pub fn Film.start_of(self, piece: Int) -> Ms { min(piece * @piece_length, @lengt
 
 pub fn Film.end_of(self, piece: Int) -> Ms { @start_of(piece + 1) }
 
+pub fn Film.length_of(self, piece: Size) -> Ms {
+  if piece < @piece_count() { @end_of(piece) - @start_of(piece) } else { 0 }
+}
+
 pub data Quality { name: Text, kbps: Kbps }
 
 // A request fails when the network lets it down, and is canceled when the player gives it up.

@@ -4,6 +4,12 @@ import ./session { Download, Ms, Quality, Session }
 // A smaller version, requested at the same moment as `download` and carried at the same speed.
 pub data WhatIf { download: Download, quality: Quality, bytes: Int, arrival: Int }
 
+// The milliseconds of film in a download's piece, which are fewer in a short last one.
+spec fn film_in(session: Session, download: Download) -> Int {
+  film_left = session.film.length - download.piece * session.film.piece_length
+  max(min(film_left, session.film.piece_length), 0)
+}
+
 // The rule for blaming quality. It has no division, so no rounding can favor the smaller version.
 pub spec fn would_arrive_by(session: Session, what_if: WhatIf, deadline: Int) -> Bool {
   real = what_if.download
@@ -11,7 +17,7 @@ pub spec fn would_arrive_by(session: Session, what_if: WhatIf, deadline: Int) ->
   is_fairly_sized = if real.outcome == :arrived {
     what_if.bytes * real.quality.kbps >= real.bytes * what_if.quality.kbps
   } else {
-    what_if.bytes * 8 >= what_if.quality.kbps * session.film.piece_length
+    what_if.bytes * 8 >= what_if.quality.kbps * film_in(session, real)
   }
 
   session.qualities.has(what_if.quality)
@@ -31,7 +37,7 @@ pub spec fn would_come_by(
   bytes = if real.outcome == :arrived {
     (real.bytes * quality.kbps).ceil_div(real.quality.kbps)
   } else {
-    (quality.kbps * session.film.piece_length).ceil_div(8)
+    (quality.kbps * film_in(session, real)).ceil_div(8)
   }
 
   quality.kbps < real.quality.kbps
@@ -63,7 +69,7 @@ pub fn what_if(session: Session, download: Download, quality: Quality) -> WhatIf
   bytes = if download.outcome == :arrived {
     (download.bytes * quality.kbps).ceil_div(download.quality.kbps)
   } else {
-    (quality.kbps * session.film.piece_length).ceil_div(8)
+    (quality.kbps * session.film.length_of(download.piece)).ceil_div(8)
   }
 
   if quality.kbps >= download.quality.kbps or bytes >= download.bytes { return none }

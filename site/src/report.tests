@@ -52,6 +52,16 @@ test "a film that an outage kept from starting is said never to have started" {
     == "The film never started, in 9.0 s of waiting. All of that was down to the connection."
 }
 
+test "a film that never started is said to have kept the viewer waiting for the whole wait" {
+  text = present(
+    read_log(
+      "film,F,60,4\nquality,240p,200\nstart,0\nend,90\ndownload,0,8,0,240p,0,failed\njump,9,30"
+    )
+  )
+  expect text.lines()[1]
+    == "The film never started, in 90.0 s of waiting. 9.0 s of that was down to the connection."
+}
+
 test "causes that tie aren't called the main one" {
   text = present(
     read_log("film,F,60,4\nquality,240p,200\nstart,0\nend,9\ndownload,0,1,0,240p,9\njump,7,30")

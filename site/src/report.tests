@@ -4,7 +4,8 @@ import ./charts/linking
 import ./charts/race { race_for }
 import ./logs/reader { read_log }
 import ./rules/analysis { analyze }
-import ./rules/fixtures { Tiny }
+import ./rules/fixtures { Tiny, TinyDownload }
+import ./rules/playback { stretch_at }
 
 // Runs all that the page says and draws, to find a session that makes it panic.
 fn present(log: SessionLog) -> Text {
@@ -68,4 +69,20 @@ test "causes that tie aren't called the main one" {
   )
   expect text.lines()[1]
     == "It froze 2 times, for 4.0 s in all. No one cause accounts for most of that."
+}
+
+test "a verdict that gives the time spent waiting gives all of it" (tiny: Tiny) {
+  session = Tiny {
+    ..tiny,
+    downloads: tiny.downloads.map(it => TinyDownload { ..it, outcome: :failed }),
+  }.session()
+
+  analysis = analyze(session)
+  if analysis.freezes.is_empty() { return }
+  var waited = 0
+  for clock in 0..session.end {
+    if stretch_at(analysis.stretches, clock).screen == :stalled { waited += 1 }
+  }
+
+  expect wording.verdict(analysis).contains("in {units.duration(waited)} of waiting")
 }

@@ -19,22 +19,27 @@ table culprit(cause: Cause) -> Str {
 }
 
 pub fn verdict(analysis: Analysis) -> Text {
-  if analysis.wait_to_start() is none and analysis.freezes.is_empty() {
-    return "The film never started."
+  has_started = analysis.wait_to_start() is not none
+  if analysis.freezes.is_empty() {
+    return if has_started { "The film never froze." } else { "The film never started." }
   }
 
+  // Only some of the wait for a first picture may be listed as freezes.
   frozen = analysis.frozen_time()
+  whole = if has_started { frozen } else { analysis.stalled_before(analysis.session.end) }
   what_happened = match analysis.freezes.size {
-    0 => return "The film never froze."
-    _ if analysis.wait_to_start() is none =>
-      "The film never started, in {units.duration(frozen)} of waiting."
-    1 => "It froze once, for {units.duration(frozen)}."
-    else => "It froze {analysis.freezes.size} times, for {units.duration(frozen)} in all."
+    _ if not has_started => "The film never started, in {units.duration(whole)} of waiting."
+    1 => "It froze once, for {units.duration(whole)}."
+    else => "It froze {analysis.freezes.size} times, for {units.duration(whole)} in all."
   }
 
   main = analysis.shares().first_where(share => share.time * 2 > frozen)
     else return "{what_happened} No one cause accounts for most of that."
-  "{what_happened} {if main.time == frozen { "All" } else { "Most" }} of that was down to {culprit(main.cause)}."
+  "{what_happened} {portion(main.time, whole)} of that was down to {culprit(main.cause)}."
+}
+
+fn portion(time: Int, whole: Int) -> Text {
+  if time == whole { "All" } else if time * 2 > whole { "Most" } else { units.duration(time) }
 }
 
 pub fn headline(reason: Reason) -> Text {

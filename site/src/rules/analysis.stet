@@ -51,8 +51,13 @@ pub fn Analysis.shares(self) -> List<Share> {
 
 // How long the viewer waited for the first picture, leaving out any time spent paused.
 pub fn Analysis.wait_to_start(self) -> Int? {
-  first = try blame.first_picture(@stretches)
-  @stretches.filter(it => it.to <= first and it.screen == :stalled).sum(it => Int(it.to - it.from))
+  @stalled_before(try blame.first_picture(@stretches))
+}
+
+pub fn Analysis.stalled_before(self, clock: Ms) -> Int {
+  @stretches
+    .filter(it => it.from < clock and it.screen == :stalled)
+    .sum(it => Int(min(it.to, clock) - it.from))
 }
 
 pub fn Analysis.longest_freeze(self) -> Int? {

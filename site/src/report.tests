@@ -63,6 +63,15 @@ test "a film that never started is said to have kept the viewer waiting for the 
     == "The film never started, in 90.0 s of waiting. 9.0 s of that was down to the connection."
 }
 
+test "a request from before the viewer's last jump isn't said never to have been made" {
+  log = "film,F,60,4\nquality,240p,200\nstart,0\nend,9\ndownload,0,1,0,240p,100000\n"
+    + "download,1,2,1,240p,0,failed\njump,3,1\n"
+  expect present(read_log(log)).contains("Since the viewer's last jump, nothing asked for piece 1.")
+  expect present(read_log("{log}download,7,8,1,240p,100000")).contains(
+    "Since the viewer's last jump, nothing asked for piece 1 until it was already needed."
+  )
+}
+
 test "causes that tie aren't called the main one" {
   text = present(
     read_log("film,F,60,4\nquality,240p,200\nstart,0\nend,9\ndownload,0,1,0,240p,9\njump,7,30")

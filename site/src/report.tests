@@ -95,3 +95,24 @@ test "a verdict that gives the time spent waiting gives all of it" (tiny: Tiny) 
 
   expect wording.verdict(analysis).contains("in {units.duration(waited)} of waiting")
 }
+
+test "what's said of a freeze's requests and its jump is true of the whole log" (tiny: Tiny) {
+  // Every other piece comes at once, so that the film starts, and freezes are many and short.
+  held = [0, 2, 4].map(piece => {
+    TinyDownload { piece, at: 0, lasts: 0, rung: 0, bytes: 100, outcome: :arrived }
+  })
+
+  session = Tiny { ..tiny, downloads: held + tiny.downloads }.session()
+  analysis = analyze(session)
+  for freeze in analysis.freezes {
+    said = wording.explanation(analysis, freeze)
+    if said.starts_with("Nothing asked") {
+      until = if said.contains("until it was already needed") { freeze.from } else { freeze.to }
+      expect session.pieces[freeze.piece].all(it => it.requested >= until)
+    }
+
+    :jumped(jump) = freeze.reason else continue
+    expect wording.headline(freeze.reason).ends_with("ahead") == (jump.to > jump.from)
+    expect wording.headline(freeze.reason).ends_with("back") == (jump.to < jump.from)
+  }
+}

@@ -49,11 +49,9 @@ pub fn headline(reason: Reason) -> Text {
     :silent(_, _) | :asked_late(none) => "The player went silent"
     :asked_late(_) => "The piece came too late"
     :too_ambitious(_) => "The player aimed too high"
-    :jumped(jump) => if jump.to < jump.from {
-      "The viewer jumped back"
-    } else {
-      "The viewer jumped ahead"
-    }
+    :jumped(jump) if jump.to < jump.from => "The viewer jumped back"
+    :jumped(jump) if jump.to > jump.from => "The viewer jumped ahead"
+    :jumped(_) => "The viewer jumped to the same place"
   }
 }
 
@@ -77,9 +75,9 @@ fn evidence(session: Session, freeze: Freeze) -> Text {
       smallest = session.smallest_quality()
       "The line carried {piece} at {units.speed(download.kbps())}, and even {smallest.name} needs {units.speed(smallest.kbps)}."
     }
-    :asked_late(none) => "Nothing asked for {piece}. {cannot_tell}"
+    :asked_late(none) => "{nothing_asked(session, freeze)} for {piece}. {cannot_tell}"
     :asked_late(some(first)) if first.requested >= freeze.from =>
-      "Nothing asked for {piece} until it was already needed. {cannot_tell}"
+      "{nothing_asked(session, freeze)} for {piece} until it was already needed. {cannot_tell}"
     :asked_late(some(first)) => {
       lead = units.duration(freeze.from - first.requested)
       "The player asked for {piece} {lead} before it was needed, and nothing shows that a smaller version would have come in time."
@@ -100,6 +98,15 @@ fn evidence(session: Session, freeze: Freeze) -> Text {
 
       "The jump from {units.film_time(jump.from)} to {units.film_time(jump.to)} left {left} in reserve."
     }
+  }
+}
+
+// A freeze's attempts leave out any request that was over by the last jump.
+fn nothing_asked(session: Session, freeze: Freeze) -> Str {
+  if session.pieces[freeze.piece].count(it => it.requested < freeze.to) > freeze.attempts.size {
+    "Since the viewer's last jump, nothing asked"
+  } else {
+    "Nothing asked"
   }
 }
 

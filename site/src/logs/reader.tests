@@ -46,6 +46,18 @@ test "a spreadsheet's marks, tabs, quotes and empty cells are accepted" {
   expect (log.title, log.note) == ("Eko, Again", "She said \"wahala\", twice")
 }
 
+test "a note keeps the customer's words" {
+  expect read_log("{heading}note,It ate ₦1,500 of data").note == "It ate ₦1,500 of data"
+  expect read_log("{heading}note,It froze\ttwice").note == "It froze\ttwice"
+}
+
+test "a row after a bare carriage return isn't swallowed by a note or a comment" {
+  for before in ["note,Ticket 7", "# Ticket 7"] {
+    expect read_log("{heading}{before}\rdownload,0:00:01,0:00:02,0,240p,9").session.pieces[0].size
+      == 1
+  }
+}
+
 test "a download that takes no time is given a millisecond" {
   log = read_log("{heading}download,0:00:01,0:00:01,0,240p,0,failed")
   expect log.session.pieces[0][0].duration() == 1

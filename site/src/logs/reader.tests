@@ -96,6 +96,26 @@ test "a heading that's missing, doubled or impossible is reported" {
     == ["5: The session must end after it starts."]
 }
 
+type Ending = Int where 0 <= it <= 2
+type Glyph = Int where 0 <= it <= 5
+
+test "however a log's lines end and whatever its note says, it's read as it was written" (
+  endings: [Ending; 8],
+  glyphs: List<Glyph>,
+) {
+  note = "a{glyphs.map(it => [",", " ", "\t", "#", "1", "₦"][it]).join("")}z"
+  rows: List<Text> = [
+    "film,Danfo,0:38,4", "quality,240p,200", "# start,5", "start,0", "note,{note}",
+    "download,0,1,0,240p,9", "pause,2", "end,9",
+  ]
+  var text = ""
+  for i, row in rows { text.add(row + ["\n", "\r\n", "\r"][endings[i]]) }
+  log = read_log(text)
+  expect log.note == note
+  expect log.session.downloads().map(it => (it.line, it.bytes)) == [(6, 9)]
+  expect log.session.presses == [Press { at: 2000, control: :pause }]
+}
+
 test "no text makes the reader panic" (kind: Str, cells: List<Text>) {
   for start in [kind, "download", "jump", "quality"] {
     _ = complaints("{heading}{start},{cells.join(",")}")

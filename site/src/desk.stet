@@ -3,7 +3,7 @@ import storage
 import widgets/toasts
 import ./focus
 import ./logs/reader { SessionLog, largest_log, read_log }
-import ./logs/rows { Problem }
+import ./logs/rows { Problem, with_line_feeds }
 import ./logs/samples { samples }
 import ./rules/analysis { analyze }
 import ./units
@@ -26,7 +26,7 @@ pub live price: Price = Price.of(@saved_price.value) else 500
 // A log that can't be read goes to the editor, and the session that's open stays as it is.
 pub fn open_log(text: Str) {
   @log = read_log(text) catch unreadable {
-    @draft = Draft { text, problems: unreadable.problems }
+    @draft = Draft { text: with_line_feeds(text), problems: unreadable.problems }
     return
   }
 
@@ -56,7 +56,7 @@ pub action open_files(files: List<File>) {
   }
 }
 
-pub fn open_editor() { @draft = Draft { text: @source } }
+pub fn open_editor() { @draft = Draft { text: with_line_feeds(@source) } }
 
 pub fn close_editor() { @draft = none }
 

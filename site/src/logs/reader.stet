@@ -38,7 +38,7 @@ pub fn read_log(text: Str) -> SessionLog fails Unreadable {
     {
       match row.kind {
         "film" | "quality" | "start" | "end" => {}
-        "note" => notes.push(row.cells.join(", "))
+        "note" => notes.extend(row.cells)
         "pause" | "resume" | "jump" => presses.push(read_press(row, heading))
         "download" => {
           download = read_download(row, heading)

@@ -15,10 +15,9 @@ pub fn split_rows(text: Str) -> List<Row> {
   }
 
   var rows = List<Row>()
-  for index, line in (text.strip_prefix("\u{feff}") else text).lines() {
+  for index, line in with_line_feeds(text.strip_prefix("\u{feff}") else text).lines() {
     if line.trim().starts_with("#") { continue }
-    var cells = split_cells(line.trim())
-    while cells.last() == "" { _ = cells.pop() }
+    cells = split_cells(line.trim())
     kind = cells.first() else continue
     rows.push(Row { line: index + 1, kind: kind.lower_ascii(), cells: cells[1..] })
   }
@@ -26,14 +25,25 @@ pub fn split_rows(text: Str) -> List<Row> {
   rows
 }
 
-// A line whose quotes aren't valid CSV is split as it stands, as suits a note that quotes someone.
+// Some spreadsheets end a line with just a carriage return.
+pub fn with_line_feeds(text: Str) -> Text { text.replace("\r\n", "\n").replace("\r", "\n") }
+
+// The first comma or tab is the line's separator. A line whose quotes aren't valid CSV is split as
+// it stands, as suits a note that quotes someone.
 fn split_cells(line: Str) -> List<Text> {
-  separator: u8 = if line.has('\t') { '\t' } else { ',' }
-  rows = csv.rows(line, separator) catch _ {
-    return line.split(separator).list().map(cell => "{cell.trim()}")
+  separator: Str = if line.cut(',').0.has('\t') { "\t" } else { "," }
+  var cells = csv.rows(line, separator[0]).flat_map(row => row) catch _ {
+    line.split(separator[0]).list().map(cell => "{cell}")
   }
 
-  rows.flat_map(cells => cells).map(cell => "{cell.trim()}")
+  while cells.last() is some(last) and last.is_blank() { _ = cells.pop() }
+
+  // All that follows the word "note" is one cell, so its own commas are kept.
+  if cells.size > 1 and cells[0].trim().lower_ascii() == "note" {
+    cells = [cells[0], cells[1..].join(separator)]
+  }
+
+  cells.map(cell => "{cell.trim()}")
 }
 
 pub fn Row.problem(self, message: Str) -> Problem { Problem { line: @line, message } }

@@ -50,9 +50,7 @@ pub fn Analysis.shares(self) -> List<Share> {
 }
 
 // How long the viewer waited for the first picture, leaving out any time spent paused.
-pub fn Analysis.wait_to_start(self) -> Int? {
-  @stalled_before(try blame.first_picture(@stretches))
-}
+pub fn Analysis.wait_to_start(self) -> Int? { @stalled_before(try blame.first_picture(@stretches)) }
 
 pub fn Analysis.stalled_before(self, clock: Ms) -> Int {
   @stretches

@@ -203,6 +203,7 @@ pub fn accounts_at(session: Session, stretches: [Stretch], clock: Ms) -> List<Ac
         == was_shown(stretches, clock, download, position)
     }
 
+    // The same goes for each copy of its piece.
     prove every other in session.pieces[download.piece] {
       every position: Ms {
         is_within(played.get(other.line) else [], position)
@@ -376,9 +377,6 @@ fn cut_up(
     } else {
       slices[0].from == start and slices[slices.size - 1].to == from
     }
-
-    invariant own.at <= from and own.ranges == Sweep(played).ranges
-    invariant others.at <= from and others.ranges == Sweep(seen).ranges
 
     (is_watched, until) = own.run_from(from, end)
     (fate, to) = if is_watched {

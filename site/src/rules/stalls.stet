@@ -76,6 +76,7 @@ pub fn stalls(session: Session, stretches: [Stretch]) -> List<Stretch> {
         and not stalls_through(stretches, stall.from)
     }
 
+    // Only a stall that reaches the last stretch can still grow.
     invariant every stall in joined {
       stall.to == stretches[i - 1].to or not stalls_through(stretches, stall.to)
     }

@@ -115,11 +115,12 @@ FULL_OF_JUMPS = [
 
 
 def time_log(browser, address, log):
-    """Gives the time taken to open the log, and then to move the cursor to near its end."""
+    """Gives the time taken to open the log, the same with its painting, and to move the cursor."""
     source = log.text()
     assert 0.9 * LARGEST_LOG < len(source) <= LARGEST_LOG, f"{log.title} has {len(source)} bytes"
     browser.call("Page.navigate", url=address)
     browser.run("await until(() => document.readyState == 'complete' && text('.verdict'))")
+    before = browser.work_with_painting()
     shown, to_open = browser.run(f"""
       const chosen = new DataTransfer(), input = document.querySelector('input[type=file]');
       chosen.items.add(new File([{json.dumps(source)}], 'log.csv'));
@@ -128,6 +129,7 @@ def time_log(browser, address, log):
       await until(() => text('h1') == {json.dumps(log.title)});
       return ['.verdict', '.sums .fate-watched dd', '.sums .total dd'].map(text);
     """)
+    to_show = browser.work_with_painting() - before
     expected = [log.verdict, f"{log.watched:,} B", f"{log.downloaded:,} B"]
     assert shown == expected, f"{log.title}: the page says {shown}, and not {expected}"
     _, to_move = browser.run("""
@@ -136,8 +138,9 @@ def time_log(browser, address, log):
       slider.dispatchEvent(new Event('input', { bubbles: true }));
       await until(() => text('.phone .time') != before);
     """)
-    print(f"{log.title}: {to_open:.2f} s to open, {to_move:.2f} s to move the cursor", flush=True)
-    return to_open, to_move
+    times = f"{to_open:.2f} s to open, {to_show:.2f} s with painting, {to_move:.2f} s to move"
+    print(f"{log.title}: {times}", flush=True)
+    return to_open, to_show, to_move
 
 
 class QuietHandler(http.server.SimpleHTTPRequestHandler):
@@ -151,11 +154,12 @@ def main():
     threading.Thread(target=server.serve_forever, daemon=True).start()
     address = f"http://127.0.0.1:{server.server_port}/"
     with Chromium() as browser:
-        unit, _ = time_log(browser, address, no_jumps())
+        unit, painted_unit, _ = time_log(browser, address, no_jumps())
         assert unit < 10, "The log that has no jumps is too slow to open."
         for log in FULL_OF_JUMPS:
-            to_open, to_move = time_log(browser, address, log)
+            to_open, to_show, to_move = time_log(browser, address, log)
             assert to_open <= log.to_open * unit, f"{log.title} is too slow to open."
+            assert to_show <= log.to_open * painted_unit, f"{log.title} is too slow to paint."
             assert to_move <= log.to_move * unit, f"{log.title} is too slow to move about in."
 
 

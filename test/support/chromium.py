@@ -27,6 +27,7 @@ class Chromium:
         program = next(filter(shutil.which, names), None) or sys.exit("This needs Chromium.")
         self.profile = tempfile.TemporaryDirectory(ignore_cleanup_errors=True)
         flags = ["--headless", "--remote-debugging-pipe", f"--user-data-dir={self.profile.name}"]
+        flags.append("--window-size=1400,1100")  # Only what's in view is painted.
         if os.geteuid() == 0:
             flags.append("--no-sandbox")  # Root can't have one. It only opens our own page.
 
@@ -48,8 +49,11 @@ class Chromium:
         self.profile.cleanup()
 
     def call(self, method, **params):
+        return self.send({"method": method, "params": params, **self.tab})
+
+    def send(self, message):
         self.sent += 1
-        message = {"id": self.sent, "method": method, "params": params, **self.tab}
+        message, method = {"id": self.sent, **message}, message["method"]
         self.process.stdin.write(json.dumps(message).encode() + b"\0")
         self.process.stdin.flush()
         while True:
@@ -77,3 +81,9 @@ class Chromium:
     def work(self):
         metrics = self.call("Performance.getMetrics")["metrics"]
         return next(metric["value"] for metric in metrics if metric["name"] == "TaskDuration")
+
+    def work_with_painting(self):
+        """Waits for the picture, and gives the processor time of all the browser's processes."""
+        self.call("Page.captureScreenshot", format="jpeg")
+        processes = self.send({"method": "SystemInfo.getProcessInfo"})["processInfo"]
+        return sum(process["cpuTime"] for process in processes)

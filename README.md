@@ -95,9 +95,11 @@ tests read back the figures and drawings of a session that was worked out by han
 wheel has no test, since a test's wheel can't have Ctrl held.
 
 **Speed.** test/large_logs.py opens five logs near the size limit, with 25,000 to 78,000 jumps each,
-in the built page. It checks their verdicts and totals, and times opening each and moving its cursor
-against a log that has no jumps. Four open in under a second. The fifth, which fetches each of two
-pieces 13,250 times, takes about 4 s, because each freeze reads all the requests for its piece.
+in the built page. It checks their verdicts and totals, and times opening each, painting it and
+moving its cursor, against a log that has no jumps. Four appear in a second or two. The fifth, which
+fetches each of two pieces 13,250 times, takes 4 to 10 s, because each freeze reads all the requests
+for its piece. Where the ribbon has over 1,000 bands of one color in view, it leaves out some that
+are too thin to see, until you zoom in.
 
 ## What was decided
 

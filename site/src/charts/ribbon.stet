@@ -8,6 +8,9 @@ import ./span { Span }
 // Beyond this many pieces, their threads would run together.
 const most_threads = 250
 
+// More bands than this couldn't be told apart, and take a browser very long to paint if they cross.
+const most_bands = 1000
+
 pub data Ribbon { clock: Span, film: Span }
 
 // A curve from one edge of the ribbon to the other, without its starting point.
@@ -21,9 +24,11 @@ pub fn Ribbon.thread(self, clock: Int, position: Int) -> Text {
   "M{point(top, 0.0)}{curve(top, x_of(@film, position), lane_height)}"
 }
 
-// The band for some clock time, which began at `position` and either moved on or stood still.
-fn Ribbon.band(self, from: Int, to: Int, position: Int, is_moving: Bool) -> Text {
-  if not @clock.meets(from, to) { return "" }
+// Some clock time, which began at `position` and either moved on or stood still.
+data Band { from: Int, to: Int, position: Int, is_moving: Bool }
+
+fn Ribbon.outline(self, band: Band) -> Text {
+  Band { from, to, position, is_moving } = band
   (left, right) = (max(from, @clock.from), min(to, @clock.to))
   (first, last) = if is_moving {
     (position + left - from, position + right - from)
@@ -33,6 +38,21 @@ fn Ribbon.band(self, from: Int, to: Int, position: Int, is_moving: Bool) -> Text
 
   foot = x_of(@film, last)
   "{@thread(left, first)}H{foot.to_fixed(1)}{curve(foot, x_of(@clock, right), 0.0)}Z"
+}
+
+// Where there are too many bands, only the longest that begins in each column is drawn.
+fn Ribbon.path(self, bands: [Band]) -> Text {
+  in_view = bands.filter(it => @clock.meets(it.from, it.to))
+  if in_view.size <= most_bands { return in_view.map(it => @outline(it)).join("") }
+
+  var longest = Map<Int, Band>()
+  for band in in_view {
+    edit kept =
+      longest.get_or_insert(max(band.from - @clock.from, 0) * most_bands / @clock.width(), band)
+    if band.to - band.from > kept.to - kept.from { kept = band }
+  }
+
+  longest.values().map(it => @outline(it)).join("")
 }
 
 // Stretches that run on from each other share a band, which keeps a long session quick to draw.
@@ -49,14 +69,21 @@ pub fn Ribbon.bands(self, stretches: [Stretch], is_wanted: fn(Screen) -> Bool) -
     }
   }
 
-  runs.map(run => @band(run.from, run.to, run.position, run.screen is :playing(_))).join("")
+  @path(runs.map(run => {
+    Band {
+      from: run.from,
+      to: run.to,
+      position: run.position,
+      is_moving: run.screen is :playing(_),
+    }
+  }))
 }
 
 pub fn Ribbon.freezes(self, freezes: [Freeze], cause: Cause) -> Text {
-  freezes
+  bands = freezes
     .filter(it => it.reason.cause() == cause)
-    .map(it => @band(it.from, it.to, it.position, false))
-    .join("")
+    .map(it => Band { from: it.from, to: it.to, position: it.position, is_moving: false })
+  @path(bands)
 }
 
 pub fn Ribbon.threads(self, stretches: [Stretch]) -> Text {

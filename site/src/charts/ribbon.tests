@@ -31,6 +31,8 @@ test "however often the viewer jumps, a path has no more bands than can be told 
   }
 
   // The two bands that are wide enough to see are still drawn.
-  expect ribbon.bands(stretches, it => it is :playing(_)).contains(ribbon.band(1, 4001, 0, true))
-  expect ribbon.freezes(freezes, :outage).contains(ribbon.band(4001, 20_000, 4000, false))
+  played = Band { from: 1, to: 4001, position: 0, is_moving: true }
+  frozen = Band { from: 4001, to: 20_000, position: 4000, is_moving: false }
+  expect ribbon.bands(stretches, it => it is :playing(_)).contains(ribbon.outline(played))
+  expect ribbon.freezes(freezes, :outage).contains(ribbon.outline(frozen))
 }

@@ -14,6 +14,31 @@ browser, and a log is neither sent nor saved.
 It's written in Stet, whose pages are experimental. It has only been tried in Chromium, and only on
 made-up logs.
 
+## Open questions for the owner
+
+Each of these follows "What was decided", below, and can still mislead. The examples have pieces of
+4 s, and 240p needs 200 kbit/s.
+
+1. **Can your player keep part of its reserve after a jump back?** If so, the page invents an outage.
+   A player holds pieces 0 to 7, jumps back to 0, fetches just piece 0 again, and goes on from piece
+   8. The page takes it to have been emptied, and shows a freeze at piece 1 until the viewer leaves.
+   Dropping only the pieces that are fetched again would mend that, but would miss the freeze of an
+   emptied player that then lost its signal.
+2. **Should a request that hangs and is canceled count as a failed line?** A fast 720p request is
+   canceled, and a 240p one then brings nothing for a minute. That 58 s freeze is put down to quality.
+3. **Should a pause or a step back change a freeze's cause?** A line crawls at 128 kbit/s, and the
+   viewer pauses for a second. The 3 s before are an outage, but the 17 s after are put down to
+   quality, since the piece is now needed later. Likewise, a step back hides the jump before it.
+4. **How long can a wait after a jump be "normal"?** A 720p piece that takes 36 s, at 222 kbit/s, is
+   put down to the jump, because no smaller version could have come at once.
+5. **Should a silent start be an outage?** If the first request is cut off at speed and two minutes
+   of silence follow, the page says that the film never started, with no sign that the line failed.
+6. **Should the reader refuse these?** A download's row that's there twice is counted twice. A
+   `resume` above its `pause`, with the same time, leaves the film paused. `start,08:00` is eight
+   minutes past midnight.
+7. **Should a pasted or edited log be kept?** Opening another log or a sample replaces it, with no
+   warning and no way back.
+
 ## Using it
 
 Open, drop or paste a log, or try one of the samples. The upper pane runs by the clock and the lower
@@ -46,8 +71,9 @@ for the ticket.
 | `jump` | time of day, position in the film |
 | `note` | anything, such as the complaint |
 
-Rows can come in any order, with commas or tabs, and `#` begins a comment. A session can cross
-midnight, and last up to 12 hours. A log can be up to 1.5 MB.
+Rows can come in any order, with commas or tabs, and a line that begins with `#` is a comment. A time
+with one colon is minutes and seconds. A session can cross midnight, and last up to 12 hours. A log
+can be up to 1.5 MB.
 
 ## The rules
 
@@ -57,10 +83,11 @@ These are **proved** for every session, in site/src/rules. They go by "What was 
   Only playing and the viewer's jumps move the playhead, and every jump does.
 - **The film plays whenever it can,** from the newest copy of its piece. It's over only at its end,
   and paused just when the viewer has paused it. It stalls only where the piece hasn't arrived, or
-  had arrived before a jump that emptied the player. Which jumps do that is proved too.
+  had arrived before a jump that emptied the player. Those jumps are proved to be the ones that the
+  rule below picks, but that rule is a guess, and can be wrong (question 1).
 - **Every stall after the first picture is listed as a freeze,** once, and an earlier one is listed
   just if the line failed or crawled. A freeze is one whole stall, which ends when the film goes on,
-  or the viewer pauses, jumps or leaves.
+  or the viewer pauses, leaves or makes a new jump.
 - **Each freeze gets the first of the six causes that fits.** The silence, the count of failures and
   the request or jump that are given as evidence are the right ones. Where two requests would have
   given the same best picture, the proof lets either decide.
@@ -78,7 +105,8 @@ These are **proved** for every session, in site/src/rules. They go by "What was 
 - **Watched, discarded and still-waiting bytes add up exactly to the bytes downloaded,** at the end
   and at any moment before, **and each byte is in the right total.** It's watched just if the screen
   showed that part of that very download. Otherwise it's waiting just if the player holds it ahead
-  of the playhead. The three kinds of discarded bytes are proved too.
+  of the playhead. The three kinds of discarded bytes are proved too, and no part of the film that
+  the viewer saw is called lost to jumps.
 - **The reserve at the cursor** is all the film that's held ahead of the playhead without a gap.
 - **In any session that's read from a log,** each download is filed under its own piece, no two share
   a line, and the presses are in order.
@@ -88,18 +116,19 @@ given. The replay and the search for freezes are proved to end without a panic. 
 about calls that return, and a panic that a bug of ours could cause is checked for at run time.
 
 All else is **only tested**: that a log's cells are read rightly and no row is lost, that the order
-of its downloads changes nothing, the reserve's graph, the summary's times, zooming, speed, and what
-the page says and draws. The replay, the reserve and the bytes are also compared with models that
-step through each millisecond, and the replay with a pretend player that knows when it froze. Page
-tests read back the figures and drawings of a session that was worked out by hand. Zooming by the
-wheel has no test, since a test's wheel can't have Ctrl held.
+of its downloads changes nothing, that a repeated jump changes no freeze, the reserve's graph, the
+summary's times, zooming, speed, and what the page says and draws. The replay, the reserve and the
+bytes are also compared with models that step through each millisecond, and the replay with a pretend
+player that knows when it froze. Page tests read back the figures and drawings of a session that was
+worked out by hand. Zooming by the wheel has no test, since a test's wheel can't have Ctrl held.
 
 **Speed.** test/large_logs.py opens five logs near the size limit, with 25,000 to 78,000 jumps each,
 in the built page. It checks their verdicts and totals, and times opening each, painting it and
 moving its cursor, against a log that has no jumps. Four appear in a second or two. The fifth, which
 fetches each of two pieces 13,250 times, takes 4 to 10 s, because each freeze reads all the requests
-for its piece. Where the ribbon has over 1,000 bands of one color in view, it leaves out some that
-are too thin to see, until you zoom in.
+for its piece. A log with 20,000 failures and 20,000 pauses on one piece takes about half a minute,
+and isn't in the script. Where the ribbon has over 1,000 bands of one color in view, it leaves out
+some that are too thin to see, until you zoom in.
 
 ## What was decided
 

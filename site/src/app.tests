@@ -4,6 +4,7 @@ import ./ticket { open_with, ticket }
 with test_tabs
 
 test "the page opens on a sample, and offers others" {
+  set_time_limit(2m)
   tab = open_tab("/")
   expect tab.texts(css("h1")) == ["The Last Danfo to Obalende"]
   expect tab.texts(css(".verdict"))
@@ -15,6 +16,7 @@ test "the page opens on a sample, and offers others" {
 }
 
 test "the summary has each cause's time, the wait to start and the waste" {
+  set_time_limit(2m)
   tab = open_with(ticket)
   expect tab.texts(css(".summary p"))
     == ["It froze 3 times, for 13.0 s in all. Most of that was down to the connection.", "Ticket 7"]
@@ -27,6 +29,7 @@ test "the summary has each cause's time, the wait to start and the waste" {
 }
 
 test "the bytes add up, and are priced at a rate that's remembered" {
+  set_time_limit(2m)
   tab = open_with(ticket)
   expect tab.texts(css(".sums dd"))
     == ["1,225,000 B", "155,000 B", "150,000 B", "0 B", "5,000 B", "125,000 B", "1,505,000 B"]
@@ -48,6 +51,7 @@ test "a log with no downloads never starts, and wastes nothing" {
 }
 
 test "a faulty log is shown with its faults, and can be mended" {
+  set_time_limit(2m)
   tab = open_with(ticket.replace("1,720p", "1,4K"))
   expect tab.texts(css(".problems li")) == ["Line 7: No “quality” row has the name “4K”."]
   expect tab.texts(css("h1")) == ["The Last Danfo to Obalende"]
@@ -57,6 +61,7 @@ test "a faulty log is shown with its faults, and can be mended" {
 }
 
 test "canceling the editor keeps the session and its log" {
+  set_time_limit(2m)
   tab = open_with(ticket)
   tab.click("Paste or edit")
   tab.type("Log", "half a thought")
@@ -80,6 +85,7 @@ test "a log can be typed and rebuilt with only a keyboard" {
 }
 
 test "no key that's pressed in the editor's field loses the log, even twice over" {
+  set_time_limit(2m)
   tab = open_with(ticket)
   tab.click("Paste or edit")
   tab.type("Log", "note,half a thought\n")

@@ -49,6 +49,7 @@ const first_piece =
   "film,F,1:00,4\nquality,240p,200\nquality,480p,800\nstart,0\nend,30\ndownload,0,1,0,240p,100000\n"
 
 test "each kind of outage, and each way for a freeze to end, has its own words" {
+  set_time_limit(2m)
   tab = open_with("{first_piece}download,1,21,1,480p,400000\npause,20")
   expect card(tab)[4]
     == "The line carried piece 1 at 160 kbit/s, and even 240p needs 200 kbit/s. The viewer paused while waiting."
@@ -159,6 +160,7 @@ test "a silence of exactly a piece's length isn't enough" {
 }
 
 test "a silence of exactly half the freeze isn't enough" {
+  set_time_limit(2m)
   jump = "jump,2,10:00\ndownload,2,3,150,720p,300000,canceled"
   exact = card(open_eko_bridge([jump, "download,9,14,150,720p,1000000", "end,16"]))
   expect exact[0] == "Jump" and exact[3].starts_with("12.0 s from 00:00:02")

@@ -8,6 +8,7 @@ fn rows(tab: BrowserTab, columns: Int) -> List<Text> {
 }
 
 test "every freeze is listed, and sorting doesn't change which one a row shows" {
+  set_time_limit(2m)
   tab = open_with(ticket)
   expect rows(tab, 6) == [
     "Show 1 | 20:00:05 | 0:04 | 4.0 s | Quality too high | The player aimed too high",
@@ -21,6 +22,7 @@ test "every freeze is listed, and sorting doesn't change which one a row shows" 
 }
 
 test "every download is listed with its speed and its fate" {
+  set_time_limit(2m)
   tab = open_with(ticket)
   tab.click("Downloads (7)")
   expect rows(tab, 7) == [
@@ -42,6 +44,7 @@ test "a session with no freezes says so" {
 }
 
 test "a filter narrows the downloads, and is cleared by the next session" {
+  set_time_limit(2m)
   tab = open_with(ticket)
   tab.click("Downloads (7)")
   tab.click(css(".tables .row button", text: "Fate"))

@@ -1,5 +1,5 @@
 import test_tabs { BrowserTab, css, open_tab }
-import ./ticket { open_with, ticket }
+import ./ticket { eko_bridge, open_with, ticket }
 
 with test_tabs
 
@@ -94,16 +94,7 @@ test "a jump back is called one" {
   expect card(tab)[2] == "The viewer jumped back"
 }
 
-const eko_bridge = """
-  film,Eko Bridge,1:38:00,4
-  quality,240p,200
-  quality,480p,800
-  quality,720p,2000
-  start,0
-  download,0,1,0,240p,100000
-  """
-
-fn open_eko_bridge(rows: [Str]) -> BrowserTab { open_with("{eko_bridge}\n{rows.join("\n")}") }
+fn open_eko_bridge(rows: [Str]) -> BrowserTab { open_with(eko_bridge(rows)) }
 
 const cut_off = "download,1,2,1,720p,600000,failed"
 const cannot_tell = "The log can't tell a phone that was offline from a player that was stuck."

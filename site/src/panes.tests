@@ -1,5 +1,5 @@
 import test_tabs { BrowserTab, css, wait }
-import ./ticket { open_with, ticket }
+import ./ticket { goes_on_from_8, jumps_back, open_with, ticket }
 
 with test_tabs
 
@@ -223,4 +223,16 @@ test "ticks, flags and the data bar are where their numbers say" {
       / tab.bounding_box(css(".data-bar")).width
     expect (share - F64(bytes) / 1_505_000.0).abs() < 0.001
   }
+}
+
+test "what a player kept through a jump back is drawn as played and held" {
+  tab = open_with(jumps_back(goes_on_from_8))
+  expect edges(tab, ".screen .playing", 45.0) == ["1-10", "11-45"]
+  expect edges(tab, ".screen .cause-jump", 45.0) == ["10-11"]
+  expect path(tab, ".screen .cause-outage") == "" and path(tab, ".pieces .fate-discarded") == ""
+
+  // At 11 s, the new piece 0 joins up with pieces 1 to 7. The lane is 41.8 s high.
+  expect path(tab, ".area").contains("L244.4 100.0L244.4 23.4")
+  tab.type("Moment", "11")
+  expect tab.texts(css(".readings dd")) == ["32.0 s", "225 kB", "0 B", "675 kB"]
 }

@@ -6,6 +6,7 @@ import ./logs/reader { read_log }
 import ./rules/analysis { analyze }
 import ./rules/fixtures { Tiny, TinyDownload }
 import ./rules/playback { stretch_at }
+import ./ticket { goes_on_from_8, jumps_back }
 
 // Runs all that the page says and draws, to find a session that makes it panic.
 fn present(log: SessionLog) -> Text {
@@ -115,4 +116,43 @@ test "what's said of a freeze's requests and its jump is true of the whole log" 
     expect wording.headline(freeze.reason).ends_with("ahead") == (jump.to > jump.from)
     expect wording.headline(freeze.reason).ends_with("back") == (jump.to < jump.from)
   }
+}
+
+// The findings' lines about the freezes and the bytes.
+fn findings(log: Str) -> List<Text> {
+  lines = present(read_log(log)).lines().filter(line => not line.is_empty())
+  lines[2..lines.size - 1].map(line => "{line}")
+}
+
+const went_on = "The film went on once the piece arrived."
+const jump_back = "1. Jump: 1.0 s from 00:00:10, at 0:00 in the film. The jump from 0:09 to 0:00 left nothing in reserve. {went_on}"
+
+test "a player that goes on beyond what it still holds has no outage after a jump back" {
+  expect findings(jumps_back(goes_on_from_8)) == [
+    jump_back,
+    "Of 1.1 MB downloaded, 950 kB was watched, 0 B was discarded and 150 kB was still waiting.",
+  ]
+}
+
+test "a jump back drops the pieces before the first that's passed over" {
+  expect findings(jumps_back(["download,11,20,1,240p,100000", "download,20,21,8,240p,100000"])) == [
+    jump_back,
+    "2. Outage: 5.0 s from 00:00:15, at 0:04 in the film. The line carried piece 1 at 88 kbit/s, and even 240p needs 200 kbit/s. {went_on}",
+    "Of 1.1 MB downloaded, 925 kB was watched, 0 B was discarded and 175 kB was still waiting.",
+  ]
+}
+
+test "a jump back drops everything if nothing is passed over" {
+  for rows in [jumps_back([]), jumps_back(["download,10,10.5,8,240p,0,canceled"])] {
+    [first, second, bytes] = findings(rows) else panic("there are two freezes")
+    expect first == jump_back and second.starts_with("2. Outage: 30.0 s from 00:00:15")
+    expect bytes
+      == "Of 900 kB downloaded, 325 kB was watched, 575 kB was discarded and 0 B was still waiting."
+  }
+}
+
+test "tapping a jump back again doesn't hide what the player kept" {
+  expect findings(jumps_back(goes_on_from_8 + ["jump,10.5,0:00"]))
+    == findings(jumps_back(goes_on_from_8))
+  expect findings(jumps_back(goes_on_from_8 + ["jump,10.5,0:00"])).size == 2
 }

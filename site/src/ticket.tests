@@ -32,6 +32,28 @@ pub const ticket = """
   end,20:00:30
   """
 
+// The tickets' cases are this heading and a few rows of their own.
+pub const eko_heading = """
+  film,Eko Bridge,1:38:00,4
+  quality,240p,200
+  quality,480p,800
+  quality,720p,2000
+  start,0
+  """
+
+// The first piece plays from second 1 to second 5.
+pub fn eko_bridge(rows: [Str]) -> Text {
+  "{eko_heading}\ndownload,0,1,0,240p,100000\n{rows.join("\n")}"
+}
+
+// The player has pieces 0 to 7 when the viewer jumps back, and it fetches piece 0 again.
+pub fn jumps_back(rows: [Str]) -> Text {
+  held = List.filled_by(7, i => "download,{i + 1},{i + 2},{i + 1},240p,100000").join("\n")
+  eko_bridge([held, "jump,10,0:00", "download,10,11,0,240p,100000", "end,45", rows.join("\n")])
+}
+
+pub const goes_on_from_8: List<Str> = ["download,11,12,8,240p,100000", "download,12,13,9,240p,100000"]
+
 pub fn open_with(log: Str) -> BrowserTab {
   tab = open_tab("/")
   tab.click("Paste or edit")

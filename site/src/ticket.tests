@@ -52,7 +52,9 @@ pub fn jumps_back(rows: [Str]) -> Text {
   eko_bridge([held, "jump,10,0:00", "download,10,11,0,240p,100000", "end,45", rows.join("\n")])
 }
 
-pub const goes_on_from_8: List<Str> = ["download,11,12,8,240p,100000", "download,12,13,9,240p,100000"]
+pub const goes_on_from_8: List<Str> = [
+  "download,11,12,8,240p,100000", "download,12,13,9,240p,100000",
+]
 
 pub fn open_with(log: Str) -> BrowserTab {
   tab = open_tab("/")

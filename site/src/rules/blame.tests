@@ -1,4 +1,4 @@
-import ./fixtures { Tick, Tiny, fetch, high, low, medium, press, session_of }
+import ./fixtures { Rewinds, Tick, Tiny, fetch, high, low, medium, press, session_of }
 import ./playback { replay }
 import ./session { Press }
 
@@ -255,8 +255,15 @@ test "every stalled moment after the first picture is in just one freeze" (tiny:
   }
 }
 
-test "repeating a jump before the film has moved on changes no freeze" (tiny: Tiny, delay: Tick) {
-  session = tiny.session()
+test "repeating a jump before the film has moved on changes no freeze" (
+  tiny: Tiny,
+  rewinds: Rewinds,
+  delay: Tick,
+) {
+  for session in tiny.sessions(rewinds) { expect_repeats_ignored(session, delay) }
+}
+
+fn expect_repeats_ignored(session: Session, delay: Tick) {
   stretches = replay(session)
   for stretch in stretches {
     jump = stretch.last_jump else continue

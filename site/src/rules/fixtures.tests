@@ -74,3 +74,29 @@ pub fn Tiny.session(self) -> Session {
 
   session_of(downloads, 60 - @spare / 2, presses, Film { length: 18, piece_length: 4 })
 }
+
+// Chance alone seldom gives a jump after which the player fetches its piece and then goes on from a
+// later one. Each of these is such a jump, which may be tapped again.
+pub data Rewind { at: Tick, to: Rung, lasts: Rung, goes_on: Rung, delay: Rung, again: Rung? }
+
+pub data Rewinds { held: List<TinyPiece>, first: Rewind, others: List<Rewind> }
+
+// The session as it is, and the same with pieces that come at once and with the rewinds.
+pub fn Tiny.sessions(self, rewinds: Rewinds) -> List<Session> {
+  var more = self
+  for piece in rewinds.held { more.add_download(piece, 0, 0) }
+  for rewind in [rewinds.first] + rewinds.others {
+    at = 2 + rewind.at / 3
+    more.presses.push((at, :jump(rewind.to * 3)))
+    if rewind.again is some(delay) { more.presses.push((at + delay, :jump(rewind.to * 3))) }
+    more.add_download(rewind.to * 3 / 4, at, rewind.lasts)
+    more.add_download(4 - rewind.goes_on, at + 2 - rewind.delay, 0)
+  }
+
+  [@session(), more.session()]
+}
+
+fn Tiny.add_download(edit self, piece: TinyPiece, requested: Tick, extra_time: Rung) {
+  (at, lasts) = (requested * 2, extra_time * 3)
+  @downloads.push(TinyDownload { piece, at, lasts, rung: 0, bytes: 100, outcome: :arrived })
+}

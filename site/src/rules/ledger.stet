@@ -1,5 +1,6 @@
 // Accounts for every byte that was downloaded. A piece's bytes are taken to be spread evenly over
 // its length, so a piece that was half played is half watched.
+import ./drops { is_dropped }
 import ./playback { Stretch, is_replay, stretch_at }
 import ./session { Download, Film, Ms, Session }
 
@@ -145,7 +146,8 @@ spec fn true_fate(
     :unfinished
   } else if session.held_copy(download.piece, 0, clock) != download {
     :replaced
-  } else if download.finished > now.emptied_at and position >= now.position_at(clock) {
+  } else if not is_dropped(session, download, now.emptied_at)
+      and position >= now.position_at(clock) {
     :waiting
   } else if was_seen(session, stretches, clock, download, position) {
     :replaced

@@ -1,4 +1,5 @@
-import ./fixtures { Tiny, fetch, high, press, session_of }
+import ./fixtures { Rewinds, Tiny, fetch, high, press, session_of }
+import ./model { step_through }
 import ./playback { replay }
 
 fn final_ledger(session: Session) -> Ledger { ledger_at(session, replay(session), session.end) }
@@ -59,12 +60,14 @@ test "bytes that don't divide evenly still add up" {
   expect final_ledger(session) == Ledger { watched: 6, skipped: 3, waiting: 1 }
 }
 
-test "it matches a count of each download's milliseconds" (tiny: Tiny) {
-  session = tiny.session()
+test "it matches a count of each download's milliseconds" (tiny: Tiny, rewinds: Rewinds) {
+  for session in tiny.sessions(rewinds) { expect_counted_bytes(session) }
+}
+
+fn expect_counted_bytes(session: Session) {
   stretches = replay(session)
   var shown = Set<(Int, Int)>()
-  for clock in 0..=session.end {
-    now = stretch_at(stretches, clock)
+  for clock, now in step_through(session) {
     var watched = 0, waiting = 0
     for it in session.downloads().filter(it => it.finished <= clock) {
       length = if it.piece == 4 { 2 } else { 4 }
@@ -73,8 +76,7 @@ test "it matches a count of each download's milliseconds" (tiny: Tiny) {
         bytes = it.bytes * (offset + 1) / length - it.bytes * offset / length
         if shown.has((it.line, position)) {
           watched += bytes
-        } else if position >= now.position_at(clock)
-            and session.held_copy(it.piece, now.emptied_at, clock) == it {
+        } else if position >= now.position and now.store.get(it.piece) == it {
           waiting += bytes
         }
       }
@@ -82,7 +84,7 @@ test "it matches a count of each download's milliseconds" (tiny: Tiny) {
 
     ledger = ledger_at(session, stretches, clock)
     expect (ledger.watched, ledger.waiting) == (watched, waiting)
-    if now.screen is :playing(download) { shown.add((download.line, now.position_at(clock))) }
+    if now.screen is :playing(download) { shown.add((download.line, now.position)) }
   }
 }
 

@@ -1,6 +1,9 @@
 // Rebuilds what was on the screen, from when the pieces arrived and what the viewer pressed.
+import ./drops { is_held, passes_over }
 import ./emptying { empties_player, find_emptyings }
-import ./session { Control, Download, Film, Ms, Press, Session, has_arrived, is_newest_held }
+import ./session {
+  Control, Download, Film, Ms, Press, Session, has_arrived, is_newest, is_paused_at,
+}
 
 part proofs/playback
 
@@ -43,14 +46,20 @@ spec fn plays_only_what_arrived(session: Session, stretch: Stretch) -> Bool {
     })
 }
 
-// No stall is made up. While one lasts, the player has no copy of the piece at the playhead.
+// No stall is made up. If the piece had arrived, a jump has since emptied the player, and the
+// player didn't then pass over that piece.
 spec fn stalls_only_without_piece(session: Session, stretch: Stretch) -> Bool {
+  piece = stretch.position / session.film.piece_length
   if stretch.screen == :stalled {
     stretch.position < session.film.length
-      and (every download in session.pieces[stretch.position / session.film.piece_length] {
+      and (every download in session.pieces[piece] {
         download.outcome != :arrived
-          or download.finished <= stretch.emptied_at
           or download.finished >= stretch.to
+          or (any i, press in session.presses {
+            download.finished <= press.at <= stretch.emptied_at
+              and empties_player(session, i)
+              and not passes_over(session, i, piece)
+          })
       })
   } else {
     true
@@ -72,17 +81,6 @@ spec fn is_emptied_by_jump(session: Session, emptied_at: Int, clock: Int) -> Boo
     })
 }
 
-// The viewer has paused by `clock`, and hasn't resumed since.
-spec fn is_paused_at(presses: [Press], clock: Int) -> Bool {
-  any i, press in presses {
-    press.control == :pause
-      and press.at <= clock
-      and (every later in i + 1..presses.size {
-        presses[later].control != :resume or presses[later].at > clock
-      })
-  }
-}
-
 // At every instant, the film plays unless it's over, it's paused, or its piece isn't held. And what
 // plays is the newest copy of that piece.
 spec fn plays_when_it_can(session: Session, stretch: Stretch) -> Bool {
@@ -95,11 +93,12 @@ spec fn plays_when_it_can(session: Session, stretch: Stretch) -> Bool {
     } else if is_paused_at(session.presses, clock) {
       stretch.screen == :paused
     } else if stretch.screen is :playing(download) {
-      is_newest_held(session.pieces[piece], download, stretch.emptied_at, clock)
+      is_newest(session.pieces[piece], download, clock)
+        and is_held(session, download, stretch.emptied_at, clock)
     } else {
       stretch.screen == :stalled
         and (every download in session.pieces[piece] {
-          download.outcome != :arrived or not (stretch.emptied_at < download.finished <= clock)
+          not is_held(session, download, stretch.emptied_at, clock)
         })
     }
   }

@@ -1,4 +1,5 @@
-import ./fixtures { Tiny, fetch, high, press, session_of }
+import ./fixtures { Rewinds, Tiny, fetch, high, press, session_of }
+import ./model { step_through }
 
 fn word_for(screen: Screen) -> Text {
   match screen {
@@ -70,74 +71,13 @@ test "a jump ahead and back again keeps the pieces that are never fetched twice"
   expect story(session_of(downloads, 3000, presses)).last() == "2000-3000 240p at 0"
 }
 
-// When the player was emptied, found from README.md's rule by stepping through the log twice.
-fn times_emptied(session: Session) -> Set<Int> {
-  var afresh = Set<Int>(), landed: (Int, Int)? = none
-  for clock in 0..session.end {
-    for i, pressed in session.presses {
-      if pressed.at == clock and pressed.control is :jump(to) { landed = (i, to / 4) }
+test "it matches a player that's stepped through each millisecond" (tiny: Tiny, rewinds: Rewinds) {
+  for session in tiny.sessions(rewinds) {
+    stretches = replay(session)
+    for clock, frame in step_through(session)[..session.end] {
+      stretch = stretch_at(stretches, clock)
+      expect (stretch.screen, stretch.position_at(clock)) == (frame.screen, frame.position)
+      expect stretch.emptied_at == frame.emptied_at
     }
-
-    (i, piece) = landed else continue
-    if session.downloads().any(it => it.requested == clock and it.piece == piece) { afresh.add(i) }
-  }
-
-  var times = Set<Int>(), began = 0, had = Set<Int>(), arrived = Set<Int>()
-  for clock in 0..session.end {
-    for download in session.downloads() {
-      if download.finished == clock and download.outcome == :arrived { arrived.add(download.piece) }
-    }
-
-    for i, pressed in session.presses {
-      if pressed.at == clock and afresh.has(i) { (began, had) = (clock, arrived) }
-    }
-
-    if session.downloads().any(it => it.requested == clock and had.has(it.piece)) {
-      times.add(began)
-    }
-  }
-
-  times
-}
-
-test "it matches a player that's stepped through each millisecond" (tiny: Tiny) {
-  session = tiny.session()
-  stretches = replay(session)
-  emptyings = times_emptied(session)
-  var position = 0, is_paused = false, emptied_at = 0, store = Map<Int, Download>()
-  for clock in 0..session.end {
-    for download in session.downloads() {
-      if download.finished == clock and download.outcome == :arrived {
-        store[download.piece] = download
-      }
-    }
-
-    for pressed in session.presses.filter(it => it.at == clock) {
-      match pressed.control {
-        :pause => is_paused = true
-        :resume => is_paused = false
-        :jump(to) => position = min(to, 18)
-      }
-    }
-
-    if emptyings.has(clock) {
-      store.clear()
-      emptied_at = clock
-    }
-
-    expected: Screen = if position == 18 {
-      :over
-    } else if is_paused {
-      :paused
-    } else if store.get(position / 4) is some(download) {
-      :playing(download)
-    } else {
-      :stalled
-    }
-
-    stretch = stretch_at(stretches, clock)
-    expect (stretch.screen, stretch.position_at(clock)) == (expected, position)
-    expect stretch.emptied_at == emptied_at
-    if expected is :playing(_) { position += 1 }
   }
 }

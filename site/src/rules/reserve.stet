@@ -1,4 +1,5 @@
 // The reserve is the film that could be played from the playhead on without meeting a gap.
+import ./drops { is_held }
 import ./playback { Stretch }
 import ./session { Ms, Session }
 
@@ -47,7 +48,7 @@ spec fn is_playable(session: Session, stretch: Stretch, clock: Ms, ahead: Int) -
   position = stretch.position_at(clock) + ahead
   0 <= position < session.film.length
     and (any download in session.pieces[position / session.film.piece_length] {
-      download.outcome == :arrived and stretch.emptied_at < download.finished <= clock
+      is_held(session, download, stretch.emptied_at, clock)
     })
 }
 

@@ -1,4 +1,5 @@
-import ./fixtures { Tiny, fetch, press, session_of }
+import ./fixtures { Rewinds, Tiny, fetch, press, session_of }
+import ./model { step_through }
 import ./playback { replay, stretch_at }
 
 fn corners(session: Session) -> List<(Int, Int)> {
@@ -17,17 +18,20 @@ test "the reserve holds during a pause, and is lost by a jump beyond it" {
     == [(1000, 4000), (2000, 3000), (5000, 3000), (5000, 0), (6000, 0)]
 }
 
-test "the graph and the reading both match a count of each millisecond ahead" (tiny: Tiny) {
-  session = tiny.session()
+test "the graph and the reading both match a count of each millisecond ahead" (
+  tiny: Tiny,
+  rewinds: Rewinds,
+) {
+  for session in tiny.sessions(rewinds) { expect_counted_reserve(session) }
+}
+
+fn expect_counted_reserve(session: Session) {
   stretches = replay(session)
   levels = reserve_levels(session, stretches)
-  for clock in 0..session.end {
+  for clock, frame in step_through(session)[..session.end] {
     stretch = stretch_at(stretches, clock)
-    position = stretch.position_at(clock)
-    held = session.downloads()
-      .filter(it => it.outcome == :arrived and stretch.emptied_at < it.finished <= clock)
     var ahead = 0
-    while position + ahead < 18 and held.any(it => it.piece == (position + ahead) / 4) {
+    while frame.position + ahead < 18 and frame.store.has((frame.position + ahead) / 4) {
       ahead += 1
     }
 

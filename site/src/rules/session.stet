@@ -77,6 +77,17 @@ pub spec fn is_in_order(presses: [Press]) -> Bool {
   }
 }
 
+// The viewer has paused by `clock`, and hasn't resumed since.
+pub spec fn is_paused_at(presses: [Press], clock: Int) -> Bool {
+  any i, press in presses {
+    press.control == :pause
+      and press.at <= clock
+      and (every later in i + 1..presses.size {
+        presses[later].control != :resume or presses[later].at > clock
+      })
+  }
+}
+
 pub spec fn is_filed_by_piece(pieces: [List<Download>]) -> Bool {
   every piece, downloads in pieces {
     every download in downloads { download.piece == piece }
@@ -120,15 +131,10 @@ pub spec fn has_arrived(session: Session, piece: Int, clock: Int) -> Bool {
     })
 }
 
-pub spec fn is_newest_held(
-  copies: [Download],
-  held: Download,
-  emptied_at: Int,
-  clock: Int,
-) -> Bool {
+pub spec fn is_newest(copies: [Download], held: Download, clock: Int) -> Bool {
   copies.has(held)
     and held.outcome == :arrived
-    and emptied_at < held.finished <= clock
+    and held.finished <= clock
     and (every other in copies {
       other.outcome != :arrived or other.finished <= held.finished or other.finished > clock
     })
@@ -137,7 +143,10 @@ pub spec fn is_newest_held(
 // The copy of a piece that the player holds at `clock`, which is the newest to have arrived.
 // Whatever had arrived by `emptied_at` was thrown away then.
 pub fn Session.held_copy(self, piece: Int, emptied_at: Ms, clock: Ms) -> Download? {
-  claim if result is some(held) { is_newest_held(@pieces[piece], held, emptied_at, clock) }
+  claim if result is some(held) {
+    is_newest(@pieces[piece], held, clock) and emptied_at < held.finished
+  }
+
   claim (result is none) == not @pieces[piece].any(it => it.is_held(emptied_at, clock))
 
   var newest: Download? = none

@@ -1,0 +1,112 @@
+// A player for the tiny sessions that steps through each millisecond, written from README.md's
+// rules. It shares no code with the replay.
+import ./playback { Screen }
+import ./session { Download, Session }
+
+// `store` has the copy of each piece that the player holds.
+pub data Frame { screen: Screen, position: Int, emptied_at: Int, store: Map<Int, Download> }
+
+// There's a frame for each millisecond, and one for the session's very end.
+pub fn step_through(session: Session) -> List<Frame> {
+  // What a jump drops depends on when the next one comes. A first run that drops everything shows
+  // that, since either way the film can't move on until the piece that it landed on comes again.
+  emptyings = times_emptied(session)
+  (_, jumps) = run(session, Map.of(emptyings.keys(), at => (at, 5)))
+  run(session, Map.of(emptyings.keys(), at => {
+    (at, first_passed_over(session, at, jumps.first_where(it => it > at) else session.end) else 5)
+  })).0
+}
+
+// `emptyings` says how many pieces are dropped at each time. This also gives the times of the jumps
+// that weren't just repeats.
+fn run(session: Session, emptyings: Map<Int, Int>) -> (List<Frame>, List<Int>) {
+  var frames = List<Frame>(), jumps = List<Int>(), landed: Int? = none
+  var position = 0, is_paused = false, emptied_at = 0, store = Map<Int, Download>()
+  for clock in 0..=session.end {
+    for download in session.downloads() {
+      if download.finished == clock and download.outcome == :arrived {
+        store[download.piece] = download
+      }
+    }
+
+    for pressed in session.presses.filter(it => it.at == clock and clock < session.end) {
+      match pressed.control {
+        :pause => is_paused = true
+        :resume => is_paused = false
+        :jump(to) => {
+          if landed != position or min(to, 18) != position { jumps.push(clock) }
+          position = min(to, 18)
+          landed = position
+        }
+      }
+    }
+
+    if emptyings.get(clock) is some(dropped) {
+      store.retain((piece, _) => piece >= dropped)
+      emptied_at = clock
+      jumps.push(clock)
+    }
+
+    screen: Screen = if position == 18 {
+      :over
+    } else if is_paused {
+      :paused
+    } else if store.get(position / 4) is some(download) {
+      :playing(download)
+    } else {
+      :stalled
+    }
+
+    frames.push(Frame { screen, position, emptied_at, store })
+    if screen is :playing(_) { position += 1 }
+  }
+
+  (frames, jumps)
+}
+
+fn first_passed_over(session: Session, at: Int, next_jump: Int) -> Int? {
+  some(:jump(to)) = session.presses.last_where(
+    it => it.at == at and it.control is :jump(_)
+  )?.control else panic("only a jump empties the player")
+  requests = session.downloads().filter(it => at <= it.requested < next_jump)
+  first = try requests.filter(it => it.piece == to / 4).map(it => it.requested).min()
+  for piece in to / 4 + 1..5 {
+    if session.pieces[piece].any(it => it.outcome == :arrived and it.finished <= at)
+        and not requests.any(it => it.piece == piece)
+        and requests.any(it => it.piece > piece and it.requested > first) {
+      return piece
+    }
+  }
+
+  none
+}
+
+// When the player was emptied, found from README.md's rule by stepping through the log twice.
+fn times_emptied(session: Session) -> Set<Int> {
+  var afresh = Set<Int>(), landed: (Int, Int)? = none
+  for clock in 0..session.end {
+    for i, pressed in session.presses {
+      if pressed.at == clock and pressed.control is :jump(to) { landed = (i, to / 4) }
+    }
+
+    (i, piece) = landed else continue
+    if session.downloads().any(it => it.requested == clock and it.piece == piece) { afresh.add(i) }
+  }
+
+  var times = Set<Int>(), began = 0, had = Set<Int>(), arrived = Set<Int>()
+  for clock in 0..session.end {
+    for download in session.downloads() {
+      if download.finished == clock and download.outcome == :arrived { arrived.add(download.piece) }
+    }
+
+    for i, pressed in session.presses {
+      if pressed.at == clock and afresh.has(i) { (began, had) = (clock, arrived) }
+    }
+
+    if session.downloads().any(it => it.requested == clock and had.has(it.piece)) {
+      times.add(began)
+    }
+  }
+
+  times
+}

@@ -19,11 +19,6 @@ made-up logs.
 Each of these follows "What was decided", below, and can still mislead. The examples have pieces of
 4 s, and 240p needs 200 kbit/s.
 
-1. **Can your player keep part of its reserve after a jump back?** If so, the page invents an outage.
-   A player holds pieces 0 to 7, jumps back to 0, fetches just piece 0 again, and goes on from piece
-   8. The page takes it to have been emptied, and shows a freeze at piece 1 until the viewer leaves.
-   Dropping only the pieces that are fetched again would mend that, but would miss the freeze of an
-   emptied player that then lost its signal.
 2. **Should a request that hangs and is canceled count as a failed line?** A fast 720p request is
    canceled, and a 240p one then brings nothing for a minute. That 58 s freeze is put down to quality.
 3. **Should a pause or a step back change a freeze's cause?** A line crawls at 128 kbit/s, and the
@@ -83,8 +78,9 @@ These are **proved** for every session, in site/src/rules. They go by "What was 
   Only playing and the viewer's jumps move the playhead, and every jump does.
 - **The film plays whenever it can,** from the newest copy of its piece. It's over only at its end,
   and paused just when the viewer has paused it. It stalls only where the piece hasn't arrived, or
-  had arrived before a jump that emptied the player. Those jumps are proved to be the ones that the
-  rule below picks, but that rule is a guess, and can be wrong (question 1).
+  a jump has dropped it. What each jump drops is proved to be what the rules below say, but those
+  rules are a guess, and can be wrong.
+- **A jump never drops a piece that the player then passes over,** before the next jump.
 - **Every stall after the first picture is listed as a freeze,** once, and an earlier one is listed
   just if the line failed or crawled. A freeze is one whole stall, which ends when the film goes on,
   or the viewer pauses, leaves or makes a new jump.
@@ -118,13 +114,13 @@ about calls that return, and a panic that a bug of ours could cause is checked f
 All else is **only tested**: that a log's cells are read rightly and no row is lost, that the order
 of its downloads changes nothing, that a repeated jump changes no freeze, the reserve's graph, the
 summary's times, zooming, speed, and what the page says and draws. The replay, the reserve and the
-bytes are also compared with models that step through each millisecond, and the replay with a pretend
+bytes are also compared with a model that steps through each millisecond, and the replay with a pretend
 player that knows when it froze. Page tests read back the figures and drawings of a session that was
 worked out by hand. Zooming by the wheel has no test, since a test's wheel can't have Ctrl held.
 
-**Speed.** test/large_logs.py opens five logs near the size limit, with 25,000 to 78,000 jumps each,
+**Speed.** test/large_logs.py opens six logs near the size limit, with 10,800 to 78,000 jumps each,
 in the built page. It checks their verdicts and totals, and times opening each, painting it and
-moving its cursor, against a log that has no jumps. Four appear in a second or two. The fifth, which
+moving its cursor, against a log that has no jumps. Five appear in a second or two. The sixth, which
 fetches each of two pieces 13,250 times, takes 4 to 10 s, because each freeze reads all the requests
 for its piece. A log with 20,000 failures and 20,000 pauses on one piece takes about half a minute,
 and isn't in the script. Where the ribbon has over 1,000 bands of one color in view, it leaves out
@@ -165,8 +161,15 @@ The brief leaves these open, and a log doesn't record them.
   fewer and longer freezes than are shown.
 - **A jump empties the player** if it then asks for the piece that it landed on, and asks again for
   any that had already arrived before the next such jump. Otherwise it's taken to keep what it had.
+- **Such a jump drops only the pieces before the first that's passed over,** or all if none is. Take
+  the requests from then until the next jump. The player passes over a piece that lies beyond the one
+  that the jump landed on, and had arrived by the jump, if none of those requests is for it, and one
+  for a piece beyond it was made later than the first for the landing piece. The player keeps
+  whatever it held from that piece on, but nothing that an earlier jump dropped. For causes and
+  repeated jumps, it's still a jump that emptied the player. A viewer who leaves or jumps before
+  anything is passed over can still be shown a false outage.
 - **A repeated jump,** to where the last one landed and before the film has moved on, changes
-  nothing, unless it empties the player.
+  nothing, unless it empties the player. So it isn't "the next jump" in the rule above.
 - **Of two copies of a piece,** the later to arrive is played, or the later to be requested if they
   arrive together. Presses in the same millisecond happen in the order of their rows.
 - **The measured speed** is one download's bytes over its whole time. So a download that hangs and

@@ -103,10 +103,26 @@ def fetches_again(pieces, **limits):
     return Log(title, film, rows, verdict, count * SIZE // 4, count * SIZE, **limits)
 
 
+def keeps_its_reserve():
+    """The film's second half comes at once. The viewer steps back through the first, a piece at a
+    time, and the player fetches that piece and then the film's last again, keeping all between."""
+    steps, count = 10_800, 21_600
+    rows = [download(0, 1000, piece) for piece in range(steps, count)]
+    for i in range(steps):
+        at, piece = 2000 + i * 1000, steps - 1 - i
+        rows += [jump(at, piece * 1000), download(at, at + 500, piece)]
+        rows.append(download(at + 500, at + 600, count - 1))
+    rows.append(end(2000 + steps * 1000))
+    verdict = all_down_to_jumps(steps - 1, "1 h 30 min")
+    watched, downloaded = steps * SIZE // 2, (count + steps) * SIZE
+    return Log("Keeps its reserve", f"{count},1", rows, verdict, watched, downloaded)
+
+
 FULL_OF_JUMPS = [
     skips_ahead(),
     scrubs_a_held_film(),
     scrubs_one_piece(),
+    keeps_its_reserve(),
     fetches_again(1500),
     # Each stretch and each freeze reads all the downloads of its piece, and here those are 13,250.
     # That takes about 11 in an optimized build, and 26 in the development build that's tested.

@@ -3,7 +3,6 @@ import ./charts/linking
 import ./desk
 import ./focus { Axis }
 import ./rules/playback { stretch_at }
-import ./rules/reserve { reserve_at }
 import ./rules/session { Ms }
 
 pub table Pace | times: Int {
@@ -28,7 +27,7 @@ live resting: Ms = if focus.chosen is some(index)
 pub live clock: Ms = @hovered else (@pinned else @resting)
 pub live stretch = stretch_at(desk.analysis.stretches, @clock)
 pub live position = @stretch.position_at(@clock)
-pub live reserve = reserve_at(desk.analysis.session, @stretch, @clock)
+pub live reserve = desk.analysis.reserve_at(@clock)
 pub live freeze = desk.analysis.freeze_at(@clock)
 
 pub fn release() {

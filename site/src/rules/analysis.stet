@@ -1,5 +1,6 @@
 // All that the page shows about a session, worked out once when it's opened.
 import ./blame { Cause, Freeze }
+import ./drops { Drops, are_drops_of, find_drops }
 import ./ledger { Account, Ledger }
 import ./playback { Stretch, is_replay }
 import ./reserve { Level }
@@ -7,35 +8,42 @@ import ./session { Ms, Session }
 
 pub type Analysis {
   pub readonly session: Session,
+  pub readonly drops: Drops,
   pub readonly stretches: List<Stretch>,
   pub readonly levels: List<Level>,
   pub readonly freezes: List<Freeze>,
   pub readonly accounts: List<Account>,
   pub readonly ledger: Ledger,
 }
-  claim is_replay(@session, @stretches)
+  claim are_drops_of(@session, @drops) and is_replay(@session, @stretches)
 
 pub fn analyze(session: Session) -> Analysis {
   claim result.session == session and result.stretches == playback.replay(session)
   claim result.freezes == blame.find_freezes(session, result.stretches)
-  claim result.accounts == ledger.accounts_at(session, result.stretches, session.end)
-  claim result.ledger == ledger.ledger_at(session, result.stretches, session.end)
+  claim result.accounts == ledger.accounts_at(session, result.drops, result.stretches, session.end)
+  claim result.ledger == ledger.ledger_at(session, result.drops, result.stretches, session.end)
 
+  drops = find_drops(session)
   stretches = playback.replay(session)
   Analysis {
     session,
+    drops,
     stretches,
-    levels: reserve.reserve_levels(session, stretches),
+    levels: reserve.reserve_levels(session, drops, stretches),
     freezes: blame.find_freezes(session, stretches),
-    accounts: ledger.accounts_at(session, stretches, session.end),
-    ledger: ledger.ledger_at(session, stretches, session.end),
+    accounts: ledger.accounts_at(session, drops, stretches, session.end),
+    ledger: ledger.ledger_at(session, drops, stretches, session.end),
   }
 }
 
 pub fn Analysis.ledger_at(self, clock: Ms) -> Ledger {
-  claim ledger.is_sum_of(result, ledger.accounts_at(@session, @stretches, clock))
+  claim ledger.is_sum_of(result, ledger.accounts_at(@session, @drops, @stretches, clock))
 
-  ledger.ledger_at(@session, @stretches, clock)
+  ledger.ledger_at(@session, @drops, @stretches, clock)
+}
+
+pub fn Analysis.reserve_at(self, clock: Ms) -> Int {
+  reserve.reserve_at(@session, @drops, playback.stretch_at(@stretches, clock), clock)
 }
 
 pub fn Analysis.frozen_time(self) -> Int { @freezes.sum(freeze => freeze.duration()) }

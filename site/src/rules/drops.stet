@@ -1,7 +1,11 @@
 // What a jump that empties the player throws away. Many players keep part of their reserve, and the
 // log shows it when they go on beyond some pieces without asking for them again.
-import ./emptying { empties_player }
-import ./session { Download, Session, has_arrived, is_paused_at }
+import ./emptying { empties_player, find_emptyings, made_between }
+import ./peaks { Peaks }
+import ./session {
+  Download, Ms, Press, Session, has_arrived, is_in_order, is_left_paused, is_newest, is_paused_at,
+  longest_session,
+}
 
 // A jump that empties the player drops the piece that it lands on. So the film has moved on only if
 // it was unpaused at some time after that piece came again.
@@ -68,4 +72,192 @@ pub spec fn is_held(session: Session, download: Download, emptied_at: Int, clock
   download.outcome == :arrived
     and download.finished <= clock
     and not is_dropped(session, download, emptied_at)
+}
+
+// For each press, how many pieces it dropped from the start of the film.
+pub type Drops { counts: Peaks }
+
+pub spec fn are_drops_of(session: Session, drops: Drops) -> Bool {
+  drops.counts.values.size == session.presses.size
+    and (every press, count in drops.counts.values {
+      (count > 0) == empties_player(session, press)
+        and (every piece in 0..session.pieces.size {
+          (piece < count) == drops_piece(session, press, piece)
+        })
+    })
+}
+
+pub fn find_drops(session: Session) -> Drops {
+  claim are_drops_of(session, result)
+
+  // A jump never drops a piece that the player then passes over.
+  claim every press, count in result.counts.values {
+    every piece in 0..count { not passes_over(session, press, piece) }
+  }
+
+  emptyings = find_emptyings(session)
+  requests = session.downloads().sorted_by(download => download.requested)
+  unpaused = last_unpaused(session.presses)
+  earliness = Peaks(session.pieces.map(copies => -first_arrival(copies)))
+  var counts = List<Int>()
+  for i, press in session.presses {
+    if not emptyings[i] {
+      counts.push(0)
+      continue
+    }
+
+    following = made_between(requests, press.at, next_jump(session, i, emptyings, unpaused))
+    counts.push(first_passed_over(session, i, following, earliness) else session.pieces.size)
+  }
+
+  Drops { counts: Peaks(counts) }
+}
+
+// This is later than any clock if no copy ever arrived.
+fn first_arrival(copies: [Download]) -> Int {
+  claim every clock: Ms {
+    (result <= clock) == copies.any(it => it.has_arrived_by(clock))
+  }
+
+  copies.filter(it => it.outcome == :arrived).map(it => Int(it.finished)).min()
+    else (longest_session + 1)
+}
+
+// For each press, the last millisecond before it in which the film wasn't paused, or else -1.
+fn last_unpaused(presses: [Press]) -> List<Int> {
+  proved require is_in_order(presses)
+  claim result.size == presses.size
+  claim every i, last in result { is_last_unpaused(presses, presses[i].at, last) }
+
+  var lasts = List<Int>(), last = -1, clock = 0, is_paused = false
+  for i, press in presses {
+    invariant clock == (if i == 0 { 0 } else { presses[i - 1].at })
+    invariant is_paused == is_left_paused(presses, i) and is_last_unpaused(presses, clock, last)
+
+    if not is_paused and clock < press.at { last = press.at - 1 }
+    lasts.push(last)
+    clock = press.at
+    if press.control is not :jump(_) { is_paused = press.control == :pause }
+  }
+
+  lasts
+}
+
+spec fn is_last_unpaused(presses: [Press], before: Int, last: Int) -> Bool {
+  -1 <= last < before
+    and (last == -1 or not is_paused_at(presses, last))
+    and (every clock in last + 1..before { is_paused_at(presses, clock) })
+}
+
+// When the viewer next made a new jump, or else when the session ended.
+fn next_jump(session: Session, jump: Size, emptyings: [Bool], unpaused: [Int]) -> Ms {
+  proved require jump < session.presses.size and empties_player(session, jump)
+  proved require emptyings.size == session.presses.size and unpaused.size == session.presses.size
+  proved require every i, is_emptying in emptyings { is_emptying == empties_player(session, i) }
+  proved require every i, last in unpaused {
+    is_last_unpaused(session.presses, session.presses[i].at, last)
+  }
+
+  claim every request in session.downloads() {
+    follows(session, jump, request) == (session.presses[jump].at <= request.requested < result)
+  }
+
+  first = session.presses[jump]
+  :jump(to) = first.control else panic("only a jump empties the player")
+  copies = session.pieces[session.film.piece_at(to)]
+  for later in jump + 1..session.presses.size {
+    (press, last) = (session.presses[later], unpaused[later])
+    if press.control is not :jump(_) { continue }
+    if press.control != first.control
+        or emptyings[later]
+        or copies.any(it => it.finished > first.at and it.has_arrived_by(last)) {
+      return min(press.at, session.end)
+    }
+  }
+
+  session.end
+}
+
+// `earliness` has the time at which each piece first arrived, negated.
+fn first_passed_over(
+  session: Session,
+  jump: Size,
+  following: [Download],
+  earliness: Peaks,
+) -> Int? {
+  proved require jump < session.presses.size and empties_player(session, jump)
+  proved require every request in following {
+    session.downloads().has(request) and follows(session, jump, request)
+  }
+
+  proved require every request in session.downloads() {
+    not follows(session, jump, request) or following.has(request)
+  }
+
+  proved require earliness.values.size == session.pieces.size
+  proved require every piece, value in earliness.values {
+    (-value <= session.presses[jump].at) == has_arrived(session, piece, session.presses[jump].at)
+  }
+
+  claim if result is some(piece) { piece > 0 and passes_over(session, jump, piece) }
+  claim every piece in 0..(result else session.pieces.size) {
+    not passes_over(session, jump, piece)
+  }
+
+  press = session.presses[jump]
+  :jump(to) = press.control else panic("only a jump empties the player")
+  landing = session.film.piece_at(to)
+  first = try following.filter(it => it.piece == landing).min_by(it => it.requested)
+  furthest = try following.filter(it => it.requested > first.requested).max_by(it => it.piece)
+  var asked_for = Set<Int>()
+  for request in following { asked_for.add(request.piece) }
+  prove every piece: Int {
+    asked_for.has(piece) == following.any(it => it.piece == piece)
+  }
+
+  prove every piece in 0..session.pieces.size {
+    passes_over(session, jump, piece)
+      == (landing < piece < furthest.piece
+        and earliness.values[piece] >= -press.at
+        and not asked_for.has(piece))
+  }
+
+  var from = landing + 1
+  while earliness.first_above(-press.at - 1, from, furthest.piece) is some(piece) {
+    invariant from > landing and every before in 0..from { not passes_over(session, jump, before) }
+
+    if not asked_for.has(piece) { return piece }
+    from = piece + 1
+  }
+
+  none
+}
+
+pub fn Drops.is_emptying(self, press: Int) -> Bool { @counts.values[press] > 0 }
+
+// Whether a jump at any time from `since` to `until` dropped the piece.
+pub fn Drops.has_dropped(self, session: Session, piece: Int, since: Int, until: Int) -> Bool {
+  proved require are_drops_of(session, self) and 0 <= piece < session.pieces.size
+  claim result == any i, press in session.presses {
+    since <= press.at <= until and drops_piece(session, i, piece)
+  }
+
+  if since > until { return false }
+  from = session.presses.partition_point(press => press.at < since)
+  to = session.presses.partition_point(press => press.at <= until)
+  @counts.first_above(piece, from, to) is not none
+}
+
+// The copy of a piece that the player holds at `clock`, which is the newest to have arrived.
+pub fn Drops.held_copy(self, session: Session, piece: Int, emptied_at: Ms, clock: Ms) -> Download? {
+  proved require are_drops_of(session, self) and 0 <= piece < session.pieces.size
+  claim if result is some(held) {
+    is_newest(session.pieces[piece], held, clock) and is_held(session, held, emptied_at, clock)
+  }
+
+  claim (result is none)
+    == every download in session.pieces[piece] { not is_held(session, download, emptied_at, clock) }
+
+  newest = try session.newest_copy(piece, clock)
+  if @has_dropped(session, piece, newest.finished, emptied_at) { none } else { newest }
 }

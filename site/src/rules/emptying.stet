@@ -1,6 +1,6 @@
-// Some players keep what they have when the viewer jumps, and others throw it all away. The log
-// shows which. An emptied player starts afresh, and before it next does so, it asks again for
-// something that had already arrived.
+// Some players keep what they have when the viewer jumps, and others throw some or all of it away.
+// The log shows which. An emptied player starts afresh, and before it next does so, it asks again
+// for something that had already arrived. drops.stet works out how much it threw away.
 import ./session { Download, Ms, Session, has_arrived }
 
 spec fn is_jump(session: Session, press: Int) -> Bool { session.presses[press].control is :jump(_) }
@@ -63,7 +63,7 @@ pub fn find_emptyings(session: Session) -> List<Bool> {
     if made_between(requests, press.at, next_jump)
         .any(it => it.piece == session.film.piece_at(to)) {
       emptyings[i] = made_between(requests, press.at, next_fresh_start)
-        .any(it => session.pieces[it.piece].any(earlier => earlier.is_held(0, press.at)))
+        .any(it => session.pieces[it.piece].any(earlier => earlier.has_arrived_by(press.at)))
       next_fresh_start = min(press.at, next_fresh_start)
     }
 
@@ -73,7 +73,7 @@ pub fn find_emptyings(session: Session) -> List<Bool> {
   emptyings
 }
 
-fn made_between(requests: [Download], from: Ms, to: Ms) -> [Download] {
+pub fn made_between(requests: [Download], from: Ms, to: Ms) -> [Download] {
   proved require every later in 0..requests.size {
     every earlier in 0..later { requests[earlier].requested <= requests[later].requested }
   }

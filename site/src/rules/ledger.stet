@@ -1,6 +1,6 @@
 // Accounts for every byte that was downloaded. A piece's bytes are taken to be spread evenly over
 // its length, so a piece that was half played is half watched.
-import ./drops { is_dropped }
+import ./drops { Drops, are_drops_of, is_dropped }
 import ./playback { Stretch, is_replay, stretch_at }
 import ./session { Download, Film, Ms, Session }
 
@@ -50,9 +50,9 @@ pub spec fn is_sum_of(ledger: Ledger, accounts: [Account]) -> Bool {
 }
 
 // What a session's bytes have come to by `clock`.
-pub fn ledger_at(session: Session, stretches: [Stretch], clock: Ms) -> Ledger {
-  proved require is_replay(session, stretches)
-  claim is_sum_of(result, accounts_at(session, stretches, clock))
+pub fn ledger_at(session: Session, drops: Drops, stretches: [Stretch], clock: Ms) -> Ledger {
+  proved require are_drops_of(session, drops) and is_replay(session, stretches)
+  claim is_sum_of(result, accounts_at(session, drops, stretches, clock))
   claim result.watched + result.discarded() + result.waiting
     == downloaded_by(session, clock).sum(download => download.bytes)
   claim if clock >= session.end {
@@ -60,7 +60,7 @@ pub fn ledger_at(session: Session, stretches: [Stretch], clock: Ms) -> Ledger {
       == session.downloads().sum(download => download.bytes)
   }
 
-  add_up(accounts_at(session, stretches, clock))
+  add_up(accounts_at(session, drops, stretches, clock))
 }
 
 pub fn add_up(accounts: [Account]) -> Ledger {
@@ -144,7 +144,7 @@ spec fn true_fate(
     :watched
   } else if download.outcome != :arrived or download.finished > clock {
     :unfinished
-  } else if session.held_copy(download.piece, 0, clock) != download {
+  } else if session.newest_copy(download.piece, clock) != download {
     :replaced
   } else if not is_dropped(session, download, now.emptied_at)
       and position >= now.position_at(clock) {
@@ -156,8 +156,13 @@ spec fn true_fate(
   }
 }
 
-pub fn accounts_at(session: Session, stretches: [Stretch], clock: Ms) -> List<Account> {
-  proved require is_replay(session, stretches)
+pub fn accounts_at(
+  session: Session,
+  drops: Drops,
+  stretches: [Stretch],
+  clock: Ms,
+) -> List<Account> {
+  proved require are_drops_of(session, drops) and is_replay(session, stretches)
   claim result.map(account => account.download) == downloaded_by(session, clock)
   claim every account in result {
     is_evenly_cut(session.film, account.download, account.slices)
@@ -186,10 +191,12 @@ pub fn accounts_at(session: Session, stretches: [Stretch], clock: Ms) -> List<Ac
 
   played = played_by(stretches, clock)
   now = stretch_at(stretches, clock)
-  newest = List.filled_by(session.pieces.size, piece => session.held_copy(piece, 0, clock))
+  newest = List.filled_by(session.pieces.size, piece => session.newest_copy(piece, clock))
   var accounts = List<Account>()
   for download in downloaded_by(session, clock) {
-    standing = standing_of(download, newest[download.piece], now, clock)
+    is_kept = not drops.has_dropped(session, download.piece, download.finished, now.emptied_at)
+    prove is_kept == not is_dropped(session, download, now.emptied_at)
+    standing = standing_of(download, newest[download.piece], is_kept, now, clock)
     seen: List<Range> = if standing is :held(_) | :dropped {
       played_from_others(session.pieces[download.piece], download, played)
     } else {
@@ -322,10 +329,16 @@ fn Sweep.run_from(edit self, from: Ms, limit: Ms) -> (Bool, Ms) {
 // Where a download stands with the player, which settles the fate of whatever wasn't watched.
 type Standing = held(playhead: Ms) | dropped | replaced | unfinished
 
-fn standing_of(download: Download, newest: Download?, now: Stretch, clock: Ms) -> Standing {
+fn standing_of(
+  download: Download,
+  newest: Download?,
+  is_kept: Bool,
+  now: Stretch,
+  clock: Ms,
+) -> Standing {
   if download.outcome != :arrived or download.finished > clock { return :unfinished }
   if newest != download { return :replaced }
-  if download.finished <= now.emptied_at { :dropped } else { :held(now.position_at(clock)) }
+  if is_kept { :held(now.position_at(clock)) } else { :dropped }
 }
 
 spec fn unwatched_fate(standing: Standing, seen: [Range], position: Int) -> Fate {

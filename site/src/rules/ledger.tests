@@ -1,8 +1,11 @@
+import ./drops { find_drops }
 import ./fixtures { Rewinds, Tiny, fetch, high, press, session_of }
 import ./model { step_through }
 import ./playback { replay }
 
-fn final_ledger(session: Session) -> Ledger { ledger_at(session, replay(session), session.end) }
+fn final_ledger(session: Session) -> Ledger {
+  ledger_at(session, find_drops(session), replay(session), session.end)
+}
 
 test "a piece that the viewer leaves partway is partly watched and partly waiting" {
   session = session_of([fetch(0, 0, 1000), fetch(1, 1000, 1500)], 2000)
@@ -65,7 +68,7 @@ test "it matches a count of each download's milliseconds" (tiny: Tiny, rewinds: 
 }
 
 fn expect_counted_bytes(session: Session) {
-  stretches = replay(session)
+  (drops, stretches) = (find_drops(session), replay(session))
   var shown = Set<(Int, Int)>()
   for clock, now in step_through(session) {
     var watched = 0, waiting = 0
@@ -82,7 +85,7 @@ fn expect_counted_bytes(session: Session) {
       }
     }
 
-    ledger = ledger_at(session, stretches, clock)
+    ledger = ledger_at(session, drops, stretches, clock)
     expect (ledger.watched, ledger.waiting) == (watched, waiting)
     if now.screen is :playing(download) { shown.add((download.line, now.position)) }
   }
@@ -90,6 +93,8 @@ fn expect_counted_bytes(session: Session) {
 
 test "a viewer who never jumps loses nothing to jumps" (tiny: Tiny) {
   session = Tiny { ..tiny, presses: tiny.presses.filter(it => it.1 is not :jump(_)) }.session()
-  stretches = replay(session)
-  for clock in 0..=session.end { expect ledger_at(session, stretches, clock).skipped == 0 }
+  (drops, stretches) = (find_drops(session), replay(session))
+  for clock in 0..=session.end {
+    expect ledger_at(session, drops, stretches, clock).skipped == 0
+  }
 }

@@ -1,8 +1,8 @@
 // Rebuilds what was on the screen, from when the pieces arrived and what the viewer pressed.
-import ./drops { is_held, passes_over }
-import ./emptying { empties_player, find_emptyings }
+import ./drops { Drops, are_drops_of, find_drops, is_held, passes_over }
+import ./emptying { empties_player }
 import ./session {
-  Control, Download, Film, Ms, Press, Session, has_arrived, is_newest, is_paused_at,
+  Control, Download, Film, Ms, Press, Session, has_arrived, is_left_paused, is_newest, is_paused_at,
 }
 
 part proofs/playback
@@ -214,7 +214,7 @@ pub fn replay(session: Session) -> List<Stretch> {
   claim never panics
   claim terminates
 
-  emptyings = find_emptyings(session)
+  drops = find_drops(session)
   var player = Player {}, stretches = List<Stretch>(), pressed = 0
   while player.clock < session.end {
     invariant 0 <= pressed <= session.presses.size
@@ -232,10 +232,13 @@ pub fn replay(session: Session) -> List<Stretch> {
 
     next_press = session.presses.get(pressed)?.at else session.end
     if next_press <= player.clock {
-      player.obey(session.film, session.presses[pressed].control, emptyings[pressed])
+      player.obey(session.film, session.presses[pressed].control, drops.is_emptying(pressed))
       pressed += 1
     } else {
-      stretch = player.next_stretch(session, min(next_press, session.end))
+      stretch = player.next_stretch(session, drops, min(next_press, session.end))
+
+      // No press comes during the stretch, so the player knows of every emptying before its end.
+      prove was_last_emptied(session, stretch)
       player.position = stretch.position_at(stretch.to)
       player.clock = stretch.to
       stretches.push(stretch)
@@ -265,8 +268,8 @@ fn Player.is_repeat(self, jump: Jump) -> Bool {
 }
 
 // What the screen does from now until something changes, or until `limit` if that comes first.
-fn Player.next_stretch(self, session: Session, limit: Ms) -> Stretch {
-  proved require @clock < limit
+fn Player.next_stretch(self, session: Session, drops: Drops, limit: Ms) -> Stretch {
+  proved require are_drops_of(session, drops) and @clock < limit
   proved require every clock in @clock..limit { is_paused_at(session.presses, clock) == @is_paused }
   claim plays_when_it_can(session, result)
   claim result.from == @clock and result.to <= limit and result.position == @position
@@ -278,7 +281,7 @@ fn Player.next_stretch(self, session: Session, limit: Ms) -> Stretch {
 
   piece = session.film.piece_at(@position)
   until = next_arrival(session.pieces[piece], @clock, limit)
-  held = session.held_copy(piece, @emptied_at, @clock) else return @showing(:stalled, until)
+  held = drops.held_copy(session, piece, @emptied_at, @clock) else return @showing(:stalled, until)
   @showing(:playing(held), min(until, @clock + session.film.end_of(piece) - @position))
 }
 

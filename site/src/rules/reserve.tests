@@ -1,9 +1,11 @@
+import ./drops { find_drops }
 import ./fixtures { Rewinds, Tiny, fetch, press, session_of }
 import ./model { step_through }
 import ./playback { replay, stretch_at }
 
 fn corners(session: Session) -> List<(Int, Int)> {
-  reserve_levels(session, replay(session)).map(level => (Int(level.clock), level.reserve))
+  reserve_levels(session, find_drops(session), replay(session))
+    .map(level => (Int(level.clock), level.reserve))
 }
 
 test "the reserve leaps as pieces arrive, drains while they play, and stops at a gap" {
@@ -26,8 +28,8 @@ test "the graph and the reading both match a count of each millisecond ahead" (
 }
 
 fn expect_counted_reserve(session: Session) {
-  stretches = replay(session)
-  levels = reserve_levels(session, stretches)
+  (drops, stretches) = (find_drops(session), replay(session))
+  levels = reserve_levels(session, drops, stretches)
   for clock, frame in step_through(session)[..session.end] {
     stretch = stretch_at(stretches, clock)
     var ahead = 0
@@ -35,7 +37,7 @@ fn expect_counted_reserve(session: Session) {
       ahead += 1
     }
 
-    expect reserve_at(session, stretch, clock) == ahead
+    expect reserve_at(session, drops, stretch, clock) == ahead
 
     next = levels.partition_point(level => level.clock <= clock)
     (left, right) = (levels[next - 1], levels[next])

@@ -43,8 +43,8 @@ pub fn Download.duration(self) -> Ms { @finished - @requested }
 // The measured speed. A bit in a millisecond is a kilobit in a second.
 pub fn Download.kbps(self) -> Int { @bytes * 8 / @duration() }
 
-pub fn Download.is_held(self, emptied_at: Ms, clock: Ms) -> Bool {
-  @outcome == :arrived and emptied_at < @finished <= clock
+pub fn Download.has_arrived_by(self, clock: Int) -> Bool {
+  @outcome == :arrived and @finished <= clock
 }
 
 pub type Control = pause | resume | jump(to: Ms)
@@ -85,6 +85,16 @@ pub spec fn is_paused_at(presses: [Press], clock: Int) -> Bool {
       and (every later in i + 1..presses.size {
         presses[later].control != :resume or presses[later].at > clock
       })
+  }
+}
+
+// The same, after the first `pressed` presses.
+pub spec fn is_left_paused(presses: [Press], pressed: Int) -> Bool {
+  require 0 <= pressed <= presses.size
+
+  any i in 0..pressed {
+    presses[i].control == :pause
+      and (every later in i + 1..pressed { presses[later].control != :resume })
   }
 }
 
@@ -131,27 +141,23 @@ pub spec fn has_arrived(session: Session, piece: Int, clock: Int) -> Bool {
     })
 }
 
-pub spec fn is_newest(copies: [Download], held: Download, clock: Int) -> Bool {
-  copies.has(held)
-    and held.outcome == :arrived
-    and held.finished <= clock
+pub spec fn is_newest(copies: [Download], newest: Download, clock: Int) -> Bool {
+  copies.has(newest)
+    and newest.outcome == :arrived
+    and newest.finished <= clock
     and (every other in copies {
-      other.outcome != :arrived or other.finished <= held.finished or other.finished > clock
+      other.outcome != :arrived or other.finished <= newest.finished or other.finished > clock
     })
 }
 
-// The copy of a piece that the player holds at `clock`, which is the newest to have arrived.
-// Whatever had arrived by `emptied_at` was thrown away then.
-pub fn Session.held_copy(self, piece: Int, emptied_at: Ms, clock: Ms) -> Download? {
-  claim if result is some(held) {
-    is_newest(@pieces[piece], held, clock) and emptied_at < held.finished
-  }
-
-  claim (result is none) == not @pieces[piece].any(it => it.is_held(emptied_at, clock))
+// The last copy of a piece to have arrived by `clock`.
+pub fn Session.newest_copy(self, piece: Int, clock: Ms) -> Download? {
+  claim if result is some(newest) { is_newest(@pieces[piece], newest, clock) }
+  claim (result is none) == not @pieces[piece].any(it => it.has_arrived_by(clock))
 
   var newest: Download? = none
   for download in @pieces[piece] {
-    if not download.is_held(emptied_at, clock) { continue }
+    if not download.has_arrived_by(clock) { continue }
     if download.finished >= (newest?.finished else 0) { newest = download }
   }
 

@@ -32,6 +32,11 @@ pub view Help(on.close) {
       "the picture freezes whenever the playhead reaches one that hasn't. "
       "The scene on the phone only stands in for the film."
     </p>
+    <p>
+      "A jump after which the player starts afresh drops what it held. But if the player then passes "
+      "over pieces that it already had, it keeps all from the first of those on. "
+      "A viewer who leaves or jumps before that shows in the log can be given a false outage."
+    </p>
     <p>"A freeze is put down to the first of these that fits."</p>
     <dl class="causes">
       <dt class="keyed cause-outage">"Outage: silence"</dt>

@@ -1,15 +1,6 @@
 // What a player knows partway through a replay, once it has obeyed the first `pressed` presses.
 part of playback
 
-spec fn is_left_paused(presses: [Press], pressed: Int) -> Bool {
-  require 0 <= pressed <= presses.size
-
-  any i in 0..pressed {
-    presses[i].control == :pause
-      and (every later in i + 1..pressed { presses[later].control != :resume })
-  }
-}
-
 spec fn Player.knows_emptyings(self, session: Session, pressed: Int) -> Bool {
   require 0 <= pressed <= session.presses.size
 

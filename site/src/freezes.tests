@@ -183,3 +183,13 @@ test "a request that's made at the moment the line failed can still be too ambit
     "The player asked for piece 1 in 720p, and the line carried 1.0 Mbit/s. At that speed, 240p would have arrived with 2.2 s to spare. {went_on}",
   ]
 }
+
+test "a hung request's card says that the line all but stopped" {
+  tab = open_eko_bridge([
+    "download,1,2,1,720p,600000,canceled", "download,2,62,1,240p,0,canceled",
+    "download,62,63,1,240p,100000", "end,66",
+  ])
+  expect card(tab)[..4]
+    == ["Outage", "1 of 1", "The line all but stopped", "58.0 s from 00:00:05, at 0:04 in the film"]
+  expect race(tab) == ["720p", "canceled", "240p", "canceled", "240p", "58.0 s late"]
+}

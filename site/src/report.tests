@@ -6,7 +6,7 @@ import ./logs/reader { read_log }
 import ./rules/analysis { analyze }
 import ./rules/fixtures { Tiny, TinyDownload }
 import ./rules/playback { stretch_at }
-import ./ticket { goes_on_from_8, jumps_back }
+import ./ticket { eko_bridge, goes_on_from_8, jumps_back }
 
 // Runs all that the page says and draws, to find a session that makes it panic.
 fn present(log: SessionLog) -> Text {
@@ -155,4 +155,29 @@ test "tapping a jump back again doesn't hide what the player kept" {
   expect findings(jumps_back(goes_on_from_8 + ["jump,10.5,0:00"]))
     == findings(jumps_back(goes_on_from_8))
   expect findings(jumps_back(goes_on_from_8 + ["jump,10.5,0:00"])).size == 2
+}
+
+const gave_up = "download,1,2,1,720p,600000,canceled"
+
+test "a request that hangs is an outage, though a faster one came before it" {
+  outage = "1. Outage: 58.0 s from 00:00:05, at 0:04 in the film. The line carried piece 1 at"
+  hung = "download,2,62,1,240p,0,canceled"
+  expect findings(eko_bridge([gave_up, hung, "download,62,63,1,240p,100000", "end,66"]))[0]
+    == "{outage} 0 kbit/s, and even 240p needs 200 kbit/s. {went_on}"
+  expect findings(eko_bridge([gave_up, "download,2,63,1,240p,100000", "end,66"]))[0]
+    == "{outage} 13 kbit/s, and even 240p needs 200 kbit/s. {went_on}"
+}
+
+test "a request has only crawled if it lasted longer than a piece" {
+  rows = [gave_up, "download,6.1,7,1,240p,100000", "end,10"]
+  expect findings(eko_bridge(rows + ["download,2,6,1,240p,0,canceled"]))[0]
+    .starts_with("1. Quality too high: 2.0 s from 00:00:05")
+  expect findings(eko_bridge(rows + ["download,2,6.1,1,240p,0,canceled"]))[0]
+    .starts_with("1. Outage: 2.0 s from 00:00:05")
+}
+
+test "the last request to crawl can itself be too ambitious" {
+  rows = ["download,1,2,1,240p,100000", "download,2,52,2,720p,1000000", "end,55"]
+  expect findings(eko_bridge(rows))[0]
+    == "1. Quality too high: 43.0 s from 00:00:09, at 0:08 in the film. The player asked for piece 2 in 720p, and the line carried 160 kbit/s. At that speed, 240p would have arrived with 2.0 s to spare. {went_on}"
 }

@@ -52,6 +52,9 @@ pub fn find_freezes(session: Session, stretches: [Stretch]) -> List<Freeze> {
     heeds_failures(session, requests_for(session, freeze), freeze.to, freeze.reason)
   }
 
+  // Quality is never blamed on a request if a later one that counts crawled.
+  claim every freeze in result { heeds_crawls(session, freeze.attempts, freeze.reason) }
+
   // Neither the player's choice of quality nor the viewer is blamed for a long silence.
   claim every freeze in result {
     if is_mostly_silent(session, freeze) { freeze.reason.cause() == :outage }
@@ -200,6 +203,16 @@ spec fn heeds_failures(session: Session, requests: [Download], to: Ms, reason: R
   }
 }
 
+// Each request after the one that's blamed was brief, or fast enough for some quality.
+spec fn heeds_crawls(session: Session, attempts: [Download], reason: Reason) -> Bool {
+  :too_ambitious(smaller) = reason else return true
+  every attempt in attempts {
+    attempt.requested <= smaller.download.requested
+      or attempt.finished - attempt.requested <= session.film.piece_length
+      or not is_below_every_quality(session, attempt)
+  }
+}
+
 spec fn has_played(stretches: [Stretch], clock: Int) -> Bool {
   any stretch in stretches { stretch.screen is :playing(_) and stretch.from < clock }
 }
@@ -223,6 +236,7 @@ fn diagnose(session: Session, stall: Stretch) -> Freeze {
   claim result.from == stall.from and result.to == stall.to and result.position == stall.position
   claim if result.reason.cause() == :quality { is_quality_at_fault(session, result) }
   claim heeds_failures(session, requests_for(session, result), result.to, result.reason)
+  claim heeds_crawls(session, result.attempts, result.reason)
 
   // What was over before the last jump belongs to an earlier visit to this piece.
   piece = session.film.piece_at(stall.position)
@@ -245,6 +259,7 @@ fn reason_for(session: Session, stall: Stretch, attempts: [Download]) -> Reason 
     stall.to,
     result,
   )
+  claim heeds_crawls(session, attempts, result)
   claim if result is :too_ambitious(smaller) {
     attempts.has(smaller.download) and would_arrive_by(session, smaller, stall.from)
   }

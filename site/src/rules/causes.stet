@@ -64,8 +64,10 @@ pub spec fn is_true_evidence(session: Session, stall: Stretch, reason: Reason) -
       failures == requests.count(it => counts(stall, it) and it.outcome == :failed)
     :lost(failures) =>
       0 < failures and failures == requests.count(it => is_line_failure(session, stall, it))
-    :too_slow(request) =>
-      requests.has(request) and counts(stall, request) and is_crawl(session, request)
+    :too_slow(request) => requests.has(request)
+      and counts(stall, request)
+      and is_crawl(session, request)
+      and session.qualities.all(it => not would_come_by(session, request, it, stall.from))
     :asked_late(none) => not requests.any(it => counts(stall, it))
     :asked_late(some(first)) => requests.has(first)
       and counts(stall, first)
@@ -127,7 +129,8 @@ pub spec fn is_line_failure(session: Session, stall: Stretch, request: Download)
     })
 }
 
-// The request was made at or after the last failure, and would have been in time in this quality.
+// The request was made at or after the last failure, no later one crawled, and it would have been
+// in time in this quality.
 pub spec fn was_in_reach(
   session: Session,
   stall: Stretch,
@@ -138,6 +141,10 @@ pub spec fn was_in_reach(
     and would_come_by(session, request, quality, stall.from)
     and (every other in requests_for(session, stall) {
       not is_line_failure(session, stall, other) or other.finished <= request.requested
+    })
+    and (every other in requests_for(session, stall) {
+      not (counts(stall, other) and is_crawl(session, other))
+        or other.requested <= request.requested
     })
 }
 

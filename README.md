@@ -19,8 +19,6 @@ made-up logs.
 Each of these follows "What was decided", below, and can still mislead. The examples have pieces of
 4 s, and 240p needs 200 kbit/s.
 
-2. **Should a request that hangs and is canceled count as a failed line?** A fast 720p request is
-   canceled, and a 240p one then brings nothing for a minute. That 58 s freeze is put down to quality.
 3. **Should a pause or a step back change a freeze's cause?** A line crawls at 128 kbit/s, and the
    viewer pauses for a second. The 3 s before are an outage, but the 17 s after are put down to
    quality, since the piece is now needed later. Likewise, a step back hides the jump before it.
@@ -95,6 +93,7 @@ These are **proved** for every session, in site/src/rules. They go by "What was 
 - **Quality is never blamed on a request that was made before the line failed on that piece,** and a
   jump is never blamed if the line failed on the piece after it. That covers every request that was
   made before the freeze ended.
+- **Quality is never blamed on a request if a later one that counts crawled.**
 - **A line that was plainly working is never blamed.** That's when one request for the piece ran
   throughout the freeze, none was slower than the smallest quality needs, and either the viewer had
   just jumped there from elsewhere or a smaller version of that request would have come in time.
@@ -141,7 +140,11 @@ The brief leaves these open, and a log doesn't record them.
   3. Quality, if a smaller version would have come in time. But if a jump had just left less than a
      piece to play, and the line was keeping up with the quality, it's the jump. Of several requests,
      the one that would have given the best picture is judged, and the earliest of those that tie.
-  4. An outage, if a request ran slower than the smallest quality needs for longer than a piece lasts.
+     This leaves out every request that was made earlier than one that crawled. The last to crawl can
+     itself still put the freeze down to quality.
+  4. An outage, if a request crawled: it ran slower than the smallest quality needs, for longer than a
+     piece lasts, however it ended. The card gives the first such request of which no smaller version
+     would have come in time.
   5. A jump, if it left less than a piece to play, and the player asked for more within a piece's
      length of the freeze's start, or the freeze was over by then.
   6. Otherwise an outage.

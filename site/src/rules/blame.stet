@@ -169,6 +169,13 @@ fn is_slow(session: Session, download: Download) -> Bool {
   download.kbps() < session.smallest_quality().kbps
 }
 
+// A request that was given up quickly says little about the line.
+fn is_crawl(session: Session, download: Download) -> Bool {
+  claim result == causes.is_crawl(session, download)
+
+  is_slow(session, download) and download.duration() > session.film.piece_length
+}
+
 spec fn is_quality_at_fault(session: Session, freeze: Freeze) -> Bool {
   piece = freeze.position / session.film.piece_length
   freeze.reason is :too_ambitious(smaller)
@@ -291,17 +298,26 @@ fn reason_for(session: Session, stall: Stretch, attempts: [Download]) -> Reason 
 
   prove failures == requests.filter(it => causes.is_line_failure(session, stall, it))
 
-  // A speed from before the line failed says nothing about the line since.
+  // A speed from before the line failed or crawled says nothing about the line since.
+  crawls = attempts.filter(it => is_crawl(session, it))
+  crawled_at = crawls.map(crawl => crawl.requested).max() else 0
+  prove every request in requests {
+    crawls.has(request) == (causes.counts(stall, request) and causes.is_crawl(session, request))
+  }
+
+  prove every crawl in crawls { crawl.requested <= crawled_at }
+  prove crawled_at == 0
+    or any crawl in requests { crawls.has(crawl) and crawl.requested == crawled_at }
   failed_at = failures.map(failure => failure.finished).max() else 0
-  since_failure = attempts.filter(it => it.requested >= failed_at)
+  since_trouble = attempts.filter(it => it.requested >= max(failed_at, crawled_at))
   prove every request in requests {
     every quality in session.qualities {
       causes.was_in_reach(session, stall, request, quality)
-        == (since_failure.has(request) and would_come_by(session, request, quality, stall.from))
+        == (since_trouble.has(request) and would_come_by(session, request, quality, stall.from))
     }
   }
 
-  in_time = best_in_time(session, since_failure, stall.from)
+  in_time = best_in_time(session, since_trouble, stall.from)
   prove if in_time is some(best) {
     requests.has(best.download)
       and session.qualities.has(best.quality)
@@ -321,9 +337,8 @@ fn reason_for(session: Session, stall: Stretch, attempts: [Download]) -> Reason 
   if not failures.is_empty() { return :lost(failures.size) }
   if in_time is not none and recent_jump is some(jump) { return :jumped(jump) }
 
-  // A request that was given up quickly says little about the line.
-  crawl =
-    attempts.first_where(it => is_slow(session, it) and it.duration() > session.film.piece_length)
+  // An earlier crawl may have been fast enough for a smaller version, and so explains nothing.
+  crawl = crawls.first_where(it => best_in_time(session, [it], stall.from) is none)
   if crawl is some(download) { return :too_slow(download) }
 
   is_prompt = (first?.requested else stall.to) <= stall.from + session.film.piece_length

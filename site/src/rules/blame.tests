@@ -99,6 +99,36 @@ test "the line has only failed if it was slower than the smallest quality needs"
     == ["5000-6000 lost 1"]
 }
 
+test "only a request that's made no earlier than the last crawl can blame quality" {
+  hung = fetch(1, 2000, 11_000, bytes: 0, outcome: :canceled)
+  expect verdicts([hung, fetch(1, 2000, 12_000, high)], 13_000) == ["5000-12000 240p by 3000"]
+  expect verdicts([hung, fetch(1, 1999, 12_000, high)], 13_000) == ["5000-12000 0 kbps"]
+}
+
+test "a crawl that was made once the freeze was over has no part in it" {
+  later = fetch(1, 11_000, 20_000, bytes: 0, outcome: :canceled)
+  expect verdicts([fetch(1, 1000, 11_000, high), later], 12_000) == ["5000-11000 480p by 5000"]
+}
+
+test "a crawl that a smaller version would have beaten isn't the evidence for an outage" {
+  // The pause puts the freeze off until 15 s, and 240p would have taken 5 s at 160 kbit/s.
+  downloads = [
+    fetch(1, 1000, 11_000, high, bytes: 200_000, outcome: :canceled),
+    fetch(1, 11_000, 21_000),
+  ]
+  expect verdicts(downloads, 22_000, [press(2000, :pause), press(12_000, :resume)])
+    == ["15000-21000 80 kbps"]
+}
+
+test "a crawl just after a jump is an outage, though an earlier request kept up" {
+  downloads = [
+    fetch(5, 2000, 3000),
+    fetch(6, 3000, 4000, high, bytes: 600_000, outcome: :canceled),
+    fetch(6, 4000, 12_000),
+  ]
+  expect verdicts(downloads, 13_000, [press(2000, :jump(22_000))])[1] == "5000-12000 100 kbps"
+}
+
 test "a failure that a jump leaves behind still rules out a request that was under way" {
   downloads = [fetch(1, 1000, 11_000, high), fetch(1, 1000, 2000, bytes: 0, outcome: :failed)]
   expect verdicts(downloads, 12_000, [press(3000, :jump(1000))]) == ["6000-11000 lost 1"]

@@ -114,7 +114,7 @@ pub spec fn is_below_every_quality(session: Session, request: Download) -> Bool 
   }
 }
 
-spec fn is_crawl(session: Session, request: Download) -> Bool {
+pub spec fn is_crawl(session: Session, request: Download) -> Bool {
   is_below_every_quality(session, request)
     and request.finished - request.requested > session.film.piece_length
 }

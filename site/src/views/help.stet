@@ -51,11 +51,12 @@ pub view Help(on.close) {
       <dt class="keyed cause-quality">"Quality too high"</dt>
       <dd>
         "A smaller version of the piece, requested at the same moment and carried at the same speed, would have come in time. "
-        "But just after a jump, on a line that was keeping up, it's the jump."
+        "But just after a jump, on a line that was keeping up, it's the jump. "
+        "A request is left out if a later one crawled."
       </dd>
       <dt class="keyed cause-outage">"Outage: a slow line"</dt>
       <dd>
-        "A request ran too slowly for even the smallest quality, for longer than a piece lasts."
+        "A request crawled: it ran too slowly for even the smallest quality, for longer than a piece lasts, however it ended."
       </dd>
       <dt class="keyed cause-jump">"Jump"</dt>
       <dd>

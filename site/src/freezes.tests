@@ -1,5 +1,5 @@
 import test_tabs { BrowserTab, css, open_tab }
-import ./ticket { eko_bridge, open_with, ticket }
+import ./ticket { eko_bridge, eko_heading, open_with, ticket }
 
 with test_tabs
 
@@ -192,4 +192,10 @@ test "a hung request's card says that the line all but stopped" {
   expect card(tab)[..4]
     == ["Outage", "1 of 1", "The line all but stopped", "58.0 s from 00:00:05, at 0:04 in the film"]
   expect race(tab) == ["720p", "canceled", "240p", "canceled", "240p", "58.0 s late"]
+}
+
+test "a film that a lost signal kept from starting gets a card" {
+  tab = open_with("{eko_heading}\ndownload,0,1,0,720p,600000,failed\nend,120")
+  expect card(tab)[0] == "Outage" and card(tab)[3] == "2 min 0 s from 00:00:00, at 0:00 in the film"
+  expect race(tab) == ["720p", "failed"]
 }

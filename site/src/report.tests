@@ -6,7 +6,7 @@ import ./logs/reader { read_log }
 import ./rules/analysis { analyze }
 import ./rules/fixtures { Tiny, TinyDownload }
 import ./rules/playback { stretch_at }
-import ./ticket { eko_bridge, goes_on_from_8, jumps_back }
+import ./ticket { eko_bridge, eko_heading, goes_on_from_8, jumps_back }
 
 // Runs all that the page says and draws, to find a session that makes it panic.
 fn present(log: SessionLog) -> Text {
@@ -180,4 +180,26 @@ test "the last request to crawl can itself be too ambitious" {
   rows = ["download,1,2,1,240p,100000", "download,2,52,2,720p,1000000", "end,55"]
   expect findings(eko_bridge(rows))[0]
     == "1. Quality too high: 43.0 s from 00:00:09, at 0:08 in the film. The player asked for piece 2 in 720p, and the line carried 160 kbit/s. At that speed, 240p would have arrived with 2.0 s to spare. {went_on}"
+}
+
+const first_request = "{eko_heading}\ndownload,0,1,0,720p,600000"
+const cannot_tell = "The log can't tell a phone that was offline from a player that was stuck."
+
+test "a film that won't start after a fast failure and a long silence had an outage" {
+  log = "{first_request},failed\nend,120"
+  expect present(read_log(log)).lines()[1]
+    == "The film never started, in 2 min 0 s of waiting. All of that was down to the connection."
+  expect findings(log)[0]
+    == "1. Outage: 2 min 0 s from 00:00:00, at 0:00 in the film. There was 1 min 59 s of silence in all, with no request for piece 0 under way. 1 request for piece 0 failed. {cannot_tell} The viewer left with the picture still frozen."
+}
+
+test "a silent start with no failure is no freeze" {
+  expect analyze(read_log("{first_request},canceled\nend,120").session).freezes.is_empty()
+}
+
+test "a start that failed at speed is a freeze only if the silence is longer than a piece" {
+  log = "{first_request},failed\nend,8\n"
+  expect analyze(read_log("{log}download,5,6,0,240p,100000").session).freezes.is_empty()
+  expect findings("{log}download,5.1,6,0,240p,100000")[0]
+    .starts_with("1. Outage: 6.0 s from 00:00:00, at 0:00 in the film. There was 4.1 s of silence")
 }

@@ -1,4 +1,4 @@
-import ./fixtures { Rewinds, Tick, Tiny, fetch, high, low, medium, press, session_of }
+import ./fixtures { Rewinds, Tick, Tiny, TinyDownload, fetch, high, low, medium, press, session_of }
 import ./playback { replay }
 import ./session { Press }
 
@@ -273,6 +273,18 @@ test "a failure in a pause before the first picture counts unless a smaller vers
   expect opening([cut_off, fetch(0, 1000, 5000, bytes: 0, outcome: :failed)], paused) == []
   expect opening([cut_off, fetch(0, 1000, 5001, bytes: 0, outcome: :failed)], paused)
     == ["5000-60000 silent 54999, failed 2"]
+}
+
+test "a start that is nearly all silence is one outage if a request failed, at any speed" (
+  tiny: Tiny,
+) {
+  // Each request is over in a millisecond, and most are fast.
+  downloads =
+    tiny.downloads.first_items(10).map(it => TinyDownload { ..it, lasts: 0, outcome: :failed })
+  session = Tiny { ..tiny, downloads, presses: [] }.session()
+  has_failed = session.pieces[0].any(it => it.requested < session.end)
+  expect find_freezes(session, replay(session)).map(it => (it.duration(), it.reason.cause()))
+    == if has_failed { [(Int(session.end), Cause.outage)] } else { [] }
 }
 
 test "every stalled moment after the first picture is in just one freeze" (tiny: Tiny) {

@@ -77,9 +77,15 @@ pub spec fn is_true_evidence(session: Session, stall: Stretch, reason: Reason) -
   }
 }
 
-// The line failed or crawled in the wait for the first picture, which makes that a freeze. Short of
-// a failure in the wait itself, a smaller version in time clears the line.
+// The wait for the first picture is a freeze if it was a long silence and a request failed, at any
+// speed. So it is if the line failed or crawled, but there, short of a failure in the wait itself, a
+// smaller version in time clears the line.
 pub spec fn is_failed_start(session: Session, wait: Stretch) -> Bool {
+  if is_long_silence(session, wait)
+      and requests_for(session, wait).any(it => counts(wait, it) and it.outcome == :failed) {
+    return true
+  }
+
   is_cleared = any request in requests_for(session, wait) {
     counts(wait, request)
       and any quality in session.qualities { would_come_by(session, request, quality, wait.from) }

@@ -24,8 +24,6 @@ Each of these follows "What was decided", below, and can still mislead. The exam
    quality, since the piece is now needed later. Likewise, a step back hides the jump before it.
 4. **How long can a wait after a jump be "normal"?** A 720p piece that takes 36 s, at 222 kbit/s, is
    put down to the jump, because no smaller version could have come at once.
-5. **Should a silent start be an outage?** If the first request is cut off at speed and two minutes
-   of silence follow, the page says that the film never started, with no sign that the line failed.
 6. **Should the reader refuse these?** A download's row that's there twice is counted twice. A
    `resume` above its `pause`, with the same time, leaves the film paused. `start,08:00` is eight
    minutes past midnight.
@@ -80,8 +78,8 @@ These are **proved** for every session, in site/src/rules. They go by "What was 
   rules are a guess, and can be wrong.
 - **A jump never drops a piece that the player then passes over,** before the next jump.
 - **Every stall after the first picture is listed as a freeze,** once, and an earlier one is listed
-  just if the line failed or crawled. A freeze is one whole stall, which ends when the film goes on,
-  or the viewer pauses, leaves or makes a new jump.
+  just if the rule for the first wait says so. A freeze is one whole stall, which ends when the film
+  goes on, or the viewer pauses, leaves or makes a new jump.
 - **Each freeze gets the first of the six causes that fits.** The silence, the count of failures and
   the request or jump that are given as evidence are the right ones. Where two requests would have
   given the same best picture, the proof lets either decide.
@@ -157,9 +155,11 @@ The brief leaves these open, and a log doesn't record them.
   stuck, or busy with other pieces. All are called outages. Nor can it tell a fast download that a
   lost signal cut off from one that timed out. So if only a short silence follows, and no slow
   failure, a lost signal can still be put down to quality or to a jump.
-- **The wait for the first picture** is shown apart. It's also a freeze if the line failed during it,
-  or crawled for longer than a piece lasts. Silence alone doesn't make it one. Nor does a crawl, or
-  a failure in a pause, if a smaller version would have come before the pause ended.
+- **The wait for the first picture** is shown apart. It's also a freeze if it fits the first cause and
+  one of the requests that count failed, at any speed. Silence alone doesn't make it one. And it's a
+  freeze if the line failed during it, or crawled. But a crawl, or a failure in a pause, isn't enough
+  if a smaller version of any request that counts would have come before the pause ended, even one
+  from before the crawl.
 - **The film goes on as soon as the missing piece arrives.** A real player that waits to refill has
   fewer and longer freezes than are shown.
 - **A jump empties the player** if it then asks for the piece that it landed on, and asks again for

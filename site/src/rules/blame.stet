@@ -141,7 +141,7 @@ pub fn find_freezes(session: Session, stretches: [Stretch]) -> List<Freeze> {
 
     prove (stall.from >= opening_ends) == has_played(stretches, stall.from)
     freeze = diagnose(session, stall)
-    if stall.from >= opening_ends or did_line_fail(session, stall, freeze.attempts) {
+    if stall.from >= opening_ends or did_line_fail(session, stall, freeze.attempts, freeze.reason) {
       freezes.push(freeze)
     }
   }
@@ -149,14 +149,16 @@ pub fn find_freezes(session: Session, stretches: [Stretch]) -> List<Freeze> {
   freezes
 }
 
-// This goes by the requests and not by the reason, since silence neither shows that the line failed
-// nor hides it. Short of a failure in the wait itself, a smaller version in time clears the line.
-fn did_line_fail(session: Session, wait: Stretch, attempts: [Download]) -> Bool {
+// Silence alone neither shows that the line failed nor hides it, but with any failure it's enough.
+// Otherwise, short of a slow failure in the wait itself, a smaller version in time clears the line.
+fn did_line_fail(session: Session, wait: Stretch, attempts: [Download], reason: Reason) -> Bool {
+  proved require (reason is :silent(_, _)) == causes.is_long_silence(session, wait)
   proved require attempts == session.pieces[wait.position / session.film.piece_length].filter(
     it => causes.counts(wait, it)
   )
   claim result == is_failed_start(session, wait)
 
+  if reason is :silent(_, _) and attempts.any(it => it.outcome == :failed) { return true }
   slow = attempts.filter(attempt => is_slow(session, attempt))
   if slow.any(it => it.outcome == :failed and it.finished > wait.from) { return true }
   slow.any(it => it.outcome == :failed or it.duration() > session.film.piece_length)

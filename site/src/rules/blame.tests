@@ -255,9 +255,11 @@ fn opening(downloads: [Download], presses: List<Press> = []) -> List<Text> {
   find_freezes(session, replay(session)).map(it => "{it.from}-{it.to} {describe(it.reason)}")
 }
 
-test "silence neither makes the wait for the first picture a freeze, nor stops it being one" {
+test "silence makes the wait for the first picture a freeze only with a failure or a crawl" {
   expect opening([]) == []
-  expect opening([fetch(0, 0, 1000, high, bytes: 600_000, outcome: :failed)]) == []
+  expect opening([fetch(0, 0, 1000, high, bytes: 600_000, outcome: :canceled)]) == []
+  expect opening([fetch(0, 0, 1000, high, bytes: 600_000, outcome: :failed)])
+    == ["0-60000 silent 59000, failed 1"]
   expect opening([fetch(0, 0, 4000, bytes: 0, outcome: :canceled)]) == []
   expect opening([fetch(0, 0, 4001, bytes: 0, outcome: :canceled)])
     == ["0-60000 silent 55999, failed 0"]
@@ -265,14 +267,21 @@ test "silence neither makes the wait for the first picture a freeze, nor stops i
     == ["0-60000 silent 59000, failed 1"]
 }
 
-test "a failure in a pause before the first picture counts unless a smaller version would have come" {
+test "a failure in a pause before the first picture counts, unless a smaller version would have come and there's no long silence" {
   paused = [press(0, :pause), press(5000, :resume)]
   cut_off = fetch(0, 0, 1000, high, bytes: 600_000, outcome: :failed)
   expect opening([fetch(0, 1000, 5000, bytes: 0, outcome: :failed)], paused)
     == ["5000-60000 silent 55000, failed 1"]
-  expect opening([cut_off, fetch(0, 1000, 5000, bytes: 0, outcome: :failed)], paused) == []
+  expect opening([cut_off, fetch(0, 1000, 5000, bytes: 0, outcome: :failed)], paused)
+    == ["5000-60000 silent 55000, failed 2"]
   expect opening([cut_off, fetch(0, 1000, 5001, bytes: 0, outcome: :failed)], paused)
     == ["5000-60000 silent 54999, failed 2"]
+
+  // Here there's no silence, so only the failure can make the wait a freeze.
+  waited = fetch(0, 5000, 60_000, high, bytes: 2_000_000)
+  expect opening([fetch(0, 1000, 5000, bytes: 0, outcome: :failed), waited], paused)
+    == ["5000-60000 lost 1"]
+  expect opening([cut_off, fetch(0, 1000, 5000, bytes: 0, outcome: :failed), waited], paused) == []
 }
 
 test "a start that is nearly all silence is one outage if a request failed, at any speed" (

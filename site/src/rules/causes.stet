@@ -109,7 +109,7 @@ pub spec fn counts(stall: Stretch, request: Download) -> Bool {
   request.requested < stall.to and request.finished > (stall.last_jump?.at else 0)
 }
 
-spec fn is_long_silence(session: Session, stall: Stretch) -> Bool {
+pub spec fn is_long_silence(session: Session, stall: Stretch) -> Bool {
   silence = silent_ms(requests_for(session, stall), stall.from, stall.to)
   silence * 2 > stall.to - stall.from and silence > session.film.piece_length
 }

@@ -65,6 +65,10 @@ pub view Help(on.close) {
       <dt class="keyed cause-outage">"Outage: anything else"</dt>
       <dd>"Nothing was asked for in time."</dd>
     </dl>
+    <p>
+      "The wait for the first picture is a freeze only if the line failed or crawled, or if it fits "
+      "the first cause and a request failed, at any speed."
+    </p>
     <h3>"Keys"</h3>
     <shortcuts.Sheet commands={commands}/>
     <p class="muted">"When a pane has the focus, ← and → pan it, and + and − zoom it."</p>

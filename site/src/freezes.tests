@@ -7,6 +7,8 @@ fn card(tab: BrowserTab) -> List<Text> {
   tab.texts(css(".freeze-card .cause, .count, .freeze-card h3, .when, .explanation"))
 }
 
+fn advice(tab: BrowserTab) -> List<Text> { tab.texts(css(".advice")) }
+
 fn race(tab: BrowserTab) -> List<Text> { tab.texts(css(".race .label, .race .result")) }
 
 test "the longest freeze is explained first, and the arrows go round them all" {
@@ -111,8 +113,7 @@ test "a minute's silence after a lost signal is an outage, on the card and in th
   why = "There was 59.0 s of silence in all, with no request for piece 1 under way. 3 requests for piece 1 failed. {cannot_tell} {went_on}"
   expect card(tab) == ["Outage", "1 of 1", "The player went silent", when, why]
   expect race(tab) == ["720p", "failed", "240p", "failed", "240p", "failed", "240p", "60.0 s late"]
-  expect tab.texts(css(".advice"))
-    == ["Suggest downloading the film first, where the signal is good."]
+  expect advice(tab) == ["Suggest downloading the film first, where the signal is good."]
   tab.click("Copy findings")
   expect (tab.copied() else "").lines()[3] == "1. Outage: {when}. {why}"
 }
@@ -198,4 +199,25 @@ test "a film that a lost signal kept from starting gets a card" {
   tab = open_with("{eko_heading}\ndownload,0,1,0,720p,600000,failed\nend,120")
   expect card(tab)[0] == "Outage" and card(tab)[3] == "2 min 0 s from 00:00:00, at 0:00 in the film"
   expect race(tab) == ["720p", "failed"]
+}
+
+const left_nothing = "The jump from 0:01 to 10:00 left nothing in reserve."
+
+test "a wait of 36 s after a jump is called long, on the card and in the findings" {
+  tab = open_eko_bridge(["jump,2,10:00", "download,2,38,150,720p,1000000", "end,40"])
+  when = "36.0 s from 00:00:02, at 10:00 in the film"
+  why = "{left_nothing} This was a long wait. The longest-running request for piece 150 was in 720p, at 222 kbit/s. {went_on}"
+  expect card(tab) == ["Jump", "1 of 1", "The viewer jumped ahead", when, why]
+  expect advice(tab) == ["Pass this long wait to the player team."]
+  expect not tab.screen().contains("short") and not tab.screen().contains("normal")
+  tab.click("Copy findings")
+  expect (tab.copied() else "").lines()[3] == "1. Jump: {when}. {why}"
+}
+
+test "a wait of exactly 10 s after a jump is short and normal" {
+  tab = open_eko_bridge(["jump,2,10:00", "download,2,12,150,720p,1000000", "end,14"])
+  expect card(tab)[3..]
+    == ["10.0 s from 00:00:02, at 10:00 in the film", "{left_nothing} {went_on}"]
+  expect advice(tab)
+    == ["A short wait after a jump is normal, since that part has yet to be fetched."]
 }

@@ -4,8 +4,9 @@ import ./charts/linking
 import ./charts/race { race_for }
 import ./logs/reader { read_log }
 import ./rules/analysis { analyze }
-import ./rules/fixtures { Tiny, TinyDownload }
+import ./rules/fixtures { Rung, Tiny, TinyDownload, fetch, high, low, medium, press, session_of }
 import ./rules/playback { stretch_at }
+import ./rules/session { Film }
 import ./ticket { eko_bridge, eko_heading, goes_on_from_8, jumps_back }
 
 // Runs all that the page says and draws, to find a session that makes it panic.
@@ -115,6 +116,40 @@ test "what's said of a freeze's requests and its jump is true of the whole log" 
     :jumped(jump) = freeze.reason else continue
     expect wording.headline(freeze.reason).ends_with("ahead") == (jump.to > jump.from)
     expect wording.headline(freeze.reason).ends_with("back") == (jump.to < jump.from)
+  }
+}
+
+data Request { at: Rung, lasts: Rung, rung: Rung }
+
+test "a jump's wait is called long just if it's over 10 s, with its longest request" (
+  requests: List<Request>,
+) {
+  // The viewer jumps at 2 s, and leaves before anything arrives. A piece is 20 s long, so nothing
+  // here is an outage, even if there's no request at all.
+  downloads = requests.map(it => {
+    (at, quality) = (2000 + it.at * 500, [low, medium, high][it.rung])
+    fetch(1, at, at + (it.lasts + 1) * 5000, quality, quality.kbps * 700, :canceled)
+  })
+
+  for wait in [5000, 10_000, 10_001, 20_000] {
+    film = Film { length: 60_000, piece_length: 20_000 }
+    session =
+      session_of([fetch(0, 0, 1000)] + downloads, 2000 + wait, [press(2000, :jump(20_000))], film)
+    freeze = analyze(session).freezes[0]
+    found = present(SessionLog { title: "Waits", note: "", start: 0, session })
+    advice = wording.advice(freeze.reason.cause())
+    is_long = wait > 10_000
+    expect freeze.reason.cause() == :jump
+    expect found.contains("long wait") == is_long and advice.contains("player team") == is_long
+    expect "{found} {advice}".contains("short") != is_long
+      and "{found} {advice}".contains("normal") != is_long
+
+    longest = downloads.sorted_by(it => it.requested).sorted_by(it => -it.duration()).first()
+    if is_long and longest is some(request) {
+      expect found.contains("in {request.quality.name}, at {units.speed(request.kbps())}.")
+    } else {
+      expect not found.contains("bit/s")
+    }
   }
 }
 

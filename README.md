@@ -22,8 +22,6 @@ Each of these follows "What was decided", below, and can still mislead. The exam
 3. **Should a pause or a step back change a freeze's cause?** A line crawls at 128 kbit/s, and the
    viewer pauses for a second. The 3 s before are an outage, but the 17 s after are put down to
    quality, since the piece is now needed later. Likewise, a step back hides the jump before it.
-4. **How long can a wait after a jump be "normal"?** A 720p piece that takes 36 s, at 222 kbit/s, is
-   put down to the jump, because no smaller version could have come at once.
 6. **Should the reader refuse these?** A download's row that's there twice is counted twice. A
    `resume` above its `pause`, with the same time, leaves the film paused. `start,08:00` is eight
    minutes past midnight.
@@ -148,6 +146,9 @@ The brief leaves these open, and a log doesn't record them.
   6. Otherwise an outage.
 
   A step back through pieces that the player kept can only put a freeze off, so it's never blamed.
+- **A long wait** is a jump's freeze that lasts more than 10 s. Its card and the findings call it one,
+  and give the quality and speed of the longest-running request that counts, if there is one, and the
+  earliest of any that tie. The card's advice is to pass it to the player team.
 - **The requests that count** for a freeze are those for its piece that were made before it ended,
   and weren't over by the viewer's last jump. A failure of the line from before that jump counts
   only if one of those was already under way.

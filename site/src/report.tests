@@ -137,7 +137,7 @@ test "a jump's wait is called long just if it's over 10 s, with its longest requ
       session_of([fetch(0, 0, 1000)] + downloads, 2000 + wait, [press(2000, :jump(20_000))], film)
     freeze = analyze(session).freezes[0]
     found = present(SessionLog { title: "Waits", note: "", start: 0, session })
-    advice = wording.advice(freeze.reason.cause())
+    advice = wording.advice(freeze)
     is_long = wait > 10_000
     expect freeze.reason.cause() == :jump
     expect found.contains("long wait") == is_long and advice.contains("player team") == is_long

@@ -96,9 +96,16 @@ fn evidence(session: Session, freeze: Freeze) -> Text {
         "only {units.duration(freeze.position - jump.to)}"
       }
 
-      "The jump from {units.film_time(jump.from)} to {units.film_time(jump.to)} left {left} in reserve."
+      reserve = "The jump from {units.film_time(jump.from)} to {units.film_time(jump.to)} left {left} in reserve."
+      if freeze.is_long_wait() { "{reserve} {long_wait(freeze)}" } else { reserve }
     }
   }
+}
+
+fn long_wait(freeze: Freeze) -> Text {
+  opening = "This was a long wait."
+  longest = freeze.longest_attempt() else return opening
+  "{opening} The longest-running request for piece {freeze.piece} was in {longest.quality.name}, at {units.speed(longest.kbps())}."
 }
 
 // A freeze's attempts leave out any request that was over by the last jump.
@@ -146,7 +153,12 @@ pub fn when(freeze: Freeze, start: Int) -> Text {
   "{units.duration(freeze.duration())} from {units.time_of_day(start + freeze.from)}, at {units.film_time(freeze.position)} in the film"
 }
 
-pub table advice(cause: Cause) -> Str {
+pub fn advice(freeze: Freeze) -> Str {
+  if freeze.is_long_wait() { return "Pass this long wait to the player team." }
+  usual_advice(freeze.reason.cause())
+}
+
+table usual_advice(cause: Cause) -> Str {
   :outage  => "Suggest downloading the film first, where the signal is good."
   :quality => "Suggest a lower quality setting, and tell the player team that it stepped down too late."
   :jump    => "A short wait after a jump is normal, since that part has yet to be fetched."

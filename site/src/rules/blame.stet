@@ -38,6 +38,23 @@ pub data Freeze {
 
 pub fn Freeze.duration(self) -> Int { @to - @from }
 
+const longest_normal_wait = 10_000
+
+// The cause is still the jump, but the wait was too long to be called normal.
+pub fn Freeze.is_long_wait(self) -> Bool { @reason is :jumped(_) and @duration() > longest_normal_wait }
+
+pub fn Freeze.longest_attempt(self) -> Download? {
+  claim (result is none) == @attempts.is_empty()
+  claim if result is some(longest) {
+    @attempts.has(longest) and every other in @attempts {
+      other.duration() < longest.duration()
+        or (other.duration() == longest.duration() and other.requested >= longest.requested)
+    }
+  }
+
+  @attempts.min_by(it => (-it.duration(), it.requested))
+}
+
 // The wait for the first picture is only a freeze if the line failed during it.
 pub fn find_freezes(session: Session, stretches: [Stretch]) -> List<Freeze> {
   proved require is_replay(session, stretches)

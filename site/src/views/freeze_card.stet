@@ -63,7 +63,7 @@ view Verdict(index: Int, freeze: Freeze) {
     </div>
     <p class="explanation">{wording.explanation(desk.analysis, freeze)}</p>
     if not freeze.attempts.is_empty() { <RaceChart freeze={freeze}/> }
-    <p class="advice muted">{wording.advice(@cause)}</p>
+    <p class="advice muted">{wording.advice(freeze)}</p>
   </div>
 }
 

@@ -60,7 +60,8 @@ pub view Help(on.close) {
       </dd>
       <dt class="keyed cause-jump">"Jump"</dt>
       <dd>
-        "The viewer jumped to where there was less than one piece to play, and the player asked for more promptly."
+        "The viewer jumped to where there was less than one piece to play, and the player asked for more promptly. "
+        "If the freeze lasts more than 10 s, it's called a long wait, to pass to the player team."
       </dd>
       <dt class="keyed cause-outage">"Outage: anything else"</dt>
       <dd>"Nothing was asked for in time."</dd>

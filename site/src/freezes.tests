@@ -174,6 +174,20 @@ test "a request from before the line failed is no evidence about quality" {
   expect race(tab) == ["720p", "failed", "240p", "failed", "240p", "1.0 s late"]
 }
 
+test "a failed line's card and the findings count the faster failures too" {
+  tab = open_eko_bridge([
+    cut_off,
+    "download,2,4,1,240p,0,failed",
+    "download,4,6,1,240p,100000",
+    "end,9",
+  ])
+  why = "2 requests for piece 1 failed. {went_on}"
+  expect card(tab)[4] == why
+  tab.click("Copy findings")
+  expect (tab.copied() else "").lines()[3]
+    == "1. Outage: 1.0 s from 00:00:05, at 0:04 in the film. {why}"
+}
+
 test "a request that's made at the moment the line failed can still be too ambitious" {
   tab = open_eko_bridge(["download,1,2,1,240p,0,failed", "download,2,10,1,720p,1000000", "end,12"])
   expect card(tab) == [

@@ -113,6 +113,12 @@ test "what's said of a freeze's requests and its jump is true of the whole log" 
       expect session.pieces[freeze.piece].all(it => it.requested >= until)
     }
 
+    // A count of failures leaves out none that the chart shows, and invents none.
+    if freeze.reason is :lost(failures) | :silent(_, failures) {
+      charted = race_for(session, freeze).runners.count(it => it.result == "failed")
+      expect charted <= failures <= session.pieces[freeze.piece].count(it => it.outcome == :failed)
+    }
+
     :jumped(jump) = freeze.reason else continue
     expect wording.headline(freeze.reason).ends_with("ahead") == (jump.to > jump.from)
     expect wording.headline(freeze.reason).ends_with("back") == (jump.to < jump.from)

@@ -62,8 +62,10 @@ pub spec fn is_true_evidence(session: Session, stall: Stretch, reason: Reason) -
   match reason {
     :silent(_, failures) =>
       failures == requests.count(it => counts(stall, it) and it.outcome == :failed)
-    :lost(failures) =>
-      0 < failures and failures == requests.count(it => is_line_failure(session, stall, it))
+    :lost(failures) => requests.any(it => is_line_failure(session, stall, it))
+      and failures == requests.count(it => {
+        is_line_failure(session, stall, it) or (counts(stall, it) and it.outcome == :failed)
+      })
     :too_slow(request) => requests.has(request)
       and counts(stall, request)
       and is_crawl(session, request)

@@ -131,8 +131,8 @@ The brief leaves these open, and a log doesn't record them.
      card and the findings give its length, and how many requests for the piece failed, at any speed.
   2. An outage, if the line failed: a request for the piece failed, having run slower than the
      smallest quality needs. But a request that was made at or after the last such failure can still
-     put the freeze down to quality, by the next rule. It can't put it down to a jump. Here the card
-     counts only the failures that were that slow.
+     put the freeze down to quality, by the next rule. It can't put it down to a jump. The card and the
+     findings count those failures, and the faster ones among the requests that count.
   3. Quality, if a smaller version would have come in time. But if a jump had just left less than a
      piece to play, and the line was keeping up with the quality, it's the jump. Of several requests,
      the one that would have given the best picture is judged, and the earliest of those that tie.

@@ -41,7 +41,9 @@ pub fn Freeze.duration(self) -> Int { @to - @from }
 const longest_normal_wait = 10_000
 
 // The cause is still the jump, but the wait was too long to be called normal.
-pub fn Freeze.is_long_wait(self) -> Bool { @reason is :jumped(_) and @duration() > longest_normal_wait }
+pub fn Freeze.is_long_wait(self) -> Bool {
+  @reason is :jumped(_) and @duration() > longest_normal_wait
+}
 
 pub fn Freeze.longest_attempt(self) -> Download? {
   claim (result is none) == @attempts.is_empty()
@@ -353,7 +355,13 @@ fn reason_for(session: Session, stall: Stretch, attempts: [Download]) -> Reason 
     if not kept_up or recent_jump is none { return :too_ambitious(smaller) }
   }
 
-  if not failures.is_empty() { return :lost(failures.size) }
+  // Faster failures don't show that the line failed, but those among the attempts are counted too.
+  if not failures.is_empty() {
+    faster = attempts.count(it => it.outcome == :failed and not is_slow(session, it))
+    proof causes.failures_add_up(session, stall, requests)
+    return :lost(failures.size + faster)
+  }
+
   if in_time is not none and recent_jump is some(jump) { return :jumped(jump) }
 
   // An earlier crawl may have been fast enough for a smaller version, and so explains nothing.

@@ -96,7 +96,7 @@ test "the line has only failed if it was slower than the smallest quality needs"
   expect verdicts([cut_off, fetch(1, 2000, 3000, bytes: 25_000, outcome: :failed)], 6000)
     == ["5000-6000 480p by 1667"]
   expect verdicts([cut_off, fetch(1, 2000, 3000, bytes: 24_999, outcome: :failed)], 6000)
-    == ["5000-6000 lost 1"]
+    == ["5000-6000 lost 2"]
 }
 
 test "only a request that's made no earlier than the last crawl can blame quality" {
@@ -132,6 +132,16 @@ test "a crawl just after a jump is an outage, though an earlier request kept up"
 test "a failure that a jump leaves behind still rules out a request that was under way" {
   downloads = [fetch(1, 1000, 11_000, high), fetch(1, 1000, 2000, bytes: 0, outcome: :failed)]
   expect verdicts(downloads, 12_000, [press(3000, :jump(1000))]) == ["6000-11000 lost 1"]
+}
+
+test "of the failures that a jump leaves behind, only the slow ones are counted" {
+  downloads = [
+    fetch(1, 1000, 11_000, high),
+    fetch(1, 1000, 2000, bytes: 0, outcome: :failed),
+    fetch(1, 1000, 2000, high, bytes: 600_000, outcome: :failed),
+    fetch(1, 10_000, 10_500, bytes: 50_000, outcome: :failed),
+  ]
+  expect verdicts(downloads, 12_000, [press(3000, :jump(1000))]) == ["6000-11000 lost 2"]
 }
 
 test "a failure on an earlier or a later visit to the piece has no part in a freeze" {

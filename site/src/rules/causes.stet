@@ -80,8 +80,8 @@ pub spec fn is_true_evidence(session: Session, stall: Stretch, reason: Reason) -
 }
 
 // The wait for the first picture is a freeze if it was a long silence and a request failed, at any
-// speed. So it is if the line failed or crawled, but there, short of a failure in the wait itself, a
-// smaller version in time clears the line.
+// speed. So it is if the line failed or crawled, but there, short of a failure in the wait itself,
+// a smaller version in time clears the line.
 pub spec fn is_failed_start(session: Session, wait: Stretch) -> Bool {
   if is_long_silence(session, wait)
       and requests_for(session, wait).any(it => counts(wait, it) and it.outcome == :failed) {
@@ -135,6 +135,22 @@ pub spec fn is_line_failure(session: Session, stall: Stretch, request: Download)
     and (any other in requests_for(session, stall) {
       counts(stall, other) and other.requested < request.finished
     })
+}
+
+// A slow failure that counts is a failure of the line, so only the faster ones are left to add.
+pub proof fn failures_add_up(session: Session, stall: Stretch, requests: [Download]) {
+  require every request in requests { requests_for(session, stall).has(request) }
+  claim requests.count(it => {
+    is_line_failure(session, stall, it) or (counts(stall, it) and it.outcome == :failed)
+  })
+    == requests.count(it => is_line_failure(session, stall, it))
+      + requests
+        .filter(it => counts(stall, it))
+        .count(it => it.outcome == :failed and not is_below_every_quality(session, it))
+
+  if requests.size > 0 {
+    failures_add_up(session, stall, requests[..requests.size - 1])
+  }
 }
 
 // The request was made at or after the last failure, no later one crawled, and it would have been

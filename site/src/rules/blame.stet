@@ -194,7 +194,7 @@ fn is_slow(session: Session, download: Download) -> Bool {
 fn is_crawl(session: Session, download: Download) -> Bool {
   claim result == causes.is_crawl(session, download)
 
-  is_slow(session, download) and download.duration() > session.film.piece_length
+  download.duration() > session.film.piece_length and is_slow(session, download)
 }
 
 spec fn is_quality_at_fault(session: Session, freeze: Freeze) -> Bool {
@@ -355,11 +355,11 @@ fn reason_for(session: Session, stall: Stretch, attempts: [Download]) -> Reason 
     if not kept_up or recent_jump is none { return :too_ambitious(smaller) }
   }
 
-  // Faster failures don't show that the line failed, but those among the attempts are counted too.
+  // The count has each attempt that failed, at any speed, and the line's failures before the jump.
   if not failures.is_empty() {
-    faster = attempts.count(it => it.outcome == :failed and not is_slow(session, it))
+    earlier = failures.count(it => it.finished <= (stall.last_jump?.at else 0))
     proof causes.failures_add_up(session, stall, requests)
-    return :lost(failures.size + faster)
+    return :lost(attempts.count(it => it.outcome == :failed) + earlier)
   }
 
   if in_time is not none and recent_jump is some(jump) { return :jumped(jump) }

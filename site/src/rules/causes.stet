@@ -137,16 +137,15 @@ pub spec fn is_line_failure(session: Session, stall: Stretch, request: Download)
     })
 }
 
-// A slow failure that counts is a failure of the line, so only the faster ones are left to add.
+// A failure of the line is either among the requests that count, or was over by the last jump.
 pub proof fn failures_add_up(session: Session, stall: Stretch, requests: [Download]) {
-  require every request in requests { requests_for(session, stall).has(request) }
   claim requests.count(it => {
     is_line_failure(session, stall, it) or (counts(stall, it) and it.outcome == :failed)
   })
-    == requests.count(it => is_line_failure(session, stall, it))
+    == requests.filter(it => counts(stall, it)).count(it => it.outcome == :failed)
       + requests
-        .filter(it => counts(stall, it))
-        .count(it => it.outcome == :failed and not is_below_every_quality(session, it))
+        .filter(it => is_line_failure(session, stall, it))
+        .count(it => it.finished <= (stall.last_jump?.at else 0))
 
   if requests.size > 0 {
     failures_add_up(session, stall, requests[..requests.size - 1])

@@ -14,20 +14,6 @@ browser, and a log is neither sent nor saved.
 It's written in Stet, whose pages are experimental. It has only been tried in Chromium, and only on
 made-up logs.
 
-## Open questions for the owner
-
-Each of these follows "What was decided", below, and can still mislead. The examples have pieces of
-4 s, and 240p needs 200 kbit/s.
-
-3. **Should a pause or a step back change a freeze's cause?** A line crawls at 128 kbit/s, and the
-   viewer pauses for a second. The 3 s before are an outage, but the 17 s after are put down to
-   quality, since the piece is now needed later. Likewise, a step back hides the jump before it.
-6. **Should the reader refuse these?** A download's row that's there twice is counted twice. A
-   `resume` above its `pause`, with the same time, leaves the film paused. `start,08:00` is eight
-   minutes past midnight.
-7. **Should a pasted or edited log be kept?** Opening another log or a sample replaces it, with no
-   warning and no way back.
-
 ## Using it
 
 Open, drop or paste a log, or try one of the samples. The upper pane runs by the clock and the lower
@@ -36,6 +22,9 @@ a freeze narrows to a point and a jump leaves a gap. Zoom either pane, by a doub
 Ctrl and the wheel, and the other follows. Point at a moment or replay the session to see what the
 viewer saw. Pick a numbered flag for the evidence about that freeze. **Copy findings** gives text
 for the ticket.
+
+Opening another log or a sample replaces one that was pasted or edited, with no warning and no way
+back.
 
 ## The log
 
@@ -61,8 +50,9 @@ for the ticket.
 | `note` | anything, such as the complaint |
 
 Rows can come in any order, with commas or tabs, and a line that begins with `#` is a comment. A time
-with one colon is minutes and seconds. A session can cross midnight, and last up to 12 hours. A log
-can be up to 1.5 MB.
+with one colon is minutes and seconds, so `start,08:00` is eight minutes past midnight. A download's
+row that's there twice is counted twice. A `resume` above its `pause`, with the same time, leaves the
+film paused. A session can cross midnight, and last up to 12 hours. A log can be up to 1.5 MB.
 
 ## The rules
 
@@ -80,7 +70,8 @@ These are **proved** for every session, in site/src/rules. They go by "What was 
   goes on, or the viewer pauses, leaves or makes a new jump.
 - **Each freeze gets the first of the six causes that fits.** The silence, the count of failures and
   the request or jump that are given as evidence are the right ones. Where two requests would have
-  given the same best picture, the proof lets either decide.
+  given the same best picture, the proof lets either decide, and where several crawled, it lets the
+  card give any that no smaller version would have beaten.
 - **Quality is blamed only if a smaller version would have arrived in time at the measured speed.**
   That's a lower quality of the missing piece, requested at the same moment as a real download and
   carried at that download's speed.
@@ -107,11 +98,12 @@ given. The replay and the search for freezes are proved to end without a panic. 
 about calls that return, and a panic that a bug of ours could cause is checked for at run time.
 
 All else is **only tested**: that a log's cells are read rightly and no row is lost, that the order
-of its downloads changes nothing, that a repeated jump changes no freeze, the reserve's graph, the
-summary's times, zooming, speed, and what the page says and draws. The replay, the reserve and the
-bytes are also compared with a model that steps through each millisecond, and the replay with a pretend
-player that knows when it froze. Page tests read back the figures and drawings of a session that was
-worked out by hand. Zooming by the wheel has no test, since a test's wheel can't have Ctrl held.
+of its downloads changes nothing, that a repeated jump changes no freeze, which waits are called
+long, the reserve's graph, the summary's times, zooming, speed, and what the page says and draws. The
+replay, the reserve and the bytes are also compared with a model that steps through each millisecond,
+and the replay with a pretend player that knows when it froze. Page tests read back the figures and
+drawings of sessions that were worked out by hand. Zooming by the wheel has no test, since a test's
+wheel can't have Ctrl held.
 
 **Speed.** test/large_logs.py opens six logs near the size limit, with 10,800 to 78,000 jumps each,
 in the built page. It checks their verdicts and totals, and times opening each, painting it and
@@ -131,8 +123,8 @@ The brief leaves these open, and a log doesn't record them.
      card and the findings give its length, and how many requests for the piece failed, at any speed.
   2. An outage, if the line failed: a request for the piece failed, having run slower than the
      smallest quality needs. But a request that was made at or after the last such failure can still
-     put the freeze down to quality, by the next rule. It can't put it down to a jump. The card and the
-     findings count those failures, and the faster ones among the requests that count.
+     put the freeze down to quality, by the next rule. It can't put it down to a jump. The card and
+     the findings count those failures, and the faster ones among the requests that count.
   3. Quality, if a smaller version would have come in time. But if a jump had just left less than a
      piece to play, and the line was keeping up with the quality, it's the jump. Of several requests,
      the one that would have given the best picture is judged, and the earliest of those that tie.
@@ -146,6 +138,9 @@ The brief leaves these open, and a log doesn't record them.
   6. Otherwise an outage.
 
   A step back through pieces that the player kept can only put a freeze off, so it's never blamed.
+- **Each freeze is judged by itself,** even after a pause or a step back. So if the line crawls and
+  the viewer pauses for a second, the freeze before can be an outage and the one after be put down to
+  quality, since the piece is now needed later. Likewise, a step back hides the jump before it.
 - **A long wait** is a jump's freeze that lasts more than 10 s. Its card and the findings call it one,
   and give the quality and speed of the longest-running request that counts, if there is one, and the
   earliest of any that tie. The card's advice is to pass it to the player team.
@@ -155,7 +150,7 @@ The brief leaves these open, and a log doesn't record them.
 - **What a log can't tell** is whether a silence was a phone that was offline or a player that was
   stuck, or busy with other pieces. All are called outages. Nor can it tell a fast download that a
   lost signal cut off from one that timed out. So if only a short silence follows, and no slow
-  failure, a lost signal can still be put down to quality or to a jump.
+  failure or crawl, a lost signal can still be put down to quality or to a jump.
 - **The wait for the first picture** is shown apart. It's also a freeze if it fits the first cause and
   one of the requests that count failed, at any speed. Silence alone doesn't make it one. And it's a
   freeze if the line failed during it, or crawled. But a crawl, or a failure in a pause, isn't enough
@@ -190,7 +185,8 @@ The brief leaves these open, and a log doesn't record them.
 
 In site/src, rules/ rebuilds a session, logs/ reads logs and writes the samples, and charts/ works
 out the drawings. None of those has any state. rules/causes.stet is the list of causes again, for
-the proofs alone, so a change to a cause goes there and in blame.stet. desk.stet, focus.stet and
+the proofs alone, so a change to a cause goes there and in blame.stet. rules/emptying.stet finds the
+jumps that empty the player, and rules/drops.stet what each drops. desk.stet, focus.stet and
 moment.stet hold the open session, the zoom and the cursor, and views/ draws them.
 
 The page uses Stet's look, data_table, code_view's field, gestures, uploads, icons, dialog, menus,

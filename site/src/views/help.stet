@@ -33,9 +33,10 @@ pub view Help(on.close) {
       "The scene on the phone only stands in for the film."
     </p>
     <p>
-      "A jump after which the player starts afresh drops what it held. But if the player then passes "
-      "over pieces that it already had, it keeps all from the first of those on. "
-      "A viewer who leaves or jumps before that shows in the log can be given a false outage."
+      "After a jump, a player that asks for the piece where it landed, and again for any that it had, "
+      "is taken to have dropped what it held. If it goes on beyond some pieces that it had, without "
+      "asking for them, it keeps all from the first of those on. "
+      "A viewer who leaves or jumps before then can be shown a false outage."
     </p>
     <p>"A freeze is put down to the first of these that fits."</p>
     <dl class="causes">

@@ -366,6 +366,9 @@ fn reason_for(session: Session, stall: Stretch, attempts: [Download]) -> Reason 
 
   // An earlier crawl may have been fast enough for a smaller version, and so explains nothing.
   crawl = crawls.first_where(it => best_in_time(session, [it], stall.from) is none)
+
+  // The last to crawl wasn't, or it would have been judged above.
+  prove (crawl is none) == crawls.is_empty()
   if crawl is some(download) { return :too_slow(download) }
 
   is_prompt = (first?.requested else stall.to) <= stall.from + session.film.piece_length

@@ -32,6 +32,7 @@ back.
     note,Ticket 7
     quality,240p,200
     quality,720p,2000
+    player,2.5,5
     start,20:00:00
     download,20:00:00,20:00:01.250,0,240p,100000
     download,20:00:01.250,20:00:09,1,720p,5000,failed
@@ -44,6 +45,7 @@ back.
 |-|-|
 | `film` | title, length, seconds in a piece |
 | `quality` | name, kbit/s |
+| `player` | seconds to start, seconds to refill |
 | `start`, `end`, `pause`, `resume` | time of day |
 | `download` | time requested, time finished, piece (from 0), quality, bytes, and `failed` or `canceled` if it didn't arrive |
 | `jump` | time of day, position in the film |
@@ -53,6 +55,10 @@ Rows can come in any order, with commas or tabs, and a line that begins with `#`
 with one colon is minutes and seconds, so `start,08:00` is eight minutes past midnight. A download's
 row that's there twice is counted twice. A `resume` above its `pause`, with the same time, leaves the
 film paused. A session can cross midnight, and last up to 12 hours. A log can be up to 1.5 MB.
+
+A log may have one `player` row, which says how much film the player builds up before it plays. Each
+*amount* is a plain number of seconds from 0 to 60, to the millisecond, so `0:05` and `2.5001` are
+refused. Without the row, both are 0.
 
 ## The rules
 
@@ -117,7 +123,19 @@ some that are too thin to see, until you zoom in.
 
 The brief leaves these open, and a log doesn't record them.
 
-- **The cause** of a freeze is the first of these that fits.
+- **The player waits** whenever the playhead is at a piece that isn't held. It needs the amount to
+  start if the film hasn't moved since the start or the last jump, and else the amount to refill. The
+  wait ends once there's some reserve, and that's at least the amount or reaches the film's end. A
+  wait can begin or end in a pause. A jump ends it too, so a jump to a held piece plays at once, but a
+  repeated jump changes nothing. Unpaused waiting is a stall.
+- **A freeze has one part for each piece that's missing in turn.** The missing piece is the first,
+  from the playhead on, that isn't held. A part's requests and silence are those that it would have
+  as a freeze by itself, for its own piece.
+- **Dead time** is the silence of all the parts. But a part after the first is dead throughout if one
+  of the requests that count for it crawled, or failed having run slower than the smallest quality
+  needs. A freeze is an outage if more than half of it was dead time, and that's longer than a piece
+  lasts. Otherwise it takes the cause and evidence that its first part would get as a freeze by itself.
+- **The cause** of a freeze of one part is the first of these that fits.
   1. An outage, if more than half of the freeze was silence, and that's longer than a piece lasts.
      Silence is all the time in the freeze when no request for the missing piece was under way. The
      card and the findings give its length, and how many requests for the piece failed, at any speed.
@@ -141,9 +159,9 @@ The brief leaves these open, and a log doesn't record them.
 - **Each freeze is judged by itself,** even after a pause or a step back. So if the line crawls and
   the viewer pauses for a second, the freeze before can be an outage and the one after be put down to
   quality, since the piece is now needed later. Likewise, a step back hides the jump before it.
-- **A long wait** is a jump's freeze that lasts more than 10 s. Its card and the findings call it one,
-  and give the quality and speed of the longest-running request that counts, if there is one, and the
-  earliest of any that tie. The card's advice is to pass it to the player team.
+- **A long wait** is a jump's freeze that lasts more than 10 s in all. Its card and the findings call
+  it one, and give the quality and speed of the longest-running request of any part, if there is one,
+  and the earliest of any that tie. The card's advice is to pass it to the player team.
 - **The requests that count** for a freeze are those for its piece that were made before it ended,
   and weren't over by the viewer's last jump. A failure of the line from before that jump counts
   only if one of those was already under way.
@@ -155,9 +173,8 @@ The brief leaves these open, and a log doesn't record them.
   one of the requests that count failed, at any speed. Silence alone doesn't make it one. And it's a
   freeze if the line failed during it, or crawled. But a crawl, or a failure in a pause, isn't enough
   if a smaller version of any request that counts would have come before the pause ended, even one
-  from before the crawl.
-- **The film goes on as soon as the missing piece arrives.** A real player that waits to refill has
-  fewer and longer freezes than are shown.
+  from before the crawl. A wait of several parts is a freeze if its first part would be one. So it is
+  if its dead time makes it an outage, and a later part's request crawled, or failed at any speed.
 - **A jump empties the player** if it then asks for the piece that it landed on, and asks again for
   any that had already arrived before the next such jump. Otherwise it's taken to keep what it had.
 - **Such a jump drops only the pieces before the first that's passed over,** or all if none is. Take
@@ -169,6 +186,10 @@ The brief leaves these open, and a log doesn't record them.
   anything is passed over can still be shown a false outage.
 - **A repeated jump,** to where the last one landed and before the film has moved on, changes
   nothing, unless it empties the player. So it isn't "the next jump" in the rule above.
+- **What each jump drops is worked out as if both amounts were 0.** That's a limit. If the viewer
+  repeats a jump while the player is refilling, unpaused, the film is taken to have moved on, so the
+  repeat is "the next jump" there. What's passed over after it isn't kept, which can show a false
+  outage.
 - **Of two copies of a piece,** the later to arrive is played, or the later to be requested if they
   arrive together. Presses in the same millisecond happen in the order of their rows.
 - **The measured speed** is one download's bytes over its whole time. So a download that hangs and

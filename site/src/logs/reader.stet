@@ -1,6 +1,7 @@
 // Reads a session's log. README.md describes the rows, which may come in any order.
 import ../rules/session {
-  Control, Download, Film, Ms, Outcome, Press, Quality, Session, is_filed_by_piece, shares_no_line,
+  Amounts, Control, Download, Film, Ms, Outcome, Press, Quality, Session, is_filed_by_piece,
+  shares_no_line,
 }
 import ../units
 import ./rows { Problem, Row, split_rows }
@@ -16,7 +17,14 @@ pub data SessionLog { title: Text, note: Text, start: Int, session: Session }
 pub data Unreadable { problems: List<Problem> }
 
 // What the other rows are read against.
-data Heading { title: Text, film: Film, qualities: List<Quality>, start: Int, end: Ms }
+data Heading {
+  title: Text,
+  film: Film,
+  amounts: Amounts,
+  qualities: List<Quality>,
+  start: Int,
+  end: Ms,
+}
 
 pub fn read_log(text: Str) -> SessionLog fails Unreadable {
   if text.size > largest_log {
@@ -37,7 +45,7 @@ pub fn read_log(text: Str) -> SessionLog fails Unreadable {
 
     {
       match row.kind {
-        "film" | "quality" | "start" | "end" => {}
+        "film" | "quality" | "player" | "start" | "end" => {}
         "note" => notes.extend(row.cells)
         "pause" | "resume" | "jump" => presses.push(read_press(row, heading))
         "download" => {
@@ -45,7 +53,7 @@ pub fn read_log(text: Str) -> SessionLog fails Unreadable {
           pieces[download.piece].push(download)
         }
         else => fail row.problem(
-          "A row begins with film, note, quality, start, download, pause, resume, jump or end, and not “{row.kind}”."
+          "A row begins with film, note, quality, player, start, download, pause, resume, jump or end, and not “{row.kind}”."
         )
       }
     } catch problem {
@@ -55,7 +63,14 @@ pub fn read_log(text: Str) -> SessionLog fails Unreadable {
 
   if not problems.is_empty() { fail Unreadable { problems } }
   presses.sort_by(press => press.at)
-  session = Session(heading.film, heading.qualities, in_order(pieces), presses, heading.end)
+  session = Session(
+    heading.film,
+    heading.amounts,
+    heading.qualities,
+    in_order(pieces),
+    presses,
+    heading.end,
+  )
   SessionLog { title: heading.title, note: notes.join(" "), start: heading.start, session }
 }
 
@@ -76,6 +91,7 @@ fn read_heading(rows: [Row]) -> Heading {
   film_row = only_row(rows, "film", "title, length, seconds in a piece")
   film = read_film(film_row)
   qualities = read_qualities(rows)
+  amounts = read_amounts(rows)
   start = only_row(rows, "start", "time").time_of_day(0)
   end_row = only_row(rows, "end", "time")
   end = end_row.clock(0, start)
@@ -83,7 +99,7 @@ fn read_heading(rows: [Row]) -> Heading {
     fail end_row.problem("The session must end after it starts.")
   }
 
-  Heading { title: film_row.cells[0], film, qualities, start, end }
+  Heading { title: film_row.cells[0], film, amounts, qualities, start, end }
 }
 
 fn only_row(rows: [Row], kind: Str, form: Str) -> Row {
@@ -107,6 +123,15 @@ fn read_film(row: Row) -> Film {
   }
 
   Film { length, piece_length }
+}
+
+fn read_amounts(rows: [Row]) -> Amounts {
+  if not rows.any(row => row.kind == "player") { return Amounts {} }
+  row = only_row(rows, "player", "seconds to start, seconds to refill")
+  Amounts {
+    to_start: row.amount(0, "seconds to start"),
+    to_refill: row.amount(1, "seconds to refill"),
+  }
 }
 
 // The result is in order, from the smallest.

@@ -96,6 +96,32 @@ test "a heading that's missing, doubled or impossible is reported" {
     == ["5: The session must end after it starts."]
 }
 
+test "the player's amounts are read to the millisecond, and are 0 without their row" {
+  for (row, to_start, to_refill) in [
+    ("", 0, 0), ("player,2.5,4.001", 2500, 4001), ("player,60,60", 60_000, 60_000),
+    ("Player\t0\t0.0010", 0, 1),
+  ] {
+    amounts = read_log("{heading}{row}").session.amounts
+    expect amounts.to_start == to_start and amounts.to_refill == to_refill
+  }
+}
+
+test "any other player row is refused, with its line" {
+  range = "must be from 0 to 60, to the millisecond, and not"
+  for cell in ["60.001", "60.0001", "-1", "2.5001", "0:05", "5s", "1e1", "."] {
+    expect complaints("{heading}player,{cell},5") == ["6: The seconds to start {range} “{cell}”."]
+    expect complaints("{heading}player,5,{cell}") == ["6: The seconds to refill {range} “{cell}”."]
+  }
+
+  for row in ["player", "player,5", "player,1,2,3"] {
+    expect complaints("{heading}{row}")
+      == ["6: Write this row as: player, seconds to start, seconds to refill"]
+  }
+
+  expect complaints("{heading}player,2.5,5\nplayer,2.5,5")
+    == ["7: A log has one session, so it has just one “player” row."]
+}
+
 type Ending = Int where 0 <= it <= 2
 type Glyph = Int where 0 <= it <= 5
 
@@ -117,7 +143,7 @@ test "however a log's lines end and whatever its note says, it's read as it was 
 }
 
 test "no text makes the reader panic" (kind: Str, cells: List<Text>) {
-  for start in [kind, "download", "jump", "quality"] {
+  for start in [kind, "download", "jump", "quality", "player"] {
     _ = complaints("{heading}{start},{cells.join(",")}")
   }
 }

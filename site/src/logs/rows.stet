@@ -1,6 +1,6 @@
 // Splits a log into rows of cells, and reads single cells.
 import csv
-import ../rules/session { Ms }
+import ../rules/session { Amount, Ms }
 import ../units
 
 // Something that's wrong with a log. `line` is none if it's about the log as a whole.
@@ -67,6 +67,18 @@ pub fn Row.length(self, index: Int, name: Str) -> Ms {
   fail @problem(
     "The {name} must be like 1:38:05 or 4.5, up to 12 hours, and not “{@cells[index]}”."
   )
+}
+
+// Unlike a time, an amount has no minutes, and nothing finer than a millisecond to be dropped.
+pub fn Row.amount(self, index: Int, name: Str) -> Amount {
+  cell = @cells[index]
+  fraction = cell.cut('.').1 else ""
+  is_exact = fraction.size <= 3 or fraction.bytes[3..].all(digit => digit == '0')
+  if is_exact and not cell.has(':') and units.parse_time(cell) is some(ms) and Amount.of(ms) is some(amount) {
+    return amount
+  }
+
+  fail @problem("The {name} must be from 0 to 60, to the millisecond, and not “{cell}”.")
 }
 
 pub fn Row.time_of_day(self, index: Int) -> Int {

@@ -331,7 +331,7 @@ fn expect_repeats_ignored(session: Session, delay: Tick) {
     clock = stretch.from + delay % (stretch.to - stretch.from)
     if stretch.position_at(clock) != jump.to { continue }
     presses = (session.presses + [press(clock, :jump(jump.to))]).sorted_by(it => it.at)
-    repeated = Session(session.film, session.qualities, session.pieces, presses, session.end)
+    repeated = Session(session.film, session.amounts, session.qualities, session.pieces, presses, session.end)
     again = replay(repeated)
 
     // A repeat is a jump of its own if it's the one that emptied the player.

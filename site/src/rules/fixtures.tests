@@ -1,5 +1,5 @@
 // Small sessions for the tests of the rules. The film is 38 s long, in pieces of 4 s.
-import ./session { ByteCount, Control, Download, Film, Ms, Outcome, Press, Quality, Session }
+import ./session { Amounts, ByteCount, Control, Download, Film, Ms, Outcome, Press, Quality, Session }
 
 pub const low = Quality { name: "240p", kbps: 200 }
 pub const medium = Quality { name: "480p", kbps: 800 }
@@ -31,10 +31,11 @@ pub fn session_of(
   end: Ms,
   presses: List<Press> = [],
   film: Film = Film { length: 38_000, piece_length: 4000 },
+  amounts: Amounts = Amounts {},
 ) -> Session {
   var pieces = List.filled(film.piece_count(), List<Download>())
   for line, download in downloads { pieces[download.piece].push(Download { ..download, line }) }
-  Session(film, [low, medium, high], pieces, presses.sorted_by(it => it.at), end)
+  Session(film, amounts, [low, medium, high], pieces, presses.sorted_by(it => it.at), end)
 }
 
 // Generated sessions last up to 60 ms, so that a model can step through each millisecond, and so

@@ -50,8 +50,15 @@ pub fn Download.has_arrived_by(self, clock: Int) -> Bool {
 pub type Control = pause | resume | jump(to: Ms)
 pub data Press { at: Ms, control: Control }
 
+// The milliseconds of film that a waiting player builds up before it plays.
+pub type Amount = Int where 0 <= it <= 60_000
+pub data Amounts { to_start: Amount = 0, to_refill: Amount = 0 }
+
+pub fn Amounts.are_zero(self) -> Bool { @to_start == 0 and @to_refill == 0 }
+
 pub type Session {
   pub readonly film: Film,
+  pub readonly amounts: Amounts,
   pub readonly qualities: List<Quality>,
   pub readonly pieces: List<List<Download>>,  // Each piece has the list of its downloads.
   pub readonly presses: List<Press>,
@@ -61,6 +68,7 @@ pub type Session {
 
 pub fn Session.new(
   film: Film,
+  amounts: Amounts,
   take qualities: List<Quality>,
   take pieces: List<List<Download>>,
   take presses: List<Press>,
@@ -68,7 +76,7 @@ pub fn Session.new(
 ) -> Session {
   proved require is_filed_by_piece(pieces) and shares_no_line(pieces) and is_in_order(presses)
 
-  Session { film, qualities, pieces, presses, end }
+  Session { film, amounts, qualities, pieces, presses, end }
 }
 
 pub spec fn is_in_order(presses: [Press]) -> Bool {

@@ -65,6 +65,10 @@ view Problems(problems: List<Problem>) {
 const row_kinds = [
   ("film, title, length, seconds in a piece", "Pieces are counted from 0."),
   ("quality, name, kbit/s", "One row for each quality on offer."),
+  (
+    "player, seconds to start, seconds to refill",
+    "How much film a waiting player builds up, from 0 to 60. Without this row, both are 0.",
+  ),
   ("start, time", "When the viewer pressed Play, as in 20:41:07.250."),
   (
     "download, requested, finished, piece, quality, bytes",

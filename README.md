@@ -188,8 +188,8 @@ The brief leaves these open, and a log doesn't record them.
   nothing, unless it empties the player. So it isn't "the next jump" in the rule above.
 - **What each jump drops is worked out as if both amounts were 0.** That's a limit. If the viewer
   repeats a jump while the player is refilling, unpaused, the film is taken to have moved on, so the
-  repeat is "the next jump" there. What's passed over after it isn't kept, which can show a false
-  outage.
+  repeat is "the next jump" there. The requests after it then have no say in what the first jump
+  kept, which can show a false outage or hide a freeze.
 - **Of two copies of a piece,** the later to arrive is played, or the later to be requested if they
   arrive together. Presses in the same millisecond happen in the order of their rows.
 - **The measured speed** is one download's bytes over its whole time. So a download that hangs and

@@ -74,7 +74,10 @@ pub fn Row.amount(self, index: Int, name: Str) -> Amount {
   cell = @cells[index]
   fraction = cell.cut('.').1 else ""
   is_exact = fraction.size <= 3 or fraction.bytes[3..].all(digit => digit == '0')
-  if is_exact and not cell.has(':') and units.parse_time(cell) is some(ms) and Amount.of(ms) is some(amount) {
+  if is_exact
+      and not cell.has(':')
+      and units.parse_time(cell) is some(ms)
+      and Amount.of(ms) is some(amount) {
     return amount
   }
 

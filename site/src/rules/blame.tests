@@ -1,6 +1,7 @@
 import ./fixtures { Rewinds, Tick, Tiny, TinyDownload, fetch, high, low, medium, press, session_of }
-import ./playback { replay }
-import ./session { Press }
+import ./model { step_through }
+import ./playback { replay, stretch_at }
+import ./session { Amounts, Press }
 
 fn describe(reason: Reason) -> Text {
   match reason {
@@ -311,7 +312,7 @@ test "every stalled moment after the first picture is in just one freeze" (tiny:
   stretches = replay(session)
   freezes = find_freezes(session, stretches)
   for clock in (first_picture(stretches) else session.end)..session.end {
-    is_stalled = playback.stretch_at(stretches, clock).screen == :stalled
+    is_stalled = stretch_at(stretches, clock).screen == :stalled
     expect freezes.count(it => it.from <= clock < it.to) == (if is_stalled { 1 } else { 0 })
   }
 }
@@ -326,16 +327,35 @@ test "repeating a jump before the film has moved on changes no freeze" (
 
 fn expect_repeats_ignored(session: Session, delay: Tick) {
   stretches = replay(session)
+  unwaiting = replay(
+    Session(
+      session.film,
+      Amounts {},
+      session.qualities,
+      session.pieces,
+      session.presses,
+      session.end,
+    )
+  )
   for stretch in stretches {
     jump = stretch.last_jump else continue
     clock = stretch.from + delay % (stretch.to - stretch.from)
     if stretch.position_at(clock) != jump.to { continue }
     presses = (session.presses + [press(clock, :jump(jump.to))]).sorted_by(it => it.at)
-    repeated = Session(session.film, session.amounts, session.qualities, session.pieces, presses, session.end)
+    repeated = Session(
+      session.film, session.amounts, session.qualities, session.pieces, presses, session.end,
+    )
     again = replay(repeated)
 
     // A repeat is a jump of its own if it's the one that emptied the player.
     if Set.of(again.map(it => it.emptied_at)) != Set.of(stretches.map(it => it.emptied_at)) {
+      continue
+    }
+
+    // It can also change what the first jump dropped, if with both amounts 0 the film had moved on.
+    if stretch_at(unwaiting, clock).position_at(clock) != jump.to
+        and step_through(repeated).map(it => it.store)
+          != step_through(session).map(it => it.store) {
       continue
     }
 

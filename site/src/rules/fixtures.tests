@@ -1,5 +1,7 @@
 // Small sessions for the tests of the rules. The film is 38 s long, in pieces of 4 s.
-import ./session { Amounts, ByteCount, Control, Download, Film, Ms, Outcome, Press, Quality, Session }
+import ./session {
+  Amounts, ByteCount, Control, Download, Film, Ms, Outcome, Press, Quality, Session,
+}
 
 pub const low = Quality { name: "240p", kbps: 200 }
 pub const medium = Quality { name: "480p", kbps: 800 }
@@ -55,9 +57,15 @@ pub data TinyDownload {
   outcome: Outcome?,
 }
 
-pub data Tiny { downloads: List<TinyDownload>, presses: List<(Tick, TinyControl)>, spare: Tick }
+pub data Tiny {
+  downloads: List<TinyDownload>,
+  presses: List<(Tick, TinyControl)>,
+  spare: Tick,
+  to_start: Tick,
+  to_refill: Tick,
+}
 
-pub fn Tiny.session(self) -> Session {
+pub fn Tiny.session(self, amounts: Amounts = Amounts {}) -> Session {
   downloads = @downloads.map(it => {
     quality = [low, medium, high][it.rung]
     requested = it.at / 2
@@ -73,7 +81,15 @@ pub fn Tiny.session(self) -> Session {
     })
   })
 
-  session_of(downloads, 60 - @spare / 2, presses, Film { length: 18, piece_length: 4 })
+  session_of(downloads, 60 - @spare / 2, presses, Film { length: 18, piece_length: 4 }, amounts)
+}
+
+// The session with a player that goes on at once, and with one that waits for up to five pieces.
+pub fn Tiny.with_each_player(self) -> List<Session> {
+  [
+    @session(),
+    @session(Amounts { to_start: (@to_start + 5) % 20, to_refill: (@to_refill + 9) % 20 }),
+  ]
 }
 
 // Chance alone seldom gives a jump after which the player fetches its piece and then goes on from a
@@ -94,7 +110,7 @@ pub fn Tiny.sessions(self, rewinds: Rewinds) -> List<Session> {
     more.add_download(4 - rewind.goes_on, at + 2 - rewind.delay, 0)
   }
 
-  [@session(), more.session()]
+  @with_each_player() + more.with_each_player()
 }
 
 fn Tiny.add_download(edit self, piece: TinyPiece, requested: Tick, extra_time: Rung) {

@@ -1,7 +1,7 @@
 // A player for the tiny sessions that steps through each millisecond, written from README.md's
 // rules. It shares no code with the replay.
 import ./playback { Screen }
-import ./session { Download, Session }
+import ./session { Amounts, Download, Session }
 
 // `store` has the copy of each piece that the player holds.
 pub data Frame { screen: Screen, position: Int, emptied_at: Int, store: Map<Int, Download> }
@@ -10,18 +10,20 @@ pub data Frame { screen: Screen, position: Int, emptied_at: Int, store: Map<Int,
 pub fn step_through(session: Session) -> List<Frame> {
   // What a jump drops depends on when the next one comes. A first run that drops everything shows
   // that, since either way the film can't move on until the piece that it landed on comes again.
+  // That run has both amounts 0.
   emptyings = times_emptied(session)
-  (_, jumps) = run(session, Map.of(emptyings.keys(), at => (at, 5)))
-  run(session, Map.of(emptyings.keys(), at => {
+  (_, jumps) = run(session, Amounts {}, Map.of(emptyings.keys(), at => (at, 5)))
+  run(session, session.amounts, Map.of(emptyings.keys(), at => {
     (at, first_passed_over(session, at, jumps.first_where(it => it > at) else session.end) else 5)
   })).0
 }
 
 // `emptyings` says how many pieces are dropped at each time. This also gives the times of the jumps
 // that weren't just repeats.
-fn run(session: Session, emptyings: Map<Int, Int>) -> (List<Frame>, List<Int>) {
+fn run(session: Session, amounts: Amounts, emptyings: Map<Int, Int>) -> (List<Frame>, List<Int>) {
   var frames = List<Frame>(), jumps = List<Int>(), landed: Int? = none
   var position = 0, is_paused = false, emptied_at = 0, store = Map<Int, Download>()
+  var is_waiting = false, has_moved = false
   for clock in 0..=session.end {
     for download in session.downloads() {
       if download.finished == clock and download.outcome == :arrived {
@@ -47,18 +49,28 @@ fn run(session: Session, emptyings: Map<Int, Int>) -> (List<Frame>, List<Int>) {
       jumps.push(clock)
     }
 
+    if jumps.last() == clock { (is_waiting, has_moved) = (false, false) }
+    var reserve = 0
+    while position + reserve < 18 and store.has((position + reserve) / 4) { reserve += 1 }
+    amount = if has_moved { amounts.to_refill } else { amounts.to_start }
+    if reserve == 0 {
+      is_waiting = true
+    } else if reserve >= amount or position + reserve == 18 {
+      is_waiting = false
+    }
+
     screen: Screen = if position == 18 {
       :over
     } else if is_paused {
       :paused
-    } else if store.get(position / 4) is some(download) {
+    } else if not is_waiting and store.get(position / 4) is some(download) {
       :playing(download)
     } else {
       :stalled
     }
 
     frames.push(Frame { screen, position, emptied_at, store })
-    if screen is :playing(_) { position += 1 }
+    if screen is :playing(_) { (position, has_moved) = (position + 1, true) }
   }
 
   (frames, jumps)

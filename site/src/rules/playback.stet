@@ -4,6 +4,7 @@ import ./emptying { empties_player }
 import ./session {
   Control, Download, Film, Ms, Press, Session, has_arrived, is_left_paused, is_newest, is_paused_at,
 }
+import ./waiting { begins_with_jump, holds_enough, is_missing, waits_by_rule }
 
 part proofs/playback
 
@@ -19,6 +20,7 @@ pub data Stretch {
   screen: Screen,
   emptied_at: Ms,
   last_jump: Jump?,
+  awaited: Size?,  // This is the missing piece at `from`, if the player is waiting, paused or not.
 } where from < to
 
 pub fn Stretch.position_at(self, clock: Ms) -> Int {
@@ -34,6 +36,7 @@ type Player {
   is_paused: Bool = false,
   emptied_at: Ms = 0,
   last_jump: Jump? = none,
+  awaited: Size? = none,
 }
 
 // At every instant of the stretch, the frame that's showing is in a piece that has arrived.
@@ -46,12 +49,16 @@ spec fn plays_only_what_arrived(session: Session, stretch: Stretch) -> Bool {
     })
 }
 
-// No stall is made up. If the piece had arrived, a jump has since emptied the player, and the
-// player didn't then pass over that piece.
+// No stall is made up. It's for the playhead's piece, or one that begins less than an amount ahead.
+// If that had arrived, a jump has since emptied the player, which didn't then pass over that piece.
 spec fn stalls_only_without_piece(session: Session, stretch: Stretch) -> Bool {
-  piece = stretch.position / session.film.piece_length
+  playhead = stretch.position / session.film.piece_length
+  ahead = max(session.amounts.to_start, session.amounts.to_refill)
   if stretch.screen == :stalled {
     stretch.position < session.film.length
+      and stretch.awaited is some(piece)
+      and playhead <= piece < session.pieces.size
+      and (piece == playhead or piece * session.film.piece_length < stretch.position + ahead)
       and (every download in session.pieces[piece] {
         download.outcome != :arrived
           or download.finished >= stretch.to
@@ -81,8 +88,8 @@ spec fn is_emptied_by_jump(session: Session, emptied_at: Int, clock: Int) -> Boo
     })
 }
 
-// At every instant, the film plays unless it's over, it's paused, or its piece isn't held. And what
-// plays is the newest copy of that piece.
+// At every instant, the film plays unless it's over, it's paused, or the player is waiting and
+// doesn't yet hold enough. And what plays is the newest copy of its piece.
 spec fn plays_when_it_can(session: Session, stretch: Stretch) -> Bool {
   every clock in stretch.from..stretch.to {
     position = stretch.position
@@ -93,13 +100,14 @@ spec fn plays_when_it_can(session: Session, stretch: Stretch) -> Bool {
     } else if is_paused_at(session.presses, clock) {
       stretch.screen == :paused
     } else if stretch.screen is :playing(download) {
-      is_newest(session.pieces[piece], download, clock)
+      stretch.awaited is none
+        and is_newest(session.pieces[piece], download, clock)
         and is_held(session, download, stretch.emptied_at, clock)
     } else {
       stretch.screen == :stalled
-        and (every download in session.pieces[piece] {
-          not is_held(session, download, stretch.emptied_at, clock)
-        })
+        and stretch.awaited is some(missing)
+        and is_missing(session, position, stretch.emptied_at, clock, missing)
+        and not holds_enough(session, stretch, clock)
     }
   }
 }
@@ -189,6 +197,28 @@ pub fn replay(session: Session) -> List<Stretch> {
   claim every stretch in result { stalls_only_without_piece(session, stretch) }
   claim every stretch in result { plays_when_it_can(session, stretch) }
 
+  // The player waits just when the rule says.
+  claim waits_by_rule(session, false, result[0])
+  claim every i in 1..result.size {
+    waits_by_rule(session, result[i - 1].awaited is not none, result[i])
+  }
+
+  // Unless the viewer pauses or jumps, a waiting film goes on just when the player holds enough.
+  claim every i in 1..result.size {
+    if result[i - 1].screen == :stalled
+        and result[i].screen != :paused
+        and not begins_with_jump(result[i]) {
+      (result[i].screen is :playing(_)) == holds_enough(session, result[i - 1], result[i].from)
+    }
+  }
+
+  // With both amounts 0, it only ever waits for the playhead's own piece.
+  claim every stretch in result {
+    if session.amounts.are_zero() and stretch.awaited is some(piece) {
+      piece == stretch.position / session.film.piece_length
+    }
+  }
+
   // Only a jump ever empties the player, and the log says which do.
   claim every stretch in result { was_last_emptied(session, stretch) }
   claim every stretch in result {
@@ -241,6 +271,7 @@ pub fn replay(session: Session) -> List<Stretch> {
       prove was_last_emptied(session, stretch)
       player.position = stretch.position_at(stretch.to)
       player.clock = stretch.to
+      player.awaited = stretch.awaited
       stretches.push(stretch)
     }
   }
@@ -255,7 +286,11 @@ fn Player.obey(edit self, film: Film, control: Control, is_emptying: Bool) {
     :jump(to) => {
       jump = Jump { at: @clock, from: @position, to: min(to, film.length) }
       if is_emptying { @emptied_at = @clock }
-      if not @is_repeat(jump) { @last_jump = jump }
+      if not @is_repeat(jump) {
+        @last_jump = jump
+        @awaited = none
+      }
+
       @position = jump.to
     }
   }
@@ -276,16 +311,40 @@ fn Player.next_stretch(self, session: Session, drops: Drops, limit: Ms) -> Stret
   claim result.emptied_at == @emptied_at and result.last_jump == @last_jump
   claim plays_only_what_arrived(session, result) and stalls_only_without_piece(session, result)
 
-  if @position >= session.film.length { return @showing(:over, limit) }
-  if @is_paused { return @showing(:paused, limit) }
+  if @position >= session.film.length { return @showing(:over, limit, none) }
 
   piece = session.film.piece_at(@position)
+  held =
+    drops.held_copy(session, piece, @emptied_at, @clock) else return @waiting(session, piece, limit)
+  if @still_awaited(session, drops) is some(missing) { return @waiting(session, missing, limit) }
+  if @is_paused { return @showing(:paused, limit, none) }
+
   until = next_arrival(session.pieces[piece], @clock, limit)
-  held = drops.held_copy(session, piece, @emptied_at, @clock) else return @showing(:stalled, until)
-  @showing(:playing(held), min(until, @clock + session.film.end_of(piece) - @position))
+  @showing(:playing(held), min(until, @clock + session.film.end_of(piece) - @position), none)
 }
 
-fn Player.showing(self, screen: Screen, until: Ms) -> Stretch {
+// What a waiting player still lacks, once it holds the playhead's piece. The search goes on from
+// the piece that was last awaited, so that no press has the reserve counted again.
+fn Player.still_awaited(self, session: Session, drops: Drops) -> Size? {
+  proved require are_drops_of(session, drops)
+
+  var piece = max(try @awaited, session.film.piece_at(@position) + 1)
+  has_moved = @position != (@last_jump?.to else 0)
+  amount = if has_moved { session.amounts.to_refill } else { session.amounts.to_start }
+  while piece < session.pieces.size and session.film.start_of(piece) < @position + amount {
+    if drops.held_copy(session, piece, @emptied_at, @clock) is none { return piece }
+    piece += 1
+  }
+
+  none
+}
+
+fn Player.waiting(self, session: Session, missing: Size, limit: Ms) -> Stretch {
+  if @is_paused { return @showing(:paused, limit, missing) }
+  @showing(:stalled, next_arrival(session.pieces[missing], @clock, limit), missing)
+}
+
+fn Player.showing(self, screen: Screen, until: Ms, awaited: Size?) -> Stretch {
   Stretch {
     from: @clock,
     to: until,
@@ -293,6 +352,7 @@ fn Player.showing(self, screen: Screen, until: Ms) -> Stretch {
     screen,
     emptied_at: @emptied_at,
     last_jump: @last_jump,
+    awaited,
   }
 }
 

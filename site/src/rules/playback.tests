@@ -1,5 +1,6 @@
 import ./fixtures { Rewinds, Tiny, fetch, high, press, session_of }
 import ./model { step_through }
+import ./session { Amounts }
 
 fn word_for(screen: Screen) -> Text {
   match screen {
@@ -69,6 +70,49 @@ test "a jump ahead and back again keeps the pieces that are never fetched twice"
   downloads = [fetch(0, 0, 100), fetch(5, 1000, 1500)]
   presses = [press(1000, :jump(20_000)), press(2000, :jump(0))]
   expect story(session_of(downloads, 3000, presses)).last() == "2000-3000 240p at 0"
+}
+
+// The player starts with 2.5 s of film, and refills to 5 s.
+fn patient_story(downloads: [Download], end: Ms, presses: List<Press> = []) -> List<Text> {
+  story(session_of(downloads, end, presses, amounts: Amounts { to_start: 2500, to_refill: 5000 }))
+}
+
+const late = [fetch(0, 0, 1000), fetch(1, 1000, 6000), fetch(2, 6000, 11_000)]
+
+test "a waiting film goes on when the reserve reaches its amount, and a gap holds it back" {
+  expect patient_story(
+    [fetch(0, 0, 1000), fetch(1, 1000, 6000), fetch(3, 0, 7000), fetch(2, 6000, 11_000)],
+    12_000,
+  )
+    == [
+      "0-1000 stalled at 0",
+      "1000-5000 240p at 0",
+      "5000-6000 stalled at 4000",
+      "6000-11000 stalled at 4000",
+      "11000-12000 240p at 4000",
+    ]
+}
+
+test "a reserve that reaches the film's end is enough" {
+  expect patient_story([fetch(9, 0, 1000)], 2000, [press(0, :jump(36_000))])[1]
+    == "1000-2000 240p at 36000"
+}
+
+test "a wait can begin in a pause, last through one, or end in one" {
+  expect patient_story(late, 12_000, [press(5000, :pause), press(9000, :resume)])[2..]
+    == ["5000-9000 paused at 4000", "9000-11000 stalled at 4000", "11000-12000 240p at 4000"]
+  expect patient_story(late, 13_000, [press(7000, :pause), press(12_000, :resume)])[4..]
+    == ["7000-12000 paused at 4000", "12000-13000 240p at 4000"]
+}
+
+test "a jump to a held piece ends a wait, even to the same place" {
+  expect patient_story(late, 8000, [press(7000, :jump(4000))]).last() == "7000-8000 240p at 4000"
+}
+
+test "after a jump the player needs the amount to start, and repeating the jump doesn't end the wait" {
+  expect patient_story(late, 7000, [press(2000, :jump(5500))]).last() == "6000-7000 240p at 5500"
+  expect patient_story(late, 12_000, [press(2000, :jump(5501)), press(7000, :jump(5501))])[4..]
+    == ["7000-11000 stalled at 5501", "11000-12000 240p at 5501"]
 }
 
 test "it matches a player that's stepped through each millisecond" (tiny: Tiny, rewinds: Rewinds) {

@@ -2,6 +2,7 @@
 import ./drops { Drops, are_drops_of, is_held }
 import ./playback { Stretch }
 import ./session { Ms, Session }
+import ./waiting { amount_needed, holds_enough }
 
 pub data Level { clock: Ms, reserve: Int }
 
@@ -77,6 +78,15 @@ pub fn reserve_at(session: Session, drops: Drops, stretch: Stretch, clock: Ms) -
   // All of it is held, and it stops only at a missing piece or at the film's end.
   claim every ahead in 0..result { is_playable(session, stretch, clock, ahead) }
   claim result >= 0 and not is_playable(session, stretch, clock, result)
+
+  // A waiting player holds enough once it has some reserve, and that's at least the amount or
+  // reaches the film's end.
+  claim if stretch.screen is not :playing(_) and stretch.position < session.film.length {
+    holds_enough(session, stretch, clock)
+      == (result > 0
+        and (result >= amount_needed(session, stretch)
+          or stretch.position + result == session.film.length))
+  }
 
   position = stretch.position_at(clock)
   gap = first_gap(session, drops, session.film.piece_at(position), stretch.emptied_at, clock)

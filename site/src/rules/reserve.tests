@@ -43,6 +43,8 @@ fn expect_counted_reserve(session: Session) {
     (left, right) = (levels[next - 1], levels[next])
     slope = (right.reserve - left.reserve) / (right.clock - left.clock)
     expect left.reserve + slope * (clock - left.clock) == ahead
-    if stretch.screen == :stalled { expect ahead == 0 }
+    if stretch.screen == :stalled {
+      expect ahead == 0 or ahead < max(session.amounts.to_start, session.amounts.to_refill)
+    }
   }
 }

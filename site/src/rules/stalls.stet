@@ -1,15 +1,12 @@
 // Finds where each stall begins and ends.
 import ./playback { Stretch, is_continuous }
 import ./session { Ms, Session }
+import ./waiting { begins_with_jump }
 
 pub spec fn stalls_at(stretches: [Stretch], clock: Int, position: Int) -> Bool {
   any stretch in stretches {
     stretch.screen == :stalled and stretch.from == clock and stretch.position == position
   }
-}
-
-spec fn begins_with_jump(stretch: Stretch) -> Bool {
-  stretch.last_jump is some(jump) and jump.at == stretch.from
 }
 
 // The picture is stuck at `position` for all of this time, and the viewer makes no jump within it.
@@ -43,7 +40,8 @@ pub spec fn is_whole_stall(stretches: [Stretch], from: Int, to: Int, position: I
     and not stalls_through(stretches, to)
 }
 
-// A press that changes nothing splits a stall in two, which this joins again.
+// A press that changes nothing splits a stall in two, and so does a piece that isn't enough. This
+// joins it again.
 pub fn stalls(session: Session, stretches: [Stretch]) -> List<Stretch> {
   proved require is_continuous(session, stretches)
   claim every stall in result {

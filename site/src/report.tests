@@ -110,13 +110,15 @@ test "what's said of a freeze's requests and its jump is true of the whole log" 
     said = wording.explanation(analysis, freeze)
     if said.starts_with("Nothing asked") {
       until = if said.contains("until it was already needed") { freeze.from } else { freeze.to }
-      expect session.pieces[freeze.piece].all(it => it.requested >= until)
+      expect session.pieces[freeze.parts[0].piece].all(it => it.requested >= until)
     }
 
     // A count of failures leaves out none that the chart shows, and invents none.
     if freeze.reason is :lost(failures) | :silent(_, failures) {
       charted = race_for(session, freeze).runners.count(it => it.result == "failed")
-      expect charted <= failures <= session.pieces[freeze.piece].count(it => it.outcome == :failed)
+      expect charted
+        <= failures
+        <= session.pieces[freeze.parts[0].piece].count(it => it.outcome == :failed)
     }
 
     :jumped(jump) = freeze.reason else continue

@@ -63,3 +63,12 @@ pub fn open_with(log: Str) -> BrowserTab {
   tab.click("Rebuild the session")
   tab
 }
+
+// The same, with a player that starts with 2.5 s of film and refills to 5 s.
+pub fn refilling(rows: [Str]) -> Text { "{eko_bridge(rows)}\nplayer,2.5,5" }
+
+// Each piece takes 5 s, so the picture is frozen from second 5 to second 11.
+pub const three_slow_pieces: List<Str> = [
+  "download,1,6,1,720p,1000000", "download,6,11,2,720p,1000000", "download,11,16,3,720p,1000000",
+  "end,20",
+]

@@ -2,6 +2,7 @@
 import ./rules/analysis { Analysis }
 import ./rules/blame { Cause, Freeze, Reason }
 import ./rules/ledger { Account }
+import ./rules/parts { Part }
 import ./rules/playback { stretch_at }
 import ./rules/session { Session }
 import ./units
@@ -44,6 +45,7 @@ fn portion(time: Int, whole: Int) -> Text {
 
 pub fn headline(reason: Reason) -> Text {
   match reason {
+    :dead(_) => "Most of the wait was dead time"
     :lost(_) => "The line went down"
     :too_slow(_) => "The line all but stopped"
     :silent(_, _) | :asked_late(none) => "The player went silent"
@@ -62,8 +64,10 @@ pub fn explanation(analysis: Analysis, freeze: Freeze) -> Text {
 const cannot_tell = "The log can't tell a phone that was offline from a player that was stuck."
 
 fn evidence(session: Session, freeze: Freeze) -> Text {
-  piece = "piece {freeze.piece}"
+  part = freeze.parts[0]
+  piece = "piece {part.piece}"
   match freeze.reason {
+    :dead(time) => "There was {units.duration(time)} of dead time in all."
     :silent(time, failures) => {
       silence =
         "There was {units.duration(time)} of silence in all, with no request for {piece} under way."
@@ -75,9 +79,9 @@ fn evidence(session: Session, freeze: Freeze) -> Text {
       smallest = session.smallest_quality()
       "The line carried {piece} at {units.speed(download.kbps())}, and even {smallest.name} needs {units.speed(smallest.kbps)}."
     }
-    :asked_late(none) => "{nothing_asked(session, freeze)} for {piece}. {cannot_tell}"
+    :asked_late(none) => "{nothing_asked(session, part)} for {piece}. {cannot_tell}"
     :asked_late(some(first)) if first.requested >= freeze.from =>
-      "{nothing_asked(session, freeze)} for {piece} until it was already needed. {cannot_tell}"
+      "{nothing_asked(session, part)} for {piece} until it was already needed. {cannot_tell}"
     :asked_late(some(first)) => {
       lead = units.duration(freeze.from - first.requested)
       "The player asked for {piece} {lead} before it was needed, and nothing shows that a smaller version would have come in time."
@@ -105,12 +109,12 @@ fn evidence(session: Session, freeze: Freeze) -> Text {
 fn long_wait(freeze: Freeze) -> Text {
   opening = "This was a long wait."
   longest = freeze.longest_attempt() else return opening
-  "{opening} The longest-running request for piece {freeze.piece} was in {longest.quality.name}, at {units.speed(longest.kbps())}."
+  "{opening} The longest-running request for piece {longest.piece} was in {longest.quality.name}, at {units.speed(longest.kbps())}."
 }
 
-// A freeze's attempts leave out any request that was over by the last jump.
-fn nothing_asked(session: Session, freeze: Freeze) -> Str {
-  if session.pieces[freeze.piece].count(it => it.requested < freeze.to) > freeze.attempts.size {
+// A part's attempts leave out any request that was over by the last jump.
+fn nothing_asked(session: Session, part: Part) -> Str {
+  if session.pieces[part.piece].count(it => it.requested < part.to) > part.attempts.size {
     "Since the viewer's last jump, nothing asked"
   } else {
     "Nothing asked"

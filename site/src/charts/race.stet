@@ -19,7 +19,7 @@ pub fn race_for(session: Session, freeze: Freeze) -> Race {
   }
 
   // Of a long run of attempts, only the last few are shown, and the one that was measured.
-  attempts = freeze.attempts.sorted_by(attempt => attempt.requested)
+  attempts = freeze.parts[0].attempts.sorted_by(attempt => attempt.requested)
   var runners = List<Runner>(), left_out = 0
   for i, attempt in attempts {
     if i < attempts.size - most_attempts and measured != attempt {

@@ -1,17 +1,21 @@
 // Finds the freezes, and puts each one down to an outage, a jump or an overambitious quality.
 import ./causes {
-  is_below_every_quality, is_failed_start, is_line_blameless, is_right_cause, is_true_evidence,
+  is_below_every_quality, is_failed_opening, is_failed_start, is_line_blameless, is_long_silence,
+  is_mostly_dead, is_right_cause, is_right_reason, is_true_evidence, requests_for, silence_in,
 }
+import ./parts { Part, are_parts_of, is_sound, parts_of }
 import ./playback { Jump, Stretch, is_replay }
 import ./session { Download, Ms, Session }
-import ./silence { silence_between, silent_ms }
+import ./silence { silence_between }
 import ./stalls { is_whole_stall, stalls, stalls_at }
 import ./what_if { WhatIf, best_in_time, would_arrive_by, would_come_by }
 
 pub type Cause = outage | quality | jump
 
-// A cause with its evidence. The first four are outages.
+// A cause with its evidence. The first five are outages. `dead` is about the whole of a freeze of
+// several parts, and the others are about the first part.
 pub type Reason =
+  | dead(time: Int)
   | silent(time: Int, failures: Size)
   | lost(failures: Size)
   | too_slow(Download)
@@ -21,20 +25,14 @@ pub type Reason =
 
 pub fn Reason.cause(self) -> Cause {
   match self {
-    :silent(_, _) | :lost(_) | :too_slow(_) | :asked_late(_) => :outage
+    :dead(_) | :silent(_, _) | :lost(_) | :too_slow(_) | :asked_late(_) => :outage
     :too_ambitious(_) => :quality
     :jumped(_) => :jump
   }
 }
 
-pub data Freeze {
-  from: Ms,
-  to: Ms,
-  position: Ms,
-  piece: Int,
-  attempts: List<Download>,  // These are the requests for the piece that it waited for.
-  reason: Reason,
-}
+pub data Freeze { from: Ms, to: Ms, position: Ms, parts: List<Part>, reason: Reason }
+  where parts.size > 0
 
 pub fn Freeze.duration(self) -> Int { @to - @from }
 
@@ -45,16 +43,19 @@ pub fn Freeze.is_long_wait(self) -> Bool {
   @reason is :jumped(_) and @duration() > longest_normal_wait
 }
 
+// The longest-running request of any part.
 pub fn Freeze.longest_attempt(self) -> Download? {
-  claim (result is none) == @attempts.is_empty()
+  claim (result is none) == @parts.all(part => part.attempts.is_empty())
   claim if result is some(longest) {
-    @attempts.has(longest) and every other in @attempts {
-      other.duration() < longest.duration()
-        or (other.duration() == longest.duration() and other.requested >= longest.requested)
+    @parts.any(part => part.attempts.has(longest)) and every part in @parts {
+      every other in part.attempts {
+        other.duration() < longest.duration()
+          or (other.duration() == longest.duration() and other.requested >= longest.requested)
+      }
     }
   }
 
-  @attempts.min_by(it => (-it.duration(), it.requested))
+  @parts.flat_map(part => part.attempts).min_by(it => (-it.duration(), it.requested))
 }
 
 // The wait for the first picture is only a freeze if the line failed during it.
@@ -66,51 +67,54 @@ pub fn find_freezes(session: Session, stretches: [Stretch]) -> List<Freeze> {
     if freeze.reason.cause() == :quality { is_quality_at_fault(session, freeze) }
   }
 
-  // Neither the viewer nor an earlier request is blamed for a line that failed.
+  // Neither the viewer nor an earlier request is blamed for a line that failed in the first part.
+  claim every freeze in result { heeds_failures(session, freeze.parts[0], freeze.reason) }
+
+  // Quality is never blamed on a request if a later one that counts for that part crawled.
   claim every freeze in result {
-    heeds_failures(session, requests_for(session, freeze), freeze.to, freeze.reason)
+    heeds_crawls(session, freeze.parts[0].attempts, freeze.reason)
   }
 
-  // Quality is never blamed on a request if a later one that counts crawled.
-  claim every freeze in result { heeds_crawls(session, freeze.attempts, freeze.reason) }
-
-  // Neither the player's choice of quality nor the viewer is blamed for a long silence.
+  // Neither the player's choice of quality nor the viewer is blamed for a long silence, whether it
+  // fills most of the first part or most of the freeze.
   claim every freeze in result {
-    if is_mostly_silent(session, freeze) { freeze.reason.cause() == :outage }
+    if is_long_silence(session, freeze.parts[0])
+        or is_mostly_silent(session, freeze)
+        or is_mostly_dead(session, freeze.parts) {
+      freeze.reason.cause() == :outage
+    }
   }
 
   // No other freeze is called silent, and the silence that's reported is exact.
   claim every freeze in result {
     if freeze.reason is :silent(time, _) {
-      is_mostly_silent(session, freeze)
-        and time == silent_ms(requests_for(session, freeze), freeze.from, freeze.to)
+      is_long_silence(session, freeze.parts[0]) and time == silence_in(session, freeze.parts[0])
     }
   }
 
   // Each freeze has the cause that the rules give it, so an outage is never just the easy answer.
-  claim every freeze in result {
-    any stall in stalls(session, stretches) {
-      stall.from == freeze.from
-        and is_right_cause(session, stall, freeze.reason.cause())
-        and is_true_evidence(session, stall, freeze.reason)
-    }
-  }
+  claim every freeze in result { is_right_reason(session, freeze) }
 
   // Whatever those rules say, a line that was plainly working isn't blamed.
   claim every freeze in result {
-    every stall in stalls(session, stretches) {
-      if stall.from == freeze.from and is_line_blameless(session, stall) {
-        freeze.reason.cause() != :outage
-      }
-    }
+    if was_line_working(session, freeze) { freeze.reason.cause() != :outage }
   }
 
-  // It names the piece that was missing, and lists just the requests that count.
+  // Its parts name the pieces that were missing, and list just the requests that count.
   claim every freeze in result {
-    any stall in stalls(session, stretches) {
+    (any stall in stalls(session, stretches) {
       stall.from == freeze.from
-        and freeze.piece == stall.position / session.film.piece_length
-        and freeze.attempts == requests_for(session, freeze).filter(it => causes.counts(stall, it))
+        and stall.to == freeze.to
+        and are_parts_of(stretches, stall, freeze.parts)
+    }) and (every part in freeze.parts { is_sound(session, part) })
+  }
+
+  // With both amounts 0, it has one part, for the playhead's piece, so the six causes alone judge
+  // it.
+  claim every freeze in result {
+    if session.amounts.are_zero() {
+      freeze.parts.size == 1
+        and freeze.parts[0].piece == freeze.position / session.film.piece_length
     }
   }
 
@@ -136,7 +140,8 @@ pub fn find_freezes(session: Session, stretches: [Stretch]) -> List<Freeze> {
   // One before it is listed if the line failed, and not otherwise.
   claim every stall in stalls(session, stretches) {
     if not has_played(stretches, stall.from) {
-      result.any(freeze => freeze.from == stall.from) == is_failed_start(session, stall)
+      result.any(freeze => freeze.from == stall.from)
+        == is_failed_opening(session, parts_of(session, stretches, stall))
     }
   }
 
@@ -154,30 +159,38 @@ pub fn find_freezes(session: Session, stretches: [Stretch]) -> List<Freeze> {
       }
     }
 
-    invariant every earlier in freezes {
-      earlier.position / session.film.piece_length < session.pieces.size
-    }
-
     prove (stall.from >= opening_ends) == has_played(stretches, stall.from)
-    freeze = diagnose(session, stall)
-    if stall.from >= opening_ends or did_line_fail(session, stall, freeze.attempts, freeze.reason) {
-      freezes.push(freeze)
-    }
+    freeze = diagnose(session, stall, parts_of(session, stretches, stall))
+    if stall.from >= opening_ends or did_opening_fail(session, freeze) { freezes.push(freeze) }
   }
 
   freezes
 }
 
+fn did_opening_fail(session: Session, wait: Freeze) -> Bool {
+  proved require every part in wait.parts { is_sound(session, part) }
+  proved require wait.parts.size == 1
+    or (wait.reason is :dead(_)) == is_mostly_dead(session, wait.parts)
+  claim result == is_failed_opening(session, wait.parts)
+
+  did_line_fail(session, wait.parts[0])
+    or (wait.reason is :dead(_) and wait.parts[1..].any(part => {
+      part.attempts.any(it => it.outcome == :failed or is_crawl(session, it))
+    }))
+}
+
 // Silence alone neither shows that the line failed nor hides it, but with any failure it's enough.
 // Otherwise, short of a slow failure in the wait itself, a smaller version in time clears the line.
-fn did_line_fail(session: Session, wait: Stretch, attempts: [Download], reason: Reason) -> Bool {
-  proved require (reason is :silent(_, _)) == causes.is_long_silence(session, wait)
-  proved require attempts == session.pieces[wait.position / session.film.piece_length].filter(
-    it => causes.counts(wait, it)
-  )
+fn did_line_fail(session: Session, wait: Part) -> Bool {
+  proved require is_sound(session, wait)
   claim result == is_failed_start(session, wait)
 
-  if reason is :silent(_, _) and attempts.any(it => it.outcome == :failed) { return true }
+  attempts = wait.attempts
+  if attempts.any(it => it.outcome == :failed)
+      and is_most_of(session, silence_of(session, wait), wait.duration()) {
+    return true
+  }
+
   slow = attempts.filter(attempt => is_slow(session, attempt))
   if slow.any(it => it.outcome == :failed and it.finished > wait.from) { return true }
   slow.any(it => it.outcome == :failed or it.duration() > session.film.piece_length)
@@ -197,34 +210,58 @@ fn is_crawl(session: Session, download: Download) -> Bool {
   download.duration() > session.film.piece_length and is_slow(session, download)
 }
 
+// A part after the first counts as dead time from end to end if this is so.
+pub fn is_dead_throughout(session: Session, part: Part) -> Bool {
+  claim if is_sound(session, part) { result == causes.is_dead_throughout(session, part) }
+
+  part.attempts.any(it => is_crawl(session, it) or (it.outcome == :failed and is_slow(session, it)))
+}
+
+fn silence_of(session: Session, part: Part) -> Int {
+  proved require is_sound(session, part)
+  claim result == silence_in(session, part)
+
+  silence_between(session.pieces[part.piece], part.from, part.to)
+}
+
+// It takes this much silence, or dead time, to make an outage.
+fn is_most_of(session: Session, time: Int, whole: Int) -> Bool {
+  time * 2 > whole and time > session.film.piece_length
+}
+
 spec fn is_quality_at_fault(session: Session, freeze: Freeze) -> Bool {
-  piece = freeze.position / session.film.piece_length
   freeze.reason is :too_ambitious(smaller)
-    and piece < session.pieces.size
-    and session.pieces[piece].has(smaller.download)
+    and requests_for(session, freeze.parts[0]).has(smaller.download)
     and would_arrive_by(session, smaller, freeze.from)
 }
 
-spec fn requests_for(session: Session, freeze: Freeze) -> [Download] {
-  session.pieces[freeze.position / session.film.piece_length]
-}
-
 spec fn is_mostly_silent(session: Session, freeze: Freeze) -> Bool {
-  silence = silent_ms(requests_for(session, freeze), freeze.from, freeze.to)
+  silence = freeze.parts.sum(part => silence_in(session, part))
   silence * 2 > freeze.to - freeze.from and silence > session.film.piece_length
 }
 
-// Until the freeze was over, the line didn't fail on the piece after whatever is blamed.
-spec fn heeds_failures(session: Session, requests: [Download], to: Ms, reason: Reason) -> Bool {
+// It was plainly working in the first part, and was busy and never slow in each later one.
+spec fn was_line_working(session: Session, freeze: Freeze) -> Bool {
+  is_line_blameless(session, freeze.parts[0])
+    and (every part in freeze.parts[1..] {
+      silence_in(session, part) == 0
+        and (every request in requests_for(session, part) {
+          not is_below_every_quality(session, request)
+        })
+    })
+}
+
+// Until the part was over, the line didn't fail on its piece after whatever is blamed.
+spec fn heeds_failures(session: Session, part: Part, reason: Reason) -> Bool {
   blamed_at = match reason {
     :too_ambitious(smaller) => smaller.download.requested
     :jumped(jump) => jump.at
     else => return true
   }
 
-  every request in requests {
+  every request in requests_for(session, part) {
     if request.outcome == :failed
-        and request.requested < to
+        and request.requested < part.to
         and is_below_every_quality(session, request) {
       request.finished <= blamed_at
     }
@@ -249,47 +286,65 @@ pub fn first_picture(stretches: [Stretch]) -> Ms? {
   stretches.first_where(stretch => stretch.screen is :playing(_))?.from
 }
 
-fn diagnose(session: Session, stall: Stretch) -> Freeze {
-  proved require (stall.last_jump?.at else 0) <= stall.from
-  claim is_right_cause(session, stall, result.reason.cause())
-  claim is_true_evidence(session, stall, result.reason)
-  claim is_mostly_silent(session, result) == (result.reason is :silent(_, _))
-  claim if result.reason is :silent(time, _) {
-    time == silent_ms(requests_for(session, result), result.from, result.to)
+fn diagnose(session: Session, stall: Stretch, take parts: List<Part>) -> Freeze {
+  proved require parts.size > 0
+    and parts[0].from == stall.from
+    and parts[parts.size - 1].to == stall.to
+  proved require every part in parts { is_sound(session, part) }
+  claim result.from == stall.from and result.to == stall.to and result.position == stall.position
+  claim result.parts == parts and is_right_reason(session, result)
+  claim if is_long_silence(session, parts[0])
+      or is_mostly_silent(session, result)
+      or is_mostly_dead(session, result.parts) {
+    result.reason.cause() == :outage
   }
 
-  claim result.piece == stall.position / session.film.piece_length
-  claim result.attempts == requests_for(session, result).filter(it => causes.counts(stall, it))
-  claim if is_line_blameless(session, stall) { result.reason.cause() != :outage }
-  claim result.from == stall.from and result.to == stall.to and result.position == stall.position
-  claim if result.reason.cause() == :quality { is_quality_at_fault(session, result) }
-  claim heeds_failures(session, requests_for(session, result), result.to, result.reason)
-  claim heeds_crawls(session, result.attempts, result.reason)
+  claim if result.reason is :silent(time, _) {
+    is_long_silence(session, parts[0]) and time == silence_in(session, parts[0])
+  }
 
-  // What was over before the last jump belongs to an earlier visit to this piece.
-  piece = session.film.piece_at(stall.position)
-  since = stall.last_jump?.at else 0
-  attempts = session.pieces[piece].filter(it => it.finished > since and it.requested < stall.to)
-  reason = reason_for(session, stall, attempts)
-  Freeze { from: stall.from, to: stall.to, position: stall.position, piece, attempts, reason }
+  claim if was_line_working(session, result) { result.reason.cause() != :outage }
+  claim if result.reason.cause() == :quality { is_quality_at_fault(session, result) }
+  claim heeds_failures(session, parts[0], result.reason)
+  claim heeds_crawls(session, parts[0].attempts, result.reason)
+
+  // With only one part, dead time is just silence, which is that part's first cause.
+  time = if parts.size > 1 { dead_time(session, parts) } else { 0 }
+  reason = if is_most_of(session, time, stall.to - stall.from) {
+    Reason.dead(time)
+  } else {
+    reason_for(session, parts[0])
+  }
+
+  Freeze { from: stall.from, to: stall.to, position: stall.position, parts, reason }
 }
 
-fn reason_for(session: Session, stall: Stretch, attempts: [Download]) -> Reason {
-  proved require (stall.last_jump?.at else 0) <= stall.from
-  proved require attempts == session.pieces[stall.position / session.film.piece_length].filter(
-    it => causes.counts(stall, it)
-  )
+fn dead_time(session: Session, parts: [Part]) -> Int {
+  proved require parts.size > 0 and every part in parts { is_sound(session, part) }
+
+  var time = silence_of(session, parts[0])
+  for part in parts[1..] {
+    time += if is_dead_throughout(session, part) {
+      part.duration()
+    } else {
+      silence_of(session, part)
+    }
+  }
+
+  time
+}
+
+// What one part would be put down to as a freeze by itself.
+fn reason_for(session: Session, stall: Part) -> Reason {
+  proved require is_sound(session, stall)
   claim is_right_cause(session, stall, result.cause()) and is_true_evidence(session, stall, result)
+  claim is_long_silence(session, stall) == (result is :silent(_, _))
+  claim if result is :silent(time, _) { time == silence_in(session, stall) }
   claim if is_line_blameless(session, stall) { result.cause() != :outage }
-  claim heeds_failures(
-    session,
-    session.pieces[stall.position / session.film.piece_length],
-    stall.to,
-    result,
-  )
-  claim heeds_crawls(session, attempts, result)
+  claim heeds_failures(session, stall, result)
+  claim heeds_crawls(session, stall.attempts, result)
   claim if result is :too_ambitious(smaller) {
-    attempts.has(smaller.download) and would_arrive_by(session, smaller, stall.from)
+    stall.attempts.has(smaller.download) and would_arrive_by(session, smaller, stall.from)
   }
 
   // The viewer is never blamed for a jump that they didn't just make.
@@ -297,9 +352,9 @@ fn reason_for(session: Session, stall: Stretch, attempts: [Download]) -> Reason 
     stall.last_jump == jump and stall.position < jump.to + session.film.piece_length
   }
 
-  requests = session.pieces[session.film.piece_at(stall.position)]
-  silence = silence_between(requests, stall.from, stall.to)
-  if silence * 2 > stall.to - stall.from and silence > session.film.piece_length {
+  (requests, attempts) = (session.pieces[stall.piece], stall.attempts)
+  silence = silence_of(session, stall)
+  if is_most_of(session, silence, stall.duration()) {
     return :silent(silence, attempts.count(attempt => attempt.outcome == :failed))
   }
 
@@ -379,7 +434,7 @@ fn reason_for(session: Session, stall: Stretch, attempts: [Download]) -> Reason 
 
 // A jump is behind a stall if it left less than one piece to play. A step back through pieces
 // that the player kept can only put a stall off.
-fn jump_behind(session: Session, stall: Stretch) -> Jump? {
+fn jump_behind(session: Session, stall: Part) -> Jump? {
   jump = try stall.last_jump
   is_step_back = jump.to <= jump.from <= stall.position and stall.emptied_at < jump.at
   if is_step_back or stall.position >= jump.to + session.film.piece_length { return none }

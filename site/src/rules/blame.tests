@@ -5,6 +5,7 @@ import ./session { Amounts, Press }
 
 fn describe(reason: Reason) -> Text {
   match reason {
+    :dead(time) => "dead {time}"
     :silent(time, failures) => "silent {time}, failed {failures}"
     :lost(failures) => "lost {failures}"
     :too_slow(download) => "{download.kbps()} kbps"
@@ -308,12 +309,13 @@ test "a start that is nearly all silence is one outage if a request failed, at a
 }
 
 test "every stalled moment after the first picture is in just one freeze" (tiny: Tiny) {
-  session = tiny.session()
-  stretches = replay(session)
-  freezes = find_freezes(session, stretches)
-  for clock in (first_picture(stretches) else session.end)..session.end {
-    is_stalled = stretch_at(stretches, clock).screen == :stalled
-    expect freezes.count(it => it.from <= clock < it.to) == (if is_stalled { 1 } else { 0 })
+  for session in tiny.with_each_player() {
+    stretches = replay(session)
+    freezes = find_freezes(session, stretches)
+    for clock in (first_picture(stretches) else session.end)..session.end {
+      is_stalled = stretch_at(stretches, clock).screen == :stalled
+      expect freezes.count(it => it.from <= clock < it.to) == (if is_stalled { 1 } else { 0 })
+    }
   }
 }
 

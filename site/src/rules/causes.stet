@@ -1,13 +1,66 @@
 // README.md's list of causes, written out for the claims in blame.stet. None of this runs, and it
-// shares no code with what it judges.
-import ./blame { Cause, Reason }
-import ./playback { Stretch }
+// shares no code with what it judges. A `stall` here is one part of a freeze, taken by itself.
+import ./blame { Cause, Freeze, Reason }
+import ./parts { Part }
 import ./session { Download, Quality, Session }
 import ./silence { silent_ms }
 import ./what_if { would_come_by }
 
+// A part after the first is dead throughout if a request crawled, or failed having run too slowly.
+pub spec fn is_dead_throughout(session: Session, part: Part) -> Bool {
+  any request in requests_for(session, part) {
+    counts(part, request)
+      and (is_crawl(session, request)
+        or (request.outcome == :failed and is_below_every_quality(session, request)))
+  }
+}
+
+pub spec fn silence_in(session: Session, part: Part) -> Int {
+  silent_ms(requests_for(session, part), part.from, part.to)
+}
+
+pub spec fn dead_time(session: Session, parts: [Part]) -> Int {
+  require parts.size > 0
+
+  silence_in(session, parts[0]) + parts[1..].sum(part => {
+    if is_dead_throughout(session, part) { part.to - part.from } else { silence_in(session, part) }
+  })
+}
+
+pub spec fn is_mostly_dead(session: Session, parts: [Part]) -> Bool {
+  require parts.size > 0
+
+  time = dead_time(session, parts)
+  time * 2 > parts[parts.size - 1].to - parts[0].from and time > session.film.piece_length
+}
+
+// A freeze that's mostly dead time is an outage, and gives that time, which is all silence if
+// there's only one part. Any other has its first part's cause and evidence.
+pub spec fn is_right_reason(session: Session, freeze: Freeze) -> Bool {
+  if freeze.parts.size > 1 and is_mostly_dead(session, freeze.parts) {
+    return freeze.reason is :dead(time) and time == dead_time(session, freeze.parts)
+  }
+
+  is_right_cause(session, freeze.parts[0], freeze.reason.cause())
+    and is_true_evidence(session, freeze.parts[0], freeze.reason)
+}
+
+// The wait for the first picture is a freeze if its first part would be one. So it is if it's
+// mostly dead time, and a later part's request crawled, or failed at any speed.
+pub spec fn is_failed_opening(session: Session, parts: [Part]) -> Bool {
+  require parts.size > 0
+
+  is_failed_start(session, parts[0])
+    or (is_mostly_dead(session, parts)
+      and (any part in parts[1..] {
+        any request in requests_for(session, part) {
+          counts(part, request) and (request.outcome == :failed or is_crawl(session, request))
+        }
+      }))
+}
+
 // The cause is the first of the six that fits.
-pub spec fn is_right_cause(session: Session, stall: Stretch, cause: Cause) -> Bool {
+pub spec fn is_right_cause(session: Session, stall: Part, cause: Cause) -> Bool {
   if is_long_silence(session, stall) { return cause == :outage }
   has_failed = requests_for(session, stall).any(it => is_line_failure(session, stall, it))
   is_just_after_jump = did_jump_leave_little(session, stall)
@@ -43,7 +96,7 @@ pub spec fn is_right_cause(session: Session, stall: Stretch, cause: Cause) -> Bo
 // Whatever the list says, an engineer mustn't be sent after a line that was plainly working: it was
 // busy with the piece throughout, was never slow, and a jump or a greedy request explains the
 // stall.
-pub spec fn is_line_blameless(session: Session, stall: Stretch) -> Bool {
+pub spec fn is_line_blameless(session: Session, stall: Part) -> Bool {
   has_just_jumped =
     stall.last_jump is some(jump) and jump.to == stall.position and jump.from != jump.to
   (every request in requests_for(session, stall) { not is_below_every_quality(session, request) })
@@ -57,9 +110,10 @@ pub spec fn is_line_blameless(session: Session, stall: Stretch) -> Bool {
 }
 
 // What a card says of the failures, the slow request or the jump is so.
-pub spec fn is_true_evidence(session: Session, stall: Stretch, reason: Reason) -> Bool {
+pub spec fn is_true_evidence(session: Session, stall: Part, reason: Reason) -> Bool {
   requests = requests_for(session, stall)
   match reason {
+    :dead(_) => false
     :silent(_, failures) =>
       failures == requests.count(it => counts(stall, it) and it.outcome == :failed)
     :lost(failures) => requests.any(it => is_line_failure(session, stall, it))
@@ -82,7 +136,7 @@ pub spec fn is_true_evidence(session: Session, stall: Stretch, reason: Reason) -
 // The wait for the first picture is a freeze if it was a long silence and a request failed, at any
 // speed. So it is if the line failed or crawled, but there, short of a failure in the wait itself,
 // a smaller version in time clears the line.
-pub spec fn is_failed_start(session: Session, wait: Stretch) -> Bool {
+pub spec fn is_failed_start(session: Session, wait: Part) -> Bool {
   if is_long_silence(session, wait)
       and requests_for(session, wait).any(it => counts(wait, it) and it.outcome == :failed) {
     return true
@@ -101,17 +155,16 @@ pub spec fn is_failed_start(session: Session, wait: Stretch) -> Bool {
   }
 }
 
-spec fn requests_for(session: Session, stall: Stretch) -> [Download] {
-  piece = stall.position / session.film.piece_length
-  if piece < session.pieces.size { session.pieces[piece] } else { [] }
+pub spec fn requests_for(session: Session, stall: Part) -> [Download] {
+  if stall.piece < session.pieces.size { session.pieces[stall.piece] } else { [] }
 }
 
 // The request was made before the stall ended, and wasn't over by the viewer's last jump.
-pub spec fn counts(stall: Stretch, request: Download) -> Bool {
+pub spec fn counts(stall: Part, request: Download) -> Bool {
   request.requested < stall.to and request.finished > (stall.last_jump?.at else 0)
 }
 
-pub spec fn is_long_silence(session: Session, stall: Stretch) -> Bool {
+pub spec fn is_long_silence(session: Session, stall: Part) -> Bool {
   silence = silent_ms(requests_for(session, stall), stall.from, stall.to)
   silence * 2 > stall.to - stall.from and silence > session.film.piece_length
 }
@@ -128,7 +181,7 @@ pub spec fn is_crawl(session: Session, request: Download) -> Bool {
 }
 
 // A failure from before the last jump counts only if a request that counts was under way.
-pub spec fn is_line_failure(session: Session, stall: Stretch, request: Download) -> Bool {
+pub spec fn is_line_failure(session: Session, stall: Part, request: Download) -> Bool {
   request.outcome == :failed
     and request.requested < stall.to
     and is_below_every_quality(session, request)
@@ -138,7 +191,7 @@ pub spec fn is_line_failure(session: Session, stall: Stretch, request: Download)
 }
 
 // A failure of the line is either among the requests that count, or was over by the last jump.
-pub proof fn failures_add_up(session: Session, stall: Stretch, requests: [Download]) {
+pub proof fn failures_add_up(session: Session, stall: Part, requests: [Download]) {
   claim requests.count(it => {
     is_line_failure(session, stall, it) or (counts(stall, it) and it.outcome == :failed)
   })
@@ -156,7 +209,7 @@ pub proof fn failures_add_up(session: Session, stall: Stretch, requests: [Downlo
 // in time in this quality.
 pub spec fn was_in_reach(
   session: Session,
-  stall: Stretch,
+  stall: Part,
   request: Download,
   quality: Quality,
 ) -> Bool {
@@ -171,7 +224,7 @@ pub spec fn was_in_reach(
     })
 }
 
-pub spec fn was_any_in_reach(session: Session, stall: Stretch) -> Bool {
+pub spec fn was_any_in_reach(session: Session, stall: Part) -> Bool {
   any request in requests_for(session, stall) {
     any quality in session.qualities { was_in_reach(session, stall, request, quality) }
   }
@@ -179,7 +232,7 @@ pub spec fn was_any_in_reach(session: Session, stall: Stretch) -> Bool {
 
 pub spec fn is_best_in_reach(
   session: Session,
-  stall: Stretch,
+  stall: Part,
   request: Download,
   best: Quality,
 ) -> Bool {
@@ -196,14 +249,14 @@ pub spec fn kept_up(request: Download) -> Bool {
 }
 
 // The last jump left less than a piece to play, and wasn't a step back through what was kept.
-pub spec fn did_jump_leave_little(session: Session, stall: Stretch) -> Bool {
+pub spec fn did_jump_leave_little(session: Session, stall: Part) -> Bool {
   stall.last_jump is some(jump)
     and stall.position - jump.to < session.film.piece_length
     and (jump.to > jump.from or jump.from > stall.position or stall.emptied_at >= jump.at)
 }
 
 // No more than a piece's length of the stall went by before the piece was asked for.
-pub spec fn did_ask_promptly(session: Session, stall: Stretch) -> Bool {
+pub spec fn did_ask_promptly(session: Session, stall: Part) -> Bool {
   stall.to - stall.from <= session.film.piece_length
     or (any request in requests_for(session, stall) {
       counts(stall, request) and request.requested - stall.from <= session.film.piece_length

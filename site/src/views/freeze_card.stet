@@ -62,7 +62,7 @@ view Verdict(index: Int, freeze: Freeze) {
       <p class="when muted">{wording.when(freeze, desk.log.start)}</p>
     </div>
     <p class="explanation">{wording.explanation(desk.analysis, freeze)}</p>
-    if not freeze.attempts.is_empty() { <RaceChart freeze={freeze}/> }
+    if not freeze.parts[0].attempts.is_empty() { <RaceChart freeze={freeze}/> }
     <p class="advice muted">{wording.advice(freeze)}</p>
   </div>
 }
@@ -92,7 +92,7 @@ view RaceChart(freeze: Freeze) {
       }
     </ul>
     <figcaption class="muted">
-      "Requests for piece {freeze.piece}, with the freeze shaded."
+      "Requests for piece {freeze.parts[0].piece}, with the freeze shaded."
       if @race.left_out > 0 { " {@race.left_out} earlier not shown." }
     </figcaption>
   </figure>

@@ -1,5 +1,5 @@
 import test_tabs { BrowserTab, css, open_tab }
-import ./ticket { eko_bridge, eko_heading, open_with, ticket }
+import ./ticket { eko_bridge, eko_heading, open_with, refilling, three_slow_pieces, ticket }
 
 with test_tabs
 
@@ -234,4 +234,35 @@ test "a wait of exactly 10 s after a jump is short and normal" {
     == ["10.0 s from 00:00:02, at 10:00 in the film", "{left_nothing} {went_on}"]
   expect advice(tab)
     == ["A short wait after a jump is normal, since that part has yet to be fetched."]
+}
+
+test "a freeze of several parts says how long the player waited to refill, and charts each piece" {
+  tab = open_with(refilling(three_slow_pieces))
+  when = "6.0 s from 00:00:05, at 0:04 in the film"
+  why = "The player asked for piece 1 in 720p, and the line carried 1.6 Mbit/s. At that speed, 480p would have arrived with 2.0 s to spare. "
+    + "Piece 1 came after 1.0 s, and the player waited 5.0 s more to refill, for piece 2. The film went on once the player held enough."
+  expect card(tab) == ["Quality too high", "1 of 1", "The player aimed too high", when, why]
+  expect race(tab) == [
+    "720p", "1.0 s late", "If 480p", "2.0 s early", "If 240p", "3.5 s early", "720p", "5.0 s late",
+  ]
+  expect tab.texts(css(".race .piece")) == ["Piece 1", "Piece 1", "Piece 1", "Piece 2"]
+  expect tab.texts(css("figcaption")) == [
+    "Requests for pieces 1 and 2, with the freeze shaded. Each piece is timed from when the wait for it began.",
+  ]
+  tab.click("Copy findings")
+  expect (tab.copied() else "").lines().has("1. Quality too high: {when}. {why}")
+}
+
+test "a film that dead time kept from starting gets a card" {
+  tab = open_eko_bridge(["player,6,5", "download,1,2,1,240p,50000,failed", "end,60"])
+  expect tab.texts(css(".verdict"))
+    == ["The film never started, in 60.0 s of waiting. All of that was down to the connection."]
+  expect card(tab)[..4] == [
+    "Outage",
+    "1 of 1",
+    "Most of the wait was dead time",
+    "60.0 s from 00:00:00, at 0:00 in the film",
+  ]
+  expect card(tab)[4].starts_with("There was 58.0 s of dead time in all")
+  expect race(tab) == ["240p", "1.0 s late", "240p", "failed"]
 }

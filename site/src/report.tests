@@ -6,8 +6,10 @@ import ./logs/reader { read_log }
 import ./rules/analysis { analyze }
 import ./rules/fixtures { Rung, Tiny, TinyDownload, fetch, high, low, medium, press, session_of }
 import ./rules/playback { stretch_at }
-import ./rules/session { Film }
-import ./ticket { eko_bridge, eko_heading, goes_on_from_8, jumps_back }
+import ./rules/session { Film, Session }
+import ./ticket {
+  eko_bridge, eko_heading, goes_on_from_8, jumps_back, refilling, three_slow_pieces,
+}
 
 // Runs all that the page says and draws, to find a session that makes it panic.
 fn present(log: SessionLog) -> Text {
@@ -32,7 +34,9 @@ fn present(log: SessionLog) -> Text {
 test "any session can be told and drawn, and a race is won only where quality is blamed" (
   tiny: Tiny,
 ) {
-  _ = present(SessionLog { title: "Tiny", note: "", start: 0, session: tiny.session() })
+  for session in tiny.with_each_player() {
+    _ = present(SessionLog { title: "Tiny", note: "", start: 0, session })
+  }
 }
 
 test "the largest numbers that a log allows don't overflow" {
@@ -104,21 +108,33 @@ test "what's said of a freeze's requests and its jump is true of the whole log" 
     TinyDownload { piece, at: 0, lasts: 0, rung: 0, bytes: 100, outcome: :arrived }
   })
 
-  session = Tiny { ..tiny, downloads: held + tiny.downloads }.session()
+  for session in Tiny { ..tiny, downloads: held + tiny.downloads }.with_each_player() {
+    expect_true_words(session)
+  }
+}
+
+fn expect_true_words(session: Session) {
   analysis = analyze(session)
   for freeze in analysis.freezes {
-    said = wording.explanation(analysis, freeze)
+    (said, first) = (wording.explanation(analysis, freeze), freeze.parts[0])
     if said.starts_with("Nothing asked") {
-      until = if said.contains("until it was already needed") { freeze.from } else { freeze.to }
-      expect session.pieces[freeze.parts[0].piece].all(it => it.requested >= until)
+      until = if said.contains("until it was already needed") { first.from } else { first.to }
+      expect session.pieces[first.piece].all(it => it.requested >= until)
     }
+
+    // The film is said to have gone on with a piece only if that's when the piece came.
+    came = session.pieces[first.piece].filter(it => it.outcome == :arrived).map(it => it.finished)
+    if said.contains("once the piece arrived") { expect came.has(freeze.to) }
+    if said.contains("came after") { expect came.has(first.to) and first.to < freeze.to }
+    expect said.contains("went on")
+      == (stretch_at(analysis.stretches, freeze.to).screen is :playing(_)
+        and not said.contains("viewer jumped"))
 
     // A count of failures leaves out none that the chart shows, and invents none.
     if freeze.reason is :lost(failures) | :silent(_, failures) {
-      charted = race_for(session, freeze).runners.count(it => it.result == "failed")
-      expect charted
-        <= failures
-        <= session.pieces[freeze.parts[0].piece].count(it => it.outcome == :failed)
+      charted = race_for(session, freeze).runners
+        .count(it => it.piece == first.piece and it.result == "failed")
+      expect charted <= failures <= session.pieces[first.piece].count(it => it.outcome == :failed)
     }
 
     :jumped(jump) = freeze.reason else continue
@@ -245,4 +261,66 @@ test "a start that failed at speed is a freeze only if the silence is longer tha
   expect analyze(read_log("{log}download,5,6,0,240p,100000").session).freezes.is_empty()
   expect findings("{log}download,5.1,6,0,240p,100000")[0]
     .starts_with("1. Outage: 6.0 s from 00:00:00, at 0:00 in the film. There was 4.1 s of silence")
+}
+
+const late = "download,1,6,1,720p,1000000"
+const held_enough = "The film went on once the player held enough."
+
+// What the findings say of the first freeze, after its times.
+fn story(log: Str) -> Text {
+  findings(log)[0].cut_text(" in the film. ").1 else panic("there's a freeze")
+}
+
+test "dead time is told with what it was made of" {
+  unasked = "with no request for the missing piece under way"
+  lost = "the whole wait for piece 2, on which the line crawled or failed"
+  again = "download,40,41,2,240p,100000\nend,45"
+  refill = "Piece 1 came after 1.0 s, and the player waited 35.0 s more to refill, for piece 2. {held_enough}"
+  expect story(refilling([late, "download,6,7,2,720p,200000,failed", again]))
+    == "There was 33.0 s of dead time in all, {unasked}. 1 request for piece 2 failed. {cannot_tell} {refill}"
+  expect story(refilling([late, "download,6,7,2,720p,0,failed", again]))
+    == "There was 35.0 s of dead time in all: {lost}. 1 request for piece 2 failed. {refill}"
+  expect story(refilling(["download,5.5,6,1,240p,100000", "download,6,41,2,240p,100000", "end,45"]))
+    == "There was 35.5 s of dead time in all: {lost}, and 0.5 s more {unasked}. {cannot_tell} {refill}"
+}
+
+test "a first part's silence isn't called all that there was" {
+  expect story(refilling([
+    "download,10,11,1,240p,100000", "download,12,22,2,720p,1000000", "end,23",
+  ]))
+    .starts_with(
+      "There was 5.0 s of silence before the piece came, with no request for piece 1 under way."
+    )
+}
+
+test "a refill that the viewer cuts short isn't said to have ended" {
+  refill = "the player waited 1.0 s more to refill, for piece 2."
+  expect story(refilling(three_slow_pieces + ["pause,7"]))
+    .ends_with("{refill} The viewer paused while waiting.")
+  expect story(refilling(three_slow_pieces + ["jump,7,0:05"]))
+    .ends_with("{refill} The viewer jumped while waiting.")
+  expect story(refilling([late, "download,6,11,2,720p,1000000", "end,7"]))
+    .ends_with("{refill} The viewer left with the picture still frozen.")
+}
+
+test "a freeze of one part, after a pause, is told of its own missing piece" {
+  expect findings(refilling(three_slow_pieces + ["pause,7", "resume,9"]))[1]
+    == "2. Quality too high: 2.0 s from 00:00:09, at 0:04 in the film. The player asked for piece 2 in 720p, and the line carried 1.6 Mbit/s. At that speed, 480p would have arrived with 1.0 s to spare. {went_on}"
+}
+
+test "a long wait names a later part's request, if that ran longest" {
+  log = refilling([
+    "jump,2,10:02", "download,2,3,150,240p,100000", "download,3,15,151,720p,1000000", "end,18",
+  ])
+  expect findings(log)[0]
+    == "1. Jump: 13.0 s from 00:00:02, at 10:02 in the film. The jump from 0:01 to 10:02 left nothing in reserve. This was a long wait. The longest-running request for piece 151 was in 720p, at 666 kbit/s. Piece 150 came after 1.0 s, and the player waited 12.0 s more to refill, for piece 151. {held_enough}"
+}
+
+test "a start that's no freeze isn't said to have no sign of failure, if a later piece failed" {
+  log = eko_bridge(["download,1,2,1,240p,0,failed", "end,5", "player,60,60"])
+  analysis = analyze(read_log(log).session)
+  expect wording.verdict(analysis) == "The film never started."
+  expect wording.why_no_freeze(analysis).contains("building up its reserve")
+  expect wording.why_no_freeze(analyze(read_log("{eko_heading}\nend,5").session))
+    .contains("no sign")
 }

@@ -58,6 +58,25 @@ pub fn speed(kbps: Int) -> Text {
   if kbps < 1000 { "{kbps} kbit/s" } else { "{decimal(kbps, 1000, 1)} Mbit/s" }
 }
 
+// "piece 2", "pieces 2 and 3" or "pieces 2 to 5, 7 and 9". The numbers are in order.
+pub fn pieces(numbers: [Int]) -> Text {
+  var names = List<Text>(), from = 0
+  for i, number in numbers {
+    if numbers.get(i + 1) == number + 1 { continue }
+    if i - from >= 2 {
+      names.push("{numbers[from]} to {number}")
+    } else {
+      names.append(numbers[from..i + 1].map(it => "{it}"))
+    }
+
+    from = i + 1
+  }
+
+  last = names.pop() else return "no pieces"
+  noun = if numbers.size == 1 { "piece" } else { "pieces" }
+  if names.is_empty() { "{noun} {last}" } else { "{noun} {names.join(", ")} and {last}" }
+}
+
 pub fn percent(part: Int, whole: Int) -> Text {
   if part == 0 { return "0%" }
   if part * 100 < whole { "under 1%" } else { "{(part * 100 + whole / 2) / whole}%" }

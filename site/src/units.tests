@@ -13,6 +13,9 @@ expect [0, 1, 44, 12_450, 99_950, 3_720_000].map(duration)
 expect [999, 1500, 999_500, 1_234_000_000].map(size) == ["999 B", "2 kB", "1.0 MB", "1.23 GB"]
 expect [999, 2450].map(speed) == ["999 kbit/s", "2.5 Mbit/s"]
 expect [percent(0, 0), percent(1, 200), percent(2, 3)] == ["0%", "under 1%", "67%"]
+expect pieces([2]) == "piece 2" and pieces([2, 3]) == "pieces 2 and 3"
+expect pieces([2, 3, 4]) == "pieces 2 to 4"
+expect pieces([0, 2, 3, 4, 5, 7, 8]) == "pieces 0, 2 to 5, 7 and 8"
 expect naira(2_500_010_000, 500) == "₦1,250.01"
 
 test "a time of day reads back as it was written" (ms: u32) {

@@ -1,6 +1,6 @@
 // The sentences that the page says about a session.
 import ./rules/analysis { Analysis }
-import ./rules/blame { Cause, Freeze, Reason }
+import ./rules/blame { Cause, Freeze, Reason, is_dead_throughout }
 import ./rules/ledger { Account }
 import ./rules/parts { Part }
 import ./rules/playback { stretch_at }
@@ -58,8 +58,19 @@ pub fn headline(reason: Reason) -> Text {
 }
 
 pub fn explanation(analysis: Analysis, freeze: Freeze) -> Text {
-  "{evidence(analysis.session, freeze)} {ending(analysis, freeze)}"
+  why = evidence(analysis.session, freeze)
+  if freeze.parts.size == 1 { return "{why} {ending(analysis, freeze)}" }
+  "{why} {refill(freeze)} {ending(analysis, freeze)}"
 }
+
+// A first part that has another after it ended because its piece came.
+fn refill(freeze: Freeze) -> Text {
+  first = freeze.parts[0]
+  "Piece {first.piece} came after {units.duration(first.duration())}, and the player waited "
+    + "{units.duration(freeze.to - first.to)} more to refill, for {pieces_of(freeze.parts[1..])}."
+}
+
+pub fn pieces_of(parts: [Part]) -> Text { units.pieces(parts.map(part => Int(part.piece))) }
 
 const cannot_tell = "The log can't tell a phone that was offline from a player that was stuck."
 
@@ -67,10 +78,10 @@ fn evidence(session: Session, freeze: Freeze) -> Text {
   part = freeze.parts[0]
   piece = "piece {part.piece}"
   match freeze.reason {
-    :dead(time) => "There was {units.duration(time)} of dead time in all."
+    :dead(time) => dead_time(session, freeze, time)
     :silent(time, failures) => {
-      silence =
-        "There was {units.duration(time)} of silence in all, with no request for {piece} under way."
+      extent = if freeze.parts.size == 1 { "in all" } else { "before the piece came" }
+      silence = "There was {units.duration(time)} of silence {extent}, with no request for {piece} under way."
       if failures == 0 { return "{silence} {cannot_tell}" }
       "{silence} {failed(failures, piece)} {cannot_tell}"
     }
@@ -106,6 +117,27 @@ fn evidence(session: Session, freeze: Freeze) -> Text {
   }
 }
 
+fn dead_time(session: Session, freeze: Freeze, time: Int) -> Text {
+  dead = freeze.parts[1..].filter(part => is_dead_throughout(session, part))
+  silence = time - dead.sum(part => part.duration())
+  unasked = "with no request for the missing piece under way"
+  lost = "the whole wait for {pieces_of(dead)}, on which the line crawled or failed"
+  makeup = if dead.is_empty() {
+    ", {unasked}"
+  } else if silence == 0 {
+    ": {lost}"
+  } else {
+    ": {lost}, and {units.duration(silence)} more {unasked}"
+  }
+
+  var said = "There was {units.duration(time)} of dead time in all{makeup}."
+  failures = freeze.parts.sum(part => part.attempts.count(it => it.outcome == :failed))
+  troubled = freeze.parts.filter(part => part.attempts.any(it => it.outcome == :failed))
+  if failures > 0 { said.add(" {failed(failures, pieces_of(troubled))}") }
+  if silence > 0 { said.add(" {cannot_tell}") }
+  said
+}
+
 fn long_wait(freeze: Freeze) -> Text {
   opening = "This was a long wait."
   longest = freeze.longest_attempt() else return opening
@@ -128,11 +160,36 @@ fn failed(count: Int, piece: Str) -> Text {
 fn ending(analysis: Analysis, freeze: Freeze) -> Str {
   if freeze.to == analysis.session.end { return "The viewer left with the picture still frozen." }
   next = stretch_at(analysis.stretches, freeze.to)
-  if next.last_jump?.at == freeze.to { return "The viewer jumped before it arrived." }
-  if next.screen == :paused {
-    "The viewer paused while waiting."
-  } else {
+  is_one_part = freeze.parts.size == 1
+  if next.last_jump?.at == freeze.to {
+    return if is_one_part {
+      "The viewer jumped before it arrived."
+    } else {
+      "The viewer jumped while waiting."
+    }
+  }
+
+  if next.screen == :paused { return "The viewer paused while waiting." }
+  if is_one_part {
     "The film went on once the piece arrived."
+  } else {
+    "The film went on once the player held enough."
+  }
+}
+
+pub fn why_no_freeze(analysis: Analysis) -> Str {
+  if analysis.wait_to_start() is not none {
+    return "Once the film had started, every piece was there when it was needed."
+  }
+
+  // A short wait for a later piece is no freeze, even if the line failed on that piece.
+  film = analysis.session.film
+  if analysis.stretches.any(
+    it => it.awaited is some(piece) and piece > film.piece_at(it.position)
+  ) {
+    "No picture was ever shown. The player was building up its reserve, and the log shows too little to call that an outage."
+  } else {
+    "No picture was ever shown, and the log has no sign that the line failed."
   }
 }
 

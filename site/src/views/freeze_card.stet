@@ -11,13 +11,7 @@ pub view FreezeCard() {
       <Verdict index={index} freeze={freeze}/>
     } else {
       <h3>"No freeze to explain"</h3>
-      <p class="muted">
-        if desk.analysis.wait_to_start() is none {
-          "No picture was ever shown, and the log has no sign that the line failed."
-        } else {
-          "Once the film had started, every piece was there when it was needed."
-        }
-      </p>
+      <p class="muted">{wording.why_no_freeze(desk.analysis)}</p>
     }
   </section>
 }
@@ -62,7 +56,7 @@ view Verdict(index: Int, freeze: Freeze) {
       <p class="when muted">{wording.when(freeze, desk.log.start)}</p>
     </div>
     <p class="explanation">{wording.explanation(desk.analysis, freeze)}</p>
-    if not freeze.parts[0].attempts.is_empty() { <RaceChart freeze={freeze}/> }
+    if freeze.parts.any(part => not part.attempts.is_empty()) { <RaceChart freeze={freeze}/> }
     <p class="advice muted">{wording.advice(freeze)}</p>
   </div>
 }
@@ -71,9 +65,10 @@ view RaceChart(freeze: Freeze) {
   live race = race_for(desk.analysis.session, freeze)
 
   <figure>
-    <ul class="race">
+    <ul class="race" class.in-parts={freeze.parts.size > 1}>
       for i, runner in @race.runners key i {
         <li class="runner-{runner.kind.name}">
+          if freeze.parts.size > 1 { <span class="piece muted">"Piece {runner.piece}"</span> }
           <span class="label">{runner.label}</span>
           <span class="track">
             <Bar
@@ -92,7 +87,8 @@ view RaceChart(freeze: Freeze) {
       }
     </ul>
     <figcaption class="muted">
-      "Requests for piece {freeze.parts[0].piece}, with the freeze shaded."
+      "Requests for {wording.pieces_of(freeze.parts)}, with the freeze shaded."
+      if freeze.parts.size > 1 { " Each piece is timed from when the wait for it began." }
       if @race.left_out > 0 { " {@race.left_out} earlier not shown." }
     </figcaption>
   </figure>

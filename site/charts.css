@@ -45,6 +45,12 @@
 
 .lane.bands { position: absolute; inset: 0; opacity: 0.16 }
 
+/* Stripes of the panel's color, over whichever cause the freeze has. */
+.strip { position: relative }
+.lane.refilling { position: absolute; inset: 0; mask: repeating-linear-gradient(135deg, #000 0 2.5px, transparent 2.5px 6px) }
+.refilling path { fill: var(--panel) }
+.is-refilling { --tone: repeating-linear-gradient(135deg, var(--muted-foreground) 0 1.5px, transparent 1.5px 3px) }
+
 .lane.speed { height: 6.25rem; border-bottom: 1px solid var(--border) }
 .bars { fill: light-dark(#b9c4cc, #48545e) }
 .bars.failed { fill: var(--outage) }
@@ -52,6 +58,11 @@
 
 .lane.reserve { height: 8rem }
 .area { fill: color-mix(in srgb, var(--waiting) 40%, transparent); stroke: light-dark(#2379c4, #74bdf7); stroke-width: 1.25; stroke-linejoin: round }
+.amount { stroke: var(--foreground); stroke-width: 1.25 }
+.amount.to-start { stroke-dasharray: 1.5 3 }
+.amount.to-refill { stroke-dasharray: 7 4 }
+.dash-key.to-start::before { width: 1.4em; border-top-style: dotted }
+.dash-key.to-refill::before { width: 1.4em; border-top-style: dashed }
 
 .lane.screen { height: 0.9rem; background: var(--muted) }
 .lane .playing { fill: var(--watched) }

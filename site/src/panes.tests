@@ -1,5 +1,5 @@
 import test_tabs { BrowserTab, css, wait }
-import ./ticket { goes_on_from_8, jumps_back, open_with, ticket }
+import ./ticket { goes_on_from_8, jumps_back, open_with, refilling, three_slow_pieces, ticket }
 
 with test_tabs
 
@@ -235,4 +235,34 @@ test "what a player kept through a jump back is drawn as played and held" {
   expect path(tab, ".area").contains("L244.4 100.0L244.4 23.4")
   tab.type("Moment", "11")
   expect tab.texts(css(".readings dd")) == ["32.0 s", "225 kB", "0 B", "675 kB"]
+}
+
+test "the phone says when it's refilling, and that time is striped" {
+  tab = open_with(refilling(three_slow_pieces))
+  expect edges(tab, ".screen .cause-quality", 20.0) == ["5-11"]
+  expect edges(tab, ".strip .refilling path", 20.0) == ["6-11"]
+  expect edges(tab, ".surface > .refilling path", 20.0) == ["6-11"]
+  for (second, state, reserve) in [
+    ("5", "Frozen", "0 s"), ("8", "Refilling", "4.0 s"), ("11", "Playing in 720p", "8.0 s"),
+  ] {
+    tab.type("Moment", second)
+    expect phone(tab)[0] == state and phone(tab)[3] == reserve
+  }
+}
+
+test "the summary gives the amounts, and the reserve's graph marks them, however high they are" {
+  tab = open_with(refilling(three_slow_pieces).replace("2.5,5", "2.5,50"))
+  expect tab.texts(css(".amounts"))
+    == ["The player waits for 2.5 s of film to start, and 50.0 s to refill."]
+  expect tab.texts(css(".caption .to-start, .caption .to-refill"))
+    == ["2.5 s to start", "50.0 s to refill"]
+
+  // The lane is 55 s high.
+  expect path(tab, ".amount.to-start") == "M0.0 95.5H1000.0"
+  expect path(tab, ".amount.to-refill") == "M0.0 9.1H1000.0"
+}
+
+test "a log without amounts shows none" {
+  expect open_with(ticket).count(css(".amounts, .to-start, .to-refill, .refilling, .is-refilling"))
+    == 0
 }

@@ -4,7 +4,9 @@ import ./charts/linking
 import ./charts/race { race_for }
 import ./logs/reader { read_log }
 import ./rules/analysis { analyze }
-import ./rules/fixtures { Rung, Tiny, TinyDownload, fetch, high, low, medium, press, session_of }
+import ./rules/fixtures {
+  Rewinds, Rung, Tiny, TinyDownload, fetch, high, low, medium, press, session_of,
+}
 import ./rules/playback { stretch_at }
 import ./rules/session { Film, Session }
 import ./ticket {
@@ -17,7 +19,7 @@ fn present(log: SessionLog) -> Text {
   clock = linking.whole_clock(analysis)
   film = linking.whole_film(analysis)
   expect linking.clock_for(analysis, film) == clock
-  ceiling = clock_lanes.reserve_ceiling(analysis.levels)
+  ceiling = clock_lanes.reserve_ceiling(analysis.levels, log.session.amounts)
   drawn = clock_lanes.reserve_area(analysis.levels, ceiling, clock)
     + clock_lanes.speed_bars(log.session.downloads(), clock_lanes.speed_scale(log.session), clock)
     + film_lane.cells(analysis.accounts, log.session.qualities, film, _ => true)
@@ -180,7 +182,8 @@ test "a jump's wait is called long just if it's over 10 s, with its longest requ
 // The findings' lines about the freezes and the bytes.
 fn findings(log: Str) -> List<Text> {
   lines = present(read_log(log)).lines().filter(line => not line.is_empty())
-  lines[2..lines.size - 1].map(line => "{line}")
+  heading = if log.contains("player,") { 3 } else { 2 }
+  lines[heading..lines.size - 1].map(line => "{line}")
 }
 
 const went_on = "The film went on once the piece arrived."
@@ -323,4 +326,25 @@ test "a start that's no freeze isn't said to have no sign of failure, if a later
   expect wording.why_no_freeze(analysis).contains("building up its reserve")
   expect wording.why_no_freeze(analyze(read_log("{eko_heading}\nend,5").session))
     .contains("no sign")
+}
+
+test "the findings give both amounts if either is above 0" {
+  for (row, line) in [
+    ("player,2.5,4.001", "The player waits for 2.5 s of film to start, and 4.001 s to refill."),
+    ("player,0,5", "The player waits for 0 s of film to start, and 5.0 s to refill."),
+    ("player,0.001,0", "The player waits for 0.001 s of film to start, and 0 s to refill."),
+    ("player,0,0", ""),
+  ] {
+    expect present(read_log(eko_bridge([row, "end,5"]))).lines()[2] == line
+  }
+}
+
+test "a freeze is refilling just while there's some reserve" (tiny: Tiny, rewinds: Rewinds) {
+  for session in tiny.sessions(rewinds) {
+    analysis = analyze(session)
+    for clock in 0..session.end {
+      expect analysis.is_refilling_at(clock)
+        == (analysis.freeze_at(clock) is not none and analysis.reserve_at(clock) > 0)
+    }
+  }
 }

@@ -46,6 +46,13 @@ pub fn duration(ms: Int) -> Text {
   "{whole / 3600} h {whole / 60 % 60} min"
 }
 
+// "5.0 s", "2.5 s" or "4.001 s", with nothing rounded away.
+pub fn exact_seconds(ms: Int) -> Text {
+  if ms == 0 { return "0 s" }
+  places = if ms % 100 == 0 { 1 } else if ms % 10 == 0 { 2 } else { 3 }
+  "{decimal(ms, 1000, places)} s"
+}
+
 // Sizes are in powers of ten.
 pub fn size(bytes: Int) -> Text {
   if bytes < 1000 { return "{bytes} B" }

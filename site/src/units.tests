@@ -10,6 +10,9 @@ expect [59_999, 245_000, 3_845_000].map(film_time) == ["0:59", "4:05", "1:04:05"
 expect [0, 1, 44, 12_450, 99_950, 3_720_000].map(duration)
   == ["0 s", "0.01 s", "0.04 s", "12.5 s", "1 min 40 s", "1 h 2 min"]
 
+expect [0, 1, 2250, 4001, 60_000].map(exact_seconds)
+  == ["0 s", "0.001 s", "2.25 s", "4.001 s", "60.0 s"]
+
 expect [999, 1500, 999_500, 1_234_000_000].map(size) == ["999 B", "2 kB", "1.0 MB", "1.23 GB"]
 expect [999, 2450].map(speed) == ["999 kbit/s", "2.5 Mbit/s"]
 expect [percent(0, 0), percent(1, 200), percent(2, 3)] == ["0%", "under 1%", "67%"]

@@ -4,7 +4,7 @@ import ./rules/blame { Cause, Freeze, Reason, is_dead_throughout }
 import ./rules/ledger { Account }
 import ./rules/parts { Part }
 import ./rules/playback { stretch_at }
-import ./rules/session { Session }
+import ./rules/session { Amounts, Session }
 import ./units
 
 pub table cause_name(cause: Cause) -> Str {
@@ -41,6 +41,11 @@ pub fn verdict(analysis: Analysis) -> Text {
 
 fn portion(time: Int, whole: Int) -> Text {
   if time == whole { "All" } else if time * 2 > whole { "Most" } else { units.duration(time) }
+}
+
+pub fn player(amounts: Amounts) -> Text? {
+  if amounts.are_zero() { return none }
+  "The player waits for {units.exact_seconds(amounts.to_start)} of film to start, and {units.exact_seconds(amounts.to_refill)} to refill."
 }
 
 pub fn headline(reason: Reason) -> Text {

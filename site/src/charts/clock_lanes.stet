@@ -1,8 +1,9 @@
 // The three lanes that are drawn against the clock: the line's speed, the reserve and the screen.
+import ../rules/blame { Freeze }
 import ../rules/playback { Screen, Stretch }
 import ../rules/reserve { Level }
-import ../rules/session { Download, Quality, Session }
-import ./shapes { Guide, box, lane_height, point, x_of }
+import ../rules/session { Amounts, Download, Film, Quality, Session }
+import ./shapes { Guide, box, lane_height, lane_width, point, x_of }
 import ./span { Span, round_step }
 
 // Speeds are on a logarithmic scale, since qualities go up by multiples.
@@ -50,8 +51,9 @@ pub fn needed_speeds(downloads: [Download], scale: SpeedScale, span: Span) -> Te
 }
 
 // The top of the reserve's lane. It stays the same as the pane is zoomed, so heights compare.
-pub fn reserve_ceiling(levels: [Level]) -> Int {
-  max(levels.map(level => level.reserve).max() else 0, 4000) * 11 / 10
+pub fn reserve_ceiling(levels: [Level], amounts: Amounts) -> Int {
+  most = max(levels.map(level => level.reserve).max() else 0, 4000)
+  max(most, max(amounts.to_start, amounts.to_refill)) * 11 / 10
 }
 
 fn reserve_y(reserve: Int, ceiling: Int) -> F64 {
@@ -68,6 +70,11 @@ pub fn reserve_guides(ceiling: Int) -> List<Guide> {
   }
 
   guides
+}
+
+// A line across the lane, at the height of one of the player's amounts.
+pub fn amount_mark(amount: Int, ceiling: Int) -> Text {
+  "M{point(0.0, reserve_y(amount, ceiling))}H{lane_width.to_fixed(1)}"
 }
 
 // The line takes in one corner beyond each edge, so that it reaches them.
@@ -94,4 +101,9 @@ pub fn screen_boxes(stretches: [Stretch], span: Span, is_wanted: fn(Screen) -> B
   }
 
   runs.map(run => box(span, run.from, run.to)).join("")
+}
+
+// The times at which the picture was frozen with some reserve.
+pub fn refill_boxes(freezes: [Freeze], film: Film, span: Span) -> Text {
+  freezes.filter_map(freeze => box(span, try freeze.refills_from(film), freeze.to)).join("")
 }

@@ -76,3 +76,9 @@ pub fn Analysis.freeze_at(self, clock: Ms) -> Int? {
   instant = min(clock, @session.end - 1)
   @freezes.find_where(freeze => freeze.from <= instant < freeze.to).map(index => Int(index))
 }
+
+// The picture is frozen, with some reserve.
+pub fn Analysis.is_refilling_at(self, clock: Ms) -> Bool {
+  index = @freeze_at(clock) else return false
+  @freezes[index].refills_from(@session.film) is some(from) and from <= clock
+}

@@ -5,7 +5,7 @@ import ./causes {
 }
 import ./parts { Part, are_parts_of, is_sound, parts_of }
 import ./playback { Jump, Stretch, is_replay }
-import ./session { Download, Ms, Session }
+import ./session { Download, Film, Ms, Session }
 import ./silence { silence_between }
 import ./stalls { is_whole_stall, stalls, stalls_at }
 import ./what_if { WhatIf, best_in_time, would_arrive_by, would_come_by }
@@ -35,6 +35,11 @@ pub data Freeze { from: Ms, to: Ms, position: Ms, parts: List<Part>, reason: Rea
   where parts.size > 0
 
 pub fn Freeze.duration(self) -> Int { @to - @from }
+
+// From then until the freeze ends, the player holds the playhead's piece, and so has some reserve.
+pub fn Freeze.refills_from(self, film: Film) -> Ms? {
+  @parts.first_where(part => part.piece > film.piece_at(@position))?.from
+}
 
 const longest_normal_wait = 10_000
 

@@ -21,9 +21,10 @@ pub view ClockPane() {
     <Flags/>
     <Surface axis={:clock} label="The session by clock time">
       <Lane class="bands"><FreezeBands/></Lane>
+      <RefillStripes/>
       <SpeedLane/>
       <ReserveLane/>
-      <ScreenLane/>
+      <div class="strip"><ScreenLane/><RefillStripes/></div>
       <Lane class="cursor"><CursorLine span={@span} value={moment.clock}/></Lane>
     </Surface>
   </section>
@@ -35,6 +36,20 @@ view FreezeBands() {
       class="toned cause-{cause.name}"
       d={shapes.freeze_bands(desk.analysis.freezes, cause, focus.clock_span)}
     />
+  }
+}
+
+// These are laid over a freeze's color. They have a lane of their own, so that they aren't
+// stretched.
+view RefillStripes() {
+  if not desk.analysis.session.amounts.are_zero() {
+    <Lane class="refilling">
+      <path
+        d={clock_lanes.refill_boxes(
+          desk.analysis.freezes, desk.analysis.session.film, focus.clock_span,
+        )}
+      />
+    </Lane>
   }
 }
 
@@ -57,14 +72,26 @@ view SpeedLane() {
 }
 
 view ReserveLane() {
-  live ceiling = clock_lanes.reserve_ceiling(desk.analysis.levels)
+  live amounts = desk.analysis.session.amounts
+  live ceiling = clock_lanes.reserve_ceiling(desk.analysis.levels, @amounts)
 
-  <p class="caption"><b>"Film held in reserve"</b></p>
+  <p class="caption">
+    <b>"Film held in reserve"</b>
+    if not @amounts.are_zero() {
+      <span class="dash-key to-start">"{units.exact_seconds(@amounts.to_start)} to start"</span>
+      <span class="dash-key to-refill">"{units.exact_seconds(@amounts.to_refill)} to refill"</span>
+      <span class="keyed is-refilling">"Refilling"</span>
+    }
+  </p>
   <Lane class="reserve" guides={clock_lanes.reserve_guides(@ceiling)}>
     <path
       class="area"
       d={clock_lanes.reserve_area(desk.analysis.levels, @ceiling, focus.clock_span)}
     />
+    if not @amounts.are_zero() {
+      <path class="amount to-start" d={clock_lanes.amount_mark(@amounts.to_start, @ceiling)}/>
+      <path class="amount to-refill" d={clock_lanes.amount_mark(@amounts.to_refill, @ceiling)}/>
+    }
   </Lane>
 }
 

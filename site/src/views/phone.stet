@@ -25,7 +25,8 @@ view Screen() {
   live state = match @screen {
     :playing(download) => "Playing in {download.quality.name}"
     :paused => "Paused"
-    :stalled => if moment.freeze is none { "Starting" } else { "Frozen" }
+    :stalled if moment.freeze is none => "Starting"
+    :stalled => if desk.analysis.is_refilling_at(moment.clock) { "Refilling" } else { "Frozen" }
     :over => "The end"
   }
 

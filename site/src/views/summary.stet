@@ -12,6 +12,9 @@ pub view Summary() {
         if desk.is_sample { <span class="badge">"Made-up sample"</span> }
       </div>
       <p class="verdict">{wording.verdict(desk.analysis)}</p>
+      if wording.player(desk.log.session.amounts) is some(amounts) {
+        <p class="amounts">{amounts}</p>
+      }
       if not desk.log.note.is_empty() { <p class="note muted">{desk.log.note}</p> }
     </div>
     <dl class="figures">

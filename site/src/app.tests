@@ -15,6 +15,22 @@ test "the page opens on a sample, and offers others" {
   expect tab.texts(css(".verdict")) == ["The film never froze."]
 }
 
+test "a sample has a player row, which the editor and the help explain" {
+  set_time_limit(2m)
+  tab = open_tab("/")
+  tab.click("Samples")
+  tab.click("A player that waits to refill")
+  expect tab.texts(css(".amounts"))
+    == ["The player waits for 2.5 s of film to start, and 10.0 s to refill."]
+  tab.click("Paste or edit")
+  expect tab.value("Log").lines().has("player,2.5,10")
+  expect tab.is_visible("player, seconds to start, seconds to refill")
+  tab.click("Cancel")
+  tab.click("How it works")
+  expect tab.has_text(role(:dialog), "amount to refill")
+    and tab.has_text(role(:dialog), "dead time")
+}
+
 test "the summary has each cause's time, the wait to start and the waste" {
   set_time_limit(2m)
   tab = open_with(ticket)

@@ -1,7 +1,7 @@
 // A made-up player on a made-up line, which writes the sample logs. It shares no logic with the
 // rules, and it knows when it froze, so the tests can check the reconstruction against it.
 import random
-import ../rules/session { Press, Quality }
+import ../rules/session { Amounts, Press, Quality }
 import ../units
 
 const tick = 100
@@ -23,6 +23,7 @@ pub data Script {
   speeds: List<(Int, Int)>,  // From each second on, the line carries so many kbit/s.
   presses: List<Press>,
   trust: Int = 25,  // The percentage of the speed estimate that comes from the latest download.
+  amounts: Amounts = Amounts {},  // Neither may be more than a full reserve.
 }
 
 // `stalled` has the start of each tick in which the viewer was kept waiting.
@@ -44,6 +45,8 @@ type Player {
   clock: Int = 0,
   position: Int = 0,
   is_paused: Bool = false,
+  is_waiting: Bool = false,
+  landed: Int? = none,
   next_piece: Int = 0,  // It holds the pieces from the playhead up to this one.
   request: Request? = none,
   estimate: Int = 800,
@@ -55,8 +58,9 @@ pub fn record(script: Script) -> Recording {
   while player.clock < script.end {
     for press in script.presses.filter(it => it.at == player.clock) { player.obey(press) }
     player.request_more(script.film_length)
+    player.decide_whether_to_wait(script)
     if not player.is_paused and player.position < script.film_length {
-      if player.reserve() > 0 { player.position += tick } else { stalled.push(player.clock) }
+      if player.is_waiting { stalled.push(player.clock) } else { player.position += tick }
     }
 
     kbps = script.speeds.last_where(((from, _)) => from * 1000 <= player.clock)?.1 else 0
@@ -75,12 +79,29 @@ fn heading(script: Script) -> List<Text> {
     "note,{script.note}",
   ]
     + qualities.map(quality => "quality,{quality.name},{quality.kbps}")
+    + player_row(script.amounts)
     + ["start,{units.exact_time_of_day(script.start)}"]
+}
+
+fn player_row(amounts: Amounts) -> List<Text> {
+  if amounts.are_zero() { return [] }
+  ["player,{F64(amounts.to_start) / 1000.0},{F64(amounts.to_refill) / 1000.0}"]
 }
 
 fn Player.now(self) -> Text { units.exact_time_of_day(@start + @clock) }
 
 fn Player.reserve(self) -> Int { @next_piece * piece_length - @position }
+
+fn Player.decide_whether_to_wait(edit self, script: Script) {
+  amount = if @position == (@landed else 0) {
+    script.amounts.to_start
+  } else {
+    script.amounts.to_refill
+  }
+
+  has_enough = @reserve() >= min(amount, script.film_length - @position)
+  @is_waiting = @reserve() <= 0 or (@is_waiting and not has_enough)
+}
 
 fn Player.obey(edit self, press: Press) {
   match press.control {
@@ -92,7 +113,9 @@ fn Player.obey(edit self, press: Press) {
         @next_piece = to / piece_length
       }
 
+      if @landed != to or @position != to { @is_waiting = false }
       @position = to
+      @landed = to
       @rows.push("jump,{@now()},{units.film_time(to)}")
     }
   }

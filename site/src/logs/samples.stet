@@ -1,5 +1,5 @@
 // The sample sessions. Their films, viewers and lines are all made up.
-import ../rules/session { Control, Press }
+import ../rules/session { Amounts, Control, Press }
 import ./pretend_player { Script, record }
 
 pub data Sample { key name: Text, log: Text }
@@ -53,6 +53,18 @@ const skipper = Script {
   ],
 }
 
+const refiller = Script {
+  title: "Midnight at Oshodi",
+  note: "Ticket 4877 · Enugu · 3G. “When it hangs, it hangs for long before it comes back.”",
+  film_length: minutes(95),
+  start: minutes(19 * 60 + 30),
+  end: minutes(4),
+  speeds: [(0, 4000), (30, 900), (110, 1800), (135, 330), (182, 0), (212, 1600)],
+  presses: [],
+  trust: 10,
+  amounts: Amounts { to_start: 2500, to_refill: 10_000 },
+}
+
 const smooth = Script {
   title: "Sunday at Jabi Lake",
   note: "Abuja · home fibre. This is a healthy session, for comparison.",
@@ -68,5 +80,6 @@ pub const samples: List<Sample> = [
   Sample { name: "A power cut at the mast", log: record(power_cut).log },
   Sample { name: "A player that aims too high", log: record(optimist).log },
   Sample { name: "A viewer who skips about", log: record(skipper).log },
+  Sample { name: "A player that waits to refill", log: record(refiller).log },
   Sample { name: "Nothing wrong", log: record(smooth).log },
 ]

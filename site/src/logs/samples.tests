@@ -19,7 +19,9 @@ fn causes(script: Script) -> List<Cause> {
 }
 
 test "each sample's log gives back the very moments at which its player stalled" {
-  for script in [commute, power_cut, optimist, skipper, smooth] { expect_same_stalls(script) }
+  for script in [commute, power_cut, optimist, skipper, refiller, smooth] {
+    expect_same_stalls(script)
+  }
 }
 
 test "each sample is blamed on what its script did" {
@@ -27,6 +29,7 @@ test "each sample is blamed on what its script did" {
   expect Set.of(causes(power_cut)) == Set.of([Cause.outage])
   expect Set.of(causes(optimist)) == Set.of([Cause.quality])
   expect Set.of(causes(skipper)) == Set.of([Cause.jump])
+  expect Set.of(causes(refiller)) == Set.of([Cause.quality, Cause.outage])
   expect causes(smooth).is_empty()
 }
 
@@ -47,8 +50,10 @@ type Speed = Int where 0 <= it <= 8
 test "any log that the player writes gives back its stalls" (
   speeds: List<(Second, Speed)>,
   presses: List<(Second, Second?)>,
+  to_start: Speed,
+  to_refill: Speed,
 ) {
-  expect_same_stalls(Script {
+  script = Script {
     ..smooth,
     film_length: minutes(1),
     end: minutes(1),
@@ -65,5 +70,11 @@ test "any log that the player writes gives back its stalls" (
         },
       )
     }),
+  }
+
+  expect_same_stalls(script)
+  expect_same_stalls(Script {
+    ..script,
+    amounts: Amounts { to_start: to_start * 1500, to_refill: to_refill * 2500 },
   })
 }

@@ -33,12 +33,27 @@ pub view Help(on.close) {
       "The scene on the phone only stands in for the film."
     </p>
     <p>
+      "With a “player” row, a frozen film waits until the reserve reaches an amount, or the film's end. "
+      "That's the amount to start if the film hasn't moved since the start or the last jump, and else the amount to refill. "
+      "A jump ends the wait, unless it only repeats the last one. "
+      "A freeze is striped where the player already holds some film, and is refilling."
+    </p>
+    <p>
       "After a jump, a player that asks for the piece where it landed, and again for any that it had, "
       "is taken to have dropped what it held. If it goes on beyond some pieces that it had, without "
       "asking for them, it keeps all from the first of those on. "
-      "A viewer who leaves or jumps before then can be shown a false outage."
+      "A viewer who leaves or jumps before then can be shown a false outage. "
+      "What a jump drops is worked out as if both amounts were 0."
     </p>
-    <p>"A freeze is put down to the first of these that fits."</p>
+    <p>
+      "A freeze has one part for each piece that's missing in turn. "
+      "Its dead time is the time with no request for the missing piece under way, "
+      "and all of any later part in which a request crawled, or failed having run slower than the smallest quality needs. "
+      "It's an outage if that's more than half of the freeze, and longer than a piece lasts."
+    </p>
+    <p>
+      "Otherwise its first part is judged as a freeze by itself, by the first of these that fits."
+    </p>
     <dl class="causes">
       <dt class="keyed cause-outage">"Outage: silence"</dt>
       <dd>
@@ -62,14 +77,15 @@ pub view Help(on.close) {
       <dt class="keyed cause-jump">"Jump"</dt>
       <dd>
         "The viewer jumped to where there was less than one piece to play, and the player asked for more promptly. "
-        "If the freeze lasts more than 10 s, it's called a long wait, to pass to the player team."
+        "If the whole freeze lasts more than 10 s, it's called a long wait, to pass to the player team."
       </dd>
       <dt class="keyed cause-outage">"Outage: anything else"</dt>
       <dd>"Nothing was asked for in time."</dd>
     </dl>
     <p>
-      "The wait for the first picture is a freeze only if the line failed or crawled, or if it fits "
-      "the first cause and a request failed, at any speed."
+      "The wait for the first picture is a freeze only if the line failed or crawled in its first part, or if that fits "
+      "the first cause and a request failed, at any speed. "
+      "It's also one if its dead time makes it an outage, and a later part's request crawled, or failed at any speed."
     </p>
     <h3>"Keys"</h3>
     <shortcuts.Sheet commands={commands}/>

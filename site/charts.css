@@ -79,7 +79,7 @@
 .legend span { margin-inline-end: 0.9rem; white-space: nowrap }
 .is-paused { --tone: var(--paused) }
 
-.flags { position: relative; height: 1.6rem; margin-left: 2.3rem }
+.flags { position: relative; height: 2.25rem; margin-left: 2.3rem }
 
 .flags button {
   position: absolute;
@@ -97,6 +97,7 @@
   translate: -50%;
 }
 
+.flags small { position: absolute; bottom: calc(100% + 0.2rem); left: 50%; color: var(--foreground); font-size: 0.66rem; line-height: 1; translate: -50% }
 .flags [aria-pressed="true"] { box-shadow: 0 0 0 2px var(--panel), 0 0 0 3.5px var(--foreground) }
 
 .lane.cursor { position: absolute; inset: 0 }

@@ -73,6 +73,15 @@ test "zooming to a freeze frames it, and the frame follows to the next" {
   expect tab.texts(css(".flags [aria-pressed=true]")) == ["8"]
 }
 
+test "a flag says how many it hides" {
+  tab = open_tab("/")
+  tab.resize(1400, 1000)
+  expect tab.texts(css(".flags button")) == ["2 +2", "5 +2", "7", "8"]
+  tab.click("Freeze 5: Quality too high, hiding 2 more")
+  tab.click("Zoom to this freeze")
+  expect tab.texts(css(".flags button")) == ["1", "2", "3", "4", "5", "6"]
+}
+
 test "a freeze that was chosen in one session isn't carried into the next" {
   tab = open_tab("/")
   tab.click("Freeze 8: Jump")

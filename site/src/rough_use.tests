@@ -34,6 +34,8 @@ test "a three-hour film opens, adds up and replays, and its flags don't overlap"
   flags = tab.bounding_boxes(css(".flags button"))
   expect flags.size > 10
   for i in 1..flags.size { expect not flags[i].overlaps(flags[i - 1]) }
+  hidden = tab.texts(css(".flags small")).sum(count => count.to_int() else panic("that's a count"))
+  expect flags.size + hidden == 540
   tab.type("Moment", "10000")
   tab.click("Replay")
   wait(1s)

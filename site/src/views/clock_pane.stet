@@ -119,14 +119,23 @@ view Flags() {
 
   <div class="flags">
     for flag in @flags {
+      hides = if flag.hidden == 0 { "" } else { ", hiding {flag.hidden} more" }
       <button
         class="cause-{flag.cause.name}"
         style.left="{flag.fraction * 100.0}%"
-        aria-label="Freeze {flag.index + 1}: {wording.cause_name(flag.cause)}"
+        aria-label="Freeze {flag.index + 1}: {wording.cause_name(flag.cause)}{hides}"
+        data-tip={
+          if flag.hidden > 0 {
+            some("Zoom in to see {flag.hidden.with_noun("more freeze", "more freezes")}")
+          } else {
+            none
+          }
+        }
         aria-pressed={flag.index == focus.chosen}
         on.click={focus.choose(flag.index)}
       >
         "{flag.index + 1}"
+        if flag.hidden > 0 { <small>"+{flag.hidden}"</small> }
       </button>
     }
   </div>

@@ -14,7 +14,6 @@
 .clock-pane .ticks { margin-top: 0.25rem }
 .ticks { position: relative; height: 1.2rem; overflow: hidden; color: var(--muted-foreground); font-size: 0.72rem }
 .ticks span { position: absolute; height: 100%; padding-inline: 0.25rem; border-left: 1px solid var(--input) }
-.ticks span.last { width: 1px; padding: 0; overflow: hidden }
 
 .surface { position: relative; cursor: crosshair; touch-action: pan-y; user-select: none }
 .surface.zoomed:active { cursor: grabbing }

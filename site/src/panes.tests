@@ -225,6 +225,23 @@ test "ticks, flags and the data bar are where their numbers say" {
   }
 }
 
+test "an axis's last tick is left out if its label doesn't fit, and only then" {
+  set_time_limit(2m)
+  tab = open_with(ticket.replace("0:40,4", "0:31.5,4").replace("download,20:00:24", "# "))
+  tab.resize(1280, 800)
+  expect tab.texts(css(".clock-pane .ticks span")).last() == "20:00:25"
+  expect tab.texts(css(".film-pane .ticks span")).last() == "0:30"
+  for width in [320, 390, 768, 1024, 1440] {
+    tab.resize(width, 800)
+    for pane in [".clock-pane", ".film-pane"] {
+      (axis, ticks) =
+        (tab.bounding_box(css("{pane} .ticks")), tab.bounding_boxes(css("{pane} .ticks span")))
+      expect not ticks.is_empty()
+        and ticks.all(it => it.width > 20.0 and it.x + it.width <= axis.x + axis.width)
+    }
+  }
+}
+
 test "what a player kept through a jump back is drawn as played and held" {
   tab = open_with(jumps_back(goes_on_from_8))
   expect edges(tab, ".screen .playing", 45.0) == ["1-10", "11-45"]

@@ -15,9 +15,7 @@ pub view ClockPane() {
 
   <section class="clock-pane">
     <PaneHeading axis={:clock} span={@span} title="By the clock" range={@range}/>
-    <Ticks span={@span} offset={desk.log.start}>
-      view label(tick) { {units.time_of_day(desk.log.start + tick)} }
-    </Ticks>
+    <Ticks axis={:clock} span={@span} offset={desk.log.start}/>
     <Flags/>
     <Surface axis={:clock} label="The session by clock time">
       <Lane class="bands"><FreezeBands/></Lane>

@@ -41,9 +41,7 @@ pub view FilmPane() {
         <CursorLine span={@span} value={moment.position}/>
       </Lane>
     </Surface>
-    <Ticks span={@span}>
-      view label(tick) { {units.film_time(tick)} }
-    </Ticks>
+    <Ticks axis={:film} span={@span}/>
     <PaneHeading axis={:film} span={@span} title="By the film" range={@range}/>
   </section>
 }

@@ -5,6 +5,7 @@ import ../charts/shapes { Guide }
 import ../charts/span { Span }
 import ../focus { Axis }
 import ../moment
+import ../units
 
 var window_width = Window.size().0
 
@@ -104,16 +105,21 @@ pub view Lane(guides: List<Guide> = [], children: view(), ...div) {
   </div>
 }
 
-pub view Ticks(span: Span, offset: Int = 0, label: view(Int)) {
+// `offset` is the time of day at which the clock's axis begins.
+pub view Ticks(axis: Axis, span: Span, offset: Int = 0) {
   <div class="ticks" aria-hidden="true">
     for tick in span.ticks(@pane_width / 90, offset) {
       fraction = span.fraction(tick)
-      <span class.last={fraction > 1.0 - 56.0 / F64(@pane_width)} style.left="{fraction * 100.0}%">
-        label(tick)
-      </span>
+      label = if axis == :clock { units.time_of_day(offset + tick) } else { units.film_time(tick) }
+      if (1.0 - fraction) * F64(@pane_width) >= label_width(label) {
+        <span style.left="{fraction * 100.0}%">{label}</span>
+      }
     }
   </div>
 }
+
+// This errs on the wide side, as `pane_width` does.
+fn label_width(label: Str) -> F64 { 10.0 + 6.5 * F64(label.size) }
 
 pub view CursorLine(span: Span, value: Int) {
   <path class="cursor-line" d="M{shapes.point(shapes.x_of(span, value), 0.0)}V100"/>

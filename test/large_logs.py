@@ -1,8 +1,8 @@
 #!/usr/bin/env python3
 """Opens logs near the size limit in the built page, and checks its answers and its time.
 
-Each log that's full of jumps is timed against one that has none, in processor time, so that neither
-a slow machine nor a busy one decides the result.
+Each log that's full of jumps or refills is timed against one that has none, in processor time, so
+that neither a slow machine nor a busy one decides the result.
 """
 import functools
 import http.server
@@ -118,7 +118,33 @@ def keeps_its_reserve():
     return Log("Keeps its reserve", f"{count},1", rows, verdict, watched, downloaded)
 
 
-FULL_OF_JUMPS = [
+def all_down_to_outages(count, time):
+    return f"It froze {count} times, for {time} in all. All of that was down to the connection."
+
+
+def refills_a_minute():
+    """Half a second of film comes each second, so each freeze has 120 parts and lasts 119.5 s."""
+    count = 239 * 150
+    rows = ["player,60,60"] + [download(i * 1000, i * 1000 + 1000, i) for i in range(count)]
+    rows.append(end(count * 1000 + 500))
+    verdict = all_down_to_outages(149, "4 h 56 min")
+    return Log("Refills a minute", "12:00:00,0.5", rows, verdict, count * SIZE, count * SIZE)
+
+
+def pauses_in_a_refill():
+    """The player holds 119 of the 120 pieces that it needs, and the viewer pauses twice a second."""
+    pauses = 50_000
+    rows = ["player,0,60", download(0, 1000, 0)] + [download(0, 2000, i) for i in range(1, 120)]
+    for at in range(3000, 3000 + pauses * 500, 500):
+        rows += [f"pause,{seconds(at)}", f"resume,{seconds(at + 250)}"]
+    rows.append(end(3000 + pauses * 500))
+    verdict = all_down_to_outages(pauses + 1, "3 h 28 min")
+    return Log("Pauses in a refill", "12:00:00,0.5", rows, verdict, SIZE, 120 * SIZE)
+
+
+HARD_LOGS = [
+    refills_a_minute(),
+    pauses_in_a_refill(),
     skips_ahead(),
     scrubs_a_held_film(),
     scrubs_one_piece(),
@@ -172,7 +198,7 @@ def main():
     with Chromium() as browser:
         unit, painted_unit, _ = time_log(browser, address, no_jumps())
         assert unit < 10, "The log that has no jumps is too slow to open."
-        for log in FULL_OF_JUMPS:
+        for log in HARD_LOGS:
             to_open, to_show, to_move = time_log(browser, address, log)
             assert to_open <= log.to_open * unit, f"{log.title} is too slow to open."
             assert to_show <= log.to_open * painted_unit, f"{log.title} is too slow to paint."

@@ -9,7 +9,7 @@ h3 { font-size: 1.1rem }
 figure { margin: 0 }
 figcaption { margin-top: 0.3rem; font-size: 0.72rem }
 .race { display: grid; grid-template-columns: fit-content(6rem) 1fr auto; column-gap: 0.5rem; margin: 0; padding: 0; font-size: 0.78rem; line-height: 1.65 }
-.race.in-parts { grid-template-columns: auto fit-content(6rem) 1fr auto }
+.race.in-parts { grid-template-columns: auto fit-content(6rem) 1fr auto; max-height: 20rem; overflow-y: auto }
 .race li { display: grid; grid-column: 1 / -1; grid-template-columns: subgrid; margin: 0 }
 .label { overflow: hidden; text-overflow: ellipsis; white-space: nowrap }
 .result { text-align: end }

@@ -3,7 +3,7 @@ import ./causes {
   is_below_every_quality, is_failed_opening, is_failed_start, is_line_blameless, is_long_silence,
   is_mostly_dead, is_right_cause, is_right_reason, is_true_evidence, requests_for, silence_in,
 }
-import ./parts { Part, are_parts_of, is_sound, parts_of }
+import ./parts { Part, are_parts_of, are_sound, is_sound, parts_of }
 import ./playback { Jump, Stretch, is_replay }
 import ./session { Download, Film, Ms, Session }
 import ./silence { silence_between }
@@ -111,7 +111,7 @@ pub fn find_freezes(session: Session, stretches: [Stretch]) -> List<Freeze> {
       stall.from == freeze.from
         and stall.to == freeze.to
         and are_parts_of(stretches, stall, freeze.parts)
-    }) and (every part in freeze.parts { is_sound(session, part) })
+    }) and are_sound(session, freeze.parts)
   }
 
   // With both amounts 0, it has one part, for the playhead's piece, so the six causes alone judge
@@ -173,7 +173,7 @@ pub fn find_freezes(session: Session, stretches: [Stretch]) -> List<Freeze> {
 }
 
 fn did_opening_fail(session: Session, wait: Freeze) -> Bool {
-  proved require every part in wait.parts { is_sound(session, part) }
+  proved require are_sound(session, wait.parts)
   proved require wait.parts.size == 1
     or (wait.reason is :dead(_)) == is_mostly_dead(session, wait.parts)
   claim result == is_failed_opening(session, wait.parts)
@@ -191,6 +191,10 @@ fn did_line_fail(session: Session, wait: Part) -> Bool {
   claim result == is_failed_start(session, wait)
 
   attempts = wait.attempts
+  prove every request in requests_for(session, wait) {
+    attempts.has(request) == causes.counts(wait, request)
+  }
+
   if attempts.any(it => it.outcome == :failed)
       and is_most_of(session, silence_of(session, wait), wait.duration()) {
     return true
@@ -224,7 +228,7 @@ pub fn is_dead_throughout(session: Session, part: Part) -> Bool {
 
 fn silence_of(session: Session, part: Part) -> Int {
   proved require is_sound(session, part)
-  claim result == silence_in(session, part)
+  claim result == silence_in(session, part) and 0 <= result <= part.duration()
 
   silence_between(session.pieces[part.piece], part.from, part.to)
 }
@@ -292,10 +296,9 @@ pub fn first_picture(stretches: [Stretch]) -> Ms? {
 }
 
 fn diagnose(session: Session, stall: Stretch, take parts: List<Part>) -> Freeze {
-  proved require parts.size > 0
+  proved require are_sound(session, parts)
     and parts[0].from == stall.from
     and parts[parts.size - 1].to == stall.to
-  proved require every part in parts { is_sound(session, part) }
   claim result.from == stall.from and result.to == stall.to and result.position == stall.position
   claim result.parts == parts and is_right_reason(session, result)
   claim if is_long_silence(session, parts[0])
@@ -313,6 +316,8 @@ fn diagnose(session: Session, stall: Stretch, take parts: List<Part>) -> Freeze 
   claim heeds_failures(session, parts[0], result.reason)
   claim heeds_crawls(session, parts[0].attempts, result.reason)
 
+  prove if is_line_blameless(session, parts[0]) { silence_in(session, parts[0]) == 0 }
+
   // With only one part, dead time is just silence, which is that part's first cause.
   time = if parts.size > 1 { dead_time(session, parts) } else { 0 }
   reason = if is_most_of(session, time, stall.to - stall.from) {
@@ -325,10 +330,21 @@ fn diagnose(session: Session, stall: Stretch, take parts: List<Part>) -> Freeze 
 }
 
 fn dead_time(session: Session, parts: [Part]) -> Int {
-  proved require parts.size > 0 and every part in parts { is_sound(session, part) }
+  proved require are_sound(session, parts)
+  claim result == causes.dead_time(session, parts)
+  claim parts.sum(part => silence_in(session, part))
+    <= result
+    <= parts[parts.size - 1].to - parts[0].from
+  claim if every part in parts[1..] {
+    silence_in(session, part) == 0 and not causes.is_dead_throughout(session, part)
+  } {
+    result == silence_in(session, parts[0])
+  }
 
   var time = silence_of(session, parts[0])
-  for part in parts[1..] {
+  for i, part in parts[1..] {
+    invariant 0 <= time <= parts[i].to - parts[0].from
+
     time += if is_dead_throughout(session, part) {
       part.duration()
     } else {

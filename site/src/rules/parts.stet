@@ -1,6 +1,6 @@
 // Cuts a stall into one part for each piece that's missing in turn.
 import ./causes
-import ./playback { Jump, Stretch, is_replay }
+import ./playback { Jump, Stretch, awaits_a_piece, is_continuous }
 import ./session { Download, Ms, Session }
 import ./stalls { is_whole_stall }
 
@@ -24,37 +24,62 @@ pub spec fn is_sound(session: Session, part: Part) -> Bool {
     and part.attempts == session.pieces[part.piece].filter(it => causes.counts(part, it))
 }
 
-// The parts cover the stall in order, and a new one begins just when another piece is missing.
+// So is each of these, and each begins where the one before ends, with another piece.
+pub spec fn are_sound(session: Session, parts: [Part]) -> Bool {
+  parts.size > 0
+    and (every part in parts { is_sound(session, part) })
+    and (every i in 1..parts.size {
+      parts[i].from == parts[i - 1].to and parts[i].piece != parts[i - 1].piece
+    })
+}
+
+// The replay has the player waiting for this piece for all of this time.
+spec fn is_awaited(stretches: [Stretch], from: Int, to: Int, piece: Size?) -> Bool {
+  every stretch in stretches {
+    if stretch.from < to and from < stretch.to { stretch.awaited == piece }
+  }
+}
+
+spec fn is_part_of(stretches: [Stretch], stall: Stretch, part: Part) -> Bool {
+  is_awaited(stretches, part.from, part.to, part.piece)
+    and part.position == stall.position
+    and part.emptied_at == stall.emptied_at
+    and part.last_jump == stall.last_jump
+}
+
 pub spec fn are_parts_of(stretches: [Stretch], stall: Stretch, parts: [Part]) -> Bool {
   parts.size > 0
     and parts[0].from == stall.from
     and parts[parts.size - 1].to == stall.to
-    and (every i in 1..parts.size {
-      parts[i].from == parts[i - 1].to and parts[i].piece != parts[i - 1].piece
-    })
-    and (every part in parts {
-      part.position == stall.position
-        and part.emptied_at == stall.emptied_at
-        and part.last_jump == stall.last_jump
-        and (every stretch in stretches {
-          if stretch.from < part.to and part.from < stretch.to { stretch.awaited == part.piece }
-        })
-    })
+    and (every part in parts { is_part_of(stretches, stall, part) })
 }
 
 pub fn parts_of(session: Session, stretches: [Stretch], stall: Stretch) -> List<Part> {
-  proved require is_replay(session, stretches)
+  proved require is_continuous(session, stretches)
+  proved require every stretch in stretches { awaits_a_piece(session, stretch) }
   proved require is_whole_stall(stretches, stall.from, stall.to, stall.position)
   proved require (stall.last_jump?.at else 0) <= stall.from
-  claim are_parts_of(stretches, stall, result)
-  claim every part in result { is_sound(session, part) }
+  claim are_parts_of(stretches, stall, result) and are_sound(session, result)
+  claim if session.amounts.are_zero() {
+    result.size == 1 and result[0].piece == stall.position / session.film.piece_length
+  }
 
-  first = stretches.partition_point(stretch => stretch.from < stall.from)
-  end = stretches.partition_point(stretch => stretch.from < stall.to)
+  during = stretches_in(session, stretches, stall)
   var parts = List<Part>(), from = stall.from
-  for i in first..end {
-    stretch = stretches[i]
-    if i + 1 < end and stretches[i + 1].awaited == stretch.awaited { continue }
+  for i, stretch in during {
+    invariant from == (parts.last()?.to else stall.from) and stall.from <= from
+    invariant if i < during.size {
+      from <= during[i].from
+        and is_awaited(stretches, from, during[i].to, during[i].awaited)
+        and parts.last()?.piece != during[i].awaited
+    } else {
+      from == stall.to
+    }
+
+    invariant parts.is_empty() or (parts[0].from == stall.from and are_sound(session, parts))
+    invariant every part in parts { is_part_of(stretches, stall, part) }
+
+    if i + 1 < during.size and during[i + 1].awaited == stretch.awaited { continue }
 
     // What was over before the last jump belongs to an earlier visit to this piece.
     piece = stretch.awaited else panic("a stalled player is waiting")
@@ -75,4 +100,22 @@ pub fn parts_of(session: Session, stretches: [Stretch], stall: Stretch) -> List<
   }
 
   parts
+}
+
+// The stretches that were joined to make the stall.
+fn stretches_in(session: Session, stretches: [Stretch], stall: Stretch) -> [Stretch] {
+  proved require is_continuous(session, stretches)
+  proved require every stretch in stretches { awaits_a_piece(session, stretch) }
+  proved require is_whole_stall(stretches, stall.from, stall.to, stall.position)
+  claim result.size > 0 and result[0].from == stall.from and result[result.size - 1].to == stall.to
+  claim every i in 1..result.size { result[i].from == result[i - 1].to }
+  claim every stretch in result {
+    is_awaited(stretches, stretch.from, stretch.to, stretch.awaited)
+      and stretch.screen == :stalled
+      and stretch.position == stall.position
+      and awaits_a_piece(session, stretch)
+  }
+
+  first = stretches.partition_point(stretch => stretch.from < stall.from)
+  stretches[first..stretches.partition_point(stretch => stretch.from < stall.to)]
 }

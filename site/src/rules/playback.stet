@@ -4,7 +4,7 @@ import ./emptying { empties_player }
 import ./session {
   Control, Download, Film, Ms, Press, Session, has_arrived, is_left_paused, is_newest, is_paused_at,
 }
-import ./waiting { begins_with_jump, holds_enough, is_missing, waits_by_rule }
+import ./waiting { amount_needed, begins_with_jump, holds, holds_enough, is_missing, waits_by_rule }
 
 part proofs/playback
 
@@ -71,6 +71,14 @@ spec fn stalls_only_without_piece(session: Session, stretch: Stretch) -> Bool {
   } else {
     true
   }
+}
+
+// A stall is for a piece of the film. With both amounts 0, that's always the playhead's own.
+pub spec fn awaits_a_piece(session: Session, stretch: Stretch) -> Bool {
+  stretch.screen != :stalled
+    or (stretch.awaited is some(piece)
+      and piece < session.pieces.size
+      and (piece == stretch.position / session.film.piece_length or not session.amounts.are_zero()))
 }
 
 spec fn lands(session: Session, press: Press, clock: Int, position: Int) -> Bool {
@@ -189,6 +197,7 @@ pub spec fn is_replay(session: Session, stretches: [Stretch]) -> Bool {
       plays_when_it_can(session, stretch)
         and was_last_emptied(session, stretch)
         and knows_last_jump(session, stretch)
+        and awaits_a_piece(session, stretch)
     })
 }
 
@@ -198,9 +207,8 @@ pub fn replay(session: Session) -> List<Stretch> {
   claim every stretch in result { plays_when_it_can(session, stretch) }
 
   // The player waits just when the rule says.
-  claim waits_by_rule(session, false, result[0])
-  claim every i in 1..result.size {
-    waits_by_rule(session, result[i - 1].awaited is not none, result[i])
+  claim every i, stretch in result {
+    waits_by_rule(session, i > 0 and result[i - 1].awaited is not none, stretch)
   }
 
   // Unless the viewer pauses or jumps, a waiting film goes on just when the player holds enough.
@@ -208,16 +216,11 @@ pub fn replay(session: Session) -> List<Stretch> {
     if result[i - 1].screen == :stalled
         and result[i].screen != :paused
         and not begins_with_jump(result[i]) {
-      (result[i].screen is :playing(_)) == holds_enough(session, result[i - 1], result[i].from)
+      (result[i].screen is :playing(_)) == holds_enough(session, result[i], result[i].from)
     }
   }
 
-  // With both amounts 0, it only ever waits for the playhead's own piece.
-  claim every stretch in result {
-    if session.amounts.are_zero() and stretch.awaited is some(piece) {
-      piece == stretch.position / session.film.piece_length
-    }
-  }
+  claim every stretch in result { awaits_a_piece(session, stretch) }
 
   // Only a jump ever empties the player, and the log says which do.
   claim every stretch in result { was_last_emptied(session, stretch) }
@@ -253,6 +256,11 @@ pub fn replay(session: Session) -> List<Stretch> {
     invariant player.is_paused == is_left_paused(session.presses, pressed)
     invariant player.knows_emptyings(session, pressed) and player.knows_jumps(session, pressed)
     invariant player.goes_on_from(session, pressed, stretches)
+    invariant player.knows_awaited(session) and player.waits_on_from(stretches)
+    invariant every i, stretch in stretches {
+      waits_by_rule(session, i > 0 and stretches[i - 1].awaited is not none, stretch)
+    }
+
     invariant every earlier in stretches { earlier.to <= player.clock }
     invariant if stretches.is_empty() {
       player.clock == 0
@@ -306,7 +314,15 @@ fn Player.is_repeat(self, jump: Jump) -> Bool {
 fn Player.next_stretch(self, session: Session, drops: Drops, limit: Ms) -> Stretch {
   proved require are_drops_of(session, drops) and @clock < limit
   proved require every clock in @clock..limit { is_paused_at(session.presses, clock) == @is_paused }
-  claim plays_when_it_can(session, result)
+  proved require @knows_awaited(session)
+  proved require @awaited is none or @last_jump?.at != @clock
+  claim plays_when_it_can(session, result) and awaits_a_piece(session, result)
+  claim waits_by_rule(session, @awaited is not none, result)
+  claim if result.awaited is some(missing) {
+    result.screen is not :playing(_)
+      and is_missing(session, @position, @emptied_at, @clock, missing)
+  }
+
   claim result.from == @clock and result.to <= limit and result.position == @position
   claim result.emptied_at == @emptied_at and result.last_jump == @last_jump
   claim plays_only_what_arrived(session, result) and stalls_only_without_piece(session, result)
@@ -326,7 +342,22 @@ fn Player.next_stretch(self, session: Session, drops: Drops, limit: Ms) -> Stret
 // What a waiting player still lacks, once it holds the playhead's piece. The search goes on from
 // the piece that was last awaited, so that no press has the reserve counted again.
 fn Player.still_awaited(self, session: Session, drops: Drops) -> Size? {
-  proved require are_drops_of(session, drops)
+  proved require are_drops_of(session, drops) and @knows_awaited(session)
+  spec playhead = @position / session.film.piece_length
+  spec enough = @position + amount_needed(session, @position, @last_jump)
+  claim if result is some(missing) {
+    @awaited is not none
+      and playhead < missing < session.pieces.size
+      and missing * session.film.piece_length < enough
+      and not holds(session, missing, @emptied_at, @clock)
+  }
+
+  claim if @awaited is not none {
+    every piece in playhead + 1..(result else session.pieces.size) {
+      holds(session, piece, @emptied_at, @clock)
+        or (result is none and piece * session.film.piece_length >= enough)
+    }
+  }
 
   var piece = max(try @awaited, session.film.piece_at(@position) + 1)
   has_moved = @position != (@last_jump?.to else 0)

@@ -84,7 +84,7 @@ pub fn reserve_at(session: Session, drops: Drops, stretch: Stretch, clock: Ms) -
   claim if stretch.screen is not :playing(_) and stretch.position < session.film.length {
     holds_enough(session, stretch, clock)
       == (result > 0
-        and (result >= amount_needed(session, stretch)
+        and (result >= amount_needed(session, stretch.position, stretch.last_jump)
           or stretch.position + result == session.film.length))
   }
 

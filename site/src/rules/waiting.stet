@@ -1,6 +1,6 @@
 // README.md's rule for when the player waits, written out for the claims. None of this runs.
 import ./drops { is_held }
-import ./playback { Stretch }
+import ./playback { Jump, Stretch }
 import ./session { Session }
 
 pub spec fn holds(session: Session, piece: Int, emptied_at: Int, clock: Int) -> Bool {
@@ -23,8 +23,8 @@ pub spec fn is_missing(
 }
 
 // The film hasn't moved if the playhead is where the start, or the last jump, put it.
-pub spec fn amount_needed(session: Session, stretch: Stretch) -> Int {
-  if stretch.position == (stretch.last_jump?.to else 0) {
+pub spec fn amount_needed(session: Session, position: Int, last_jump: Jump?) -> Int {
+  if position == (last_jump?.to else 0) {
     session.amounts.to_start
   } else {
     session.amounts.to_refill
@@ -37,7 +37,8 @@ pub spec fn holds_enough(session: Session, stretch: Stretch, clock: Int) -> Bool
   playhead = stretch.position / session.film.piece_length
   holds(session, playhead, stretch.emptied_at, clock)
     and (every piece in playhead + 1..session.pieces.size {
-      piece * session.film.piece_length >= stretch.position + amount_needed(session, stretch)
+      piece * session.film.piece_length
+          >= stretch.position + amount_needed(session, stretch.position, stretch.last_jump)
         or holds(session, piece, stretch.emptied_at, clock)
     })
 }

@@ -44,3 +44,17 @@ spec fn position_after(stretches: [Stretch]) -> Int {
   last = stretches.last() else return 0
   last.position_at(last.to)
 }
+
+// The search for the missing piece can go on from the one that was last awaited.
+spec fn Player.knows_awaited(self, session: Session) -> Bool {
+  piece = @awaited else return true
+  every before in @position / session.film.piece_length..piece {
+    holds(session, before, @emptied_at, @clock)
+  }
+}
+
+// A wait goes on from the stretch before, unless a jump has just ended it.
+spec fn Player.waits_on_from(self, stretches: [Stretch]) -> Bool {
+  @awaited
+    == if @last_jump is some(jump) and jump.at >= @clock { none } else { stretches.last()?.awaited }
+}

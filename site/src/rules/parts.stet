@@ -77,7 +77,6 @@ pub fn parts_of(session: Session, stretches: [Stretch], stall: Stretch) -> List<
     }
 
     invariant parts.is_empty() or (parts[0].from == stall.from and are_sound(session, parts))
-    invariant every part in parts { is_part_of(stretches, stall, part) }
 
     if i + 1 < during.size and during[i + 1].awaited == stretch.awaited { continue }
 

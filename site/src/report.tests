@@ -292,7 +292,7 @@ test "a first part's silence isn't called all that there was" {
     "download,10,11,1,240p,100000", "download,12,22,2,720p,1000000", "end,23",
   ]))
     .starts_with(
-      "There was 5.0 s of silence before the piece came, with no request for piece 1 under way."
+      "There was 5.0 s of silence before piece 1 came, with no request for it under way."
     )
 }
 
@@ -317,6 +317,11 @@ test "a long wait names a later part's request, if that ran longest" {
   ])
   expect findings(log)[0]
     == "1. Jump: 13.0 s from 00:00:02, at 10:02 in the film. The jump from 0:01 to 10:02 left nothing in reserve. This was a long wait. The longest-running request for piece 151 was in 720p, at 666 kbit/s. Piece 150 came after 1.0 s, and the player waited 12.0 s more to refill, for piece 151. {held_enough}"
+}
+
+test "a player that never holds its amount to start never starts" {
+  log = eko_bridge(["player,60,60", "end,5"])
+  expect present(read_log(log)).lines()[1] == "The film never started."
 }
 
 test "a start that's no freeze isn't said to have no sign of failure, if a later piece failed" {

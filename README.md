@@ -20,8 +20,13 @@ Open, drop or paste a log, or try one of the samples. The upper pane runs by the
 by position in the film. The ribbon between them joins each moment to the frame that was showing, so
 a freeze narrows to a point and a jump leaves a gap. Zoom either pane, by a double click, a pinch or
 Ctrl and the wheel, and the other follows. Point at a moment or replay the session to see what the
-viewer saw. Pick a numbered flag for the evidence about that freeze. **Copy findings** gives text
-for the ticket.
+viewer saw. Pick a numbered flag for the evidence about that freeze. A flag marked "+2" hides two
+more, until you zoom in. **Copy findings** gives text for the ticket.
+
+If the log has a `player` row with an amount above 0, the summary and the findings give both amounts,
+and the reserve's graph marks them. Where a freeze has some reserve, it's striped, and the phone says
+"Refilling". In a wait for the first picture that isn't a freeze, the phone still says "Starting".
+The card's chart has each part's last six requests, timed from when that part began.
 
 Opening another log or a sample replaces one that was pasted or edited, with no warning and no way
 back.
@@ -66,30 +71,39 @@ These are **proved** for every session, in site/src/rules. They go by "What was 
 
 - **Playback never advances into a piece that hasn't arrived.** The replay covers the whole session.
   Only playing and the viewer's jumps move the playhead, and every jump does.
-- **The film plays whenever it can,** from the newest copy of its piece. It's over only at its end,
-  and paused just when the viewer has paused it. It stalls only where the piece hasn't arrived, or
-  a jump has dropped it. What each jump drops is proved to be what the rules below say, but those
-  rules are a guess, and can be wrong.
+- **The film plays unless the player is waiting,** from the newest copy of its piece. It's over only
+  at its end, and paused just when the viewer has paused it. A wait begins only where the piece hasn't
+  arrived, or a jump has dropped it. What each jump drops is proved to be what the rules below say,
+  but those rules are a guess, and can be wrong.
+- **Unless the viewer pauses or jumps, a waiting film goes on just when the player holds enough,**
+  never sooner or later. A pause doesn't end a wait, and a new jump does. Telling a new jump from a
+  repeated one is only tested.
+- **With both amounts 0,** a stall is only ever for the playhead's own piece, and a freeze has one
+  part, so the six causes alone judge it.
 - **A jump never drops a piece that the player then passes over,** before the next jump.
 - **Every stall after the first picture is listed as a freeze,** once, and an earlier one is listed
   just if the rule for the first wait says so. A freeze is one whole stall, which ends when the film
   goes on, or the viewer pauses, leaves or makes a new jump.
-- **Each freeze gets the first of the six causes that fits.** The silence, the count of failures and
-  the request or jump that are given as evidence are the right ones. Where two requests would have
-  given the same best picture, the proof lets either decide, and where several crawled, it lets the
-  card give any that no smaller version would have beaten.
+- **A freeze has one part for each piece that's missing in turn,** with just the requests that count.
+- **A freeze is an outage if its dead time makes it one,** and the dead time that's given is exact.
+  What the card says it was made of, and its count of failures there, are only tested.
+- **Any other freeze gets the first of the six causes that fits its first part.** The silence, the
+  count of failures and the request or jump that are given as evidence are the right ones. Where two
+  requests would have given the same best picture, the proof lets either decide, and where several
+  crawled, it lets the card give any that no smaller version would have beaten.
 - **Quality is blamed only if a smaller version would have arrived in time at the measured speed.**
-  That's a lower quality of the missing piece, requested at the same moment as a real download and
-  carried at that download's speed.
+  That's a lower quality of the first part's piece, requested at the same moment as a real download
+  and carried at that download's speed.
 - **A freeze that was mostly silence, and silent for longer than a piece lasts, is never put down to
-  quality or to a jump.**
+  quality or to a jump.** Nor is one whose first part was.
 - **Quality is never blamed on a request that was made before the line failed on that piece,** and a
   jump is never blamed if the line failed on the piece after it. That covers every request that was
-  made before the freeze ended.
-- **Quality is never blamed on a request if a later one that counts crawled.**
-- **A line that was plainly working is never blamed.** That's when one request for the piece ran
-  throughout the freeze, none was slower than the smallest quality needs, and either the viewer had
-  just jumped there from elsewhere or a smaller version of that request would have come in time.
+  made for the first part's piece before that part ended.
+- **Quality is never blamed on a request if a later one that counts for the first part crawled.**
+- **A line that was plainly working is never blamed.** That's when one request ran throughout the
+  first part, no later part had any silence, no request for any part's piece was slower than the
+  smallest quality needs, and either the viewer had just jumped there from elsewhere or a smaller
+  version of that first request would have come in time.
 - **Watched, discarded and still-waiting bytes add up exactly to the bytes downloaded,** at the end
   and at any moment before, **and each byte is in the right total.** It's watched just if the screen
   showed that part of that very download. Otherwise it's waiting just if the player holds it ahead
@@ -105,19 +119,20 @@ about calls that return, and a panic that a bug of ours could cause is checked f
 
 All else is **only tested**: that a log's cells are read rightly and no row is lost, that the order
 of its downloads changes nothing, that a repeated jump changes no freeze, which waits are called
-long, the reserve's graph, the summary's times, zooming, speed, and what the page says and draws. The
-replay, the reserve and the bytes are also compared with a model that steps through each millisecond,
-and the replay with a pretend player that knows when it froze. Page tests read back the figures and
-drawings of sessions that were worked out by hand. Zooming by the wheel has no test, since a test's
-wheel can't have Ctrl held.
+long, when a freeze is called refilling, the reserve's graph, the summary's times, zooming, speed, and
+what the page says and draws. The replay, the parts, the reserve and the bytes are also compared with
+a model that steps through each millisecond, and the replay with a pretend player that knows when it
+froze, both with and without amounts. Page tests read back the figures and drawings of sessions that
+were worked out by hand. Zooming by the wheel has no test, since a test's wheel can't have Ctrl held.
 
-**Speed.** test/large_logs.py opens six logs near the size limit, with 10,800 to 78,000 jumps each,
-in the built page. It checks their verdicts and totals, and times opening each, painting it and
-moving its cursor, against a log that has no jumps. Five appear in a second or two. The sixth, which
-fetches each of two pieces 13,250 times, takes 4 to 10 s, because each freeze reads all the requests
-for its piece. A log with 20,000 failures and 20,000 pauses on one piece takes about half a minute,
-and isn't in the script. Where the ribbon has over 1,000 bands of one color in view, it leaves out
-some that are too thin to see, until you zoom in.
+**Speed.** test/large_logs.py opens eight logs near the size limit in the built page. Six have 10,800
+to 78,000 jumps each, one has freezes of 120 parts, and one has 50,000 pauses in a refill. It checks
+their verdicts and totals, and times opening each, painting it and moving its cursor, against a log
+that has no jumps. Seven appear in a second or two. The last, which fetches each of two pieces 13,250
+times, takes 4 to 10 s, because each freeze reads all the requests for its piece. A log with 20,000
+failures and 20,000 pauses on one piece takes about half a minute, and isn't in the script. Where the
+ribbon has over 1,000 bands of one color in view, it leaves out some that are too thin to see, until
+you zoom in.
 
 ## What was decided
 
@@ -135,6 +150,7 @@ The brief leaves these open, and a log doesn't record them.
   of the requests that count for it crawled, or failed having run slower than the smallest quality
   needs. A freeze is an outage if more than half of it was dead time, and that's longer than a piece
   lasts. Otherwise it takes the cause and evidence that its first part would get as a freeze by itself.
+  So a later part's failure or crawl changes the cause only through the dead time.
 - **The cause** of a freeze of one part is the first of these that fits.
   1. An outage, if more than half of the freeze was silence, and that's longer than a piece lasts.
      Silence is all the time in the freeze when no request for the missing piece was under way. The
@@ -205,8 +221,9 @@ The brief leaves these open, and a log doesn't record them.
 ## The code
 
 In site/src, rules/ rebuilds a session, logs/ reads logs and writes the samples, and charts/ works
-out the drawings. None of those has any state. rules/causes.stet is the list of causes again, for
-the proofs alone, so a change to a cause goes there and in blame.stet. rules/emptying.stet finds the
+out the drawings. None of those has any state. rules/causes.stet is the list of causes again, for the
+proofs alone, so a change to a cause goes there and in blame.stet. rules/waiting.stet is the same for
+playback.stet's waiting. rules/parts.stet cuts a stall into parts. rules/emptying.stet finds the
 jumps that empty the player, and rules/drops.stet what each drops. desk.stet, focus.stet and
 moment.stet hold the open session, the zoom and the cursor, and views/ draws them.
 

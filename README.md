@@ -26,7 +26,8 @@ more, until you zoom in. **Copy findings** gives text for the ticket.
 If the log has a `player` row with an amount above 0, the summary and the findings give both amounts,
 and the reserve's graph marks them. Where a freeze has some reserve, it's striped, and the phone says
 "Refilling". In a wait for the first picture that isn't a freeze, the phone still says "Starting".
-The card's chart has each part's last six requests, timed from when that part began.
+The card's chart has each part's last six requests, and any whose speed is the evidence. Each is
+called late from when its own part began.
 
 Opening another log or a sample replaces one that was pasted or edited, with no warning and no way
 back.

@@ -85,7 +85,12 @@ fn evidence(session: Session, freeze: Freeze) -> Text {
   match freeze.reason {
     :dead(time) => dead_time(session, freeze, time)
     :silent(time, failures) => {
-      extent = if freeze.parts.size == 1 { "in all, with no request for {piece}" } else { "before {piece} came, with no request for it" }
+      extent = if freeze.parts.size == 1 {
+        "in all, with no request for {piece}"
+      } else {
+        "before {piece} came, with no request for it"
+      }
+
       silence = "There was {units.duration(time)} of silence {extent} under way."
       if failures == 0 { return "{silence} {cannot_tell}" }
       "{silence} {failed(failures, piece)} {cannot_tell}"

@@ -52,7 +52,8 @@ back.
 | `film` | title, length, seconds in a piece |
 | `quality` | name, kbit/s |
 | `player` | seconds to start, seconds to refill |
-| `start`, `end`, `pause`, `resume` | time of day |
+| `start` | time of day, and a position in the film if the viewer continued from there |
+| `end`, `pause`, `resume` | time of day |
 | `download` | time requested, time finished, piece (from 0), quality, bytes, and `failed` or `canceled` if it didn't arrive |
 | `jump` | time of day, position in the film |
 | `note` | anything, such as the complaint |
@@ -65,6 +66,10 @@ film paused. A session can cross midnight, and last up to 12 hours. A log can be
 A log may have one `player` row, which says how much film the player builds up before it plays. Each
 *amount* is a plain number of seconds from 0 to 60, to the millisecond, so `0:05` and `2.5001` are
 refused. Without the row, both are 0.
+
+A viewer who continues from an earlier sitting has a row like `start,20:00:00,40:00`. The position is
+written like a jump's, and must be before the film's end. Without one, it's 0. If it's above 0, the
+summary and the findings say "Continued from 40:00."
 
 ## The rules
 
@@ -139,6 +144,12 @@ you zoom in.
 
 The brief leaves these open, and a log doesn't record them.
 
+- **Continuing part-way through** puts the playhead at the start's position, with nothing held. For
+  waits, freezes and causes, a position above 0 is a jump there from 0:00, at the start and before any
+  other press. So a jump to that position, before the film has moved on, is a repeated jump.
+- **A freeze that's down to continuing** counts under Jump, but its card and the findings say
+  "Continuing from 40:02", and not that the viewer jumped. If a real jump ends that freeze, they still
+  say so. The verdict says "continuing part-way through" unless some freeze is down to a real jump.
 - **The player waits** whenever the playhead is at a piece that isn't held. It needs the amount to
   start if the film hasn't moved since the start or the last jump, and else the amount to refill. The
   wait ends once there's some reserve, and that's at least the amount or reaches the film's end. A
@@ -217,7 +228,8 @@ The brief leaves these open, and a log doesn't record them.
 - **Bytes** are spread evenly over a piece, count once however often they're watched, and are counted
   when their download ends. What's held ahead of the playhead is waiting. The rest of a whole
   download was "fetched again" if a newer copy came or that part was seen from another, and is
-  otherwise "lost to jumps". A GB is 10⁹ bytes, and its price starts at ₦500, which you can change.
+  otherwise "lost to jumps". All before the start's position was seen in an earlier sitting, so
+  there it's "fetched again". A GB is 10⁹ bytes, and its price starts at ₦500, which you can change.
 
 ## The code
 

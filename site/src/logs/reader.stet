@@ -23,6 +23,7 @@ data Heading {
   amounts: Amounts,
   qualities: List<Quality>,
   start: Int,
+  start_position: Ms,
   end: Ms,
 }
 
@@ -70,6 +71,7 @@ pub fn read_log(text: Str) -> SessionLog fails Unreadable {
     in_order(pieces),
     presses,
     heading.end,
+    heading.start_position,
   )
   SessionLog { title: heading.title, note: notes.join(" "), start: heading.start, session }
 }
@@ -92,14 +94,14 @@ fn read_heading(rows: [Row]) -> Heading {
   film = read_film(film_row)
   qualities = read_qualities(rows)
   amounts = read_amounts(rows)
-  start = only_row(rows, "start", "time").time_of_day(0)
+  (start, start_position) = read_start(rows, film)
   end_row = only_row(rows, "end", "time")
   end = end_row.clock(0, start)
   if end == 0 {
     fail end_row.problem("The session must end after it starts.")
   }
 
-  Heading { title: film_row.cells[0], film, amounts, qualities, start, end }
+  Heading { title: film_row.cells[0], film, amounts, qualities, start, start_position, end }
 }
 
 fn only_row(rows: [Row], kind: Str, form: Str) -> Row {
@@ -123,6 +125,21 @@ fn read_film(row: Row) -> Film {
   }
 
   Film { length, piece_length }
+}
+
+// Gives the time of day, and the position in the film.
+fn read_start(rows: [Row], film: Film) -> (Int, Ms) {
+  has_position = rows.any(row => row.kind == "start" and row.cells.size > 1)
+  row = only_row(rows, "start", if has_position { "time, position in the film" } else { "time" })
+  time = row.time_of_day(0)
+  position: Ms = if has_position { row.length(1, "position") } else { 0 }
+  if position >= film.length {
+    fail row.problem(
+      "The position must be before the film's end, at {units.film_time(film.length)}."
+    )
+  }
+
+  (time, position)
 }
 
 fn read_amounts(rows: [Row]) -> Amounts {

@@ -122,6 +122,37 @@ test "any other player row is refused, with its line" {
     == ["7: A log has one session, so it has just one “player” row."]
 }
 
+fn starting_at(cells: Str) -> Text { heading.replace("23:59:58", "23:59:58{cells}") }
+
+test "the start's position is written like a jump's, and is 0 without one" {
+  for (cells, position) in [
+    ("", 0), (",", 0), (",0", 0), (",0:12.5", 12_500), (",0:00:30", 30_000), (",37.999", 37_999),
+  ] {
+    log = read_log(starting_at(cells))
+    expect log.start == 86_398_000 and log.session.start_position == position
+  }
+}
+
+test "any other position is refused, with its line" {
+  for cell in ["0:38", "0:39"] {
+    expect complaints(starting_at(",{cell}"))
+      == ["4: The position must be before the film's end, at 0:38."]
+  }
+
+  for cell in ["-1", "soon"] {
+    expect complaints(starting_at(",{cell}"))
+      == ["4: The position must be like 1:38:05 or 4.5, up to 12 hours, and not “{cell}”."]
+  }
+
+  expect complaints(starting_at(",0:12,1"))
+    == ["4: Write this row as: start, time, position in the film"]
+}
+
+test "a faulty start that has no position isn't asked for one" {
+  expect complaints(heading.replace(" 23:59:58", "")) == ["4: Write this row as: start, time"]
+  expect complaints(heading.replace("start", "#")) == ["0: The log needs a row like: start, time"]
+}
+
 type Ending = Int where 0 <= it <= 2
 type Glyph = Int where 0 <= it <= 5
 
@@ -146,6 +177,8 @@ test "no text makes the reader panic" (kind: Str, cells: List<Text>) {
   for start in [kind, "download", "jump", "quality", "player"] {
     _ = complaints("{heading}{start},{cells.join(",")}")
   }
+
+  _ = complaints(starting_at(",{cells.join(",")}"))
 }
 
 fn findings(rows: [Text]) -> (List<Cause>, Ledger) {

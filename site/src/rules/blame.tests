@@ -337,6 +337,7 @@ fn expect_repeats_ignored(session: Session, delay: Tick) {
       session.pieces,
       session.presses,
       session.end,
+      session.start_position,
     )
   )
   for stretch in stretches {
@@ -346,6 +347,7 @@ fn expect_repeats_ignored(session: Session, delay: Tick) {
     presses = (session.presses + [press(clock, :jump(jump.to))]).sorted_by(it => it.at)
     repeated = Session(
       session.film, session.amounts, session.qualities, session.pieces, presses, session.end,
+      session.start_position,
     )
     again = replay(repeated)
 
@@ -362,5 +364,34 @@ fn expect_repeats_ignored(session: Session, delay: Tick) {
     }
 
     expect find_freezes(repeated, again) == find_freezes(session, stretches)
+  }
+}
+
+// When each freeze was and why, leaving out whether its jump was the viewer's own.
+fn judged(session: Session) -> List<Text> {
+  find_freezes(session, replay(session)).map(freeze => {
+    parts = freeze.parts.map(it => "{it.piece} until {it.to}").join(", ")
+    "{freeze.from} at {freeze.position}, for {parts}: {describe(freeze.reason)}"
+  })
+}
+
+test "continuing waits and freezes just as a jump there from 0:00 would, before any other press" (
+  tiny: Tiny,
+  rewinds: Rewinds,
+) {
+  for session in tiny.sessions(rewinds).filter(it => it.start_position > 0) {
+    presses = [press(0, :jump(session.start_position))] + session.presses
+    jumped = Session(
+      session.film,
+      session.amounts,
+      session.qualities,
+      session.pieces,
+      presses,
+      session.end,
+      0,
+    )
+    expect replay(session).map(it => Stretch { ..it, last_jump: none })
+      == replay(jumped).map(it => Stretch { ..it, last_jump: none })
+    expect judged(session) == judged(jumped)
   }
 }

@@ -34,10 +34,19 @@ pub fn session_of(
   presses: List<Press> = [],
   film: Film = Film { length: 38_000, piece_length: 4000 },
   amounts: Amounts = Amounts {},
+  start_position: Ms = 0,
 ) -> Session {
   var pieces = List.filled(film.piece_count(), List<Download>())
   for line, download in downloads { pieces[download.piece].push(Download { ..download, line }) }
-  Session(film, amounts, [low, medium, high], pieces, presses.sorted_by(it => it.at), end)
+  Session(
+    film,
+    amounts,
+    [low, medium, high],
+    pieces,
+    presses.sorted_by(it => it.at),
+    end,
+    start_position,
+  )
 }
 
 // Generated sessions last up to 60 ms, so that a model can step through each millisecond, and so
@@ -63,9 +72,10 @@ pub data Tiny {
   spare: Tick,
   to_start: Tick,
   to_refill: Tick,
+  start_position: Tick,
 }
 
-pub fn Tiny.session(self, amounts: Amounts = Amounts {}) -> Session {
+pub fn Tiny.session(self, amounts: Amounts = Amounts {}, start_position: Ms = 0) -> Session {
   downloads = @downloads.map(it => {
     quality = [low, medium, high][it.rung]
     requested = it.at / 2
@@ -81,15 +91,22 @@ pub fn Tiny.session(self, amounts: Amounts = Amounts {}) -> Session {
     })
   })
 
-  session_of(downloads, 60 - @spare / 2, presses, Film { length: 18, piece_length: 4 }, amounts)
+  session_of(
+    downloads,
+    60 - @spare / 2,
+    presses,
+    Film { length: 18, piece_length: 4 },
+    amounts,
+    start_position,
+  )
 }
 
 // The session with a player that goes on at once, and with one that waits for up to five pieces.
+// Each plays from the film's beginning, and continues part-way through.
 pub fn Tiny.with_each_player(self) -> List<Session> {
-  [
-    @session(),
-    @session(Amounts { to_start: (@to_start + 5) % 20, to_refill: (@to_refill + 9) % 20 }),
-  ]
+  amounts = Amounts { to_start: (@to_start + 5) % 20, to_refill: (@to_refill + 9) % 20 }
+  position = @start_position % 17 + 1
+  [@session(), @session(amounts), @session(Amounts {}, position), @session(amounts, position)]
 }
 
 // Chance alone seldom gives a jump after which the player fetches its piece and then goes on from a

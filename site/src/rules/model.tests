@@ -21,8 +21,10 @@ pub fn step_through(session: Session) -> List<Frame> {
 // `emptyings` says how many pieces are dropped at each time. This also gives the times of the jumps
 // that weren't just repeats.
 fn run(session: Session, amounts: Amounts, emptyings: Map<Int, Int>) -> (List<Frame>, List<Int>) {
-  var frames = List<Frame>(), jumps = List<Int>(), landed: Int? = none
-  var position = 0, is_paused = false, emptied_at = 0, store = Map<Int, Download>()
+  var frames = List<Frame>(), jumps = List<Int>()
+  var position: Int = session.start_position
+  var landed: Int? = if position > 0 { position } else { none }
+  var is_paused = false, emptied_at = 0, store = Map<Int, Download>()
   var is_waiting = false, has_moved = false
   for clock in 0..=session.end {
     for download in session.downloads() {

@@ -10,7 +10,8 @@ part proofs/playback
 
 pub type Screen = playing(Download) | paused | stalled | over
 
-pub data Jump { at: Ms, from: Ms, to: Ms }
+// Continuing part-way through counts as a jump from 0:00, though the viewer made none.
+pub data Jump { at: Ms, from: Ms, to: Ms, is_continuing: Bool = false }
 
 // A stretch of clock time in which the screen does one thing, within one piece of the film.
 pub data Stretch {
@@ -248,7 +249,7 @@ pub fn replay(session: Session) -> List<Stretch> {
   claim terminates
 
   drops = find_drops(session)
-  var player = Player {}, stretches = List<Stretch>(), pressed = 0
+  var player = Player(session.start_position), stretches = List<Stretch>(), pressed = 0
   while player.clock < session.end {
     invariant 0 <= pressed <= session.presses.size
     invariant every i in 0..pressed { session.presses[i].at <= player.clock }
@@ -285,6 +286,11 @@ pub fn replay(session: Session) -> List<Stretch> {
   }
 
   stretches
+}
+
+fn Player.new(position: Ms) -> Player {
+  if position == 0 { return Player {} }
+  Player { position, last_jump: Jump { at: 0, from: 0, to: position, is_continuing: true } }
 }
 
 fn Player.obey(edit self, film: Film, control: Control, is_emptying: Bool) {

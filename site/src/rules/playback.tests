@@ -115,6 +115,18 @@ test "after a jump the player needs the amount to start, and repeating the jump 
     == ["7000-11000 stalled at 5501", "11000-12000 240p at 5501"]
 }
 
+test "a viewer who continues starts at that position, with nothing held" {
+  session = session_of([fetch(0, 0, 500), fetch(5, 0, 1000)], 4000, start_position: 22_000)
+  expect story(session)
+    == ["0-1000 stalled at 22000", "1000-3000 240p at 22000", "3000-4000 stalled at 24000"]
+}
+
+test "a jump at the very start sets off from the start's position" {
+  session = session_of([fetch(0, 0, 500)], 1000, [press(0, :jump(0))], start_position: 22_000)
+  expect story(session) == ["0-500 stalled at 0", "500-1000 240p at 0"]
+  expect replay(session)[0].last_jump == Jump { at: 0, from: 22_000, to: 0 }
+}
+
 test "it matches a player that's stepped through each millisecond" (tiny: Tiny, rewinds: Rewinds) {
   for session in tiny.sessions(rewinds) {
     stretches = replay(session)

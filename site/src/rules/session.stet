@@ -63,7 +63,11 @@ pub type Session {
   pub readonly pieces: List<List<Download>>,  // Each piece has the list of its downloads.
   pub readonly presses: List<Press>,
   pub readonly end: Ms,
-} where end > 0 and qualities.size > 0 and pieces.size == film.piece_count()
+  pub readonly start_position: Ms,  // The viewer saw all before this in an earlier sitting.
+} where end > 0
+  and qualities.size > 0
+  and pieces.size == film.piece_count()
+  and start_position < film.length
   claim is_filed_by_piece(@pieces) and shares_no_line(@pieces) and is_in_order(@presses)
 
 pub fn Session.new(
@@ -73,10 +77,11 @@ pub fn Session.new(
   take pieces: List<List<Download>>,
   take presses: List<Press>,
   end: Ms,
+  start_position: Ms,
 ) -> Session {
   proved require is_filed_by_piece(pieces) and shares_no_line(pieces) and is_in_order(presses)
 
-  Session { film, amounts, qualities, pieces, presses, end }
+  Session { film, amounts, qualities, pieces, presses, end, start_position }
 }
 
 pub spec fn is_in_order(presses: [Press]) -> Bool {

@@ -116,7 +116,7 @@ spec fn was_shown(stretches: [Stretch], clock: Int, download: Download, position
   }
 }
 
-// The same, from any copy of the download's piece.
+// The same, from any copy of the download's piece, or else in an earlier sitting.
 spec fn was_seen(
   session: Session,
   stretches: [Stretch],
@@ -124,7 +124,8 @@ spec fn was_seen(
   download: Download,
   position: Int,
 ) -> Bool {
-  any other in session.pieces[download.piece] { was_shown(stretches, clock, other, position) }
+  position < session.start_position
+    or any other in session.pieces[download.piece] { was_shown(stretches, clock, other, position) }
 }
 
 spec fn shows(stretch: Stretch, clock: Int, position: Int) -> Bool {
@@ -198,7 +199,7 @@ pub fn accounts_at(
     prove is_kept == not is_dropped(session, download, now.emptied_at)
     standing = standing_of(download, newest[download.piece], is_kept, now, clock)
     seen: List<Range> = if standing is :held(_) | :dropped {
-      played_from_others(session.pieces[download.piece], download, played)
+      seen_elsewhere(session, download, played)
     } else {
       []
     }
@@ -271,20 +272,22 @@ fn played_by(stretches: [Stretch], clock: Ms) -> Map<Int, List<Range>> {
   played
 }
 
-// The parts of a download's piece that were shown from its other copies.
-fn played_from_others(
-  copies: [Download],
+// What the viewer saw in an earlier sitting, or from other copies of the download's piece.
+fn seen_elsewhere(
+  session: Session,
   download: Download,
   played: Map<Int, List<Range>>,
 ) -> List<Range> {
   claim every position: Ms {
-    is_within(result, position) == any other in copies {
-      other.line != download.line and is_within(played.get(other.line) else [], position)
-    }
+    is_within(result, position)
+      == (position < session.start_position or any other in session.pieces[download.piece] {
+        other.line != download.line and is_within(played.get(other.line) else [], position)
+      })
   }
 
   var ranges = List<Range>()
-  for other in copies {
+  if session.start_position > 0 { ranges.push(Range { from: 0, to: session.start_position }) }
+  for other in session.pieces[download.piece] {
     if other.line != download.line { ranges.extend(played.get(other.line) else []) }
   }
 
@@ -350,7 +353,7 @@ spec fn unwatched_fate(standing: Standing, seen: [Range], position: Int) -> Fate
   }
 }
 
-// `played` was shown from this download, and `seen` from other copies of its piece.
+// `played` was shown from this download, and `seen` from other copies or in an earlier sitting.
 fn cut_up(
   film: Film,
   download: Download,

@@ -58,6 +58,28 @@ test "of a late copy, just the part that the viewer jumped over is lost to the j
     == Ledger { watched: 25_000, replaced: 325_000, skipped: 750_000 }
 }
 
+test "what's before the start's position was fetched again, and not lost to a jump" {
+  downloads = [fetch(5, 0, 1000), fetch(0, 1000, 1500)]
+  expect final_ledger(session_of(downloads, 2000, start_position: 22_000))
+    == Ledger { watched: 25_000, replaced: 150_000, waiting: 25_000 }
+}
+
+test "a viewer who continues loses to a jump just what's beyond the start's position" {
+  session = session_of([fetch(5, 0, 1000)], 3000, [press(2000, :jump(0))], start_position: 21_000)
+  expect final_ledger(session) == Ledger { watched: 25_000, waiting: 75_000 }
+
+  ahead = [press(2000, :jump(30_000))]
+  expect final_ledger(session_of([fetch(5, 0, 1000)], 3000, ahead, start_position: 21_000))
+    == Ledger { watched: 25_000, replaced: 25_000, skipped: 50_000 }
+}
+
+test "what was seen in an earlier sitting is still fetched again once a jump drops it" {
+  downloads = [fetch(5, 0, 1000), fetch(4, 2000, 2500), fetch(4, 3000, 3500, outcome: :failed)]
+  presses = [press(1000, :pause), press(3000, :jump(16_000))]
+  expect final_ledger(session_of(downloads, 4000, presses, start_position: 21_000))
+    == Ledger { replaced: 125_000, skipped: 75_000, unfinished: 100_000 }
+}
+
 test "bytes that don't divide evenly still add up" {
   session = session_of([fetch(0, 0, 1000, bytes: 10)], 3666, [press(2333, :jump(2666))])
   expect final_ledger(session) == Ledger { watched: 6, skipped: 3, waiting: 1 }
@@ -69,9 +91,14 @@ test "it matches a count of each download's milliseconds" (tiny: Tiny, rewinds: 
 
 fn expect_counted_bytes(session: Session) {
   (drops, stretches) = (find_drops(session), replay(session))
-  var shown = Set<(Int, Int)>()
+  var shown = Set<(Int, Int)>(), seen = Set<Int>(), newest = Map<Int, Download>()
+  for position in 0..session.start_position { seen.add(position) }
   for clock, now in step_through(session) {
-    var watched = 0, waiting = 0
+    for it in session.downloads() {
+      if it.finished == clock and it.outcome == :arrived { newest[it.piece] = it }
+    }
+
+    var watched = 0, waiting = 0, skipped = 0
     for it in session.downloads().filter(it => it.finished <= clock) {
       length = if it.piece == 4 { 2 } else { 4 }
       for offset in 0..length {
@@ -81,20 +108,27 @@ fn expect_counted_bytes(session: Session) {
           watched += bytes
         } else if position >= now.position and now.store.get(it.piece) == it {
           waiting += bytes
+        } else if newest.get(it.piece) == it and not seen.has(position) {
+          skipped += bytes
         }
       }
     }
 
     ledger = ledger_at(session, drops, stretches, clock)
-    expect (ledger.watched, ledger.waiting) == (watched, waiting)
-    if now.screen is :playing(download) { shown.add((download.line, now.position)) }
+    expect (ledger.watched, ledger.waiting, ledger.skipped) == (watched, waiting, skipped)
+    if now.screen is :playing(download) {
+      shown.add((download.line, now.position))
+      seen.add(now.position)
+    }
   }
 }
 
 test "a viewer who never jumps loses nothing to jumps" (tiny: Tiny) {
-  session = Tiny { ..tiny, presses: tiny.presses.filter(it => it.1 is not :jump(_)) }.session()
-  (drops, stretches) = (find_drops(session), replay(session))
-  for clock in 0..=session.end {
-    expect ledger_at(session, drops, stretches, clock).skipped == 0
+  presses = tiny.presses.filter(it => it.1 is not :jump(_))
+  for session in Tiny { ..tiny, presses }.with_each_player() {
+    (drops, stretches) = (find_drops(session), replay(session))
+    for clock in 0..=session.end {
+      expect ledger_at(session, drops, stretches, clock).skipped == 0
+    }
   }
 }

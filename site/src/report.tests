@@ -140,6 +140,16 @@ fn expect_true_words(session: Session) {
     }
 
     :jumped(jump) = freeze.reason else continue
+    expect said.starts_with("Continuing from") == jump.is_continuing
+    if jump.is_continuing {
+      expect not "{wording.headline(freeze.reason)} {wording.advice(freeze)}".contains("jump")
+
+      // Only a real jump that ends the freeze is spoken of.
+      expect not said.contains("jump")
+        or session.presses.any(it => it.at == freeze.to and it.control is :jump(_))
+      continue
+    }
+
     expect wording.headline(freeze.reason).ends_with("ahead") == (jump.to > jump.from)
     expect wording.headline(freeze.reason).ends_with("back") == (jump.to < jump.from)
   }

@@ -13,10 +13,11 @@ pub table cause_name(cause: Cause) -> Str {
   :jump    => "Jump"
 }
 
-table culprit(cause: Cause) -> Str {
-  :outage  => "the connection"
-  :quality => "the player aiming too high"
-  :jump    => "the viewer's jumps"
+table culprit(cause: Cause, is_viewer_blamed: Bool) -> Str {
+  :outage  | _     => "the connection"
+  :quality | _     => "the player aiming too high"
+  :jump    | true  => "the viewer's jumps"
+  :jump    | false => "continuing part-way through"
 }
 
 pub fn verdict(analysis: Analysis) -> Text {
@@ -36,11 +37,17 @@ pub fn verdict(analysis: Analysis) -> Text {
 
   main = analysis.shares().first_where(share => share.time * 2 > frozen)
     else return "{what_happened} No one cause accounts for most of that."
-  "{what_happened} {portion(main.time, whole)} of that was down to {culprit(main.cause)}."
+  is_viewer_blamed = analysis.freezes.any(it => it.reason is :jumped(jump) and not jump.is_continuing)
+  "{what_happened} {portion(main.time, whole)} of that was down to {culprit(main.cause, is_viewer_blamed)}."
 }
 
 fn portion(time: Int, whole: Int) -> Text {
   if time == whole { "All" } else if time * 2 > whole { "Most" } else { units.duration(time) }
+}
+
+pub fn continued(session: Session) -> Text? {
+  if session.start_position == 0 { return none }
+  "Continued from {units.film_time(session.start_position)}."
 }
 
 pub fn player(amounts: Amounts) -> Text? {
@@ -56,6 +63,7 @@ pub fn headline(reason: Reason) -> Text {
     :silent(_, _) | :asked_late(none) => "The player went silent"
     :asked_late(_) => "The piece came too late"
     :too_ambitious(_) => "The player aimed too high"
+    :jumped(jump) if jump.is_continuing => "The viewer continued part-way through"
     :jumped(jump) if jump.to < jump.from => "The viewer jumped back"
     :jumped(jump) if jump.to > jump.from => "The viewer jumped ahead"
     :jumped(_) => "The viewer jumped to the same place"
@@ -121,7 +129,13 @@ fn evidence(session: Session, freeze: Freeze) -> Text {
         "only {units.duration(freeze.position - jump.to)}"
       }
 
-      reserve = "The jump from {units.film_time(jump.from)} to {units.film_time(jump.to)} left {left} in reserve."
+      move = if jump.is_continuing {
+        "Continuing from {units.film_time(jump.to)}"
+      } else {
+        "The jump from {units.film_time(jump.from)} to {units.film_time(jump.to)}"
+      }
+
+      reserve = "{move} left {left} in reserve."
       if freeze.is_long_wait() { "{reserve} {long_wait(freeze)}" } else { reserve }
     }
   }
@@ -226,6 +240,10 @@ pub fn when(freeze: Freeze, start: Int) -> Text {
 
 pub fn advice(freeze: Freeze) -> Str {
   if freeze.is_long_wait() { return "Pass this long wait to the player team." }
+  if freeze.reason is :jumped(jump) and jump.is_continuing {
+    return "A short wait after continuing is normal, since the player keeps nothing from last time."
+  }
+
   usual_advice(freeze.reason.cause())
 }
 

@@ -12,6 +12,9 @@ pub view Summary() {
         if desk.is_sample { <span class="badge">"Made-up sample"</span> }
       </div>
       <p class="verdict">{wording.verdict(desk.analysis)}</p>
+      if wording.continued(desk.log.session) is some(continued) {
+        <p class="continued">{continued}</p>
+      }
       if wording.player(desk.log.session.amounts) is some(amounts) {
         <p class="amounts">{amounts}</p>
       }

@@ -1,4 +1,4 @@
-import test_tabs { BrowserTab, css }
+import test_tabs { BrowserTab, css, open_tab, role }
 import ./logs/reader { read_log }
 import ./report { report }
 import ./rules/analysis { analyze }
@@ -150,4 +150,13 @@ test "a start at 0 isn't called continuing" with test_tabs {
     expect open_with(log).texts(css(".summary p")) == ["The film never started."]
     expect findings(log)[1..3] == ["The film never started.", ""]
   }
+}
+
+test "the editor's guide and the help explain the start's position" with test_tabs {
+  tab = open_tab("/")
+  tab.click("Paste or edit")
+  expect tab.is_visible("start, time, position")
+  tab.click("Cancel")
+  tab.click("How it works")
+  expect tab.has_text(role(:dialog), "the viewer continued from there")
 }

@@ -33,6 +33,11 @@ pub view Help(on.close) {
       "The scene on the phone only stands in for the film."
     </p>
     <p>
+      "If the “start” row has a position, the viewer continued from there, with nothing held from last time. "
+      "Waits and freezes are as if they had jumped there from 0:00, so a freeze that's down to continuing counts under Jump. "
+      "The film before that position was seen already, so what's wasted there is “fetched again”, and not “lost to jumps”."
+    </p>
+    <p>
       "With a “player” row, a frozen film waits until the reserve reaches an amount, or the film's end. "
       "That's the amount to start if the film hasn't moved since the start or the last jump, and else the amount to refill. "
       "A jump ends the wait, unless it only repeats the last one. "
@@ -76,7 +81,7 @@ pub view Help(on.close) {
       </dd>
       <dt class="keyed cause-jump">"Jump"</dt>
       <dd>
-        "The viewer jumped to where there was less than one piece to play, and the player asked for more promptly. "
+        "The viewer jumped to, or continued from, where there was less than one piece to play, and the player asked for more promptly. "
         "If the whole freeze lasts more than 10 s, it's called a long wait, to pass to the player team."
       </dd>
       <dt class="keyed cause-outage">"Outage: anything else"</dt>

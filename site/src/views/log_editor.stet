@@ -71,6 +71,10 @@ const row_kinds = [
   ),
   ("start, time", "When the viewer pressed Play, as in 20:41:07.250."),
   (
+    "start, time, position",
+    "The same, for a viewer who continued from an earlier sitting, as in 40:00. It must be before the film's end.",
+  ),
+  (
     "download, requested, finished, piece, quality, bytes",
     "Add “failed” or “canceled” if it didn't arrive.",
   ),

@@ -37,7 +37,8 @@ pub fn verdict(analysis: Analysis) -> Text {
 
   main = analysis.shares().first_where(share => share.time * 2 > frozen)
     else return "{what_happened} No one cause accounts for most of that."
-  is_viewer_blamed = analysis.freezes.any(it => it.reason is :jumped(jump) and not jump.is_continuing)
+  is_viewer_blamed =
+    analysis.freezes.any(it => it.reason is :jumped(jump) and not jump.is_continuing)
   "{what_happened} {portion(main.time, whole)} of that was down to {culprit(main.cause, is_viewer_blamed)}."
 }
 

@@ -4,7 +4,7 @@ import ./causes {
   is_mostly_dead, is_right_cause, is_right_reason, is_true_evidence, requests_for, silence_in,
 }
 import ./parts { Part, are_parts_of, are_sound, is_sound, parts_of }
-import ./playback { Jump, Stretch, is_replay }
+import ./playback { Jump, Stretch, is_replay, is_true_jump }
 import ./session { Download, Film, Ms, Session }
 import ./silence { silence_between }
 import ./stalls { is_whole_stall, stalls, stalls_at }
@@ -103,6 +103,11 @@ pub fn find_freezes(session: Session, stretches: [Stretch]) -> List<Freeze> {
   // Whatever those rules say, a line that was plainly working isn't blamed.
   claim every freeze in result {
     if was_line_working(session, freeze) { freeze.reason.cause() != :outage }
+  }
+
+  // A jump that's blamed is one that the viewer made, or else it's marked as continuing.
+  claim every freeze in result {
+    if freeze.reason is :jumped(jump) { is_true_jump(session, jump) }
   }
 
   // Its parts name the pieces that were missing, and list just the requests that count.

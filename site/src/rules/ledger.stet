@@ -223,6 +223,13 @@ pub fn accounts_at(
       is_known_by_line(session, stretches, other)
     }
 
+    prove if standing is :held(_) | :dropped {
+      every position: Ms {
+        was_shown(stretches, clock, download, position)
+          or is_within(seen, position) == was_seen(session, stretches, clock, download, position)
+      }
+    }
+
     prove every slice in slices {
       every position in slice.from..slice.to {
         slice.fate == true_fate(session, stretches, clock, download, position)

@@ -151,7 +151,7 @@ spec fn knows_last_jump(session: Session, stretch: Stretch) -> Bool {
 
 // The stretch goes on from where the playhead was left, unless a jump has just taken it from there.
 spec fn goes_on(session: Session, position: Int, last_jump: Jump?, stretch: Stretch) -> Bool {
-  if stretch.last_jump is some(jump) and jump.at == stretch.from {
+  if stretch.last_jump is some(jump) and jump.at == stretch.from and not jump.is_continuing {
     stretch.position == jump.to
       and jumped_there(session, jump.at, jump.to)
       and (jump.from == position or jumped_on(session, jump))
@@ -168,11 +168,26 @@ spec fn jumped_on(session: Session, jump: Jump) -> Bool {
   }
 }
 
+// Before any press, a viewer who continues is taken to have jumped there from 0:00.
+spec fn opening_jump(session: Session) -> Jump? {
+  if session.start_position == 0 { return none }
+  Jump { at: 0, from: 0, to: session.start_position, is_continuing: true }
+}
+
+// A jump is called the viewer's only if they made it. Until they make one, the last is the opening.
+pub spec fn is_true_jump(session: Session, last_jump: Jump?) -> Bool {
+  if last_jump is some(jump) and not jump.is_continuing {
+    jumped_there(session, jump.at, jump.to)
+  } else {
+    last_jump == opening_jump(session)
+  }
+}
+
 // The stretches are in order, and each goes on from the one before.
 pub spec fn is_continuous(session: Session, stretches: [Stretch]) -> Bool {
   stretches.size > 0
     and stretches[0].from == 0
-    and goes_on(session, 0, none, stretches[0])
+    and goes_on(session, session.start_position, opening_jump(session), stretches[0])
     and (every i in 1..stretches.size {
       before = stretches[i - 1]
       stretches[i].from == before.to
@@ -198,6 +213,7 @@ pub spec fn is_replay(session: Session, stretches: [Stretch]) -> Bool {
       plays_when_it_can(session, stretch)
         and was_last_emptied(session, stretch)
         and knows_last_jump(session, stretch)
+        and is_true_jump(session, stretch.last_jump)
         and awaits_a_piece(session, stretch)
     })
 }
@@ -234,7 +250,7 @@ pub fn replay(session: Session) -> List<Stretch> {
   claim every i in 1..result.size { result[i].from == result[i - 1].to }
 
   // Apart from playing, only the viewer's jumps move the playhead.
-  claim result[0].position == 0 or jumped_there(session, 0, result[0].position)
+  claim result[0].position == session.start_position or jumped_there(session, 0, result[0].position)
   claim every i in 1..result.size {
     result[i].position == result[i - 1].position_at(result[i - 1].to)
       or jumped_there(session, result[i].from, result[i].position)
@@ -243,6 +259,16 @@ pub fn replay(session: Session) -> List<Stretch> {
   // And every one of those jumps does move it.
   claim every stretch in result { knows_last_jump(session, stretch) }
   claim is_continuous(session, result)
+
+  // The first picture is the one at the start's position, unless the viewer jumps first.
+  claim every i, stretch in result {
+    stretch.position == session.start_position
+      or (any earlier in 0..i { result[earlier].screen is :playing(_) })
+      or (any press in session.presses { press.control is :jump(_) and press.at <= stretch.from })
+  }
+
+  // Continuing counts as a jump from 0:00, but never as the viewer's own. A start at 0 is no jump.
+  claim every stretch in result { is_true_jump(session, stretch.last_jump) }
 
   // The claims above are about calls that return, and every call does.
   claim never panics

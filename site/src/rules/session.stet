@@ -64,10 +64,11 @@ pub type Session {
   pub readonly presses: List<Press>,
   pub readonly end: Ms,
   pub readonly start_position: Ms,  // The viewer saw all before this in an earlier sitting.
-} where end > 0
-  and qualities.size > 0
-  and pieces.size == film.piece_count()
-  and start_position < film.length
+}
+  where end > 0
+    and qualities.size > 0
+    and pieces.size == film.piece_count()
+    and start_position < film.length
   claim is_filed_by_piece(@pieces) and shares_no_line(@pieces) and is_in_order(@presses)
 
 pub fn Session.new(

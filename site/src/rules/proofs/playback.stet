@@ -30,18 +30,20 @@ spec fn Player.knows_jumps(self, session: Session, pressed: Int) -> Bool {
 spec fn Player.goes_on_from(self, session: Session, pressed: Int, stretches: [Stretch]) -> Bool {
   require 0 <= pressed <= session.presses.size
 
-  if @last_jump is some(jump) and jump.at >= @clock {
+  if @last_jump is some(jump) and jump.at >= @clock and not jump.is_continuing {
     jump.at == @clock
       and @position == jump.to
       and (any i in 0..pressed { lands(session, session.presses[i], jump.at, jump.to) })
-      and (jump.from == position_after(stretches) or jumped_on(session, jump))
+      and (jump.from == position_after(session, stretches) or jumped_on(session, jump))
   } else {
-    @position == position_after(stretches) and @last_jump == stretches.last()?.last_jump
+    @position == position_after(session, stretches)
+      and @last_jump
+        == if stretches.last() is some(last) { last.last_jump } else { opening_jump(session) }
   }
 }
 
-spec fn position_after(stretches: [Stretch]) -> Int {
-  last = stretches.last() else return 0
+spec fn position_after(session: Session, stretches: [Stretch]) -> Int {
+  last = stretches.last() else return session.start_position
   last.position_at(last.to)
 }
 

@@ -33,8 +33,10 @@ class Log:
     to_open: float = 6
     to_move: float = 2
 
+    start: str = "start,0"
+
     def text(self):
-        heading = [f"film,{self.title},{self.film}", "quality,240p,200", "start,0"]
+        heading = [f"film,{self.title},{self.film}", "quality,240p,200", self.start]
         return "\n".join(heading + self.rows)
 
 
@@ -142,6 +144,17 @@ def pauses_in_a_refill():
     return Log("Pauses in a refill", "12:00:00,0.5", rows, verdict, SIZE, 120 * SIZE)
 
 
+def continues_and_steps_back():
+    """The viewer continues from the last piece, and steps back through the rest, a piece at a time.
+    Each comes after 0.5 s, and half of it is seen again."""
+    count = 25_000
+    rows = [download(i * 1000, i * 1000 + 500, count - 1 - i) for i in range(count)]
+    rows += [jump(i * 1000, (count - 1 - i) * 1000) for i in range(1, count)] + [end(count * 1000)]
+    verdict = all_down_to_jumps(count - 1, "3 h 28 min")
+    title, start = "Continues and steps back", f"start,0,{count - 1}"
+    return Log(title, f"{count},1", rows, verdict, count * SIZE // 2, count * SIZE, start=start)
+
+
 HARD_LOGS = [
     refills_a_minute(),
     pauses_in_a_refill(),
@@ -149,6 +162,7 @@ HARD_LOGS = [
     scrubs_a_held_film(),
     scrubs_one_piece(),
     keeps_its_reserve(),
+    continues_and_steps_back(),
     fetches_again(1500),
     # Each stretch and each freeze reads all the downloads of its piece, and here those are 13,250.
     # That takes about 11 in an optimized build, and 26 in the development build that's tested.

@@ -77,6 +77,10 @@ These are **proved** for every session, in site/src/rules. They go by "What was 
 
 - **Playback never advances into a piece that hasn't arrived.** The replay covers the whole session.
   Only playing and the viewer's jumps move the playhead, and every jump does.
+- **The first picture is the one at the start's position,** unless the viewer jumps first.
+- **Continuing is never taken for the viewer's own jump.** The last jump at any moment, and any that's
+  blamed, is either one that the viewer made or the one from 0:00 that stands for continuing. A start
+  at 0 has none of that kind.
 - **The film plays unless the player is waiting,** from the newest copy of its piece. It's over only
   at its end, and paused just when the viewer has paused it. A wait begins only where the piece hasn't
   arrived, or a jump has dropped it. What each jump drops is proved to be what the rules below say,
@@ -108,13 +112,13 @@ These are **proved** for every session, in site/src/rules. They go by "What was 
 - **Quality is never blamed on a request if a later one that counts for the first part crawled.**
 - **A line that was plainly working is never blamed.** That's when one request ran throughout the
   first part, no later part had any silence, no request for any part's piece was slower than the
-  smallest quality needs, and either the viewer had just jumped there from elsewhere or a smaller
-  version of that first request would have come in time.
+  smallest quality needs, and either the viewer had just jumped there from elsewhere, or continued
+  from there, or a smaller version of that first request would have come in time.
 - **Watched, discarded and still-waiting bytes add up exactly to the bytes downloaded,** at the end
   and at any moment before, **and each byte is in the right total.** It's watched just if the screen
   showed that part of that very download. Otherwise it's waiting just if the player holds it ahead
   of the playhead. The three kinds of discarded bytes are proved too, and no part of the film that
-  the viewer saw is called lost to jumps.
+  the viewer saw is called lost to jumps, nor any before the start's position.
 - **The reserve at the cursor** is all the film that's held ahead of the playhead without a gap.
 - **In any session that's read from a log,** each download is filed under its own piece, no two share
   a line, and the presses are in order.
@@ -124,17 +128,19 @@ given. The replay and the search for freezes are proved to end without a panic. 
 about calls that return, and a panic that a bug of ours could cause is checked for at run time.
 
 All else is **only tested**: that a log's cells are read rightly and no row is lost, that the order
-of its downloads changes nothing, that a repeated jump changes no freeze, which waits are called
-long, when a freeze is called refilling, the reserve's graph, the summary's times, zooming, speed, and
-what the page says and draws. The replay, the parts, the reserve and the bytes are also compared with
-a model that steps through each millisecond, and the replay with a pretend player that knows when it
-froze, both with and without amounts. Page tests read back the figures and drawings of sessions that
-were worked out by hand. Zooming by the wheel has no test, since a test's wheel can't have Ctrl held.
+of its downloads changes nothing, that a repeated jump changes no freeze, that continuing gives the
+same waits and freezes as a real jump from 0:00, which waits are called long, when a freeze is called
+refilling, the reserve's graph, the summary's times, zooming, speed, and what the page says and draws.
+The replay, the parts, the reserve and the bytes are also compared with a model that steps through
+each millisecond, from the film's beginning and from part-way through, and the replay with a pretend
+player that knows when it froze, both with and without amounts. Page tests read back the figures and
+drawings of sessions that were worked out by hand. Zooming by the wheel has no test, since a test's
+wheel can't have Ctrl held.
 
-**Speed.** test/large_logs.py opens eight logs near the size limit in the built page. Six have 10,800
+**Speed.** test/large_logs.py opens nine logs near the size limit in the built page. Seven have 10,800
 to 78,000 jumps each, one has freezes of 120 parts, and one has 50,000 pauses in a refill. It checks
 their verdicts and totals, and times opening each, painting it and moving its cursor, against a log
-that has no jumps. Seven appear in a second or two. The last, which fetches each of two pieces 13,250
+that has no jumps. Eight appear in a second or two. The last, which fetches each of two pieces 13,250
 times, takes 4 to 10 s, because each freeze reads all the requests for its piece. A log with 20,000
 failures and 20,000 pauses on one piece takes about half a minute, and isn't in the script. Where the
 ribbon has over 1,000 bands of one color in view, it leaves out some that are too thin to see, until

@@ -73,64 +73,88 @@ summary and the findings say "Continued from 40:00."
 
 ## The rules
 
-These are **proved** for every session, in site/src/rules. They go by "What was decided", below.
+These are **proved** for every session, in site/src/rules. The proofs show that the page follows
+"What was decided", below, and not that those decisions match the viewer's real player. In
+particular, what a jump drops is a guess, and a wrong guess can show a freeze that never happened.
+
+That section defines the words used here. In short:
+
+- A *stall* is time when the film is waiting and isn't paused. It has a *part* for each piece that's
+  missing in turn.
+- *Silence* is time with no request for the missing piece under way.
+- A request is *slow* if it ran slower than the smallest quality needs. It *crawled* if it was slow
+  for longer than a piece lasts, and *the line failed* if it was slow and failed.
+
+**Playback**
 
 - **Playback never advances into a piece that hasn't arrived.** The replay covers the whole session.
   Only playing and the viewer's jumps move the playhead, and every jump does.
 - **The first picture is the one at the start's position,** unless the viewer jumps first.
-- **Continuing is never taken for the viewer's own jump.** The last jump at any moment, and any that's
-  blamed, is either one that the viewer made or the one from 0:00 that stands for continuing. A start
-  at 0 has none of that kind.
-- **The film plays unless the player is waiting,** from the newest copy of its piece. It's over only
-  at its end, and paused just when the viewer has paused it. A wait begins only where the piece hasn't
-  arrived, or a jump has dropped it. What each jump drops is proved to be what the rules below say,
-  but those rules are a guess, and can be wrong.
-- **Unless the viewer pauses or jumps, a waiting film goes on just when the player holds enough,**
-  never sooner or later. A pause doesn't end a wait, and a new jump does. Telling a new jump from a
-  repeated one is only tested.
-- **With both amounts 0,** a stall is only ever for the playhead's own piece, and a freeze has one
-  part, so the six causes alone judge it.
-- **A jump never drops a piece that the player then passes over,** before the next jump.
-- **Every stall after the first picture is listed as a freeze,** once, and an earlier one is listed
-  just if the rule for the first wait says so. A freeze is one whole stall, which ends when the film
-  goes on, or the viewer pauses, leaves or makes a new jump.
-- **A freeze has one part for each piece that's missing in turn,** with just the requests that count.
-- **A freeze is an outage if its dead time makes it one,** and the dead time that's given is exact.
-  What the card says it was made of, and its count of failures there, are only tested.
-- **Any other freeze gets the first of the six causes that fits its first part.** The silence, the
-  count of failures and the request or jump that are given as evidence are the right ones. Where two
-  requests would have given the same best picture, the proof lets either decide, and where several
-  crawled, it lets the card give any that no smaller version would have beaten.
+- **The film plays unless it's over, the viewer has paused it, or the player is waiting.** It plays
+  the newest copy of each piece. A wait begins only where the piece hasn't arrived, or a jump has
+  dropped it.
+- **A waiting film goes on just when the player holds enough,** never sooner or later, unless the
+  viewer pauses or jumps. A pause doesn't end a wait, and a new jump does.
+- **A jump drops just the pieces that the rules below say.** It never drops one that the player
+  passes over before the next jump.
+- **The reserve at the cursor** is all the film that's held ahead of the playhead without a gap.
+
+**Freezes**
+
+- **Every stall after the first picture is listed as a freeze,** once. An earlier one is listed just
+  if the rule for the first wait says so. A freeze ends when the film goes on, or the viewer pauses,
+  leaves or makes a new jump.
+- **A freeze has the right parts,** each with just the requests that count. If the player's two
+  amounts are 0, it has one part, for the piece at the playhead.
+- **A freeze is put down to an outage, quality or a jump as the rules below say.** If two requests
+  would have given the same best picture, the proof lets either decide.
+- **The evidence is true:** the dead time, the first part's silence and count of failures, and the
+  request or jump that's named. But the proof doesn't settle which evidence an outage gets when it
+  could be a failed line, a crawl or a late piece. That choice is only tested.
+
+**Blame**
+
 - **Quality is blamed only if a smaller version would have arrived in time at the measured speed.**
   That's a lower quality of the first part's piece, requested at the same moment as a real download
   and carried at that download's speed.
-- **A freeze that was mostly silence, and silent for longer than a piece lasts, is never put down to
-  quality or to a jump.** Nor is one whose first part was.
-- **Quality is never blamed on a request that was made before the line failed on that piece,** and a
-  jump is never blamed if the line failed on the piece after it. That covers every request that was
-  made for the first part's piece before that part ended.
-- **Quality is never blamed on a request if a later one that counts for the first part crawled.**
-- **A line that was plainly working is never blamed.** That's when one request ran throughout the
-  first part, no later part had any silence, no request for any part's piece was slower than the
-  smallest quality needs, and either the viewer had just jumped there from elsewhere, or continued
-  from there, or a smaller version of that first request would have come in time.
+- **A long silence is always an outage.** That's one that's longer than a piece lasts, and fills most
+  of the freeze or of its first part.
+- **A request's quality, or a jump, is never blamed if the line failed afterward.** Nor is quality if
+  a later request crawled. This covers only the first part and its piece. It doesn't cover a dead line
+  whose requests are each canceled within a piece's length, which can be blamed on either.
+- **A line that was plainly working is never blamed.** That's when all of these hold:
+  - One request ran throughout the first part, and no later part had any silence.
+  - No request for any of the freeze's pieces was slow.
+  - The viewer had just jumped to that spot or continued from it, or else a smaller version of that
+    one request would have come in time.
+- **A jump that's blamed is one that the viewer made,** or else it's marked as continuing, which only
+  a start above 0 can be.
+
+**Data**
+
 - **Watched, discarded and still-waiting bytes add up exactly to the bytes downloaded,** at the end
-  and at any moment before, **and each byte is in the right total.** It's watched just if the screen
-  showed that part of that very download. Otherwise it's waiting just if the player holds it ahead
-  of the playhead. The three kinds of discarded bytes are proved too, and no part of the film that
-  the viewer saw is called lost to jumps, nor any before the start's position.
-- **The reserve at the cursor** is all the film that's held ahead of the playhead without a gap.
-- **In any session that's read from a log,** each download is filed under its own piece, no two share
-  a line, and the presses are in order.
+  and at any moment before.
+- **Each byte is in the right total,** down to the three kinds of discarded bytes. It's watched just
+  if the screen showed that part of that very download. Otherwise it's waiting just if the player
+  holds it ahead of the playhead.
+- **Nothing that the viewer saw is called lost to jumps,** nor anything before the start's position.
 
-The proofs start from the session that the reader gives, and stop at the values that the page is
-given. The replay and the search for freezes are proved to end without a panic. The other proofs are
-about calls that return, and a panic that a bug of ours could cause is checked for at run time.
+The replay and the search for freezes are also proved to end without a crash. The other proofs hold
+whenever the page gives an answer.
 
-All else is **only tested**: that a log's cells are read rightly and no row is lost, that the order
-of its downloads changes nothing, that a repeated jump changes no freeze, that continuing gives the
-same waits and freezes as a real jump from 0:00, which waits are called long, when a freeze is called
-refilling, the reserve's graph, the summary's times, zooming, speed, and what the page says and draws.
+All else is **only tested**:
+
+- **Reading the log.** The proofs start from what was read, and show only that each download is filed
+  under its own piece and line, and that pauses, resumes and jumps are in order. It's tested that the
+  cells are read rightly, that no row is lost, and that the downloads' order changes nothing. A
+  download that takes no time is read as finishing a millisecond later, which can show a false freeze.
+- **Telling a new jump from a repeated one,** which the rules for waits, freezes and blame rely on,
+  and that a repeated jump changes no freeze.
+- **That continuing gives the same waits and freezes** as a real jump from 0:00.
+- **What the page says and draws.** That includes the summary's times, a smaller version's time to
+  spare, what a card says its dead time was made of and the failures that it counts there, which waits
+  are called long or refilling, the reserve's graph, zooming and speed.
+
 The replay, the parts, the reserve and the bytes are also compared with a model that steps through
 each millisecond, from the film's beginning and from part-way through, and the replay with a pretend
 player that knows when it froze, both with and without amounts. Page tests read back the figures and

@@ -81,3 +81,74 @@ These follow README.md's rules or limits, but could mislead an engineer or lose 
    times written like `08:00:01`, gives a wait to start of 7 h 52 min.
 7. **"Fetched again" can name bytes that the log fetched once.** Continuing from 40:02 puts the first
    half of that piece there.
+
+## 2027-01-09, second review, at 6a9ef5a
+
+Two more bugs, one of them small, and neither in the proved rules. The code hasn't changed since the
+review above, and its findings aren't repeated. All that follows was seen in the built page, in
+Chromium.
+
+**What was tried.** This review looked at what the page draws and says, and at the gaps that
+README.md names. In 1,210 random logs, the reserve's graph and the strip under it agreed with the
+phone at 20,000 moments, and the downloads' table added up to the totals. Their 1,800 cards were
+checked against their charts and the log, which found bug 2. By hand: piece lengths from real frame
+rates, downloads of 1 GB in a 12-hour session, sorting and filtering, printing, touch, a phone's
+width, dark mode, pasting cells with a picture of them, blocked or damaged storage, opening a log
+during a zoomed replay, and files that are empty, cut short, doubled or not UTF-8. A three-hour film
+with 5,399 freezes replays at 60 frames a second, and the editor keeps up with a log of 1.4 MB.
+
+Logs begin with the same four rows as above, and "the opening" is the same.
+
+### Bugs, worst first
+
+1. **A piece length that's finer than a millisecond can invent an outage at the film's end.** Pieces
+   of 100 frames, at 23.976 frames a second, last 4.170833 s.
+   - Input: make the film's row `film,Eko Bridge,1:38:00,4.170833`. Add `start,0,1:37:57`,
+     `download,0,1,1409,240p,100000` and `end,60`.
+   - Right: "The film never froze." The film has 1,410 pieces, since 5,880 / 4.170833 is 1,409.8. So
+     piece 1409 is the last, and the viewer saw the film to its end. A refusal would do too, as a
+     `player` row gets for `2.5001`. Neither README.md nor the editor's guide limits a piece's digits.
+   - The page: "It froze once, for 56.3 s. All of that was down to the connection." The card and the
+     findings say there was "no request for piece 1410", which doesn't exist, and "The viewer left
+     with the picture still frozen." Nothing warns of it, and the freeze lasts as long as they stay.
+   - A whole viewing does the same. With `start,0`, pieces 0 to 1409 at one a second, and
+     `end,1:39:00`, it shows an outage of 59.3 s.
+2. **"The piece came too late" is said of a piece that never came.**
+   - Input: the opening, `download,4,6,1,240p,80000,canceled` and `end,6`. The viewer leaves during a
+     freeze, which cancels the request.
+   - Right: a headline that doesn't say that piece 1 came. Its only request was canceled.
+   - The page: "The piece came too late", on the card and in the table of freezes. The card's own
+     chart says "canceled".
+
+### For the owner to decide
+
+These follow README.md's rules or limits, but could mislead an engineer.
+
+1. **"The connection" is blamed while the log shows the line working.** In each case here it carries
+   800 kbit/s, four times what 240p needs, and the advice is to find a good signal.
+   - The player is busy with another piece. Take the opening, `download,1,11,0,720p,1000000`,
+     `download,11,12,1,240p,100000` and `end,15`. It's an outage of 7.0 s, and "The log can't tell a
+     phone that was offline from a player that was stuck", though a download ran throughout.
+   - The player refills in too high a quality. Take the opening, `player,0,12`,
+     `download,4.5,5.5,1,240p,100000`, `download,5.5,15.5,2,720p,1000000`,
+     `download,15.5,25.5,3,720p,1000000` and `end,30`. All 20.5 s is an outage, though 20 s of it was
+     the wait for 720p, which 240p would have cut to 2 s.
+   - Downloads run at once. Take the opening, `download,1,7,N,240p,100000` for N from 1 to 6, and
+     `end,30`. The card says "The line all but stopped", at 133 kbit/s.
+2. **One lost row freezes the rest of the session, with no hint that the log is at fault.** Take the
+   opening, `download,1,2,1,240p,100000`, pieces 3 to 29 at one a second from second 3, and `end,100`.
+   The page shows an outage of 91.0 s, during which 21 pieces arrived, and says that 93% of the data
+   was never watched. A log whose pieces are counted from 1 gives just "The film never started."
+   Should the page point out a piece that was never asked for, when later ones were?
+3. **A pause of one second can reverse the verdict.** Take the opening,
+   `download,1,61,1,720p,1000000` and `end,64`. The line ran at 133 kbit/s, too slow for any quality,
+   and it's all "down to the connection". Add `pause,31` and `resume,32`, as an impatient viewer might,
+   and most is "down to the player aiming too high", with advice to pick a lower quality.
+4. **A player that loses its reserve without a jump hides the freeze.** Take the opening, pieces 1 to
+   7 at one a second, `pause,10`, `resume,600`, `download,600,620,2,240p,100000` and `end,621`. After
+   the long pause, the player spent 20 s fetching the playhead's own piece again, as it would if the
+   phone had cleared it from memory. The page says "The film never froze." README.md's limits don't
+   name this one.
+5. **"Paste or edit", and then Ctrl+V, pastes nothing,** until the field is clicked. Nor does pasting
+   a log on the page. And Tab in the field types spaces, so adding `failed` to a tabbed row that way
+   is refused.

@@ -10,7 +10,7 @@ import ./rules/fixtures {
 import ./rules/playback { stretch_at }
 import ./rules/session { Film, Session }
 import ./ticket {
-  eko_bridge, eko_heading, goes_on_from_8, jumps_back, refilling, three_slow_pieces,
+  dead_run, eko_bridge, eko_heading, goes_on_from_8, jumps_back, refilling, three_slow_pieces,
 }
 
 // Runs all that the page says and draws, to find a session that makes it panic.
@@ -245,6 +245,34 @@ test "a request has only crawled if it lasted longer than a piece" {
   expect findings(eko_bridge(rows + ["download,2,6,1,240p,0,canceled"]))[0]
     .starts_with("1. Quality too high: 2.0 s from 00:00:05")
   expect findings(eko_bridge(rows + ["download,2,6.1,1,240p,0,canceled"]))[0]
+    .starts_with("1. Outage: 2.0 s from 00:00:05")
+}
+
+test "two minutes of canceled requests that bring nothing are an outage, wherever they come" {
+  dead = "at 0 kbit/s, and even 240p needs 200 kbit/s. {went_on}"
+  for (log, freeze) in [
+    (
+      eko_bridge([gave_up, dead_run(2, 1), "end,126"]),
+      "1 min 58 s from 00:00:05, at 0:04 in the film. The line carried piece 1",
+    ),
+    (
+      eko_bridge(["jump,2,10:00", dead_run(2, 150), "end,126"]),
+      "2 min 1 s from 00:00:02, at 10:00 in the film. The line carried piece 150",
+    ),
+    (
+      "{eko_heading}\n{dead_run(0, 0)}\nend,124",
+      "2 min 1 s from 00:00:00, at 0:00 in the film. The line carried piece 0",
+    ),
+  ] {
+    expect findings(log).size == 2 and findings(log)[0] == "1. Outage: {freeze} {dead}"
+  }
+}
+
+test "slow canceled requests have only crawled if together they lasted longer than a piece" {
+  rows = [gave_up, "download,2,4,1,240p,0,canceled", "download,6.1,7,1,240p,100000", "end,10"]
+  expect findings(eko_bridge(rows + ["download,4,6,1,240p,0,canceled"]))[0]
+    .starts_with("1. Quality too high: 2.0 s from 00:00:05")
+  expect findings(eko_bridge(rows + ["download,4,6.1,1,240p,0,canceled"]))[0]
     .starts_with("1. Outage: 2.0 s from 00:00:05")
 }
 

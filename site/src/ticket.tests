@@ -72,3 +72,12 @@ pub const three_slow_pieces: List<Str> = [
   "download,1,6,1,720p,1000000", "download,6,11,2,720p,1000000", "download,11,16,3,720p,1000000",
   "end,20",
 ]
+
+// The player gives up on forty requests of 3 s that bring nothing, and the next one arrives.
+pub fn dead_run(from: Int, piece: Int) -> Text {
+  canceled = List.filled_by(40, i => {
+    "download,{from + i * 3},{from + i * 3 + 3},{piece},240p,0,canceled\n"
+  })
+
+  "{canceled.join("")}download,{from + 120},{from + 121},{piece},240p,100000"
+}

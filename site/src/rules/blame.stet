@@ -75,7 +75,8 @@ pub fn find_freezes(session: Session, stretches: [Stretch]) -> List<Freeze> {
   // Neither the viewer nor an earlier request is blamed for a line that failed in the first part.
   claim every freeze in result { heeds_failures(session, freeze.parts[0], freeze.reason) }
 
-  // Quality is never blamed on a request if a later one that counts for that part crawled.
+  // Quality is never blamed on a request if a later one that counts for that part crawled, or if
+  // the later ones that were slow and canceled add up to a crawl.
   claim every freeze in result {
     heeds_crawls(session, freeze.parts[0].attempts, freeze.reason)
   }
@@ -282,10 +283,21 @@ spec fn heeds_failures(session: Session, part: Part, reason: Reason) -> Bool {
   }
 }
 
-// Each request after the one that's blamed was brief, or fast enough for some quality.
+// Each request after the one that's blamed was brief, or fast enough for some quality. Those that
+// were slow and canceled were brief even when they're taken together.
 spec fn heeds_crawls(session: Session, attempts: [Download], reason: Reason) -> Bool {
   :too_ambitious(smaller) = reason else return true
-  every attempt in attempts {
+  given_up = attempts.sum(attempt => {
+    if attempt.requested > smaller.download.requested
+        and attempt.outcome == :canceled
+        and is_below_every_quality(session, attempt) {
+      attempt.finished - attempt.requested
+    } else {
+      0
+    }
+  })
+
+  given_up <= session.film.piece_length and every attempt in attempts {
     attempt.requested <= smaller.download.requested
       or attempt.finished - attempt.requested <= session.film.piece_length
       or not is_below_every_quality(session, attempt)

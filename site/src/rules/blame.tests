@@ -308,6 +308,44 @@ test "a start that is nearly all silence is one outage if a request failed, at a
     == if has_failed { [(Int(session.end), Cause.outage)] } else { [] }
 }
 
+type Patience = Int where 200 <= it <= 6000
+
+// From 2 s to 32 s nothing comes, and the player gives up after each of these times in turn.
+fn dead_line(piece: Size, patience: [Patience]) -> List<Download> {
+  var requests = List<Download>(), clock = 2000
+  while clock < 32_000 {
+    until = min(clock + patience[requests.size % patience.size], 32_000)
+    requests.push(fetch(piece, clock, until, bytes: 0, outcome: :canceled))
+    clock = until
+  }
+
+  requests + [fetch(piece, 32_000, 33_000)]
+}
+
+test "a dead line is an outage, however soon the player gives up on each request" (
+  patience: [Patience; 4],
+) {
+  (first, greedy) = (fetch(0, 0, 1000), fetch(1, 1000, 2000, high, 600_000, :canceled))
+  amounts = Amounts { to_start: 6000, to_refill: 5000 }
+  for session in [
+    session_of([first, greedy] + dead_line(1, patience), 34_000),
+    session_of([first] + dead_line(5, patience), 34_000, [press(2000, :jump(20_000))]),
+    session_of(dead_line(0, patience), 34_000),
+    session_of(dead_line(5, patience), 34_000, start_position: 20_000),
+
+    // In these two, the line dies on a later part's piece.
+    session_of([first] + dead_line(1, patience), 34_000, amounts: amounts),
+    session_of(
+      [first, fetch(1, 1000, 6000, high)] + dead_line(2, patience),
+      34_000,
+      amounts: Amounts { ..amounts, to_start: 0 },
+    ),
+  ] {
+    expect find_freezes(session, replay(session)).map(it => (Int(it.to), it.reason.cause()))
+      == [(33_000, Cause.outage)]
+  }
+}
+
 test "every stalled moment after the first picture is in just one freeze" (tiny: Tiny) {
   for session in tiny.with_each_player() {
     stretches = replay(session)

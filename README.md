@@ -83,7 +83,8 @@ That section defines the words used here. In short:
   missing in turn.
 - *Silence* is time with no request for the missing piece under way.
 - A request is *slow* if it ran slower than the smallest quality needs. It *crawled* if it was slow
-  for longer than a piece lasts, and *the line failed* if it was slow and failed.
+  for longer than a piece lasts, and *the line failed* if it was slow and failed. Slow requests that
+  were canceled add up to a crawl.
 
 **Playback**
 
@@ -120,8 +121,8 @@ That section defines the words used here. In short:
 - **A long silence is always an outage.** That's one that's longer than a piece lasts, and fills most
   of the freeze or of its first part.
 - **A request's quality, or a jump, is never blamed if the line failed afterward.** Nor is quality if
-  a later request crawled. This covers only the first part and its piece. It doesn't cover a dead line
-  whose requests are each canceled within a piece's length, which can be blamed on either.
+  a later request crawled, or if slow canceled requests that were made after it add up to a crawl.
+  This covers only the requests that count for the first part.
 - **A line that was plainly working is never blamed.** That's when all of these hold:
   - One request ran throughout the first part, and no later part had any silence.
   - No request for any of the freeze's pieces was slow.
@@ -188,6 +189,9 @@ The brief leaves these open, and a log doesn't record them.
 - **A freeze has one part for each piece that's missing in turn.** The missing piece is the first,
   from the playhead on, that isn't held. A part's requests and silence are those that it would have
   as a freeze by itself, for its own piece.
+- **Slow requests that were canceled add up.** Take those that count for one part. If their durations
+  sum to more than a piece lasts, each of them crawled, in every rule that speaks of a crawl. Each
+  adds its whole duration, even where it overlaps another or outlasts the part.
 - **Dead time** is the silence of all the parts. But a part after the first is dead throughout if one
   of the requests that count for it crawled, or failed having run slower than the smallest quality
   needs. A freeze is an outage if more than half of it was dead time, and that's longer than a piece

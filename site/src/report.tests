@@ -160,13 +160,19 @@ data Request { at: Rung, lasts: Rung, rung: Rung }
 test "a jump's wait is called long just if it's over 10 s, with its longest request" (
   requests: List<Request>,
 ) {
-  // The viewer jumps at 2 s, and leaves before anything arrives. A piece is 20 s long, so nothing
-  // here is an outage, even if there's no request at all.
+  // With the larger size, no request is slow.
+  for bytes_per_kbps in [700, 2000] { expect_long_waits(requests, bytes_per_kbps) }
+}
+
+// The viewer jumps at 2 s, and leaves before anything arrives. A piece is 20 s long, so neither
+// silence nor any one request makes an outage here. Only slow ones that add up do.
+fn expect_long_waits(requests: [Request], bytes_per_kbps: Int) {
   downloads = requests.map(it => {
     (at, quality) = (2000 + it.at * 500, [low, medium, high][it.rung])
-    fetch(1, at, at + (it.lasts + 1) * 5000, quality, quality.kbps * 700, :canceled)
+    fetch(1, at, at + (it.lasts + 1) * 5000, quality, quality.kbps * bytes_per_kbps, :canceled)
   })
 
+  has_crawled = downloads.filter(it => it.kbps() < 200).sum(it => Int(it.duration())) > 20_000
   for wait in [5000, 10_000, 10_001, 20_000] {
     film = Film { length: 60_000, piece_length: 20_000 }
     session =
@@ -174,6 +180,11 @@ test "a jump's wait is called long just if it's over 10 s, with its longest requ
     freeze = analyze(session).freezes[0]
     found = present(SessionLog { title: "Waits", note: "", start: 0, session })
     advice = wording.advice(freeze)
+    if has_crawled {
+      expect freeze.reason is :too_slow(_) and not found.contains("long wait")
+      continue
+    }
+
     is_long = wait > 10_000
     expect freeze.reason.cause() == :jump
     expect found.contains("long wait") == is_long and advice.contains("player team") == is_long

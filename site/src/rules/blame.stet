@@ -2,6 +2,7 @@
 import ./causes {
   is_below_every_quality, is_failed_opening, is_failed_start, is_line_blameless, is_long_silence,
   is_mostly_dead, is_right_cause, is_right_reason, is_true_evidence, requests_for, silence_in,
+  time_given_up,
 }
 import ./parts { Part, are_parts_of, are_sound, is_sound, parts_of }
 import ./playback { Jump, Stretch, is_replay, is_true_jump }
@@ -186,7 +187,7 @@ fn did_opening_fail(session: Session, wait: Freeze) -> Bool {
 
   did_line_fail(session, wait.parts[0])
     or (wait.reason is :dead(_) and wait.parts[1..].any(part => {
-      part.attempts.any(it => it.outcome == :failed or is_crawl(session, it))
+      part.attempts.any(it => it.outcome == :failed) or not crawls_in(session, part).is_empty()
     }))
 }
 
@@ -208,7 +209,7 @@ fn did_line_fail(session: Session, wait: Part) -> Bool {
 
   slow = attempts.filter(attempt => is_slow(session, attempt))
   if slow.any(it => it.outcome == :failed and it.finished > wait.from) { return true }
-  slow.any(it => it.outcome == :failed or it.duration() > session.film.piece_length)
+  (slow.any(it => it.outcome == :failed) or not crawls_in(session, wait).is_empty())
     and best_in_time(session, attempts, wait.from) is none
 }
 
@@ -218,18 +219,48 @@ fn is_slow(session: Session, download: Download) -> Bool {
   download.kbps() < session.smallest_quality().kbps
 }
 
-// A request that was given up quickly says little about the line.
-fn is_crawl(session: Session, download: Download) -> Bool {
-  claim result == causes.is_crawl(session, download)
+// One request that was given up quickly says little about the line, but several add up.
+fn crawls_in(session: Session, part: Part) -> List<Download> {
+  claim if is_sound(session, part) {
+    every request in requests_for(session, part) {
+      result.has(request)
+        == (causes.counts(part, request) and causes.is_crawl(session, part, request))
+    }
+  }
 
-  download.duration() > session.film.piece_length and is_slow(session, download)
+  claim every crawl in result { part.attempts.has(crawl) }
+  claim if is_sound(session, part) {
+    result.is_empty() == not requests_for(session, part).any(it => causes.counts(part, it) and causes.is_crawl(session, part, it))
+  }
+
+  is_long = add_up_to_a_crawl(session, part.attempts)
+  part.attempts.filter(it => {
+    (it.duration() > session.film.piece_length or (is_long and it.outcome == :canceled))
+      and is_slow(session, it)
+  })
+}
+
+fn add_up_to_a_crawl(session: Session, attempts: [Download]) -> Bool {
+  claim result == (attempts.sum(it => time_given_up(session, it)) > session.film.piece_length)
+
+  var time = 0
+  for i, attempt in attempts {
+    invariant time == attempts[..i].sum(it => time_given_up(session, it))
+    invariant 0 <= time <= session.film.piece_length
+
+    if attempt.outcome == :canceled and is_slow(session, attempt) { time += attempt.duration() }
+    if time > session.film.piece_length { return true }
+  }
+
+  false
 }
 
 // A part after the first counts as dead time from end to end if this is so.
 pub fn is_dead_throughout(session: Session, part: Part) -> Bool {
   claim if is_sound(session, part) { result == causes.is_dead_throughout(session, part) }
 
-  part.attempts.any(it => is_crawl(session, it) or (it.outcome == :failed and is_slow(session, it)))
+  not crawls_in(session, part).is_empty()
+    or part.attempts.any(it => it.outcome == :failed and is_slow(session, it))
 }
 
 fn silence_of(session: Session, part: Part) -> Int {
@@ -287,21 +318,29 @@ spec fn heeds_failures(session: Session, part: Part, reason: Reason) -> Bool {
 // were slow and canceled were brief even when they're taken together.
 spec fn heeds_crawls(session: Session, attempts: [Download], reason: Reason) -> Bool {
   :too_ambitious(smaller) = reason else return true
-  given_up = attempts.sum(attempt => {
-    if attempt.requested > smaller.download.requested
-        and attempt.outcome == :canceled
-        and is_below_every_quality(session, attempt) {
-      attempt.finished - attempt.requested
-    } else {
-      0
-    }
-  })
-
-  given_up <= session.film.piece_length and every attempt in attempts {
+  given_up_after(session, attempts, smaller.download.requested) <= session.film.piece_length and every attempt in attempts {
     attempt.requested <= smaller.download.requested
       or attempt.finished - attempt.requested <= session.film.piece_length
       or not is_below_every_quality(session, attempt)
   }
+}
+
+spec fn given_up_after(session: Session, attempts: [Download], clock: Int) -> Int {
+  attempts.sum(it => if it.requested > clock { time_given_up(session, it) } else { 0 })
+}
+
+// If the later ones added up to a crawl then so would they all, and each would have crawled.
+proof fn nothing_adds_up_after(session: Session, part: Part, clock: Int) {
+  require is_sound(session, part)
+  require every attempt in part.attempts {
+    attempt.requested <= clock or not causes.is_crawl(session, part, attempt)
+  }
+
+  claim given_up_after(session, part.attempts, clock) <= session.film.piece_length
+
+  prove given_up_after(session, part.attempts, clock) <= part.attempts.sum(it => time_given_up(session, it))
+  prove part.attempts.sum(it => time_given_up(session, it)) <= session.film.piece_length
+    or every attempt in part.attempts { attempt.requested <= clock or time_given_up(session, attempt) == 0 }
 }
 
 spec fn has_played(stretches: [Stretch], clock: Int) -> Bool {
@@ -413,10 +452,11 @@ fn reason_for(session: Session, stall: Part) -> Reason {
   prove failures == requests.filter(it => causes.is_line_failure(session, stall, it))
 
   // A speed from before the line failed or crawled says nothing about the line since.
-  crawls = attempts.filter(it => is_crawl(session, it))
+  crawls = crawls_in(session, stall)
   crawled_at = crawls.map(crawl => crawl.requested).max() else 0
   prove every request in requests {
-    crawls.has(request) == (causes.counts(stall, request) and causes.is_crawl(session, request))
+    crawls.has(request)
+      == (causes.counts(stall, request) and causes.is_crawl(session, stall, request))
   }
 
   prove every crawl in crawls { crawl.requested <= crawled_at }
@@ -436,6 +476,10 @@ fn reason_for(session: Session, stall: Part) -> Reason {
     requests.has(best.download)
       and session.qualities.has(best.quality)
       and causes.is_best_in_reach(session, stall, best.download, best.quality)
+  }
+
+  prove if in_time is some(best) { heeds_crawls(session, attempts, :too_ambitious(best)) } by {
+    if in_time is some(best) { nothing_adds_up_after(session, stall, best.download.requested) }
   }
 
   prove (in_time is not none) == causes.was_any_in_reach(session, stall)

@@ -107,6 +107,25 @@ test "only a request that's made no earlier than the last crawl can blame qualit
   expect verdicts([hung, fetch(1, 1999, 12_000, high)], 13_000) == ["5000-12000 0 kbps"]
 }
 
+test "requests add up to a crawl only if they're slow, canceled and count for the part" {
+  ambitious = [fetch(1, 1000, 11_000, high), fetch(1, 3000, 6000, bytes: 0, outcome: :canceled)]
+  expect verdicts(ambitious + [fetch(1, 6000, 9000, bytes: 74_999, outcome: :canceled)], 12_000)
+    == ["5000-11000 0 kbps"]
+  for other in [
+    fetch(1, 6000, 9000, bytes: 75_000, outcome: :canceled),
+    fetch(1, 9000, 12_000, bytes: 0),
+    fetch(1, 11_000, 14_000, bytes: 0, outcome: :canceled),
+    fetch(2, 6000, 9000, bytes: 0, outcome: :canceled),
+  ] {
+    expect verdicts(ambitious + [other], 12_000) == ["5000-11000 480p by 5000"]
+  }
+
+  // The first of these was over by the jump.
+  canceled = [0, 3000].map(at => fetch(5, at, at + 3000, bytes: 0, outcome: :canceled))
+  expect verdicts(canceled + [fetch(5, 6000, 7000)], 8000, [press(3000, :jump(20_000))])
+    == ["3000-7000 jump to 20000"]
+}
+
 test "a crawl that was made once the freeze was over has no part in it" {
   later = fetch(1, 11_000, 20_000, bytes: 0, outcome: :canceled)
   expect verdicts([fetch(1, 1000, 11_000, high), later], 12_000) == ["5000-11000 480p by 5000"]

@@ -10,7 +10,7 @@ import ./what_if { would_come_by }
 pub spec fn is_dead_throughout(session: Session, part: Part) -> Bool {
   any request in requests_for(session, part) {
     counts(part, request)
-      and (is_crawl(session, request)
+      and (is_crawl(session, part, request)
         or (request.outcome == :failed and is_below_every_quality(session, request)))
   }
 }
@@ -54,7 +54,7 @@ pub spec fn is_failed_opening(session: Session, parts: [Part]) -> Bool {
     or (is_mostly_dead(session, parts)
       and (any part in parts[1..] {
         any request in requests_for(session, part) {
-          counts(part, request) and (request.outcome == :failed or is_crawl(session, request))
+          counts(part, request) and (request.outcome == :failed or is_crawl(session, part, request))
         }
       }))
 }
@@ -81,7 +81,7 @@ pub spec fn is_right_cause(session: Session, stall: Part, cause: Cause) -> Bool 
   }
 
   if has_failed
-      or requests_for(session, stall).any(it => counts(stall, it) and is_crawl(session, it)) {
+      or requests_for(session, stall).any(it => counts(stall, it) and is_crawl(session, stall, it)) {
     return cause == :outage
   }
 
@@ -122,7 +122,7 @@ pub spec fn is_true_evidence(session: Session, stall: Part, reason: Reason) -> B
       })
     :too_slow(request) => requests.has(request)
       and counts(stall, request)
-      and is_crawl(session, request)
+      and is_crawl(session, stall, request)
       and session.qualities.all(it => not would_come_by(session, request, it, stall.from))
     :asked_late(none) => not requests.any(it => counts(stall, it))
     :asked_late(some(first)) => requests.has(first)
@@ -151,7 +151,7 @@ pub spec fn is_failed_start(session: Session, wait: Part) -> Bool {
     has_failed = request.outcome == :failed and is_below_every_quality(session, request)
     counts(wait, request)
       and ((has_failed and request.finished > wait.from)
-        or ((has_failed or is_crawl(session, request)) and not is_cleared))
+        or ((has_failed or is_crawl(session, wait, request)) and not is_cleared))
   }
 }
 
@@ -175,9 +175,18 @@ pub spec fn is_below_every_quality(session: Session, request: Download) -> Bool 
   }
 }
 
-pub spec fn is_crawl(session: Session, request: Download) -> Bool {
+// A request that counts for the part crawled if it was slow for longer than a piece lasts. The slow
+// ones that were canceled are taken together.
+pub spec fn is_crawl(session: Session, part: Part, request: Download) -> Bool {
+  given_up = requests_for(session, part).filter(it => counts(part, it)).sum(it => time_given_up(session, it))
   is_below_every_quality(session, request)
-    and request.finished - request.requested > session.film.piece_length
+    and (request.finished - request.requested > session.film.piece_length
+      or (request.outcome == :canceled and given_up > session.film.piece_length))
+}
+
+pub spec fn time_given_up(session: Session, request: Download) -> Int {
+  if request.outcome != :canceled or not is_below_every_quality(session, request) { return 0 }
+  request.finished - request.requested
 }
 
 // A failure from before the last jump counts only if a request that counts was under way.
@@ -219,7 +228,7 @@ pub spec fn was_in_reach(
       not is_line_failure(session, stall, other) or other.finished <= request.requested
     })
     and (every other in requests_for(session, stall) {
-      not (counts(stall, other) and is_crawl(session, other))
+      not (counts(stall, other) and is_crawl(session, stall, other))
         or other.requested <= request.requested
     })
 }

@@ -77,7 +77,8 @@ pub view Help(on.close) {
       </dd>
       <dt class="keyed cause-outage">"Outage: a slow line"</dt>
       <dd>
-        "A request crawled: it ran too slowly for even the smallest quality, for longer than a piece lasts, however it ended."
+        "A request crawled: it ran too slowly for even the smallest quality, for longer than a piece lasts, however it ended. "
+        "Slow requests that were canceled add up: if those for one part last longer than a piece in all, each of them crawled."
       </dd>
       <dt class="keyed cause-jump">"Jump"</dt>
       <dd>

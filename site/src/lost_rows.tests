@@ -1,0 +1,66 @@
+import test_tabs { css }
+import ./logs/reader { read_log }
+import ./report { report }
+import ./rules/analysis { analyze }
+import ./ticket { eko_bridge, eko_heading, open_with, refilling }
+
+fn findings(text: Str) -> List<Text> {
+  log = read_log(text)
+  report(log, analyze(log.session), 500).lines().map(line => "{line}")
+}
+
+fn warning(piece: Int) -> Text {
+  "Piece {piece} has no row, though later pieces do. The log may be incomplete, and these findings wrong."
+}
+
+fn is_warned(log: Str) -> Bool { findings(log).any(line => line.contains("no row")) }
+
+// The pieces from this one to 29 come at one a second.
+fn steadily(piece: Int, second: Int) -> Text {
+  List
+    .filled_by(30 - piece, i => "download,{second + i},{second + i + 1},{piece + i},240p,100000")
+    .join("\n")
+}
+
+const second_piece = "download,1,2,1,240p,100000"
+
+test "a lost row is warned of straight after the verdict, which stays as it was" with test_tabs {
+  tab = open_with(eko_bridge([second_piece, steadily(3, 3), "end,100", "player,0,1"]))
+  verdict = "It froze once, for 91.0 s. All of that was down to the connection."
+  expect tab.texts(css(".summary p"))[..2] == [verdict, warning(2)]
+  expect tab.texts(css(".summary .alert.warning")) == [warning(2)]
+  tab.click("Copy findings")
+  expect (tab.copied() else "").lines()[1..3] == [verdict, warning(2)]
+}
+
+test "a log that counts pieces from 1 is warned of, though it has no freeze" {
+  lines = findings("{eko_heading}\n{steadily(1, 0)}\nend,100")
+  expect lines[1].starts_with("The film never started") and lines[2] == warning(0)
+}
+
+test "a piece that a jump asks for is no sign of a lost row in the stall that the jump ended" {
+  log = eko_bridge(["jump,20,10:00", "download,20,21,150,240p,100000", "end,24"])
+  expect analyze(read_log(log).session).freezes.map(it => (it.duration(), it.reason.cause().name))
+    == [(15_000, "outage"), (1000, "jump")]
+  expect not is_warned(log)
+  expect is_warned(log.replace("download,20,", "download,19.999,"))
+}
+
+test "nor is a request from before the last jump, unless that jump was only a repeat" {
+  rows: List<Str> = ["jump,3,10:00", "end,20"]
+  expect not is_warned(eko_bridge(rows + ["download,2.999,4,151,240p,100000"]))
+  expect is_warned(eko_bridge(rows + ["download,3,4,151,240p,100000"]))
+  expect is_warned(eko_bridge(rows + ["download,3,4,151,240p,100000", "jump,5,10:00"]))
+}
+
+test "any row for the missing piece will do, even one that failed long after" {
+  expect not is_warned(eko_bridge([steadily(2, 2), "download,99,100,1,240p,0,failed", "end,100"]))
+}
+
+test "the warning names the first such stall's missing piece, which can be a later part's" {
+  log = refilling([
+    "download,1,6,1,240p,100000", "download,6,7,3,240p,100000", "jump,10,10:00",
+    "download,10,11,151,240p,100000", "end,20",
+  ])
+  expect findings(log)[2] == warning(2)
+}

@@ -1,7 +1,10 @@
 import test_tabs { css }
-import ./logs/reader { read_log }
+import ./logs/reader { SessionLog, read_log }
 import ./report { report }
 import ./rules/analysis { analyze }
+import ./rules/fixtures { Rewinds, Tiny, TinyPiece }
+import ./rules/model { step_through }
+import ./rules/session { Session }
 import ./ticket { eko_bridge, eko_heading, open_with, refilling }
 
 fn findings(text: Str) -> List<Text> {
@@ -63,4 +66,33 @@ test "the warning names the first such stall's missing piece, which can be a lat
     "download,10,11,151,240p,100000", "end,20",
   ])
   expect findings(log)[2] == warning(2)
+}
+
+// The first piece with no row that the model stalls for, once a later one has been asked for.
+fn first_skipped(session: Session) -> Int? {
+  for clock, frame in step_through(session)[..session.end] {
+    if frame.screen != :stalled { continue }
+    var missing = frame.position / 4
+    while frame.store.has(missing) { missing += 1 }
+    asked = session.downloads().filter(it => frame.jumped_at <= it.requested <= clock)
+    if session.pieces[missing].is_empty() and asked.any(it => it.piece > missing) { return missing }
+  }
+
+  none
+}
+
+test "whichever piece's rows are lost, there's a warning just if a stall shows it" (
+  tiny: Tiny,
+  rewinds: Rewinds,
+  lost: TinyPiece,
+) {
+  damaged = Tiny { ..tiny, downloads: tiny.downloads.filter(it => it.piece != lost) }
+  for session in tiny.with_each_player() + damaged.sessions(rewinds) {
+    found = report(SessionLog { title: "Tiny", note: "", start: 0, session }, analyze(session), 500)
+    if first_skipped(session) is some(piece) {
+      expect found.lines()[2] == warning(piece)
+    } else {
+      expect not found.contains("no row")
+    }
+  }
 }

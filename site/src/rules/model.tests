@@ -4,7 +4,7 @@ import ./playback { Screen }
 import ./session { Amounts, Download, Session }
 
 // `store` has the copy of each piece that the player holds.
-pub data Frame { screen: Screen, position: Int, emptied_at: Int, store: Map<Int, Download> }
+pub data Frame { screen: Screen, position: Int, jumped_at: Int, emptied_at: Int, store: Map<Int, Download> }
 
 // There's a frame for each millisecond, and one for the session's very end.
 pub fn step_through(session: Session) -> List<Frame> {
@@ -71,7 +71,7 @@ fn run(session: Session, amounts: Amounts, emptyings: Map<Int, Int>) -> (List<Fr
       :stalled
     }
 
-    frames.push(Frame { screen, position, emptied_at, store })
+    frames.push(Frame { screen, position, jumped_at: jumps.last() else 0, emptied_at, store })
     if screen is :playing(_) { (position, has_moved) = (position + 1, true) }
   }
 

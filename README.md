@@ -131,6 +131,11 @@ That section defines the words used here. In short:
 - **A jump that's blamed is one that the viewer made,** or else it's marked as continuing, which only
   a start above 0 can be.
 
+**Lost rows**
+
+- **A lost row is found just when the rule below says,** and the piece is the first such stall's. A
+  log in which every missing piece has a row gets no warning.
+
 **Data**
 
 - **Watched, discarded and still-waiting bytes add up exactly to the bytes downloaded,** at the end
@@ -231,6 +236,11 @@ The brief leaves these open, and a log doesn't record them.
   stuck, or busy with other pieces. All are called outages. Nor can it tell a fast download that a
   lost signal cut off from one that timed out. So if only a short silence follows, and no slow
   failure or crawl, a lost signal can still be put down to quality or to a jump.
+- **A lost row** is warned of when a stall is missing a piece that has no row at all, though a later
+  piece was requested before that stall ended, and at or after the last jump before it, or the start.
+  A repeated jump isn't the last jump. Straight after the verdict, the summary and the findings name
+  the piece of the first such stall, and say that the log may be incomplete. The freezes, causes and
+  totals are still those of the log as it stands. That's a limit: other lost rows go unnoticed.
 - **The wait for the first picture** is shown apart. It's also a freeze if it fits the first cause and
   one of the requests that count failed, at any speed. Silence alone doesn't make it one. And it's a
   freeze if the line failed during it, or crawled. But a crawl, or a failure in a pause, isn't enough
@@ -271,8 +281,9 @@ In site/src, rules/ rebuilds a session, logs/ reads logs and writes the samples,
 out the drawings. None of those has any state. rules/causes.stet is the list of causes again, for the
 proofs alone, so a change to a cause goes there and in blame.stet. rules/waiting.stet is the same for
 playback.stet's waiting. rules/parts.stet cuts a stall into parts. rules/emptying.stet finds the
-jumps that empty the player, and rules/drops.stet what each drops. desk.stet, focus.stet and
-moment.stet hold the open session, the zoom and the cursor, and views/ draws them.
+jumps that empty the player, and rules/drops.stet what each drops. rules/lost_rows.stet looks for a
+lost row. desk.stet, focus.stet and moment.stet hold the open session, the zoom and the cursor, and
+views/ draws them.
 
 The page uses Stet's look, data_table, code_view's field, gestures, uploads, icons, dialog, menus,
 tabs, toasts, tooltips and shortcuts. Of zoomable it uses only the buttons, because that magnifies a

@@ -7,6 +7,7 @@ import ./wording
 pub fn report(log: SessionLog, analysis: Analysis, naira_per_gb: Int) -> Text {
   heading = "{log.title}, {units.time_of_day(log.start)} to {units.time_of_day(log.start + log.session.end)}"
   var lines: List<Text> = [heading, wording.verdict(analysis)]
+  if wording.warning(analysis) is some(warning) { lines.push(warning) }
   if wording.continued(log.session) is some(continued) { lines.push(continued) }
   if wording.player(log.session.amounts) is some(amounts) { lines.push(amounts) }
   lines.push("")

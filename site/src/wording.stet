@@ -46,6 +46,10 @@ fn portion(time: Int, whole: Int) -> Text {
   if time == whole { "All" } else if time * 2 > whole { "Most" } else { units.duration(time) }
 }
 
+pub fn warning(analysis: Analysis) -> Text? {
+  "Piece {try analysis.lost_row} has no row, though later pieces do. The log may be incomplete, and these findings wrong."
+}
+
 pub fn continued(session: Session) -> Text? {
   if session.start_position == 0 { return none }
   "Continued from {units.film_time(session.start_position)}."

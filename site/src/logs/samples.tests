@@ -1,16 +1,19 @@
 import ../rules/blame { Cause, find_freezes }
+import ../rules/lost_rows { find_lost_row }
 import ../rules/playback { replay, stretch_at }
 import ./reader { read_log }
 
 fn expect_same_stalls(script: Script) {
   recording = record(script)
-  stretches = replay(read_log(recording.log).session)
+  session = read_log(recording.log).session
+  stretches = replay(session)
   var stalled = List<Int>()
   for clock in 0..script.end by 100 {
     if stretch_at(stretches, clock).screen == :stalled { stalled.push(clock) }
   }
 
   expect stalled == recording.stalled
+  expect find_lost_row(session, stretches) is none  // The player logs every request.
 }
 
 fn causes(script: Script) -> List<Cause> {

@@ -2,6 +2,7 @@
 import ./blame { Cause, Freeze }
 import ./drops { Drops, are_drops_of, find_drops }
 import ./ledger { Account, Ledger }
+import ./lost_rows { find_lost_row }
 import ./playback { Stretch, is_replay }
 import ./reserve { Level }
 import ./session { Ms, Session }
@@ -14,6 +15,7 @@ pub type Analysis {
   pub readonly freezes: List<Freeze>,
   pub readonly accounts: List<Account>,
   pub readonly ledger: Ledger,
+  pub readonly lost_row: Size?,  // The log seems to have lost this piece's row.
 }
   claim are_drops_of(@session, @drops) and is_replay(@session, @stretches)
 
@@ -22,6 +24,7 @@ pub fn analyze(session: Session) -> Analysis {
   claim result.freezes == blame.find_freezes(session, result.stretches)
   claim result.accounts == ledger.accounts_at(session, result.drops, result.stretches, session.end)
   claim result.ledger == ledger.ledger_at(session, result.drops, result.stretches, session.end)
+  claim result.lost_row == find_lost_row(session, result.stretches)
 
   drops = find_drops(session)
   stretches = playback.replay(session)
@@ -33,6 +36,7 @@ pub fn analyze(session: Session) -> Analysis {
     freezes: blame.find_freezes(session, stretches),
     accounts: ledger.accounts_at(session, drops, stretches, session.end),
     ledger: ledger.ledger_at(session, drops, stretches, session.end),
+    lost_row: find_lost_row(session, stretches),
   }
 }
 

@@ -93,6 +93,11 @@ pub view Help(on.close) {
       "the first cause and a request failed, at any speed. "
       "It's also one if its dead time makes it an outage, and a later part's request crawled, or failed at any speed."
     </p>
+    <p>
+      "The summary warns that the log may be incomplete if the film waits for a piece that has no row at all, "
+      "though a later piece was requested since the last jump, or the start, and before that wait ended. "
+      "Other lost rows go unnoticed."
+    </p>
     <h3>"Keys"</h3>
     <shortcuts.Sheet commands={commands}/>
     <p class="muted">"When a pane has the focus, ← and → pan it, and + and − zoom it."</p>

@@ -4,6 +4,7 @@
 h1 { font-size: 1.9rem; line-height: 1.15 }
 .badge { border: 1px solid var(--border); background: var(--panel); color: var(--muted-foreground) }
 .verdict { font-size: 1.08rem; font-weight: 550 }
+.alert { border: 1px solid var(--quality); font-weight: 600 }
 .continued, .amounts, .note { font-size: 0.88rem }
 
 .figures { display: flex; flex-wrap: wrap; gap: 0.75rem 0 }

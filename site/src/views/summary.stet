@@ -12,6 +12,9 @@ pub view Summary() {
         if desk.is_sample { <span class="badge">"Made-up sample"</span> }
       </div>
       <p class="verdict">{wording.verdict(desk.analysis)}</p>
+      if wording.warning(desk.analysis) is some(warning) {
+        <p class="alert warning" role="alert">{warning}</p>
+      }
       if wording.continued(desk.log.session) is some(continued) {
         <p class="continued">{continued}</p>
       }

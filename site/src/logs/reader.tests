@@ -96,6 +96,31 @@ test "a heading that's missing, doubled or impossible is reported" {
     == ["5: The session must end after it starts."]
 }
 
+// The viewer sees the last three seconds of the film.
+fn in_pieces_of(length: Str) -> Text {
+  "quality,240p,200\nfilm,Eko Bridge,1:38:00,{length}\nstart,0,1:37:57\ndownload,0,1,1409,240p,100000\nend,60"
+}
+
+test "a piece length that's finer than a millisecond is refused, with its line" {
+  for cell in ["4.170833", "0:04.1708"] {
+    expect complaints(in_pieces_of(cell))
+      == ["2: The length of a piece must be to the millisecond, and not “{cell}”."]
+  }
+
+  for cell in ["4.171", "4.171000", "0:04.171"] {
+    analysis = analyze(read_log(in_pieces_of(cell)).session)
+    expect analysis.wait_to_start() == 1000 and analysis.freezes.is_empty()
+  }
+}
+
+test "other times and lengths lose their finer digits" {
+  session = read_log(
+    "film,F,38.0009,4\nquality,240p,200\nstart,0.0009,1.0009\njump,2.0009,3.0009\nend,9.0009"
+  ).session
+  expect session.film.length == 38_000 and session.start_position == 1000 and session.end == 9000
+  expect session.presses == [Press { at: 2000, control: :jump(3000) }]
+}
+
 test "the player's amounts are read to the millisecond, and are 0 without their row" {
   for (row, to_start, to_refill) in [
     ("", 0, 0), ("player,2.5,4.001", 2500, 4001), ("player,60,60", 60_000, 60_000),

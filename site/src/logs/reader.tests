@@ -113,6 +113,29 @@ test "a piece length that's finer than a millisecond is refused, with its line" 
   }
 }
 
+type PieceMs = Int where 500 <= it < 60_000
+type Digits = Int where 0 <= it <= 999
+
+test "a film is cut just where its row says, or else the row is refused" (
+  ms: PieceMs,
+  finer: Digits,
+  has_minutes: Bool,
+) {
+  for microseconds in [ms * 1000, ms * 1000 + finer] {
+    seconds = "{(microseconds / 1_000_000).zero_pad(2)}.{(microseconds % 1_000_000).zero_pad(6)}"
+    cell = if has_minutes { "0:{seconds}" } else { seconds }
+    film = read_log(
+      "quality,240p,200\nfilm,F,1:38:00,{cell}\nstart,0\nend,9"
+    ).session.film catch unreadable {
+      expect microseconds % 1000 != 0 and unreadable.problems.map(it => it.line else 0) == [2]
+      continue
+    }
+
+    last = (5_880_000_000 - 1) / microseconds
+    expect film.piece_count() == last + 1 and Int(film.start_of(last)) * 1000 == last * microseconds
+  }
+}
+
 test "other times and lengths lose their finer digits" {
   session = read_log(
     "film,F,38.0009,4\nquality,240p,200\nstart,0.0009,1.0009\njump,2.0009,3.0009\nend,9.0009"

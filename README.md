@@ -63,6 +63,10 @@ with one colon is minutes and seconds, so `start,08:00` is eight minutes past mi
 row that's there twice is counted twice. A `resume` above its `pause`, with the same time, leaves the
 film paused. A session can cross midnight, and last up to 12 hours. A log can be up to 1.5 MB.
 
+A piece's length can't be finer than a millisecond, so `4.170833` is refused, and `4.171` and
+`4.171000` are read. That's a limit: a rounded length can put a late position in the wrong piece.
+Other times, and the film's length, just lose their finer digits.
+
 A log may have one `player` row, which says how much film the player builds up before it plays. Each
 *amount* is a plain number of seconds from 0 to 60, to the millisecond, so `0:05` and `2.5001` are
 refused. Without the row, both are 0.

@@ -66,6 +66,12 @@ test "a log with no downloads never starts, and wastes nothing" {
   expect tab.texts(css(".figures dd"))[6..] == ["Never", "from 00:00:00", "0 B", "0% of the data"]
 }
 
+test "a piece length that's too fine is refused beside the guide that gives the rule" {
+  tab = open_with(ticket.replace("0:40,4", "0:40,4.170833"))
+  expect tab.texts(css(".problems li strong")) == ["Line 1:"]
+  expect tab.has_text(css(".log-editor aside"), "can't be finer than a millisecond")
+}
+
 test "a faulty log is shown with its faults, and can be mended" {
   set_time_limit(2m)
   tab = open_with(ticket.replace("1,720p", "1,4K"))

@@ -124,6 +124,11 @@ fn read_film(row: Row) -> Film {
     fail row.problem("A piece must be at least half a second long.")
   }
 
+  // What's dropped from this length would add up, piece by piece.
+  if not row.is_exact(2) {
+    fail row.problem("The length of a piece must be to the millisecond, and not “{row.cells[2]}”.")
+  }
+
   Film { length, piece_length }
 }
 

@@ -69,12 +69,16 @@ pub fn Row.length(self, index: Int, name: Str) -> Ms {
   )
 }
 
+// The cell has nothing finer than a millisecond, which reading it would drop.
+pub fn Row.is_exact(self, index: Int) -> Bool {
+  fraction = @cells[index].cut('.').1 else ""
+  fraction.size <= 3 or fraction.bytes[3..].all(digit => digit == '0')
+}
+
 // Unlike a time, an amount has no minutes, and nothing finer than a millisecond to be dropped.
 pub fn Row.amount(self, index: Int, name: Str) -> Amount {
   cell = @cells[index]
-  fraction = cell.cut('.').1 else ""
-  is_exact = fraction.size <= 3 or fraction.bytes[3..].all(digit => digit == '0')
-  if is_exact
+  if @is_exact(index)
       and not cell.has(':')
       and units.parse_time(cell) is some(ms)
       and Amount.of(ms) is some(amount) {

@@ -1,0 +1,29 @@
+// Downloads that take no time, as in a log of whole seconds.
+import test_tabs { css }
+import ./logs/reader { read_log }
+import ./rules/analysis { Analysis, analyze }
+import ./rules/ledger { Ledger }
+import ./ticket { eko_bridge, eko_heading, open_with, refilling }
+
+fn analyzed(log: Str) -> Analysis { analyze(read_log(log).session) }
+
+test "a piece that takes no time, and comes just as it's needed, causes no freeze" {
+  analysis =
+    analyzed(refilling(["download,5,5,1,240p,100000", "download,5,8,2,240p,100000", "end,12"]))
+  expect analysis.freezes.is_empty()
+  expect analysis.ledger == Ledger { watched: 275_000, waiting: 25_000 }
+}
+
+test "one that comes as the viewer leaves is still waiting" with test_tabs {
+  tab = open_with(eko_bridge(["download,3,3,1,240p,100000", "end,3"]))
+  expect tab.texts(css(".sums dd"))
+    == ["50,000 B", "0 B", "0 B", "0 B", "0 B", "150,000 B", "200,000 B"]
+}
+
+test "one that comes at the moment of a jump comes after it" {
+  analysis = analyzed(
+    "{eko_heading}\ndownload,0,0,0,240p,100000\njump,2,10:00\ndownload,2,2,150,240p,100000\nend,5"
+  )
+  expect analysis.wait_to_start() == 0 and analysis.freezes.is_empty()
+  expect analysis.ledger == Ledger { watched: 125_000, skipped: 50_000, waiting: 25_000 }
+}

@@ -2,6 +2,7 @@
 import test_tabs { css }
 import ./logs/reader { read_log }
 import ./rules/analysis { Analysis, analyze }
+import ./rules/fixtures { Rung, TinyPiece }
 import ./rules/ledger { Ledger }
 import ./ticket { eko_bridge, eko_heading, open_with, refilling }
 
@@ -26,4 +27,29 @@ test "one that comes at the moment of a jump comes after it" {
   )
   expect analysis.wait_to_start() == 0 and analysis.freezes.is_empty()
   expect analysis.ledger == Ledger { watched: 125_000, skipped: 50_000, waiting: 25_000 }
+}
+
+type Second = Int where 0 <= it <= 12
+data Fetch { at: Second, lasts: Rung, piece: TinyPiece }
+
+test "a piece is there from the second that its row gives, however quickly it came" (
+  fetches: List<Fetch>,
+  jumps: List<(Second, Second)>,
+  to_refill: Second,
+) {
+  rows = fetches.map(it => "download,{it.at},{it.at + it.lasts},{it.piece},240p,100000")
+    + jumps.map(((at, to)) => "jump,{at},{to}")
+  analysis = analyzed("{eko_heading}\nplayer,0,{to_refill}\nend,12\n{rows.join("\n")}")
+
+  // The film never waits for a piece that has come, unless a jump since could have dropped it.
+  for stretch in analysis.stretches {
+    for it in fetches {
+      came = it.at + it.lasts
+      could_be_dropped =
+        jumps.any(((at, _)) => it.at < at and came <= at and at * 1000 <= stretch.from)
+      if stretch.awaited == it.piece and not could_be_dropped { expect came * 1000 > stretch.from }
+    }
+  }
+
+  expect analysis.ledger.unfinished == fetches.count(it => it.at + it.lasts > 12) * 100_000
 }

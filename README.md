@@ -97,7 +97,8 @@ That section defines the words used here. In short:
 - **The first picture is the one at the start's position,** unless the viewer jumps first.
 - **The film plays unless it's over, the viewer has paused it, or the player is waiting.** It plays
   the newest copy of each piece. A wait begins only where the piece hasn't arrived, or a jump has
-  dropped it.
+  dropped it. So the film never begins to wait for a piece that the player holds, however quickly it
+  came.
 - **A waiting film goes on just when the player holds enough,** never sooner or later, unless the
   viewer pauses or jumps. A pause doesn't end a wait, and a new jump does.
 - **A jump drops just the pieces that the rules below say.** It never drops one that the player
@@ -156,8 +157,7 @@ All else is **only tested**:
 
 - **Reading the log.** The proofs start from what was read, and show only that each download is filed
   under its own piece and line, and that pauses, resumes and jumps are in order. It's tested that the
-  cells are read rightly, that no row is lost, and that the downloads' order changes nothing. A
-  download that takes no time is read as finishing a millisecond later, which can show a false freeze.
+  cells are read rightly, that no row is lost, and that the downloads' order changes nothing.
 - **Telling a new jump from a repeated one,** which the rules for waits, freezes and blame rely on,
   and that a repeated jump changes no freeze.
 - **That continuing gives the same waits and freezes** as a real jump from 0:00.
@@ -266,6 +266,11 @@ The brief leaves these open, and a log doesn't record them.
   repeats a jump while the player is refilling, unpaused, the film is taken to have moved on, so the
   repeat is "the next jump" there. The requests after it then have no say in what the first jump
   kept, which can show a false outage or hide a freeze.
+- **A download that takes no time** arrives at the time that its row gives, and its speed is worked
+  out from one millisecond. If there's a jump at that moment, it's requested and arrives after the
+  jump, which doesn't drop it. No wait begins for it, so a jump to that piece plays at once, whatever
+  the amount to start. If it comes just as a part ends, it counts for that part, unless a jump ended
+  it. A failed or canceled request that takes no time is read as lasting a millisecond.
 - **Of two copies of a piece,** the later to arrive is played, or the later to be requested if they
   arrive together. Presses in the same millisecond happen in the order of their rows.
 - **The measured speed** is one download's bytes over its whole time. So a download that hangs and

@@ -1,5 +1,7 @@
 import test_tabs { BrowserTab, css, open_tab }
-import ./ticket { dead_run, eko_bridge, eko_heading, open_with, refilling, three_slow_pieces, ticket }
+import ./ticket {
+  dead_run, eko_bridge, eko_heading, open_with, refilling, three_slow_pieces, ticket,
+}
 
 with test_tabs
 
@@ -221,7 +223,10 @@ test "a hung request's card says that the line all but stopped" {
 test "so does the card for a run of requests that were each given up" {
   tab = open_eko_bridge(["download,1,2,1,720p,600000,canceled", dead_run(2, 1), "end,126"])
   expect card(tab)[..4] == [
-    "Outage", "1 of 1", "The line all but stopped", "1 min 58 s from 00:00:05, at 0:04 in the film",
+    "Outage",
+    "1 of 1",
+    "The line all but stopped",
+    "1 min 58 s from 00:00:05, at 0:04 in the film",
   ]
 }
 

@@ -5,6 +5,7 @@ import ./rules/analysis { Analysis, analyze }
 import ./rules/fixtures { Rung, TinyPiece }
 import ./rules/ledger { Ledger }
 import ./ticket { eko_bridge, eko_heading, open_with, refilling }
+import ./wording
 
 fn analyzed(log: Str) -> Analysis { analyze(read_log(log).session) }
 
@@ -27,6 +28,33 @@ test "one that comes at the moment of a jump comes after it" {
   )
   expect analysis.wait_to_start() == 0 and analysis.freezes.is_empty()
   expect analysis.ledger == Ledger { watched: 125_000, skipped: 50_000, waiting: 25_000 }
+}
+
+test "so the jump doesn't drop it, though it drops a copy that was under way" {
+  rows: List<Str> = [
+    "download,1,3,0,720p,1000000", "jump,3,0:00", "download,3,3,0,240p,100000", "end,5",
+  ]
+  analysis = analyzed(eko_bridge(rows))
+  expect analysis.freezes.is_empty()
+  expect analysis.ledger == Ledger { watched: 100_000, replaced: 1_050_000, waiting: 50_000 }
+}
+
+test "and the film goes on at once, as after any jump to a piece that's held" {
+  rows: List<Str> = ["player,6,5", "download,0,1,1,240p,100000", "jump,2,10:00", "end,5"]
+  expect analyzed(eko_bridge(rows + ["download,2,2,150,240p,100000"])).freezes.is_empty()
+}
+
+fn explanation(rows: [Str]) -> Text {
+  analysis = analyzed(eko_bridge(rows))
+  wording.explanation(analysis, analysis.freezes[0])
+}
+
+test "one that ends a freeze counts for it, unless a jump comes first" {
+  rows: List<Str> = ["download,7,7,1,240p,100000", "end,9"]
+  expect explanation(rows).starts_with("Nothing asked for piece 1 until it was already needed.")
+  expect explanation(rows + ["jump,7,0:05"]).starts_with("Nothing asked for piece 1.")
+  expect explanation(rows + ["download,1,2,1,240p,0,failed", "jump,3,1"])
+    .starts_with("Since the viewer's last jump, nothing asked for piece 1 until")
 }
 
 type Second = Int where 0 <= it <= 12

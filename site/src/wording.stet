@@ -175,7 +175,7 @@ fn long_wait(freeze: Freeze) -> Text {
 
 // A part's attempts leave out any request that was over by the last jump.
 fn nothing_asked(session: Session, part: Part) -> Str {
-  if session.pieces[part.piece].count(it => it.requested < part.to) > part.attempts.size {
+  if session.pieces[part.piece].any(it => it.finished <= (part.last_jump?.at else 0)) {
     "Since the viewer's last jump, nothing asked"
   } else {
     "Nothing asked"

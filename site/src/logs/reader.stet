@@ -199,8 +199,8 @@ fn read_download(row: Row, heading: Heading) -> Download {
   outcome = Outcome.from_name(word.lower_ascii().replace("cancelled", "canceled"))
     else fail row.problem("The outcome must be arrived, failed or canceled, and not “{word}”.")
 
-  // A download has to take some time to have a speed.
-  end = Ms.of(max(finished, requested + 1))
+  // A request that failed or was canceled was under way for at least a millisecond.
+  end = Ms.of(if outcome == :arrived { finished } else { max(finished, requested + 1) })
     else fail row.problem("This is 12 hours after the start.")
   Download { line: row.line, piece, quality, requested, finished: end, bytes, outcome }
 }

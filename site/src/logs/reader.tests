@@ -58,9 +58,12 @@ test "a row after a bare carriage return isn't swallowed by a note or a comment"
   }
 }
 
-test "a download that takes no time is given a millisecond" {
-  log = read_log("{heading}download,0:00:01,0:00:01,0,240p,0,failed")
-  expect log.session.pieces[0][0].duration() == 1
+test "a download that takes no time has a millisecond's speed, and lasts one unless it arrived" {
+  for (outcome, finished) in [("arrived", 3000), ("failed", 3001), ("canceled", 3001)] {
+    download =
+      read_log("{heading}download,0:00:01,0:00:01,0,240p,50,{outcome}").session.pieces[0][0]
+    expect download.requested == 3000 and download.finished == finished and download.kbps() == 400
+  }
 }
 
 test "every faulty row is reported, with its line" {

@@ -230,7 +230,8 @@ fn crawls_in(session: Session, part: Part) -> List<Download> {
 
   claim every crawl in result { part.attempts.has(crawl) }
   claim if is_sound(session, part) {
-    result.is_empty() == not requests_for(session, part).any(it => causes.counts(part, it) and causes.is_crawl(session, part, it))
+    result.is_empty() == not requests_for(session, part)
+      .any(it => causes.counts(part, it) and causes.is_crawl(session, part, it))
   }
 
   is_long = add_up_to_a_crawl(session, part.attempts)
@@ -318,11 +319,12 @@ spec fn heeds_failures(session: Session, part: Part, reason: Reason) -> Bool {
 // were slow and canceled were brief even when they're taken together.
 spec fn heeds_crawls(session: Session, attempts: [Download], reason: Reason) -> Bool {
   :too_ambitious(smaller) = reason else return true
-  given_up_after(session, attempts, smaller.download.requested) <= session.film.piece_length and every attempt in attempts {
-    attempt.requested <= smaller.download.requested
-      or attempt.finished - attempt.requested <= session.film.piece_length
-      or not is_below_every_quality(session, attempt)
-  }
+  given_up_after(session, attempts, smaller.download.requested) <= session.film.piece_length
+    and every attempt in attempts {
+      attempt.requested <= smaller.download.requested
+        or attempt.finished - attempt.requested <= session.film.piece_length
+        or not is_below_every_quality(session, attempt)
+    }
 }
 
 spec fn given_up_after(session: Session, attempts: [Download], clock: Int) -> Int {
@@ -338,9 +340,12 @@ proof fn nothing_adds_up_after(session: Session, part: Part, clock: Int) {
 
   claim given_up_after(session, part.attempts, clock) <= session.film.piece_length
 
-  prove given_up_after(session, part.attempts, clock) <= part.attempts.sum(it => time_given_up(session, it))
+  prove given_up_after(session, part.attempts, clock)
+    <= part.attempts.sum(it => time_given_up(session, it))
   prove part.attempts.sum(it => time_given_up(session, it)) <= session.film.piece_length
-    or every attempt in part.attempts { attempt.requested <= clock or time_given_up(session, attempt) == 0 }
+    or every attempt in part.attempts {
+      attempt.requested <= clock or time_given_up(session, attempt) == 0
+    }
 }
 
 spec fn has_played(stretches: [Stretch], clock: Int) -> Bool {
@@ -479,7 +484,9 @@ fn reason_for(session: Session, stall: Part) -> Reason {
   }
 
   prove if in_time is some(best) { heeds_crawls(session, attempts, :too_ambitious(best)) } by {
-    if in_time is some(best) { nothing_adds_up_after(session, stall, best.download.requested) }
+    if in_time is some(best) {
+      nothing_adds_up_after(session, stall, best.download.requested)
+    }
   }
 
   prove (in_time is not none) == causes.was_any_in_reach(session, stall)

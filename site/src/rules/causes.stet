@@ -4,7 +4,7 @@ import ./blame { Cause, Freeze, Reason }
 import ./parts { Part }
 import ./session { Download, Quality, Session }
 import ./silence { silent_ms }
-import ./what_if { would_come_by }
+import ./what_if { time_taken, would_come_by }
 
 // A part after the first is dead throughout if a request crawled, or failed having run too slowly.
 pub spec fn is_dead_throughout(session: Session, part: Part) -> Bool {
@@ -81,7 +81,8 @@ pub spec fn is_right_cause(session: Session, stall: Part, cause: Cause) -> Bool 
   }
 
   if has_failed
-      or requests_for(session, stall).any(it => counts(stall, it) and is_crawl(session, stall, it)) {
+      or requests_for(session, stall)
+        .any(it => counts(stall, it) and is_crawl(session, stall, it)) {
     return cause == :outage
   }
 
@@ -159,9 +160,11 @@ pub spec fn requests_for(session: Session, stall: Part) -> [Download] {
   if stall.piece < session.pieces.size { session.pieces[stall.piece] } else { [] }
 }
 
-// The request was made before the stall ended, and wasn't over by the viewer's last jump.
+// The request was made before the stall ended, and wasn't over by the viewer's last jump. One that
+// takes no time is made before the end that it brings, but after a jump at that moment.
 pub spec fn counts(stall: Part, request: Download) -> Bool {
-  request.requested < stall.to and request.finished > (stall.last_jump?.at else 0)
+  (request.requested < stall.to or (request.finished == stall.to and not stall.ends_with_jump))
+    and request.finished > (stall.last_jump?.at else 0)
 }
 
 pub spec fn is_long_silence(session: Session, stall: Part) -> Bool {
@@ -170,15 +173,14 @@ pub spec fn is_long_silence(session: Session, stall: Part) -> Bool {
 }
 
 pub spec fn is_below_every_quality(session: Session, request: Download) -> Bool {
-  every quality in session.qualities {
-    request.bytes * 8 < quality.kbps * (request.finished - request.requested)
-  }
+  every quality in session.qualities { request.bytes * 8 < quality.kbps * time_taken(request) }
 }
 
 // A request that counts for the part crawled if it was slow for longer than a piece lasts. The slow
 // ones that were canceled are taken together.
 pub spec fn is_crawl(session: Session, part: Part, request: Download) -> Bool {
-  given_up = requests_for(session, part).filter(it => counts(part, it)).sum(it => time_given_up(session, it))
+  given_up =
+    requests_for(session, part).filter(it => counts(part, it)).sum(it => time_given_up(session, it))
   is_below_every_quality(session, request)
     and (request.finished - request.requested > session.film.piece_length
       or (request.outcome == :canceled and given_up > session.film.piece_length))
@@ -254,7 +256,7 @@ pub spec fn is_best_in_reach(
 }
 
 pub spec fn kept_up(request: Download) -> Bool {
-  request.bytes * 8 >= request.quality.kbps * (request.finished - request.requested)
+  request.bytes * 8 >= request.quality.kbps * time_taken(request)
 }
 
 // The last jump left less than a piece to play, and wasn't a step back through what was kept.

@@ -3,8 +3,8 @@
 import ./emptying { empties_player, find_emptyings, made_between }
 import ./peaks { Peaks }
 import ./session {
-  Download, Ms, Press, Session, has_arrived, is_in_order, is_left_paused, is_newest, is_paused_at,
-  longest_session,
+  Download, Ms, Press, Session, has_arrived_before_jump, is_in_order, is_left_paused, is_newest,
+  is_paused_at, longest_session, precedes_jump,
 }
 
 // A jump that empties the player drops the piece that it lands on. So the film has moved on only if
@@ -15,7 +15,9 @@ spec fn has_moved_on(session: Session, jump: Int, clock: Int) -> Bool {
     and (any earlier in press.at..clock {
       not is_paused_at(session.presses, earlier)
         and (any download in session.pieces[to / session.film.piece_length] {
-          download.outcome == :arrived and press.at < download.finished <= earlier
+          download.outcome == :arrived
+            and not precedes_jump(download, press.at)
+            and download.finished <= earlier
         })
     })
 }
@@ -40,7 +42,7 @@ pub spec fn passes_over(session: Session, jump: Int, piece: Int) -> Bool {
   :jump(to) = session.presses[jump].control else return false
   landing = to / session.film.piece_length
   piece > landing
-    and has_arrived(session, piece, session.presses[jump].at)
+    and has_arrived_before_jump(session, piece, session.presses[jump].at)
     and (every request in session.downloads() {
       not follows(session, jump, request) or request.piece != piece
     })
@@ -64,7 +66,9 @@ spec fn drops_piece(session: Session, press: Int, piece: Int) -> Bool {
 // A jump has dropped this download, if the player was last emptied at `emptied_at`.
 pub spec fn is_dropped(session: Session, download: Download, emptied_at: Int) -> Bool {
   any i, press in session.presses {
-    download.finished <= press.at <= emptied_at and drops_piece(session, i, download.piece)
+    precedes_jump(download, press.at)
+      and press.at <= emptied_at
+      and drops_piece(session, i, download.piece)
   }
 }
 
@@ -113,13 +117,13 @@ pub fn find_drops(session: Session) -> Drops {
   Drops { counts: Peaks(counts) }
 }
 
-// This is later than any clock if no copy ever arrived.
+// The earliest that a jump could find a copy there. It's later than any clock if none ever arrived.
 fn first_arrival(copies: [Download]) -> Int {
   claim every clock: Ms {
-    (result <= clock) == copies.any(it => it.has_arrived_by(clock))
+    (result <= clock) == copies.any(it => it.has_arrived_before_jump(clock))
   }
 
-  copies.filter(it => it.outcome == :arrived).map(it => Int(it.finished)).min()
+  copies.filter(it => it.outcome == :arrived).map(it => it.precedes_jumps_from()).min()
     else (longest_session + 1)
 }
 
@@ -170,7 +174,7 @@ fn next_jump(session: Session, jump: Size, emptyings: [Bool], unpaused: [Int]) -
     if press.control is not :jump(_) { continue }
     if press.control != first.control
         or emptyings[later]
-        or copies.any(it => it.finished > first.at and it.has_arrived_by(last)) {
+        or copies.any(it => it.precedes_jumps_from() > first.at and it.has_arrived_by(last)) {
       return min(press.at, session.end)
     }
   }
@@ -178,7 +182,7 @@ fn next_jump(session: Session, jump: Size, emptyings: [Bool], unpaused: [Int]) -
   session.end
 }
 
-// `earliness` has the time at which each piece first arrived, negated.
+// `earliness` has each piece's `first_arrival`, negated.
 fn first_passed_over(
   session: Session,
   jump: Size,
@@ -196,7 +200,8 @@ fn first_passed_over(
 
   proved require earliness.values.size == session.pieces.size
   proved require every piece, value in earliness.values {
-    (-value <= session.presses[jump].at) == has_arrived(session, piece, session.presses[jump].at)
+    (-value <= session.presses[jump].at)
+      == has_arrived_before_jump(session, piece, session.presses[jump].at)
   }
 
   claim if result is some(piece) { piece > 0 and passes_over(session, jump, piece) }
@@ -259,5 +264,5 @@ pub fn Drops.held_copy(self, session: Session, piece: Int, emptied_at: Ms, clock
     == every download in session.pieces[piece] { not is_held(session, download, emptied_at, clock) }
 
   newest = try session.newest_copy(piece, clock)
-  if @has_dropped(session, piece, newest.finished, emptied_at) { none } else { newest }
+  if @has_dropped(session, piece, newest.precedes_jumps_from(), emptied_at) { none } else { newest }
 }

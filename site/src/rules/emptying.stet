@@ -1,7 +1,7 @@
 // Some players keep what they have when the viewer jumps, and others throw some or all of it away.
 // The log shows which. An emptied player starts afresh, and before it next does so, it asks again
 // for something that had already arrived. drops.stet works out how much it threw away.
-import ./session { Download, Ms, Session, has_arrived }
+import ./session { Download, Ms, Session, has_arrived_before_jump }
 
 spec fn is_jump(session: Session, press: Int) -> Bool { session.presses[press].control is :jump(_) }
 
@@ -24,7 +24,7 @@ pub spec fn empties_player(session: Session, press: Int) -> Bool {
         and (every later in press + 1..session.presses.size {
           not starts_afresh(session, later) or request.requested < session.presses[later].at
         })
-        and has_arrived(session, request.piece, session.presses[press].at)
+        and has_arrived_before_jump(session, request.piece, session.presses[press].at)
     })
 }
 
@@ -62,8 +62,16 @@ pub fn find_emptyings(session: Session) -> List<Bool> {
     :jump(to) = press.control else continue
     if made_between(requests, press.at, next_jump)
         .any(it => it.piece == session.film.piece_at(to)) {
-      emptyings[i] = made_between(requests, press.at, next_fresh_start)
-        .any(it => session.pieces[it.piece].any(earlier => earlier.has_arrived_by(press.at)))
+      emptyings[i] = made_between(requests, press.at, next_fresh_start).any(
+        it => session.pieces[it.piece].any(earlier => earlier.has_arrived_before_jump(press.at))
+      )
+      prove starts_afresh(session, i)
+      prove every request in requests {
+        session.pieces[request.piece].any(earlier => earlier.has_arrived_before_jump(press.at))
+          == has_arrived_before_jump(session, request.piece, press.at)
+      }
+
+      prove emptyings[i] == empties_player(session, i)
       next_fresh_start = min(press.at, next_fresh_start)
     }
 

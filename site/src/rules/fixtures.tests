@@ -79,7 +79,9 @@ pub fn Tiny.session(self, amounts: Amounts = Amounts {}, start_position: Ms = 0)
   downloads = @downloads.map(it => {
     quality = [low, medium, high][it.rung]
     requested = it.at / 2
-    finished = requested + 1 + it.lasts / 3
+
+    // One with no outcome arrives, and may take no time.
+    finished = requested + it.lasts / 3 + (if it.outcome is none { 0 } else { 1 })
     fetch(it.piece, requested, finished, quality, it.bytes, it.outcome else :arrived)
   })
 
@@ -111,26 +113,41 @@ pub fn Tiny.with_each_player(self) -> List<Session> {
 
 // Chance alone seldom gives a jump after which the player fetches its piece and then goes on from a
 // later one. Each of these is such a jump, which may be tapped again.
-pub data Rewind { at: Tick, to: Rung, lasts: Rung, goes_on: Rung, delay: Rung, again: Rung? }
+pub data Rewind {
+  at: Tick,
+  to: Rung,
+  lasts: Rung,
+  goes_on: Rung,
+  delay: Rung,
+  again: Rung?,
+  is_quick: Bool,
+}
 
 pub data Rewinds { held: List<TinyPiece>, first: Rewind, others: List<Rewind> }
 
 // The session as it is, and the same with pieces that come at once and with the rewinds.
 pub fn Tiny.sessions(self, rewinds: Rewinds) -> List<Session> {
   var more = self
-  for piece in rewinds.held { more.add_download(piece, 0, 0) }
+  for piece in rewinds.held { more.add_download(piece, 0, 0, false) }
   for rewind in [rewinds.first] + rewinds.others {
     at = 2 + rewind.at / 3
     more.presses.push((at, :jump(rewind.to * 3)))
     if rewind.again is some(delay) { more.presses.push((at + delay, :jump(rewind.to * 3))) }
-    more.add_download(rewind.to * 3 / 4, at, rewind.lasts)
-    more.add_download(4 - rewind.goes_on, at + 2 - rewind.delay, 0)
+    more.add_download(rewind.to * 3 / 4, at, rewind.lasts, rewind.is_quick)
+    more.add_download(4 - rewind.goes_on, at + 2 - rewind.delay, 0, rewind.is_quick)
   }
 
   @with_each_player() + more.with_each_player()
 }
 
-fn Tiny.add_download(edit self, piece: TinyPiece, requested: Tick, extra_time: Rung) {
+fn Tiny.add_download(
+  edit self,
+  piece: TinyPiece,
+  requested: Tick,
+  extra_time: Rung,
+  is_quick: Bool,
+) {
   (at, lasts) = (requested * 2, extra_time * 3)
-  @downloads.push(TinyDownload { piece, at, lasts, rung: 0, bytes: 100, outcome: :arrived })
+  outcome: Outcome? = if is_quick { none } else { :arrived }
+  @downloads.push(TinyDownload { piece, at, lasts, rung: 0, bytes: 100, outcome })
 }

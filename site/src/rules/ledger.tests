@@ -1,6 +1,6 @@
 import ./drops { find_drops }
 import ./fixtures { Rewinds, Tiny, fetch, high, press, session_of }
-import ./model { step_through }
+import ./model { arrivals, step_through }
 import ./playback { replay }
 
 fn final_ledger(session: Session) -> Ledger {
@@ -94,9 +94,7 @@ fn expect_counted_bytes(session: Session) {
   var shown = Set<(Int, Int)>(), seen = Set<Int>(), newest = Map<Int, Download>()
   for position in 0..session.start_position { seen.add(position) }
   for clock, now in step_through(session) {
-    for it in session.downloads() {
-      if it.finished == clock and it.outcome == :arrived { newest[it.piece] = it }
-    }
+    for it in arrivals(session, clock) { newest[it.piece] = it }
 
     var watched = 0, waiting = 0, skipped = 0
     for it in session.downloads().filter(it => it.finished <= clock) {

@@ -4,7 +4,13 @@ import ./playback { Screen }
 import ./session { Amounts, Download, Session }
 
 // `store` has the copy of each piece that the player holds.
-pub data Frame { screen: Screen, position: Int, jumped_at: Int, emptied_at: Int, store: Map<Int, Download> }
+pub data Frame {
+  screen: Screen,
+  position: Int,
+  jumped_at: Int,
+  emptied_at: Int,
+  store: Map<Int, Download>,
+}
 
 // There's a frame for each millisecond, and one for the session's very end.
 pub fn step_through(session: Session) -> List<Frame> {
@@ -27,10 +33,8 @@ fn run(session: Session, amounts: Amounts, emptyings: Map<Int, Int>) -> (List<Fr
   var is_paused = false, emptied_at = 0, store = Map<Int, Download>()
   var is_waiting = false, has_moved = false
   for clock in 0..=session.end {
-    for download in session.downloads() {
-      if download.finished == clock and download.outcome == :arrived {
-        store[download.piece] = download
-      }
+    for it in arrivals(session, clock) {
+      if it.requested < clock { store[it.piece] = it }
     }
 
     for pressed in session.presses.filter(it => it.at == clock and clock < session.end) {
@@ -49,6 +53,11 @@ fn run(session: Session, amounts: Amounts, emptyings: Map<Int, Int>) -> (List<Fr
       store.retain((piece, _) => piece >= dropped)
       emptied_at = clock
       jumps.push(clock)
+    }
+
+    // A download that takes no time comes after any jump.
+    for it in arrivals(session, clock) {
+      if it.requested == clock { store[it.piece] = it }
     }
 
     if jumps.last() == clock { (is_waiting, has_moved) = (false, false) }
@@ -78,6 +87,13 @@ fn run(session: Session, amounts: Amounts, emptyings: Map<Int, Int>) -> (List<Fr
   (frames, jumps)
 }
 
+// What arrives in this millisecond, in the order that it was requested.
+pub fn arrivals(session: Session, clock: Int) -> List<Download> {
+  session.downloads()
+    .filter(it => it.finished == clock and it.outcome == :arrived)
+    .sorted_by(it => it.requested)
+}
+
 fn first_passed_over(session: Session, at: Int, next_jump: Int) -> Int? {
   some(:jump(to)) = session.presses.last_where(
     it => it.at == at and it.control is :jump(_)
@@ -85,7 +101,9 @@ fn first_passed_over(session: Session, at: Int, next_jump: Int) -> Int? {
   requests = session.downloads().filter(it => at <= it.requested < next_jump)
   first = try requests.filter(it => it.piece == to / 4).map(it => it.requested).min()
   for piece in to / 4 + 1..5 {
-    if session.pieces[piece].any(it => it.outcome == :arrived and it.finished <= at)
+    if session.pieces[piece].any(
+      it => it.outcome == :arrived and it.requested < at and it.finished <= at
+    )
         and not requests.any(it => it.piece == piece)
         and requests.any(it => it.piece > piece and it.requested > first) {
       return piece
@@ -109,14 +127,15 @@ fn times_emptied(session: Session) -> Set<Int> {
 
   var times = Set<Int>(), began = 0, had = Set<Int>(), arrived = Set<Int>()
   for clock in 0..session.end {
-    for download in session.downloads() {
-      if download.finished == clock and download.outcome == :arrived { arrived.add(download.piece) }
+    for it in arrivals(session, clock) {
+      if it.requested < clock { arrived.add(it.piece) }
     }
 
     for i, pressed in session.presses {
       if pressed.at == clock and afresh.has(i) { (began, had) = (clock, arrived) }
     }
 
+    for it in arrivals(session, clock) { arrived.add(it.piece) }
     if session.downloads().any(it => it.requested == clock and had.has(it.piece)) {
       times.add(began)
     }

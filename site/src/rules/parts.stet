@@ -1,8 +1,9 @@
 // Cuts a stall into one part for each piece that's missing in turn.
 import ./causes
-import ./playback { Jump, Stretch, awaits_a_piece, is_continuous }
+import ./playback { Jump, Stretch, awaits_a_piece, is_continuous, stretch_at }
 import ./session { Download, Ms, Session }
 import ./stalls { is_whole_stall }
+import ./waiting { begins_with_jump }
 
 // This is all that's needed to judge the part as a freeze by itself.
 pub data Part {
@@ -13,6 +14,7 @@ pub data Part {
   position: Ms,
   emptied_at: Ms,
   last_jump: Jump?,
+  ends_with_jump: Bool,
 } where from < to
 
 pub fn Part.duration(self) -> Int { @to - @from }
@@ -45,6 +47,8 @@ spec fn is_part_of(stretches: [Stretch], stall: Stretch, part: Part) -> Bool {
     and part.position == stall.position
     and part.emptied_at == stall.emptied_at
     and part.last_jump == stall.last_jump
+    and part.ends_with_jump
+      == stretches.any(next => next.from == part.to and begins_with_jump(next))
 }
 
 pub spec fn are_parts_of(stretches: [Stretch], stall: Stretch, parts: [Part]) -> Bool {
@@ -76,6 +80,7 @@ pub fn parts_of(session: Session, stretches: [Stretch], stall: Stretch) -> List<
       from == stall.to
     }
 
+    invariant every part in parts { is_part_of(stretches, stall, part) }
     invariant parts.is_empty() or (parts[0].from == stall.from and are_sound(session, parts))
 
     if i + 1 < during.size and during[i + 1].awaited == stretch.awaited { continue }
@@ -83,16 +88,23 @@ pub fn parts_of(session: Session, stretches: [Stretch], stall: Stretch) -> List<
     // What was over before the last jump belongs to an earlier visit to this piece.
     piece = stretch.awaited else panic("a stalled player is waiting")
     since = stall.last_jump?.at else 0
+
+    // A download that takes no time, and comes as the part ends, counts unless a jump comes first.
+    ends_with_jump = stretch_at(stretches, stretch.to).last_jump?.at == stretch.to
+    prove ends_with_jump
+      == stretches.any(next => next.from == stretch.to and begins_with_jump(next))
     parts.push(Part {
       from,
       to: stretch.to,
       piece,
-      attempts: session.pieces[piece].filter(
-        it => it.finished > since and it.requested < stretch.to
-      ),
+      attempts: session.pieces[piece].filter(it => {
+        it.finished > since
+          and (it.requested < stretch.to or (it.finished == stretch.to and not ends_with_jump))
+      }),
       position: stall.position,
       emptied_at: stall.emptied_at,
       last_jump: stall.last_jump,
+      ends_with_jump,
     })
 
     from = stretch.to

@@ -3,6 +3,7 @@ import ./drops { Drops, are_drops_of, find_drops, is_held, passes_over }
 import ./emptying { empties_player }
 import ./session {
   Control, Download, Film, Ms, Press, Session, has_arrived, is_left_paused, is_newest, is_paused_at,
+  precedes_jump,
 }
 import ./waiting { amount_needed, begins_with_jump, holds, holds_enough, is_missing, waits_by_rule }
 
@@ -64,7 +65,8 @@ spec fn stalls_only_without_piece(session: Session, stretch: Stretch) -> Bool {
         download.outcome != :arrived
           or download.finished >= stretch.to
           or (any i, press in session.presses {
-            download.finished <= press.at <= stretch.emptied_at
+            precedes_jump(download, press.at)
+              and press.at <= stretch.emptied_at
               and empties_player(session, i)
               and not passes_over(session, i, piece)
           })
@@ -226,6 +228,15 @@ pub fn replay(session: Session) -> List<Stretch> {
   // The player waits just when the rule says.
   claim every i, stretch in result {
     waits_by_rule(session, i > 0 and result[i - 1].awaited is not none, stretch)
+  }
+
+  // The film never begins to wait for a piece that the player holds, however quickly it came.
+  claim every i, stretch in result {
+    if stretch.awaited is some(piece) {
+      not holds(session, piece, stretch.emptied_at, stretch.from)
+        and (piece == stretch.position / session.film.piece_length
+          or (i > 0 and result[i - 1].awaited is not none and not begins_with_jump(stretch)))
+    }
   }
 
   // Unless the viewer pauses or jumps, a waiting film goes on just when the player holds enough.

@@ -36,15 +36,30 @@ pub data Download {
   finished: Ms,
   bytes: ByteCount,
   outcome: Outcome,
-} where requested < finished
+} where requested < finished or (requested == finished and outcome == :arrived)
 
 pub fn Download.duration(self) -> Ms { @finished - @requested }
 
+// A download that takes no time has its speed worked out from one millisecond.
+pub fn Download.measured_time(self) -> Ms { max(@duration(), 1) }
+
 // The measured speed. A bit in a millisecond is a kilobit in a second.
-pub fn Download.kbps(self) -> Int { @bytes * 8 / @duration() }
+pub fn Download.kbps(self) -> Int { @bytes * 8 / @measured_time() }
 
 pub fn Download.has_arrived_by(self, clock: Int) -> Bool {
   @outcome == :arrived and @finished <= clock
+}
+
+// A jump from this time on comes after the download. One that takes no time is requested, and
+// arrives, after any jump at that moment.
+pub fn Download.precedes_jumps_from(self) -> Int { max(@finished, @requested + 1) }
+
+pub fn Download.has_arrived_before_jump(self, at: Int) -> Bool {
+  @outcome == :arrived and @precedes_jumps_from() <= at
+}
+
+pub spec fn precedes_jump(download: Download, at: Int) -> Bool {
+  download.requested < at and download.finished <= at
 }
 
 pub type Control = pause | resume | jump(to: Ms)
@@ -155,16 +170,26 @@ pub spec fn has_arrived(session: Session, piece: Int, clock: Int) -> Bool {
     })
 }
 
+pub spec fn has_arrived_before_jump(session: Session, piece: Int, at: Int) -> Bool {
+  0 <= piece < session.pieces.size
+    and (any download in session.pieces[piece] {
+      download.outcome == :arrived and precedes_jump(download, at)
+    })
+}
+
 pub spec fn is_newest(copies: [Download], newest: Download, clock: Int) -> Bool {
   copies.has(newest)
     and newest.outcome == :arrived
     and newest.finished <= clock
     and (every other in copies {
-      other.outcome != :arrived or other.finished <= newest.finished or other.finished > clock
+      other.outcome != :arrived
+        or other.finished < newest.finished
+        or (other.finished == newest.finished and other.requested <= newest.requested)
+        or other.finished > clock
     })
 }
 
-// The last copy of a piece to have arrived by `clock`.
+// The last copy of a piece to have arrived by `clock`, or the later requested of those that tie.
 pub fn Session.newest_copy(self, piece: Int, clock: Ms) -> Download? {
   claim if result is some(newest) { is_newest(@pieces[piece], newest, clock) }
   claim (result is none) == not @pieces[piece].any(it => it.has_arrived_by(clock))
@@ -172,7 +197,11 @@ pub fn Session.newest_copy(self, piece: Int, clock: Ms) -> Download? {
   var newest: Download? = none
   for download in @pieces[piece] {
     if not download.has_arrived_by(clock) { continue }
-    if download.finished >= (newest?.finished else 0) { newest = download }
+    latest = newest?.finished else 0
+    if download.finished > latest
+        or (download.finished == latest and download.requested >= (newest?.requested else 0)) {
+      newest = download
+    }
   }
 
   newest

@@ -10,6 +10,9 @@ spec fn film_in(session: Session, download: Download) -> Int {
   max(min(film_left, session.film.piece_length), 0)
 }
 
+// A speed is worked out from at least a millisecond.
+pub spec fn time_taken(download: Download) -> Int { max(download.finished - download.requested, 1) }
+
 // The rule for blaming quality. It has no division, so no rounding can favor the smaller version.
 pub spec fn would_arrive_by(session: Session, what_if: WhatIf, deadline: Int) -> Bool {
   real = what_if.download
@@ -23,7 +26,7 @@ pub spec fn would_arrive_by(session: Session, what_if: WhatIf, deadline: Int) ->
   session.qualities.has(what_if.quality)
     and is_smaller
     and is_fairly_sized
-    and what_if.bytes * (real.finished - real.requested) <= real.bytes * (deadline - real.requested)
+    and what_if.bytes * time_taken(real) <= real.bytes * (deadline - real.requested)
 }
 
 // Whether the piece in this quality would have come by the deadline, at the size that README.md
@@ -42,7 +45,7 @@ pub spec fn would_come_by(
 
   quality.kbps < real.quality.kbps
     and bytes < real.bytes
-    and bytes * (real.finished - real.requested) <= real.bytes * (deadline - real.requested)
+    and bytes * time_taken(real) <= real.bytes * (deadline - real.requested)
 }
 
 // This is none unless that version is smaller than what came through, since the log says nothing
@@ -73,7 +76,7 @@ pub fn what_if(session: Session, download: Download, quality: Quality) -> WhatIf
   }
 
   if quality.kbps >= download.quality.kbps or bytes >= download.bytes { return none }
-  arrival = download.requested + (bytes * download.duration()).ceil_div(download.bytes)
+  arrival = download.requested + (bytes * download.measured_time()).ceil_div(download.bytes)
   WhatIf { download, quality, bytes, arrival }
 }
 

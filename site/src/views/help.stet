@@ -30,6 +30,7 @@ pub view Help(on.close) {
     <p>
       "A film comes in short pieces. The page plays them back as the log says they arrived, and "
       "the picture freezes whenever the playhead reaches one that hasn't. "
+      "A download that takes no time arrives at the time that its row gives, after any jump at that moment. "
       "The scene on the phone only stands in for the film."
     </p>
     <p>

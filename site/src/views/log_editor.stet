@@ -63,7 +63,10 @@ view Problems(problems: List<Problem>) {
 }
 
 const row_kinds = [
-  ("film, title, length, seconds in a piece", "Pieces are counted from 0. Their length can't be finer than a millisecond, so write 4.171 for 4.170833."),
+  (
+    "film, title, length, seconds in a piece",
+    "Pieces are counted from 0. Their length can't be finer than a millisecond, so write 4.171 for 4.170833.",
+  ),
   ("quality, name, kbit/s", "One row for each quality on offer."),
   (
     "player, seconds to start, seconds to refill",

@@ -1,5 +1,13 @@
 import test_tabs { BrowserTab, css }
+import ./logs/reader { SessionLog }
+import ./report { report }
+import ./rules/analysis { analyze }
+import ./rules/fixtures { Tiny, TinyDownload }
+import ./rules/model { step_through }
+import ./rules/session { Session }
 import ./ticket { eko_heading, open_with }
+import ./units
+import ./wording
 
 // The findings, without their heading and the two lines about the bytes.
 fn findings(tab: BrowserTab) -> List<Text> {
@@ -30,4 +38,33 @@ test "a failure in a pause is counted, though the pause isn't waiting" with test
   tab = open_with("{eko_heading}\npause,0.5\ndownload,1,10,0,240p,0,failed\nend,30")
   expect card(tab) == ["No freeze to explain", "No picture was ever shown. 1 request failed."]
   expect findings(tab) == ["The film never started, in 0.5 s of waiting.", "1 request failed."]
+}
+
+test "however a film starts or fails to, the findings say how long the viewer waited" (tiny: Tiny) {
+  failing = tiny.downloads.map(it => TinyDownload { ..it, outcome: :failed })
+  for downloads in [tiny.downloads, failing] {
+    for session in Tiny { ..tiny, downloads }.with_each_player() { expect_start_told(session) }
+  }
+}
+
+fn expect_start_told(session: Session) {
+  analysis = analyze(session)
+  lines = report(SessionLog { title: "Tiny", note: "", start: 0, session }, analysis, 500).lines()
+  frames = step_through(session)[..session.end]
+  started = frames.find_where(it => it.screen is :playing(_))
+  waited = units.duration(frames[..started else frames.size].count(it => it.screen == :stalled))
+  if started is not none {
+    expect lines.has("The wait to start was {waited}.")
+    return
+  }
+
+  expect lines[1].starts_with("The film never started, in {waited} of waiting.")
+  expect not lines.any(line => line.contains("wait to start"))
+  if not analysis.freezes.is_empty() { return }
+
+  said = wording.why_no_freeze(analysis)
+  failures = session.downloads().count(it => it.outcome == :failed)
+  count = "{failures.with_noun("request", "requests")} failed."
+  expect lines.has(count) == (failures > 0) and said.ends_with(" {count}") == (failures > 0)
+  expect failures == 0 or not said.contains("no sign")
 }

@@ -23,6 +23,10 @@ Ctrl and the wheel, and the other follows. Point at a moment or replay the sessi
 viewer saw. Pick a numbered flag for the evidence about that freeze. A flag marked "+2" hides two
 more, until you zoom in. **Copy findings** gives text for the ticket.
 
+If the film started, the findings give the summary's wait to start. If it didn't, the verdict gives
+the time waited, leaving out pauses. If there's no freeze either, the card and the findings count
+every request that failed, for any piece and at any time.
+
 If the log has a `player` row with an amount above 0, the summary and the findings give both amounts,
 and the reserve's graph marks them. Where a freeze has some reserve, it's striped, and the phone says
 "Refilling". In a wait for the first picture that isn't a freeze, the phone still says "Starting".

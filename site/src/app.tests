@@ -62,7 +62,7 @@ test "the bytes add up, and are priced at a rate that's remembered" {
 
 test "a log with no downloads never starts, and wastes nothing" {
   tab = open_with("film,Blank,1:00,4\nquality,240p,200\nstart,0\nend,9")
-  expect tab.texts(css(".verdict")) == ["The film never started."]
+  expect tab.texts(css(".verdict")) == ["The film never started, in 9.0 s of waiting."]
   expect tab.texts(css(".figures dd"))[6..] == ["Never", "from 00:00:00", "0 B", "0% of the data"]
 }
 
@@ -149,6 +149,7 @@ test "the findings are copied as text for the ticket" {
   expect tab.copied() == """
     Eko Bridge, 20:00:00 to 20:00:30
     It froze 3 times, for 13.0 s in all. Most of that was down to the connection.
+    The wait to start was 1.0 s.
 
     1. Quality too high: 4.0 s from 20:00:05, at 0:04 in the film. The player asked for piece 1 in 720p, and the line carried 1.0 Mbit/s. At that speed, 240p would have arrived with 3.2 s to spare. The film went on once the piece arrived.
     2. Outage: 7.0 s from 20:00:13, at 0:08 in the film. 1 request for piece 2 failed. The film went on once the piece arrived.

@@ -53,9 +53,10 @@ test "a player that continues needs the amount to start" {
 }
 
 test "continuing isn't blamed once a whole piece has played" {
-  expect findings(continuing(["download,1,10,601,720p,1000000", "end,12"]))[1..6] == [
+  expect findings(continuing(["download,1,10,601,720p,1000000", "end,12"]))[1..7] == [
     "It froze once, for 5.0 s. All of that was down to the player aiming too high.",
     "Continued from 40:00.",
+    "The wait to start was 1.0 s.",
     "",
     "1. Quality too high: 5.0 s from 00:00:05, at 40:04 in the film. The player asked for piece 601 in 720p, and the line carried 888 kbit/s. At that speed, 480p would have arrived with 0.4 s to spare. {went_on}",
     "",
@@ -100,8 +101,13 @@ test "a freeze that's down to continuing counts under Jump, and no jump is spoke
   ]
   expect not tab.screen().contains("jumped")
   tab.click("Copy findings")
-  expect (tab.copied() else "").lines()[1..5]
-    == [verdict, "Continued from 40:02.", "", "1. Jump: {when}. {left_little} {went_on}"]
+  expect (tab.copied() else "").lines()[1..6] == [
+    verdict,
+    "Continued from 40:02.",
+    "The wait to start was 1.0 s.",
+    "",
+    "1. Jump: {when}. {left_little} {went_on}",
+  ]
 }
 
 test "the verdict names the viewer's jumps only if some freeze is down to one" {
@@ -146,9 +152,15 @@ test "a position that's refused is shown with its line" with test_tabs {
 test "a start at 0 isn't called continuing" with test_tabs {
   set_time_limit(2m)
   at_zero = continuing(["end,5"], from: "0")
+
+  // The only row is for the piece at 40:00.
+  said: List<Text> = [
+    "The film never started, in 5.0 s of waiting.",
+    "Piece 0 has no row, though later pieces do. The log may be incomplete, and these findings wrong.",
+  ]
   for log in [at_zero, at_zero.replace("start,0,0", "start,0")] {
-    expect open_with(log).texts(css(".summary p")) == ["The film never started."]
-    expect findings(log)[1..3] == ["The film never started.", ""]
+    expect open_with(log).texts(css(".summary p")) == said
+    expect findings(log)[1..4] == said + [""]
   }
 }
 

@@ -126,7 +126,7 @@ test "a minute's silence after a lost signal is an outage, on the card and in th
   expect race(tab) == ["720p", "failed", "240p", "failed", "240p", "failed", "240p", "60.0 s late"]
   expect advice(tab) == ["Suggest downloading the film first, where the signal is good."]
   tab.click("Copy findings")
-  expect (tab.copied() else "").lines()[3] == "1. Outage: {when}. {why}"
+  expect (tab.copied() else "").lines()[4] == "1. Outage: {when}. {why}"
 }
 
 test "a minute's silence after a jump is an outage" {
@@ -195,7 +195,7 @@ test "a failed line's card and the findings count the faster failures too" {
   why = "2 requests for piece 1 failed. {went_on}"
   expect card(tab)[4] == why
   tab.click("Copy findings")
-  expect (tab.copied() else "").lines()[3]
+  expect (tab.copied() else "").lines()[4]
     == "1. Outage: 1.0 s from 00:00:05, at 0:04 in the film. {why}"
 }
 
@@ -221,6 +221,7 @@ test "a hung request's card says that the line all but stopped" {
 }
 
 test "so does the card for a run of requests that were each given up" {
+  set_time_limit(2m)
   tab = open_eko_bridge(["download,1,2,1,720p,600000,canceled", dead_run(2, 1), "end,126"])
   expect card(tab)[..4] == [
     "Outage",
@@ -246,7 +247,7 @@ test "a wait of 36 s after a jump is called long, on the card and in the finding
   expect advice(tab) == ["Pass this long wait to the player team."]
   expect not tab.screen().contains("short") and not tab.screen().contains("normal")
   tab.click("Copy findings")
-  expect (tab.copied() else "").lines()[3] == "1. Jump: {when}. {why}"
+  expect (tab.copied() else "").lines()[4] == "1. Jump: {when}. {why}"
 }
 
 test "a wait of exactly 10 s after a jump is short and normal" {

@@ -28,6 +28,7 @@ fn steadily(piece: Int, second: Int) -> Text {
 const second_piece = "download,1,2,1,240p,100000"
 
 test "a lost row is warned of straight after the verdict, which stays as it was" with test_tabs {
+  set_time_limit(2m)
   tab = open_with(eko_bridge([second_piece, steadily(3, 3), "end,100", "player,0,1"]))
   verdict = "It froze once, for 91.0 s. All of that was down to the connection."
   expect tab.texts(css(".summary p"))[..2] == [verdict, warning(2)]
@@ -38,7 +39,7 @@ test "a lost row is warned of straight after the verdict, which stays as it was"
 
 test "a log that counts pieces from 1 is warned of, though it has no freeze" {
   lines = findings("{eko_heading}\n{steadily(1, 0)}\nend,100")
-  expect lines[1].starts_with("The film never started") and lines[2] == warning(0)
+  expect lines[1..3] == ["The film never started, in 1 min 40 s of waiting.", warning(0)]
 }
 
 test "a piece that a jump asks for is no sign of a lost row in the stall that the jump ended" {

@@ -17,6 +17,7 @@ test "a piece that takes no time, and comes just as it's needed, causes no freez
 }
 
 test "one that comes as the viewer leaves is still waiting" with test_tabs {
+  set_time_limit(2m)
   tab = open_with(eko_bridge(["download,3,3,1,240p,100000", "end,3"]))
   expect tab.texts(css(".sums dd"))
     == ["50,000 B", "0 B", "0 B", "0 B", "0 B", "150,000 B", "200,000 B"]

@@ -10,6 +10,8 @@ pub fn report(log: SessionLog, analysis: Analysis, naira_per_gb: Int) -> Text {
   if wording.warning(analysis) is some(warning) { lines.push(warning) }
   if wording.continued(log.session) is some(continued) { lines.push(continued) }
   if wording.player(log.session.amounts) is some(amounts) { lines.push(amounts) }
+  if wording.wait_to_start(analysis) is some(wait) { lines.push(wait) }
+  if wording.failures_without_freeze(analysis) is some(failures) { lines.push(failures) }
   lines.push("")
   for index, freeze in analysis.freezes {
     cause = wording.cause_name(freeze.reason.cause())

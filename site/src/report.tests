@@ -95,7 +95,6 @@ test "a verdict that gives the time spent waiting gives all of it" (tiny: Tiny) 
   }.session()
 
   analysis = analyze(session)
-  if analysis.freezes.is_empty() { return }
   var waited = 0
   for clock in 0..session.end {
     if stretch_at(analysis.stretches, clock).screen == :stalled { waited += 1 }
@@ -202,9 +201,9 @@ fn expect_long_waits(requests: [Request], bytes_per_kbps: Int) {
 
 // The findings' lines about the freezes and the bytes.
 fn findings(log: Str) -> List<Text> {
-  lines = present(read_log(log)).lines().filter(line => not line.is_empty())
-  heading = if log.contains("player,") { 3 } else { 2 }
-  lines[heading..lines.size - 1].map(line => "{line}")
+  body = present(read_log(log)).cut_text("\n\n").1 else panic("a blank line ends the heading")
+  lines = body.lines().filter(line => not line.is_empty())
+  lines[..lines.size - 1].map(line => "{line}")
 }
 
 const went_on = "The film went on once the piece arrived."
@@ -370,14 +369,15 @@ test "a long wait names a later part's request, if that ran longest" {
 
 test "a player that never holds its amount to start never starts" {
   log = eko_bridge(["player,60,60", "end,5"])
-  expect present(read_log(log)).lines()[1] == "The film never started."
+  expect present(read_log(log)).lines()[1] == "The film never started, in 5.0 s of waiting."
 }
 
 test "a start that's no freeze isn't said to have no sign of failure, if a later piece failed" {
   log = eko_bridge(["download,1,2,1,240p,0,failed", "end,5", "player,60,60"])
   analysis = analyze(read_log(log).session)
-  expect wording.verdict(analysis) == "The film never started."
-  expect wording.why_no_freeze(analysis).contains("building up its reserve")
+  expect wording.verdict(analysis) == "The film never started, in 5.0 s of waiting."
+  expect wording.why_no_freeze(analysis)
+    == "No picture was ever shown. The player was building up its reserve, and the log shows too little to call that an outage. 1 request failed."
   expect wording.why_no_freeze(analyze(read_log("{eko_heading}\nend,5").session))
     .contains("no sign")
 }
@@ -387,7 +387,7 @@ test "the findings give both amounts if either is above 0" {
     ("player,2.5,4.001", "The player waits for 2.5 s of film to start, and 4.001 s to refill."),
     ("player,0,5", "The player waits for 0 s of film to start, and 5.0 s to refill."),
     ("player,0.001,0", "The player waits for 0.001 s of film to start, and 0 s to refill."),
-    ("player,0,0", ""),
+    ("player,0,0", "The wait to start was 1.0 s."),
   ] {
     expect present(read_log(eko_bridge([row, "end,5"]))).lines()[2] == line
   }

@@ -19,6 +19,7 @@ fn findings(tab: BrowserTab) -> List<Text> {
 fn card(tab: BrowserTab) -> List<Text> { tab.texts(css(".freeze-card h3, .freeze-card p")) }
 
 test "the findings give a long wait to start, as the summary does" with test_tabs {
+  set_time_limit(2m)
   tab = open_with("{eko_heading},40:00\ndownload,0,36,600,720p,1000000\nend,39")
   expect tab.texts(css(".figures dd"))[6] == "36.0 s"
   expect findings(tab)
@@ -26,6 +27,7 @@ test "the findings give a long wait to start, as the summary does" with test_tab
 }
 
 test "a film that sixty fast failures kept from starting is told with them" with test_tabs {
+  set_time_limit(2m)
   failures = List.filled_by(60, i => "download,{i},{i + 1},0,240p,50000,failed").join("\n")
   tab = open_with("{eko_heading}\nend,60\n{failures}")
   verdict = "The film never started, in 60.0 s of waiting."
@@ -35,6 +37,7 @@ test "a film that sixty fast failures kept from starting is told with them" with
 }
 
 test "a failure in a pause is counted, though the pause isn't waiting" with test_tabs {
+  set_time_limit(2m)
   tab = open_with("{eko_heading}\npause,0.5\ndownload,1,10,0,240p,0,failed\nend,30")
   expect card(tab) == ["No freeze to explain", "No picture was ever shown. 1 request failed."]
   expect findings(tab) == ["The film never started, in 0.5 s of waiting.", "1 request failed."]

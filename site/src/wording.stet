@@ -22,9 +22,7 @@ table culprit(cause: Cause, is_viewer_blamed: Bool) -> Str {
 
 pub fn verdict(analysis: Analysis) -> Text {
   has_started = analysis.wait_to_start() is not none
-  if analysis.freezes.is_empty() {
-    return if has_started { "The film never froze." } else { "The film never started." }
-  }
+  if has_started and analysis.freezes.is_empty() { return "The film never froze." }
 
   // Only some of the wait for a first picture may be listed as freezes.
   frozen = analysis.frozen_time()
@@ -35,6 +33,7 @@ pub fn verdict(analysis: Analysis) -> Text {
     else => "It froze {analysis.freezes.size} times, for {units.duration(whole)} in all."
   }
 
+  if analysis.freezes.is_empty() { return what_happened }
   main = analysis.shares().first_where(share => share.time * 2 > frozen)
     else return "{what_happened} No one cause accounts for most of that."
   is_viewer_blamed =
@@ -206,19 +205,34 @@ fn ending(analysis: Analysis, freeze: Freeze) -> Str {
   }
 }
 
-pub fn why_no_freeze(analysis: Analysis) -> Str {
+pub fn wait_to_start(analysis: Analysis) -> Text? {
+  "The wait to start was {units.duration(try analysis.wait_to_start())}."
+}
+
+// With no picture and no freeze, nothing else would tell of these.
+pub fn failures_without_freeze(analysis: Analysis) -> Text? {
+  if analysis.wait_to_start() is not none or not analysis.freezes.is_empty() { return none }
+  count = analysis.session.downloads().count(it => it.outcome == :failed)
+  if count == 0 { return none }
+  "{count.with_noun("request", "requests")} failed."
+}
+
+pub fn why_no_freeze(analysis: Analysis) -> Text {
   if analysis.wait_to_start() is not none {
     return "Once the film had started, every piece was there when it was needed."
   }
 
   // A short wait for a later piece is no freeze, even if the line failed on that piece.
   film = analysis.session.film
-  if analysis.stretches.any(
-    it => it.awaited is some(piece) and piece > film.piece_at(it.position)
-  ) {
-    "No picture was ever shown. The player was building up its reserve, and the log shows too little to call that an outage."
-  } else {
-    "No picture was ever shown, and the log has no sign that the line failed."
+  was_filling =
+    analysis.stretches.any(it => it.awaited is some(piece) and piece > film.piece_at(it.position))
+  filling =
+    "The player was building up its reserve, and the log shows too little to call that an outage."
+  match failures_without_freeze(analysis) {
+    some(failures) if was_filling => "No picture was ever shown. {filling} {failures}"
+    some(failures) => "No picture was ever shown. {failures}"
+    none if was_filling => "No picture was ever shown. {filling}"
+    none => "No picture was ever shown, and the log has no sign that the line failed."
   }
 }
 

@@ -92,7 +92,8 @@ pub view Help(on.close) {
     <p>
       "The wait for the first picture is a freeze only if the line failed or crawled in its first part, or if that fits "
       "the first cause and a request failed, at any speed. "
-      "It's also one if its dead time makes it an outage, and a later part's request crawled, or failed at any speed."
+      "It's also one if its dead time makes it an outage, and a later part's request crawled, or failed at any speed. "
+      "Freeze or not, the findings give that wait. If the film never started and there's no freeze, they count every request that failed."
     </p>
     <p>
       "The summary warns that the log may be incomplete if the film waits for a piece that has no row at all, "

@@ -155,7 +155,31 @@ def continues_and_steps_back():
     return Log(title, f"{count},1", rows, verdict, count * SIZE // 2, count * SIZE, start=start)
 
 
+def gives_up_each_second():
+    """The line is dead from the start, and the player cancels each request after a second."""
+    count = 38_000
+    rows = [f"download,{i},{i + 1},0,240p,0,canceled" for i in range(count)]
+    rows += [download(count * 1000, count * 1000 + 1000, 0), end(count * 1000 + 5000)]
+    verdict = "It froze once, for 10 h 33 min. All of that was down to the connection."
+    return Log("Gives up each second", "12:00:00,4", rows, verdict, SIZE, SIZE)
+
+
+def stalls_without_a_row():
+    """The viewer jumps to a piece that has no row, and pauses twice a second. All those before it
+    come in no time, and each stall has them searched for a later piece."""
+    count, pauses = 25_000, 25_000
+    rows = [download(0, 0, 0), jump(1000, count * 1000)]
+    rows += [download(1000, 1000, piece) for piece in range(1, count)]
+    for at in range(2000, 2000 + pauses * 500, 500):
+        rows += [f"pause,{seconds(at)}", f"resume,{seconds(at + 250)}"]
+    rows.append(end(2000 + pauses * 500))
+    verdict = all_down_to_jumps(pauses + 1, "1 h 44 min")
+    return Log("Stalls without a row", "12:00:00,1", rows, verdict, SIZE, count * SIZE)
+
+
 HARD_LOGS = [
+    gives_up_each_second(),
+    stalls_without_a_row(),
     refills_a_minute(),
     pauses_in_a_refill(),
     skips_ahead(),

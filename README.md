@@ -142,8 +142,9 @@ That section defines the words used here. In short:
 
 **Lost rows**
 
-- **A lost row is found just when the rule below says,** and the piece is the first such stall's. A
-  log in which every missing piece has a row gets no warning.
+- **A lost row is found just if, at some moment of a stall, the missing piece has no row** and a later
+  piece has been requested since the last jump, or the start. The piece that's found is the first
+  such. So a log in which every missing piece has a row gets no warning.
 
 **Data**
 
@@ -161,28 +162,31 @@ All else is **only tested**:
 
 - **Reading the log.** The proofs start from what was read, and show only that each download is filed
   under its own piece and line, and that pauses, resumes and jumps are in order. It's tested that the
-  cells are read rightly, that no row is lost, and that the downloads' order changes nothing.
+  cells are read rightly, that no row is lost, and that the downloads' order changes nothing. That
+  includes refusing a piece length that's too fine, and the time of a download that takes none.
 - **Telling a new jump from a repeated one,** which the rules for waits, freezes and blame rely on,
   and that a repeated jump changes no freeze.
 - **That continuing gives the same waits and freezes** as a real jump from 0:00.
-- **What the page says and draws.** That includes the summary's times, a smaller version's time to
-  spare, what a card says its dead time was made of and the failures that it counts there, which waits
-  are called long or refilling, the reserve's graph, zooming and speed.
+- **What the page says and draws.** That includes the summary's times, the wait to start and the
+  failures of a start that's no freeze, showing the warning, a smaller version's time to spare, what a
+  card says its dead time was made of and the failures that it counts there, which waits are called
+  long or refilling, the reserve's graph, zooming and speed.
 
-The replay, the parts, the reserve and the bytes are also compared with a model that steps through
-each millisecond, from the film's beginning and from part-way through, and the replay with a pretend
-player that knows when it froze, both with and without amounts. Page tests read back the figures and
-drawings of sessions that were worked out by hand. Zooming by the wheel has no test, since a test's
-wheel can't have Ctrl held.
+The replay, the parts, the reserve, the bytes, the warning and the wait to start are also compared
+with a model that steps through each millisecond, from the film's beginning and from part-way through,
+and the replay with a pretend player that knows when it froze, both with and without amounts. Page
+tests read back the figures and drawings of sessions that were worked out by hand. Zooming by the
+wheel has no test, since a test's wheel can't have Ctrl held.
 
-**Speed.** test/large_logs.py opens nine logs near the size limit in the built page. Seven have 10,800
-to 78,000 jumps each, one has freezes of 120 parts, and one has 50,000 pauses in a refill. It checks
-their verdicts and totals, and times opening each, painting it and moving its cursor, against a log
-that has no jumps. Eight appear in a second or two. The last, which fetches each of two pieces 13,250
-times, takes 4 to 10 s, because each freeze reads all the requests for its piece. A log with 20,000
-failures and 20,000 pauses on one piece takes about half a minute, and isn't in the script. Where the
-ribbon has over 1,000 bands of one color in view, it leaves out some that are too thin to see, until
-you zoom in.
+**Speed.** test/large_logs.py opens eleven logs near the size limit in the built page. Seven have
+10,800 to 78,000 jumps each, one has freezes of 120 parts, one has 50,000 pauses in a refill, one has
+38,000 canceled requests, and one has 25,000 stalls for a piece with no row. It checks their verdicts
+and totals, and times opening each, painting it and moving its cursor, against a log that has no
+jumps. Ten appear in a second or two. The last, which fetches each of two pieces 13,250 times, takes 4
+to 10 s, because each freeze reads all the requests for its piece. A log with 20,000 failed or
+canceled requests and 20,000 pauses on one piece takes up to half a minute, and isn't in the script.
+Where the ribbon has over 1,000 bands of one color in view, it leaves out some that are too thin to
+see, until you zoom in.
 
 ## What was decided
 
@@ -224,8 +228,8 @@ The brief leaves these open, and a log doesn't record them.
      This leaves out every request that was made earlier than one that crawled. The last to crawl can
      itself still put the freeze down to quality.
   4. An outage, if a request crawled: it ran slower than the smallest quality needs, for longer than a
-     piece lasts, however it ended. The card gives the first such request of which no smaller version
-     would have come in time.
+     piece lasts, however it ended, or it's one of the canceled ones that add up to that. The card
+     gives the first such request of which no smaller version would have come in time.
   5. A jump, if it left less than a piece to play, and the player asked for more within a piece's
      length of the freeze's start, or the freeze was over by then.
   6. Otherwise an outage.

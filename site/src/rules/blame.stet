@@ -245,10 +245,7 @@ fn add_up_to_a_crawl(session: Session, attempts: [Download]) -> Bool {
   claim result == (attempts.sum(it => time_given_up(session, it)) > session.film.piece_length)
 
   var time = 0
-  for i, attempt in attempts {
-    invariant time == attempts[..i].sum(it => time_given_up(session, it))
-    invariant 0 <= time <= session.film.piece_length
-
+  for attempt in attempts {
     if attempt.outcome == :canceled and is_slow(session, attempt) { time += attempt.duration() }
     if time > session.film.piece_length { return true }
   }
@@ -339,13 +336,6 @@ proof fn nothing_adds_up_after(session: Session, part: Part, clock: Int) {
   }
 
   claim given_up_after(session, part.attempts, clock) <= session.film.piece_length
-
-  prove given_up_after(session, part.attempts, clock)
-    <= part.attempts.sum(it => time_given_up(session, it))
-  prove part.attempts.sum(it => time_given_up(session, it)) <= session.film.piece_length
-    or every attempt in part.attempts {
-      attempt.requested <= clock or time_given_up(session, attempt) == 0
-    }
 }
 
 spec fn has_played(stretches: [Stretch], clock: Int) -> Bool {

@@ -105,6 +105,14 @@ pub fn find_drops(session: Session) -> Drops {
   earliness = Peaks(session.pieces.map(copies => -first_arrival(copies)))
   var counts = List<Int>()
   for i, press in session.presses {
+    // The presses so far have their counts.
+    invariant counts.size == i and every done, count in counts {
+      (count > 0) == empties_player(session, done)
+        and (every piece in 0..session.pieces.size {
+          (piece < count) == drops_piece(session, done, piece)
+        })
+    }
+
     if not emptyings[i] {
       counts.push(0)
       continue

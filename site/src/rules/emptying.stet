@@ -37,7 +37,10 @@ pub fn find_emptyings(session: Session) -> List<Bool> {
   var emptyings = List.filled(session.presses.size, false)
   var next_jump = session.end, next_fresh_start = session.end
   for i, press in reverse session.presses {
+    // The presses before this one are untouched.
     invariant every earlier in 0..i { not emptyings[earlier] }
+
+    // The later ones have their answers.
     invariant every later in i..session.presses.size {
       emptyings[later] == empties_player(session, later)
     }

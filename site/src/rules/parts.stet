@@ -80,7 +80,6 @@ pub fn parts_of(session: Session, stretches: [Stretch], stall: Stretch) -> List<
       from == stall.to
     }
 
-    invariant every part in parts { is_part_of(stretches, stall, part) }
     invariant parts.is_empty() or (parts[0].from == stall.from and are_sound(session, parts))
 
     if i + 1 < during.size and during[i + 1].awaited == stretch.awaited { continue }

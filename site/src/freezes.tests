@@ -1,6 +1,6 @@
 import test_tabs { BrowserTab, css, open_tab }
 import ./ticket {
-  dead_run, eko_bridge, eko_heading, open_with, refilling, three_slow_pieces, ticket,
+  dead_run, eko_bridge, eko_heading, open_as_file, open_with, refilling, three_slow_pieces, ticket,
 }
 
 with test_tabs
@@ -222,7 +222,7 @@ test "a hung request's card says that the line all but stopped" {
 
 test "so does the card for a run of requests that were each given up" {
   set_time_limit(2m)
-  tab = open_eko_bridge(["download,1,2,1,720p,600000,canceled", dead_run(2, 1), "end,126"])
+  tab = open_as_file(eko_bridge(["download,1,2,1,720p,600000,canceled", dead_run(2, 1), "end,126"]))
   expect card(tab)[..4] == [
     "Outage",
     "1 of 1",

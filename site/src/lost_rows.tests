@@ -5,7 +5,7 @@ import ./rules/analysis { analyze }
 import ./rules/fixtures { Rewinds, Tiny, TinyPiece }
 import ./rules/model { step_through }
 import ./rules/session { Session }
-import ./ticket { eko_bridge, eko_heading, open_with, refilling }
+import ./ticket { eko_bridge, eko_heading, open_as_file, refilling }
 
 fn findings(text: Str) -> List<Text> {
   log = read_log(text)
@@ -29,7 +29,7 @@ const second_piece = "download,1,2,1,240p,100000"
 
 test "a lost row is warned of straight after the verdict, which stays as it was" with test_tabs {
   set_time_limit(2m)
-  tab = open_with(eko_bridge([second_piece, steadily(3, 3), "end,100", "player,0,1"]))
+  tab = open_as_file(eko_bridge([second_piece, steadily(3, 3), "end,100", "player,0,1"]))
   verdict = "It froze once, for 91.0 s. All of that was down to the connection."
   expect tab.texts(css(".summary p"))[..2] == [verdict, warning(2)]
   expect tab.texts(css(".summary .alert.warning")) == [warning(2)]

@@ -5,7 +5,7 @@ import ./rules/analysis { analyze }
 import ./rules/fixtures { Tiny, TinyDownload }
 import ./rules/model { step_through }
 import ./rules/session { Session }
-import ./ticket { eko_heading, open_with }
+import ./ticket { eko_heading, open_as_file, open_with }
 import ./units
 import ./wording
 
@@ -29,7 +29,7 @@ test "the findings give a long wait to start, as the summary does" with test_tab
 test "a film that sixty fast failures kept from starting is told with them" with test_tabs {
   set_time_limit(2m)
   failures = List.filled_by(60, i => "download,{i},{i + 1},0,240p,50000,failed").join("\n")
-  tab = open_with("{eko_heading}\nend,60\n{failures}")
+  tab = open_as_file("{eko_heading}\nend,60\n{failures}")
   verdict = "The film never started, in 60.0 s of waiting."
   expect tab.texts(css(".verdict")) == [verdict]
   expect card(tab) == ["No freeze to explain", "No picture was ever shown. 60 requests failed."]

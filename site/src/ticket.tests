@@ -11,7 +11,7 @@
 //   24-26   240p            0:28-0:30
 //   26-29   paused          0:30
 //   29-30   240p            0:30-0:31   a quarter of piece 7 and all of piece 8 are left waiting
-import test_tabs { BrowserTab, open_tab }
+import test_tabs { BrowserTab, css, open_tab }
 
 pub const ticket = """
   film,Eko Bridge,0:40,4
@@ -64,7 +64,15 @@ pub fn open_with(log: Str) -> BrowserTab {
   tab
 }
 
-// The same, with a player that starts with 2.5 s of film and refills to 5 s.
+// A long log is slow to type.
+pub fn open_as_file(log: Str) -> BrowserTab {
+  tab = open_tab("/")
+  tab.add_file("log.csv", "text/csv", log.bytes)
+  tab.drop_files(css(".page"), ["log.csv"])
+  tab
+}
+
+// Eko Bridge, with a player that starts with 2.5 s of film and refills to 5 s.
 pub fn refilling(rows: [Str]) -> Text { "{eko_bridge(rows)}\nplayer,2.5,5" }
 
 // Each piece takes 5 s, so the picture is frozen from second 5 to second 11.

@@ -1,5 +1,5 @@
 import test_tabs { css, open_tab, role }
-import ./ticket { open_with, ticket }
+import ./ticket { eko_bridge, open_with, ticket }
 
 with test_tabs
 
@@ -204,4 +204,21 @@ test "time spent paused isn't part of the wait to start" {
     "film,F,60,4\nquality,240p,200\nstart,0\nend,9\ndownload,0,7,0,240p,900000\npause,1\nresume,5"
   )
   expect tab.texts(css(".figures dd"))[6] == "3.0 s"
+}
+
+test "the editor lists the first five faults, and counts the rest" {
+  tab = open_with(eko_bridge(["end,5", "oops\n".repeat(7)]))
+  expect tab.texts(css(".problems li strong"))
+    == ["Line 8:", "Line 9:", "Line 10:", "Line 11:", "Line 12:"]
+  expect tab.texts(css(".problems li"))[5..] == ["And 2 more."]
+}
+
+test "of two files that are dropped together, the first opens, and the page says so" {
+  tab = open_tab("/")
+  log = eko_bridge(["end,5"])
+  tab.add_file("first.csv", "text/csv", log.bytes)
+  tab.add_file("second.csv", "text/csv", log.replace("Eko Bridge", "Another Film").bytes)
+  tab.drop_files(css(".page"), ["first.csv", "second.csv"])
+  expect tab.texts(css("h1")) == ["Eko Bridge"]
+  expect tab.is_visible("One session opens at a time, so this is the first file.")
 }

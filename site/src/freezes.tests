@@ -288,3 +288,37 @@ test "a film that dead time kept from starting gets a card" {
   expect card(tab)[4].starts_with("There was 58.0 s of dead time in all")
   expect race(tab) == ["240p", "1.0 s late", "240p", "failed"]
 }
+
+test "a smaller version that would have come at the last moment is called just in time" {
+  tab = open_eko_bridge(["download,1,11,1,720p,1000000", "end,12"])
+  expect card(tab) == [
+    "Quality too high",
+    "1 of 1",
+    "The player aimed too high",
+    "6.0 s from 00:00:05, at 0:04 in the film",
+    "The player asked for piece 1 in 720p, and the line carried 800 kbit/s. At that speed, 480p would have arrived just in time. {went_on}",
+  ]
+  expect race(tab) == ["720p", "6.0 s late", "If 480p", "just in time", "If 240p", "3.0 s early"]
+  expect advice(tab)
+    == ["Suggest a lower quality setting, and tell the player team that it stepped down too late."]
+}
+
+test "a jump to the same place is called one, and what it fetches again is counted" {
+  tab = open_eko_bridge(["jump,3,0:02", "download,3,4,0,240p,100000", "end,5"])
+  expect card(tab)[..4] == [
+    "Jump",
+    "1 of 1",
+    "The viewer jumped to the same place",
+    "1.0 s from 00:00:03, at 0:02 in the film",
+  ]
+  expect tab.texts(css(".sums dd"))
+    == ["75,000 B", "100,000 B", "0 B", "100,000 B", "0 B", "25,000 B", "200,000 B"]
+}
+
+test "a download that arrived with no bytes plays, so there's no freeze to explain" {
+  tab = open_eko_bridge(["download,1,2,1,240p,0", "end,9"])
+  expect tab.texts(css(".verdict")) == ["The film never froze."]
+  expect tab.texts(css(".freeze-card p"))
+    == ["Once the film had started, every piece was there when it was needed."]
+  expect tab.texts(css(".sums dd")) == ["100,000 B", "0 B", "0 B", "0 B", "0 B", "0 B", "100,000 B"]
+}

@@ -402,3 +402,11 @@ test "a freeze is refilling just while there's some reserve" (tiny: Tiny, rewind
     }
   }
 }
+
+test "two canceled requests add up to a crawl even if they ran side by side" {
+  hung = "download,2,4.1,1,240p,0,canceled"
+  rows = [gave_up, hung, "download,6.1,7,1,240p,100000", "end,10"]
+  expect findings(eko_bridge(rows))[0].starts_with("1. Quality too high: 2.0 s from 00:00:05")
+  expect findings(eko_bridge(rows + [hung]))[0]
+    == "1. Outage: 2.0 s from 00:00:05, at 0:04 in the film. The line carried piece 1 at 0 kbit/s, and even 240p needs 200 kbit/s. {went_on}"
+}

@@ -1,6 +1,7 @@
 import ../rules/analysis { analyze }
 import ../rules/blame { Cause }
 import ../rules/ledger { Ledger }
+import ../ticket { eko_bridge, eko_heading }
 
 const heading = """
   film, Danfo, 0:38, 4
@@ -253,4 +254,21 @@ test "the order of the rows doesn't choose between two copies that arrived toget
   rows: List<Text> = ["download,0,1,0,720p,1000000", "download,0.5,1,0,240p,100000"]
   expect findings(rows).1 == Ledger { watched: 100_000, replaced: 1_000_000 }
   expect findings(rows.reversed()) == findings(rows)
+}
+
+test "of two copies with the same times, the larger is played, whichever row comes first" {
+  (small, large) = ("download,0,1,0,240p,100000", "download,0,1,0,720p,1000000")
+  for rows in ["{small}\n{large}", "{large}\n{small}"] {
+    analysis = analyze(read_log("{eko_heading}\n{rows}\nend,3").session)
+    expect analysis.stretches[1].screen is :playing(download) and download.quality.name == "720p"
+    expect analysis.ledger == Ledger { watched: 500_000, replaced: 100_000, waiting: 500_000 }
+  }
+}
+
+test "a log can have up to 20 qualities, and each needs a name" {
+  more = List.filled_by(17, i => "quality,q{i + 1},{i + 1}").join("\n")
+  expect read_log(eko_bridge(["end,5", more])).session.qualities.size == 20
+  expect complaints(eko_bridge(["end,5", more, "quality,q18,18"]))
+    == ["25: A log can have up to 20 qualities."]
+  expect complaints(eko_bridge(["end,5", "quality,,300"])) == ["8: This quality has no name."]
 }

@@ -132,7 +132,7 @@ fn expect_true_words(session: Session) {
         and not said.contains("viewer jumped"))
 
     // A count of failures leaves out none that the chart shows, and invents none.
-    if freeze.reason is :lost(failures) | :silent(_, failures) {
+    if freeze.reason is :line_failed(failures) | :silent(_, failures) {
       charted = race_for(session, freeze).runners
         .count(it => it.piece == first.piece and it.result == "failed")
       expect charted <= failures <= session.pieces[first.piece].count(it => it.outcome == :failed)
@@ -324,15 +324,15 @@ fn story(log: Str) -> Text {
 
 test "dead time is told with what it was made of" {
   unasked = "with no request for the missing piece under way"
-  lost = "the whole wait for piece 2, on which the line crawled or failed"
+  dead_wait = "the whole wait for piece 2, on which the line crawled or failed"
   again = "download,40,41,2,240p,100000\nend,45"
   refill = "Piece 1 came after 1.0 s, and the player waited 35.0 s more to refill, for piece 2. {held_enough}"
   expect story(refilling([late, "download,6,7,2,720p,200000,failed", again]))
     == "There was 33.0 s of dead time in all, {unasked}. 1 request for piece 2 failed. {cannot_tell} {refill}"
   expect story(refilling([late, "download,6,7,2,720p,0,failed", again]))
-    == "There was 35.0 s of dead time in all: {lost}. 1 request for piece 2 failed. {refill}"
+    == "There was 35.0 s of dead time in all: {dead_wait}. 1 request for piece 2 failed. {refill}"
   expect story(refilling(["download,5.5,6,1,240p,100000", "download,6,41,2,240p,100000", "end,45"]))
-    == "There was 35.5 s of dead time in all: {lost}, and 0.5 s more {unasked}. {cannot_tell} {refill}"
+    == "There was 35.5 s of dead time in all: {dead_wait}, and 0.5 s more {unasked}. {cannot_tell} {refill}"
 }
 
 test "a first part's silence isn't called all that there was" {

@@ -62,7 +62,7 @@ pub fn player(amounts: Amounts) -> Text? {
 pub fn headline(reason: Reason) -> Text {
   match reason {
     :dead(_) => "Most of the wait was dead time"
-    :lost(_) => "The line went down"
+    :line_failed(_) => "The line went down"
     :too_slow(_) => "The line all but stopped"
     :silent(_, _) | :asked_late(none) => "The player went silent"
     :asked_late(_) => "The piece came too late"
@@ -107,7 +107,7 @@ fn evidence(session: Session, freeze: Freeze) -> Text {
       if failures == 0 { return "{silence} {cannot_tell}" }
       "{silence} {failed(failures, piece)} {cannot_tell}"
     }
-    :lost(failures) => failed(failures, piece)
+    :line_failed(failures) => failed(failures, piece)
     :too_slow(download) => {
       smallest = session.smallest_quality()
       "The line carried {piece} at {units.speed(download.kbps())}, and even {smallest.name} needs {units.speed(smallest.kbps)}."
@@ -149,13 +149,13 @@ fn dead_time(session: Session, freeze: Freeze, time: Int) -> Text {
   dead = freeze.parts[1..].filter(part => is_dead_throughout(session, part))
   silence = time - dead.sum(part => part.duration())
   unasked = "with no request for the missing piece under way"
-  lost = "the whole wait for {pieces_of(dead)}, on which the line crawled or failed"
+  dead_waits = "the whole wait for {pieces_of(dead)}, on which the line crawled or failed"
   makeup = if dead.is_empty() {
     ", {unasked}"
   } else if silence == 0 {
-    ": {lost}"
+    ": {dead_waits}"
   } else {
-    ": {lost}, and {units.duration(silence)} more {unasked}"
+    ": {dead_waits}, and {units.duration(silence)} more {unasked}"
   }
 
   var said = "There was {units.duration(time)} of dead time in all{makeup}."
@@ -167,9 +167,9 @@ fn dead_time(session: Session, freeze: Freeze, time: Int) -> Text {
 }
 
 fn long_wait(freeze: Freeze) -> Text {
-  opening = "This was a long wait."
-  longest = freeze.longest_attempt() else return opening
-  "{opening} The longest-running request for piece {longest.piece} was in {longest.quality.name}, at {units.speed(longest.kbps())}."
+  was_long = "This was a long wait."
+  longest = freeze.longest_attempt() else return was_long
+  "{was_long} The longest-running request for piece {longest.piece} was in {longest.quality.name}, at {units.speed(longest.kbps())}."
 }
 
 // A part's attempts leave out any request that was over by the last jump.

@@ -1,8 +1,8 @@
 // Finds the freezes, and puts each one down to an outage, a jump or an overambitious quality.
 import ./causes {
-  is_below_every_quality, is_failed_opening, is_failed_start, is_line_blameless, is_long_silence,
-  is_mostly_dead, is_right_cause, is_right_reason, is_true_evidence, requests_for, silence_in,
-  time_given_up,
+  is_below_every_quality, is_first_wait_a_freeze, is_first_part_a_freeze, is_line_blameless,
+  is_long_silence, is_mostly_dead, is_right_cause, is_right_reason, is_true_evidence, requests_for,
+  silence_in, time_given_up,
 }
 import ./parts { Part, are_parts_of, are_sound, is_sound, parts_of }
 import ./playback { Jump, Stretch, is_replay, is_true_jump }
@@ -18,7 +18,7 @@ pub type Cause = outage | quality | jump
 pub type Reason =
   | dead(time: Int)
   | silent(time: Int, failures: Size)
-  | lost(failures: Size)
+  | line_failed(failures: Size)
   | too_slow(Download)
   | asked_late(first: Download?)
   | too_ambitious(WhatIf)
@@ -26,7 +26,7 @@ pub type Reason =
 
 pub fn Reason.cause(self) -> Cause {
   match self {
-    :dead(_) | :silent(_, _) | :lost(_) | :too_slow(_) | :asked_late(_) => :outage
+    :dead(_) | :silent(_, _) | :line_failed(_) | :too_slow(_) | :asked_late(_) => :outage
     :too_ambitious(_) => :quality
     :jumped(_) => :jump
   }
@@ -64,7 +64,7 @@ pub fn Freeze.longest_attempt(self) -> Download? {
   @parts.flat_map(part => part.attempts).min_by(it => (-it.duration(), it.requested))
 }
 
-// The wait for the first picture is only a freeze if the line failed during it.
+// Every stall is a freeze, but for those in the first wait, which have a rule of their own.
 pub fn find_freezes(session: Session, stretches: [Stretch]) -> List<Freeze> {
   proved require is_replay(session, stretches)
 
@@ -149,68 +149,68 @@ pub fn find_freezes(session: Session, stretches: [Stretch]) -> List<Freeze> {
     }
   }
 
-  // One before it is listed if the line failed, and not otherwise.
+  // One before it is listed just if the rule for the first wait says so.
   claim every stall in stalls(session, stretches) {
     if not has_played(stretches, stall.from) {
       result.any(freeze => freeze.from == stall.from)
-        == is_failed_opening(session, parts_of(session, stretches, stall))
+        == is_first_wait_a_freeze(session, parts_of(session, stretches, stall))
     }
   }
 
   claim never panics
   claim terminates
 
-  opening_ends = first_picture(stretches) else session.end
+  first_wait_ends = first_picture(stretches) else session.end
   var freezes = List<Freeze>()
   found = stalls(session, stretches)
   for i, stall in found {
     invariant every earlier in freezes { i > 0 and earlier.to <= found[i - 1].to }
     invariant every done in found[..i] {
-      if done.from >= opening_ends {
+      if done.from >= first_wait_ends {
         any freeze in freezes { freeze.from == done.from and freeze.to == done.to }
       }
     }
 
-    prove (stall.from >= opening_ends) == has_played(stretches, stall.from)
+    prove (stall.from >= first_wait_ends) == has_played(stretches, stall.from)
     freeze = diagnose(session, stall, parts_of(session, stretches, stall))
-    if stall.from >= opening_ends or did_opening_fail(session, freeze) { freezes.push(freeze) }
+    if stall.from >= first_wait_ends or makes_a_freeze(session, freeze) { freezes.push(freeze) }
   }
 
   freezes
 }
 
-fn did_opening_fail(session: Session, wait: Freeze) -> Bool {
+fn makes_a_freeze(session: Session, wait: Freeze) -> Bool {
   proved require are_sound(session, wait.parts)
   proved require wait.parts.size == 1
     or (wait.reason is :dead(_)) == is_mostly_dead(session, wait.parts)
-  claim result == is_failed_opening(session, wait.parts)
+  claim result == is_first_wait_a_freeze(session, wait.parts)
 
-  did_line_fail(session, wait.parts[0])
+  would_be_a_freeze(session, wait.parts[0])
     or (wait.reason is :dead(_) and wait.parts[1..].any(part => {
       part.attempts.any(it => it.outcome == :failed) or not crawls_in(session, part).is_empty()
     }))
 }
 
 // Silence alone neither shows that the line failed nor hides it, but with any failure it's enough.
-// Otherwise, short of a slow failure in the wait itself, a smaller version in time clears the line.
-fn did_line_fail(session: Session, wait: Part) -> Bool {
-  proved require is_sound(session, wait)
-  claim result == is_failed_start(session, wait)
+// Otherwise, short of a slow failure in the part itself, a smaller version in time clears the line.
+fn would_be_a_freeze(session: Session, part: Part) -> Bool {
+  proved require is_sound(session, part)
+  claim result == is_first_part_a_freeze(session, part)
 
-  attempts = wait.attempts
-  prove every request in requests_for(session, wait) {
-    attempts.has(request) == causes.counts(wait, request)
+  attempts = part.attempts
+  prove every request in requests_for(session, part) {
+    attempts.has(request) == causes.counts(part, request)
   }
 
   if attempts.any(it => it.outcome == :failed)
-      and is_most_of(session, silence_of(session, wait), wait.duration()) {
+      and is_most_of(session, silence_of(session, part), part.duration()) {
     return true
   }
 
   slow = attempts.filter(attempt => is_slow(session, attempt))
-  if slow.any(it => it.outcome == :failed and it.finished > wait.from) { return true }
-  (slow.any(it => it.outcome == :failed) or not crawls_in(session, wait).is_empty())
-    and best_in_time(session, attempts, wait.from) is none
+  if slow.any(it => it.outcome == :failed and it.finished > part.from) { return true }
+  (slow.any(it => it.outcome == :failed) or not crawls_in(session, part).is_empty())
+    and best_in_time(session, attempts, part.from) is none
 }
 
 fn is_slow(session: Session, download: Download) -> Bool {
@@ -407,26 +407,26 @@ fn dead_time(session: Session, parts: [Part]) -> Int {
 }
 
 // What one part would be put down to as a freeze by itself.
-fn reason_for(session: Session, stall: Part) -> Reason {
-  proved require is_sound(session, stall)
-  claim is_right_cause(session, stall, result.cause()) and is_true_evidence(session, stall, result)
-  claim is_long_silence(session, stall) == (result is :silent(_, _))
-  claim if result is :silent(time, _) { time == silence_in(session, stall) }
-  claim if is_line_blameless(session, stall) { result.cause() != :outage }
-  claim heeds_failures(session, stall, result)
-  claim heeds_crawls(session, stall.attempts, result)
+fn reason_for(session: Session, part: Part) -> Reason {
+  proved require is_sound(session, part)
+  claim is_right_cause(session, part, result.cause()) and is_true_evidence(session, part, result)
+  claim is_long_silence(session, part) == (result is :silent(_, _))
+  claim if result is :silent(time, _) { time == silence_in(session, part) }
+  claim if is_line_blameless(session, part) { result.cause() != :outage }
+  claim heeds_failures(session, part, result)
+  claim heeds_crawls(session, part.attempts, result)
   claim if result is :too_ambitious(smaller) {
-    stall.attempts.has(smaller.download) and would_arrive_by(session, smaller, stall.from)
+    part.attempts.has(smaller.download) and would_arrive_by(session, smaller, part.from)
   }
 
   // The viewer is never blamed for a jump that they didn't just make.
   claim if result is :jumped(jump) {
-    stall.last_jump == jump and stall.position < jump.to + session.film.piece_length
+    part.last_jump == jump and part.position < jump.to + session.film.piece_length
   }
 
-  (requests, attempts) = (session.pieces[stall.piece], stall.attempts)
-  silence = silence_of(session, stall)
-  if is_most_of(session, silence, stall.duration()) {
+  (requests, attempts) = (session.pieces[part.piece], part.attempts)
+  silence = silence_of(session, part)
+  if is_most_of(session, silence, part.duration()) {
     return :silent(silence, attempts.count(attempt => attempt.outcome == :failed))
   }
 
@@ -434,24 +434,24 @@ fn reason_for(session: Session, stall: Part) -> Reason {
   first = attempts.min_by(attempt => attempt.requested)
   failures = requests.filter(it => {
     it.outcome == :failed
-      and it.finished > (first?.requested else stall.to)
-      and it.requested < stall.to
+      and it.finished > (first?.requested else part.to)
+      and it.requested < part.to
       and is_slow(session, it)
   })
 
-  prove every request in requests { attempts.has(request) == causes.counts(stall, request) }
+  prove every request in requests { attempts.has(request) == causes.counts(part, request) }
   prove every request in requests {
-    failures.has(request) == causes.is_line_failure(session, stall, request)
+    failures.has(request) == causes.is_line_failure(session, part, request)
   }
 
-  prove failures == requests.filter(it => causes.is_line_failure(session, stall, it))
+  prove failures == requests.filter(it => causes.is_line_failure(session, part, it))
 
   // A speed from before the line failed or crawled says nothing about the line since.
-  crawls = crawls_in(session, stall)
+  crawls = crawls_in(session, part)
   crawled_at = crawls.map(crawl => crawl.requested).max() else 0
   prove every request in requests {
     crawls.has(request)
-      == (causes.counts(stall, request) and causes.is_crawl(session, stall, request))
+      == (causes.counts(part, request) and causes.is_crawl(session, part, request))
   }
 
   prove every crawl in crawls { crawl.requested <= crawled_at }
@@ -461,27 +461,27 @@ fn reason_for(session: Session, stall: Part) -> Reason {
   since_trouble = attempts.filter(it => it.requested >= max(failed_at, crawled_at))
   prove every request in requests {
     every quality in session.qualities {
-      causes.was_in_reach(session, stall, request, quality)
-        == (since_trouble.has(request) and would_come_by(session, request, quality, stall.from))
+      causes.was_in_reach(session, part, request, quality)
+        == (since_trouble.has(request) and would_come_by(session, request, quality, part.from))
     }
   }
 
-  in_time = best_in_time(session, since_trouble, stall.from)
+  in_time = best_in_time(session, since_trouble, part.from)
   prove if in_time is some(best) {
     requests.has(best.download)
       and session.qualities.has(best.quality)
-      and causes.is_best_in_reach(session, stall, best.download, best.quality)
+      and causes.is_best_in_reach(session, part, best.download, best.quality)
   }
 
   prove if in_time is some(best) { heeds_crawls(session, attempts, :too_ambitious(best)) } by {
     if in_time is some(best) {
-      nothing_adds_up_after(session, stall, best.download.requested)
+      nothing_adds_up_after(session, part, best.download.requested)
     }
   }
 
-  prove (in_time is not none) == causes.was_any_in_reach(session, stall)
-  recent_jump = jump_behind(session, stall)
-  prove (recent_jump is not none) == causes.did_jump_leave_little(session, stall)
+  prove (in_time is not none) == causes.was_any_in_reach(session, part)
+  recent_jump = jump_behind(session, part)
+  prove (recent_jump is not none) == causes.did_jump_leave_little(session, part)
   if in_time is some(smaller) {
     // A quality that the line could keep up with was only late because the jump left no time.
     kept_up = smaller.download.kbps() >= smaller.download.quality.kbps
@@ -491,31 +491,31 @@ fn reason_for(session: Session, stall: Part) -> Reason {
 
   // The count has each attempt that failed, at any speed, and the line's failures before the jump.
   if not failures.is_empty() {
-    earlier = failures.count(it => it.finished <= (stall.last_jump?.at else 0))
-    proof causes.failures_add_up(session, stall, requests)
-    return :lost(attempts.count(it => it.outcome == :failed) + earlier)
+    earlier = failures.count(it => it.finished <= (part.last_jump?.at else 0))
+    proof causes.failures_add_up(session, part, requests)
+    return :line_failed(attempts.count(it => it.outcome == :failed) + earlier)
   }
 
   if in_time is not none and recent_jump is some(jump) { return :jumped(jump) }
 
   // An earlier crawl may have been fast enough for a smaller version, and so explains nothing.
-  crawl = crawls.first_where(it => best_in_time(session, [it], stall.from) is none)
+  crawl = crawls.first_where(it => best_in_time(session, [it], part.from) is none)
 
   // The last to crawl wasn't, or it would have been judged above.
   prove (crawl is none) == crawls.is_empty()
   if crawl is some(download) { return :too_slow(download) }
 
-  is_prompt = (first?.requested else stall.to) <= stall.from + session.film.piece_length
-  prove is_prompt == causes.did_ask_promptly(session, stall)
+  is_prompt = (first?.requested else part.to) <= part.from + session.film.piece_length
+  prove is_prompt == causes.did_ask_promptly(session, part)
   if is_prompt and recent_jump is some(jump) { return :jumped(jump) }
   :asked_late(first)
 }
 
-// A jump is behind a stall if it left less than one piece to play. A step back through pieces
-// that the player kept can only put a stall off.
-fn jump_behind(session: Session, stall: Part) -> Jump? {
-  jump = try stall.last_jump
-  is_step_back = jump.to <= jump.from <= stall.position and stall.emptied_at < jump.at
-  if is_step_back or stall.position >= jump.to + session.film.piece_length { return none }
+// A jump is behind a freeze if it left less than one piece to play. A step back through pieces
+// that the player kept can only put a freeze off.
+fn jump_behind(session: Session, part: Part) -> Jump? {
+  jump = try part.last_jump
+  is_step_back = jump.to <= jump.from <= part.position and part.emptied_at < jump.at
+  if is_step_back or part.position >= jump.to + session.film.piece_length { return none }
   jump
 }

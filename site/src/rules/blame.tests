@@ -7,7 +7,7 @@ fn describe(reason: Reason) -> Text {
   match reason {
     :dead(time) => "dead {time}"
     :silent(time, failures) => "silent {time}, failed {failures}"
-    :lost(failures) => "lost {failures}"
+    :line_failed(failures) => "line failed {failures}"
     :too_slow(download) => "{download.kbps()} kbps"
     :asked_late(first) => if first is none { "unasked" } else { "late" }
     :too_ambitious(smaller) => "{smaller.quality.name} by {smaller.arrival}"
@@ -67,12 +67,12 @@ test "a line that dies during the freeze is an outage, whatever was asked for be
     fetch(1, 3000, 13_000, bytes: 0, outcome: :failed),
     fetch(1, 13_000, 14_000),
   ]
-  expect verdicts(downloads, 15_000) == ["5000-14000 lost 1"]
+  expect verdicts(downloads, 15_000) == ["5000-14000 line failed 1"]
 }
 
 test "a failure that uses up the reserve is an outage" {
   downloads = [fetch(1, 1000, 4900, bytes: 0, outcome: :failed), fetch(1, 4900, 5900)]
-  expect verdicts(downloads, 7000) == ["5000-5900 lost 1"]
+  expect verdicts(downloads, 7000) == ["5000-5900 line failed 1"]
 }
 
 test "only a request that's made at or after the last failure can blame quality" {
@@ -81,7 +81,7 @@ test "only a request that's made at or after the last failure can blame quality"
     fetch(1, 1000, 2000, bytes: 0, outcome: :failed),
   ]
   expect verdicts(failures + [fetch(1, 3000, 11_000, high)], 12_000) == ["5000-11000 240p by 3800"]
-  expect verdicts(failures + [fetch(1, 2999, 11_000, high)], 12_000) == ["5000-11000 lost 2"]
+  expect verdicts(failures + [fetch(1, 2999, 11_000, high)], 12_000) == ["5000-11000 line failed 2"]
 }
 
 test "the evidence for quality comes from after the failure, though an earlier request was faster" {
@@ -98,7 +98,7 @@ test "the line has only failed if it was slower than the smallest quality needs"
   expect verdicts([cut_off, fetch(1, 2000, 3000, bytes: 25_000, outcome: :failed)], 6000)
     == ["5000-6000 480p by 1667"]
   expect verdicts([cut_off, fetch(1, 2000, 3000, bytes: 24_999, outcome: :failed)], 6000)
-    == ["5000-6000 lost 2"]
+    == ["5000-6000 line failed 2"]
 }
 
 test "only a request that's made no earlier than the last crawl can blame quality" {
@@ -152,7 +152,7 @@ test "a crawl just after a jump is an outage, though an earlier request kept up"
 
 test "a failure that a jump leaves behind still rules out a request that was under way" {
   downloads = [fetch(1, 1000, 11_000, high), fetch(1, 1000, 2000, bytes: 0, outcome: :failed)]
-  expect verdicts(downloads, 12_000, [press(3000, :jump(1000))]) == ["6000-11000 lost 1"]
+  expect verdicts(downloads, 12_000, [press(3000, :jump(1000))]) == ["6000-11000 line failed 1"]
 }
 
 test "of the failures that a jump leaves behind, only the slow ones are counted" {
@@ -162,7 +162,7 @@ test "of the failures that a jump leaves behind, only the slow ones are counted"
     fetch(1, 1000, 2000, high, bytes: 600_000, outcome: :failed),
     fetch(1, 10_000, 10_500, bytes: 50_000, outcome: :failed),
   ]
-  expect verdicts(downloads, 12_000, [press(3000, :jump(1000))]) == ["6000-11000 lost 2"]
+  expect verdicts(downloads, 12_000, [press(3000, :jump(1000))]) == ["6000-11000 line failed 2"]
 }
 
 test "a failure on an earlier or a later visit to the piece has no part in a freeze" {
@@ -175,7 +175,8 @@ test "a failure on an earlier or a later visit to the piece has no part in a fre
 test "once the line has failed, a freeze that isn't down to quality isn't down to a jump either" {
   jump = [press(2000, :jump(22_000))]
   downloads = [fetch(5, 2000, 3000), fetch(6, 2000, 3000, bytes: 0, outcome: :failed)]
-  expect verdicts(downloads + [fetch(6, 3000, 7000, high)], 8000, jump)[1] == "5000-7000 lost 1"
+  expect verdicts(downloads + [fetch(6, 3000, 7000, high)], 8000, jump)[1]
+    == "5000-7000 line failed 1"
   expect verdicts(downloads + [fetch(6, 3000, 7001, high)], 8000, jump)[1]
     == "5000-7001 480p by 4601"
 }
@@ -252,7 +253,7 @@ test "a jump that's logged twice, or tapped again, is still one freeze and still
 test "tapping a jump again doesn't hide that the line failed after it" {
   downloads = [fetch(5, 2000, 10_000, bytes: 0, outcome: :failed), fetch(5, 11_000, 12_000)]
   presses = [press(2000, :jump(20_000)), press(11_000, :jump(20_000))]
-  expect verdicts(downloads, 13_000, presses) == ["2000-12000 lost 1"]
+  expect verdicts(downloads, 13_000, presses) == ["2000-12000 line failed 1"]
 }
 
 test "a repeat that empties the player is a jump of its own" {
@@ -275,44 +276,47 @@ test "a pause ends a freeze, and a press that changes nothing doesn't" {
   expect verdicts([], 9000, presses) == ["5000-7000 unasked", "8000-9000 unasked"]
 }
 
-test "the wait for the first picture is a freeze only if the line failed" {
+test "a plain wait for the first picture is no freeze, but one in which the line failed is" {
   expect verdicts([], 4000) == []
   session = session_of([fetch(0, 0, 8000, bytes: 0, outcome: :failed)], 9000)
-  expect find_freezes(session, replay(session)).map(it => describe(it.reason)) == ["lost 1"]
+  expect find_freezes(session, replay(session)).map(it => describe(it.reason)) == ["line failed 1"]
 }
 
-fn opening(downloads: [Download], presses: List<Press> = []) -> List<Text> {
+fn first_wait_verdicts(downloads: [Download], presses: List<Press> = []) -> List<Text> {
   session = session_of(downloads, 60_000, presses)
   find_freezes(session, replay(session)).map(it => "{it.from}-{it.to} {describe(it.reason)}")
 }
 
 test "silence makes the wait for the first picture a freeze only with a failure or a crawl" {
-  expect opening([]) == []
-  expect opening([fetch(0, 0, 1000, high, bytes: 600_000, outcome: :canceled)]) == []
-  expect opening([fetch(0, 0, 1000, high, bytes: 600_000, outcome: :failed)])
+  expect first_wait_verdicts([]) == []
+  expect first_wait_verdicts([fetch(0, 0, 1000, high, bytes: 600_000, outcome: :canceled)]) == []
+  expect first_wait_verdicts([fetch(0, 0, 1000, high, bytes: 600_000, outcome: :failed)])
     == ["0-60000 silent 59000, failed 1"]
-  expect opening([fetch(0, 0, 4000, bytes: 0, outcome: :canceled)]) == []
-  expect opening([fetch(0, 0, 4001, bytes: 0, outcome: :canceled)])
+  expect first_wait_verdicts([fetch(0, 0, 4000, bytes: 0, outcome: :canceled)]) == []
+  expect first_wait_verdicts([fetch(0, 0, 4001, bytes: 0, outcome: :canceled)])
     == ["0-60000 silent 55999, failed 0"]
-  expect opening([fetch(0, 0, 1000, bytes: 0, outcome: :failed)])
+  expect first_wait_verdicts([fetch(0, 0, 1000, bytes: 0, outcome: :failed)])
     == ["0-60000 silent 59000, failed 1"]
 }
 
 test "a failure in a pause before the first picture counts, unless a smaller version would have come and there's no long silence" {
   paused = [press(0, :pause), press(5000, :resume)]
   cut_off = fetch(0, 0, 1000, high, bytes: 600_000, outcome: :failed)
-  expect opening([fetch(0, 1000, 5000, bytes: 0, outcome: :failed)], paused)
+  expect first_wait_verdicts([fetch(0, 1000, 5000, bytes: 0, outcome: :failed)], paused)
     == ["5000-60000 silent 55000, failed 1"]
-  expect opening([cut_off, fetch(0, 1000, 5000, bytes: 0, outcome: :failed)], paused)
+  expect first_wait_verdicts([cut_off, fetch(0, 1000, 5000, bytes: 0, outcome: :failed)], paused)
     == ["5000-60000 silent 55000, failed 2"]
-  expect opening([cut_off, fetch(0, 1000, 5001, bytes: 0, outcome: :failed)], paused)
+  expect first_wait_verdicts([cut_off, fetch(0, 1000, 5001, bytes: 0, outcome: :failed)], paused)
     == ["5000-60000 silent 54999, failed 2"]
 
   // Here there's no silence, so only the failure can make the wait a freeze.
   waited = fetch(0, 5000, 60_000, high, bytes: 2_000_000)
-  expect opening([fetch(0, 1000, 5000, bytes: 0, outcome: :failed), waited], paused)
-    == ["5000-60000 lost 1"]
-  expect opening([cut_off, fetch(0, 1000, 5000, bytes: 0, outcome: :failed), waited], paused) == []
+  expect first_wait_verdicts([fetch(0, 1000, 5000, bytes: 0, outcome: :failed), waited], paused)
+    == ["5000-60000 line failed 1"]
+  expect first_wait_verdicts(
+    [cut_off, fetch(0, 1000, 5000, bytes: 0, outcome: :failed), waited],
+    paused,
+  ) == []
 }
 
 test "a start that is nearly all silence is one outage if a request failed, at any speed" (

@@ -1,5 +1,5 @@
 // README.md's list of causes, written out for the claims in blame.stet. None of this runs, and it
-// shares no code with what it judges. A `stall` here is one part of a freeze, taken by itself.
+// shares no code with what it judges. Each part of a freeze is taken by itself.
 import ./blame { Cause, Freeze, Reason }
 import ./parts { Part }
 import ./session { Download, Quality, Session }
@@ -45,12 +45,12 @@ pub spec fn is_right_reason(session: Session, freeze: Freeze) -> Bool {
     and is_true_evidence(session, freeze.parts[0], freeze.reason)
 }
 
-// The wait for the first picture is a freeze if its first part would be one. So it is if it's
-// mostly dead time, and a later part's request crawled, or failed at any speed.
-pub spec fn is_failed_opening(session: Session, parts: [Part]) -> Bool {
+// The first wait is a freeze if its first part would be one. So it is if it's mostly dead time,
+// and a later part's request crawled, or failed at any speed.
+pub spec fn is_first_wait_a_freeze(session: Session, parts: [Part]) -> Bool {
   require parts.size > 0
 
-  is_failed_start(session, parts[0])
+  is_first_part_a_freeze(session, parts[0])
     or (is_mostly_dead(session, parts)
       and (any part in parts[1..] {
         any request in requests_for(session, part) {
@@ -60,15 +60,15 @@ pub spec fn is_failed_opening(session: Session, parts: [Part]) -> Bool {
 }
 
 // The cause is the first of the six that fits.
-pub spec fn is_right_cause(session: Session, stall: Part, cause: Cause) -> Bool {
-  if is_long_silence(session, stall) { return cause == :outage }
-  has_failed = requests_for(session, stall).any(it => is_line_failure(session, stall, it))
-  is_just_after_jump = did_jump_leave_little(session, stall)
+pub spec fn is_right_cause(session: Session, part: Part, cause: Cause) -> Bool {
+  if is_long_silence(session, part) { return cause == :outage }
+  has_failed = requests_for(session, part).any(it => is_line_failure(session, part, it))
+  is_just_after_jump = did_jump_leave_little(session, part)
 
   // Of several requests that could have come in time, one that gives the best picture is judged.
-  if was_any_in_reach(session, stall) {
-    return any request in requests_for(session, stall) {
-      (any quality in session.qualities { is_best_in_reach(session, stall, request, quality) })
+  if was_any_in_reach(session, part) {
+    return any request in requests_for(session, part) {
+      (any quality in session.qualities { is_best_in_reach(session, part, request, quality) })
         and cause
           == if not (is_just_after_jump and kept_up(request)) {
             Cause.quality
@@ -81,13 +81,12 @@ pub spec fn is_right_cause(session: Session, stall: Part, cause: Cause) -> Bool 
   }
 
   if has_failed
-      or requests_for(session, stall)
-        .any(it => counts(stall, it) and is_crawl(session, stall, it)) {
+      or requests_for(session, part).any(it => counts(part, it) and is_crawl(session, part, it)) {
     return cause == :outage
   }
 
   cause
-    == if is_just_after_jump and did_ask_promptly(session, stall) {
+    == if is_just_after_jump and did_ask_promptly(session, part) {
       Cause.jump
     } else {
       Cause.outage
@@ -96,80 +95,80 @@ pub spec fn is_right_cause(session: Session, stall: Part, cause: Cause) -> Bool 
 
 // Whatever the list says, an engineer mustn't be sent after a line that was plainly working: it was
 // busy with the piece throughout, was never slow, and a jump or a greedy request explains the
-// stall.
-pub spec fn is_line_blameless(session: Session, stall: Part) -> Bool {
+// wait.
+pub spec fn is_line_blameless(session: Session, part: Part) -> Bool {
   has_just_jumped =
-    stall.last_jump is some(jump) and jump.to == stall.position and jump.from != jump.to
-  (every request in requests_for(session, stall) { not is_below_every_quality(session, request) })
-    and (any request in requests_for(session, stall) {
-      request.requested <= stall.from
-        and stall.to <= request.finished
+    part.last_jump is some(jump) and jump.to == part.position and jump.from != jump.to
+  (every request in requests_for(session, part) { not is_below_every_quality(session, request) })
+    and (any request in requests_for(session, part) {
+      request.requested <= part.from
+        and part.to <= request.finished
         and (has_just_jumped or any quality in session.qualities {
-          would_come_by(session, request, quality, stall.from)
+          would_come_by(session, request, quality, part.from)
         })
     })
 }
 
 // What a card says of the failures, the slow request or the jump is so.
-pub spec fn is_true_evidence(session: Session, stall: Part, reason: Reason) -> Bool {
-  requests = requests_for(session, stall)
+pub spec fn is_true_evidence(session: Session, part: Part, reason: Reason) -> Bool {
+  requests = requests_for(session, part)
   match reason {
     :dead(_) => false
     :silent(_, failures) =>
-      failures == requests.count(it => counts(stall, it) and it.outcome == :failed)
-    :lost(failures) => requests.any(it => is_line_failure(session, stall, it))
+      failures == requests.count(it => counts(part, it) and it.outcome == :failed)
+    :line_failed(failures) => requests.any(it => is_line_failure(session, part, it))
       and failures == requests.count(it => {
-        is_line_failure(session, stall, it) or (counts(stall, it) and it.outcome == :failed)
+        is_line_failure(session, part, it) or (counts(part, it) and it.outcome == :failed)
       })
     :too_slow(request) => requests.has(request)
-      and counts(stall, request)
-      and is_crawl(session, stall, request)
-      and session.qualities.all(it => not would_come_by(session, request, it, stall.from))
-    :asked_late(none) => not requests.any(it => counts(stall, it))
+      and counts(part, request)
+      and is_crawl(session, part, request)
+      and session.qualities.all(it => not would_come_by(session, request, it, part.from))
+    :asked_late(none) => not requests.any(it => counts(part, it))
     :asked_late(some(first)) => requests.has(first)
-      and counts(stall, first)
-      and requests.all(it => not counts(stall, it) or first.requested <= it.requested)
-    :too_ambitious(smaller) => is_best_in_reach(session, stall, smaller.download, smaller.quality)
-    :jumped(jump) => stall.last_jump == jump
+      and counts(part, first)
+      and requests.all(it => not counts(part, it) or first.requested <= it.requested)
+    :too_ambitious(smaller) => is_best_in_reach(session, part, smaller.download, smaller.quality)
+    :jumped(jump) => part.last_jump == jump
   }
 }
 
-// The wait for the first picture is a freeze if it was a long silence and a request failed, at any
-// speed. So it is if the line failed or crawled, but there, short of a failure in the wait itself,
+// The first wait's first part is a freeze if it was a long silence and a request failed, at any
+// speed. So it is if the line failed or crawled, but there, short of a failure in the part itself,
 // a smaller version in time clears the line.
-pub spec fn is_failed_start(session: Session, wait: Part) -> Bool {
-  if is_long_silence(session, wait)
-      and requests_for(session, wait).any(it => counts(wait, it) and it.outcome == :failed) {
+pub spec fn is_first_part_a_freeze(session: Session, part: Part) -> Bool {
+  if is_long_silence(session, part)
+      and requests_for(session, part).any(it => counts(part, it) and it.outcome == :failed) {
     return true
   }
 
-  is_cleared = any request in requests_for(session, wait) {
-    counts(wait, request)
-      and any quality in session.qualities { would_come_by(session, request, quality, wait.from) }
+  is_cleared = any request in requests_for(session, part) {
+    counts(part, request)
+      and any quality in session.qualities { would_come_by(session, request, quality, part.from) }
   }
 
-  any request in requests_for(session, wait) {
+  any request in requests_for(session, part) {
     has_failed = request.outcome == :failed and is_below_every_quality(session, request)
-    counts(wait, request)
-      and ((has_failed and request.finished > wait.from)
-        or ((has_failed or is_crawl(session, wait, request)) and not is_cleared))
+    counts(part, request)
+      and ((has_failed and request.finished > part.from)
+        or ((has_failed or is_crawl(session, part, request)) and not is_cleared))
   }
 }
 
-pub spec fn requests_for(session: Session, stall: Part) -> [Download] {
-  if stall.piece < session.pieces.size { session.pieces[stall.piece] } else { [] }
+pub spec fn requests_for(session: Session, part: Part) -> [Download] {
+  if part.piece < session.pieces.size { session.pieces[part.piece] } else { [] }
 }
 
-// The request was made before the stall ended, and wasn't over by the viewer's last jump. One that
+// The request was made before the part ended, and wasn't over by the viewer's last jump. One that
 // takes no time is made before the end that it brings, but after a jump at that moment.
-pub spec fn counts(stall: Part, request: Download) -> Bool {
-  (request.requested < stall.to or (request.finished == stall.to and not stall.ends_with_jump))
-    and request.finished > (stall.last_jump?.at else 0)
+pub spec fn counts(part: Part, request: Download) -> Bool {
+  (request.requested < part.to or (request.finished == part.to and not part.ends_with_jump))
+    and request.finished > (part.last_jump?.at else 0)
 }
 
-pub spec fn is_long_silence(session: Session, stall: Part) -> Bool {
-  silence = silent_ms(requests_for(session, stall), stall.from, stall.to)
-  silence * 2 > stall.to - stall.from and silence > session.film.piece_length
+pub spec fn is_long_silence(session: Session, part: Part) -> Bool {
+  silence = silent_ms(requests_for(session, part), part.from, part.to)
+  silence * 2 > part.to - part.from and silence > session.film.piece_length
 }
 
 pub spec fn is_below_every_quality(session: Session, request: Download) -> Bool {
@@ -192,27 +191,27 @@ pub spec fn time_given_up(session: Session, request: Download) -> Int {
 }
 
 // A failure from before the last jump counts only if a request that counts was under way.
-pub spec fn is_line_failure(session: Session, stall: Part, request: Download) -> Bool {
+pub spec fn is_line_failure(session: Session, part: Part, request: Download) -> Bool {
   request.outcome == :failed
-    and request.requested < stall.to
+    and request.requested < part.to
     and is_below_every_quality(session, request)
-    and (any other in requests_for(session, stall) {
-      counts(stall, other) and other.requested < request.finished
+    and (any other in requests_for(session, part) {
+      counts(part, other) and other.requested < request.finished
     })
 }
 
 // A failure of the line is either among the requests that count, or was over by the last jump.
-pub proof fn failures_add_up(session: Session, stall: Part, requests: [Download]) {
+pub proof fn failures_add_up(session: Session, part: Part, requests: [Download]) {
   claim requests.count(it => {
-    is_line_failure(session, stall, it) or (counts(stall, it) and it.outcome == :failed)
+    is_line_failure(session, part, it) or (counts(part, it) and it.outcome == :failed)
   })
-    == requests.filter(it => counts(stall, it)).count(it => it.outcome == :failed)
+    == requests.filter(it => counts(part, it)).count(it => it.outcome == :failed)
       + requests
-        .filter(it => is_line_failure(session, stall, it))
-        .count(it => it.finished <= (stall.last_jump?.at else 0))
+        .filter(it => is_line_failure(session, part, it))
+        .count(it => it.finished <= (part.last_jump?.at else 0))
 
   if requests.size > 0 {
-    failures_add_up(session, stall, requests[..requests.size - 1])
+    failures_add_up(session, part, requests[..requests.size - 1])
   }
 }
 
@@ -220,37 +219,37 @@ pub proof fn failures_add_up(session: Session, stall: Part, requests: [Download]
 // in time in this quality.
 pub spec fn was_in_reach(
   session: Session,
-  stall: Part,
+  part: Part,
   request: Download,
   quality: Quality,
 ) -> Bool {
-  counts(stall, request)
-    and would_come_by(session, request, quality, stall.from)
-    and (every other in requests_for(session, stall) {
-      not is_line_failure(session, stall, other) or other.finished <= request.requested
+  counts(part, request)
+    and would_come_by(session, request, quality, part.from)
+    and (every other in requests_for(session, part) {
+      not is_line_failure(session, part, other) or other.finished <= request.requested
     })
-    and (every other in requests_for(session, stall) {
-      not (counts(stall, other) and is_crawl(session, stall, other))
+    and (every other in requests_for(session, part) {
+      not (counts(part, other) and is_crawl(session, part, other))
         or other.requested <= request.requested
     })
 }
 
-pub spec fn was_any_in_reach(session: Session, stall: Part) -> Bool {
-  any request in requests_for(session, stall) {
-    any quality in session.qualities { was_in_reach(session, stall, request, quality) }
+pub spec fn was_any_in_reach(session: Session, part: Part) -> Bool {
+  any request in requests_for(session, part) {
+    any quality in session.qualities { was_in_reach(session, part, request, quality) }
   }
 }
 
 pub spec fn is_best_in_reach(
   session: Session,
-  stall: Part,
+  part: Part,
   request: Download,
   best: Quality,
 ) -> Bool {
-  was_in_reach(session, stall, request, best)
-    and (every other in requests_for(session, stall) {
+  was_in_reach(session, part, request, best)
+    and (every other in requests_for(session, part) {
       every quality in session.qualities {
-        not was_in_reach(session, stall, other, quality) or quality.kbps <= best.kbps
+        not was_in_reach(session, part, other, quality) or quality.kbps <= best.kbps
       }
     })
 }
@@ -260,16 +259,16 @@ pub spec fn kept_up(request: Download) -> Bool {
 }
 
 // The last jump left less than a piece to play, and wasn't a step back through what was kept.
-pub spec fn did_jump_leave_little(session: Session, stall: Part) -> Bool {
-  stall.last_jump is some(jump)
-    and stall.position - jump.to < session.film.piece_length
-    and (jump.to > jump.from or jump.from > stall.position or stall.emptied_at >= jump.at)
+pub spec fn did_jump_leave_little(session: Session, part: Part) -> Bool {
+  part.last_jump is some(jump)
+    and part.position - jump.to < session.film.piece_length
+    and (jump.to > jump.from or jump.from > part.position or part.emptied_at >= jump.at)
 }
 
-// No more than a piece's length of the stall went by before the piece was asked for.
-pub spec fn did_ask_promptly(session: Session, stall: Part) -> Bool {
-  stall.to - stall.from <= session.film.piece_length
-    or (any request in requests_for(session, stall) {
-      counts(stall, request) and request.requested - stall.from <= session.film.piece_length
+// No more than a piece's length of the part went by before the piece was asked for.
+pub spec fn did_ask_promptly(session: Session, part: Part) -> Bool {
+  part.to - part.from <= session.film.piece_length
+    or (any request in requests_for(session, part) {
+      counts(part, request) and request.requested - part.from <= session.film.piece_length
     })
 }

@@ -171,17 +171,17 @@ spec fn jumped_on(session: Session, jump: Jump) -> Bool {
 }
 
 // Before any press, a viewer who continues is taken to have jumped there from 0:00.
-spec fn opening_jump(session: Session) -> Jump? {
+spec fn continuing_jump(session: Session) -> Jump? {
   if session.start_position == 0 { return none }
   Jump { at: 0, from: 0, to: session.start_position, is_continuing: true }
 }
 
-// A jump is called the viewer's only if they made it. Until they make one, the last is the opening.
+// A jump is called the viewer's only if they made it. Until then, the last can only be continuing.
 pub spec fn is_true_jump(session: Session, last_jump: Jump?) -> Bool {
   if last_jump is some(jump) and not jump.is_continuing {
     jumped_there(session, jump.at, jump.to)
   } else {
-    last_jump == opening_jump(session)
+    last_jump == continuing_jump(session)
   }
 }
 
@@ -189,7 +189,7 @@ pub spec fn is_true_jump(session: Session, last_jump: Jump?) -> Bool {
 pub spec fn is_continuous(session: Session, stretches: [Stretch]) -> Bool {
   stretches.size > 0
     and stretches[0].from == 0
-    and goes_on(session, session.start_position, opening_jump(session), stretches[0])
+    and goes_on(session, session.start_position, continuing_jump(session), stretches[0])
     and (every i in 1..stretches.size {
       before = stretches[i - 1]
       stretches[i].from == before.to

@@ -38,7 +38,7 @@ spec fn Player.goes_on_from(self, session: Session, pressed: Int, stretches: [St
   } else {
     @position == position_after(session, stretches)
       and @last_jump
-        == if stretches.last() is some(last) { last.last_jump } else { opening_jump(session) }
+        == if stretches.last() is some(last) { last.last_jump } else { continuing_jump(session) }
   }
 }
 

@@ -1,11 +1,12 @@
 // The sentences that the page says about a session.
 import ./rules/analysis { Analysis }
-import ./rules/blame { Cause, Freeze, Reason, is_dead_throughout }
+import ./rules/dead_time { is_dead_throughout }
 import ./rules/ledger { Account }
 import ./rules/parts { Part }
 import ./rules/playback { stretch_at }
 import ./rules/session { Amounts, Session }
 import ./units
+import ./rules/freeze { Cause, Freeze, Reason }
 
 pub table cause_name(cause: Cause) -> Str {
   :outage  => "Outage"

@@ -1,10 +1,10 @@
 // The three lanes that are drawn against the clock: the line's speed, the reserve and the screen.
-import ../rules/blame { Freeze }
 import ../rules/playback { Screen, Stretch }
 import ../rules/reserve { Level }
 import ../rules/session { Amounts, Download, Film, Quality, Session }
 import ./shapes { Guide, box, lane_height, lane_width, point, x_of }
 import ./span { Span, round_step }
+import ../rules/freeze { Freeze }
 
 // Speeds are on a logarithmic scale, since qualities go up by multiples.
 pub data SpeedScale { lowest: F64, highest: F64 }

@@ -1,6 +1,6 @@
 // The numbered flags above the clock.
-import ../rules/blame { Cause, Freeze }
 import ./span { Span }
+import ../rules/freeze { Cause, Freeze }
 
 // `hidden` counts the freezes that were too near this flag to have their own.
 pub data Flag { key index: Int, cause: Cause, fraction: F64, hidden: Int = 0 }

@@ -1,10 +1,10 @@
 // The evidence for one freeze, as a race between each missing piece and the moment it was needed.
-import ../rules/blame { Freeze }
 import ../rules/parts { Part }
 import ../rules/session { Download, Session }
 import ../rules/what_if { what_if }
 import ../units
 import ./span { Span }
+import ../rules/freeze { Freeze }
 
 const most_attempts = 6
 

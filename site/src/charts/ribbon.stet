@@ -1,9 +1,9 @@
 // The ribbon between the panes joins each moment on the clock, along its top, to the position that
 // was showing, along its bottom. So a freeze narrows to a point, and a jump leaves a gap.
-import ../rules/blame { Cause, Freeze }
 import ../rules/playback { Screen, Stretch }
 import ./shapes { lane_height, point, x_of }
 import ./span { Span }
+import ../rules/freeze { Cause, Freeze }
 
 // Beyond this many pieces, their threads would run together.
 const most_threads = 250

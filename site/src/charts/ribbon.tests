@@ -1,6 +1,7 @@
-import ../rules/blame { Cause, find_freezes }
+import ../rules/find_freezes { find_freezes }
 import ../rules/fixtures { fetch, press, session_of }
 import ../rules/playback { replay }
+import ../rules/freeze { Cause }
 
 test "playing is one band across pieces, and a jump within the reserve splits it" {
   session = session_of([fetch(0, 0, 1000), fetch(1, 0, 1000), fetch(2, 0, 1000)], 10_000, [

@@ -1,6 +1,6 @@
 // Path data for the panes. Each lane is drawn 1000 wide and 100 high, and stretched to fit.
-import ../rules/blame { Cause, Freeze }
 import ./span { Span }
+import ../rules/freeze { Cause, Freeze }
 
 pub const lane_width = 1000.0
 pub const lane_height = 100.0

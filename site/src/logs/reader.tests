@@ -1,7 +1,7 @@
 import ../rules/analysis { analyze }
-import ../rules/blame { Cause }
 import ../rules/ledger { Ledger }
 import ../ticket { eko_bridge, eko_heading }
+import ../rules/freeze { Cause }
 
 const heading = """
   film, Danfo, 0:38, 4

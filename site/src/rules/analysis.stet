@@ -1,11 +1,13 @@
 // All that the page shows about a session, worked out once when it's opened.
-import ./blame { Cause, Freeze }
+import ./find_freezes { find_freezes }
+import ./first_wait { first_picture }
 import ./drops { Drops, are_drops_of, find_drops }
 import ./ledger { Account, Ledger }
 import ./lost_rows { find_lost_row }
 import ./playback { Stretch, is_replay }
 import ./reserve { Level }
 import ./session { Ms, Session }
+import ./freeze { Cause, Freeze }
 
 pub type Analysis {
   pub readonly session: Session,
@@ -21,7 +23,7 @@ pub type Analysis {
 
 pub fn analyze(session: Session) -> Analysis {
   claim result.session == session and result.stretches == playback.replay(session)
-  claim result.freezes == blame.find_freezes(session, result.stretches)
+  claim result.freezes == find_freezes(session, result.stretches)
   claim result.accounts == ledger.accounts_at(session, result.drops, result.stretches, session.end)
   claim result.ledger == ledger.ledger_at(session, result.drops, result.stretches, session.end)
   claim result.lost_row == find_lost_row(session, result.stretches)
@@ -33,7 +35,7 @@ pub fn analyze(session: Session) -> Analysis {
     drops,
     stretches,
     levels: reserve.reserve_levels(session, drops, stretches),
-    freezes: blame.find_freezes(session, stretches),
+    freezes: find_freezes(session, stretches),
     accounts: ledger.accounts_at(session, drops, stretches, session.end),
     ledger: ledger.ledger_at(session, drops, stretches, session.end),
     lost_row: find_lost_row(session, stretches),
@@ -62,7 +64,7 @@ pub fn Analysis.shares(self) -> List<Share> {
 }
 
 // How long the viewer waited for the first picture, leaving out any time spent paused.
-pub fn Analysis.wait_to_start(self) -> Int? { @stalled_before(try blame.first_picture(@stretches)) }
+pub fn Analysis.wait_to_start(self) -> Int? { @stalled_before(try first_picture(@stretches)) }
 
 pub fn Analysis.stalled_before(self, clock: Ms) -> Int {
   @stretches

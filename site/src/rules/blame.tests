@@ -1,7 +1,10 @@
+import ./find_freezes { find_freezes }
+import ./first_wait { first_picture }
 import ./fixtures { Rewinds, Tick, Tiny, TinyDownload, fetch, high, low, medium, press, session_of }
+import ./freeze { Cause }
 import ./model { step_through }
 import ./playback { replay, stretch_at }
-import ./session { Amounts, Press }
+import ./session { Amounts, Download, Ms, Press }
 
 fn describe(reason: Reason) -> Text {
   match reason {

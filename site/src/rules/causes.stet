@@ -1,10 +1,10 @@
-// README.md's list of causes, written out for the claims in blame.stet. None of this runs, and it
-// shares no code with what it judges. Each part of a freeze is taken by itself.
-import ./blame { Cause, Freeze, Reason }
+// README.md's list of causes, written out for the claims. None of this runs, and it shares no code
+// with what it judges. Each part of a freeze is taken by itself.
 import ./parts { Part }
 import ./session { Download, Quality, Session }
 import ./silence { silent_ms }
 import ./what_if { time_taken, would_come_by }
+import ./freeze { Cause, Freeze, Reason }
 
 // A part after the first is dead throughout if a request crawled, or failed having run too slowly.
 pub spec fn is_dead_throughout(session: Session, part: Part) -> Bool {
@@ -91,22 +91,6 @@ pub spec fn is_right_cause(session: Session, part: Part, cause: Cause) -> Bool {
     } else {
       Cause.outage
     }
-}
-
-// Whatever the list says, an engineer mustn't be sent after a line that was plainly working: it was
-// busy with the piece throughout, was never slow, and a jump or a greedy request explains the
-// wait.
-pub spec fn is_line_blameless(session: Session, part: Part) -> Bool {
-  has_just_jumped =
-    part.last_jump is some(jump) and jump.to == part.position and jump.from != jump.to
-  (every request in requests_for(session, part) { not is_below_every_quality(session, request) })
-    and (any request in requests_for(session, part) {
-      request.requested <= part.from
-        and part.to <= request.finished
-        and (has_just_jumped or any quality in session.qualities {
-          would_come_by(session, request, quality, part.from)
-        })
-    })
 }
 
 // What a card says of the failures, the slow request or the jump is so.

@@ -4,10 +4,10 @@ import ../charts/shapes
 import ../desk
 import ../focus
 import ../moment
-import ../rules/blame { Cause }
 import ../units
 import ../wording
 import ./pane { CursorLine, Lane, PaneHeading, Surface, Ticks }
+import ../rules/freeze { Cause }
 
 pub view ClockPane() {
   live span = focus.clock_span

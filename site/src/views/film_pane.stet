@@ -4,9 +4,9 @@ import ../charts/shapes
 import ../desk
 import ../focus
 import ../moment
-import ../rules/blame { Cause }
 import ../units
 import ./pane { CursorLine, Lane, PaneHeading, Surface, Ticks }
+import ../rules/freeze { Cause }
 
 pub view FilmPane() {
   live span = focus.film_span

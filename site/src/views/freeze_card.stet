@@ -2,8 +2,8 @@ import icons { Icon }
 import ../charts/race { race_for }
 import ../desk
 import ../focus
-import ../rules/blame { Freeze }
 import ../wording
+import ../rules/freeze { Freeze }
 
 pub view FreezeCard() {
   <section class="panel freeze-card" aria-label="The chosen freeze">

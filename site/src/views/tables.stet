@@ -3,7 +3,7 @@ import extra/data_table { column }
 import widgets/tabs
 import ../desk
 import ../focus
-import ../rules/blame { Cause, Freeze }
+import ../rules/freeze { Cause, Freeze }
 import ../rules/ledger { Account, add_up }
 import ../units
 import ../wording

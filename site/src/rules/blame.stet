@@ -1,6 +1,7 @@
 // Puts a stall down to an outage, a jump or an overambitious quality.
 import ./causes {
-  is_long_silence, is_mostly_dead, is_right_cause, is_right_reason, is_true_evidence, silence_in,
+  are_crawls, are_line_failures, is_long_silence, is_mostly_dead, is_right_cause, is_right_reason,
+  is_true_evidence, requests_for, silence_in,
 }
 import ./dead_time { dead_time, is_most_of, silence_of }
 import ./freeze { Freeze, Reason }
@@ -10,10 +11,11 @@ import ./harms {
 }
 import ./parts { Part, are_sound, is_sound }
 import ./playback { Jump, Stretch }
-import ./session { Session }
-import ./trouble { crawls_in, is_slow }
-import ./what_if { best_in_time, would_arrive_by, would_come_by }
+import ./session { Download, Session }
+import ./trouble { count_failures, crawls_in, line_failures }
+import ./what_if { WhatIf, best_in_time, would_arrive_by, would_come_by }
 
+// A stall that's mostly dead time is an outage. Any other has its first part's reason.
 pub fn diagnose(session: Session, stall: Stretch, take parts: List<Part>) -> Freeze {
   proved require are_sound(session, parts)
     and parts[0].from == stall.from
@@ -48,7 +50,7 @@ pub fn diagnose(session: Session, stall: Stretch, take parts: List<Part>) -> Fre
   Freeze { from: stall.from, to: stall.to, position: stall.position, parts, reason }
 }
 
-// What one part would be put down to as a freeze by itself.
+// What one part would be put down to as a freeze by itself. The numbers are README.md's.
 fn reason_for(session: Session, part: Part) -> Reason {
   proved require is_sound(session, part)
   claim is_right_cause(session, part, result.cause()) and is_true_evidence(session, part, result)
@@ -66,41 +68,70 @@ fn reason_for(session: Session, part: Part) -> Reason {
     part.last_jump == jump and part.position < jump.to + session.film.piece_length
   }
 
-  (requests, attempts) = (session.pieces[part.piece], part.attempts)
+  // 1. A long silence.
   silence = silence_of(session, part)
   if is_most_of(session, silence, part.duration()) {
-    return :silent(silence, attempts.count(attempt => attempt.outcome == :failed))
+    return :silent(silence, part.attempts.count(attempt => attempt.outcome == :failed))
   }
 
-  // A failure from before the last jump still counts if one of the attempts was under way by then.
-  first = attempts.min_by(attempt => attempt.requested)
-  failures = requests.filter(it => {
-    it.outcome == :failed
-      and it.finished > (first?.requested else part.to)
-      and it.requested < part.to
-      and is_slow(session, it)
-  })
-
-  prove every request in requests { attempts.has(request) == causes.counts(part, request) }
-  prove every request in requests {
-    failures.has(request) == causes.is_line_failure(session, part, request)
-  }
-
-  prove failures == requests.filter(it => causes.is_line_failure(session, part, it))
-
-  // A speed from before the line failed or crawled says nothing about the line since.
+  failures = line_failures(session, part)
   crawls = crawls_in(session, part)
-  crawled_at = crawls.map(crawl => crawl.requested).max() else 0
-  prove every request in requests {
-    crawls.has(request)
-      == (causes.counts(part, request) and causes.is_crawl(session, part, request))
+  jump = jump_behind(session, part)
+  in_time = best_since_trouble(session, part, failures, crawls)
+  too_ambitious = unless_excused(in_time, jump)
+
+  // 2. The line failed, and no request since then was too ambitious.
+  if not failures.is_empty() and too_ambitious is none {
+    return :line_failed(count_failures(session, part, failures))
   }
 
+  // 3. A smaller version would have come in time.
+  if too_ambitious is some(smaller) { return :too_ambitious(smaller) }
+
+  // 4. A request crawled, and no smaller version would have come in time.
+  if in_time is none and first_hopeless_crawl(session, part, crawls) is some(crawl) {
+    return :too_slow(crawl)
+  }
+
+  // 5. A jump left little to play, and it excused the quality, or the player asked promptly.
+  first = part.first_attempt()
+  if jump is some(blamed) and (in_time is not none or is_prompt(session, part, first)) {
+    return :jumped(blamed)
+  }
+
+  // 6. Nothing was asked for in time.
+  :asked_late(first)
+}
+
+// The best picture that would have come in time. A speed from before the line failed or crawled
+// says nothing about the line since, so earlier requests are left out.
+fn best_since_trouble(
+  session: Session,
+  part: Part,
+  failures: [Download],
+  crawls: [Download],
+) -> WhatIf? {
+  proved require is_sound(session, part)
+  proved require are_line_failures(session, part, failures) and are_crawls(session, part, crawls)
+  claim (result is not none) == causes.was_any_in_reach(session, part)
+  claim if result is some(best) {
+    requests_for(session, part).has(best.download)
+      and part.attempts.has(best.download)
+      and session.qualities.has(best.quality)
+      and causes.is_best_in_reach(session, part, best.download, best.quality)
+      and would_arrive_by(session, best, part.from)
+  }
+
+  claim if result is some(best) { heeds_crawls(session, part.attempts, :too_ambitious(best)) }
+
+  spec requests = requests_for(session, part)
+  prove every request in requests { part.attempts.has(request) == causes.counts(part, request) }
+  crawled_at = crawls.map(crawl => crawl.requested).max() else 0
   prove every crawl in crawls { crawl.requested <= crawled_at }
   prove crawled_at == 0
     or any crawl in requests { crawls.has(crawl) and crawl.requested == crawled_at }
   failed_at = failures.map(failure => failure.finished).max() else 0
-  since_trouble = attempts.filter(it => it.requested >= max(failed_at, crawled_at))
+  since_trouble = part.attempts.filter(it => it.requested >= max(failed_at, crawled_at))
   prove every request in requests {
     every quality in session.qualities {
       causes.was_in_reach(session, part, request, quality)
@@ -108,54 +139,60 @@ fn reason_for(session: Session, part: Part) -> Reason {
     }
   }
 
-  in_time = best_in_time(session, since_trouble, part.from)
-  prove if in_time is some(best) {
-    requests.has(best.download)
-      and session.qualities.has(best.quality)
-      and causes.is_best_in_reach(session, part, best.download, best.quality)
+  best = try best_in_time(session, since_trouble, part.from)
+  proof nothing_adds_up_after(session, part, best.download.requested)
+  best
+}
+
+// A quality that the line could keep up with was only late because the jump left no time.
+fn unless_excused(in_time: WhatIf?, jump: Jump?) -> WhatIf? {
+  claim if in_time is some(smaller) and (jump is none or not causes.kept_up(smaller.download)) {
+    result == in_time
+  } else {
+    result is none
   }
 
-  prove if in_time is some(best) { heeds_crawls(session, attempts, :too_ambitious(best)) } by {
-    if in_time is some(best) {
-      nothing_adds_up_after(session, part, best.download.requested)
+  smaller = try in_time
+  kept_up = smaller.download.kbps() >= smaller.download.quality.kbps
+  if kept_up and jump is not none { none } else { smaller }
+}
+
+// An earlier crawl may have been fast enough for a smaller version, and so explains nothing.
+fn first_hopeless_crawl(session: Session, part: Part, crawls: [Download]) -> Download? {
+  proved require is_sound(session, part) and are_crawls(session, part, crawls)
+  claim if result is some(crawl) { is_true_evidence(session, part, :too_slow(crawl)) }
+
+  // The last to crawl wasn't fast enough, or it would have been in reach.
+  claim if not causes.was_any_in_reach(session, part)
+      and not requests_for(session, part).any(it => causes.is_line_failure(session, part, it)) {
+    (result is none) == crawls.is_empty()
+  }
+
+  spec last = crawls.max_by(crawl => crawl.requested)
+  prove if last is some(crawl)
+      and not requests_for(session, part).any(it => causes.is_line_failure(session, part, it)) {
+    every quality in session.qualities {
+      causes.was_in_reach(session, part, crawl, quality)
+        == would_come_by(session, crawl, quality, part.from)
     }
   }
 
-  prove (in_time is not none) == causes.was_any_in_reach(session, part)
-  recent_jump = jump_behind(session, part)
-  prove (recent_jump is not none) == causes.did_jump_leave_little(session, part)
-  if in_time is some(smaller) {
-    // A quality that the line could keep up with was only late because the jump left no time.
-    kept_up = smaller.download.kbps() >= smaller.download.quality.kbps
-    prove kept_up == causes.kept_up(smaller.download)
-    if not kept_up or recent_jump is none { return :too_ambitious(smaller) }
-  }
+  crawls.first_where(it => best_in_time(session, [it], part.from) is none)
+}
 
-  // The count has each attempt that failed, at any speed, and the line's failures before the jump.
-  if not failures.is_empty() {
-    earlier = failures.count(it => it.finished <= (part.last_jump?.at else 0))
-    proof causes.failures_add_up(session, part, requests)
-    return :line_failed(attempts.count(it => it.outcome == :failed) + earlier)
-  }
+// The piece was asked for within a piece's length, or the part was over by then.
+fn is_prompt(session: Session, part: Part, first: Download?) -> Bool {
+  proved require is_sound(session, part) and is_true_evidence(session, part, :asked_late(first))
+  claim result == causes.did_ask_promptly(session, part)
 
-  if in_time is not none and recent_jump is some(jump) { return :jumped(jump) }
-
-  // An earlier crawl may have been fast enough for a smaller version, and so explains nothing.
-  crawl = crawls.first_where(it => best_in_time(session, [it], part.from) is none)
-
-  // The last to crawl wasn't, or it would have been judged above.
-  prove (crawl is none) == crawls.is_empty()
-  if crawl is some(download) { return :too_slow(download) }
-
-  is_prompt = (first?.requested else part.to) <= part.from + session.film.piece_length
-  prove is_prompt == causes.did_ask_promptly(session, part)
-  if is_prompt and recent_jump is some(jump) { return :jumped(jump) }
-  :asked_late(first)
+  (first?.requested else part.to) <= part.from + session.film.piece_length
 }
 
 // A jump is behind a freeze if it left less than one piece to play. A step back through pieces
 // that the player kept can only put a freeze off.
 fn jump_behind(session: Session, part: Part) -> Jump? {
+  claim (result is not none) == causes.did_jump_leave_little(session, part)
+
   jump = try part.last_jump
   is_step_back = jump.to <= jump.from <= part.position and part.emptied_at < jump.at
   if is_step_back or part.position >= jump.to + session.film.piece_length { return none }

@@ -169,6 +169,13 @@ pub spec fn is_crawl(session: Session, part: Part, request: Download) -> Bool {
       or (request.outcome == :canceled and given_up > session.film.piece_length))
 }
 
+pub spec fn are_crawls(session: Session, part: Part, crawls: [Download]) -> Bool {
+  (every crawl in crawls { requests_for(session, part).has(crawl) })
+    and (every request in requests_for(session, part) {
+      crawls.has(request) == (counts(part, request) and is_crawl(session, part, request))
+    })
+}
+
 pub spec fn time_given_up(session: Session, request: Download) -> Int {
   if request.outcome != :canceled or not is_below_every_quality(session, request) { return 0 }
   request.finished - request.requested
@@ -182,6 +189,10 @@ pub spec fn is_line_failure(session: Session, part: Part, request: Download) -> 
     and (any other in requests_for(session, part) {
       counts(part, other) and other.requested < request.finished
     })
+}
+
+pub spec fn are_line_failures(session: Session, part: Part, failures: [Download]) -> Bool {
+  failures == requests_for(session, part).filter(it => is_line_failure(session, part, it))
 }
 
 // A failure of the line is either among the requests that count, or was over by the last jump.

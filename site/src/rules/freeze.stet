@@ -6,16 +6,16 @@ import ./what_if { WhatIf }
 
 pub type Cause = outage | quality | jump
 
-// A cause with its evidence. The first five are outages. `dead` is about the whole of a freeze of
-// several parts, and the others are about the first part.
+// A cause with its evidence. `dead` is about the whole of a freeze of several parts. The others are
+// about the first part, and are README.md's six causes, in order.
 pub type Reason =
   | dead(time: Int)
   | silent(time: Int, failures: Size)
   | line_failed(failures: Size)
-  | too_slow(Download)
-  | asked_late(first: Download?)
   | too_ambitious(WhatIf)
+  | too_slow(Download)
   | jumped(Jump)
+  | asked_late(first: Download?)
 
 pub fn Reason.cause(self) -> Cause {
   match self {

@@ -19,6 +19,8 @@ pub data Part {
 
 pub fn Part.duration(self) -> Int { @to - @from }
 
+pub fn Part.first_attempt(self) -> Download? { @attempts.min_by(attempt => attempt.requested) }
+
 // The part is for a piece of the film, and lists just the requests that count.
 pub spec fn is_sound(session: Session, part: Part) -> Bool {
   part.piece < session.pieces.size

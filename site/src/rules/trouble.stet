@@ -1,5 +1,9 @@
-// The signs of trouble on the line: requests that were slow, and those that crawled.
-import ./causes { is_below_every_quality, requests_for, time_given_up }
+// The signs of trouble on the line: requests that were slow, and of those, the ones that failed or
+// crawled.
+import ./causes {
+  are_crawls, are_line_failures, is_below_every_quality, is_true_evidence, requests_for,
+  time_given_up,
+}
 import ./parts { Part, is_sound }
 import ./session { Download, Session }
 
@@ -9,15 +13,37 @@ pub fn is_slow(session: Session, download: Download) -> Bool {
   download.kbps() < session.smallest_quality().kbps
 }
 
-// One request that was given up quickly says little about the line, but several add up.
-pub fn crawls_in(session: Session, part: Part) -> List<Download> {
-  claim if is_sound(session, part) {
-    every request in requests_for(session, part) {
-      result.has(request)
-        == (causes.counts(part, request) and causes.is_crawl(session, part, request))
-    }
+// A failure from before the last jump still counts if one of the attempts was under way by then.
+pub fn line_failures(session: Session, part: Part) -> List<Download> {
+  proved require is_sound(session, part)
+  claim are_line_failures(session, part, result)
+
+  prove every request in requests_for(session, part) {
+    part.attempts.has(request) == causes.counts(part, request)
   }
 
+  first_asked = part.first_attempt()?.requested else part.to
+  session.pieces[part.piece].filter(it => {
+    it.outcome == :failed
+      and it.finished > first_asked
+      and it.requested < part.to
+      and is_slow(session, it)
+  })
+}
+
+// The count has each attempt that failed, at any speed, and the line's failures before the jump.
+pub fn count_failures(session: Session, part: Part, failures: [Download]) -> Size {
+  proved require is_sound(session, part) and are_line_failures(session, part, failures)
+  claim failures.is_empty() or is_true_evidence(session, part, :line_failed(result))
+
+  earlier = failures.count(it => it.finished <= (part.last_jump?.at else 0))
+  proof causes.failures_add_up(session, part, requests_for(session, part))
+  part.attempts.count(it => it.outcome == :failed) + earlier
+}
+
+// One request that was given up quickly says little about the line, but several add up.
+pub fn crawls_in(session: Session, part: Part) -> List<Download> {
+  claim if is_sound(session, part) { are_crawls(session, part, result) }
   claim every crawl in result { part.attempts.has(crawl) }
   claim if is_sound(session, part) {
     result.is_empty() == not requests_for(session, part)

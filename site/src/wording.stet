@@ -188,9 +188,8 @@ fn failed(count: Int, piece: Str) -> Text {
 
 fn ending(analysis: Analysis, freeze: Freeze) -> Str {
   if freeze.to == analysis.session.end { return "The viewer left with the picture still frozen." }
-  next = stretch_at(analysis.stretches, freeze.to)
   is_one_part = freeze.parts.size == 1
-  if next.last_jump?.at == freeze.to {
+  if freeze.parts[freeze.parts.size - 1].ends_with_jump {
     return if is_one_part {
       "The viewer jumped before it arrived."
     } else {
@@ -198,7 +197,10 @@ fn ending(analysis: Analysis, freeze: Freeze) -> Str {
     }
   }
 
-  if next.screen == :paused { return "The viewer paused while waiting." }
+  if stretch_at(analysis.stretches, freeze.to).screen == :paused {
+    return "The viewer paused while waiting."
+  }
+
   if is_one_part {
     "The film went on once the piece arrived."
   } else {

@@ -2,9 +2,12 @@
 // log shows it when they go on beyond some pieces without asking for them again.
 import ./emptying { empties_player, find_emptyings, made_between }
 import ./peaks { Peaks }
+import ./same_moment {
+  arrives_before_jump, earliest_jump_after, has_arrived_before_jump, precedes_jump,
+}
 import ./session {
-  Download, Ms, Press, Session, has_arrived_before_jump, is_in_order, is_left_paused, is_newest,
-  is_paused_at, longest_session, precedes_jump,
+  Download, Ms, Press, Session, is_in_order, is_left_paused, is_newest, is_paused_at,
+  longest_session,
 }
 
 // A jump that empties the player drops the piece that it lands on. So the film has moved on only if
@@ -128,10 +131,10 @@ pub fn find_drops(session: Session) -> Drops {
 // The earliest that a jump could find a copy there. It's later than any clock if none ever arrived.
 fn first_arrival(copies: [Download]) -> Int {
   claim every clock: Ms {
-    (result <= clock) == copies.any(it => it.has_arrived_before_jump(clock))
+    (result <= clock) == copies.any(it => arrives_before_jump(it, clock))
   }
 
-  copies.filter(it => it.outcome == :arrived).map(it => it.precedes_jumps_from()).min()
+  copies.filter(it => it.outcome == :arrived).map(it => earliest_jump_after(it)).min()
     else (longest_session + 1)
 }
 
@@ -182,7 +185,7 @@ fn next_jump(session: Session, jump: Size, emptyings: [Bool], unpaused: [Int]) -
     if press.control is not :jump(_) { continue }
     if press.control != first.control
         or emptyings[later]
-        or copies.any(it => it.precedes_jumps_from() > first.at and it.has_arrived_by(last)) {
+        or copies.any(it => not arrives_before_jump(it, first.at) and it.has_arrived_by(last)) {
       return min(press.at, session.end)
     }
   }
@@ -261,6 +264,14 @@ pub fn Drops.has_dropped(self, session: Session, piece: Int, since: Int, until: 
   @counts.first_above(piece, from, to) is not none
 }
 
+// Whether a jump dropped this very download, if the player was last emptied at `emptied_at`.
+pub fn Drops.has_dropped_copy(self, session: Session, download: Download, emptied_at: Ms) -> Bool {
+  proved require are_drops_of(session, self) and download.piece < session.pieces.size
+  claim result == is_dropped(session, download, emptied_at)
+
+  @has_dropped(session, download.piece, earliest_jump_after(download), emptied_at)
+}
+
 // The copy of a piece that the player holds at `clock`, which is the newest to have arrived.
 pub fn Drops.held_copy(self, session: Session, piece: Int, emptied_at: Ms, clock: Ms) -> Download? {
   proved require are_drops_of(session, self) and 0 <= piece < session.pieces.size
@@ -272,5 +283,5 @@ pub fn Drops.held_copy(self, session: Session, piece: Int, emptied_at: Ms, clock
     == every download in session.pieces[piece] { not is_held(session, download, emptied_at, clock) }
 
   newest = try session.newest_copy(piece, clock)
-  if @has_dropped(session, piece, newest.precedes_jumps_from(), emptied_at) { none } else { newest }
+  if @has_dropped_copy(session, newest, emptied_at) { none } else { newest }
 }

@@ -1,7 +1,8 @@
 // Some players keep what they have when the viewer jumps, and others throw some or all of it away.
 // The log shows which. An emptied player starts afresh, and before it next does so, it asks again
 // for something that had already arrived. drops.stet works out how much it threw away.
-import ./session { Download, Ms, Session, has_arrived_before_jump }
+import ./same_moment { arrives_before_jump, has_arrived_before_jump }
+import ./session { Download, Ms, Session }
 
 spec fn is_jump(session: Session, press: Int) -> Bool { session.presses[press].control is :jump(_) }
 
@@ -65,12 +66,11 @@ pub fn find_emptyings(session: Session) -> List<Bool> {
     :jump(to) = press.control else continue
     if made_between(requests, press.at, next_jump)
         .any(it => it.piece == session.film.piece_at(to)) {
-      emptyings[i] = made_between(requests, press.at, next_fresh_start).any(
-        it => session.pieces[it.piece].any(earlier => earlier.has_arrived_before_jump(press.at))
-      )
+      emptyings[i] = made_between(requests, press.at, next_fresh_start)
+        .any(it => session.pieces[it.piece].any(earlier => arrives_before_jump(earlier, press.at)))
       prove starts_afresh(session, i)
       prove every request in requests {
-        session.pieces[request.piece].any(earlier => earlier.has_arrived_before_jump(press.at))
+        session.pieces[request.piece].any(earlier => arrives_before_jump(earlier, press.at))
           == has_arrived_before_jump(session, request.piece, press.at)
       }
 

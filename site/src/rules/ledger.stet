@@ -195,9 +195,7 @@ pub fn accounts_at(
   newest = List.filled_by(session.pieces.size, piece => session.newest_copy(piece, clock))
   var accounts = List<Account>()
   for download in downloaded_by(session, clock) {
-    is_kept =
-      not drops.has_dropped(session, download.piece, download.precedes_jumps_from(), now.emptied_at)
-    prove is_kept == not is_dropped(session, download, now.emptied_at)
+    is_kept = not drops.has_dropped_copy(session, download, now.emptied_at)
     standing = standing_of(download, newest[download.piece], is_kept, now, clock)
     seen: List<Range> = if standing is :held(_) | :dropped {
       seen_elsewhere(session, download, played)

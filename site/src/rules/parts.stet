@@ -1,11 +1,12 @@
 // Cuts a stall into one part for each piece that's missing in turn.
 import ./causes
 import ./playback { Jump, Stretch, awaits_a_piece, is_continuous, stretch_at }
+import ./same_moment { is_made_before_end }
 import ./session { Download, Ms, Session }
 import ./stalls { is_whole_stall }
 import ./waiting { begins_with_jump }
 
-// This is all that's needed to judge the part as a freeze by itself.
+// This is all that's needed to judge the part, and tell of it, as a freeze by itself.
 pub data Part {
   from: Ms,
   to: Ms,
@@ -14,7 +15,7 @@ pub data Part {
   position: Ms,
   emptied_at: Ms,
   last_jump: Jump?,
-  ends_with_jump: Bool,
+  ends_with_jump: Bool,  // The viewer makes a new jump at `to`.
 } where from < to
 
 pub fn Part.duration(self) -> Int { @to - @from }
@@ -89,8 +90,6 @@ pub fn parts_of(session: Session, stretches: [Stretch], stall: Stretch) -> List<
     // What was over before the last jump belongs to an earlier visit to this piece.
     piece = stretch.awaited else panic("a stalled player is waiting")
     since = stall.last_jump?.at else 0
-
-    // A download that takes no time, and comes as the part ends, counts unless a jump comes first.
     ends_with_jump = stretch_at(stretches, stretch.to).last_jump?.at == stretch.to
     prove ends_with_jump
       == stretches.any(next => next.from == stretch.to and begins_with_jump(next))
@@ -99,8 +98,7 @@ pub fn parts_of(session: Session, stretches: [Stretch], stall: Stretch) -> List<
       to: stretch.to,
       piece,
       attempts: session.pieces[piece].filter(it => {
-        it.finished > since
-          and (it.requested < stretch.to or (it.finished == stretch.to and not ends_with_jump))
+        it.finished > since and is_made_before_end(it, stretch.to, ends_with_jump)
       }),
       position: stall.position,
       emptied_at: stall.emptied_at,

@@ -1,9 +1,9 @@
 // Rebuilds what was on the screen, from when the pieces arrived and what the viewer pressed.
 import ./drops { Drops, are_drops_of, find_drops, is_held, passes_over }
 import ./emptying { empties_player }
+import ./same_moment { precedes_jump }
 import ./session {
   Control, Download, Film, Ms, Press, Session, has_arrived, is_left_paused, is_newest, is_paused_at,
-  precedes_jump,
 }
 import ./waiting { amount_needed, begins_with_jump, holds, holds_enough, is_missing, waits_by_rule }
 

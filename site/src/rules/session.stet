@@ -50,18 +50,6 @@ pub fn Download.has_arrived_by(self, clock: Int) -> Bool {
   @outcome == :arrived and @finished <= clock
 }
 
-// A jump from this time on comes after the download. One that takes no time is requested, and
-// arrives, after any jump at that moment.
-pub fn Download.precedes_jumps_from(self) -> Int { max(@finished, @requested + 1) }
-
-pub fn Download.has_arrived_before_jump(self, at: Int) -> Bool {
-  @outcome == :arrived and @precedes_jumps_from() <= at
-}
-
-pub spec fn precedes_jump(download: Download, at: Int) -> Bool {
-  download.requested < at and download.finished <= at
-}
-
 pub type Control = pause | resume | jump(to: Ms)
 pub data Press { at: Ms, control: Control }
 
@@ -167,13 +155,6 @@ pub spec fn has_arrived(session: Session, piece: Int, clock: Int) -> Bool {
   0 <= piece < session.pieces.size
     and (any download in session.pieces[piece] {
       download.outcome == :arrived and download.finished <= clock
-    })
-}
-
-pub spec fn has_arrived_before_jump(session: Session, piece: Int, at: Int) -> Bool {
-  0 <= piece < session.pieces.size
-    and (any download in session.pieces[piece] {
-      download.outcome == :arrived and precedes_jump(download, at)
     })
 }
 

@@ -1,5 +1,6 @@
 // What a jump that empties the player throws away. Many players keep part of their reserve, and the
 // log shows it when they go on beyond some pieces without asking for them again.
+import ./arrivals { Arrivals, are_arrivals_of }
 import ./emptying { empties_player, find_emptyings, made_between }
 import ./peaks { Peaks }
 import ./same_moment {
@@ -7,7 +8,6 @@ import ./same_moment {
 }
 import ./session {
   Download, Ms, Press, Session, is_in_order, is_left_paused, is_newest, is_paused_at,
-  longest_session,
 }
 
 // A jump that empties the player drops the piece that it lands on. So the film has moved on only if
@@ -105,7 +105,7 @@ pub fn find_drops(session: Session) -> Drops {
   emptyings = find_emptyings(session)
   requests = session.downloads().sorted_by(download => download.requested)
   unpaused = last_unpaused(session.presses)
-  earliness = Peaks(session.pieces.map(copies => -first_arrival(copies)))
+  arrivals = Arrivals(session)
   var counts = List<Int>()
   for i, press in session.presses {
     // The presses so far have their counts.
@@ -122,20 +122,10 @@ pub fn find_drops(session: Session) -> Drops {
     }
 
     following = made_between(requests, press.at, next_jump(session, i, emptyings, unpaused))
-    counts.push(first_passed_over(session, i, following, earliness) else session.pieces.size)
+    counts.push(first_passed_over(session, i, following, arrivals) else session.pieces.size)
   }
 
   Drops { counts: Peaks(counts) }
-}
-
-// The earliest that a jump could find a copy there. It's later than any clock if none ever arrived.
-fn first_arrival(copies: [Download]) -> Int {
-  claim every clock: Ms {
-    (result <= clock) == copies.any(it => arrives_before_jump(it, clock))
-  }
-
-  copies.filter(it => it.outcome == :arrived).map(it => earliest_jump_after(it)).min()
-    else (longest_session + 1)
 }
 
 // For each press, the last millisecond before it in which the film wasn't paused, or else -1.
@@ -193,12 +183,12 @@ fn next_jump(session: Session, jump: Size, emptyings: [Bool], unpaused: [Int]) -
   session.end
 }
 
-// `earliness` has each piece's `first_arrival`, negated.
+// `following` has the requests from this jump until the next.
 fn first_passed_over(
   session: Session,
   jump: Size,
   following: [Download],
-  earliness: Peaks,
+  arrivals: Arrivals,
 ) -> Int? {
   proved require jump < session.presses.size and empties_player(session, jump)
   proved require every request in following {
@@ -209,12 +199,7 @@ fn first_passed_over(
     not follows(session, jump, request) or following.has(request)
   }
 
-  proved require earliness.values.size == session.pieces.size
-  proved require every piece, value in earliness.values {
-    (-value <= session.presses[jump].at)
-      == has_arrived_before_jump(session, piece, session.presses[jump].at)
-  }
-
+  proved require are_arrivals_of(session, arrivals)
   claim if result is some(piece) { piece > 0 and passes_over(session, jump, piece) }
   claim every piece in 0..(result else session.pieces.size) {
     not passes_over(session, jump, piece)
@@ -234,12 +219,12 @@ fn first_passed_over(
   prove every piece in 0..session.pieces.size {
     passes_over(session, jump, piece)
       == (landing < piece < furthest.piece
-        and earliness.values[piece] >= -press.at
+        and has_arrived_before_jump(session, piece, press.at)
         and not asked_for.has(piece))
   }
 
   var from = landing + 1
-  while earliness.first_above(-press.at - 1, from, furthest.piece) is some(piece) {
+  while arrivals.first_before_jump(session, press.at, from, furthest.piece) is some(piece) {
     invariant from > landing and every before in 0..from { not passes_over(session, jump, before) }
 
     if not asked_for.has(piece) { return piece }

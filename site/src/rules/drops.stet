@@ -1,8 +1,9 @@
 // What a jump that empties the player throws away. Many players keep part of their reserve, and the
 // log shows it when they go on beyond some pieces without asking for them again.
 import ./arrivals { Arrivals, are_arrivals_of }
-import ./emptying { empties_player, find_emptyings, made_between }
+import ./emptying { empties_player, find_emptyings }
 import ./peaks { Peaks }
+import ./requests { made_between, requests_of }
 import ./same_moment {
   arrives_before_jump, earliest_jump_after, has_arrived_before_jump, precedes_jump,
 }
@@ -102,8 +103,8 @@ pub fn find_drops(session: Session) -> Drops {
     every piece in 0..count { not passes_over(session, press, piece) }
   }
 
-  emptyings = find_emptyings(session)
-  requests = session.downloads().sorted_by(download => download.requested)
+  requests = requests_of(session)
+  emptyings = find_emptyings(session, requests)
   unpaused = last_unpaused(session.presses)
   arrivals = Arrivals(session)
   var counts = List<Int>()

@@ -1,8 +1,9 @@
 // Some players keep what they have when the viewer jumps, and others throw some or all of it away.
 // The log shows which. An emptied player starts afresh, and before it next does so, it asks again
 // for something that had already arrived. drops.stet works out how much it threw away.
+import ./requests { are_requests_of, made_between }
 import ./same_moment { arrives_before_jump, has_arrived_before_jump }
-import ./session { Download, Ms, Session }
+import ./session { Download, Session }
 
 spec fn is_jump(session: Session, press: Int) -> Bool { session.presses[press].control is :jump(_) }
 
@@ -30,11 +31,11 @@ pub spec fn empties_player(session: Session, press: Int) -> Bool {
 }
 
 // For each press, whether it's a jump that emptied the player.
-pub fn find_emptyings(session: Session) -> List<Bool> {
+pub fn find_emptyings(session: Session, requests: [Download]) -> List<Bool> {
+  proved require are_requests_of(session, requests)
   claim result.size == session.presses.size
   claim every press, is_emptying in result { is_emptying == empties_player(session, press) }
 
-  requests = session.downloads().sorted_by(download => download.requested)
   var emptyings = List.filled(session.presses.size, false)
   var next_jump = session.end, next_fresh_start = session.end
   for i, press in reverse session.presses {
@@ -82,18 +83,4 @@ pub fn find_emptyings(session: Session) -> List<Bool> {
   }
 
   emptyings
-}
-
-pub fn made_between(requests: [Download], from: Ms, to: Ms) -> [Download] {
-  proved require every later in 0..requests.size {
-    every earlier in 0..later { requests[earlier].requested <= requests[later].requested }
-  }
-
-  claim every request in result { requests.has(request) and from <= request.requested < to }
-  claim every request in requests {
-    if from <= request.requested < to { result.has(request) }
-  }
-
-  later = requests[requests.partition_point(request => request.requested < from)..]
-  later[..later.partition_point(request => request.requested < to)]
 }

@@ -2,6 +2,7 @@
 // for a later one, the log has probably lost a row.
 import ./peaks { Peaks }
 import ./playback { Stretch, awaits_a_piece }
+import ./requests { requests_of }
 import ./session { Session }
 
 // A piece with no row stays missing until its stall ends, so a stall shows this just if one of its
@@ -33,7 +34,7 @@ pub fn find_lost_row(session: Session, stretches: [Stretch]) -> Size? {
       and stretches.any(it => it.screen == :stalled and it.awaited == piece)
   }
 
-  requests = session.downloads().sorted_by(download => download.requested)
+  requests = requests_of(session)
   pieces = Peaks(requests.map(request => Int(request.piece)))
   for stretch in stretches {
     piece = stretch.awaited else continue

@@ -3,7 +3,7 @@ import ./rules/analysis { Analysis }
 import ./rules/dead_time { is_dead_throughout }
 import ./rules/ledger { Account }
 import ./rules/parts { Part }
-import ./rules/playback { stretch_at }
+import ./rules/playback { last_jump_or_start, stretch_at }
 import ./rules/session { Amounts, Session }
 import ./units
 import ./rules/freeze { Cause, Freeze, Reason }
@@ -175,7 +175,8 @@ fn long_wait(freeze: Freeze) -> Text {
 
 // A part's attempts leave out any request that was over by the last jump.
 fn nothing_asked(session: Session, part: Part) -> Str {
-  if session.pieces[part.piece].any(it => it.finished <= (part.last_jump?.at else 0)) {
+  since = last_jump_or_start(part.last_jump)
+  if session.pieces[part.piece].any(it => it.finished <= since) {
     "Since the viewer's last jump, nothing asked"
   } else {
     "Nothing asked"

@@ -1,6 +1,7 @@
 // README.md's list of causes, written out for the claims. None of this runs, and it shares no code
 // with what it judges. Each part of a freeze is taken by itself.
 import ./parts { Part }
+import ./playback { last_jump_time }
 import ./session { Download, Quality, Session }
 import ./silence { silent_ms }
 import ./what_if { time_taken, would_come_by }
@@ -147,7 +148,7 @@ pub spec fn requests_for(session: Session, part: Part) -> [Download] {
 // takes no time is made before the end that it brings, but after a jump at that moment.
 pub spec fn counts(part: Part, request: Download) -> Bool {
   (request.requested < part.to or (request.finished == part.to and not part.ends_with_jump))
-    and request.finished > (part.last_jump?.at else 0)
+    and request.finished > last_jump_time(part.last_jump)
 }
 
 pub spec fn is_long_silence(session: Session, part: Part) -> Bool {
@@ -203,7 +204,7 @@ pub proof fn failures_add_up(session: Session, part: Part, requests: [Download])
     == requests.filter(it => counts(part, it)).count(it => it.outcome == :failed)
       + requests
         .filter(it => is_line_failure(session, part, it))
-        .count(it => it.finished <= (part.last_jump?.at else 0))
+        .count(it => it.finished <= last_jump_time(part.last_jump))
 
   if requests.size > 0 {
     failures_add_up(session, part, requests[..requests.size - 1])

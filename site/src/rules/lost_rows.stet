@@ -1,7 +1,7 @@
 // A player asks for pieces in order. So if it stalls for one that it never asked for, and yet asks
 // for a later one, the log has probably lost a row.
 import ./peaks { Peaks }
-import ./playback { Stretch, awaits_a_piece }
+import ./playback { Stretch, awaits_a_piece, last_jump_or_start, last_jump_time }
 import ./requests { requests_of }
 import ./session { Session }
 
@@ -12,7 +12,7 @@ spec fn shows_a_lost_row(session: Session, stretch: Stretch) -> Bool {
     and stretch.awaited is some(piece)
     and session.pieces[piece].is_empty()
     and (any request in session.downloads() {
-      request.piece > piece and (stretch.last_jump?.at else 0) <= request.requested < stretch.to
+      request.piece > piece and last_jump_time(stretch.last_jump) <= request.requested < stretch.to
     })
 }
 
@@ -39,7 +39,8 @@ pub fn find_lost_row(session: Session, stretches: [Stretch]) -> Size? {
   for stretch in stretches {
     piece = stretch.awaited else continue
     if stretch.screen != :stalled or not session.pieces[piece].is_empty() { continue }
-    from = requests.partition_point(request => request.requested < (stretch.last_jump?.at else 0))
+    since = last_jump_or_start(stretch.last_jump)
+    from = requests.partition_point(request => request.requested < since)
     to = requests.partition_point(request => request.requested < stretch.to)
     if pieces.first_above(piece, from, to) is not none { return piece }
   }

@@ -1,6 +1,8 @@
 // Cuts a stall into one part for each piece that's missing in turn.
 import ./causes
-import ./playback { Jump, Stretch, awaits_a_piece, is_continuous, stretch_at }
+import ./playback {
+  Jump, Stretch, awaits_a_piece, is_continuous, last_jump_or_start, last_jump_time, stretch_at,
+}
 import ./same_moment { is_made_before_end }
 import ./session { Download, Ms, Session }
 import ./stalls { is_whole_stall }
@@ -25,7 +27,7 @@ pub fn Part.first_attempt(self) -> Download? { @attempts.min_by(attempt => attem
 // The part is for a piece of the film, and lists just the requests that count.
 pub spec fn is_sound(session: Session, part: Part) -> Bool {
   part.piece < session.pieces.size
-    and (part.last_jump?.at else 0) <= part.from
+    and last_jump_time(part.last_jump) <= part.from
     and part.attempts == session.pieces[part.piece].filter(it => causes.counts(part, it))
 }
 
@@ -65,7 +67,7 @@ pub fn parts_of(session: Session, stretches: [Stretch], stall: Stretch) -> List<
   proved require is_continuous(session, stretches)
   proved require every stretch in stretches { awaits_a_piece(session, stretch) }
   proved require is_whole_stall(stretches, stall.from, stall.to, stall.position)
-  proved require (stall.last_jump?.at else 0) <= stall.from
+  proved require last_jump_time(stall.last_jump) <= stall.from
   claim are_parts_of(stretches, stall, result) and are_sound(session, result)
   claim if session.amounts.are_zero() {
     result.size == 1 and result[0].piece == stall.position / session.film.piece_length
@@ -87,9 +89,10 @@ pub fn parts_of(session: Session, stretches: [Stretch], stall: Stretch) -> List<
 
     if i + 1 < during.size and during[i + 1].awaited == stretch.awaited { continue }
 
-    // What was over before the last jump belongs to an earlier visit to this piece.
     piece = stretch.awaited else panic("a stalled player is waiting")
-    since = stall.last_jump?.at else 0
+
+    // What was over before the last jump belongs to an earlier visit to this piece.
+    since = last_jump_or_start(stall.last_jump)
     ends_with_jump = stretch_at(stretches, stretch.to).last_jump?.at == stretch.to
     prove ends_with_jump
       == stretches.any(next => next.from == stretch.to and begins_with_jump(next))

@@ -14,6 +14,18 @@ pub type Screen = playing(Download) | paused | stalled | over
 // Continuing part-way through counts as a jump from 0:00, though the viewer made none.
 pub data Jump { at: Ms, from: Ms, to: Ms, is_continuing: Bool = false }
 
+// When the viewer last made a new jump. Until they make one, it's the session's start.
+pub fn last_jump_or_start(last_jump: Jump?) -> Ms {
+  claim result == last_jump_time(last_jump)
+
+  last_jump?.at else 0
+}
+
+// The same, for the claims.
+pub spec fn last_jump_time(last_jump: Jump?) -> Int {
+  if last_jump is some(jump) { jump.at } else { 0 }
+}
+
 // A stretch of clock time in which the screen does one thing, within one piece of the film.
 pub data Stretch {
   from: Ms,
@@ -196,7 +208,7 @@ pub spec fn is_continuous(session: Session, stretches: [Stretch]) -> Bool {
         and goes_on(session, before.position_at(before.to), before.last_jump, stretches[i])
     })
     and (every stretch in stretches {
-      (stretch.last_jump?.at else 0) <= stretch.from and stretch.to <= session.end
+      last_jump_time(stretch.last_jump) <= stretch.from and stretch.to <= session.end
     })
     and is_in_sequence(stretches)
 }

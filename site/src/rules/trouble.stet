@@ -5,6 +5,7 @@ import ./causes {
   time_given_up,
 }
 import ./parts { Part, is_sound }
+import ./playback { last_jump_or_start }
 import ./session { Download, Session }
 
 pub fn is_slow(session: Session, download: Download) -> Bool {
@@ -36,7 +37,7 @@ pub fn count_failures(session: Session, part: Part, failures: [Download]) -> Siz
   proved require is_sound(session, part) and are_line_failures(session, part, failures)
   claim failures.is_empty() or is_true_evidence(session, part, :line_failed(result))
 
-  earlier = failures.count(it => it.finished <= (part.last_jump?.at else 0))
+  earlier = failures.count(it => it.finished <= last_jump_or_start(part.last_jump))
   proof causes.failures_add_up(session, part, requests_for(session, part))
   part.attempts.count(it => it.outcome == :failed) + earlier
 }

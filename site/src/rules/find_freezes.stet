@@ -11,7 +11,7 @@ import ./harms {
 import ./parts { are_parts_of, are_sound, parts_of }
 import ./playback { Stretch, is_replay, is_true_jump }
 import ./session { Session }
-import ./stalls { is_whole_stall, stalls, stalls_at }
+import ./stalls { is_whole_stall, stalls }
 
 spec fn has_played(stretches: [Stretch], clock: Int) -> Bool {
   any stretch in stretches { stretch.screen is :playing(_) and stretch.from < clock }
@@ -83,10 +83,7 @@ pub fn find_freezes(session: Session, stretches: [Stretch]) -> List<Freeze> {
     }
   }
 
-  // A freeze begins at a moment at which playback really stalled, at that position.
-  claim every freeze in result { stalls_at(stretches, freeze.from, freeze.position) }
-
-  // It ends just where that stall does, and no two overlap.
+  // A freeze begins and ends just where a real stall does, at that position, and no two overlap.
   claim every freeze in result {
     is_whole_stall(stretches, freeze.from, freeze.to, freeze.position)
   }

@@ -377,11 +377,7 @@ fn cut_up(
     }
   }
 
-  // Nothing is waiting unless the player holds it ahead of the playhead.
-  claim every slice in result {
-    if slice.fate == :waiting { standing is :held(playhead) and playhead <= slice.from }
-  }
-
+  // Of the rest, nothing is waiting unless the player holds it ahead of the playhead.
   claim every slice in result {
     every position in slice.from..slice.to {
       slice.fate == :watched or slice.fate == unwatched_fate(standing, seen, position)

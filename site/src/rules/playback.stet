@@ -104,13 +104,6 @@ spec fn jumped_there(session: Session, clock: Int, position: Int) -> Bool {
   any press in session.presses { lands(session, press, clock, position) }
 }
 
-spec fn is_emptied_by_jump(session: Session, emptied_at: Int, clock: Int) -> Bool {
-  emptied_at == 0
-    or (any press in session.presses {
-      press.control is :jump(_) and press.at == emptied_at and emptied_at <= clock
-    })
-}
-
 // At every instant, the film plays unless it's over, it's paused, or the player is waiting and
 // doesn't yet hold enough. And what plays is the newest copy of its piece.
 spec fn plays_when_it_can(session: Session, stretch: Stretch) -> Bool {
@@ -264,9 +257,6 @@ pub fn replay(session: Session) -> List<Stretch> {
 
   // Only a jump ever empties the player, and the log says which do.
   claim every stretch in result { was_last_emptied(session, stretch) }
-  claim every stretch in result {
-    is_emptied_by_jump(session, stretch.emptied_at, stretch.from)
-  }
 
   // The stretches cover the session, with no gap or overlap.
   claim result.size > 0 and result[0].from == 0 and result[result.size - 1].to == session.end

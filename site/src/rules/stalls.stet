@@ -3,7 +3,7 @@ import ./playback { Stretch, is_continuous }
 import ./session { Ms, Session }
 import ./waiting { begins_with_jump }
 
-pub spec fn stalls_at(stretches: [Stretch], clock: Int, position: Int) -> Bool {
+spec fn stalls_at(stretches: [Stretch], clock: Int, position: Int) -> Bool {
   any stretch in stretches {
     stretch.screen == :stalled and stretch.from == clock and stretch.position == position
   }

@@ -46,6 +46,8 @@ pub fn count_failures(session: Session, part: Part, failures: [Download]) -> Siz
 pub fn crawls_in(session: Session, part: Part) -> List<Download> {
   claim if is_sound(session, part) { are_crawls(session, part, result) }
   claim every crawl in result { part.attempts.has(crawl) }
+
+  // This follows from the first claim, but the first wait's proof needs it said.
   claim if is_sound(session, part) {
     result.is_empty() == not requests_for(session, part)
       .any(it => causes.counts(part, it) and causes.is_crawl(session, part, it))

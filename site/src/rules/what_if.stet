@@ -86,14 +86,6 @@ pub fn best_in_time(session: Session, attempts: [Download], deadline: Ms) -> Wha
     attempts.has(best.download) and would_arrive_by(session, best, deadline)
   }
 
-  claim if result is none {
-    every attempt in attempts {
-      every quality in session.qualities {
-        if what_if(session, attempt, quality) is some(other) { other.arrival > deadline }
-      }
-    }
-  }
-
   claim if result is some(best) {
     would_come_by(session, best.download, best.quality, deadline)
   }

@@ -2,7 +2,7 @@ import test_tabs { css }
 import ./logs/reader { SessionLog, read_log }
 import ./report { report }
 import ./rules/analysis { analyze }
-import ./rules/fixtures { Rewinds, Tiny, TinyPiece }
+import ./rules/tiny { Rewinds, Tiny, TinyPiece }
 import ./rules/model { step_through }
 import ./rules/session { Session }
 import ./ticket { eko_bridge, eko_heading, open_as_file, refilling }
@@ -73,8 +73,7 @@ test "the warning names the first such stall's missing piece, which can be a lat
 fn first_skipped(session: Session) -> Int? {
   for clock, frame in step_through(session)[..session.end] {
     if frame.screen != :stalled { continue }
-    var missing = frame.position / 4
-    while frame.store.has(missing) { missing += 1 }
+    missing = frame.missing_piece(session)
     asked = session.downloads().filter(it => frame.jumped_at <= it.requested <= clock)
     if session.pieces[missing].is_empty() and asked.any(it => it.piece > missing) { return missing }
   }

@@ -2,7 +2,7 @@
 import test_tabs { css }
 import ./logs/reader { read_log }
 import ./rules/analysis { Analysis, analyze }
-import ./rules/fixtures { Rung, TinyPiece }
+import ./rules/tiny { Rung, TinyPiece }
 import ./rules/ledger { Ledger }
 import ./ticket { eko_bridge, eko_heading, open_with, refilling }
 import ./wording
@@ -59,7 +59,8 @@ test "one that ends a freeze counts for it, unless a jump comes first" {
 }
 
 type Second = Int where 0 <= it <= 12
-data Fetch { at: Second, lasts: Rung, piece: TinyPiece }
+type FewSeconds = Int where 0 <= it <= 2
+data Fetch { at: Second, lasts: FewSeconds, piece: TinyPiece }
 
 test "a piece is there from the second that its row gives, however quickly it came" (
   fetches: List<Fetch>,

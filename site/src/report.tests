@@ -4,9 +4,8 @@ import ./charts/linking
 import ./charts/race { race_for }
 import ./logs/reader { read_log }
 import ./rules/analysis { analyze }
-import ./rules/fixtures {
-  Rewinds, Rung, Tiny, TinyDownload, fetch, high, low, medium, press, session_of,
-}
+import ./rules/fixtures { fetch, high, low, medium, press, session_of }
+import ./rules/tiny { Rewinds, Rung, Tiny, TinyDownload, arrival }
 import ./rules/playback { stretch_at }
 import ./rules/session { Film, Session }
 import ./ticket {
@@ -89,11 +88,7 @@ test "causes that tie aren't called the main one" {
 }
 
 test "a verdict that gives the time spent waiting gives all of it" (tiny: Tiny) {
-  session = Tiny {
-    ..tiny,
-    downloads: tiny.downloads.map(it => TinyDownload { ..it, outcome: :failed }),
-  }.session()
-
+  session = tiny.with_all_failed().session()
   analysis = analyze(session)
   var waited = 0
   for clock in 0..session.end {
@@ -105,10 +100,7 @@ test "a verdict that gives the time spent waiting gives all of it" (tiny: Tiny) 
 
 test "what's said of a freeze's requests and its jump is true of the whole log" (tiny: Tiny) {
   // Every other piece comes at once, so that the film starts, and freezes are many and short.
-  held = [0, 2, 4].map(piece => {
-    TinyDownload { piece, at: 0, lasts: 0, rung: 0, bytes: 100, outcome: :arrived }
-  })
-
+  held = [0, 2, 4].map(piece => arrival(piece, 0, 1))
   for session in Tiny { ..tiny, downloads: held + tiny.downloads }.with_each_player() {
     expect_true_words(session)
   }
@@ -154,7 +146,10 @@ fn expect_true_words(session: Session) {
   }
 }
 
-data Request { at: Rung, lasts: Rung, rung: Rung }
+// Each is made up to a second after the jump, and lasts 5, 10 or 15 s.
+type HalfSeconds = Int where 0 <= it <= 2
+type FiveSeconds = Int where 1 <= it <= 3
+data Request { delay: HalfSeconds, duration: FiveSeconds, rung: Rung }
 
 test "a jump's wait is called long just if it's over 10 s, with its longest request" (
   requests: List<Request>,
@@ -167,8 +162,8 @@ test "a jump's wait is called long just if it's over 10 s, with its longest requ
 // silence nor any one request makes an outage here. Only slow ones that add up do.
 fn expect_long_waits(requests: [Request], bytes_per_kbps: Int) {
   downloads = requests.map(it => {
-    (at, quality) = (2000 + it.at * 500, [low, medium, high][it.rung])
-    fetch(1, at, at + (it.lasts + 1) * 5000, quality, quality.kbps * bytes_per_kbps, :canceled)
+    (at, quality) = (2000 + it.delay * 500, it.rung.quality)
+    fetch(1, at, at + it.duration * 5000, quality, quality.kbps * bytes_per_kbps, :canceled)
   })
 
   has_crawled = downloads.filter(it => it.kbps() < 200).sum(it => Int(it.duration())) > 20_000

@@ -2,7 +2,7 @@ import test_tabs { BrowserTab, css }
 import ./logs/reader { SessionLog }
 import ./report { report }
 import ./rules/analysis { analyze }
-import ./rules/fixtures { Tiny, TinyDownload }
+import ./rules/tiny { Tiny, TinyDownload }
 import ./rules/model { step_through }
 import ./rules/session { Session }
 import ./ticket { eko_heading, open_as_file, open_with }
@@ -44,9 +44,8 @@ test "a failure in a pause is counted, though the pause isn't waiting" with test
 }
 
 test "however a film starts or fails to, the findings say how long the viewer waited" (tiny: Tiny) {
-  failing = tiny.downloads.map(it => TinyDownload { ..it, outcome: :failed })
-  for downloads in [tiny.downloads, failing] {
-    for session in Tiny { ..tiny, downloads }.with_each_player() { expect_start_told(session) }
+  for session in tiny.with_each_player() + tiny.with_all_failed().with_each_player() {
+    expect_start_told(session)
   }
 }
 

@@ -1,6 +1,7 @@
 import ./find_freezes { find_freezes }
 import ./first_wait { first_picture }
-import ./fixtures { Rewinds, Tick, Tiny, TinyDownload, fetch, high, low, medium, press, session_of }
+import ./fixtures { fetch, high, low, medium, press, session_of }
+import ./tiny { Rewinds, Tick, Tiny, TinyDownload }
 import ./freeze { Cause }
 import ./model { step_through }
 import ./playback { replay, stretch_at }
@@ -326,8 +327,7 @@ test "a start that is nearly all silence is one outage if a request failed, at a
   tiny: Tiny,
 ) {
   // Each request is over in a millisecond, and most are fast.
-  downloads =
-    tiny.downloads.first_items(10).map(it => TinyDownload { ..it, lasts: 0, outcome: :failed })
+  downloads = tiny.downloads.first_items(10).map(it => TinyDownload { ..it, ending: :failed(1) })
   session = Tiny { ..tiny, downloads, presses: [] }.session()
   has_failed = session.pieces[0].any(it => it.requested < session.end)
   expect find_freezes(session, replay(session)).map(it => (it.duration(), it.reason.cause()))

@@ -1,5 +1,6 @@
 import ./drops { find_drops }
-import ./fixtures { Rewinds, Tiny, fetch, high, press, session_of }
+import ./fixtures { fetch, high, press, session_of }
+import ./tiny { Rewinds, Tiny }
 import ./model { arrivals, step_through }
 import ./playback { replay }
 
@@ -98,9 +99,10 @@ fn expect_counted_bytes(session: Session) {
 
     var watched = 0, waiting = 0, skipped = 0
     for it in session.downloads().filter(it => it.finished <= clock) {
-      length = if it.piece == 4 { 2 } else { 4 }
+      start = it.piece * session.film.piece_length
+      length = min(session.film.piece_length, session.film.length - start)
       for offset in 0..length {
-        position = it.piece * 4 + offset
+        position = start + offset
         bytes = it.bytes * (offset + 1) / length - it.bytes * offset / length
         if shown.has((it.line, position)) {
           watched += bytes

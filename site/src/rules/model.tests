@@ -12,21 +12,29 @@ pub data Frame {
   store: Map<Int, Download>,
 }
 
+// The first piece, from the playhead on, that the player doesn't hold.
+pub fn Frame.missing_piece(self, session: Session) -> Int {
+  var piece = @position / session.film.piece_length
+  while @store.has(piece) { piece += 1 }
+  piece
+}
+
 // There's a frame for each millisecond, and one for the session's very end.
 pub fn step_through(session: Session) -> List<Frame> {
   // What a jump drops depends on when the next one comes. A first run that drops everything shows
   // that, since either way the film can't move on until the piece that it landed on comes again.
   // That run has both amounts 0.
-  emptyings = times_emptied(session)
-  (_, jumps) = run(session, Amounts {}, Map.of(emptyings.keys(), at => (at, 5)))
+  (emptyings, all) = (times_emptied(session), session.pieces.size)
+  (_, jumps) = run(session, Amounts {}, Map.of(emptyings.keys(), at => (at, all)))
   run(session, session.amounts, Map.of(emptyings.keys(), at => {
-    (at, first_passed_over(session, at, jumps.first_where(it => it > at) else session.end) else 5)
+    (at, first_passed_over(session, at, jumps.first_where(it => it > at) else session.end) else all)
   })).0
 }
 
 // `emptyings` says how many pieces are dropped at each time. This also gives the times of the jumps
 // that weren't just repeats.
 fn run(session: Session, amounts: Amounts, emptyings: Map<Int, Int>) -> (List<Frame>, List<Int>) {
+  (length, piece_length) = (session.film.length, session.film.piece_length)
   var frames = List<Frame>(), jumps = List<Int>()
   var position: Int = session.start_position
   var landed: Int? = if position > 0 { position } else { none }
@@ -42,8 +50,8 @@ fn run(session: Session, amounts: Amounts, emptyings: Map<Int, Int>) -> (List<Fr
         :pause => is_paused = true
         :resume => is_paused = false
         :jump(to) => {
-          if landed != position or min(to, 18) != position { jumps.push(clock) }
-          position = min(to, 18)
+          if landed != position or min(to, length) != position { jumps.push(clock) }
+          position = min(to, length)
           landed = position
         }
       }
@@ -62,19 +70,22 @@ fn run(session: Session, amounts: Amounts, emptyings: Map<Int, Int>) -> (List<Fr
 
     if jumps.last() == clock { (is_waiting, has_moved) = (false, false) }
     var reserve = 0
-    while position + reserve < 18 and store.has((position + reserve) / 4) { reserve += 1 }
+    while position + reserve < length and store.has((position + reserve) / piece_length) {
+      reserve += 1
+    }
+
     amount = if has_moved { amounts.to_refill } else { amounts.to_start }
     if reserve == 0 {
       is_waiting = true
-    } else if reserve >= amount or position + reserve == 18 {
+    } else if reserve >= amount or position + reserve == length {
       is_waiting = false
     }
 
-    screen: Screen = if position == 18 {
+    screen: Screen = if position == length {
       :over
     } else if is_paused {
       :paused
-    } else if not is_waiting and store.get(position / 4) is some(download) {
+    } else if not is_waiting and store.get(position / piece_length) is some(download) {
       :playing(download)
     } else {
       :stalled
@@ -99,8 +110,9 @@ fn first_passed_over(session: Session, at: Int, next_jump: Int) -> Int? {
     it => it.at == at and it.control is :jump(_)
   )?.control else panic("only a jump empties the player")
   requests = session.downloads().filter(it => at <= it.requested < next_jump)
-  first = try requests.filter(it => it.piece == to / 4).map(it => it.requested).min()
-  for piece in to / 4 + 1..5 {
+  landing = to / session.film.piece_length
+  first = try requests.filter(it => it.piece == landing).map(it => it.requested).min()
+  for piece in landing + 1..session.pieces.size {
     if session.pieces[piece].any(
       it => it.outcome == :arrived and it.requested < at and it.finished <= at
     )
@@ -118,7 +130,9 @@ fn times_emptied(session: Session) -> Set<Int> {
   var afresh = Set<Int>(), landed: (Int, Int)? = none
   for clock in 0..session.end {
     for i, pressed in session.presses {
-      if pressed.at == clock and pressed.control is :jump(to) { landed = (i, to / 4) }
+      if pressed.at == clock and pressed.control is :jump(to) {
+        landed = (i, to / session.film.piece_length)
+      }
     }
 
     (i, piece) = landed else continue

@@ -1,7 +1,7 @@
 import ../logs/reader { read_log }
 import ../ticket { eko_bridge, eko_heading, refilling, three_slow_pieces }
 import ./analysis { analyze }
-import ./fixtures { Rewinds, Tiny }
+import ./tiny { Rewinds, Tiny }
 import ./model { step_through }
 import ./playback { stretch_at }
 
@@ -147,11 +147,8 @@ test "each millisecond of a freeze is in the part for the first piece that the m
     frames = step_through(session)
     for freeze in analyze(session).freezes {
       for clock in freeze.from..freeze.to {
-        frame = frames[clock]
-        var missing = frame.position / 4
-        while frame.store.has(missing) { missing += 1 }
         expect freeze.parts.filter(it => it.from <= clock < it.to).map(it => Int(it.piece))
-          == [missing]
+          == [frames[clock].missing_piece(session)]
       }
     }
   }

@@ -1,4 +1,5 @@
-import ./fixtures { Rewinds, Tiny, fetch, high, press, session_of }
+import ./fixtures { fetch, high, press, session_of }
+import ./tiny { Rewinds, Tiny }
 import ./model { step_through }
 import ./session { Amounts }
 

@@ -1,5 +1,6 @@
 import ./drops { find_drops }
-import ./fixtures { Rewinds, Tiny, fetch, press, session_of }
+import ./fixtures { fetch, press, session_of }
+import ./tiny { Rewinds, Tiny }
 import ./model { step_through }
 import ./playback { replay, stretch_at }
 
@@ -33,7 +34,8 @@ fn expect_counted_reserve(session: Session) {
   for clock, frame in step_through(session)[..session.end] {
     stretch = stretch_at(stretches, clock)
     var ahead = 0
-    while frame.position + ahead < 18 and frame.store.has((frame.position + ahead) / 4) {
+    while frame.position + ahead < session.film.length
+        and frame.store.has((frame.position + ahead) / session.film.piece_length) {
       ahead += 1
     }
 

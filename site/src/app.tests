@@ -1,5 +1,6 @@
 import test_tabs { css, open_tab, role }
-import ./ticket { eko_bridge, open_with, ticket }
+import ./testing/logs { eko_bridge, one_of_each }
+import ./testing/page { copy_findings, open_with }
 
 with test_tabs
 
@@ -9,7 +10,8 @@ test "the page opens on a sample, and offers others" {
   expect tab.texts(css("h1")) == ["The Last Danfo to Obalende"]
   expect tab.texts(css(".verdict"))
     == ["It froze 8 times, for 38.0 s in all. Most of that was down to the connection."]
-  expect tab.is_visible("Made-up sample") and not open_with(ticket).is_visible("Made-up sample")
+  expect tab.is_visible("Made-up sample")
+    and not open_with(one_of_each).is_visible("Made-up sample")
   tab.click("Samples")
   tab.click("Nothing wrong")
   expect tab.texts(css(".verdict")) == ["The film never froze."]
@@ -33,7 +35,7 @@ test "a sample has a player row, which the editor and the help explain" {
 
 test "the summary has each cause's time, the wait to start and the waste" {
   set_time_limit(2m)
-  tab = open_with(ticket)
+  tab = open_with(one_of_each)
   expect tab.texts(css(".summary p"))
     == ["It froze 3 times, for 13.0 s in all. Most of that was down to the connection.", "Ticket 7"]
   expect tab.texts(css(".figures dt"))
@@ -46,7 +48,7 @@ test "the summary has each cause's time, the wait to start and the waste" {
 
 test "the bytes add up, and are priced at a rate that's remembered" {
   set_time_limit(2m)
-  tab = open_with(ticket)
+  tab = open_with(one_of_each)
   expect tab.texts(css(".sums dd"))
     == ["1,225,000 B", "155,000 B", "150,000 B", "0 B", "5,000 B", "125,000 B", "1,505,000 B"]
   tab.type("Naira per GB", "2000")
@@ -67,39 +69,39 @@ test "a log with no downloads never starts, and wastes nothing" {
 }
 
 test "a piece length that's too fine is refused beside the guide that gives the rule" {
-  tab = open_with(ticket.replace("0:40,4", "0:40,4.170833"))
+  tab = open_with(one_of_each.replace("0:40,4", "0:40,4.170833"))
   expect tab.texts(css(".problems li strong")) == ["Line 1:"]
   expect tab.has_text(css(".log-editor aside"), "can't be finer than a millisecond")
 }
 
 test "a faulty log is shown with its faults, and can be mended" {
   set_time_limit(2m)
-  tab = open_with(ticket.replace("1,720p", "1,4K"))
+  tab = open_with(one_of_each.replace("1,720p", "1,4K"))
   expect tab.texts(css(".problems li")) == ["Line 7: No “quality” row has the name “4K”."]
   expect tab.texts(css("h1")) == ["The Last Danfo to Obalende"]
-  tab.type("Log", ticket)
+  tab.type("Log", one_of_each)
   tab.click("Rebuild the session")
   expect tab.texts(css("h1")) == ["Eko Bridge"] and not tab.is_visible(role(:dialog))
 }
 
 test "canceling the editor keeps the session and its log" {
   set_time_limit(2m)
-  tab = open_with(ticket)
+  tab = open_with(one_of_each)
   tab.click("Paste or edit")
   tab.type("Log", "half a thought")
   tab.click("Cancel")
   tab.click("Paste or edit")
-  expect tab.value("Log") == ticket
+  expect tab.value("Log") == one_of_each
 }
 
 test "a log can be typed and rebuilt with only a keyboard" {
   tab = open_tab("/")
   tab.click("Paste or edit")
-  tab.type("Log", ticket)
+  tab.type("Log", one_of_each)
 
   // Tab indents in the field, so Escape and then Tab is the only way out of it.
   tab.press("escape")
-  expect tab.is_visible("Log") and tab.value("Log") == ticket
+  expect tab.is_visible("Log") and tab.value("Log") == one_of_each
   tab.press("tab")
   expect tab.is_focused("Rebuild the session")
   tab.press("enter")
@@ -108,7 +110,7 @@ test "a log can be typed and rebuilt with only a keyboard" {
 
 test "no key that's pressed in the editor's field loses the log, even twice over" {
   set_time_limit(2m)
-  tab = open_with(ticket)
+  tab = open_with(one_of_each)
   tab.click("Paste or edit")
   tab.type("Log", "note,half a thought\n")
   for key in ["enter", "tab", "shift+tab", "n", "p", "z", "a", "r", "up", "down", "escape"] {
@@ -120,7 +122,7 @@ test "no key that's pressed in the editor's field loses the log, even twice over
 
 test "a dropped file opens, and a faulty one goes to the editor" {
   tab = open_tab("/")
-  tab.add_file("good.csv", "text/csv", ticket.bytes)
+  tab.add_file("good.csv", "text/csv", one_of_each.bytes)
   tab.add_file("bad.csv", "text/csv", "hello".bytes)
   tab.drop_files(css(".page"), ["good.csv"])
   expect tab.texts(css("h1")) == ["Eko Bridge"]
@@ -144,9 +146,8 @@ test "a file that's binary or huge is refused" {
 }
 
 test "the findings are copied as text for the ticket" {
-  tab = open_with(ticket)
-  tab.click("Copy findings")
-  expect tab.copied() == """
+  tab = open_with(one_of_each)
+  expect copy_findings(tab) == """
     Eko Bridge, 20:00:00 to 20:00:30
     It froze 3 times, for 13.0 s in all. Most of that was down to the connection.
     The wait to start was 1.0 s.

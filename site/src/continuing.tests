@@ -1,8 +1,7 @@
-import test_tabs { BrowserTab, css, open_tab, role }
-import ./logs/reader { read_log }
-import ./report { report }
-import ./rules/analysis { analyze }
-import ./ticket { eko_heading, open_with }
+import test_tabs { css, open_tab, role }
+import ./testing/answers { analyzed, findings, went_on }
+import ./testing/logs { eko_heading }
+import ./testing/page { advice, card, copy_findings, open_with }
 import ./wording
 
 // The piece at 40:00 comes after a second.
@@ -10,18 +9,8 @@ fn continuing(rows: [Str], from: Str = "40:00") -> Text {
   "{eko_heading},{from}\ndownload,0,1,600,240p,100000\n{rows.join("\n")}"
 }
 
-fn findings(text: Str) -> List<Text> {
-  log = read_log(text)
-  report(log, analyze(log.session), 500).lines().map(line => "{line}")
-}
-
-fn card(tab: BrowserTab) -> List<Text> {
-  tab.texts(css(".freeze-card .cause, .count, .freeze-card h3, .when, .explanation, .advice"))
-}
-
 const smooth: List<Str> = ["download,1,2,601,240p,100000", "end,8"]
 const late: List<Str> = ["download,1,4,601,240p,100000", "end,12"]
-const went_on = "The film went on once the piece arrived."
 const left_little = "Continuing from 40:02 left only 2.0 s in reserve."
 
 test "a film that's continued plays from there, and the page says so" with test_tabs {
@@ -35,8 +24,7 @@ test "a film that's continued plays from there, and the page says so" with test_
   tab.type("Moment", "3")
   expect tab.texts(css(".overlay span")) == ["Playing in 240p", "40:02 / 1:38:00"]
   expect tab.texts(css(".readings dd"))[0] == "6.0 s"
-  tab.click("Copy findings")
-  expect (tab.copied() else "").lines()[1..3] == ["The film never froze.", "Continued from 40:00."]
+  expect copy_findings(tab).lines()[1..3] == ["The film never froze.", "Continued from 40:00."]
 }
 
 test "the position can have hours, or be just seconds" {
@@ -47,13 +35,13 @@ test "the position can have hours, or be just seconds" {
 
 test "a player that continues needs the amount to start" {
   for (row, wait) in [("player,6,3", 2000), ("player,2.5,10", 1000)] {
-    analysis = analyze(read_log(continuing(smooth + [row])).session)
+    analysis = analyzed(continuing(smooth + [row]))
     expect analysis.wait_to_start() == wait and analysis.freezes.is_empty()
   }
 }
 
 test "continuing isn't blamed once a whole piece has played" {
-  expect findings(continuing(["download,1,10,601,720p,1000000", "end,12"]))[1..7] == [
+  expect findings(continuing(["download,1,10,601,720p,1000000", "end,12"])).lines()[1..7] == [
     "It froze once, for 5.0 s. All of that was down to the player aiming too high.",
     "Continued from 40:00.",
     "The wait to start was 1.0 s.",
@@ -64,7 +52,7 @@ test "continuing isn't blamed once a whole piece has played" {
 }
 
 test "a line that fails as the viewer continues is an outage at that position" {
-  lines = findings("{eko_heading},40:00\ndownload,0,1,600,240p,0,failed\nend,30")
+  lines = findings("{eko_heading},40:00\ndownload,0,1,600,240p,0,failed\nend,30").lines()
   expect lines[1]
     == "The film never started, in 30.0 s of waiting. All of that was down to the connection."
   expect lines[4].starts_with("1. Outage: 30.0 s from 00:00:00, at 40:00 in the film.")
@@ -74,7 +62,7 @@ test "a jump that's made after continuing is the viewer's own" with test_tabs {
   tab = open_with(continuing(["jump,4,39:56", "download,4,5,599,240p,100000", "end,9"]))
   expect tab.texts(css(".verdict"))
     == ["It froze once, for 1.0 s. All of that was down to the viewer's jumps."]
-  expect card(tab)[..5] == [
+  expect card(tab) == [
     "Jump",
     "1 of 1",
     "The viewer jumped back",
@@ -91,17 +79,12 @@ test "a freeze that's down to continuing counts under Jump, and no jump is spoke
   when = "1.0 s from 00:00:03, at 40:04 in the film"
   expect tab.texts(css(".summary p")) == [verdict, "Continued from 40:02."]
   expect tab.texts(css(".figures .cause-jump dd")) == ["1.0 s", "1 freeze"]
-  expect card(tab) == [
-    "Jump",
-    "1 of 1",
-    "The viewer continued part-way through",
-    when,
-    "{left_little} {went_on}",
-    "A short wait after continuing is normal, since the player keeps nothing from last time.",
-  ]
+  expect card(tab)
+    == ["Jump", "1 of 1", "The viewer continued part-way through", when, "{left_little} {went_on}"]
+  expect advice(tab)
+    == ["A short wait after continuing is normal, since the player keeps nothing from last time."]
   expect not tab.screen().contains("jumped")
-  tab.click("Copy findings")
-  expect (tab.copied() else "").lines()[1..6] == [
+  expect copy_findings(tab).lines()[1..6] == [
     verdict,
     "Continued from 40:02.",
     "The wait to start was 1.0 s.",
@@ -112,10 +95,10 @@ test "a freeze that's down to continuing counts under Jump, and no jump is spoke
 
 test "the verdict names the viewer's jumps only if some freeze is down to one" {
   paused = late + ["pause,3.2", "resume,3.4", "pause,6"]
-  expect findings(continuing(paused, from: "40:02"))[1]
+  expect findings(continuing(paused, from: "40:02")).lines()[1]
     == "It froze 2 times, for 0.8 s in all. All of that was down to continuing part-way through."
   jumped = late + ["jump,7,50:00", "download,7,7.1,750,240p,100000", "pause,8"]
-  expect findings(continuing(jumped, from: "40:02"))[1]
+  expect findings(continuing(jumped, from: "40:02")).lines()[1]
     == "It froze 2 times, for 1.1 s in all. All of that was down to the viewer's jumps."
 }
 
@@ -126,7 +109,7 @@ test "a tap on the start's position changes nothing, but a jump there from 0:00 
     continuing(late + ["jump,0,40:02"], from: "0"),
     continuing(late + ["jump,0,0", "jump,0,40:02"], from: "40:02"),
   ] {
-    expect findings(log).any(it => it.contains("The jump from 0:00 to 40:02 left only 2.0 s"))
+    expect findings(log).contains("The jump from 0:00 to 40:02 left only 2.0 s")
   }
 }
 
@@ -135,7 +118,7 @@ test "a long wait after continuing is still called one" {
     ["player,0,8", "download,1,4,601,240p,100000", "download,4,15,602,720p,1000000", "end,16"],
     from: "40:02",
   )
-  analysis = analyze(read_log(log).session)
+  analysis = analyzed(log)
   expect wording.explanation(analysis, analysis.freezes[0])
     .starts_with("{left_little} This was a long wait.")
   expect wording.advice(analysis.freezes[0]) == "Pass this long wait to the player team."
@@ -160,7 +143,7 @@ test "a start at 0 isn't called continuing" with test_tabs {
   ]
   for log in [at_zero, at_zero.replace("start,0,0", "start,0")] {
     expect open_with(log).texts(css(".summary p")) == said
-    expect findings(log)[1..4] == said + [""]
+    expect findings(log).lines()[1..4].join("\n") == (said + [""]).join("\n")
   }
 }
 

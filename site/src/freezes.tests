@@ -1,20 +1,18 @@
 import test_tabs { BrowserTab, css, open_tab }
-import ./ticket {
-  dead_run, eko_bridge, eko_heading, open_as_file, open_with, refilling, three_slow_pieces, ticket,
+import ./testing/answers { cannot_tell, went_on }
+import ./testing/logs {
+  dead_run, eko_bridge, eko_heading, one_of_each, refilling, three_slow_pieces,
 }
+import ./testing/page { advice, card, copy_findings, open_as_file, open_with }
 
 with test_tabs
 
-fn card(tab: BrowserTab) -> List<Text> {
-  tab.texts(css(".freeze-card .cause, .count, .freeze-card h3, .when, .explanation"))
-}
-
-fn advice(tab: BrowserTab) -> List<Text> { tab.texts(css(".advice")) }
-
 fn race(tab: BrowserTab) -> List<Text> { tab.texts(css(".race .label, .race .result")) }
 
+const all_in_time = "Once the film had started, every piece was there when it was needed."
+
 test "the longest freeze is explained first, and the arrows go round them all" {
-  tab = open_with(ticket)
+  tab = open_with(one_of_each)
   expect card(tab) == [
     "Outage",
     "2 of 3",
@@ -38,7 +36,7 @@ test "the longest freeze is explained first, and the arrows go round them all" {
 }
 
 test "a quality that's blamed is shown against the version that would have come in time" {
-  tab = open_with(ticket)
+  tab = open_with(one_of_each)
   tab.click("Freeze 1: Quality too high")
   expect card(tab)[4]
     == "The player asked for piece 1 in 720p, and the line carried 1.0 Mbit/s. At that speed, 240p would have arrived with 3.2 s to spare. The film went on once the piece arrived."
@@ -89,7 +87,8 @@ test "a freeze that was chosen in one session isn't carried into the next" {
   tab.click("Freeze 8: Jump")
   tab.click("Samples")
   tab.click("Nothing wrong")
-  expect card(tab) == ["No freeze to explain"] and tab.count(css(".flags button")) == 0
+  expect card(tab) == ["No freeze to explain", all_in_time]
+  expect tab.count(css(".flags button")) == 0
 }
 
 test "a long run of failures shows its last few, and says how many it leaves out" {
@@ -110,8 +109,6 @@ test "a jump back is called one" {
 fn open_eko_bridge(rows: [Str]) -> BrowserTab { open_with(eko_bridge(rows)) }
 
 const cut_off = "download,1,2,1,720p,600000,failed"
-const cannot_tell = "The log can't tell a phone that was offline from a player that was stuck."
-const went_on = "The film went on once the piece arrived."
 
 test "a minute's silence after a lost signal is an outage, on the card and in the findings" {
   tab = open_eko_bridge([
@@ -125,8 +122,7 @@ test "a minute's silence after a lost signal is an outage, on the card and in th
   expect card(tab) == ["Outage", "1 of 1", "The player went silent", when, why]
   expect race(tab) == ["720p", "failed", "240p", "failed", "240p", "failed", "240p", "60.0 s late"]
   expect advice(tab) == ["Suggest downloading the film first, where the signal is good."]
-  tab.click("Copy findings")
-  expect (tab.copied() else "").lines()[4] == "1. Outage: {when}. {why}"
+  expect copy_findings(tab).lines()[4] == "1. Outage: {when}. {why}"
 }
 
 test "a minute's silence after a jump is an outage" {
@@ -194,8 +190,7 @@ test "a failed line's card and the findings count the faster failures too" {
   ])
   why = "2 requests for piece 1 failed. {went_on}"
   expect card(tab)[4] == why
-  tab.click("Copy findings")
-  expect (tab.copied() else "").lines()[4]
+  expect copy_findings(tab).lines()[4]
     == "1. Outage: 1.0 s from 00:00:05, at 0:04 in the film. {why}"
 }
 
@@ -246,8 +241,7 @@ test "a wait of 36 s after a jump is called long, on the card and in the finding
   expect card(tab) == ["Jump", "1 of 1", "The viewer jumped ahead", when, why]
   expect advice(tab) == ["Pass this long wait to the player team."]
   expect not tab.screen().contains("short") and not tab.screen().contains("normal")
-  tab.click("Copy findings")
-  expect (tab.copied() else "").lines()[4] == "1. Jump: {when}. {why}"
+  expect copy_findings(tab).lines()[4] == "1. Jump: {when}. {why}"
 }
 
 test "a wait of exactly 10 s after a jump is short and normal" {
@@ -271,8 +265,7 @@ test "a freeze of several parts says how long the player waited to refill, and c
   expect tab.texts(css("figcaption")) == [
     "Requests for pieces 1 and 2, with the freeze shaded. Each piece is timed from when the wait for it began.",
   ]
-  tab.click("Copy findings")
-  expect (tab.copied() else "").lines().has("1. Quality too high: {when}. {why}")
+  expect copy_findings(tab).lines().has("1. Quality too high: {when}. {why}")
 }
 
 test "a film that dead time kept from starting gets a card" {
@@ -318,7 +311,6 @@ test "a jump to the same place is called one, and what it fetches again is count
 test "a download that arrived with no bytes plays, so there's no freeze to explain" {
   tab = open_eko_bridge(["download,1,2,1,240p,0", "end,9"])
   expect tab.texts(css(".verdict")) == ["The film never froze."]
-  expect tab.texts(css(".freeze-card p"))
-    == ["Once the film had started, every piece was there when it was needed."]
+  expect card(tab) == ["No freeze to explain", all_in_time]
   expect tab.texts(css(".sums dd")) == ["100,000 B", "0 B", "0 B", "0 B", "0 B", "0 B", "100,000 B"]
 }

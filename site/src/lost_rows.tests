@@ -1,22 +1,17 @@
 import test_tabs { css }
-import ./logs/reader { SessionLog, read_log }
-import ./report { report }
 import ./rules/analysis { analyze }
-import ./rules/tiny { Rewinds, Tiny, TinyPiece }
-import ./rules/model { step_through }
 import ./rules/session { Session }
-import ./ticket { eko_bridge, eko_heading, open_as_file, refilling }
-
-fn findings(text: Str) -> List<Text> {
-  log = read_log(text)
-  report(log, analyze(log.session), 500).lines().map(line => "{line}")
-}
+import ./testing/answers { analyzed, findings, findings_of }
+import ./testing/logs { eko_bridge, eko_heading, refilling }
+import ./testing/model { step_through }
+import ./testing/page { copy_findings, open_as_file }
+import ./testing/tiny { Rewinds, Tiny, TinyPiece }
 
 fn warning(piece: Int) -> Text {
   "Piece {piece} has no row, though later pieces do. The log may be incomplete, and these findings wrong."
 }
 
-fn is_warned(log: Str) -> Bool { findings(log).any(line => line.contains("no row")) }
+fn is_warned(log: Str) -> Bool { findings(log).contains("no row") }
 
 // The pieces from this one to 29 come at one a second.
 fn steadily(piece: Int, second: Int) -> Text {
@@ -33,18 +28,17 @@ test "a lost row is warned of straight after the verdict, which stays as it was"
   verdict = "It froze once, for 91.0 s. All of that was down to the connection."
   expect tab.texts(css(".summary p"))[..2] == [verdict, warning(2)]
   expect tab.texts(css(".summary .alert.warning")) == [warning(2)]
-  tab.click("Copy findings")
-  expect (tab.copied() else "").lines()[1..3] == [verdict, warning(2)]
+  expect copy_findings(tab).lines()[1..3] == [verdict, warning(2)]
 }
 
 test "a log that counts pieces from 1 is warned of, though it has no freeze" {
-  lines = findings("{eko_heading}\n{steadily(1, 0)}\nend,100")
+  lines = findings("{eko_heading}\n{steadily(1, 0)}\nend,100").lines()
   expect lines[1..3] == ["The film never started, in 1 min 40 s of waiting.", warning(0)]
 }
 
 test "a piece that a jump asks for is no sign of a lost row in the stall that the jump ended" {
   log = eko_bridge(["jump,20,10:00", "download,20,21,150,240p,100000", "end,24"])
-  expect analyze(read_log(log).session).freezes.map(it => (it.duration(), it.reason.cause().name))
+  expect analyzed(log).freezes.map(it => (it.duration(), it.reason.cause().name))
     == [(15_000, "outage"), (1000, "jump")]
   expect not is_warned(log)
   expect is_warned(log.replace("download,20,", "download,19.999,"))
@@ -66,7 +60,7 @@ test "the warning names the first such stall's missing piece, which can be a lat
     "download,1,6,1,240p,100000", "download,6,7,3,240p,100000", "jump,10,10:00",
     "download,10,11,151,240p,100000", "end,20",
   ])
-  expect findings(log)[2] == warning(2)
+  expect findings(log).lines()[2] == warning(2)
 }
 
 // The first piece with no row that the model stalls for, once a later one has been asked for.
@@ -88,7 +82,7 @@ test "whichever piece's rows are lost, there's a warning just if a stall shows i
 ) {
   damaged = Tiny { ..tiny, downloads: tiny.downloads.filter(it => it.piece != lost) }
   for session in tiny.with_each_player() + damaged.sessions(rewinds) {
-    found = report(SessionLog { title: "Tiny", note: "", start: 0, session }, analyze(session), 500)
+    found = findings_of(analyze(session))
     if first_skipped(session) is some(piece) {
       expect found.lines()[2] == warning(piece)
     } else {

@@ -1,13 +1,11 @@
 // Downloads that take no time, as in a log of whole seconds.
 import test_tabs { css }
-import ./logs/reader { read_log }
-import ./rules/analysis { Analysis, analyze }
-import ./rules/tiny { Rung, TinyPiece }
 import ./rules/ledger { Ledger }
-import ./ticket { eko_bridge, eko_heading, open_with, refilling }
+import ./testing/answers { analyzed }
+import ./testing/logs { eko_bridge, eko_heading, refilling }
+import ./testing/page { open_with }
+import ./testing/tiny { TinyPiece }
 import ./wording
-
-fn analyzed(log: Str) -> Analysis { analyze(read_log(log).session) }
 
 test "a piece that takes no time, and comes just as it's needed, causes no freeze" {
   analysis =

@@ -1,5 +1,6 @@
 import test_tabs { BrowserTab, css, wait }
-import ./ticket { goes_on_from_8, jumps_back, open_with, refilling, three_slow_pieces, ticket }
+import ./testing/logs { goes_on_from_8, jumps_back, one_of_each, refilling, three_slow_pieces }
+import ./testing/page { open_with }
 
 with test_tabs
 
@@ -25,7 +26,7 @@ fn point(tab: BrowserTab, axis: Str, fraction: F64) {
 }
 
 test "the screen's strip shows when it played, paused and froze" {
-  tab = open_with(ticket)
+  tab = open_with(one_of_each)
   expect edges(tab, ".screen .playing", 30.0) == ["1-5", "9-13", "20-22", "24-26", "29-30"]
   expect edges(tab, ".screen .paused", 30.0) == ["26-29"]
   expect edges(tab, ".screen .cause-quality", 30.0) == ["5-9"]
@@ -34,7 +35,7 @@ test "the screen's strip shows when it played, paused and froze" {
 }
 
 test "the reserve is drawn to the scale of its guides" {
-  tab = open_with(ticket)
+  tab = open_with(one_of_each)
 
   // The most is 7 s, at 21 s and at 25 s, so the lane is 7.7 s high.
   expect tab.texts(css(".reserve .guide-label")) == ["2 s", "4 s", "6 s"]
@@ -49,7 +50,7 @@ test "the reserve is drawn to the scale of its guides" {
 }
 
 test "each download's bar has its speed, and its dash has what its quality needs" {
-  tab = open_with(ticket)
+  tab = open_with(one_of_each)
   expect edges(tab, ".bars.failed", 30.0) == ["9-19"]
   expect edges(tab, ".bars:not(.failed)", 30.0)
     == ["0-1", "1-9", "19-20", "20-21", "22-24", "24-25"]
@@ -60,7 +61,7 @@ test "each download's bar has its speed, and its dash has what its quality needs
 }
 
 test "the clock zooms and pans by keys, and a new session starts zoomed out" {
-  tab = open_with(ticket)
+  tab = open_with(one_of_each)
   tab.click(css(".clock-pane [aria-label='Zoom in']"))
   expect ranges(tab)[0] == "20:00:07 to 20:00:22"
   tab.press_in(css(".clock-surface"), "right")
@@ -75,7 +76,7 @@ test "the clock zooms and pans by keys, and a new session starts zoomed out" {
 }
 
 test "a drag pans, and stops when the button is let go" {
-  tab = open_with(ticket)
+  tab = open_with(one_of_each)
   tab.click(css(".clock-pane [aria-label='Zoom in']"))
   point(tab, "clock", 0.6)
   tab.pointer_down()
@@ -86,7 +87,7 @@ test "a drag pans, and stops when the button is let go" {
 }
 
 test "a pinch zooms, and a touch that the browser takes over leaves nothing held" {
-  tab = open_with(ticket)
+  tab = open_with(one_of_each)
   surface = css(".clock-surface")
   width = tab.bounding_box(surface).width
   tab.finger_down(surface, width * 0.4, 50.0)
@@ -102,7 +103,7 @@ test "a pinch zooms, and a touch that the browser takes over leaves nothing held
 }
 
 test "the film's cells show what became of each piece, in its quality's row" {
-  tab = open_with(ticket)
+  tab = open_with(one_of_each)
   expect edges(tab, ".pieces .fate-watched", 36.0) == ["0-4", "4-8", "8-10", "28-30", "30-31"]
   expect edges(tab, ".pieces .fate-discarded", 36.0) == ["8-12", "10-12", "12-16"]
   expect edges(tab, ".pieces .fate-waiting", 36.0) == ["31-32", "32-36"]
@@ -111,7 +112,7 @@ test "the film's cells show what became of each piece, in its quality's row" {
 }
 
 test "the ribbon narrows a freeze to the position at which it happened" {
-  tab = open_with(ticket)
+  tab = open_with(one_of_each)
 
   // The outage ran from 13 s to 20 s of the 30, at 0:08 of the 36 s of film.
   expect path(tab, ".ribbon .cause-outage")
@@ -120,7 +121,7 @@ test "the ribbon narrows a freeze to the position at which it happened" {
 }
 
 test "zooming either pane moves the other" {
-  tab = open_with(ticket)
+  tab = open_with(one_of_each)
   tab.click(css(".clock-pane [aria-label='Zoom in']"))
   expect ranges(tab) == ["20:00:07 to 20:00:22", "0:04 to 0:32"]
   tab.click(css(".film-pane [aria-label='Show all']"))
@@ -132,7 +133,7 @@ test "zooming either pane moves the other" {
 fn phone(tab: BrowserTab) -> List<Text> { tab.texts(css(".overlay span, .time, .readings dd")) }
 
 test "the phone and both cursors follow the pointer, and go back when it leaves" {
-  tab = open_with(ticket)
+  tab = open_with(one_of_each)
   tab.hover(css("h1"))
   frozen: List<Text> = ["Frozen", "0:08 / 0:40", "20:00:16", "0 s", "1.1 MB", "0 B", "0 B"]
   expect phone(tab) == frozen
@@ -146,7 +147,7 @@ test "the phone and both cursors follow the pointer, and go back when it leaves"
 }
 
 test "a click on the film pins the moment when that position played" {
-  tab = open_with(ticket)
+  tab = open_with(one_of_each)
   point(tab, "film", 6.5 / 36.0)
   tab.pointer_down()
   tab.pointer_up()
@@ -155,7 +156,7 @@ test "a click on the film pins the moment when that position played" {
 }
 
 test "a replay runs at its pace, explains the freezes it meets, and stops at the end" {
-  tab = open_with(ticket)
+  tab = open_with(one_of_each)
   tab.click("Replay")
   expect phone(tab)[0] == "Starting"
   wait(670ms)
@@ -172,7 +173,7 @@ test "a replay runs at its pace, explains the freezes it meets, and stops at the
 }
 
 test "the slider moves the moment, and a zoomed pane keeps it in view" {
-  tab = open_with(ticket)
+  tab = open_with(one_of_each)
   tab.click(css(".clock-pane [aria-label='Zoom in']"))
   tab.type("Moment", "29")
   expect phone(tab)[..3] == ["Playing in 240p", "0:30 / 0:40", "20:00:29"]
@@ -180,7 +181,7 @@ test "the slider moves the moment, and a zoomed pane keeps it in view" {
 }
 
 test "opening a shorter session during a replay stops it, and brings the cursor back" {
-  tab = open_with(ticket)
+  tab = open_with(one_of_each)
   tab.type("Moment", "29")
   tab.type("Replay speed", "1×")
   tab.click("Replay")
@@ -194,7 +195,7 @@ test "opening a shorter session during a replay stops it, and brings the cursor 
 
 // A test's wheel never has Ctrl held, so zooming by the wheel can't be tried here.
 test "a double click zooms where it points, and only a sideways wheel pans" {
-  tab = open_with(ticket)
+  tab = open_with(one_of_each)
   surface = css(".clock-surface")
   tab.scroll_by(surface, 0.0, 10.0)
   expect ranges(tab)[0] == "20:00:00 to 20:00:30"
@@ -212,7 +213,7 @@ test "a double click zooms where it points, and only a sideways wheel pans" {
 fn style(tab: BrowserTab, target: Str) -> Text { tab.attribute(target, "style") else "" }
 
 test "ticks, flags and the data bar are where their numbers say" {
-  tab = open_with(ticket)
+  tab = open_with(one_of_each)
   tab.resize(1280, 800)
   expect tab.texts(css(".clock-pane .ticks span"))[..3] == ["20:00:00", "20:00:05", "20:00:10"]
   expect style(tab, css(".clock-pane .ticks span", text: "20:00:15")).contains("left: 50%")
@@ -227,7 +228,7 @@ test "ticks, flags and the data bar are where their numbers say" {
 
 test "an axis's last tick is left out if its label doesn't fit, and only then" {
   set_time_limit(2m)
-  tab = open_with(ticket.replace("0:40,4", "0:31.5,4").replace("download,20:00:24", "# "))
+  tab = open_with(one_of_each.replace("0:40,4", "0:31.5,4").replace("download,20:00:24", "# "))
   tab.resize(1280, 800)
   expect tab.texts(css(".clock-pane .ticks span")).last() == "20:00:25"
   expect tab.texts(css(".film-pane .ticks span")).last() == "0:30"
@@ -280,6 +281,7 @@ test "the summary gives the amounts, and the reserve's graph marks them, however
 }
 
 test "a log without amounts shows none" {
-  expect open_with(ticket).count(css(".amounts, .to-start, .to-refill, .refilling, .is-refilling"))
+  expect open_with(one_of_each)
+      .count(css(".amounts, .to-start, .to-refill, .refilling, .is-refilling"))
     == 0
 }

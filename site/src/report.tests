@@ -1,47 +1,28 @@
-import ./charts/clock_lanes
-import ./charts/film_lane
-import ./charts/linking
 import ./charts/race { race_for }
-import ./logs/reader { read_log }
 import ./rules/analysis { analyze }
-import ./rules/fixtures { fetch, high, low, medium, press, session_of }
-import ./rules/tiny { Rewinds, Rung, Tiny, TinyDownload, arrival }
 import ./rules/playback { stretch_at }
 import ./rules/session { Film, Session }
-import ./ticket {
+import ./testing/answers {
+  analyzed, cannot_tell, expect_drawn, findings, findings_of, freezes_and_bytes, went_on,
+}
+import ./testing/logs {
   dead_run, eko_bridge, eko_heading, goes_on_from_8, jumps_back, refilling, three_slow_pieces,
 }
-
-// Runs all that the page says and draws, to find a session that makes it panic.
-fn present(log: SessionLog) -> Text {
-  analysis = analyze(log.session)
-  clock = linking.whole_clock(analysis)
-  film = linking.whole_film(analysis)
-  expect linking.clock_for(analysis, film) == clock
-  ceiling = clock_lanes.reserve_ceiling(analysis.levels, log.session.amounts)
-  drawn = clock_lanes.reserve_area(analysis.levels, ceiling, clock)
-    + clock_lanes.speed_bars(log.session.downloads(), clock_lanes.speed_scale(log.session), clock)
-    + film_lane.cells(analysis.accounts, log.session.qualities, film, _ => true)
-  expect not drawn.lower_ascii().contains("n")  // That would be NaN or an infinity.
-
-  for freeze in analysis.freezes {
-    would_be_in_time = race_for(log.session, freeze).runners.any(it => it.kind == :in_time)
-    expect would_be_in_time == (freeze.reason.cause() == :quality)
-  }
-
-  report(log, analysis, 100_000)
-}
+import ./testing/sessions { fetch, press, session_of }
+import ./testing/tiny { Rewinds, Rung, Tiny, arrival }
 
 test "any session can be told and drawn, and a race is won only where quality is blamed" (
   tiny: Tiny,
 ) {
   for session in tiny.with_each_player() {
-    _ = present(SessionLog { title: "Tiny", note: "", start: 0, session })
+    analysis = analyze(session)
+    expect_drawn(analysis)
+    _ = findings_of(analysis)
   }
 }
 
 test "the largest numbers that a log allows don't overflow" {
-  text = present(read_log("""
+  text = findings("""
     film,Vast,12:00:00,6:00:00
     quality,least,1
     quality,most,1000000
@@ -49,22 +30,19 @@ test "the largest numbers that a log allows don't overflow" {
     download,23:00:00,23:00:00,0,most,1000000000
     download,23:00:00,11:00:00,1,most,1000000000
     end,11:00:00
-    """))
+    """)
   expect text.contains("It froze once, for 6 h 0 min.")
 }
 
 test "a film that an outage kept from starting is said never to have started" {
-  text =
-    present(read_log("film,F,60,4\nquality,240p,200\nstart,0\nend,9\ndownload,0,8,0,240p,0,failed"))
+  text = findings("film,F,60,4\nquality,240p,200\nstart,0\nend,9\ndownload,0,8,0,240p,0,failed")
   expect text.lines()[1]
     == "The film never started, in 9.0 s of waiting. All of that was down to the connection."
 }
 
 test "a film that never started is said to have kept the viewer waiting for the whole wait" {
-  text = present(
-    read_log(
-      "film,F,60,4\nquality,240p,200\nstart,0\nend,90\ndownload,0,8,0,240p,0,failed\njump,9,30"
-    )
+  text = findings(
+    "film,F,60,4\nquality,240p,200\nstart,0\nend,90\ndownload,0,8,0,240p,0,failed\njump,9,30"
   )
   expect text.lines()[1]
     == "The film never started, in 90.0 s of waiting. 9.0 s of that was down to the connection."
@@ -73,16 +51,14 @@ test "a film that never started is said to have kept the viewer waiting for the 
 test "a request from before the viewer's last jump isn't said never to have been made" {
   log = "film,F,60,4\nquality,240p,200\nstart,0\nend,9\ndownload,0,1,0,240p,100000\n"
     + "download,1,2,1,240p,0,failed\njump,3,1\n"
-  expect present(read_log(log)).contains("Since the viewer's last jump, nothing asked for piece 1.")
-  expect present(read_log("{log}download,7,8,1,240p,100000")).contains(
+  expect findings(log).contains("Since the viewer's last jump, nothing asked for piece 1.")
+  expect findings("{log}download,7,8,1,240p,100000").contains(
     "Since the viewer's last jump, nothing asked for piece 1 until it was already needed."
   )
 }
 
 test "causes that tie aren't called the main one" {
-  text = present(
-    read_log("film,F,60,4\nquality,240p,200\nstart,0\nend,9\ndownload,0,1,0,240p,9\njump,7,30")
-  )
+  text = findings("film,F,60,4\nquality,240p,200\nstart,0\nend,9\ndownload,0,1,0,240p,9\njump,7,30")
   expect text.lines()[1]
     == "It froze 2 times, for 4.0 s in all. No one cause accounts for most of that."
 }
@@ -148,6 +124,7 @@ fn expect_true_words(session: Session) {
 
 // Each is made up to a second after the jump, and lasts 5, 10 or 15 s.
 type HalfSeconds = Int where 0 <= it <= 2
+
 type FiveSeconds = Int where 1 <= it <= 3
 data Request { delay: HalfSeconds, duration: FiveSeconds, rung: Rung }
 
@@ -171,8 +148,9 @@ fn expect_long_waits(requests: [Request], bytes_per_kbps: Int) {
     film = Film { length: 60_000, piece_length: 20_000 }
     session =
       session_of([fetch(0, 0, 1000)] + downloads, 2000 + wait, [press(2000, :jump(20_000))], film)
-    freeze = analyze(session).freezes[0]
-    found = present(SessionLog { title: "Waits", note: "", start: 0, session })
+    analysis = analyze(session)
+    expect_drawn(analysis)
+    (freeze, found) = (analysis.freezes[0], findings_of(analysis))
     advice = wording.advice(freeze)
     if has_crawled {
       expect freeze.reason is :too_slow(_) and not found.contains("long wait")
@@ -194,34 +172,29 @@ fn expect_long_waits(requests: [Request], bytes_per_kbps: Int) {
   }
 }
 
-// The findings' lines about the freezes and the bytes.
-fn findings(log: Str) -> List<Text> {
-  body = present(read_log(log)).cut_text("\n\n").1 else panic("a blank line ends the heading")
-  lines = body.lines().filter(line => not line.is_empty())
-  lines[..lines.size - 1].map(line => "{line}")
-}
-
-const went_on = "The film went on once the piece arrived."
 const jump_back = "1. Jump: 1.0 s from 00:00:10, at 0:00 in the film. The jump from 0:09 to 0:00 left nothing in reserve. {went_on}"
 
 test "a player that goes on beyond what it still holds has no outage after a jump back" {
-  expect findings(jumps_back(goes_on_from_8)) == [
+  expect freezes_and_bytes(jumps_back(goes_on_from_8)) == [
     jump_back,
     "Of 1.1 MB downloaded, 950 kB was watched, 0 B was discarded and 150 kB was still waiting.",
   ]
 }
 
 test "a jump back drops the pieces before the first that's passed over" {
-  expect findings(jumps_back(["download,11,20,1,240p,100000", "download,20,21,8,240p,100000"])) == [
-    jump_back,
-    "2. Outage: 5.0 s from 00:00:15, at 0:04 in the film. The line carried piece 1 at 88 kbit/s, and even 240p needs 200 kbit/s. {went_on}",
-    "Of 1.1 MB downloaded, 925 kB was watched, 0 B was discarded and 175 kB was still waiting.",
-  ]
+  expect freezes_and_bytes(jumps_back([
+    "download,11,20,1,240p,100000", "download,20,21,8,240p,100000",
+  ]))
+    == [
+      jump_back,
+      "2. Outage: 5.0 s from 00:00:15, at 0:04 in the film. The line carried piece 1 at 88 kbit/s, and even 240p needs 200 kbit/s. {went_on}",
+      "Of 1.1 MB downloaded, 925 kB was watched, 0 B was discarded and 175 kB was still waiting.",
+    ]
 }
 
 test "a jump back drops everything if nothing is passed over" {
   for rows in [jumps_back([]), jumps_back(["download,10,10.5,8,240p,0,canceled"])] {
-    [first, second, bytes] = findings(rows) else panic("there are two freezes")
+    [first, second, bytes] = freezes_and_bytes(rows) else panic("there are two freezes")
     expect first == jump_back and second.starts_with("2. Outage: 30.0 s from 00:00:15")
     expect bytes
       == "Of 900 kB downloaded, 325 kB was watched, 575 kB was discarded and 0 B was still waiting."
@@ -229,9 +202,9 @@ test "a jump back drops everything if nothing is passed over" {
 }
 
 test "tapping a jump back again doesn't hide what the player kept" {
-  expect findings(jumps_back(goes_on_from_8 + ["jump,10.5,0:00"]))
-    == findings(jumps_back(goes_on_from_8))
-  expect findings(jumps_back(goes_on_from_8 + ["jump,10.5,0:00"])).size == 2
+  expect freezes_and_bytes(jumps_back(goes_on_from_8 + ["jump,10.5,0:00"]))
+    == freezes_and_bytes(jumps_back(goes_on_from_8))
+  expect freezes_and_bytes(jumps_back(goes_on_from_8 + ["jump,10.5,0:00"])).size == 2
 }
 
 const gave_up = "download,1,2,1,720p,600000,canceled"
@@ -239,17 +212,17 @@ const gave_up = "download,1,2,1,720p,600000,canceled"
 test "a request that hangs is an outage, though a faster one came before it" {
   outage = "1. Outage: 58.0 s from 00:00:05, at 0:04 in the film. The line carried piece 1 at"
   hung = "download,2,62,1,240p,0,canceled"
-  expect findings(eko_bridge([gave_up, hung, "download,62,63,1,240p,100000", "end,66"]))[0]
+  expect freezes_and_bytes(eko_bridge([gave_up, hung, "download,62,63,1,240p,100000", "end,66"]))[0]
     == "{outage} 0 kbit/s, and even 240p needs 200 kbit/s. {went_on}"
-  expect findings(eko_bridge([gave_up, "download,2,63,1,240p,100000", "end,66"]))[0]
+  expect freezes_and_bytes(eko_bridge([gave_up, "download,2,63,1,240p,100000", "end,66"]))[0]
     == "{outage} 13 kbit/s, and even 240p needs 200 kbit/s. {went_on}"
 }
 
 test "a request has only crawled if it lasted longer than a piece" {
   rows = [gave_up, "download,6.1,7,1,240p,100000", "end,10"]
-  expect findings(eko_bridge(rows + ["download,2,6,1,240p,0,canceled"]))[0]
+  expect freezes_and_bytes(eko_bridge(rows + ["download,2,6,1,240p,0,canceled"]))[0]
     .starts_with("1. Quality too high: 2.0 s from 00:00:05")
-  expect findings(eko_bridge(rows + ["download,2,6.1,1,240p,0,canceled"]))[0]
+  expect freezes_and_bytes(eko_bridge(rows + ["download,2,6.1,1,240p,0,canceled"]))[0]
     .starts_with("1. Outage: 2.0 s from 00:00:05")
 }
 
@@ -269,43 +242,43 @@ test "two minutes of canceled requests that bring nothing are an outage, whereve
       "2 min 1 s from 00:00:00, at 0:00 in the film. The line carried piece 0",
     ),
   ] {
-    expect findings(log).size == 2 and findings(log)[0] == "1. Outage: {freeze} {dead}"
+    expect freezes_and_bytes(log).size == 2
+      and freezes_and_bytes(log)[0] == "1. Outage: {freeze} {dead}"
   }
 }
 
 test "slow canceled requests have only crawled if together they lasted longer than a piece" {
   rows = [gave_up, "download,2,4,1,240p,0,canceled", "download,6.1,7,1,240p,100000", "end,10"]
-  expect findings(eko_bridge(rows + ["download,4,6,1,240p,0,canceled"]))[0]
+  expect freezes_and_bytes(eko_bridge(rows + ["download,4,6,1,240p,0,canceled"]))[0]
     .starts_with("1. Quality too high: 2.0 s from 00:00:05")
-  expect findings(eko_bridge(rows + ["download,4,6.1,1,240p,0,canceled"]))[0]
+  expect freezes_and_bytes(eko_bridge(rows + ["download,4,6.1,1,240p,0,canceled"]))[0]
     .starts_with("1. Outage: 2.0 s from 00:00:05")
 }
 
 test "the last request to crawl can itself be too ambitious" {
   rows = ["download,1,2,1,240p,100000", "download,2,52,2,720p,1000000", "end,55"]
-  expect findings(eko_bridge(rows))[0]
+  expect freezes_and_bytes(eko_bridge(rows))[0]
     == "1. Quality too high: 43.0 s from 00:00:09, at 0:08 in the film. The player asked for piece 2 in 720p, and the line carried 160 kbit/s. At that speed, 240p would have arrived with 2.0 s to spare. {went_on}"
 }
 
 const first_request = "{eko_heading}\ndownload,0,1,0,720p,600000"
-const cannot_tell = "The log can't tell a phone that was offline from a player that was stuck."
 
 test "a film that won't start after a fast failure and a long silence had an outage" {
   log = "{first_request},failed\nend,120"
-  expect present(read_log(log)).lines()[1]
+  expect findings(log).lines()[1]
     == "The film never started, in 2 min 0 s of waiting. All of that was down to the connection."
-  expect findings(log)[0]
+  expect freezes_and_bytes(log)[0]
     == "1. Outage: 2 min 0 s from 00:00:00, at 0:00 in the film. There was 1 min 59 s of silence in all, with no request for piece 0 under way. 1 request for piece 0 failed. {cannot_tell} The viewer left with the picture still frozen."
 }
 
 test "a silent start with no failure is no freeze" {
-  expect analyze(read_log("{first_request},canceled\nend,120").session).freezes.is_empty()
+  expect analyzed("{first_request},canceled\nend,120").freezes.is_empty()
 }
 
 test "a start that failed at speed is a freeze only if the silence is longer than a piece" {
   log = "{first_request},failed\nend,8\n"
-  expect analyze(read_log("{log}download,5,6,0,240p,100000").session).freezes.is_empty()
-  expect findings("{log}download,5.1,6,0,240p,100000")[0]
+  expect analyzed("{log}download,5,6,0,240p,100000").freezes.is_empty()
+  expect freezes_and_bytes("{log}download,5.1,6,0,240p,100000")[0]
     .starts_with("1. Outage: 6.0 s from 00:00:00, at 0:00 in the film. There was 4.1 s of silence")
 }
 
@@ -314,7 +287,7 @@ const held_enough = "The film went on once the player held enough."
 
 // What the findings say of the first freeze, after its times.
 fn story(log: Str) -> Text {
-  findings(log)[0].cut_text(" in the film. ").1 else panic("there's a freeze")
+  freezes_and_bytes(log)[0].cut_text(" in the film. ").1 else panic("there's a freeze")
 }
 
 test "dead time is told with what it was made of" {
@@ -350,7 +323,7 @@ test "a refill that the viewer cuts short isn't said to have ended" {
 }
 
 test "a freeze of one part, after a pause, is told of its own missing piece" {
-  expect findings(refilling(three_slow_pieces + ["pause,7", "resume,9"]))[1]
+  expect freezes_and_bytes(refilling(three_slow_pieces + ["pause,7", "resume,9"]))[1]
     == "2. Quality too high: 2.0 s from 00:00:09, at 0:04 in the film. The player asked for piece 2 in 720p, and the line carried 1.6 Mbit/s. At that speed, 480p would have arrived with 1.0 s to spare. {went_on}"
 }
 
@@ -358,23 +331,22 @@ test "a long wait names a later part's request, if that ran longest" {
   log = refilling([
     "jump,2,10:02", "download,2,3,150,240p,100000", "download,3,15,151,720p,1000000", "end,18",
   ])
-  expect findings(log)[0]
+  expect freezes_and_bytes(log)[0]
     == "1. Jump: 13.0 s from 00:00:02, at 10:02 in the film. The jump from 0:01 to 10:02 left nothing in reserve. This was a long wait. The longest-running request for piece 151 was in 720p, at 666 kbit/s. Piece 150 came after 1.0 s, and the player waited 12.0 s more to refill, for piece 151. {held_enough}"
 }
 
 test "a player that never holds its amount to start never starts" {
   log = eko_bridge(["player,60,60", "end,5"])
-  expect present(read_log(log)).lines()[1] == "The film never started, in 5.0 s of waiting."
+  expect findings(log).lines()[1] == "The film never started, in 5.0 s of waiting."
 }
 
 test "a start that's no freeze isn't said to have no sign of failure, if a later piece failed" {
   log = eko_bridge(["download,1,2,1,240p,0,failed", "end,5", "player,60,60"])
-  analysis = analyze(read_log(log).session)
+  analysis = analyzed(log)
   expect wording.verdict(analysis) == "The film never started, in 5.0 s of waiting."
   expect wording.why_no_freeze(analysis)
     == "No picture was ever shown. The player was building up its reserve, and the log shows too little to call that an outage. 1 request failed."
-  expect wording.why_no_freeze(analyze(read_log("{eko_heading}\nend,5").session))
-    .contains("no sign")
+  expect wording.why_no_freeze(analyzed("{eko_heading}\nend,5")).contains("no sign")
 }
 
 test "the findings give both amounts if either is above 0" {
@@ -384,7 +356,7 @@ test "the findings give both amounts if either is above 0" {
     ("player,0.001,0", "The player waits for 0.001 s of film to start, and 0 s to refill."),
     ("player,0,0", "The wait to start was 1.0 s."),
   ] {
-    expect present(read_log(eko_bridge([row, "end,5"]))).lines()[2] == line
+    expect findings(eko_bridge([row, "end,5"])).lines()[2] == line
   }
 }
 
@@ -401,7 +373,8 @@ test "a freeze is refilling just while there's some reserve" (tiny: Tiny, rewind
 test "two canceled requests add up to a crawl even if they ran side by side" {
   hung = "download,2,4.1,1,240p,0,canceled"
   rows = [gave_up, hung, "download,6.1,7,1,240p,100000", "end,10"]
-  expect findings(eko_bridge(rows))[0].starts_with("1. Quality too high: 2.0 s from 00:00:05")
-  expect findings(eko_bridge(rows + [hung]))[0]
+  expect freezes_and_bytes(eko_bridge(rows))[0]
+    .starts_with("1. Quality too high: 2.0 s from 00:00:05")
+  expect freezes_and_bytes(eko_bridge(rows + [hung]))[0]
     == "1. Outage: 2.0 s from 00:00:05, at 0:04 in the film. The line carried piece 1 at 0 kbit/s, and even 240p needs 200 kbit/s. {went_on}"
 }

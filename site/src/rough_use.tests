@@ -1,5 +1,6 @@
 import test_tabs { css, open_tab, wait }
-import ./ticket { open_with, ticket }
+import ./testing/logs { one_of_each }
+import ./testing/page { open_with }
 import ./units { exact_time_of_day }
 
 with test_tabs
@@ -45,7 +46,7 @@ test "a three-hour film opens, adds up and replays, and its flags don't overlap"
 }
 
 test "the page fits a phone, a tablet and a laptop" {
-  tab = open_with(ticket)
+  tab = open_with(one_of_each)
   for width in [320, 390, 768, 1024, 1440] {
     tab.resize(width, 800)
     expect not tab.overflows_horizontally(css("html"))

@@ -1,5 +1,6 @@
 import test_tabs { BrowserTab, css, open_tab }
-import ./ticket { open_with, ticket }
+import ./testing/logs { one_of_each }
+import ./testing/page { open_with }
 
 with test_tabs
 
@@ -9,7 +10,7 @@ fn rows(tab: BrowserTab, columns: Int) -> List<Text> {
 
 test "every freeze is listed, and sorting doesn't change which one a row shows" {
   set_time_limit(2m)
-  tab = open_with(ticket)
+  tab = open_with(one_of_each)
   expect rows(tab, 6) == [
     "Show 1 | 20:00:05 | 0:04 | 4.0 s | Quality too high | The player aimed too high",
     "Show 2 | 20:00:13 | 0:08 | 7.0 s | Outage | The line went down",
@@ -23,7 +24,7 @@ test "every freeze is listed, and sorting doesn't change which one a row shows" 
 
 test "every download is listed with its speed and its fate" {
   set_time_limit(2m)
-  tab = open_with(ticket)
+  tab = open_with(one_of_each)
   tab.click("Downloads (7)")
   expect rows(tab, 7) == [
     "20:00:00.000 | 0 | 800 kbit/s | 100,000 | 0 | 240p | Watched",
@@ -45,7 +46,7 @@ test "a session with no freezes says so" {
 
 test "a filter narrows the downloads, and is cleared by the next session" {
   set_time_limit(2m)
-  tab = open_with(ticket)
+  tab = open_with(one_of_each)
   tab.click("Downloads (7)")
   tab.click(css(".tables .row button", text: "Fate"))
   tab.click(css("label", showing: "Failed"))

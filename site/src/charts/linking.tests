@@ -1,10 +1,9 @@
-import ../logs/reader { read_log }
-import ../rules/analysis { analyze }
-import ../ticket { ticket }
+import ../testing/answers { analyzed }
+import ../testing/logs { one_of_each }
 
 fn seconds(from: Int, to: Int) -> Span { Span { from: from * 1000, to: to * 1000 } }
 
-fn example() -> Analysis { analyze(read_log(ticket).session) }
+fn example() -> Analysis { analyzed(one_of_each) }
 
 test "the film's axis runs to the last piece that was downloaded" {
   expect whole_film(example()) == seconds(0, 36)

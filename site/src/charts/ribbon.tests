@@ -1,7 +1,6 @@
 import ../rules/find_freezes { find_freezes }
-import ../rules/fixtures { fetch, press, session_of }
 import ../rules/playback { replay }
-import ../rules/freeze { Cause }
+import ../testing/sessions { fetch, press, session_of }
 
 test "playing is one band across pieces, and a jump within the reserve splits it" {
   session = session_of([fetch(0, 0, 1000), fetch(1, 0, 1000), fetch(2, 0, 1000)], 10_000, [

@@ -1,7 +1,7 @@
-import ../rules/analysis { analyze }
-import ../rules/ledger { Ledger }
-import ../ticket { eko_bridge, eko_heading }
 import ../rules/freeze { Cause }
+import ../rules/ledger { Ledger }
+import ../testing/answers { analyzed }
+import ../testing/logs { eko_bridge, eko_heading }
 
 const heading = """
   film, Danfo, 0:38, 4
@@ -112,7 +112,7 @@ test "a piece length that's finer than a millisecond is refused, with its line" 
   }
 
   for cell in ["4.171", "4.171000", "0:04.171"] {
-    analysis = analyze(read_log(in_pieces_of(cell)).session)
+    analysis = analyzed(in_pieces_of(cell))
     expect analysis.wait_to_start() == 1000 and analysis.freezes.is_empty()
   }
 }
@@ -233,10 +233,10 @@ test "no text makes the reader panic" (kind: Str, cells: List<Text>) {
   _ = complaints(starting_at(",{cells.join(",")}"))
 }
 
-fn findings(rows: [Text]) -> (List<Cause>, Ledger) {
+fn causes_and_bytes(rows: [Text]) -> (List<Cause>, Ledger) {
   heading_rows =
     "film,Danfo,0:38,4\nquality,240p,200\nquality,480p,800\nquality,720p,2000\nstart,0\nend,10"
-  analysis = analyze(read_log("{heading_rows}\n{rows.join("\n")}").session)
+  analysis = analyzed("{heading_rows}\n{rows.join("\n")}")
   (analysis.freezes.map(freeze => freeze.reason.cause()), analysis.ledger)
 }
 
@@ -246,20 +246,20 @@ test "the order of the rows doesn't choose between two requests that blame diffe
     "download,0,1,0,240p,100000", "jump,2,22", "download,2,3,5,240p,100000",
     "download,3,3.8,6,720p,120000,canceled", "download,3.8,7,6,480p,400000",
   ]
-  expect findings(rows).0 == [:jump, :quality]
-  expect findings(rows.reversed()) == findings(rows)
+  expect causes_and_bytes(rows).0 == [:jump, :quality]
+  expect causes_and_bytes(rows.reversed()) == causes_and_bytes(rows)
 }
 
 test "the order of the rows doesn't choose between two copies that arrived together" {
   rows: List<Text> = ["download,0,1,0,720p,1000000", "download,0.5,1,0,240p,100000"]
-  expect findings(rows).1 == Ledger { watched: 100_000, replaced: 1_000_000 }
-  expect findings(rows.reversed()) == findings(rows)
+  expect causes_and_bytes(rows).1 == Ledger { watched: 100_000, replaced: 1_000_000 }
+  expect causes_and_bytes(rows.reversed()) == causes_and_bytes(rows)
 }
 
 test "of two copies with the same times, the larger is played, whichever row comes first" {
   (small, large) = ("download,0,1,0,240p,100000", "download,0,1,0,720p,1000000")
   for rows in ["{small}\n{large}", "{large}\n{small}"] {
-    analysis = analyze(read_log("{eko_heading}\n{rows}\nend,3").session)
+    analysis = analyzed("{eko_heading}\n{rows}\nend,3")
     expect analysis.stretches[1].screen is :playing(download) and download.quality.name == "720p"
     expect analysis.ledger == Ledger { watched: 500_000, replaced: 100_000, waiting: 500_000 }
   }

@@ -1,8 +1,8 @@
 import ../rules/find_freezes { find_freezes }
+import ../rules/freeze { Cause }
 import ../rules/lost_rows { find_lost_row }
 import ../rules/playback { replay, stretch_at }
 import ./reader { read_log }
-import ../rules/freeze { Cause }
 
 fn expect_same_stalls(script: Script) {
   recording = record(script)

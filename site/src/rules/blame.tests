@@ -1,11 +1,11 @@
+import ../testing/model { step_through }
+import ../testing/sessions { fetch, high, low, medium, press, session_of }
+import ../testing/tiny { Rewinds, Tick, Tiny, TinyDownload }
 import ./find_freezes { find_freezes }
 import ./first_wait { first_picture }
-import ./fixtures { fetch, high, low, medium, press, session_of }
-import ./tiny { Rewinds, Tick, Tiny, TinyDownload }
 import ./freeze { Cause }
-import ./model { step_through }
 import ./playback { replay, stretch_at }
-import ./session { Amounts, Download, Ms, Press }
+import ./session { Amounts, Ms, Press }
 
 fn describe(reason: Reason) -> Text {
   match reason {

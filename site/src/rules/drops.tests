@@ -1,4 +1,4 @@
-import ./fixtures { fetch, press, session_of }
+import ../testing/sessions { fetch, press, session_of }
 
 // The player has pieces 0 to 3 when the viewer jumps back at 6 s, and piece 0 comes again at 7 s.
 // This gives the pieces that it holds when the session ends.

@@ -1,7 +1,7 @@
+import ../testing/model { arrivals, step_through }
+import ../testing/sessions { fetch, high, press, session_of }
+import ../testing/tiny { Rewinds, Tiny }
 import ./drops { find_drops }
-import ./fixtures { fetch, high, press, session_of }
-import ./tiny { Rewinds, Tiny }
-import ./model { arrivals, step_through }
 import ./playback { replay }
 
 fn final_ledger(session: Session) -> Ledger {

@@ -1,13 +1,12 @@
-import ../logs/reader { read_log }
-import ../ticket { eko_bridge, eko_heading, refilling, three_slow_pieces }
+import ../testing/answers { analyzed }
+import ../testing/logs { eko_bridge, eko_heading, refilling, three_slow_pieces }
+import ../testing/model { step_through }
+import ../testing/tiny { Rewinds, Tiny }
 import ./analysis { analyze }
-import ./tiny { Rewinds, Tiny }
-import ./model { step_through }
-import ./playback { stretch_at }
 
 // Each freeze's times, the pieces of its parts, and its cause.
 fn freezes(log: Str) -> List<Text> {
-  analyze(read_log(log).session).freezes.map(freeze => {
+  analyzed(log).freezes.map(freeze => {
     why = match freeze.reason {
       :dead(time) => "dead {time}"
       :silent(time, _) => "silent {time}"
@@ -23,7 +22,7 @@ test "a player that refills has one long freeze, where one that doesn't has thre
   log = eko_bridge(three_slow_pieces)
   for row in ["player,2.5,5", "player,2.5,4.001"] {
     expect freezes("{log}\n{row}") == ["5000-11000 for 1 2: 480p by 3000"]
-    analysis = analyze(read_log("{log}\n{row}").session)
+    analysis = analyzed("{log}\n{row}")
     expect analysis.reserve_at(8000) == 4000
     expect (analysis.ledger.watched, analysis.ledger.waiting) == (2_350_000, 750_000)
   }
@@ -95,7 +94,7 @@ test "a jump that leaves less than the amount to start is one long wait, even if
   for jumps in ["jump,2,10:02", "jump,2,10:02\njump,4,10:02"] {
     log = refilling(rows + [jumps, "end,18"])
     expect freezes(log) == ["2000-15000 for 150 151: jump"]
-    freeze = analyze(read_log(log).session).freezes[0]
+    freeze = analyzed(log).freezes[0]
     expect freeze.is_long_wait() and freeze.longest_attempt()?.piece == 151
   }
 
@@ -108,7 +107,7 @@ test "a pause or a jump splits a freeze, and each half is judged by its own miss
     == [first, "9000-11000 for 2: 480p by 8000"]
   resumed_late = refilling(three_slow_pieces + ["pause,7", "resume,12"])
   expect freezes(resumed_late) == [first]
-  expect stretch_at(analyze(read_log(resumed_late).session).stretches, 12_000).screen is :playing(_)
+  expect stretch_at(analyzed(resumed_late).stretches, 12_000).screen is :playing(_)
   expect freezes(refilling(three_slow_pieces + ["jump,7,0:05"]))
     == [first, "10000-16000 for 2 3: 480p by 8000"]
 }
@@ -116,7 +115,7 @@ test "a pause or a jump splits a freeze, and each half is judged by its own miss
 fn starting(rows: [Str]) -> Text { "{eko_bridge(rows)}\nplayer,6,5" }
 
 test "a start that waits for a second piece is no freeze" {
-  analysis = analyze(read_log(starting(["download,1,2,1,240p,100000", "end,5"])).session)
+  analysis = analyzed(starting(["download,1,2,1,240p,100000", "end,5"]))
   expect analysis.wait_to_start() == 2000 and analysis.freezes.is_empty()
 }
 

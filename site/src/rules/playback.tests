@@ -1,6 +1,6 @@
-import ./fixtures { fetch, high, press, session_of }
-import ./tiny { Rewinds, Tiny }
-import ./model { step_through }
+import ../testing/model { step_through }
+import ../testing/sessions { fetch, high, press, session_of }
+import ../testing/tiny { Rewinds, Tiny }
 import ./session { Amounts }
 
 fn word_for(screen: Screen) -> Text {

@@ -1,7 +1,7 @@
+import ../testing/model { step_through }
+import ../testing/sessions { fetch, press, session_of }
+import ../testing/tiny { Rewinds, Tiny }
 import ./drops { find_drops }
-import ./fixtures { fetch, press, session_of }
-import ./tiny { Rewinds, Tiny }
-import ./model { step_through }
 import ./playback { replay, stretch_at }
 
 fn corners(session: Session) -> List<(Int, Int)> {

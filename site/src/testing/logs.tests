@@ -1,3 +1,5 @@
+// Logs that several files of tests use.
+
 // One session that has a freeze of each kind, small enough to work out by hand.
 //
 //   clock   screen          film        why
@@ -11,9 +13,7 @@
 //   24-26   240p            0:28-0:30
 //   26-29   paused          0:30
 //   29-30   240p            0:30-0:31   a quarter of piece 7 and all of piece 8 are left waiting
-import test_tabs { BrowserTab, css, open_tab }
-
-pub const ticket = """
+pub const one_of_each = """
   film,Eko Bridge,0:40,4
   note,Ticket 7
   quality,240p,200
@@ -32,7 +32,7 @@ pub const ticket = """
   end,20:00:30
   """
 
-// The tickets' cases are this heading and a few rows of their own.
+// Most logs are this heading and a few rows of their own.
 pub const eko_heading = """
   film,Eko Bridge,1:38:00,4
   quality,240p,200
@@ -55,22 +55,6 @@ pub fn jumps_back(rows: [Str]) -> Text {
 pub const goes_on_from_8: List<Str> = [
   "download,11,12,8,240p,100000", "download,12,13,9,240p,100000",
 ]
-
-pub fn open_with(log: Str) -> BrowserTab {
-  tab = open_tab("/")
-  tab.click("Paste or edit")
-  tab.type("Log", log)
-  tab.click("Rebuild the session")
-  tab
-}
-
-// A long log is slow to type.
-pub fn open_as_file(log: Str) -> BrowserTab {
-  tab = open_tab("/")
-  tab.add_file("log.csv", "text/csv", log.bytes)
-  tab.drop_files(css(".page"), ["log.csv"])
-  tab
-}
 
 // Eko Bridge, with a player that starts with 2.5 s of film and refills to 5 s.
 pub fn refilling(rows: [Str]) -> Text { "{eko_bridge(rows)}\nplayer,2.5,5" }

@@ -1,5 +1,5 @@
 // Small sessions for the tests of the rules. The film is 38 s long, in pieces of 4 s.
-import ./session {
+import ../rules/session {
   Amounts, ByteCount, Control, Download, Film, Ms, Outcome, Press, Quality, Session,
 }
 

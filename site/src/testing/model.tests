@@ -1,7 +1,7 @@
 // A player for the tiny sessions that steps through each millisecond, written from README.md's
 // rules. It shares no code with the replay.
-import ./playback { Screen }
-import ./session { Amounts, Download, Session }
+import ../rules/playback { Screen }
+import ../rules/session { Amounts, Download, Session }
 
 // `store` has the copy of each piece that the player holds.
 pub data Frame {

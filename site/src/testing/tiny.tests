@@ -1,7 +1,7 @@
 // Drawn sessions. They last up to 60 ms, so that a model can step through each millisecond, and so
 // that events often coincide. Each field is drawn from its type's range, and used as it is.
-import ./fixtures { fetch, high, low, medium, press, session_of }
-import ./session { Amounts, Film, Ms, Outcome, Quality, Session }
+import ../rules/session { Amounts, Film, Ms, Outcome, Quality, Session }
+import ./sessions { fetch, high, low, medium, press, session_of }
 
 // It has five pieces, and the last is short.
 const tiny_film = Film { length: 18, piece_length: 4 }
@@ -12,6 +12,7 @@ pub type TinyEnd = Int where 30 <= it <= 60
 
 // Requests are made by the earliest end, so that most have time to matter.
 pub type RequestTime = Int where 0 <= it <= 30
+
 pub type TinyDuration = Int where 1 <= it <= 21
 pub type ShortDuration = Int where 0 <= it <= 3
 
@@ -20,6 +21,7 @@ pub type TinyBytes = Int where 0 <= it <= 3000
 
 // A jump can be aimed beyond the film's end, and an amount can be more than the whole film.
 pub type TinyLength = Int where 0 <= it <= tiny_film.length + 1
+
 pub type PartWay = Int where 0 < it < tiny_film.length
 
 pub type TinyControl = pause | resume | jump(to: TinyLength)
@@ -112,6 +114,7 @@ pub type RewindTime = Int where 2 <= it <= 22
 
 // It lands in the first two pieces, and the player goes on from one of the others.
 pub type EarlyPosition = Int where 0 <= it < 2 * tiny_film.piece_length
+
 pub type LatePiece = Int where 2 <= it < tiny_film.piece_count()
 pub type Delay = Int where 0 <= it <= 2
 

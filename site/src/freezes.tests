@@ -1,5 +1,5 @@
 import test_tabs { BrowserTab, css, open_tab }
-import ./testing/answers { cannot_tell, went_on }
+import ./testing/answers { offline_or_stuck, went_on }
 import ./testing/logs {
   dead_run, eko_bridge, eko_heading, one_of_each, refilling, three_slow_pieces,
 }
@@ -118,7 +118,7 @@ test "a minute's silence after a lost signal is an outage, on the card and in th
   expect tab.texts(css(".verdict"))
     == ["It froze once, for 60.0 s. All of that was down to the connection."]
   when = "60.0 s from 00:00:05, at 0:04 in the film"
-  why = "There was 59.0 s of silence in all, with no request for piece 1 under way. 3 requests for piece 1 failed. {cannot_tell} {went_on}"
+  why = "There was 59.0 s of silence in all, with no request for piece 1 under way. 3 requests for piece 1 failed. {offline_or_stuck} {went_on}"
   expect card(tab) == ["Outage", "1 of 1", "The player went silent", when, why]
   expect race(tab) == ["720p", "failed", "240p", "failed", "240p", "failed", "240p", "60.0 s late"]
   expect advice(tab) == ["Suggest downloading the film first, where the signal is good."]
@@ -135,7 +135,7 @@ test "a minute's silence after a jump is an outage" {
     "1 of 1",
     "The player went silent",
     "61.0 s from 00:00:02, at 10:00 in the film",
-    "There was 59.0 s of silence in all, with no request for piece 150 under way. 1 request for piece 150 failed. {cannot_tell} {went_on}",
+    "There was 59.0 s of silence in all, with no request for piece 150 under way. 1 request for piece 150 failed. {offline_or_stuck} {went_on}",
   ]
 }
 
@@ -146,7 +146,7 @@ test "a silence that lasts until the viewer leaves is an outage" {
     "1 of 1",
     "The player went silent",
     "1 min 55 s from 00:00:05, at 0:04 in the film",
-    "There was 1 min 55 s of silence in all, with no request for piece 1 under way. 1 request for piece 1 failed. {cannot_tell} The viewer left with the picture still frozen.",
+    "There was 1 min 55 s of silence in all, with no request for piece 1 under way. 1 request for piece 1 failed. {offline_or_stuck} The viewer left with the picture still frozen.",
   ]
   expect race(tab) == ["720p", "failed"]
 }
@@ -166,7 +166,7 @@ test "a silence of exactly half the freeze isn't enough" {
   longer = card(open_eko_bridge([jump, "download,9.1,14,150,720p,1000000", "end,16"]))
   expect longer[0] == "Outage"
   expect longer[4]
-    == "There was 6.1 s of silence in all, with no request for piece 150 under way. {cannot_tell} {went_on}"
+    == "There was 6.1 s of silence in all, with no request for piece 150 under way. {offline_or_stuck} {went_on}"
 }
 
 test "a request from before the line failed is no evidence about quality" {

@@ -6,11 +6,18 @@ import ../charts/race { race_for }
 import ../logs/reader { SessionLog, read_log }
 import ../report { report }
 import ../rules/analysis { Analysis, analyze }
+import ../rules/find_freezes { find_freezes }
+import ../rules/freeze { Reason }
+import ../rules/playback { replay }
+import ../rules/session { Download, Ms, Press }
+import ./sessions { fetch, session_of }
 
 const highest_price = 100_000
 
 pub const went_on = "The film went on once the piece arrived."
-pub const cannot_tell = "The log can't tell a phone that was offline from a player that was stuck."
+
+pub const offline_or_stuck =
+  "The log can't tell a phone that was offline from a player that was stuck."
 
 pub fn analyzed(log: Str) -> Analysis { analyze(read_log(log).session) }
 
@@ -51,4 +58,37 @@ pub fn expect_drawn(analysis: Analysis) {
     would_be_in_time = race_for(session, freeze).runners.any(it => it.kind == :in_time)
     expect would_be_in_time == (freeze.reason.cause() == :quality)
   }
+}
+
+pub fn reason_text(reason: Reason) -> Text {
+  match reason {
+    :dead(time) => "dead {time}"
+    :silent(time, failures) => "silent {time}, failed {failures}"
+    :line_failed(failures) => "line failed {failures}"
+    :too_slow(download) => "{download.kbps()} kbps"
+    :asked_late(first) => if first is none { "unasked" } else { "late" }
+    :too_ambitious(smaller) => "{smaller.quality.name} by {smaller.arrival}"
+    :jumped(jump) => "jump to {jump.to}"
+  }
+}
+
+// The time and reason of each freeze. The first piece plays from 1000 to 5000, unless a press comes
+// first.
+pub fn verdicts(later: List<Download>, end: Ms, presses: List<Press> = []) -> List<Text> {
+  session = session_of([fetch(0, 0, 1000)] + later, end, presses)
+  find_freezes(session, replay(session)).map(it => "{it.from}-{it.to} {reason_text(it.reason)}")
+}
+
+// Each freeze's times, the pieces of its parts, and its cause.
+pub fn freeze_parts(log: Str) -> List<Text> {
+  analyzed(log).freezes.map(freeze => {
+    why = match freeze.reason {
+      :dead(time) => "dead {time}"
+      :silent(time, _) => "silent {time}"
+      :too_ambitious(smaller) => "{smaller.quality.name} by {smaller.arrival}"
+      else => "{freeze.reason.cause().name}"
+    }
+
+    "{freeze.from}-{freeze.to} for {freeze.parts.map(it => "{it.piece}").join(" ")}: {why}"
+  })
 }

@@ -73,3 +73,9 @@ pub fn dead_run(from: Int, piece: Int) -> Text {
 
   "{canceled.join("")}download,{from + 120},{from + 121},{piece},240p,100000"
 }
+
+// It comes a second after it's needed.
+pub const slow_second_piece = "download,1,6,1,720p,1000000"
+
+// It was fast enough for a smaller version to have come in time.
+pub const gave_up = "download,1,2,1,720p,600000,canceled"

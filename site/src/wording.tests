@@ -2,9 +2,13 @@ import ./charts/race { race_for }
 import ./rules/analysis { analyze }
 import ./rules/session { Film }
 import ./testing/answers {
-  analyzed, expect_drawn, findings, findings_of, freezes_and_bytes, offline_or_stuck, went_on,
+  analyzed, expect_drawn, findings, findings_of, freezes_and_bytes, left_little, offline_or_stuck,
+  went_on,
 }
-import ./testing/logs { eko_bridge, eko_heading, refilling, slow_second_piece, three_slow_pieces }
+import ./testing/logs {
+  continuing, eko_bridge, eko_heading, next_after_3_s, refilling, slow_second_piece,
+  three_slow_pieces,
+}
 import ./testing/sessions { fetch, press, session_of }
 import ./testing/tiny { Rung, Tiny, arrival }
 
@@ -31,6 +35,15 @@ test "causes that tie aren't called the main one" {
   text = findings("film,F,60,4\nquality,240p,200\nstart,0\nend,9\ndownload,0,1,0,240p,9\njump,7,30")
   expect text.lines()[1]
     == "It froze 2 times, for 4.0 s in all. No one cause accounts for most of that."
+}
+
+test "the verdict names the viewer's jumps only if some freeze is down to one" {
+  paused = next_after_3_s + ["pause,3.2", "resume,3.4", "pause,6"]
+  expect findings(continuing(paused, from: "40:02")).lines()[1]
+    == "It froze 2 times, for 0.8 s in all. All of that was down to continuing part-way through."
+  jumped = next_after_3_s + ["jump,7,50:00", "download,7,7.1,750,240p,100000", "pause,8"]
+  expect findings(continuing(jumped, from: "40:02")).lines()[1]
+    == "It froze 2 times, for 1.1 s in all. All of that was down to the viewer's jumps."
 }
 
 test "a verdict that gives the time spent waiting gives all of it" (tiny: Tiny) {
@@ -112,6 +125,7 @@ fn expect_true_words(session: Session) {
 
 // Each is made up to a second after the jump, and lasts 5, 10 or 15 s.
 type HalfSeconds = Int where 0 <= it <= 2
+
 type FiveSeconds = Int where 1 <= it <= 3
 data Request { delay: HalfSeconds, duration: FiveSeconds, rung: Rung }
 
@@ -209,4 +223,15 @@ test "a long wait names a later part's request, if that ran longest" {
   ])
   expect freezes_and_bytes(log)[0]
     == "1. Jump: 13.0 s from 00:00:02, at 10:02 in the film. The jump from 0:01 to 10:02 left nothing in reserve. This was a long wait. The longest-running request for piece 151 was in 720p, at 666 kbit/s. Piece 150 came after 1.0 s, and the player waited 12.0 s more to refill, for piece 151. {held_enough}"
+}
+
+test "a long wait after continuing is still called one" {
+  log = continuing(
+    ["player,0,8", "download,1,4,601,240p,100000", "download,4,15,602,720p,1000000", "end,16"],
+    from: "40:02",
+  )
+  analysis = analyzed(log)
+  expect explanation(analysis, analysis.freezes[0])
+    .starts_with("{left_little} This was a long wait.")
+  expect advice(analysis.freezes[0]) == "Pass this long wait to the player team."
 }

@@ -1,7 +1,7 @@
 import ../rules/freeze { Cause }
 import ../rules/ledger { Ledger }
-import ../testing/answers { analyzed }
-import ../testing/logs { eko_bridge, eko_heading }
+import ../testing/answers { analyzed, findings }
+import ../testing/logs { continuing, eko_bridge, eko_heading, next_in_time }
 
 const heading = """
   film, Danfo, 0:38, 4
@@ -182,6 +182,12 @@ test "the start's position is written like a jump's, and is 0 without one" {
   ] {
     log = read_log(starting_at(cells))
     expect log.start == 86_398_000 and log.session.start_position == position
+  }
+}
+
+test "the position can have hours, or be just seconds" {
+  for from in ["0:40:00", "2400"] {
+    expect findings(continuing(next_in_time, from: from)) == findings(continuing(next_in_time))
   }
 }
 

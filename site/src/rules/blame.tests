@@ -1,5 +1,5 @@
-import ../testing/answers { freezes_and_bytes, verdicts, went_on }
-import ../testing/logs { eko_bridge, gave_up }
+import ../testing/answers { findings, freezes_and_bytes, verdicts, went_on }
+import ../testing/logs { continuing, eko_bridge, gave_up }
 import ../testing/sessions { fetch, high, medium, press }
 
 test "quality is blamed, with the best picture that would have come in time" {
@@ -132,6 +132,17 @@ test "just after a jump, quality is blamed only if the line couldn't keep up wit
 test "a jump isn't blamed once a whole piece has played" {
   expect verdicts([fetch(5, 2000, 3000), fetch(6, 6900, 8000)], 9000, [press(2000, :jump(20_000))])
     == ["2000-3000 jump to 20000", "7000-8000 late"]
+}
+
+test "continuing isn't blamed once a whole piece has played" {
+  expect findings(continuing(["download,1,10,601,720p,1000000", "end,12"])).lines()[1..7] == [
+    "It froze once, for 5.0 s. All of that was down to the player aiming too high.",
+    "Continued from 40:00.",
+    "The wait to start was 1.0 s.",
+    "",
+    "1. Quality too high: 5.0 s from 00:00:05, at 40:04 in the film. The player asked for piece 601 in 720p, and the line carried 888 kbit/s. At that speed, 480p would have arrived with 0.4 s to spare. {went_on}",
+    "",
+  ]
 }
 
 test "a jump that's made during an outage isn't blamed for it" {

@@ -111,3 +111,10 @@ test "a start is a freeze if its first part would be one, whatever the later par
   // Here the first part's silence is too short, and its failure is no later part's.
   expect freeze_parts("{first.replace("6,7,0", "1,2,0")}end,18") == []
 }
+
+test "a line that fails as the viewer continues is an outage at that position" {
+  lines = findings("{eko_heading},40:00\ndownload,0,1,600,240p,0,failed\nend,30").lines()
+  expect lines[1]
+    == "The film never started, in 30.0 s of waiting. All of that was down to the connection."
+  expect lines[4].starts_with("1. Outage: 30.0 s from 00:00:00, at 40:00 in the film.")
+}

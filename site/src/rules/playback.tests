@@ -1,3 +1,5 @@
+import ../testing/answers { analyzed, findings }
+import ../testing/logs { continuing, next_after_3_s, next_in_time }
 import ../testing/model { step_through }
 import ../testing/sessions { fetch, high, press, session_of }
 import ../testing/tiny { Rewinds, Tiny }
@@ -126,6 +128,24 @@ test "a jump at the very start sets off from the start's position" {
   session = session_of([fetch(0, 0, 500)], 1000, [press(0, :jump(0))], start_position: 22_000)
   expect story(session) == ["0-500 stalled at 0", "500-1000 240p at 0"]
   expect replay(session)[0].last_jump == Jump { at: 0, from: 22_000, to: 0 }
+}
+
+test "a player that continues needs the amount to start" {
+  for (row, wait) in [("player,6,3", 2000), ("player,2.5,10", 1000)] {
+    analysis = analyzed(continuing(next_in_time + [row]))
+    expect analysis.wait_to_start() == wait and analysis.freezes.is_empty()
+  }
+}
+
+test "a tap on the start's position changes nothing, but a jump there from 0:00 is a jump" {
+  expect findings(continuing(next_after_3_s + ["jump,0.5,40:02"], from: "40:02"))
+    == findings(continuing(next_after_3_s, from: "40:02"))
+  for log in [
+    continuing(next_after_3_s + ["jump,0,40:02"], from: "0"),
+    continuing(next_after_3_s + ["jump,0,0", "jump,0,40:02"], from: "40:02"),
+  ] {
+    expect findings(log).contains("The jump from 0:00 to 40:02 left only 2.0 s")
+  }
 }
 
 test "it matches a player that's stepped through each millisecond" (tiny: Tiny, rewinds: Rewinds) {

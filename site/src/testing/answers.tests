@@ -14,10 +14,17 @@ import ./sessions { fetch, session_of }
 
 const highest_price = 100_000
 
+// Sentences that several files of tests expect.
 pub const went_on = "The film went on once the piece arrived."
 
 pub const offline_or_stuck =
   "The log can't tell a phone that was offline from a player that was stuck."
+
+pub const left_little = "Continuing from 40:02 left only 2.0 s in reserve."
+
+pub fn lost_row_warning(piece: Int) -> Text {
+  "Piece {piece} has no row, though later pieces do. The log may be incomplete, and these findings wrong."
+}
 
 pub fn analyzed(log: Str) -> Analysis { analyze(read_log(log).session) }
 

@@ -79,3 +79,19 @@ pub const slow_second_piece = "download,1,6,1,720p,1000000"
 
 // It was fast enough for a smaller version to have come in time.
 pub const gave_up = "download,1,2,1,720p,600000,canceled"
+
+// The piece at 40:00 comes after a second.
+pub fn continuing(rows: [Str], from: Str = "40:00") -> Text {
+  "{eko_heading},{from}\ndownload,0,1,600,240p,100000\n{rows.join("\n")}"
+}
+
+// The rest of such a log. The second is late only if the viewer continued from late in the piece.
+pub const next_in_time: List<Str> = ["download,1,2,601,240p,100000", "end,8"]
+pub const next_after_3_s: List<Str> = ["download,1,4,601,240p,100000", "end,12"]
+
+// The pieces from this one to 29 come at one a second.
+pub fn steadily(piece: Int, second: Int) -> Text {
+  List
+    .filled_by(30 - piece, i => "download,{second + i},{second + i + 1},{piece + i},240p,100000")
+    .join("\n")
+}

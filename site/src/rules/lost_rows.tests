@@ -1,39 +1,14 @@
-import test_tabs { css }
-import ./rules/analysis { analyze }
-import ./rules/session { Session }
-import ./testing/answers { analyzed, findings, findings_of }
-import ./testing/logs { eko_bridge, eko_heading, refilling }
-import ./testing/model { step_through }
-import ./testing/page { copy_findings, open_as_file }
-import ./testing/tiny { Rewinds, Tiny, TinyPiece }
-
-fn warning(piece: Int) -> Text {
-  "Piece {piece} has no row, though later pieces do. The log may be incomplete, and these findings wrong."
-}
+import ../testing/answers { analyzed, findings, findings_of, lost_row_warning }
+import ../testing/logs { eko_bridge, eko_heading, refilling, steadily }
+import ../testing/model { step_through }
+import ../testing/tiny { Rewinds, Tiny, TinyPiece }
+import ./analysis { analyze }
 
 fn is_warned(log: Str) -> Bool { findings(log).contains("no row") }
 
-// The pieces from this one to 29 come at one a second.
-fn steadily(piece: Int, second: Int) -> Text {
-  List
-    .filled_by(30 - piece, i => "download,{second + i},{second + i + 1},{piece + i},240p,100000")
-    .join("\n")
-}
-
-const second_piece = "download,1,2,1,240p,100000"
-
-test "a lost row is warned of straight after the verdict, which stays as it was" with test_tabs {
-  set_time_limit(2m)
-  tab = open_as_file(eko_bridge([second_piece, steadily(3, 3), "end,100", "player,0,1"]))
-  verdict = "It froze once, for 91.0 s. All of that was down to the connection."
-  expect tab.texts(css(".summary p"))[..2] == [verdict, warning(2)]
-  expect tab.texts(css(".summary .alert.warning")) == [warning(2)]
-  expect copy_findings(tab).lines()[1..3] == [verdict, warning(2)]
-}
-
 test "a log that counts pieces from 1 is warned of, though it has no freeze" {
   lines = findings("{eko_heading}\n{steadily(1, 0)}\nend,100").lines()
-  expect lines[1..3] == ["The film never started, in 1 min 40 s of waiting.", warning(0)]
+  expect lines[1..3] == ["The film never started, in 1 min 40 s of waiting.", lost_row_warning(0)]
 }
 
 test "a piece that a jump asks for is no sign of a lost row in the stall that the jump ended" {
@@ -60,7 +35,7 @@ test "the warning names the first such stall's missing piece, which can be a lat
     "download,1,6,1,240p,100000", "download,6,7,3,240p,100000", "jump,10,10:00",
     "download,10,11,151,240p,100000", "end,20",
   ])
-  expect findings(log).lines()[2] == warning(2)
+  expect findings(log).lines()[2] == lost_row_warning(2)
 }
 
 // The first piece with no row that the model stalls for, once a later one has been asked for.
@@ -84,7 +59,7 @@ test "whichever piece's rows are lost, there's a warning just if a stall shows i
   for session in tiny.with_each_player() + damaged.sessions(rewinds) {
     found = findings_of(analyze(session))
     if first_skipped(session) is some(piece) {
-      expect found.lines()[2] == warning(piece)
+      expect found.lines()[2] == lost_row_warning(piece)
     } else {
       expect not found.contains("no row")
     }

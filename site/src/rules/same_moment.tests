@@ -1,24 +1,15 @@
 // Downloads that take no time, as in a log of whole seconds.
-import test_tabs { css }
-import ./rules/ledger { Ledger }
-import ./testing/answers { analyzed }
-import ./testing/logs { eko_bridge, eko_heading, refilling }
-import ./testing/page { open_with }
-import ./testing/tiny { TinyPiece }
-import ./wording
+import ../testing/answers { analyzed }
+import ../testing/logs { eko_bridge, eko_heading, refilling }
+import ../testing/tiny { TinyPiece }
+import ../wording
+import ./ledger { Ledger }
 
 test "a piece that takes no time, and comes just as it's needed, causes no freeze" {
   analysis =
     analyzed(refilling(["download,5,5,1,240p,100000", "download,5,8,2,240p,100000", "end,12"]))
   expect analysis.freezes.is_empty()
   expect analysis.ledger == Ledger { watched: 275_000, waiting: 25_000 }
-}
-
-test "one that comes as the viewer leaves is still waiting" with test_tabs {
-  set_time_limit(2m)
-  tab = open_with(eko_bridge(["download,3,3,1,240p,100000", "end,3"]))
-  expect tab.texts(css(".sums dd"))
-    == ["50,000 B", "0 B", "0 B", "0 B", "0 B", "150,000 B", "200,000 B"]
 }
 
 test "one that comes at the moment of a jump comes after it" {

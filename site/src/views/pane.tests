@@ -1,6 +1,7 @@
+// Both panes, the ribbon between them, and the phone that follows their cursor.
 import test_tabs { BrowserTab, css, wait }
-import ./testing/logs { goes_on_from_8, jumps_back, one_of_each, refilling, three_slow_pieces }
-import ./testing/page { open_with }
+import ../testing/logs { goes_on_from_8, jumps_back, one_of_each, refilling, three_slow_pieces }
+import ../testing/page { open_with }
 
 with test_tabs
 
@@ -156,6 +157,7 @@ test "a click on the film pins the moment when that position played" {
 }
 
 test "a replay runs at its pace, explains the freezes it meets, and stops at the end" {
+  set_time_limit(2m)
   tab = open_with(one_of_each)
   tab.click("Replay")
   expect phone(tab)[0] == "Starting"

@@ -1,13 +1,14 @@
 import test_tabs { BrowserTab, css, open_tab }
-import ./testing/answers { offline_or_stuck, went_on }
-import ./testing/logs {
-  dead_run, eko_bridge, eko_heading, one_of_each, refilling, three_slow_pieces,
+import ../testing/answers { left_little, offline_or_stuck, went_on }
+import ../testing/logs {
+  continuing, dead_run, eko_bridge, eko_heading, next_after_3_s, one_of_each, refilling,
+  three_slow_pieces,
 }
-import ./testing/page { advice, card, copy_findings, open_as_file, open_with }
+import ../testing/page { advice, card, copy_findings, open_as_file, open_with }
 
 with test_tabs
 
-fn race(tab: BrowserTab) -> List<Text> { tab.texts(css(".race .label, .race .result")) }
+fn chart(tab: BrowserTab) -> List<Text> { tab.texts(css(".race .label, .race .result")) }
 
 const all_in_time = "Once the film had started, every piece was there when it was needed."
 
@@ -20,7 +21,7 @@ test "the longest freeze is explained first, and the arrows go round them all" {
     "7.0 s from 20:00:13, at 0:08 in the film",
     "1 request for piece 2 failed. The film went on once the piece arrived.",
   ]
-  expect race(tab) == ["240p", "failed", "240p", "7.0 s late"]
+  expect chart(tab) == ["240p", "failed", "240p", "7.0 s late"]
   tab.click("Next freeze")
   expect card(tab) == [
     "Jump",
@@ -40,7 +41,7 @@ test "a quality that's blamed is shown against the version that would have come 
   tab.click("Freeze 1: Quality too high")
   expect card(tab)[4]
     == "The player asked for piece 1 in 720p, and the line carried 1.0 Mbit/s. At that speed, 240p would have arrived with 3.2 s to spare. The film went on once the piece arrived."
-  expect race(tab) == ["720p", "4.0 s late", "If 240p", "3.2 s early"]
+  expect chart(tab) == ["720p", "4.0 s late", "If 240p", "3.2 s early"]
 
   // The race runs from 1 s to 9 s. The freeze begins at 5 s, and 240p would have come at 1.8 s.
   expect (tab.attribute(css(".runner-in_time .frozen"), "style") else "").contains("left: 50")
@@ -55,7 +56,7 @@ test "each kind of outage, and each way for a freeze to end, has its own words" 
   tab = open_with("{first_piece}download,1,21,1,480p,400000\npause,20")
   expect card(tab)[4]
     == "The line carried piece 1 at 160 kbit/s, and even 240p needs 200 kbit/s. The viewer paused while waiting."
-  expect race(tab) == ["480p", "16.0 s late", "If 240p", "1.0 s late"]
+  expect chart(tab) == ["480p", "16.0 s late", "If 240p", "1.0 s late"]
   expect card(open_with(first_piece))[4]
     == "There was 25.0 s of silence in all, with no request for piece 1 under way. The log can't tell a phone that was offline from a player that was stuck. The viewer left with the picture still frozen."
   expect card(open_with(first_piece.replace("end,30", "end,9")))[4]
@@ -96,7 +97,7 @@ test "a long run of failures shows its last few, and says how many it leaves out
   tab = open_with("{first_piece}{failures}download,9,10,1,480p,400000")
   tab.click("Freeze 1: Outage")
   expect card(tab)[4].starts_with("8 requests for piece 1 failed.")
-  expect race(tab)[8..] == ["240p", "failed", "480p", "5.0 s late"]
+  expect chart(tab)[8..] == ["240p", "failed", "480p", "5.0 s late"]
   expect tab.texts(css("figcaption"))
     == ["Requests for piece 1, with the freeze shaded. 3 earlier not shown."]
 }
@@ -120,7 +121,7 @@ test "a minute's silence after a lost signal is an outage, on the card and in th
   when = "60.0 s from 00:00:05, at 0:04 in the film"
   why = "There was 59.0 s of silence in all, with no request for piece 1 under way. 3 requests for piece 1 failed. {offline_or_stuck} {went_on}"
   expect card(tab) == ["Outage", "1 of 1", "The player went silent", when, why]
-  expect race(tab) == ["720p", "failed", "240p", "failed", "240p", "failed", "240p", "60.0 s late"]
+  expect chart(tab) == ["720p", "failed", "240p", "failed", "240p", "failed", "240p", "60.0 s late"]
   expect advice(tab) == ["Suggest downloading the film first, where the signal is good."]
   expect copy_findings(tab).lines()[4] == "1. Outage: {when}. {why}"
 }
@@ -148,7 +149,7 @@ test "a silence that lasts until the viewer leaves is an outage" {
     "1 min 55 s from 00:00:05, at 0:04 in the film",
     "There was 1 min 55 s of silence in all, with no request for piece 1 under way. 1 request for piece 1 failed. {offline_or_stuck} The viewer left with the picture still frozen.",
   ]
-  expect race(tab) == ["720p", "failed"]
+  expect chart(tab) == ["720p", "failed"]
 }
 
 test "a silence of exactly a piece's length isn't enough" {
@@ -178,7 +179,7 @@ test "a request from before the line failed is no evidence about quality" {
   ])
   expect card(tab)[..4]
     == ["Outage", "1 of 1", "The line went down", "1.0 s from 00:00:05, at 0:04 in the film"]
-  expect race(tab) == ["720p", "failed", "240p", "failed", "240p", "1.0 s late"]
+  expect chart(tab) == ["720p", "failed", "240p", "failed", "240p", "1.0 s late"]
 }
 
 test "a failed line's card and the findings count the faster failures too" {
@@ -212,7 +213,7 @@ test "a hung request's card says that the line all but stopped" {
   ])
   expect card(tab)[..4]
     == ["Outage", "1 of 1", "The line all but stopped", "58.0 s from 00:00:05, at 0:04 in the film"]
-  expect race(tab) == ["720p", "canceled", "240p", "canceled", "240p", "58.0 s late"]
+  expect chart(tab) == ["720p", "canceled", "240p", "canceled", "240p", "58.0 s late"]
 }
 
 test "so does the card for a run of requests that were each given up" {
@@ -229,7 +230,7 @@ test "so does the card for a run of requests that were each given up" {
 test "a film that a lost signal kept from starting gets a card" {
   tab = open_with("{eko_heading}\ndownload,0,1,0,720p,600000,failed\nend,120")
   expect card(tab)[0] == "Outage" and card(tab)[3] == "2 min 0 s from 00:00:00, at 0:00 in the film"
-  expect race(tab) == ["720p", "failed"]
+  expect chart(tab) == ["720p", "failed"]
 }
 
 const left_nothing = "The jump from 0:01 to 10:00 left nothing in reserve."
@@ -258,7 +259,7 @@ test "a freeze of several parts says how long the player waited to refill, and c
   why = "The player asked for piece 1 in 720p, and the line carried 1.6 Mbit/s. At that speed, 480p would have arrived with 2.0 s to spare. "
     + "Piece 1 came after 1.0 s, and the player waited 5.0 s more to refill, for piece 2. The film went on once the player held enough."
   expect card(tab) == ["Quality too high", "1 of 1", "The player aimed too high", when, why]
-  expect race(tab) == [
+  expect chart(tab) == [
     "720p", "1.0 s late", "If 480p", "2.0 s early", "If 240p", "3.5 s early", "720p", "5.0 s late",
   ]
   expect tab.texts(css(".race .piece")) == ["Piece 1", "Piece 1", "Piece 1", "Piece 2"]
@@ -279,7 +280,7 @@ test "a film that dead time kept from starting gets a card" {
     "60.0 s from 00:00:00, at 0:00 in the film",
   ]
   expect card(tab)[4].starts_with("There was 58.0 s of dead time in all")
-  expect race(tab) == ["240p", "1.0 s late", "240p", "failed"]
+  expect chart(tab) == ["240p", "1.0 s late", "240p", "failed"]
 }
 
 test "a smaller version that would have come at the last moment is called just in time" {
@@ -291,7 +292,7 @@ test "a smaller version that would have come at the last moment is called just i
     "6.0 s from 00:00:05, at 0:04 in the film",
     "The player asked for piece 1 in 720p, and the line carried 800 kbit/s. At that speed, 480p would have arrived just in time. {went_on}",
   ]
-  expect race(tab) == ["720p", "6.0 s late", "If 480p", "just in time", "If 240p", "3.0 s early"]
+  expect chart(tab) == ["720p", "6.0 s late", "If 480p", "just in time", "If 240p", "3.0 s early"]
   expect advice(tab)
     == ["Suggest a lower quality setting, and tell the player team that it stepped down too late."]
 }
@@ -313,4 +314,38 @@ test "a download that arrived with no bytes plays, so there's no freeze to expla
   expect tab.texts(css(".verdict")) == ["The film never froze."]
   expect card(tab) == ["No freeze to explain", all_in_time]
   expect tab.texts(css(".sums dd")) == ["100,000 B", "0 B", "0 B", "0 B", "0 B", "0 B", "100,000 B"]
+}
+
+test "a jump that's made after continuing is the viewer's own" {
+  tab = open_with(continuing(["jump,4,39:56", "download,4,5,599,240p,100000", "end,9"]))
+  expect tab.texts(css(".verdict"))
+    == ["It froze once, for 1.0 s. All of that was down to the viewer's jumps."]
+  expect card(tab) == [
+    "Jump",
+    "1 of 1",
+    "The viewer jumped back",
+    "1.0 s from 00:00:04, at 39:56 in the film",
+    "The jump from 40:03 to 39:56 left nothing in reserve. {went_on}",
+  ]
+}
+
+test "a freeze that's down to continuing counts under Jump, and no jump is spoken of" {
+  set_time_limit(2m)
+  tab = open_with(continuing(next_after_3_s + ["jump,6,40:00"], from: "40:02"))
+  verdict = "It froze once, for 1.0 s. All of that was down to continuing part-way through."
+  when = "1.0 s from 00:00:03, at 40:04 in the film"
+  expect tab.texts(css(".summary p")) == [verdict, "Continued from 40:02."]
+  expect tab.texts(css(".figures .cause-jump dd")) == ["1.0 s", "1 freeze"]
+  expect card(tab)
+    == ["Jump", "1 of 1", "The viewer continued part-way through", when, "{left_little} {went_on}"]
+  expect advice(tab)
+    == ["A short wait after continuing is normal, since the player keeps nothing from last time."]
+  expect not tab.screen().contains("jumped")
+  expect copy_findings(tab).lines()[1..6] == [
+    verdict,
+    "Continued from 40:02.",
+    "The wait to start was 1.0 s.",
+    "",
+    "1. Jump: {when}. {left_little} {went_on}",
+  ]
 }

@@ -1,6 +1,6 @@
 import test_tabs { BrowserTab, css, open_tab }
-import ./testing/logs { one_of_each }
-import ./testing/page { open_with }
+import ../testing/logs { one_of_each }
+import ../testing/page { open_with }
 
 with test_tabs
 

@@ -1,4 +1,4 @@
-// Finds the freezes. The claims here are README.md's promises about them.
+// Finds the freezes. The claims here cover README.md's rules for freezes and their causes.
 import ./blame { diagnose }
 import ./causes {
   is_first_wait_a_freeze, is_long_silence, is_mostly_dead, is_right_reason, silence_in,

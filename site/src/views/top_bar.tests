@@ -50,3 +50,14 @@ test "a failure in a pause is counted, though the pause isn't waiting" {
   expect card(tab) == ["No freeze to explain", "No picture was ever shown. 1 request failed."]
   expect copy_middle(tab) == ["The film never started, in 0.5 s of waiting.", "1 request failed."]
 }
+
+const readme: Str = embed "../../../README.md"
+
+fn readme_block(language: Str) -> Text {
+  rest = readme.cut_text("```{language}\n").1 else panic("README.md has that block")
+  rest.cut_text("\n```").0
+}
+
+test "README.md's log can be pasted as it's shown, and gives just the findings that are shown" {
+  expect copy_findings(open_with(readme_block("csv"))) == readme_block("text")
+}

@@ -26,6 +26,7 @@ pub type PartWay = Int where 0 < it < tiny_film.length
 
 pub type TinyControl = pause | resume | jump(to: TinyLength)
 
+// A place on the ladder of qualities.
 pub table Rung | quality: Quality {
   bottom       | low
   middle       | medium
